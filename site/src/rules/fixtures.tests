@@ -1,0 +1,33 @@
+// Small recordings whose right answers can be worked out by hand.
+import ./recording { Kbps, Probe, Rate, Recording, RoundTrip, second }
+
+// One second of a recording, in milliseconds and megabits. A probe that's none was lost.
+pub data Tick { router: Int? = 2, beyond: Int? = 20, up: Int? = 0, down: Int? = 0 }
+
+pub fn probe(seconds: Int, ms: Int?) -> Probe {
+  Probe { at: seconds * second, round_trip: ms.map(time => RoundTrip(time * 1000)) }
+}
+
+// One probe a second, from midnight.
+pub fn probes(times: [Int?]) -> List<Probe> { List.filled_by(times.size, i => probe(i, times[i])) }
+
+pub fn hold(seconds: Size, tick: Tick) -> List<Tick> { List.filled(seconds, tick) }
+
+pub fn calm(seconds: Size) -> List<Tick> { hold(seconds, Tick {}) }
+
+pub fn record(ticks: [Tick]) -> Recording {
+  var made = Recording {}
+  for i, tick in ticks {
+    made.router.push(probe(i, tick.router))
+    made.beyond.push(probe(i, tick.beyond))
+    if tick.up is some(up) {
+      made.upload.push(Rate { at: i * second, speed: Kbps(up * 1000) })
+    }
+
+    if tick.down is some(down) {
+      made.download.push(Rate { at: i * second, speed: Kbps(down * 1000) })
+    }
+  }
+
+  made
+}

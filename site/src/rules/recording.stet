@@ -1,0 +1,96 @@
+// What a tester records: probes to the router, probes beyond it, and the traffic each way.
+
+// Milliseconds since the midnight before the recording began.
+pub type Time = Int
+
+// A delay in microseconds.
+pub type Micros = Int
+
+// No answer comes back in no time, so a lost probe can't be stored as a round trip of zero.
+pub type RoundTrip = Int where it >= 1
+
+// A speed in kilobits a second.
+pub type Kbps = Int where it >= 0
+
+pub const second = 1000
+pub const minute = 60 * second
+pub const hour = 60 * minute
+pub const day = 24 * hour
+
+// A probe that has no round trip was lost.
+pub data Probe { at: Time, round_trip: RoundTrip? }
+
+pub data Rate { at: Time, speed: Kbps }
+
+pub table Direction | label: Str {
+  upload            | "Upload"
+  download          | "Download"
+}
+
+// It includes `from`, and stops just short of `to`.
+pub data Span { from: Time, to: Time } where from < to
+
+pub fn Span.length(self) -> Int { @to - @from }
+
+pub fn Span.has(self, at: Time) -> Bool { @from <= at < @to }
+
+pub fn Span.overlaps(self, other: Span) -> Bool { @from < other.to and other.from < @to }
+
+// Each list is in order of time. They needn't have the same times, or the same pace.
+pub data Recording {
+  router: List<Probe> = [],
+  beyond: List<Probe> = [],
+  upload: List<Rate> = [],
+  download: List<Rate> = [],
+}
+
+pub fn Recording.rates(self, direction: Direction) -> [Rate] {
+  match direction {
+    :upload => @upload
+    :download => @download
+  }
+}
+
+// The time from the first entry to a second after the last.
+pub fn Recording.span(self) -> Span {
+  firsts = [@router.first()?.at, @beyond.first()?.at, @upload.first()?.at, @download.first()?.at]
+  lasts = [@router.last()?.at, @beyond.last()?.at, @upload.last()?.at, @download.last()?.at]
+  from = firsts.filter_map(at => at).min() else 0
+  last = lasts.filter_map(at => at).max() else 0
+  Span { from, to: last + second }
+}
+
+pub trait Timed { time(self) -> Time }
+
+pub Probe is Timed {
+  fn time(self) -> Time { @at }
+}
+
+pub Rate is Timed {
+  fn time(self) -> Time { @at }
+}
+
+// How many of the items, which are in order, come before a time.
+pub fn count_before<T: Timed>(items: [T], at: Time) -> Int {
+  items.partition_point(item => item.time() < at)
+}
+
+pub fn during<T: Timed>(items: [T], span: Span) -> [T] {
+  rest = items[count_before(items, span.from)..]
+  rest[..count_before(rest, span.to)]
+}
+
+// The first item at or after a time, with up to `reach` more on each side of it.
+pub fn around<T: Timed>(items: [T], at: Time, reach: Size) -> [T] {
+  middle = count_before(items, at)
+  items[max(0, middle - reach)..min(items.size, middle + reach + 1)]
+}
+
+pub fn nearest<T: Timed + Copy + Owned>(items: [T], at: Time) -> T? {
+  around(items, at, 1).min_by(item => (item.time() - at).abs())
+}
+
+// The round trips of the probes that came back.
+pub fn answers(probes: [Probe]) -> List<Micros> {
+  probes.filter_map(probe => probe.round_trip.map(time => Int(time)))
+}
