@@ -32,6 +32,8 @@ pub data Span { from: Time, to: Time } where from < to
 
 pub fn Span.length(self) -> Int { @to - @from }
 
+pub fn Span.middle(self) -> Time { @from + @length() / 2 }
+
 pub fn Span.has(self, at: Time) -> Bool { @from <= at < @to }
 
 pub fn Span.overlaps(self, other: Span) -> Bool { @from < other.to and other.from < @to }

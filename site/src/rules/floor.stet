@@ -1,0 +1,118 @@
+// The floor is the delay that's left when nothing is waiting in a queue. It holds for hours, and
+// then steps to a new level when a route changes or the laptop is moved.
+import ./quantiles { median, steady_peak }
+import ./recording { Micros, Probe, Rate, Recording, Span, Time, answers, during, minute, nearest }
+
+// A new level has to differ by this much, and to last this long, to count as a new floor.
+pub const least_step: Micros = 4000
+const least_stay = 5 * minute
+
+const probes_per_block = 20
+
+// A stretch of time with one floor. `router` is none if the router never answered in it.
+pub data Plateau { span: Span, beyond: Micros, router: Micros? }
+
+// Some consecutive quiet probes. `spread` is how far the typical one is above the lowest.
+data Level { span: Span, low: Micros, spread: Micros }
+
+// The plateaus cover the recording from end to end. There are none if no probe came back from
+// beyond the router.
+pub fn find_floor(recording: Recording) -> List<Plateau> {
+  whole = recording.span()
+  lowest = answers(recording.beyond).min() else return []
+  var levels = lasting_levels(steady_blocks(quiet_answers(recording)))
+  if levels.is_empty() { levels.push(Level { span: whole, low: lowest, spread: 0 }) }
+
+  var plateaus = List<Plateau>(), from = whole.from
+  for i, level in levels {
+    to = if levels.get(i + 1) is some(next) {
+      step_time(recording.beyond, level, next)
+    } else {
+      whole.to
+    }
+
+    // Both floors come from the same stretch, so that rises above them can be compared.
+    router = answers(during(recording.router, level.span)).min()
+    plateaus.push(Plateau { span: Span { from, to }, beyond: level.low, router })
+    from = to
+  }
+
+  plateaus
+}
+
+pub fn plateau_at(floor: [Plateau], at: Time) -> read Plateau? {
+  floor.get(floor.partition_point(plateau => plateau.span.to <= at))
+}
+
+// A long backup keeps a queue full for an hour, which would pass for a floor. So the floor is taken
+// only from probes that met little traffic.
+fn quiet_answers(recording: Recording) -> List<Probe> {
+  (up_limit, down_limit) = (quiet_limit(recording.upload), quiet_limit(recording.download))
+  recording.beyond.filter(probe => {
+    probe.round_trip is not none
+      and not is_over(recording.upload, probe.at, up_limit)
+      and not is_over(recording.download, probe.at, down_limit)
+  })
+}
+
+fn quiet_limit(rates: [Rate]) -> Int {
+  speeds = rates.map(rate => Int(rate.speed))
+  ((speeds.min() else 0) + (steady_peak(speeds) else 0)) / 2
+}
+
+fn is_over(rates: [Rate], at: Time, limit: Int) -> Bool {
+  nearest(rates, at) is some(rate) and rate.speed > limit
+}
+
+// Congestion and bad Wi-Fi lift the lowest probes too, but they scatter the rest, which a new route
+// doesn't. How much scatter is normal depends on the line.
+fn steady_blocks(probes: [Probe]) -> List<Level> {
+  var blocks = List<Level>()
+  for chunk in probes.chunks(probes_per_block) {
+    if level_of(chunk) is some(block) { blocks.push(block) }
+  }
+
+  usual_spread = median(blocks.map(block => block.spread)) else return []
+  blocks.filter(block => block.spread <= 2 * usual_spread + 1000)
+}
+
+fn level_of(probes: [Probe]) -> Level? {
+  times = answers(probes)
+  low = try times.min()
+  span = Span { from: (try probes.first()).at, to: (try probes.last()).at + 1 }
+  Level { span, low, spread: (try median(times)) - low }
+}
+
+// Dropping a brief level can leave two alike side by side, so they're joined a second time.
+fn lasting_levels(blocks: [Level]) -> List<Level> {
+  join_alike(join_alike(blocks).filter(level => level.span.length() >= least_stay))
+}
+
+// No two neighbors in the result are within a step of each other.
+fn join_alike(levels: [Level]) -> List<Level> {
+  var joined = List<Level>()
+  for level in levels {
+    var next = level
+    while joined.last() is some(last) and (last.low - next.low).abs() < least_step {
+      span = Span { from: last.span.from, to: next.span.to }
+      next = Level { ..next, span, low: min(last.low, next.low) }
+      _ = joined.pop()
+    }
+
+    joined.push(next)
+  }
+
+  joined
+}
+
+// Any probe can be slow by chance, but none can beat its floor. So the step is placed at the edge
+// of the probes that were too fast for the higher level.
+fn step_time(probes: [Probe], before: Level, after: Level) -> Time {
+  halfway = (before.low + after.low) / 2
+  between = during(probes, Span { from: before.span.middle(), to: after.span.middle() })
+  fast = between.filter(probe => probe.round_trip is some(time) and time < halfway)
+  if after.low < before.low { return fast.first()?.at else after.span.from }
+
+  last_fast = fast.last() else return after.span.from
+  between.first_where(probe => probe.at > last_fast.at)?.at else after.span.from
+}

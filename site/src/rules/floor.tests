@@ -1,0 +1,55 @@
+import ./fixtures { Tick, calm, hold, record }
+
+// Each plateau's first second, and its floors beyond and at the router in milliseconds.
+fn steps(ticks: [Tick]) -> List<(Int, Int, Int?)> {
+  find_floor(record(ticks))
+    .map(it => (it.span.from / 1000, it.beyond / 1000, it.router.map(time => time / 1000)))
+}
+
+test "a new route moves the floor at the very probe, up and then down" {
+  ticks = calm(607) + hold(911, Tick { beyond: 32 }) + calm(600)
+  expect steps(ticks) == [(0, 20, 2), (607, 32, 2), (1518, 20, 2)]
+}
+
+test "the router's floor moves when the laptop does" {
+  expect steps(calm(607) + hold(600, Tick { router: 9, beyond: 27 })) == [(0, 20, 2), (607, 27, 9)]
+}
+
+test "a queue that's full for most of the recording isn't a floor" {
+  expect steps(calm(400) + hold(3000, Tick { beyond: 250, up: 20 }) + calm(400)) == [(0, 20, 2)]
+}
+
+test "a level that's brief, or barely different, isn't a floor" {
+  expect steps(calm(600) + hold(200, Tick { beyond: 60 }) + calm(600)) == [(0, 20, 2)]
+  expect steps(calm(600) + hold(600, Tick { beyond: 23 })) == [(0, 20, 2)]
+}
+
+test "scattered congestion isn't a floor" {
+  congested = List.filled_by(900, i => Tick { beyond: 40 + i * 7 % 30 })
+  expect steps(calm(600) + congested + calm(600)) == [(0, 20, 2)]
+}
+
+test "lost probes don't pull the floor down" {
+  expect steps(calm(400) + hold(900, Tick { router: none, beyond: none }) + calm(400))
+    == [(0, 20, 2)]
+  expect steps(hold(50, Tick { beyond: none })).is_empty()
+}
+
+test "a short recording's floor is its fastest probe" {
+  expect steps([Tick { beyond: 30 }, Tick { beyond: 25 }]) == [(0, 25, 2)]
+}
+
+type Stay = Int where 1 <= it <= 500
+type Height = Int where 1 <= it <= 40
+
+test "the plateaus cover any recording, and each differs from the last" (
+  stays: [(Stay, Height); 5],
+) {
+  made = record(stays.flat_map(((seconds, ms)) => hold(seconds, Tick { beyond: Int(ms) })))
+  floor = find_floor(made)
+  expect floor.first()?.span.from == 0 and floor.last()?.span.to == made.span().to
+  for i in 1..floor.size {
+    expect floor[i].span.from == floor[i - 1].span.to
+    expect (floor[i].beyond - floor[i - 1].beyond).abs() >= 4000
+  }
+}
