@@ -27,6 +27,10 @@ pub table Direction | label: Str {
   download          | "Download"
 }
 
+pub fn Direction.opposite(self) -> Direction {
+  if self == :upload { :download } else { :upload }
+}
+
 // It includes `from`, and stops just short of `to`.
 pub data Span { from: Time, to: Time } where from < to
 

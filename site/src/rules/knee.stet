@@ -1,0 +1,104 @@
+// Delay set against speed. The knee is the speed at which delay starts climbing.
+import ./quantiles { median, steady_peak }
+import ./reading { Reading, speed_at }
+import ./recording { Direction, Kbps, Micros, Recording, Time, Timed }
+
+const band_count = 40
+const least_points_in_band = 3
+
+// A band of speeds is climbing if its typical delay is at least this.
+pub const climbing_delay: Micros = 5000
+
+// A transfer's acknowledgments flow the other way, at less than this fraction of its speed.
+const acknowledgment_ratio = 15
+
+// `delay` is the part past the router, so that bad Wi-Fi can't bend the curve.
+pub data Point { at: Time, speed: Kbps, opposite_speed: Kbps, delay: Micros }
+
+pub Point is Timed {
+  fn time(self) -> Time { @at }
+}
+
+// The points of about one speed: the slowest of them, and their medians.
+pub data Band { slowest: Int, speed: Int, delay: Micros }
+
+// Delay was still flat at `flat_at`, and was climbing from `speed` up.
+pub data Knee { flat_at: Int, speed: Int }
+
+pub data Curve { points: List<Point>, top_speed: Int, bands: List<Band>, knee: Knee? }
+
+pub data Curves { upload: Curve, download: Curve }
+
+pub fn Curves.get(self, direction: Direction) -> read Curve {
+  match direction {
+    :upload => @upload
+    :download => @download
+  }
+}
+
+// A first look finds where each direction fills, so that a second can keep one's queue out of the
+// other's curve.
+pub fn find_curves(recording: Recording, readings: [Reading]) -> Curves {
+  up = curve_through(points_of(recording, readings, :upload))
+  down = curve_through(points_of(recording, readings, :download))
+  Curves { upload: without_queue_of(down, up), download: without_queue_of(up, down) }
+}
+
+fn points_of(recording: Recording, readings: [Reading], direction: Direction) -> List<Point> {
+  readings.filter_map(reading => {
+    speed = try speed_at(recording.rates(direction), reading.at)
+    opposite_speed = speed_at(recording.rates(direction.opposite()), reading.at) else 0
+    if speed * acknowledgment_ratio < opposite_speed { return none }
+    Point { at: reading.at, speed, opposite_speed, delay: try reading.past_router() }
+  })
+}
+
+fn without_queue_of(opposite: Curve, curve: Curve) -> Curve {
+  knee = opposite.knee else return curve
+  curve_through(curve.points.filter(point => {
+    // A point stays if this direction was about as near to its own top speed as the other was.
+    point.opposite_speed < knee.speed
+      or share(point.speed, curve.top_speed)
+        >= 0.8 * share(point.opposite_speed, opposite.top_speed)
+  }))
+}
+
+fn share(speed: Int, top_speed: Int) -> F64 { F64(speed) / F64(max(top_speed, 1)) }
+
+fn curve_through(take points: List<Point>) -> Curve {
+  top_speed = steady_peak(points.map(point => Int(point.speed))) else 0
+  var speeds = List.filled(band_count, List<Int>()), delays = List.filled(band_count, List<Int>())
+  for point in points {
+    band = min(point.speed * band_count / (top_speed + 1), band_count - 1)
+    speeds[band].push(point.speed)
+    delays[band].push(point.delay)
+  }
+
+  var bands = List<Band>()
+  for i in 0..band_count {
+    if band_of(speeds[i], delays[i]) is some(band) { bands.push(band) }
+  }
+
+  knee = find_knee(bands)
+  Curve { points, top_speed, bands, knee }
+}
+
+fn band_of(speeds: [Int], delays: [Micros]) -> Band? {
+  if speeds.size < least_points_in_band { return none }
+  Band { slowest: try speeds.min(), speed: try median(speeds), delay: try median(delays) }
+}
+
+// Takes the turn from flat to climbing that most of the faster bands agree with. Each band has one
+// vote, so that hours of congestion at an idle speed don't outweigh a short test at full speed.
+fn find_knee(bands: [Band]) -> Knee? {
+  var knee: Knee? = none, votes = 0, most_votes = 0
+  for i in reverse 1..bands.size {
+    votes += if bands[i].delay >= climbing_delay { 1 } else { -1 }
+    if votes > most_votes and bands[i - 1].delay < climbing_delay {
+      most_votes = votes
+      knee = Knee { flat_at: bands[i - 1].speed, speed: bands[i].slowest }
+    }
+  }
+
+  knee
+}
