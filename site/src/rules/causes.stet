@@ -1,0 +1,159 @@
+// Which causes the evidence fits. Each cause is tried by itself, so none can crowd out another.
+import ./floor { least_step }
+import ./reading { Reading }
+import ./recording { Direction, Micros }
+
+pub table Cause  | label: Str {
+  wireless       | "Wireless"
+  upload_queue   | "Upload queue"
+  download_queue | "Download queue"
+  farther_out    | "Farther out"
+  route_change   | "Route change"
+}
+
+pub fn queue_cause(direction: Direction) -> Cause {
+  if direction == :upload { :upload_queue } else { :download_queue }
+}
+
+// A cause needs this many probes to speak for it.
+pub const least_witnesses = 3
+
+// The provider is blamed only by this many probes in a row. Scattered slow ones could be Wi-Fi that
+// the router's probes happened to miss.
+pub const least_streak = 5
+
+pub type Threshold = Int where it >= 1
+
+// `threshold` is the least rise that counts. A limit is the speed at which that direction's queue
+// starts to fill, and is none if it never does.
+pub data Criteria { threshold: Threshold, upload_limit: Int?, download_limit: Int? }
+
+pub fn Criteria.limit(self, direction: Direction) -> Int? {
+  match direction {
+    :upload => @upload_limit
+    :download => @download_limit
+  }
+}
+
+// A rise of none stands for a probe that was lost.
+pub fn Criteria.is_troubled(self, rise: Micros?) -> Bool { (rise else return true) >= @threshold }
+
+// Recorded speeds wobble, so nine tenths of the limit is near enough.
+pub fn Criteria.is_busy(self, reading: Reading, direction: Direction) -> Bool {
+  reading.load(direction) is some(load)
+    and @limit(direction) is some(limit)
+    and load * 10 >= limit * 9
+}
+
+// A loss is placed past the router only if the router was answering promptly at the time.
+fn Criteria.is_troubled_past_router(self, reading: Reading) -> Bool {
+  if reading.rise is none { return not @is_troubled(reading.router_rise) }
+  reading.past_router() is some(past) and past >= @threshold
+}
+
+pub fn Criteria.points_to_queue(self, reading: Reading, direction: Direction) -> Bool {
+  @is_troubled_past_router(reading) and @is_busy(reading, direction)
+}
+
+// Without a record of the traffic, the line can't be called idle.
+pub fn Criteria.points_farther_out(self, reading: Reading) -> Bool {
+  is_idle = reading.upload is not none
+    and not @is_busy(reading, :upload)
+    and reading.download is not none
+    and not @is_busy(reading, :download)
+  @is_troubled_past_router(reading) and is_idle
+}
+
+// What the probes saw during a rise: the readings from beyond the router, and the rise of each
+// probe to the router.
+pub data Rise { readings: List<Reading>, router_rises: List<Micros?> }
+
+// A step in the floor. `at_router` is how far the router's own delay moved the same way, and is
+// none if the router wasn't heard on both sides of the step.
+pub data Shift { before: Micros, after: Micros, at_router: Micros? }
+
+pub fn Shift.size(self) -> Micros { (@after - @before).abs() }
+
+pub type Evidence = rise(Rise) | shift(Shift)
+
+pub fn fits(cause: Cause, evidence: Evidence, criteria: Criteria) -> Bool {
+  match evidence {
+    :rise(rise) => fits_rise(cause, rise, criteria)
+    :shift(shift) => fits_shift(cause, shift)
+  }
+}
+
+fn fits_rise(cause: Cause, rise: Rise, criteria: Criteria) -> Bool {
+  if cause == :farther_out { return has_streak(rise.readings, criteria) }
+  witnesses(cause, rise, criteria) >= least_witnesses
+}
+
+// How many of a rise's probes speak for a cause.
+pub fn witnesses(cause: Cause, rise: Rise, criteria: Criteria) -> Int {
+  match cause {
+    :wireless => rise.router_rises.count(it => criteria.is_troubled(it))
+    :upload_queue => rise.readings.count(it => criteria.points_to_queue(it, :upload))
+    :download_queue => rise.readings.count(it => criteria.points_to_queue(it, :download))
+    :farther_out => rise.readings.count(it => criteria.points_farther_out(it))
+    :route_change => 0
+  }
+}
+
+fn has_streak(readings: [Reading], criteria: Criteria) -> Bool {
+  claim result == any end in least_streak..=readings.size {
+    every i in end - least_streak..end { criteria.points_farther_out(readings[i]) }
+  }
+
+  for end in least_streak..=readings.size {
+    if readings[end - least_streak..end].all(it => criteria.points_farther_out(it)) { return true }
+  }
+
+  false
+}
+
+// Both floors are estimates. So the larger the router's step is, the more has to be left over
+// before the route is blamed as well.
+fn fits_shift(cause: Cause, shift: Shift) -> Bool {
+  at_router = shift.at_router else return false
+  match cause {
+    :wireless => at_router >= least_step / 2
+    :route_change => shift.size() - at_router >= max(least_step, at_router) / 2
+    else => false
+  }
+}
+
+// Whether all of the trouble could have been between the laptop and the router, as far as the
+// router's probes can tell.
+pub spec fn could_be_local(evidence: Evidence) -> Bool {
+  match evidence {
+    :rise(rise) => every reading in rise.readings {
+      if reading.router_rise is some(near) { reading.rise is some(far) and far <= near }
+    }
+    :shift(shift) => if shift.at_router is some(near) {
+      (shift.after - shift.before).abs() <= near
+    } else {
+      true
+    }
+  }
+}
+
+pub fn causes_of(evidence: Evidence, criteria: Criteria) -> List<Cause> {
+  claim every cause: Cause { result.has(cause) == fits(cause, evidence, criteria) }
+  claim if could_be_local(evidence) {
+    every cause in result { cause == :wireless }
+  }
+
+  Cause.all.filter(cause => fits(cause, evidence, criteria))
+}
+
+// Evidence for a second cause never takes a label away.
+pub proof fn more_evidence_keeps_each_label(
+  rise: Rise,
+  longer: Rise,
+  criteria: Criteria,
+  cause: Cause,
+) {
+  require longer.readings.starts_with(rise.readings)
+  require longer.router_rises.starts_with(rise.router_rises)
+  claim if fits_rise(cause, rise, criteria) { fits_rise(cause, longer, criteria) }
+}
