@@ -13,15 +13,22 @@ const probes_per_block = 20
 pub data Plateau { span: Span, beyond: Micros, router: Micros? }
 
 // Some consecutive quiet probes. `spread` is how far the typical one is above the lowest.
-data Level { span: Span, low: Micros, spread: Micros }
+data Level { span: Span, low: Micros, spread: Micros, router_low: Micros? }
 
 // The plateaus cover the recording from end to end. There are none if no probe came back from
 // beyond the router.
 pub fn find_floor(recording: Recording) -> List<Plateau> {
   whole = recording.span()
   lowest = answers(recording.beyond).min() else return []
-  var levels = lasting_levels(steady_blocks(quiet_answers(recording)))
-  if levels.is_empty() { levels.push(Level { span: whole, low: lowest, spread: 0 }) }
+  var levels = lasting_levels(steady_blocks(quiet_answers(recording), recording.router))
+  if levels.is_empty() {
+    levels.push(Level {
+      span: whole,
+      low: lowest,
+      spread: 0,
+      router_low: answers(recording.router).min(),
+    })
+  }
 
   var plateaus = List<Plateau>(), from = whole.from
   for i, level in levels {
@@ -31,9 +38,7 @@ pub fn find_floor(recording: Recording) -> List<Plateau> {
       whole.to
     }
 
-    // Both floors come from the same stretch, so that rises above them can be compared.
-    router = answers(during(recording.router, level.span)).min()
-    plateaus.push(Plateau { span: Span { from, to }, beyond: level.low, router })
+    plateaus.push(Plateau { span: Span { from, to }, beyond: level.low, router: level.router_low })
     from = to
   }
 
@@ -66,21 +71,26 @@ fn is_over(rates: [Rate], at: Time, limit: Int) -> Bool {
 
 // Congestion and bad Wi-Fi lift the lowest probes too, but they scatter the rest, which a new route
 // doesn't. How much scatter is normal depends on the line.
-fn steady_blocks(probes: [Probe]) -> List<Level> {
+fn steady_blocks(probes: [Probe], router: [Probe]) -> List<Level> {
   var blocks = List<Level>()
   for chunk in probes.chunks(probes_per_block) {
-    if level_of(chunk) is some(block) { blocks.push(block) }
+    if level_of(chunk, router) is some(block) { blocks.push(block) }
   }
 
   usual_spread = median(blocks.map(block => block.spread)) else return []
   blocks.filter(block => block.spread <= 2 * usual_spread + 1000)
 }
 
-fn level_of(probes: [Probe]) -> Level? {
+fn level_of(probes: [Probe], router: [Probe]) -> Level? {
   times = answers(probes)
   low = try times.min()
   span = Span { from: (try probes.first()).at, to: (try probes.last()).at + 1 }
-  Level { span, low, spread: (try median(times)) - low }
+
+  // Both floors have to come from the same moments, or a rise at the router could lift just one of
+  // them, and look like a change of route.
+  candidates = during(router, span)
+  companions = probes.filter_map(probe => nearest(candidates, probe.at))
+  Level { span, low, spread: (try median(times)) - low, router_low: answers(companions).min() }
 }
 
 // Dropping a brief level can leave two alike side by side, so they're joined a second time.
@@ -95,7 +105,8 @@ fn join_alike(levels: [Level]) -> List<Level> {
     var next = level
     while joined.last() is some(last) and (last.low - next.low).abs() < least_step {
       span = Span { from: last.span.from, to: next.span.to }
-      next = Level { ..next, span, low: min(last.low, next.low) }
+      router_low = [last.router_low, next.router_low].filter_map(low => low).min()
+      next = Level { ..next, span, low: min(last.low, next.low), router_low }
       _ = joined.pop()
     }
 

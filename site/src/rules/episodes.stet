@@ -1,0 +1,140 @@
+// An episode is a stretch of slow or lost probes, or a step in the floor.
+import ./causes {
+  Cause, Criteria, Evidence, Rise, Shift, causes_of, could_be_local, fits, least_witnesses,
+}
+import ./floor { Plateau, plateau_at }
+import ./quantiles { median, percentile }
+import ./reading { Reading, rise_above }
+import ./recording { Micros, Probe, Recording, Span, Time, answers, during, minute, second }
+
+// Trouble that comes back within this time is part of the same episode.
+const longest_lull = 20 * second
+
+// The router's delay is compared over this long on each side of a step.
+const step_margin = 2 * minute
+
+pub type Episode {
+  pub readonly span: Span,
+  pub readonly evidence: Evidence,
+  pub readonly criteria: Criteria,
+  pub readonly causes: List<Cause>,
+}
+  // It's labeled with all of the causes that fit, and with no others.
+  claim every cause: Cause { @causes.has(cause) == fits(cause, @evidence, @criteria) }
+  // A rise that was already there at the router is blamed on nothing past it.
+  claim if could_be_local(@evidence) {
+    every cause in @causes { cause == :wireless }
+  }
+
+fn Episode.new(span: Span, take evidence: Evidence, criteria: Criteria) -> Episode {
+  causes = causes_of(evidence, criteria)
+  Episode { span, evidence, criteria, causes }
+}
+
+// When the rise began, or when the floor moved.
+pub fn Episode.start(self) -> Time {
+  if @evidence is :shift(_) { @span.middle() } else { @span.from }
+}
+
+// The highest rise, or the step, which is negative if the floor fell. It's none if nothing came
+// back.
+pub fn Episode.height(self) -> Micros? {
+  match @evidence {
+    :rise(rise) => rise.readings.filter_map(reading => reading.rise).max()
+    :shift(shift) => shift.after - shift.before
+  }
+}
+
+// A blip is trouble that's over before three probes have met it.
+pub data Findings { episodes: List<Episode> = [], blips: Int = 0 }
+
+pub fn find_episodes(
+  recording: Recording,
+  floor: [Plateau],
+  readings: [Reading],
+  criteria: Criteria,
+) -> Findings {
+  var found = Findings {}
+  for span in troubled_spans(recording, floor, readings, criteria) {
+    router_rises = during(recording.router, span).map(probe => router_rise(floor, probe))
+    rise = Rise { readings: during(readings, span), router_rises }
+    if is_blip(rise, criteria) {
+      found.blips += 1
+    } else {
+      found.episodes.push(Episode(span, :rise(rise), criteria))
+    }
+  }
+
+  for i in 1..floor.size {
+    at = floor[i].span.from
+    shift = measure_shift(recording.router, floor[i - 1], floor[i])
+    found.episodes.push(
+      Episode(Span { from: at - step_margin, to: at + step_margin }, :shift(shift), criteria)
+    )
+  }
+
+  found.episodes.sort_by(episode => episode.start())
+  found
+}
+
+// Where the router has no floor, none of its answers can be called a rise.
+fn router_rise(floor: [Plateau], probe: Probe) -> Micros? {
+  rise_above(plateau_at(floor, probe.at)?.router else (try probe.round_trip), probe)
+}
+
+fn is_blip(rise: Rise, criteria: Criteria) -> Bool {
+  rise.readings.count(reading => criteria.is_troubled(reading.rise)) < least_witnesses
+    and rise.router_rises.count(it => criteria.is_troubled(it)) < least_witnesses
+}
+
+fn troubled_spans(
+  recording: Recording,
+  floor: [Plateau],
+  readings: [Reading],
+  criteria: Criteria,
+) -> List<Span> {
+  far = readings.filter(reading => criteria.is_troubled(reading.rise))
+  near = recording.router.filter(probe => criteria.is_troubled(router_rise(floor, probe)))
+  times = far.map(reading => reading.at) + near.map(probe => probe.at)
+  pace = usual_pace(recording.beyond)
+
+  var spans = List<Span>()
+  for at in times.sorted() {
+    if edit spans.last() is some(last) and at - last.to <= max(longest_lull, 2 * pace) {
+      last.to = at + pace
+    } else {
+      spans.push(Span { from: at, to: at + pace })
+    }
+  }
+
+  spans
+}
+
+// The typical time from one probe to the next.
+pub fn usual_pace(probes: [Probe]) -> Int {
+  gaps = List.filled_by(max(0, probes.size - 1), i => probes[i + 1].at - probes[i].at)
+  median(gaps.filter(gap => gap > 0)) else second
+}
+
+fn measure_shift(router: [Probe], before: Plateau, after: Plateau) -> Shift {
+  Shift {
+    before: before.beyond,
+    after: after.beyond,
+    at_router: router_step(router, before, after),
+  }
+}
+
+// The router's step is measured both by its floors and by its probes close to the step. Either can
+// miss it, so the larger one counts.
+fn router_step(router: [Probe], before: Plateau, after: Plateau) -> Micros? {
+  at = after.span.from
+  just_before = try low_delay(router, Span { from: at - step_margin, to: at })
+  just_after = try low_delay(router, Span { from: at, to: at + step_margin })
+  between_floors = (try after.router) - (try before.router)
+  sign = if after.beyond > before.beyond { 1 } else { -1 }
+  max(0, max(sign * between_floors, sign * (just_after - just_before)))
+}
+
+fn low_delay(probes: [Probe], span: Span) -> Micros? {
+  percentile(answers(during(probes, span)), 25)
+}

@@ -1,0 +1,94 @@
+import random
+import ./fixtures { Tick, calm, hold, record }
+import ./survey { Survey }
+
+fn findings_in(ticks: [Tick]) -> Findings {
+  found = Survey(record(ticks))
+  found.findings(found.usual_criteria())
+}
+
+// Each episode's first second, its height in milliseconds and its causes.
+fn episodes_in(ticks: [Tick]) -> List<(Int, Int?, List<Cause>)> {
+  findings_in(ticks).episodes
+    .map(it => (it.start() / 1000, it.height().map(rise => rise / 1000), it.causes))
+}
+
+const wireless = Tick { router: 62, beyond: 80 }
+const backup = Tick { up: 20, beyond: 270 }
+
+test "each kind of trouble gets its own episode and cause" {
+  ticks = calm(400)
+    + hold(30, wireless)
+    + calm(60)
+    + hold(30, backup)
+    + calm(60)
+    + hold(30, Tick { beyond: 60 })
+    + calm(60)
+    + hold(30, Tick { beyond: none })
+  expect episodes_in(ticks) == [
+    (400, 60, [:wireless]),
+    (490, 250, [:upload_queue]),
+    (580, 40, [:farther_out]),
+    (670, none, [:farther_out]),
+  ]
+}
+
+test "bad Wi-Fi in the middle of a backup gives one episode with both causes" {
+  ticks = calm(400)
+    + hold(60, backup)
+    + hold(9, Tick { ..backup, router: 62, beyond: 330 })
+    + hold(60, backup)
+  expect episodes_in(ticks) == [(400, 310, [:wireless, :upload_queue])]
+}
+
+test "a lull of over twenty seconds ends an episode" {
+  expect episodes_in(calm(400) + hold(3, wireless) + calm(20) + hold(3, wireless)).size == 1
+  expect episodes_in(calm(400) + hold(3, wireless) + calm(21) + hold(3, wireless)).size == 2
+}
+
+test "trouble that only two probes meet is a blip" {
+  found = findings_in(calm(400) + hold(2, wireless) + calm(60) + [Tick { beyond: none }])
+  expect found.episodes.is_empty() and found.blips == 2
+}
+
+test "a floor that rises at the router too is wireless, on the way up and on the way down" {
+  moved = hold(600, Tick { router: 32, beyond: 50 })
+  expect episodes_in(calm(607) + moved + calm(600))
+    == [(607, 30, [:wireless]), (1207, -30, [:wireless])]
+  expect episodes_in(calm(607) + hold(600, Tick { beyond: 50 })) == [(607, 30, [:route_change])]
+}
+
+test "Wi-Fi that's quicker under load doesn't hide the router's part in a step" {
+  dozing = Tick { router: 6, beyond: 24 }
+  ticks = hold(71, dozing) + hold(101, Tick { up: 1 }) + hold(129, dozing) + calm(301)
+  expect episodes_in(ticks).map(it => it.2) == [[:wireless]]
+}
+
+// The two probes of a second are hit separately, so the one to the router is often the lucky one.
+test "erratic Wi-Fi is never put down to the provider" {
+  share_hit = each(0.03, 0.1, 0.2, 0.5, 1.0)
+  var rng = random.new(each(1..=4))
+  var ticks = calm(600)
+  for _ in 0..1200 {
+    near = if rng.chance(share_hit) { rng.below(200) } else { 0 }
+    far = if rng.chance(share_hit) { rng.below(200) } else { 0 }
+    ticks.push(Tick { router: 2 + near, beyond: 20 + far })
+  }
+
+  labels = episodes_in(ticks).flat_map(it => it.2)
+  expect not labels.is_empty() and labels.all(cause => cause == :wireless)
+}
+
+type Stay = Int where 1 <= it <= 500
+
+test "delay that's all at the router is never put past it, whatever its shape or the traffic" (
+  stays: [(Stay, u8, u8); 6],
+) {
+  ticks = stays.flat_map(((seconds, ms, up)) => hold(seconds, Tick {
+    router: 2 + Int(ms),
+    beyond: 20 + Int(ms),
+    up: Int(up),
+  }))
+
+  expect episodes_in(ticks).flat_map(it => it.2).all(cause => cause == :wireless)
+}
