@@ -3,9 +3,11 @@ import ./causes {
   Cause, Criteria, Evidence, Rise, Shift, causes_of, could_be_local, fits, least_witnesses,
 }
 import ./floor { Plateau, plateau_at }
-import ./quantiles { median, percentile }
+import ./quantiles { percentile }
 import ./reading { Reading, rise_above }
-import ./recording { Micros, Probe, Recording, Span, Time, answers, during, minute, second }
+import ./recording {
+  Micros, Probe, Recording, Span, Time, answers, during, minute, second, usual_pace,
+}
 
 // Trouble that comes back within this time is part of the same episode.
 const longest_lull = 20 * second
@@ -108,12 +110,6 @@ fn troubled_spans(
   }
 
   spans
-}
-
-// The typical time from one probe to the next.
-pub fn usual_pace(probes: [Probe]) -> Int {
-  gaps = List.filled_by(max(0, probes.size - 1), i => probes[i + 1].at - probes[i].at)
-  median(gaps.filter(gap => gap > 0)) else second
 }
 
 fn measure_shift(router: [Probe], before: Plateau, after: Plateau) -> Shift {

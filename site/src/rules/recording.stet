@@ -1,4 +1,5 @@
 // What a tester records: probes to the router, probes beyond it, and the traffic each way.
+import ./quantiles { median }
 
 // Milliseconds since the midnight before the recording began.
 pub type Time = Int
@@ -94,6 +95,12 @@ pub fn around<T: Timed>(items: [T], at: Time, reach: Size) -> [T] {
 
 pub fn nearest<T: Timed + Copy + Owned>(items: [T], at: Time) -> T? {
   around(items, at, 1).min_by(item => (item.time() - at).abs())
+}
+
+// The typical time from one item to the next, going by the first few hundred.
+pub fn usual_pace<T: Timed>(items: [T]) -> Int {
+  gaps = List.filled_by((items.size - 1).clamp(0, 500), i => items[i + 1].time() - items[i].time())
+  median(gaps.filter(gap => gap > 0)) else second
 }
 
 // The round trips of the probes that came back.
