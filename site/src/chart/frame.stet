@@ -27,7 +27,7 @@ pub fn round_top(highest: Int) -> Int {
   var unit = 100
   loop {
     for multiple in [10, 12, 16, 20, 24, 30, 40, 50, 60, 80] {
-      if multiple * unit > highest + highest / 20 { return multiple * unit }
+      if multiple * unit > highest + highest / 50 { return multiple * unit }
     }
 
     unit *= 10

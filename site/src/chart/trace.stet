@@ -11,7 +11,11 @@ pub data Mark { x: F64, low: Int, mean: Int, high: Int }
 // Each run of marks is drawn as one line. `losses` has the x of each column that lost a probe.
 pub data Trace { runs: List<List<Mark>> = [], losses: List<F64> = [] }
 
-pub fn Trace.highest(self) -> Int { @runs.flatten().map(mark => mark.high).max() else 0 }
+// How high a chart has to go. A freak spike is let run off the top, or it would flatten the rest.
+pub fn Trace.reach(self) -> Int {
+  marks = @runs.flatten()
+  min(marks.map(mark => mark.high).max() else 0, marks.map(mark => 4 * mark.mean).max() else 0)
+}
 
 // The line breaks where every probe was lost, and never dips toward zero there.
 pub fn trace_probes(probes: [Probe], span: Span, pace: Int) -> Trace {

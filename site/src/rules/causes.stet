@@ -1,7 +1,7 @@
 // Which causes the evidence fits. Each cause is tried by itself, so none can crowd out another.
 import ./floor { least_step }
 import ./reading { Reading }
-import ./recording { Direction, Micros }
+import ./recording { Direction, Micros, Time }
 
 pub table Cause  | label: Str {
   wireless       | "Wireless"
@@ -64,9 +64,11 @@ pub fn Criteria.points_farther_out(self, reading: Reading) -> Bool {
   @is_troubled_past_router(reading) and is_idle
 }
 
-// What the probes saw during a rise: the readings from beyond the router, and the rise of each
-// probe to the router.
-pub data Rise { readings: List<Reading>, router_rises: List<Micros?> }
+// A probe to the router, and how far it was above the router's floor.
+pub data RouterReading { at: Time, rise: Micros? }
+
+// What the probes saw during a rise, beyond the router and at it.
+pub data Rise { readings: List<Reading>, router: List<RouterReading> }
 
 // A step in the floor. `at_router` is how far the router's own delay moved the same way, and is
 // none if the router wasn't heard on both sides of the step.
@@ -85,18 +87,20 @@ pub fn fits(cause: Cause, evidence: Evidence, criteria: Criteria) -> Bool {
 
 fn fits_rise(cause: Cause, rise: Rise, criteria: Criteria) -> Bool {
   if cause == :farther_out { return has_streak(rise.readings, criteria) }
-  witnesses(cause, rise, criteria) >= least_witnesses
+  witness_times(cause, rise, criteria).size >= least_witnesses
 }
 
-// How many of a rise's probes speak for a cause.
-pub fn witnesses(cause: Cause, rise: Rise, criteria: Criteria) -> Int {
-  match cause {
-    :wireless => rise.router_rises.count(it => criteria.is_troubled(it))
-    :upload_queue => rise.readings.count(it => criteria.points_to_queue(it, :upload))
-    :download_queue => rise.readings.count(it => criteria.points_to_queue(it, :download))
-    :farther_out => rise.readings.count(it => criteria.points_farther_out(it))
-    :route_change => 0
+// The times of the probes that speak for a cause.
+pub fn witness_times(cause: Cause, rise: Rise, criteria: Criteria) -> List<Time> {
+  witnesses = match cause {
+    :wireless => return rise.router.filter(it => criteria.is_troubled(it.rise)).map(it => it.at)
+    :upload_queue => rise.readings.filter(it => criteria.points_to_queue(it, :upload))
+    :download_queue => rise.readings.filter(it => criteria.points_to_queue(it, :download))
+    :farther_out => rise.readings.filter(it => criteria.points_farther_out(it))
+    :route_change => return []
   }
+
+  witnesses.map(it => it.at)
 }
 
 fn has_streak(readings: [Reading], criteria: Criteria) -> Bool {
@@ -154,6 +158,6 @@ pub proof fn more_evidence_keeps_each_label(
   cause: Cause,
 ) {
   require longer.readings.starts_with(rise.readings)
-  require longer.router_rises.starts_with(rise.router_rises)
+  require longer.router.starts_with(rise.router)
   claim if fits_rise(cause, rise, criteria) { fits_rise(cause, longer, criteria) }
 }

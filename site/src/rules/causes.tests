@@ -6,7 +6,8 @@ const idle = Reading { at: 0, rise: 0, router_rise: 0, upload: 0, download: 0 }
 const slow = Reading { ..idle, rise: 15_000 }
 
 fn causes_for(readings: List<Reading>, router_rises: List<Micros?> = []) -> List<Cause> {
-  causes_of(:rise(Rise { readings, router_rises }), criteria)
+  router = router_rises.map(rise => RouterReading { at: 0, rise })
+  causes_of(:rise(Rise { readings, router }), criteria)
 }
 
 fn causes_for_step(before: Micros, after: Micros, at_router: Micros?) -> List<Cause> {

@@ -1,6 +1,7 @@
 // An episode is a stretch of slow or lost probes, or a step in the floor.
 import ./causes {
   Cause, Criteria, Evidence, Rise, Shift, causes_of, could_be_local, fits, least_witnesses,
+  witness_times, RouterReading,
 }
 import ./floor { Plateau, plateau_at }
 import ./quantiles { percentile }
@@ -47,8 +48,11 @@ pub fn Episode.height(self) -> Micros? {
   }
 }
 
+// A stretch of a rise in which one of its causes was at work.
+pub data Spell { cause: Cause, span: Span }
+
 // A blip is trouble that's over before three probes have met it.
-pub data Findings { episodes: List<Episode> = [], blips: Int = 0 }
+pub data Findings { episodes: List<Episode> = [], spells: List<Spell> = [], blips: Int = 0 }
 
 pub fn find_episodes(
   recording: Recording,
@@ -58,8 +62,9 @@ pub fn find_episodes(
 ) -> Findings {
   var found = Findings {}
   for span in troubled_spans(recording, floor, readings, criteria) {
-    router_rises = during(recording.router, span).map(probe => router_rise(floor, probe))
-    rise = Rise { readings: during(readings, span), router_rises }
+    router = during(recording.router, span)
+      .map(probe => RouterReading { at: probe.at, rise: router_rise(floor, probe) })
+    rise = Rise { readings: during(readings, span), router }
     if is_blip(rise, criteria) {
       found.blips += 1
     } else {
@@ -76,6 +81,7 @@ pub fn find_episodes(
   }
 
   found.episodes.sort_by(episode => episode.start())
+  found.spells = found.episodes.flat_map(episode => spells_of(episode, recording))
   found
 }
 
@@ -86,7 +92,7 @@ fn router_rise(floor: [Plateau], probe: Probe) -> Micros? {
 
 fn is_blip(rise: Rise, criteria: Criteria) -> Bool {
   rise.readings.count(reading => criteria.is_troubled(reading.rise)) < least_witnesses
-    and rise.router_rises.count(it => criteria.is_troubled(it)) < least_witnesses
+    and rise.router.count(reading => criteria.is_troubled(reading.rise)) < least_witnesses
 }
 
 fn troubled_spans(
@@ -98,10 +104,20 @@ fn troubled_spans(
   far = readings.filter(reading => criteria.is_troubled(reading.rise))
   near = recording.router.filter(probe => criteria.is_troubled(router_rise(floor, probe)))
   times = far.map(reading => reading.at) + near.map(probe => probe.at)
-  pace = usual_pace(recording.beyond)
+  join_times(times.sorted(), usual_pace(recording.beyond))
+}
 
+fn spells_of(episode: Episode, recording: Recording) -> List<Spell> {
+  :rise(rise) = episode.evidence else return []
+  episode.causes.flat_map(cause => {
+    times = witness_times(cause, rise, episode.criteria)
+    join_times(times, usual_pace(recording.beyond)).map(span => Spell { cause, span })
+  })
+}
+
+fn join_times(times: [Time], pace: Int) -> List<Span> {
   var spans = List<Span>()
-  for at in times.sorted() {
+  for at in times {
     if edit spans.last() is some(last) and at - last.to <= max(longest_lull, 2 * pace) {
       last.to = at + pace
     } else {

@@ -1,0 +1,119 @@
+// The charts that are stacked in the timeline, all over the same stretch of time.
+import ../chart/frame { Frame, percent_at, round_top, tick_step, time_ticks }
+import ../chart/paths
+import ../chart/stripes { patches, stripes }
+import ../chart/trace { Trace, trace_probes, trace_rates }
+import ../rules/causes { Cause, queue_cause }
+import ../rules/recording { Direction, Probe, minute, usual_pace }
+import ../session
+import ../words
+
+fn visible_trace(probes: [Probe]) -> Trace {
+  trace_probes(probes, session.visible, usual_pace(probes))
+}
+
+pub view DelayLanes() {
+  live beyond = visible_trace(session.study.recording.beyond)
+  live router = visible_trace(session.study.recording.router)
+
+  live painted = patches(session.findings.spells, session.visible)
+
+  // The router's lane is half as tall, so a millisecond is the same height in both.
+  live scale = Frame {
+    span: session.visible,
+    top: round_top(max(@beyond.reach(), 2 * @router.reach())),
+  }
+
+  live router_scale = Frame { ..@scale, top: @scale.top / 2 }
+
+  <Lane title="Beyond the router" unit="ms" top={@scale.top} class="beyond">
+    <path class="spread" d={paths.spread(@beyond, @scale)}/>
+    <clipPath id="under-delay"><path d={paths.area_under_mean(@beyond, @scale)}/></clipPath>
+    <g clip-path="url(#under-delay)">
+      <rect class="unexplained paint" width="1000" height="100"/>
+      for cause in Cause.all {
+        <path class="paint {cause.name}" d={stripes(@painted, cause)}/>
+      }
+    </g>
+    <path class="floor" d={paths.area_under_floor(session.study.floor, @scale)}/>
+    <ProbeLines probes={@beyond} scale={@scale}/>
+  </Lane>
+  <LossLane probes={@beyond} class="beyond"/>
+  <Lane title="To the router" unit="ms" top={@router_scale.top} class="router wireless">
+    <path class="spread" d={paths.spread(@router, @router_scale)}/>
+    <path class="paint" d={paths.area_under_mean(@router, @router_scale)}/>
+    <ProbeLines probes={@router} scale={@router_scale}/>
+  </Lane>
+  <LossLane probes={@router} class="router"/>
+}
+
+view ProbeLines(probes: Trace, scale: Frame) {
+  <path class="mean" d={paths.mean_line(probes, scale)}/>
+  <path class="dots" d={paths.mean_dots(probes, scale)}/>
+}
+
+view LossLane(probes: Trace, ...div) {
+  <div class="lane losses" ...>
+    <span class="lane-title">"lost"</span>
+    <svg class="plot" viewBox="0 0 1000 100" preserveAspectRatio="none" aria-hidden="true">
+      <path class="loss" d={paths.uprights(probes.losses)}/>
+    </svg>
+  </div>
+}
+
+pub view TrafficLane(direction: Direction) {
+  live pace = usual_pace(session.study.recording.rates(direction))
+  live speeds = trace_rates(session.study.recording.rates(direction), session.visible, @pace)
+
+  // The scale stays put, so that a trickle never looks like a full line.
+  live scale = Frame {
+    span: session.visible,
+    top: round_top(session.study.curves.get(direction).top_speed),
+  }
+
+  <Lane
+    title={direction.label}
+    unit="Mbit/s"
+    top={@scale.top}
+    class="traffic {queue_cause(direction).name}"
+  >
+    <path class="paint" d={paths.area_under_mean(@speeds, @scale)}/>
+    <path class="spread" d={paths.spread(@speeds, @scale)}/>
+    <path class="mean" d={paths.mean_line(@speeds, @scale)}/>
+    if session.criteria.limit(direction) is some(limit) {
+      <path class="guide" d="M{paths.point(0.0, @scale.y(limit))}H1000"/>
+    }
+  </Lane>
+}
+
+view Lane(title: Str, unit: Str, top: Int, children: view(), ...div) {
+  <div class="lane" ...>
+    <span class="lane-title">{title}</span>
+    <div class="plot ruled">
+      <svg
+        viewBox="0 0 1000 100"
+        preserveAspectRatio="none"
+        role="img"
+        aria-label="{title}, over time"
+      >
+        children()
+      </svg>
+      <span class="level top">"{words.thousandths(top)} {unit}"</span>
+      <span class="level half">{words.thousandths(top / 2)}</span>
+    </div>
+  </div>
+}
+
+pub view TimeAxis() {
+  shows_seconds = tick_step(session.visible) < minute
+
+  <div class="lane" aria-hidden="true">
+    <div class="plot axis">
+      for at in time_ticks(session.visible) {
+        <span style.left="{percent_at(session.visible, at)}%">
+          if shows_seconds { {words.time_of_day(at)} } else { {words.hours_and_minutes(at)} }
+        </span>
+      }
+    </div>
+  </div>
+}

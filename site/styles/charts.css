@@ -1,0 +1,38 @@
+/* Charts are stretched to fit, so their strokes mustn't scale and their labels are HTML. */
+.plot { position: relative; min-width: 0 }
+.plot > svg { position: absolute; inset: 0; width: 100%; height: 100% }
+.plot path { vector-effect: non-scaling-stroke; stroke-linecap: round; stroke-linejoin: round }
+
+.ruled {
+  border-bottom: 1px solid var(--floor);
+  background: linear-gradient(var(--rule) 1px, transparent 1px) 0 0 / 100% 50%;
+}
+
+.level, .axis { color: var(--muted-foreground); font-size: 0.7rem; white-space: nowrap }
+.level { position: absolute; left: 0; padding-right: 0.25rem; background: color-mix(in srgb, var(--panel) 75%, transparent) }
+.level.top { top: 1px }
+.level.half { top: calc(50% + 1px) }
+.axis { height: 1.2rem }
+.axis span { position: absolute; top: 0.2rem; translate: -50% }
+
+.paint { fill: var(--tone) }
+.floor { fill: var(--floor) }
+.spread { fill: var(--tone, var(--foreground)); opacity: 0.18 }
+.mean { fill: none; stroke: var(--tone, var(--foreground)); stroke-width: 1.1 }
+.dots { stroke: var(--tone, var(--foreground)); stroke-width: 4.5 }
+.guide { fill: none; stroke: var(--foreground); stroke-dasharray: 3 5; opacity: 0.55 }
+.plot .loss { stroke: var(--loss); stroke-width: 2; stroke-linecap: butt }
+
+.timeline { --gutter: 7.75rem }
+.lanes { position: relative }
+.lane { display: grid; grid-template-columns: var(--gutter) minmax(0, 1fr) }
+.lane > .plot { grid-column: 2 }
+.lane-title { align-self: center; font-size: 0.8rem; font-weight: 600 }
+.lane > .ruled { height: 3rem; margin-top: 0.5rem }
+.lane.beyond > .ruled { height: 11rem }
+.lane.router > .ruled { height: 5.5rem }
+.lane:not(.beyond) .level.half { display: none }
+.traffic .paint { opacity: 0.35 }
+
+.losses .lane-title { padding-right: 0.5rem; color: var(--loss); font-size: 0.7rem; font-weight: 400; line-height: 1; text-align: right }
+.losses .plot { width: 100%; height: 0.55rem; margin-top: 2px; background: color-mix(in srgb, var(--loss) 6%, transparent) }
