@@ -9,6 +9,3 @@ pub var study = Survey(first_sample.record())
 
 pub live criteria = @study.usual_criteria()
 pub live findings = @study.findings(@criteria)
-
-// The stretch of time that the charts show.
-pub live visible = @study.span

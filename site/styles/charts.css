@@ -36,3 +36,25 @@
 
 .losses .lane-title { padding-right: 0.5rem; color: var(--loss); font-size: 0.7rem; font-weight: 400; line-height: 1; text-align: right }
 .losses .plot { width: 100%; height: 0.55rem; margin-top: 2px; background: color-mix(in srgb, var(--loss) 6%, transparent) }
+
+.surface { position: absolute; inset: 0 0 0 var(--gutter); cursor: crosshair; touch-action: pan-y; user-select: none }
+.surface:active { cursor: grabbing }
+.cursor { position: absolute; inset-block: 0; border-left: 1px solid var(--muted-foreground); pointer-events: none }
+
+.readout {
+  position: absolute;
+  top: 0.75rem;
+  left: 0.75rem;
+  padding: 0.5rem 0.65rem;
+  border: 1px solid var(--rule);
+  border-radius: 0.4rem;
+  background: var(--panel);
+  box-shadow: 0 4px 14px #0002;
+  font-size: 0.78rem;
+  white-space: nowrap;
+}
+
+.flipped .readout { right: 0.75rem; left: auto }
+
+.overview { height: 0.9rem; margin: 0.4rem 0; background: var(--desk); cursor: pointer; touch-action: pan-y }
+.window { position: absolute; inset-block: -3px; min-width: 4px; border: 1.5px solid var(--foreground); border-radius: 3px }

@@ -16,3 +16,10 @@ body { background: var(--desk); font-variant-numeric: tabular-nums }
 }
 
 .panel h2 { margin: 0; font-size: 0.95rem }
+.panel > header { display: flex; flex-wrap: wrap; align-items: center; gap: 0.25rem 0.75rem; min-height: 1.9rem }
+.buttons { display: flex; align-items: center; gap: 0.25rem; margin-left: auto }
+.hint { margin: 0; font-size: 0.8rem }
+
+.facts { display: grid; grid-template-columns: auto auto; gap: 0.15rem 1rem; margin: 0 }
+.facts dt { margin: 0; color: var(--muted-foreground); font-size: inherit; font-weight: 400 }
+.facts dd { margin: 0; font-weight: 600; text-align: right }

@@ -6,21 +6,22 @@ import ../chart/trace { Trace, trace_probes, trace_rates }
 import ../rules/causes { Cause, queue_cause }
 import ../rules/recording { Direction, Probe, minute, usual_pace }
 import ../session
+import ../viewport
 import ../words
 
 fn visible_trace(probes: [Probe]) -> Trace {
-  trace_probes(probes, session.visible, usual_pace(probes))
+  trace_probes(probes, viewport.visible, usual_pace(probes))
 }
 
 pub view DelayLanes() {
   live beyond = visible_trace(session.study.recording.beyond)
   live router = visible_trace(session.study.recording.router)
 
-  live painted = patches(session.findings.spells, session.visible)
+  live painted = patches(session.findings.spells, viewport.visible)
 
   // The router's lane is half as tall, so a millisecond is the same height in both.
   live scale = Frame {
-    span: session.visible,
+    span: viewport.visible,
     top: round_top(max(@beyond.reach(), 2 * @router.reach())),
   }
 
@@ -63,11 +64,11 @@ view LossLane(probes: Trace, ...div) {
 
 pub view TrafficLane(direction: Direction) {
   live pace = usual_pace(session.study.recording.rates(direction))
-  live speeds = trace_rates(session.study.recording.rates(direction), session.visible, @pace)
+  live speeds = trace_rates(session.study.recording.rates(direction), viewport.visible, @pace)
 
   // The scale stays put, so that a trickle never looks like a full line.
   live scale = Frame {
-    span: session.visible,
+    span: viewport.visible,
     top: round_top(session.study.curves.get(direction).top_speed),
   }
 
@@ -105,12 +106,12 @@ view Lane(title: Str, unit: Str, top: Int, children: view(), ...div) {
 }
 
 pub view TimeAxis() {
-  shows_seconds = tick_step(session.visible) < minute
+  shows_seconds = tick_step(viewport.visible) < minute
 
   <div class="lane" aria-hidden="true">
     <div class="plot axis">
-      for at in time_ticks(session.visible) {
-        <span style.left="{percent_at(session.visible, at)}%">
+      for at in time_ticks(viewport.visible) {
+        <span style.left="{percent_at(viewport.visible, at)}%">
           if shows_seconds { {words.time_of_day(at)} } else { {words.hours_and_minutes(at)} }
         </span>
       }

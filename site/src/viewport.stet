@@ -1,0 +1,49 @@
+// Which stretch of time the charts show, and which moment is being pointed at.
+import ./chart/zoom
+import ./rules/recording { Span, Time }
+import ./session
+
+const glide_ms = 350.0
+
+// It's none while the whole recording is shown.
+var zoomed: Span? = none
+
+// How far across the charts the pointer is, from 0 to 1.
+var pointer: F64? = none
+
+pub live visible = @zoomed else session.study.span
+pub live can_zoom_in = @visible.length() > zoom.closest
+pub live can_zoom_out = @visible != session.study.span
+pub live cursor: Time? = if @pointer is some(share) { zoom.time_at(@visible, share) } else { none }
+
+pub fn point_at(share: F64?) { @pointer = share.map(it => it.clamp(0.0, 1.0)) }
+
+pub fn follow(grabbed: F64, dropped: F64, scale: F64) {
+  glide_to.stop()
+  @zoomed = zoom.follow(@visible, grabbed, dropped, scale, session.study.span)
+}
+
+pub fn magnify(scale: F64) { follow(0.5, 0.5, scale) }
+
+pub fn center_on(at: Time) {
+  glide_to.stop()
+  @zoomed = zoom.fit(at - @visible.length() / 2, @visible.length(), session.study.span)
+}
+
+pub fn show(span: Span) { glide_to(zoom.framed(span, session.study.span)) }
+
+action glide_to(target: Span) {
+  restart if running
+
+  start = @visible
+  if not Window.matches_media("(prefers-reduced-motion: reduce)") {
+    began = await Window.next_frame()
+    loop {
+      progress = (await Window.next_frame() - began) / glide_ms
+      if progress >= 1.0 { break }
+      @zoomed = zoom.between(start, target, progress * (2.0 - progress), session.study.span)
+    }
+  }
+
+  @zoomed = target
+}
