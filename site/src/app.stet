@@ -1,15 +1,15 @@
-import icons { Icon }
-import ./session
+import uploads
+import ./opening
+import ./views/masthead { Masthead }
 import ./views/timeline { Timeline }
 
 view Page() {
-  <div class="app">
-    <header class="masthead">
-      <h1><Icon name={icons.activity}/>"Delay Under Load"</h1>
-      <p>{session.title}</p>
-    </header>
-    <main class="bench">
-      <Timeline/>
-    </main>
+  <div>
+    <uploads.DropZone class="app" on.files={opening.open_files(value)}>
+      <Masthead/>
+      <main class="bench">
+        <Timeline/>
+      </main>
+    </uploads.DropZone>
   </div>
 }

@@ -1,5 +1,26 @@
 // What the page tests share.
-import test_tabs { BrowserTab, css, wait }
+import test_tabs { BrowserTab, css, open_tab, wait }
+import ./rules/fixtures { Tick }
+
+fn cell(number: Int?, otherwise: Str) -> Text { "{number else return otherwise}" }
+
+fn as_log(ticks: [Tick]) -> Text {
+  var log = "time,router_ms,beyond_ms,up_mbps,down_mbps\n"
+  for i, tick in ticks {
+    log.add("{i},{cell(tick.router, "lost")},{cell(tick.beyond, "lost")},")
+    log.add("{cell(tick.up, "")},{cell(tick.down, "")}\n")
+  }
+
+  log
+}
+
+// Opens the page, and drops a log of these seconds on it.
+pub fn open_with(ticks: [Tick]) -> BrowserTab {
+  tab = open_tab("/")
+  tab.add_file("bench.csv", "text/csv", as_log(ticks).bytes)
+  tab.drop_files(css("h1"), ["bench.csv"])
+  tab
+}
 
 // Clicks, and lets the view glide to where it's going.
 pub fn travel(tab: BrowserTab, target: Str) {

@@ -16,6 +16,12 @@ pub live can_zoom_in = @visible.length() > zoom.closest
 pub live can_zoom_out = @visible != session.study.span
 pub live cursor: Time? = if @pointer is some(share) { zoom.time_at(@visible, share) } else { none }
 
+pub fn reset() {
+  glide_to.stop()
+  @zoomed = none
+  @pointer = none
+}
+
 pub fn point_at(share: F64?) { @pointer = share.map(it => it.clamp(0.0, 1.0)) }
 
 pub fn follow(grabbed: F64, dropped: F64, scale: F64) {

@@ -1,9 +1,16 @@
 body { background: var(--desk); font-variant-numeric: tabular-nums }
 
-.app { max-width: 104rem; min-height: 100dvh; margin: 0 auto; padding: 0 1.25rem 2rem }
+.app { max-width: 104rem; min-height: 100dvh; margin: 0 auto; padding: 0 1.25rem 2rem; border: 0 }
+.app.dropping { outline: 3px dashed var(--primary); outline-offset: -6px }
 
 .masthead { display: flex; flex-wrap: wrap; align-items: center; gap: 0.5rem; padding: 0.75rem 0 }
 .masthead h1 { display: flex; align-items: center; gap: 0.5rem; margin: 0 1rem 0 0; font-size: 1.25rem }
+
+.source { min-width: 0; margin: 0; color: var(--muted-foreground); overflow-wrap: anywhere }
+.masthead .buttons { flex-wrap: wrap }
+
+.refusal { position: sticky; top: 0.5rem; z-index: 5; display: flex; align-items: center; margin-bottom: 0.75rem }
+.refusal p { flex: 1; margin: 0 }
 
 .bench { display: grid; gap: 0.75rem; grid-template-columns: minmax(0, 1fr) }
 

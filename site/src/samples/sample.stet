@@ -16,6 +16,8 @@ const deep_downlink = Link { capacity: 200.0, depth: 90.0, climb: 8.0 }
 const managed_uplink = Link { capacity: 19.0, depth: 3.0, climb: 18.0 }
 const managed_downlink = Link { capacity: 188.0, depth: 3.0, climb: 8.0 }
 
+pub fn Sample.full_title(self) -> Text { "Simulated: {@title}" }
+
 pub fn Sample.record(self) -> Recording {
   whole_day = Span { from: 0, to: day }
   match self {

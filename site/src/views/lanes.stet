@@ -4,6 +4,7 @@ import ../chart/paths
 import ../chart/stripes { patches, stripes }
 import ../chart/trace { Trace, trace_probes, trace_rates }
 import ../rules/causes { Cause, queue_cause }
+import ../rules/quantiles { steady_peak }
 import ../rules/recording { Direction, Probe, minute, usual_pace }
 import ../session
 import ../viewport
@@ -66,11 +67,10 @@ pub view TrafficLane(direction: Direction) {
   live pace = usual_pace(session.study.recording.rates(direction))
   live speeds = trace_rates(session.study.recording.rates(direction), viewport.visible, @pace)
 
-  // The scale stays put, so that a trickle never looks like a full line.
-  live scale = Frame {
-    span: viewport.visible,
-    top: round_top(session.study.curves.get(direction).top_speed),
-  }
+  // The scale doesn't shrink to fit the view, so that a trickle never looks like a full line.
+  live top_speed =
+    steady_peak(session.study.recording.rates(direction).map(rate => Int(rate.speed))) else 0
+  live scale = Frame { span: viewport.visible, top: round_top(max(@top_speed, @speeds.reach())) }
 
   <Lane
     title={direction.label}

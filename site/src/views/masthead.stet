@@ -1,0 +1,31 @@
+// The top of the page, which says what's open and opens something else.
+import icons { Icon }
+import uploads
+import widgets/menus
+import ../opening
+import ../samples/sample { Sample }
+import ../session
+
+pub view Masthead() {
+  <header class="masthead">
+    <h1><Icon name={icons.activity}/>"Delay Under Load"</h1>
+    <p class="source">{session.title}</p>
+    <div class="buttons">
+      <menus.Menu class="ghost">
+        view label() { <Icon name={icons.flask_conical}/>"Samples" }
+        for choice in Sample.all {
+          <menus.MenuItem on.click={opening.open_sample(choice)}>{choice.title}</menus.MenuItem>
+        }
+      </menus.Menu>
+      <uploads.FileButton class="primary" multiple={false} on.files={opening.open_files(value)}>
+        <Icon name={icons.folder_open}/>"Open a recording"
+      </uploads.FileButton>
+    </div>
+  </header>
+  if opening.refusal is some(reason) {
+    <div class="alert danger refusal">
+      <p role="alert">{reason}</p>
+      <button class="small" on.click={opening.dismiss()}>"Dismiss"</button>
+    </div>
+  }
+}
