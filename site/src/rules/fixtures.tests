@@ -15,6 +15,9 @@ pub fn hold(seconds: Size, tick: Tick) -> List<Tick> { List.filled(seconds, tick
 
 pub fn calm(seconds: Size) -> List<Tick> { hold(seconds, Tick {}) }
 
+// An upload at 8 Mbit/s, whose delay climbs by 20 ms a second to 200 ms above the floor.
+pub fn filling() -> List<Tick> { List.filled_by(10, i => Tick { up: 8, beyond: 40 + 20 * i }) }
+
 pub fn record(ticks: [Tick]) -> Recording {
   var made = Recording {}
   for i, tick in ticks {

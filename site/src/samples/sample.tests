@@ -1,5 +1,7 @@
 // The analysis never sees a sample's script, so these check that it finds what was planted.
 import ../rules/causes { Cause }
+import ../rules/ramp { find_ramp }
+import ../rules/recording { Direction }
 import ../rules/survey { Survey }
 
 // Each episode's causes, after its start to the nearest minute, written as 1215 for 12:15.
@@ -39,4 +41,14 @@ test "smart queues leave only the trouble that wasn't a queue's" {
   survey = Survey(Sample.smart_queues.record())
   expect survey.curves.upload.knee is none and survey.curves.download.knee is none
   expect story(survey).map(it => it.0) == [320, 600, 710, 1224, 1340, 1530, 1730, 2010, 2300]
+}
+
+test "the bench's queues are measured to within five percent" {
+  (direction, bytes, slope) =
+    each((Direction.upload, 640_000, 18_000), (Direction.download, 2_250_000, 8000))
+  survey = Survey(Sample.bench_test.record())
+  ramp = find_ramp(survey.readings[..720], direction, survey.usual_criteria())
+    else panic("there's a ramp")
+  expect (ramp.bytes() - bytes).abs() * 20 < bytes and ramp.is_full
+  expect (ramp.line.slope - slope).abs() * 20 < slope
 }

@@ -1,0 +1,130 @@
+// Measures a queue from the ramp that it draws as it fills. A probe waits for all that's ahead of
+// it to drain, so the delay times the line's speed is how much the queue holds.
+import ./causes { Criteria }
+import ./quantiles { median }
+import ./reading { Reading }
+import ./recording { Direction, Micros, Span, Time, second, usual_pace }
+
+// How long the wait past the router was, at a moment when the line was busy.
+pub data Sounding { at: Time, delay: Micros, speed: Int }
+
+pub data Ramp {
+  direction: Direction,
+  soundings: List<Sounding>,
+  // The part that the line is fitted to, from a tenth of the way up to nine tenths.
+  climb: Span,
+  line: Line,
+  depth: Micros,
+  speed: Int,
+  // Whether it leveled off. If it didn't, the queue may hold more.
+  is_full: Bool,
+  // Whether it filled between one probe and the next. If so, it may have filled faster.
+  is_sudden: Bool,
+}
+
+// It passes through `delay` at `at`, and climbs by `slope` microseconds a second.
+pub data Line { at: Time, delay: Micros, slope: Int }
+
+pub fn Line.delay_at(self, at: Time) -> Micros { @delay + @slope * (at - @at) / second }
+
+fn bytes_behind(delay: Micros, kbps: Int) -> Int { nearest_int(F64(delay) * F64(kbps) / 8000.0) }
+
+pub fn Ramp.bytes(self) -> Int { bytes_behind(@depth, @speed) }
+
+pub fn Ramp.bytes_per_second(self) -> Int { bytes_behind(@line.slope, @speed) }
+
+// The tallest climb among these readings that came with heavy traffic in one direction.
+pub fn find_ramp(readings: [Reading], direction: Direction, criteria: Criteria) -> Ramp? {
+  var best: Ramp? = none, best_gain = criteria.threshold - 1
+  for transfer in transfers(readings, direction, criteria) {
+    delays = without_spikes(transfer.map(sounding => sounding.delay))
+    (low, peak) = tallest_climb(delays)
+    if delays[peak] - delays[low] > best_gain {
+      best_gain = delays[peak] - delays[low]
+      best = measure(transfer[low..], delays[low..], peak - low, direction)
+    }
+  }
+
+  best
+}
+
+// The unbroken stretches in which the line was busy. None of them is empty.
+fn transfers(
+  readings: [Reading],
+  direction: Direction,
+  criteria: Criteria,
+) -> List<List<Sounding>> {
+  longest_gap = 5 * usual_pace(readings)
+  var found = List<List<Sounding>>(), goes_on_until: Time? = none
+  for reading in readings {
+    if not criteria.is_busy(reading, direction) {
+      goes_on_until = none
+      continue
+    }
+
+    (some(delay), some(speed)) = (reading.past_router(), reading.load(direction)) else continue
+    if not (goes_on_until is some(limit) and reading.at <= limit) { found.push([]) }
+    found[found.size - 1].push(Sounding { at: reading.at, delay, speed })
+    goes_on_until = reading.at + longest_gap
+  }
+
+  found
+}
+
+// Takes the median of each three neighbors, which removes a lone spike and leaves a ramp as it is.
+fn without_spikes(delays: [Micros]) -> List<Micros> {
+  List.filled_by(delays.size, i => median(delays.slice(i - 1, i + 2) else []) else delays[i])
+}
+
+// The positions of the low point and the later peak that are farthest apart in height.
+fn tallest_climb(delays: [Micros]) -> (Int, Int) {
+  var lowest = 0, low = 0, peak = 0
+  for i, delay in delays {
+    if delay < delays[lowest] { lowest = i }
+    if delay - delays[lowest] > delays[peak] - delays[low] { (low, peak) = (lowest, i) }
+  }
+
+  (low, peak)
+}
+
+// The soundings start at the low point. The ends of a ramp are rounded, so they're left out of the
+// fit.
+fn measure(soundings: [Sounding], delays: [Micros], peak: Int, direction: Direction) -> Ramp? {
+  tenth = (delays[peak] - delays[0]) / 10
+  near_the_top = delays[peak] - tenth
+  top = try delays.find_where(delay => delay >= near_the_top)
+  foot = try delays[..top].find_last_where(delay => delay <= delays[0] + tenth)
+
+  // A ramp that's still climbing also spends a while near its top, and a slow one spends longer.
+  time_at_top = delays.count(delay => delay >= near_the_top)
+  Ramp {
+    direction,
+    soundings: soundings[max(0, foot - 3)..min(soundings.size, 2 * top - foot + 3)],
+    climb: Span { from: soundings[foot].at, to: soundings[top].at + 1 },
+    line: try fit_line(soundings[foot..=top]),
+    depth: delays[peak],
+    speed: try median(soundings[top..=peak].map(sounding => sounding.speed)),
+    is_full: time_at_top >= 3 + (top - foot) / 4,
+    is_sudden: top - foot == 1,
+  }
+}
+
+// Least squares. It's none if the soundings were all taken at one time.
+fn fit_line(soundings: [Sounding]) -> Line? {
+  start = (try soundings.first()).at
+  count = F64(soundings.size)
+  mean_time = soundings.sum(it => F64(it.at - start)) / count
+  mean_delay = soundings.sum(it => F64(it.delay)) / count
+  offsets = soundings.map(it => (F64(it.at - start) - mean_time, F64(it.delay) - mean_delay))
+  variance = offsets.sum(((time, _)) => time * time)
+  if variance == 0.0 { return none }
+
+  slope = offsets.sum(((time, delay)) => time * delay) / variance
+  Line {
+    at: start,
+    delay: nearest_int(mean_delay - slope * mean_time),
+    slope: nearest_int(slope * F64(second)),
+  }
+}
+
+fn nearest_int(value: F64) -> Int { value.round().to_int() else panic("a measurement is finite") }

@@ -1,0 +1,43 @@
+import ./fixtures { Tick, calm, filling, hold, record }
+import ./survey { Survey }
+
+const criteria = Criteria { threshold: 15_000, upload_limit: 8000, download_limit: 100_000 }
+const full = Tick { up: 8, beyond: 220 }
+
+fn ramp_in(ticks: [Tick], direction: Direction = :upload) -> Ramp? {
+  find_ramp(Survey(record(calm(60) + ticks)).readings, direction, criteria)
+}
+
+test "200 ms at 8 Mbit/s is 200 kB, and 20 ms a second is 20 kB a second" {
+  ramp = ramp_in(filling() + hold(10, full)) else panic("there's a ramp")
+  expect (ramp.depth, ramp.speed, ramp.bytes()) == (200_000, 8000, 200_000)
+  expect (ramp.line.slope, ramp.bytes_per_second()) == (20_000, 20_000)
+  expect ramp.line.delay_at(64_000) == 100_000
+  expect ramp.is_full and not ramp.is_sudden
+}
+
+test "a ramp that's cut short isn't called full" {
+  expect ramp_in(filling() + calm(9)) is some(ramp) and not ramp.is_full
+}
+
+test "a jump between two probes is sudden" {
+  expect ramp_in(hold(10, full)) is some(ramp) and ramp.is_sudden and ramp.line.slope == 200_000
+}
+
+test "neither a lost probe nor a lone spike moves the measurement" {
+  var ticks = filling() + hold(10, full)
+  ticks[7].beyond = none
+  ticks[14].beyond = 900
+  expect ramp_in(ticks) is some(ramp) and ramp.line.slope == 20_000 and ramp.depth == 200_000
+}
+
+test "a ramp is no queue if it's at the router, or the line was idle that way" {
+  expect ramp_in(filling().map(tick => Tick { ..tick, router: tick.beyond })) is none
+  expect ramp_in(filling().map(tick => Tick { ..tick, up: 1 })) is none
+  expect ramp_in(filling(), direction: :download) is none
+}
+
+test "of two transfers, the one with the taller ramp is measured" {
+  small = hold(10, Tick { up: 8, beyond: 70 })
+  expect ramp_in(small + calm(30) + filling() + hold(5, full) + calm(30) + small)?.depth == 200_000
+}
