@@ -1,6 +1,7 @@
 @import "stet/look";
 @import "./styles/layout.css";
 @import "./styles/charts.css";
+@import "./styles/panels.css";
 
 @palette { color: #33518f; gray: cool; buttons: ink }
 

@@ -1,5 +1,6 @@
 import uploads
 import ./opening
+import ./views/inspector { Inspector }
 import ./views/masthead { Masthead }
 import ./views/timeline { Timeline }
 
@@ -9,6 +10,7 @@ view Page() {
       <Masthead/>
       <main class="bench">
         <Timeline/>
+        <Inspector/>
       </main>
     </uploads.DropZone>
   </div>

@@ -1,6 +1,6 @@
 // What the page tests share.
 import test_tabs { BrowserTab, css, open_tab, wait }
-import ./rules/fixtures { Tick }
+import ./rules/fixtures { Tick, calm, filling, hold }
 
 fn cell(number: Int?, otherwise: Str) -> Text { "{number else return otherwise}" }
 
@@ -35,4 +35,14 @@ pub fn outline(tab: BrowserTab, selector: Str) -> Text { tab.attribute(css(selec
 
 pub fn point_across(tab: BrowserTab, selector: Str, share: F64) {
   tab.point_at(css(selector), tab.bounding_box(css(selector)).width * share, 5.0)
+}
+
+// A thousand seconds. An upload fills its queue from second 400 to 500, with bad Wi-Fi from 440 to
+// 450. There's a blip at 600, and the provider is down from 700 to 750.
+pub fn mixed_trouble() -> List<Tick> {
+  full = Tick { up: 8, beyond: 220 }
+  upload =
+    filling() + hold(30, full) + hold(10, Tick { up: 8, router: 62, beyond: 280 }) + hold(50, full)
+  outage = hold(50, Tick { beyond: none })
+  calm(400) + upload + calm(100) + [Tick { beyond: 90 }] + calm(99) + outage + calm(250)
 }

@@ -2,6 +2,7 @@
 import ./files/probe_log { read_log }
 import ./rules/recording { Recording }
 import ./samples/sample { Sample }
+import ./selection
 import ./session
 import ./viewport
 
@@ -42,5 +43,6 @@ fn refuse(name: Str, reason: Str) { @refusal = "{name} wasn't opened. {reason}" 
 fn begin(title: Str, take opened: Recording) {
   @refusal = none
   viewport.reset()
+  selection.clear()
   session.replace_with(title, opened)
 }

@@ -23,18 +23,19 @@
 .guide { fill: none; stroke: var(--foreground); stroke-dasharray: 3 5; opacity: 0.55 }
 .plot .loss { stroke: var(--loss); stroke-width: 2; stroke-linecap: butt }
 
-.timeline { --gutter: 7.75rem }
+.timeline { --gutter: 8.25rem }
 .lanes { position: relative }
 .lane { display: grid; grid-template-columns: var(--gutter) minmax(0, 1fr) }
 .lane > .plot { grid-column: 2 }
 .lane-title { align-self: center; font-size: 0.8rem; font-weight: 600 }
+.lane-title small { display: block; color: var(--muted-foreground); font-size: 0.75rem; font-weight: 400 }
 .lane > .ruled { height: 3rem; margin-top: 0.5rem }
 .lane.beyond > .ruled { height: 11rem }
 .lane.router > .ruled { height: 5.5rem }
 .lane:not(.beyond) .level.half { display: none }
 .traffic .paint { opacity: 0.35 }
 
-.losses .lane-title { padding-right: 0.5rem; color: var(--loss); font-size: 0.7rem; font-weight: 400; line-height: 1; text-align: right }
+.losses .lane-title { padding-right: 0.5rem; color: var(--loss); font-size: 0.7rem; font-weight: 400; line-height: 1 }
 .losses .plot { width: 100%; height: 0.55rem; margin-top: 2px; background: color-mix(in srgb, var(--loss) 6%, transparent) }
 
 .surface { position: absolute; inset: 0 0 0 var(--gutter); cursor: crosshair; touch-action: pan-y; user-select: none }
@@ -58,3 +59,26 @@
 
 .overview { height: 0.9rem; margin: 0.4rem 0; background: var(--desk); cursor: pointer; touch-action: pan-y }
 .window { position: absolute; inset-block: -3px; min-width: 4px; border: 1.5px solid var(--foreground); border-radius: 3px }
+
+.swatch { display: inline-block; width: 0.55rem; height: 0.55rem; margin-right: 0.4rem; border-radius: 50%; background: var(--tone) }
+
+.cause-lanes { display: grid; gap: 2px; margin-top: 0.35rem }
+.cause-lanes .lane-title { font-size: 0.75rem; font-weight: 400; line-height: 0.95rem }
+.cause-lanes .plot { background: color-mix(in srgb, var(--desk) 60%, transparent) }
+
+.bar {
+  position: absolute;
+  inset-block: 0;
+  min-width: 5px;
+  min-height: 0;
+  padding: 0;
+  border-radius: 2px;
+  background: color-mix(in srgb, var(--tone) 25%, transparent);
+  cursor: pointer;
+}
+
+/* A short episode's bar is thin, so it takes clicks from a little way off. */
+.bar::after { content: ""; position: absolute; inset: 0 -5px }
+.bar.step { inset-block: calc(50% - 5px); min-width: 10px; background: var(--tone); translate: -50%; rotate: 45deg }
+.unexplained .bar { background: var(--tone) }
+.bar:hover, .bar[aria-pressed="true"] { box-shadow: 0 0 0 1.5px var(--foreground) }

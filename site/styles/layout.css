@@ -12,7 +12,7 @@ body { background: var(--desk); font-variant-numeric: tabular-nums }
 .refusal { position: sticky; top: 0.5rem; z-index: 5; display: flex; align-items: center; margin-bottom: 0.75rem }
 .refusal p { flex: 1; margin: 0 }
 
-.bench { display: grid; gap: 0.75rem; grid-template-columns: minmax(0, 1fr) }
+.bench { display: grid; gap: 0.75rem; grid-template-columns: minmax(0, 1fr) 22rem }
 
 .panel {
   min-width: 0;

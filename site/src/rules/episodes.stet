@@ -34,9 +34,16 @@ fn Episode.new(span: Span, take evidence: Evidence, criteria: Criteria) -> Episo
   Episode { span, evidence, criteria, causes }
 }
 
+pub fn Episode.is_shift(self) -> Bool { @evidence is :shift(_) }
+
+// An episode that fits no cause is filed under none.
+pub fn Episode.is_filed_under(self, heading: Cause?) -> Bool {
+  if heading is some(cause) { @causes.has(cause) } else { @causes.is_empty() }
+}
+
 // When the rise began, or when the floor moved.
 pub fn Episode.start(self) -> Time {
-  if @evidence is :shift(_) { @span.middle() } else { @span.from }
+  if @is_shift() { @span.middle() } else { @span.from }
 }
 
 // The highest rise, or the step, which is negative if the floor fell. It's none if nothing came
@@ -53,6 +60,24 @@ pub data Spell { cause: Cause, span: Span }
 
 // A blip is trouble that's over before three probes have met it.
 pub data Findings { episodes: List<Episode> = [], spells: List<Spell> = [], blips: Int = 0 }
+
+// How long a cause was at work, or for none, how long the unexplained rises lasted.
+pub fn Findings.time_under(self, heading: Cause?) -> Int {
+  if heading is none {
+    return @episodes
+      .filter(it => it.causes.is_empty() and not it.is_shift())
+      .sum(it => it.span.length())
+  }
+
+  @spells.filter(spell => spell.cause == heading).sum(spell => spell.span.length())
+}
+
+// The position of the highest episode that's filed under a heading.
+pub fn Findings.worst(self, heading: Cause?) -> Int? {
+  positions =
+    List.filled_by(@episodes.size, i => i).filter(i => @episodes[i].is_filed_under(heading))
+  positions.max_by(i => @episodes[i].height() else 0)
+}
 
 pub fn find_episodes(
   recording: Recording,

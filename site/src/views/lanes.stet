@@ -5,7 +5,8 @@ import ../chart/stripes { patches, stripes }
 import ../chart/trace { Trace, trace_probes, trace_rates }
 import ../rules/causes { Cause, queue_cause }
 import ../rules/quantiles { steady_peak }
-import ../rules/recording { Direction, Probe, minute, usual_pace }
+import ../rules/recording { Direction, Probe, during, minute, usual_pace }
+import ../rules/tally { Tally }
 import ../session
 import ../viewport
 import ../words
@@ -18,6 +19,8 @@ pub view DelayLanes() {
   live beyond = visible_trace(session.study.recording.beyond)
   live router = visible_trace(session.study.recording.router)
 
+  live beyond_tally = Tally.of(during(session.study.recording.beyond, viewport.visible))
+  live router_tally = Tally.of(during(session.study.recording.router, viewport.visible))
   live painted = patches(session.findings.spells, viewport.visible)
 
   // The router's lane is half as tall, so a millisecond is the same height in both.
@@ -28,7 +31,7 @@ pub view DelayLanes() {
 
   live router_scale = Frame { ..@scale, top: @scale.top / 2 }
 
-  <Lane title="Beyond the router" unit="ms" top={@scale.top} class="beyond">
+  <Lane title="Beyond the router" counted={@beyond_tally} unit="ms" top={@scale.top} class="beyond">
     <path class="spread" d={paths.spread(@beyond, @scale)}/>
     <clipPath id="under-delay"><path d={paths.area_under_mean(@beyond, @scale)}/></clipPath>
     <g clip-path="url(#under-delay)">
@@ -40,13 +43,19 @@ pub view DelayLanes() {
     <path class="floor" d={paths.area_under_floor(session.study.floor, @scale)}/>
     <ProbeLines probes={@beyond} scale={@scale}/>
   </Lane>
-  <LossLane probes={@beyond} class="beyond"/>
-  <Lane title="To the router" unit="ms" top={@router_scale.top} class="router wireless">
+  <LossLane probes={@beyond} counted={@beyond_tally} class="beyond"/>
+  <Lane
+    title="To the router"
+    counted={@router_tally}
+    unit="ms"
+    top={@router_scale.top}
+    class="router wireless"
+  >
     <path class="spread" d={paths.spread(@router, @router_scale)}/>
     <path class="paint" d={paths.area_under_mean(@router, @router_scale)}/>
     <ProbeLines probes={@router} scale={@router_scale}/>
   </Lane>
-  <LossLane probes={@router} class="router"/>
+  <LossLane probes={@router} counted={@router_tally} class="router"/>
 }
 
 view ProbeLines(probes: Trace, scale: Frame) {
@@ -54,9 +63,9 @@ view ProbeLines(probes: Trace, scale: Frame) {
   <path class="dots" d={paths.mean_dots(probes, scale)}/>
 }
 
-view LossLane(probes: Trace, ...div) {
+view LossLane(probes: Trace, counted: Tally, ...div) {
   <div class="lane losses" ...>
-    <span class="lane-title">"lost"</span>
+    <span class="lane-title">"{words.losses(counted)} lost"</span>
     <svg class="plot" viewBox="0 0 1000 100" preserveAspectRatio="none" aria-hidden="true">
       <path class="loss" d={paths.uprights(probes.losses)}/>
     </svg>
@@ -87,9 +96,12 @@ pub view TrafficLane(direction: Direction) {
   </Lane>
 }
 
-view Lane(title: Str, unit: Str, top: Int, children: view(), ...div) {
+view Lane(title: Str, unit: Str, top: Int, counted: Tally? = none, children: view(), ...div) {
   <div class="lane" ...>
-    <span class="lane-title">{title}</span>
+    <span class="lane-title">
+      {title}
+      if counted?.mean() is some(mean) { <small>"mean {words.delay(mean)}"</small> }
+    </span>
     <div class="plot ruled">
       <svg
         viewBox="0 0 1000 100"

@@ -4,9 +4,11 @@ import ../chart/frame { percent_at, percent_wide }
 import ../chart/stripes { patches, stripes }
 import ../chart/zoom { time_at }
 import ../rules/causes { Cause }
+import ../selection
 import ../session
 import ../viewport
 import ../words
+import ./cause_lanes { CauseLanes }
 import ./lanes { DelayLanes, TimeAxis, TrafficLane }
 import ./surface { Surface }
 
@@ -17,6 +19,7 @@ pub view Timeline() {
       <span class="muted hint">"Scroll or pinch to zoom, and drag to move."</span>
       <ZoomButtons/>
     </header>
+    <CauseLanes/>
     <div class="lanes">
       <DelayLanes/>
       <TrafficLane direction={:upload}/>
@@ -46,11 +49,7 @@ view ZoomButtons() {
     >
       <Icon name={icons.zoom_out}/>
     </button>
-    <button
-      class="small"
-      disabled={not viewport.can_zoom_out}
-      on.click={viewport.show(session.study.span)}
-    >
+    <button class="small" disabled={not viewport.can_zoom_out} on.click={selection.show_all()}>
       "Show all"
     </button>
   </div>

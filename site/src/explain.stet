@@ -1,0 +1,71 @@
+// Puts an episode's evidence into sentences.
+import ./rules/causes { Cause, Criteria, Rise, Shift, witness_times }
+import ./rules/episodes { Episode }
+import ./rules/recording { Direction }
+import ./words
+
+pub const no_cause = "Can't tell"
+
+pub fn labels(episode: Episode) -> List<Text> {
+  if episode.causes.is_empty() { [no_cause] } else { episode.causes.map(cause => "{cause.label}") }
+}
+
+pub fn headline(episode: Episode) -> Text {
+  if episode.evidence is :shift(shift) {
+    verb = if shift.after > shift.before { "rose" } else { "fell" }
+    return "The floor {verb} from {words.delay(shift.before)} to {words.delay(shift.after)}"
+  }
+
+  length = words.duration(episode.span.length())
+  height = episode.height() else return "Nothing came back from beyond the router for {length}"
+  "Up to {words.delay(height)} above the floor, for {length}"
+}
+
+pub fn reason(episode: Episode, cause: Cause) -> Text {
+  match episode.evidence {
+    :rise(rise) => reason_for_rise(rise, cause, episode.criteria)
+    :shift(shift) => reason_for_shift(shift, cause)
+  }
+}
+
+fn reason_for_rise(rise: Rise, cause: Cause, criteria: Criteria) -> Text {
+  count = witness_times(cause, rise, criteria).size.with_commas()
+  past = "{count} probes were held up or lost past the router"
+  match cause {
+    :wireless => "{count} probes were slow or lost on the way to the router itself. That part isn't the provider's."
+    :upload_queue => "{past}, while the upload ran at up to {top_speed(rise, :upload)}."
+    :download_queue => "{past}, while the download ran at up to {top_speed(rise, :download)}."
+    :farther_out | :route_change =>
+      "{past}, while this home's traffic was too light to fill a queue."
+  }
+}
+
+fn top_speed(rise: Rise, direction: Direction) -> Text {
+  words.speed(
+    rise.readings.filter_map(it => it.load(direction)).max() else panic("a queue has traffic")
+  )
+}
+
+fn reason_for_shift(shift: Shift, cause: Cause) -> Text {
+  at_router = shift.at_router else panic("a step has no cause unless the router was heard")
+  if cause == :wireless {
+    return "The delay to the router moved with it, by {words.delay(at_router)}, as when a laptop changes rooms."
+  }
+
+  "{words.delay(shift.size() - at_router)} of the step appeared past the router, and it lasted, as when the provider takes a new path."
+}
+
+// Why no cause could be named.
+pub fn doubt(episode: Episode) -> Text {
+  :rise(rise) = episode.evidence
+    else return "The router wasn't heard on both sides of the step, so the Wi-Fi can't be ruled in or out."
+
+  troubled = rise.readings.filter(reading => episode.criteria.is_troubled(reading.rise))
+  if troubled.any(reading => reading.router_rise is none) {
+    "Probes to the router were missing or lost, so the Wi-Fi can't be ruled in or out."
+  } else if troubled.any(reading => reading.upload is none or reading.download is none) {
+    "The traffic wasn't recorded, so a full queue can't be told from trouble farther out."
+  } else {
+    "The trouble was too slight or too scattered to place on either side of the router."
+  }
+}
