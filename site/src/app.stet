@@ -1,5 +1,6 @@
 import uploads
 import ./opening
+import ./views/gauge { Gauge }
 import ./views/inspector { Inspector }
 import ./views/masthead { Masthead }
 import ./views/timeline { Timeline }
@@ -11,6 +12,7 @@ view Page() {
       <main class="bench">
         <Timeline/>
         <Inspector/>
+        <Gauge/>
       </main>
     </uploads.DropZone>
   </div>

@@ -82,3 +82,10 @@
 .bar.step { inset-block: calc(50% - 5px); min-width: 10px; background: var(--tone); translate: -50%; rotate: 45deg }
 .unexplained .bar { background: var(--tone) }
 .bar:hover, .bar[aria-pressed="true"] { box-shadow: 0 0 0 1.5px var(--foreground) }
+
+.measured { position: absolute; inset-block: 0.5rem 0; border-inline: 1px dashed var(--floor); background: color-mix(in srgb, var(--foreground) 4%, transparent) }
+.measured span { position: absolute; top: 0.2rem; left: 50%; font-size: 0.75rem; font-weight: 600; white-space: nowrap; translate: -50% }
+
+.axis.ends { display: flex; justify-content: space-between; padding-top: 0.2rem }
+.axis.ends span { position: static; translate: none }
+.fit { stroke: var(--foreground); stroke-width: 1.5 }

@@ -27,3 +27,18 @@
 .total:enabled:hover { background: color-mix(in srgb, var(--tone) 10%, transparent) }
 .total span { color: var(--muted-foreground); text-align: right }
 .meter { grid-column: 1 / -1; height: 0.45rem; border-radius: 1rem; background: var(--tone) }
+
+.gauge { display: flex; flex-direction: column; outline: none }
+.gauge .plot { flex: 1; min-height: 6rem }
+.gauge .plot svg { overflow: visible; clip-path: inset(-4px) }
+.gauge .dots { stroke-width: 6 }
+.caveat { color: var(--muted-foreground) }
+
+.invitation { display: grid; flex: 1; place-content: center; gap: 0.5rem; text-align: center }
+.invitation > svg { width: 2rem; height: 2rem; margin: 0 auto; color: var(--floor) }
+.invitation p { margin: 0 0 0.25rem }
+
+.measures { display: grid; grid-template-columns: 1fr 1fr; gap: 0.75rem; margin: 0.15rem 0 0.6rem }
+.measures > div { display: block }
+.measures :is(dt, dd) { margin: 0; color: var(--muted-foreground); font-size: 0.8rem; font-weight: 400 }
+.measures dt + dd { color: var(--foreground); font-size: 1.5rem; font-weight: 700; line-height: 1.2 }

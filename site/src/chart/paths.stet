@@ -1,5 +1,6 @@
 // The outlines of what the charts draw, as SVG path data.
 import ../rules/floor { Plateau }
+import ../rules/ramp { Ramp }
 import ./frame { Frame, height }
 import ./trace { Mark, Trace }
 
@@ -57,4 +58,10 @@ pub fn area_under_floor(floor: [Plateau], frame: Frame) -> Text {
     .filter(plateau => plateau.span.overlaps(frame.span))
     .map(it => box(frame.x(it.span.from), frame.x(it.span.to), frame.y(it.beyond), height))
     .join("")
+}
+
+pub fn fitted_line(ramp: Ramp, frame: Frame) -> Text {
+  line(
+    [ramp.climb.from, ramp.climb.to].map(at => point(frame.x(at), frame.y(ramp.line.delay_at(at))))
+  )
 }

@@ -29,6 +29,10 @@ pub fn Line.delay_at(self, at: Time) -> Micros { @delay + @slope * (at - @at) / 
 
 fn bytes_behind(delay: Micros, kbps: Int) -> Int { nearest_int(F64(delay) * F64(kbps) / 8000.0) }
 
+pub fn Ramp.span(self) -> Span {
+  Span { from: @soundings[0].at, to: @soundings[@soundings.size - 1].at + 1 }
+}
+
 pub fn Ramp.bytes(self) -> Int { bytes_behind(@depth, @speed) }
 
 pub fn Ramp.bytes_per_second(self) -> Int { bytes_behind(@line.slope, @speed) }

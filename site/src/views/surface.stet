@@ -1,7 +1,8 @@
 // The sheet of glass over the lanes, which takes gestures and reads out the moment under the
 // pointer.
 import extra/gestures { Motion }
-import ../chart/frame { percent_at }
+import ../chart/frame { percent_at, percent_wide }
+import ../gauging
 import ../rules/floor { plateau_at }
 import ../rules/reading { speed_at }
 import ../rules/recording { Direction, Probe, Time, nearest, usual_pace }
@@ -40,6 +41,15 @@ pub view Surface() {
     on.wheel={turn_wheel(event)}
     on.keydown={if gestures.key(event, 1000.0, 1000.0) is some(motion) { follow(motion, 1000.0) }}
   >
+    if gauging.shown is some(measured) {
+      <div
+        class="measured"
+        style.left="{percent_at(viewport.visible, measured.climb.from)}%"
+        style.width="{percent_wide(viewport.visible, measured.climb)}%"
+      >
+        <span>"{words.change(measured.line.slope)}/s"</span>
+      </div>
+    }
     if viewport.cursor is some(at) { <Readout pointed={at}/> }
   </div>
 }

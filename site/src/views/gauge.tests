@@ -1,0 +1,45 @@
+import test_tabs { css }
+import ../bench { mixed_trouble, open_with, outline, travel }
+import ../rules/fixtures { Tick, calm, filling, hold }
+
+with test_tabs
+
+const full = Tick { up: 8, beyond: 220 }
+
+test "a ramp is measured once it's zoomed in on" {
+  tab = open_with(calm(1300) + filling() + hold(30, full) + calm(60))
+  expect tab.count(css(".measures")) == 0 and tab.count(css(".invitation button")) == 1
+  travel(tab, "Measure the upload queue")
+  expect tab.texts(css(".measures dt")) == ["Holds about", "Filled at"]
+  expect tab.texts(css(".measures dd"))
+    == ["200 kB", "200 ms × 8.0 Mbit/s", "20.0 ms/s", "20.0 kB a second"]
+  expect tab.count(css(".caveat")) == 0 and tab.is_visible("Episode 1 of 1")
+
+  // The chart is 20 seconds by 240 ms, and the line runs from 20 ms at 2 s to 180 ms at 10 s.
+  expect outline(tab, ".fit") == "M100,91.7 500,25.0h0"
+}
+
+test "a measurement says when it's only a lower bound" {
+  expect open_with(calm(60) + filling()).texts(css(".measures dt"))
+    == ["Holds at least", "Filled at"]
+  expect open_with(calm(60) + hold(9, full)).texts(css(".measures dt"))
+    == ["Holds about", "Filled at over"]
+}
+
+test "a measurement warns of the episode's other causes" {
+  tab = open_with(mixed_trouble())
+  expect tab.texts(css(".caveat"))
+    == ["This episode also fits “Wireless”, so these figures are rough."]
+}
+
+test "when both directions were busy, either can be measured" {
+  tab = open_with(calm(60) + (filling() + hold(9, full)).map(tick => Tick { ..tick, down: 80 }))
+  expect tab.texts(css(".measures dd"))[0] == "200 kB"
+  tab.click(css(".segmented button", text: "Download"))
+  expect tab.texts(css(".measures dd"))[0] == "2.00 MB"
+  expect tab.has_text(css(".caveat"), "Upload queue")
+}
+
+test "a calm recording has nothing to measure" {
+  expect open_with(calm(60)).is_visible("No queue was seen filling in this recording.")
+}
