@@ -11,6 +11,7 @@
   --panel: light-dark(#fff, #141922);
   --rule: light-dark(#dfe3ea, #29303d);
   --floor: light-dark(#a9b2c3, #4d586d);
+  --lit: light-dark(#ffd43b55, #ffd43b2e);
   --loss: light-dark(#d11a2a, #ff6b6b);
 }
 

@@ -1,7 +1,10 @@
 import uploads
 import ./opening
+import ./rules/recording { Direction }
+import ./session
 import ./views/gauge { Gauge }
 import ./views/inspector { Inspector }
+import ./views/knee_plot { KneePlot }
 import ./views/masthead { Masthead }
 import ./views/timeline { Timeline }
 
@@ -12,6 +15,11 @@ view Page() {
       <main class="bench">
         <Timeline/>
         <Inspector/>
+        <div class="knees">
+          for direction in Direction.all {
+            <KneePlot direction={direction} curve={session.study.curves.get(direction)}/>
+          }
+        </div>
         <Gauge/>
       </main>
     </uploads.DropZone>

@@ -1,6 +1,6 @@
 // Which stretch of time the charts show, and which moment is being pointed at.
 import ./chart/zoom
-import ./rules/recording { Span, Time }
+import ./rules/recording { Direction, Span, Time }
 import ./session
 
 const glide_ms = 350.0
@@ -10,6 +10,9 @@ var zoomed: Span? = none
 
 // How far across the charts the pointer is, from 0 to 1.
 var pointer: F64? = none
+
+// The speed that's being pointed at in a plot of delay against speed.
+var lit: (Direction, Int)? = none
 
 pub live visible = @zoomed else session.study.span
 pub live can_zoom_in = @visible.length() > zoom.closest
@@ -23,6 +26,15 @@ pub fn reset() {
 }
 
 pub fn point_at(share: F64?) { @pointer = share.map(it => it.clamp(0.0, 1.0)) }
+
+pub fn light_up(direction: Direction, speed: Int) { @lit = (direction, speed) }
+
+pub fn put_out_light() { @lit = none }
+
+pub fn lit_speed(direction: Direction) -> Int? {
+  (lit_direction, speed) = try @lit
+  if lit_direction == direction { speed } else { none }
+}
 
 pub fn follow(grabbed: F64, dropped: F64, scale: F64) {
   glide_to.stop()

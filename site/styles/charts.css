@@ -20,6 +20,7 @@
 .spread { fill: var(--tone, var(--foreground)); opacity: 0.18 }
 .mean { fill: none; stroke: var(--tone, var(--foreground)); stroke-width: 1.1 }
 .dots { stroke: var(--tone, var(--foreground)); stroke-width: 4.5 }
+.lit { fill: var(--lit) }
 .guide { fill: none; stroke: var(--foreground); stroke-dasharray: 3 5; opacity: 0.55 }
 .plot .loss { stroke: var(--loss); stroke-width: 2; stroke-linecap: butt }
 
@@ -89,3 +90,9 @@
 .axis.ends { display: flex; justify-content: space-between; padding-top: 0.2rem }
 .axis.ends span { position: static; translate: none }
 .fit { stroke: var(--foreground); stroke-width: 1.5 }
+
+@media (width < 44rem) {
+  .timeline { --gutter: 6.25rem }
+  .lane .lane-title { font-size: 0.65rem }
+  .timeline .axis span:nth-child(even) { display: none }
+}

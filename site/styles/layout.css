@@ -30,3 +30,15 @@ body { background: var(--desk); font-variant-numeric: tabular-nums }
 .facts { display: grid; grid-template-columns: auto auto; gap: 0.15rem 1rem; margin: 0 }
 .facts dt { margin: 0; color: var(--muted-foreground); font-size: inherit; font-weight: 400 }
 .facts dd { margin: 0; font-weight: 600; text-align: right }
+
+@media (width < 68rem) {
+  .bench { grid-template-columns: repeat(2, minmax(0, 1fr)); grid-auto-flow: dense }
+  .timeline, .knees { grid-column: 1 / -1 }
+}
+
+@media (width < 44rem) {
+  .app { padding-inline: 0.6rem }
+  .bench { grid-template-columns: minmax(0, 1fr) }
+  .panel { padding-inline: 0.75rem }
+  .masthead .buttons { margin-left: 0 }
+}

@@ -42,3 +42,16 @@
 .measures > div { display: block }
 .measures :is(dt, dd) { margin: 0; color: var(--muted-foreground); font-size: 0.8rem; font-weight: 400 }
 .measures dt + dd { color: var(--foreground); font-size: 1.5rem; font-weight: 700; line-height: 1.2 }
+
+.knees { display: grid; grid-template-columns: repeat(auto-fit, minmax(min(19rem, 100%), 1fr)); gap: 0.75rem }
+.knee { display: flex; flex-direction: column }
+.knee .ruled { flex: 1; min-height: 9.5rem; cursor: crosshair }
+.knee svg { overflow: visible }
+.knee .spread { opacity: 0.08 }
+.knee .dots { stroke-width: 3.5 }
+.knee .elsewhere { stroke: var(--rule) }
+.knee .in-view { opacity: 0.85 }
+.knee .median { fill: none; stroke: var(--foreground); stroke-width: 1.5 }
+.knee .pointed { stroke: var(--foreground); stroke-width: 10 }
+.knee .unit { right: 0; translate: none }
+.knee .hint { min-height: 2lh }

@@ -1,8 +1,9 @@
 // The outlines of what the charts draw, as SVG path data.
 import ../rules/floor { Plateau }
 import ../rules/ramp { Ramp }
-import ./frame { Frame, height }
-import ./trace { Mark, Trace }
+import ../rules/recording { Span }
+import ./frame { Frame, height, width }
+import ./trace { Mark, Trace, column_count }
 
 pub fn point(x: F64, y: F64) -> Text { "{x.to_fixed(0)},{y.to_fixed(1)}" }
 
@@ -64,4 +65,11 @@ pub fn fitted_line(ramp: Ramp, frame: Frame) -> Text {
   line(
     [ramp.climb.from, ramp.climb.to].map(at => point(frame.x(at), frame.y(ramp.line.delay_at(at))))
   )
+}
+
+// Shades the times at which the trace reached a value.
+pub fn times_reaching(value: Int, trace: Trace, span: Span, pace: Int) -> Text {
+  half = width * max(1.0 / F64(column_count), F64(pace) / F64(span.length())) / 2.0
+  reaching = trace.runs.flatten().filter(mark => mark.high >= value)
+  reaching.map(mark => box(mark.x - half, mark.x + half, 0.0, height)).join("")
 }

@@ -15,6 +15,17 @@ fn visible_trace(probes: [Probe]) -> Trace {
   trace_probes(probes, viewport.visible, usual_pace(probes))
 }
 
+fn visible_rates(direction: Direction) -> Trace {
+  rates = session.study.recording.rates(direction)
+  trace_rates(rates, viewport.visible, usual_pace(rates))
+}
+
+live lit_times = Direction.all.filter_map(direction => {
+  speed = try viewport.lit_speed(direction)
+  pace = usual_pace(session.study.recording.rates(direction))
+  paths.times_reaching(speed, visible_rates(direction), viewport.visible, pace)
+}).join("")
+
 pub view DelayLanes() {
   live beyond = visible_trace(session.study.recording.beyond)
   live router = visible_trace(session.study.recording.router)
@@ -73,8 +84,7 @@ view LossLane(probes: Trace, counted: Tally, ...div) {
 }
 
 pub view TrafficLane(direction: Direction) {
-  live pace = usual_pace(session.study.recording.rates(direction))
-  live speeds = trace_rates(session.study.recording.rates(direction), viewport.visible, @pace)
+  live speeds = visible_rates(direction)
 
   // The scale doesn't shrink to fit the view, so that a trickle never looks like a full line.
   live top_speed =
@@ -109,6 +119,7 @@ view Lane(title: Str, unit: Str, top: Int, counted: Tally? = none, children: vie
         role="img"
         aria-label="{title}, over time"
       >
+        <path class="lit" d={@lit_times}/>
         children()
       </svg>
       <span class="level top">"{words.thousandths(top)} {unit}"</span>

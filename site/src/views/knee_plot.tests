@@ -1,0 +1,44 @@
+import test_tabs { css, wait }
+import ../bench { open_with, outline, period, point_across }
+import ../rules/fixtures { Tick, calm, hold }
+
+with test_tabs
+
+// A thousand seconds, in which the upload is stepped up from second 800.
+fn stairs() -> List<Tick> {
+  steps = [(12, 20), (16, 20), (18, 50), (20, 110)]
+  calm(800) + steps.flat_map(((up, beyond)) => hold(10, Tick { up, beyond })) + calm(160)
+}
+
+test "the plot marks the knee, and colors only the probes in view" {
+  tab = open_with(stairs())
+  expect tab.texts(css(".knee h2"))
+    == ["Upload delay starts climbing at 18.0 Mbit/s", "Download delay stays flat up to 0.0 Mbit/s"]
+
+  // The axes go to 24 Mbit/s and 100 ms.
+  expect outline(tab, ".knee .guide") == "M750,0V100"
+  expect outline(tab, ".knee.upload_queue .median")
+    == "M0,100.0 500,100.0 667,100.0 750,70.0 833,10.0h0"
+  expect outline(tab, ".knee.upload_queue .in-view").ends_with("M750,70.0h0M833,10.0h0")
+  tab.click("Zoom in")
+  expect outline(tab, ".knee.upload_queue .in-view") == "M0,100.0h0"
+}
+
+test "a knee among speeds that weren't tried is given as a range" {
+  tab = open_with(calm(60) + hold(9, Tick { down: 200, beyond: 90 }))
+  expect tab.is_visible("Download delay starts climbing between 0.0 Mbit/s and 200 Mbit/s")
+}
+
+test "the timeline and the plot each point into the other" {
+  tab = open_with(stairs())
+  point_across(tab, ".surface", 0.825)
+  expect outline(tab, ".knee.upload_queue .pointed") == "M750,70.0h0"
+
+  point_across(tab, ".knee.upload_queue .ruled", 0.8)
+  expect outline(tab, ".lane.beyond .lit")
+    == [830, 832, 834, 836, 838].map(x => "M{x},0.0H{x + 2}V100.0H{x}Z").join("")
+  tab.pointer_down()
+  tab.pointer_up()
+  wait(1s)
+  expect period(tab) == "00:13:05 to 00:14:34"
+}
