@@ -45,7 +45,7 @@ pub fn best_example(direction: Direction) -> Example? {
 }
 
 // A ramp's foot is under the threshold, so it comes a little before its episode.
-fn ramp_of(episode: Episode, direction: Direction) -> Ramp? {
+pub fn ramp_of(episode: Episode, direction: Direction) -> Ramp? {
   if not episode.causes.has(queue_cause(direction)) { return none }
   from = episode.span.from - 10 * usual_pace(session.study.readings)
   found = try find_ramp(

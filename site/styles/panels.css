@@ -13,6 +13,8 @@
   background: color-mix(in srgb, var(--tone) 9%, transparent);
 }
 
+.reasons button { margin: 0.5rem 0 0.2rem }
+
 .totals { display: grid; margin: 0 -0.5rem }
 
 .total {
@@ -54,4 +56,4 @@
 .knee .median { fill: none; stroke: var(--foreground); stroke-width: 1.5 }
 .knee .pointed { stroke: var(--foreground); stroke-width: 10 }
 .knee .unit { right: 0; translate: none }
-.knee .hint { min-height: 2lh }
+.knee .hint { min-height: 2lh; margin: 0.25rem 0 -0.5rem }

@@ -15,23 +15,31 @@ pub data Axes { top_speed: Int, top_delay: Int }
 
 pub fn Axes.new(curve: Curve) -> Axes {
   highest = steady_peak(curve.points.map(point => point.delay)) else 0
-  Axes { top_speed: round_top(curve.top_speed), top_delay: round_top(max(highest, least_delay_shown)) }
+  Axes {
+    top_speed: round_top(curve.top_speed),
+    top_delay: round_top(max(highest, least_delay_shown)),
+  }
 }
 
 pub fn Axes.x(self, speed: Int) -> F64 { width * F64(min(speed, @top_speed)) / F64(@top_speed) }
 
-pub fn Axes.y(self, delay: Int) -> F64 { height * (1.0 - F64(min(delay, @top_delay)) / F64(@top_delay)) }
+// Delay is on a square-root scale, so that a tall queue doesn't flatten the start of the climb.
+pub fn Axes.y(self, delay: Int) -> F64 {
+  height * (1.0 - (F64(min(delay, @top_delay)) / F64(@top_delay)).sqrt())
+}
 
 pub fn Axes.place(self, speed: Int, delay: Int) -> Text { paths.point(@x(speed), @y(delay)) }
 
-pub fn Axes.speed_at(self, share: F64) -> Int { (share * F64(@top_speed)).to_int_clamped(0, @top_speed) }
+pub fn Axes.speed_at(self, share: F64) -> Int {
+  (share * F64(@top_speed)).to_int_clamped(0, @top_speed)
+}
 
 pub fn cloud(points: [Point], axes: Axes) -> Text {
   var is_drawn = List.filled((grid_columns + 1) * (grid_rows + 1), false)
   var places = List<Text>()
   for point in points {
     column = min(point.speed * grid_columns / axes.top_speed, grid_columns)
-    row = min(point.delay * grid_rows / axes.top_delay, grid_rows)
+    row = (axes.y(point.delay) / height * F64(grid_rows)).to_int_clamped(0, grid_rows)
     if not replace(edit is_drawn[row * (grid_columns + 1) + column], true) {
       places.push(axes.place(point.speed, point.delay))
     }
@@ -42,5 +50,8 @@ pub fn cloud(points: [Point], axes: Axes) -> Text {
 
 // The point nearest to a place that's given as shares of the plot's width and height.
 pub fn point_near(points: [Point], axes: Axes, across: F64, down: F64) -> Point? {
-  points.min_by(point => (axes.x(point.speed) / width - across).abs() + (axes.y(point.delay) / height - down).abs())
+  points.min_by(
+    point => (axes.x(point.speed) / width - across).abs()
+      + (axes.y(point.delay) / height - down).abs()
+  )
 }

@@ -7,8 +7,6 @@ import ./frame { height, width }
 import ./paths { box }
 import ./trace { column_count }
 
-const stripe_count = 32
-
 // Neighboring columns that have the same causes.
 pub data Patch { left: F64, right: F64, causes: List<Cause> }
 
@@ -33,7 +31,7 @@ pub fn patches(spells: [Spell], span: Span) -> List<Patch> {
   found
 }
 
-pub fn stripes(painted: [Patch], cause: Cause) -> Text {
+pub fn stripes(painted: [Patch], cause: Cause, stripe_count: Int = 32) -> Text {
   var boxes = List<Text>()
   for patch in painted {
     turn = patch.causes.find(cause) else continue

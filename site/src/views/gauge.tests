@@ -43,3 +43,11 @@ test "when both directions were busy, either can be measured" {
 test "a calm recording has nothing to measure" {
   expect open_with(calm(60)).is_visible("No queue was seen filling in this recording.")
 }
+
+test "an episode leads to its own ramp, though another is steeper" {
+  small = hold(9, Tick { up: 8, beyond: 70 })
+  tab = open_with(calm(400) + small + calm(400) + hold(9, full) + calm(60))
+  tab.click("Next episode")
+  travel(tab, "Zoom to the upload ramp")
+  expect tab.texts(css(".measures dd"))[0] == "50.0 kB"
+}

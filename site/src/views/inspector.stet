@@ -1,9 +1,10 @@
 // Explains the chosen episode, or sums up the whole recording while none is chosen.
 import icons { Icon }
 import ../explain
-import ../rules/causes { Cause }
+import ../gauging
+import ../rules/causes { Cause, queue_cause }
 import ../rules/episodes { Episode }
-import ../rules/recording { during }
+import ../rules/recording { Direction, during }
 import ../rules/tally { Tally }
 import ../selection
 import ../session
@@ -67,7 +68,17 @@ view Account(episode: Episode) {
   </div>
   <ul class="reasons">
     for cause in episode.causes {
-      <li class={cause.name}><b>{cause.label}</b><p>{explain.reason(episode, cause)}</p></li>
+      <li class={cause.name}>
+        <b>{cause.label}</b>
+        <p>{explain.reason(episode, cause)}</p>
+        for direction in Direction.all {
+          if cause == queue_cause(direction) and gauging.ramp_of(episode, direction) is not none {
+            <button class="small" on.click={gauging.go_to_example(direction)}>
+              "Zoom to the {direction.name} ramp"
+            </button>
+          }
+        }
+      </li>
     }
     if episode.causes.is_empty() {
       <li class="unexplained"><b>{explain.no_cause}</b><p>{explain.doubt(episode)}</p></li>

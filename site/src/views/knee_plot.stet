@@ -25,6 +25,7 @@ pub view KneePlot(direction: Direction, curve: Curve) {
     <header><h2>{verdict(direction, curve)}</h2></header>
     <div
       class="plot ruled"
+      role="presentation"
       on.pointermove={viewport.light_up(direction, @axes.speed_at(event.x / event.width))}
       on.pointerleave={viewport.put_out_light()}
       on.click={visit(event)}
@@ -51,7 +52,7 @@ pub view KneePlot(direction: Direction, curve: Curve) {
         <path class="pointed" d={pointed_dot(curve, @axes)}/>
       </svg>
       <span class="level top">"{words.thousandths(@axes.top_delay)} ms past the router"</span>
-      <span class="level half">{words.thousandths(@axes.top_delay / 2)}</span>
+      <span class="level half">"{words.thousandths(@axes.top_delay / 4)} (square-root scale)"</span>
     </div>
     <div class="plot axis" aria-hidden="true">
       for quarter in 0..4 {

@@ -15,11 +15,11 @@ test "the plot marks the knee, and colors only the probes in view" {
   expect tab.texts(css(".knee h2"))
     == ["Upload delay starts climbing at 18.0 Mbit/s", "Download delay stays flat up to 0.0 Mbit/s"]
 
-  // The axes go to 24 Mbit/s and 100 ms.
+  // The axes go to 24 Mbit/s and 100 ms. The square roots of 0.3 and 0.9 are 0.548 and 0.949.
   expect outline(tab, ".knee .guide") == "M750,0V100"
   expect outline(tab, ".knee.upload_queue .median")
-    == "M0,100.0 500,100.0 667,100.0 750,70.0 833,10.0h0"
-  expect outline(tab, ".knee.upload_queue .in-view").ends_with("M750,70.0h0M833,10.0h0")
+    == "M0,100.0 500,100.0 667,100.0 750,45.2 833,5.1h0"
+  expect outline(tab, ".knee.upload_queue .in-view").ends_with("M750,45.2h0M833,5.1h0")
   tab.click("Zoom in")
   expect outline(tab, ".knee.upload_queue .in-view") == "M0,100.0h0"
 }
@@ -32,7 +32,7 @@ test "a knee among speeds that weren't tried is given as a range" {
 test "the timeline and the plot each point into the other" {
   tab = open_with(stairs())
   point_across(tab, ".surface", 0.825)
-  expect outline(tab, ".knee.upload_queue .pointed") == "M750,70.0h0"
+  expect outline(tab, ".knee.upload_queue .pointed") == "M750,45.2h0"
 
   point_across(tab, ".knee.upload_queue .ruled", 0.8)
   expect outline(tab, ".lane.beyond .lit")

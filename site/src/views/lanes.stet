@@ -20,11 +20,13 @@ fn visible_rates(direction: Direction) -> Trace {
   trace_rates(rates, viewport.visible, usual_pace(rates))
 }
 
-live lit_times = Direction.all.filter_map(direction => {
-  speed = try viewport.lit_speed(direction)
-  pace = usual_pace(session.study.recording.rates(direction))
-  paths.times_reaching(speed, visible_rates(direction), viewport.visible, pace)
-}).join("")
+live lit_times = Direction.all
+  .filter_map(direction => {
+    speed = try viewport.lit_speed(direction)
+    pace = usual_pace(session.study.recording.rates(direction))
+    paths.times_reaching(speed, visible_rates(direction), viewport.visible, pace)
+  })
+  .join("")
 
 pub view DelayLanes() {
   live beyond = visible_trace(session.study.recording.beyond)

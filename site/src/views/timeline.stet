@@ -78,7 +78,7 @@ view Overview() {
     >
       <svg viewBox="0 0 1000 100" preserveAspectRatio="none">
         for cause in Cause.all {
-          <path class="paint {cause.name}" d={stripes(@painted, cause)}/>
+          <path class="paint {cause.name}" d={stripes(@painted, cause, stripe_count: 4)}/>
         }
       </svg>
       <div
