@@ -2,6 +2,7 @@ import uploads
 import ./opening
 import ./rules/recording { Direction }
 import ./session
+import ./views/episode_table { EpisodeTable }
 import ./views/gauge { Gauge }
 import ./views/inspector { Inspector }
 import ./views/knee_plot { KneePlot }
@@ -21,6 +22,7 @@ view Page() {
           }
         </div>
         <Gauge/>
+        <EpisodeTable/>
       </main>
     </uploads.DropZone>
   </div>

@@ -57,3 +57,15 @@
 .knee .pointed { stroke: var(--foreground); stroke-width: 10 }
 .knee .unit { right: 0; translate: none }
 .knee .hint { min-height: 2lh; margin: 0.25rem 0 -0.5rem }
+
+.episodes { grid-column: 1 / -1 }
+.episodes > header { margin-bottom: 0.5rem }
+
+.tag {
+  margin-right: 0.35rem;
+  padding: 0.15rem 0.6rem;
+  border-radius: 1rem;
+  background: color-mix(in srgb, var(--tone) 14%, transparent);
+  font-size: 0.85rem;
+  white-space: nowrap;
+}

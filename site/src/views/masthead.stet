@@ -5,12 +5,14 @@ import widgets/menus
 import ../opening
 import ../samples/sample { Sample }
 import ../session
+import ./settings { Settings }
 
 pub view Masthead() {
   <header class="masthead">
     <h1><Icon name={icons.activity}/>"Delay Under Load"</h1>
     <p class="source">{session.title}</p>
     <div class="buttons">
+      <Settings/>
       <menus.Menu class="ghost">
         view label() { <Icon name={icons.flask_conical}/>"Samples" }
         for choice in Sample.all {
