@@ -1,5 +1,7 @@
-import test_tabs { css, open_tab }
-import ./bench { outline }
+import test_tabs { css, open_tab, wait }
+import ./bench { mixed_trouble, open_with, outline, period }
+import ./files/probe_log { read_log }
+import ./samples/sample { Sample }
 
 with test_tabs
 
@@ -10,4 +12,32 @@ test "the page opens on a whole day, with the steps of its floor" {
 
   // The detour runs from 03:20 to 06:00, which is from 139 to 250 thousandths of the day.
   expect outline(tab, ".floor").starts_with("M0,96.5H139V100.0H0ZM139,92.2H250V100.0H139Z")
+}
+
+test "the keys that the guide lists do what it says" {
+  tab = open_with(mixed_trouble())
+  for key in ["n", "n", "p"] { tab.press(key) }
+  expect tab.is_visible("Episode 1 of 2")
+  tab.press("a")
+  wait(1s)
+  for key in ["i", "i", "o"] { tab.press(key) }
+  expect period(tab) == "00:04:10 to 00:12:29"
+}
+
+test "the guide's example reads back exactly" {
+  tab = open_tab("/")
+  tab.press("?")
+  tab.click("Download an example")
+  expect read_log(tab.downloads()[0].body.utf8_lossy()) == Sample.bench_test.record()
+}
+
+test "the page fits a phone" {
+  tab = open_tab("/")
+  tab.resize(390, 800)
+  expect not tab.overflows_horizontally(css("html"))
+}
+
+test "clicking about at random breaks nothing" {
+  set_time_limit(120s)
+  open_with(mixed_trouble()).run_random_steps(40)
 }

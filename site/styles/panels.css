@@ -69,3 +69,7 @@
   font-size: 0.85rem;
   white-space: nowrap;
 }
+
+.handbook { width: min(44rem, 100vw - 1.5rem); max-width: none }
+.handbook > header { display: flex; align-items: center; justify-content: space-between }
+.handbook pre { overflow-x: auto }

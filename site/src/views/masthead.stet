@@ -7,11 +7,12 @@ import ../samples/sample { Sample }
 import ../session
 import ./settings { Settings }
 
-pub view Masthead() {
+pub view Masthead(on.help) {
   <header class="masthead">
     <h1><Icon name={icons.activity}/>"Delay Under Load"</h1>
     <p class="source">{session.title}</p>
     <div class="buttons">
+      <button class="ghost" on.click={on.help()}><Icon name={icons.book_open}/>"Guide"</button>
       <Settings/>
       <menus.Menu class="ghost">
         view label() { <Icon name={icons.flask_conical}/>"Samples" }
@@ -27,6 +28,7 @@ pub view Masthead() {
   if opening.refusal is some(reason) {
     <div class="alert danger refusal">
       <p role="alert">{reason}</p>
+      <button class="small" on.click={on.help()}>"See the format"</button>
       <button class="small" on.click={opening.dismiss()}>"Dismiss"</button>
     </div>
   }
