@@ -1,13 +1,13 @@
 // An episode is a stretch of slow or lost probes, or a step in the floor.
 import ./causes {
   Cause, Criteria, Evidence, Rise, Shift, causes_of, could_be_local, fits, least_witnesses,
-  witness_times, RouterReading,
+  queue_cause, witness_times, RouterReading,
 }
 import ./floor { Plateau, plateau_at }
 import ./quantiles { percentile }
 import ./reading { Reading, rise_above }
 import ./recording {
-  Micros, Probe, Recording, Span, Time, answers, during, minute, second, usual_pace,
+  Direction, Micros, Probe, Recording, Span, Time, answers, during, minute, second, usual_pace,
 }
 
 // Trouble that comes back within this time is part of the same episode.
@@ -136,8 +136,41 @@ fn spells_of(episode: Episode, recording: Recording) -> List<Spell> {
   :rise(rise) = episode.evidence else return []
   episode.causes.flat_map(cause => {
     times = witness_times(cause, rise, episode.criteria)
-    join_times(times, usual_pace(recording.beyond)).map(span => Spell { cause, span })
+    var spans = join_times(times, usual_pace(recording.beyond))
+    for direction in Direction.all {
+      if cause == queue_cause(direction) {
+        spans = across_blind_spots(spans, rise, direction, episode.criteria)
+      }
+    }
+
+    spans.map(span => Spell { cause, span })
   })
+}
+
+// A lost router probe keeps its neighbors from being placed. If a queue was seen on both sides of
+// them, and neither the traffic nor the delay let up, it was there all along.
+fn across_blind_spots(
+  spans: [Span],
+  rise: Rise,
+  direction: Direction,
+  criteria: Criteria,
+) -> List<Span> {
+  var joined = List<Span>()
+  for span in spans {
+    if edit joined.last() is some(last) {
+      gap = during(rise.readings, Span { from: last.to, to: span.from })
+      is_blind = gap.all(it => it.past_router() is none)
+      if is_blind
+          and gap.all(it => criteria.is_troubled(it.rise) and criteria.is_busy(it, direction)) {
+        last.to = span.to
+        continue
+      }
+    }
+
+    joined.push(span)
+  }
+
+  joined
 }
 
 fn join_times(times: [Time], pace: Int) -> List<Span> {

@@ -41,6 +41,14 @@ test "bad Wi-Fi in the middle of a backup gives one episode with both causes" {
   expect episodes_in(ticks) == [(400, 310, [:wireless, :upload_queue])]
 }
 
+test "a queue goes on through lost router probes, unless its traffic stops" {
+  lossy = Tick { ..backup, router: none }
+  (between, seconds) = each((lossy, 150), (Tick { ..lossy, up: 0 }, 100))
+  found = findings_in(calm(400) + hold(60, backup) + hold(30, between) + hold(60, backup))
+  expect found.time_under(:upload_queue) == seconds * 1000
+  expect found.time_under(:wireless) == 30_000
+}
+
 test "a lull of over twenty seconds ends an episode" {
   expect episodes_in(calm(400) + hold(3, wireless) + calm(20) + hold(3, wireless)).size == 1
   expect episodes_in(calm(400) + hold(3, wireless) + calm(21) + hold(3, wireless)).size == 2
