@@ -23,7 +23,8 @@ To open your own recording, drop a CSV file on the page (up to 100 MB and 31 day
 
 Times can be seconds, times of day, or ISO dates with times. `lost`, `timeout`, `*`, zero and negative
 numbers are lost probes. **An empty cell means that nothing was sent,** so each column can have its own
-pace. One unreadable cell refuses the file, since skipping it could hide a loss.
+pace. One unreadable cell refuses the file, since skipping it could hide a loss. A file with no answer from
+beyond the router is refused too.
 
 ## How it decides
 

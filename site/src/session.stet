@@ -36,5 +36,9 @@ pub fn replace_with(name: Str, take opened: Recording) {
 pub fn set_threshold(ms: ThresholdMs) { @threshold_ms = ms }
 
 pub fn set_limit(direction: Direction, typed: Limit?) {
-  if typed is some(limit) { @typed_limits[direction] = limit } else { _ = @typed_limits.swap_remove(direction) }
+  if typed is some(limit) {
+    @typed_limits[direction] = limit
+  } else {
+    _ = @typed_limits.swap_remove(direction)
+  }
 }

@@ -94,5 +94,6 @@
 @media (width < 44rem) {
   .timeline { --gutter: 6.25rem }
   .lane .lane-title { font-size: 0.65rem }
+  .beyond .mean { stroke-width: 0.5 }
   .timeline .axis span:nth-child(even) { display: none }
 }

@@ -40,5 +40,7 @@ body { background: var(--desk); font-variant-numeric: tabular-nums }
   .app { padding-inline: 0.6rem }
   .bench { grid-template-columns: minmax(0, 1fr) }
   .panel { padding-inline: 0.75rem }
-  .masthead .buttons { margin-left: 0 }
+  .masthead .buttons { flex: 1 0 100%; justify-content: space-between }
+  .masthead .buttons > button { padding-inline: 0.5rem }
+  .masthead .buttons svg, .timeline .hint { display: none }
 }

@@ -58,7 +58,7 @@
 .knee .unit { right: 0; translate: none }
 .knee .hint { min-height: 2lh; margin: 0.25rem 0 -0.5rem }
 
-.episodes { grid-column: 1 / -1 }
+.episodes { --background: var(--panel); grid-column: 1 / -1 }
 .episodes > header { margin-bottom: 0.5rem }
 
 .tag {
@@ -72,4 +72,5 @@
 
 .handbook { width: min(44rem, 100vw - 1.5rem); max-width: none }
 .handbook > header { display: flex; align-items: center; justify-content: space-between }
+.handbook > h2 { margin-top: 1.5rem }
 .handbook pre { overflow-x: auto }

@@ -1,11 +1,11 @@
 // The episodes as flat rows, for the table on the page and for a spreadsheet.
+import csv
+import fields
 import ../explain
 import ../rules/episodes { Episode }
 import ../rules/recording { Micros, Recording, Time, during }
 import ../rules/tally { Tally }
 import ../words
-import csv
-import fields
 
 // A step in the floor happens at an instant, so it has no length and no losses.
 pub data Row {
@@ -41,12 +41,20 @@ pub fn rows_of(episodes: [Episode], recording: Recording) -> List<Row> {
 pub fn as_csv(rows: [Row]) -> Text {
   // No cell has any text from the tester's file, so none can be a formula.
   var sheet = csv.Writer.for_programs(',', line_ending: :lf)
-  sheet.write_row(["start", "kind", "seconds", "height_ms", "lost_beyond", "lost_to_router", "causes"])
+  sheet.write_row([
+    "start", "kind", "seconds", "height_ms", "lost_beyond", "lost_to_router", "causes",
+  ])
   for row in rows {
     sheet.write_cell(words.moment(row.start))
     sheet.write_cell(row.kind)
-    for amount in [row.length, row.height] { sheet.write_cell(amount.map(it => words.thousandths(it)) else "") }
-    for count in [row.lost_beyond, row.lost_to_router] { sheet.write_cell(count.map(it => "{it}") else "") }
+    for amount in [row.length, row.height] {
+      sheet.write_cell(amount.map(it => words.thousandths(it)) else "")
+    }
+
+    for count in [row.lost_beyond, row.lost_to_router] {
+      sheet.write_cell(count.map(it => "{it}") else "")
+    }
+
     sheet.write_cell(row.causes)
     sheet.end_row()
   }

@@ -10,7 +10,9 @@ pub fn example_log() -> Text {
   var log = "{column_names.join(",")}\n"
   for i, probe in made.beyond {
     log.add("{words.time_of_day(probe.at)},{cell(made.router[i])},{cell(probe)},")
-    log.add("{words.thousandths(made.upload[i].speed)},{words.thousandths(made.download[i].speed)}\n")
+    log.add(
+      "{words.thousandths(made.upload[i].speed)},{words.thousandths(made.download[i].speed)}\n"
+    )
   }
 
   log

@@ -44,7 +44,7 @@ view Invitation() {
     <Icon name={icons.trending_up}/>
     <p class="muted">
       if @directions.is_empty() {
-        "No queue was seen filling in this recording."
+        "This recording has no ramp to measure."
       } else if gauging.is_close_enough {
         "No queue fills in this view."
       } else {

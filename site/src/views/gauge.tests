@@ -41,7 +41,7 @@ test "when both directions were busy, either can be measured" {
 }
 
 test "a calm recording has nothing to measure" {
-  expect open_with(calm(60)).is_visible("No queue was seen filling in this recording.")
+  expect open_with(calm(60)).is_visible("This recording has no ramp to measure.")
 }
 
 test "an episode leads to its own ramp, though another is steeper" {

@@ -1,8 +1,8 @@
 // How to read the page, and how to write a log for it.
-import ../rules/causes { Cause }
-import ../samples/example_log { example_log }
 import browser
 import widgets/dialog
+import ../rules/causes { Cause }
+import ../samples/example_log { example_log }
 
 const log_excerpt = """
   time,router_ms,beyond_ms,up_mbps,down_mbps
@@ -11,11 +11,11 @@ const log_excerpt = """
   """
 
 table meaning(cause: Cause) -> Str {
-  :wireless => "The router's own probes were slow or lost. A busy router can look the same."
-  :upload_queue => "The delay appeared past the router, while the upload was near its limit."
+  :wireless       => "The router's own probes were slow or lost. A busy router can look the same."
+  :upload_queue   => "The delay appeared past the router, while the upload was near its limit."
   :download_queue => "The delay appeared past the router, while the download was near its limit."
-  :farther_out => "Five probes in a row were slow or lost past the router, with neither direction near its limit."
-  :route_change => "The floor moved by 4 ms or more for five minutes or more, and the router doesn't account for it."
+  :farther_out    => "Five probes in a row were slow or lost past the router, with neither direction near its limit."
+  :route_change   => "The floor moved by 4 ms or more for five minutes or more, and the router doesn't account for it."
 }
 
 // Its children are the list of keys.
@@ -36,7 +36,9 @@ pub view Guide(on.close, children: view()) {
       "is taken off it. An episode then gets every label that fits."
     </p>
     <ul class="reasons">
-      for cause in Cause.all { <li class={cause.name}><b>"{cause.label}. "</b>{meaning(cause)}</li> }
+      for cause in Cause.all {
+        <li class={cause.name}><b>"{cause.label}. "</b>{meaning(cause)}</li>
+      }
     </ul>
     <h2>"Your own recording"</h2>
     <p>"Open or drop a CSV file like this. It never leaves your browser."</p>
@@ -45,7 +47,9 @@ pub view Guide(on.close, children: view()) {
       "Times can be seconds, times of day or ISO dates with times. Write a lost probe as lost, "
       "timeout, *, 0 or -1. An empty cell means that nothing was sent or measured."
     </p>
-    <button on.click={Files.download(File([example_log()], "example.csv"))}>"Download an example"</button>
+    <button on.click={Files.download(File([example_log()], "example.csv"))}>
+      "Download an example"
+    </button>
     <h2>"Keys"</h2>
     children()
   </dialog.Dialog>
