@@ -1,5 +1,5 @@
 import test_tabs { css, role, wait }
-import ./bench { open_with, outline, period, point_across }
+import ./bench { mixed_trouble, open_with, outline, period, point_across }
 import ./rules/fixtures { Tick, calm }
 
 with test_tabs
@@ -50,4 +50,11 @@ test "opening something else in the middle of a glide shows all of it" {
   wait(1s)
   expect period(tab) == "14:00:00 to 14:59:59"
   expect tab.texts(css(".source")) == ["Simulated: An hour on the test bench"]
+}
+
+test "a choice of episode doesn't carry over to the next file" {
+  tab = open_with(mixed_trouble())
+  tab.click("Next episode")
+  tab.drop_files(css("h1"), ["bench.csv"])
+  expect tab.is_visible("What slowed it down")
 }

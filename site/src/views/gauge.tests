@@ -15,6 +15,8 @@ test "a ramp is measured once it's zoomed in on" {
     == ["200 kB", "200 ms × 8.0 Mbit/s", "20.0 ms/s", "20.0 kB a second"]
   expect tab.count(css(".caveat")) == 0 and tab.is_visible("Episode 1 of 1")
 
+  expect tab.texts(css(".measured")) == ["+20.0 ms/s"]
+
   // The chart is 20 seconds by 240 ms, and the line runs from 20 ms at 2 s to 180 ms at 10 s.
   expect outline(tab, ".fit") == "M100,91.7 500,25.0h0"
 }

@@ -17,6 +17,7 @@ test "the plot marks the knee, and colors only the probes in view" {
 
   // The axes go to 24 Mbit/s and 100 ms. The square roots of 0.3 and 0.9 are 0.548 and 0.949.
   expect outline(tab, ".knee .guide") == "M750,0V100"
+  expect outline(tab, ".traffic.upload_queue .guide") == "M0,25.0H1000"
   expect outline(tab, ".knee.upload_queue .median")
     == "M0,100.0 500,100.0 667,100.0 750,45.2 833,5.1h0"
   expect outline(tab, ".knee.upload_queue .in-view").ends_with("M750,45.2h0M833,5.1h0")

@@ -8,6 +8,8 @@ test "the buttons zoom about the middle, and back out" {
   expect period(tab) == "00:00:00 to 23:59:59" and tab.is_disabled("Zoom out")
   tab.click("Zoom in")
   expect period(tab) == "06:00:00 to 17:59:59"
+  frame = tab.attribute(css(".window"), "style") else ""
+  expect frame.contains("left: 25") and frame.contains("width: 50")
   travel(tab, "Show all")
   expect period(tab) == "00:00:00 to 23:59:59"
 }
