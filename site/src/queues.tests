@@ -1,0 +1,55 @@
+// Whole recordings of a tester looking for a full queue, and all that the page says of them.
+import test_tabs { BrowserTab, css }
+import ./bench { open_with, travel }
+import ./rules/fixtures { Tick, calm, hold }
+
+with test_tabs
+
+const slow_upload = hold(120, Tick { up: 20, beyond: 270 })
+const managed_upload = hold(240, Tick { up: 20, beyond: 22 })
+const slow_download = hold(120, Tick { down: 200, up: 4, beyond: 110 })
+
+// Calm comes before, between and after the parts.
+fn amid_calm(parts: [List<Tick>]) -> List<Tick> {
+  calm(600) + parts.flat_map(part => part + calm(600))
+}
+
+// When each episode began, and then all of their labels.
+fn episodes(tab: BrowserTab) -> List<Text> { tab.texts(css(".row-link")) + tab.texts(css(".tag")) }
+
+fn measurement(tab: BrowserTab, direction: Str) -> List<Text> {
+  travel(tab, "Measure the {direction} queue")
+  tab.texts(css(".measures dd"))
+}
+
+test "a full queue is found, though a longer upload stayed fast" {
+  tab = open_with(amid_calm([slow_upload, managed_upload]))
+  expect episodes(tab) == ["00:10:00", "Upload queue"]
+  expect tab.texts(css(".knee h2"))[0] == "Upload delay climbed during a transfer at 20.0 Mbit/s"
+  expect measurement(tab, "upload")[..2] == ["625 kB", "250 ms × 20.0 Mbit/s"]
+}
+
+test "a full queue is found after a burst, and measured at the line's usual speed" {
+  tab = open_with(amid_calm([hold(8, Tick { up: 30, beyond: 21 }) + slow_upload]))
+  expect episodes(tab) == ["00:10:08", "Upload queue"]
+  expect tab.texts(css(".knee h2"))[0] == "Upload delay climbed during a transfer at 20.0 Mbit/s"
+  expect measurement(tab, "upload")[..2] == ["625 kB", "250 ms × 20.0 Mbit/s"]
+}
+
+test "a download's queue isn't put down to its acknowledgments" {
+  tab = open_with(amid_calm([slow_download, hold(240, Tick { down: 200, up: 4, beyond: 22 })]))
+  expect episodes(tab) == ["00:10:00", "Download queue"]
+  expect tab.texts(css(".knee h2")) == [
+    "Upload delay stays flat up to 0.0 Mbit/s",
+    "Download delay climbed during a transfer at 200 Mbit/s",
+  ]
+  expect measurement(tab, "download")[..2] == ["2.25 MB", "90.0 ms × 200 Mbit/s"]
+}
+
+test "a rise in the middle of a long film is farther out" {
+  film = hold(600, Tick { down: 25 })
+  tab = open_with(amid_calm([film + hold(120, Tick { down: 25, beyond: 90 }) + film]))
+  expect episodes(tab) == ["00:20:00", "Farther out"]
+  tab.click("Next episode")
+  expect tab.has_text(css(".reasons"), "too light to fill a queue")
+}
