@@ -1,5 +1,5 @@
 // Small recordings whose right answers can be worked out by hand.
-import ./recording { Kbps, Probe, Rate, Recording, RoundTrip, second }
+import ./recording { Direction, Kbps, Probe, Rate, Recording, RoundTrip, second }
 
 // One second of a recording, in milliseconds and megabits. A probe that's none was lost.
 pub data Tick { router: Int? = 2, beyond: Int? = 20, up: Int? = 0, down: Int? = 0 }
@@ -17,6 +17,14 @@ pub fn calm(seconds: Size) -> List<Tick> { hold(seconds, Tick {}) }
 
 // An upload at 8 Mbit/s, whose delay climbs by 20 ms a second to 200 ms above the floor.
 pub fn filling() -> List<Tick> { List.filled_by(10, i => Tick { up: 8, beyond: 40 + 20 * i }) }
+
+// A second of a transfer, with its acknowledgments flowing the other way.
+pub fn sending(direction: Direction, speed: Int, rise: Int) -> Tick {
+  match direction {
+    :upload => Tick { up: speed, down: speed / 40, beyond: 20 + rise }
+    :download => Tick { down: speed, up: speed / 40, beyond: 20 + rise }
+  }
+}
 
 pub fn record(ticks: [Tick]) -> Recording {
   var made = Recording {}
