@@ -28,20 +28,32 @@ beyond the router is refused too.
 
 ## How it decides
 
-- The **floor** comes from probes that met little traffic. A new level has to differ by 4 ms and hold
-  steady for 5 minutes.
+- The **floor** comes from probes that met little traffic, and no transfer that lifted the delay. A new
+  level has to differ by 4 ms and hold steady for 5 minutes.
 - An **episode** is a step in the floor, or probes that are lost or 15 ms above it, with no lull over
   20 seconds (or two probes' time, if that's longer). Trouble that fewer than three probes of one kind
   meet is only counted, as a blip.
 - Delay is **past the router** only after the worst rise among the 21 router probes around it is taken
   off. If one of those was lost, or none was within 5 seconds, nothing is placed past the router.
-- A direction is **busy** from nine tenths of its knee, the speed from which its median delay is 5 ms
-  or more. Delay past the router is a queue if the line was busy, and farther out if it wasn't.
+- A **transfer** is a stretch in which one direction runs at twice or more the speed on either side of
+  it, with no stall over 4 seconds. A trickle isn't one: that's up to 0.5 Mbit/s, or a hundredth of that
+  direction's top speed if that's more. Nor are acknowledgments, which is anything under a fifteenth of
+  the speed the other way.
+- A transfer **fills its queue** if a rise past the router takes up three fifths of it, and is absent
+  just before and after it. That means from most of the probes 2 to 7 seconds away, or that many entries
+  if they're further apart. A side isn't counted if it wasn't recorded, or if a transfer the other way
+  took over there. On top of other trouble, the rise has to be twice that trouble and 15 ms more.
+- A direction is **busy** during a transfer that fills its queue, and from nine tenths of its knee, the
+  speed from which its median delay is 5 ms or more. A typed limit replaces both. Delay past the router
+  is a queue if the line was busy, and farther out if it wasn't.
 - An episode that fits no cause says **Can't tell**.
 
 The knee is an inference. If a line was never filled, and its heaviest traffic happened to meet trouble
-farther out, that looks like a queue. Type the real limits under Thresholds, where the 15 ms can be
-changed too. Trouble farther out that falls wholly within a busy spell can't be told from the queue.
+farther out, that looks like a queue. So does trouble farther out that happens to take up most of one
+transfer and no more. A queue that's full for less of its transfer, or is filled by traffic that isn't a
+transfer by the rule above, is found only by the knee. Type the real limits under Thresholds, where the
+15 ms can be changed too. Trouble farther out that falls wholly within a busy spell can't be told from
+the queue.
 
 ## The rules, and how they're checked
 
@@ -65,7 +77,8 @@ changed too. Trouble farther out that falls wholly within a busy spell can't be 
 - Only tested: that each cause's test is the right one, where episodes begin and end, and that the
   page shows every label.
 
-Knees and ramps are only tested, against hand-worked cases and a simulated line whose queues are known.
+Transfers, knees and ramps are only tested, against hand-worked cases, queues planted in generated
+recordings, and a simulated line whose queues are known.
 The page tests read back the figures, lists and drawings.
 
 ## The code

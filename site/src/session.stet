@@ -1,5 +1,4 @@
 // The recording that's open, the tester's settings, and what has been found with them.
-import ./rules/causes { Criteria }
 import ./rules/recording { Direction, Recording }
 import ./rules/survey { Survey, usual_threshold }
 import ./samples/sample { Sample }
@@ -16,11 +15,8 @@ pub var study = Survey(first_sample.record())
 pub var threshold_ms: ThresholdMs = usual_threshold / 1000
 pub var typed_limits = Map<Direction, Limit>()
 
-pub live criteria = Criteria {
-  threshold: @threshold_ms * 1000,
-  upload_limit: typed_kbps(:upload) else @study.usual_criteria().upload_limit,
-  download_limit: typed_kbps(:download) else @study.usual_criteria().download_limit,
-}
+pub live criteria =
+  @study.criteria(@threshold_ms * 1000, typed_kbps(:upload), typed_kbps(:download))
 
 pub live findings = @study.findings(@criteria)
 

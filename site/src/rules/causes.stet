@@ -2,6 +2,7 @@
 import ./floor { least_step }
 import ./reading { Reading }
 import ./recording { Direction, Micros, Time }
+import ./transfers { Cover }
 
 pub table Cause  | label: Str {
   wireless       | "Wireless"
@@ -25,8 +26,15 @@ pub const least_streak = 5
 pub type Threshold = Int where it >= 1
 
 // `threshold` is the least rise that counts. A limit is the speed at which that direction's queue
-// starts to fill, and is none if it never does.
-pub data Criteria { threshold: Threshold, upload_limit: Int?, download_limit: Int? }
+// starts to fill, and is none if none is known. The fills are the transfers that filled it,
+// whatever their speed. They're frozen so that every episode can share them.
+pub data Criteria {
+  threshold: Threshold,
+  upload_limit: Int?,
+  download_limit: Int?,
+  upload_fills: Frozen<Cover> = Frozen.of(Cover([])),
+  download_fills: Frozen<Cover> = Frozen.of(Cover([])),
+}
 
 pub fn Criteria.limit(self, direction: Direction) -> Int? {
   match direction {
@@ -40,19 +48,25 @@ pub fn Criteria.is_troubled(self, rise: Micros?) -> Bool { (rise else return tru
 
 // Recorded speeds wobble, so nine tenths of the limit is near enough.
 pub fn Criteria.is_busy(self, reading: Reading, direction: Direction) -> Bool {
-  reading.load(direction) is some(load)
-    and @limit(direction) is some(limit)
-    and load * 10 >= limit * 9
+  load = reading.load(direction) else return false
+  if @limit(direction) is some(limit) and load * 10 >= limit * 9 { return true }
+  match direction {
+    :upload => @upload_fills.has(reading.at)
+    :download => @download_fills.has(reading.at)
+  }
 }
 
 // A loss is placed past the router only if the router was answering promptly at the time.
-fn Criteria.is_troubled_past_router(self, reading: Reading) -> Bool {
-  if reading.rise is none { return not @is_troubled(reading.router_rise) }
-  reading.past_router() is some(past) and past >= @threshold
+pub fn is_troubled_past_router(reading: Reading, threshold: Threshold) -> Bool {
+  if reading.rise is none {
+    return reading.router_rise is some(near) and near < threshold
+  }
+
+  reading.past_router() is some(past) and past >= threshold
 }
 
 pub fn Criteria.points_to_queue(self, reading: Reading, direction: Direction) -> Bool {
-  @is_troubled_past_router(reading) and @is_busy(reading, direction)
+  is_troubled_past_router(reading, @threshold) and @is_busy(reading, direction)
 }
 
 // Without a record of the traffic, the line can't be called idle.
@@ -61,7 +75,7 @@ pub fn Criteria.points_farther_out(self, reading: Reading) -> Bool {
     and not @is_busy(reading, :upload)
     and reading.download is not none
     and not @is_busy(reading, :download)
-  @is_troubled_past_router(reading) and is_idle
+  is_troubled_past_router(reading, @threshold) and is_idle
 }
 
 // A probe to the router, and how far it was above the router's floor.

@@ -7,7 +7,8 @@ import ./floor { Plateau, plateau_at }
 import ./quantiles { percentile }
 import ./reading { Reading, rise_above }
 import ./recording {
-  Direction, Micros, Probe, Recording, Span, Time, answers, during, minute, second, usual_pace,
+  Direction, Micros, Probe, Recording, Span, Time, answers, during, join_times, minute, second,
+  usual_pace,
 }
 
 // Trouble that comes back within this time is part of the same episode.
@@ -129,14 +130,14 @@ fn troubled_spans(
   far = readings.filter(reading => criteria.is_troubled(reading.rise))
   near = recording.router.filter(probe => criteria.is_troubled(router_rise(floor, probe)))
   times = far.map(reading => reading.at) + near.map(probe => probe.at)
-  join_times(times.sorted(), usual_pace(recording.beyond))
+  stretches(times.sorted(), usual_pace(recording.beyond))
 }
 
 fn spells_of(episode: Episode, recording: Recording) -> List<Spell> {
   :rise(rise) = episode.evidence else return []
   episode.causes.flat_map(cause => {
     times = witness_times(cause, rise, episode.criteria)
-    var spans = join_times(times, usual_pace(recording.beyond))
+    var spans = stretches(times, usual_pace(recording.beyond))
     for direction in Direction.all {
       if cause == queue_cause(direction) {
         spans = across_blind_spots(spans, rise, direction, episode.criteria)
@@ -173,17 +174,8 @@ fn across_blind_spots(
   joined
 }
 
-fn join_times(times: [Time], pace: Int) -> List<Span> {
-  var spans = List<Span>()
-  for at in times {
-    if edit spans.last() is some(last) and at - last.to <= max(longest_lull, 2 * pace) {
-      last.to = at + pace
-    } else {
-      spans.push(Span { from: at, to: at + pace })
-    }
-  }
-
-  spans
+fn stretches(times: [Time], pace: Int) -> List<Span> {
+  join_times(times, pace, max(longest_lull, 2 * pace))
 }
 
 fn measure_shift(router: [Probe], before: Plateau, after: Plateau) -> Shift {

@@ -1,7 +1,8 @@
 // The floor is the delay that's left when nothing is waiting in a queue. It holds for hours, and
 // then steps to a new level when a route changes or the laptop is moved.
-import ./quantiles { median, steady_peak }
+import ./quantiles { median, percentile, steady_peak }
 import ./recording { Micros, Probe, Rate, Recording, Span, Time, answers, during, minute, nearest }
+import ./transfers { Cover, Transfer }
 
 // A new level has to differ by this much, and to last this long, to count as a new floor.
 pub const least_step: Micros = 4000
@@ -17,10 +18,10 @@ data Level { span: Span, low: Micros, spread: Micros, router_low: Micros? }
 
 // The plateaus cover the recording from end to end. There are none if no probe came back from
 // beyond the router.
-pub fn find_floor(recording: Recording) -> List<Plateau> {
+pub fn find_floor(recording: Recording, transfers: [Transfer] = []) -> List<Plateau> {
   whole = recording.span()
   lowest = answers(recording.beyond).min() else return []
-  var levels = lasting_levels(steady_blocks(quiet_answers(recording), recording.router))
+  var levels = lasting_levels(steady_blocks(quiet_answers(recording, transfers), recording.router))
   if levels.is_empty() {
     levels.push(Level {
       span: whole,
@@ -50,14 +51,24 @@ pub fn plateau_at(floor: [Plateau], at: Time) -> read Plateau? {
 }
 
 // A long backup keeps a queue full for an hour, which would pass for a floor. So the floor is taken
-// only from probes that met little traffic.
-fn quiet_answers(recording: Recording) -> List<Probe> {
+// only from probes that met little traffic, and no transfer that lifted the delay.
+fn quiet_answers(recording: Recording, transfers: [Transfer]) -> List<Probe> {
+  lifted = Cover(transfers.filter(transfer => lifts_delay(transfer, recording.beyond)))
   (up_limit, down_limit) = (quiet_limit(recording.upload), quiet_limit(recording.download))
   recording.beyond.filter(probe => {
     probe.round_trip is not none
       and not is_over(recording.upload, probe.at, up_limit)
       and not is_over(recording.download, probe.at, down_limit)
+      and not lifted.has(probe.at)
   })
+}
+
+// Whether three fifths of its probes were a step above those on both sides of it.
+fn lifts_delay(transfer: Transfer, probes: [Probe]) -> Bool {
+  beside = transfer.sides().filter_map(side => median(answers(during(probes, side)))).max()
+    else return false
+  percentile(answers(during(probes, transfer.span)), 40) is some(inside)
+    and inside >= beside + least_step
 }
 
 fn quiet_limit(rates: [Rate]) -> Int {

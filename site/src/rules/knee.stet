@@ -2,15 +2,13 @@
 import ./quantiles { median, steady_peak }
 import ./reading { Reading, speed_at }
 import ./recording { Direction, Kbps, Micros, Recording, Time, Timed }
+import ./transfers { is_acknowledgment }
 
 const band_count = 40
 const least_points_in_band = 3
 
 // A band of speeds is climbing if its typical delay is at least this.
 pub const climbing_delay: Micros = 5000
-
-// A transfer's acknowledgments flow the other way, at less than this fraction of its speed.
-const acknowledgment_ratio = 15
 
 // `delay` is the part past the router, so that bad Wi-Fi can't bend the curve.
 pub data Point { at: Time, speed: Kbps, opposite_speed: Kbps, delay: Micros }
@@ -48,7 +46,7 @@ fn points_of(recording: Recording, readings: [Reading], direction: Direction) ->
   readings.filter_map(reading => {
     speed = try speed_at(recording.rates(direction), reading.at)
     opposite_speed = speed_at(recording.rates(direction.opposite()), reading.at) else 0
-    if speed * acknowledgment_ratio < opposite_speed { return none }
+    if is_acknowledgment(speed, opposite_speed) { return none }
     Point { at: reading.at, speed, opposite_speed, delay: try reading.past_router() }
   })
 }

@@ -40,7 +40,7 @@ pub fn Ramp.bytes_per_second(self) -> Int { bytes_behind(@line.slope, @speed) }
 // The tallest climb among these readings that came with heavy traffic in one direction.
 pub fn find_ramp(readings: [Reading], direction: Direction, criteria: Criteria) -> Ramp? {
   var best: Ramp? = none, best_gain = criteria.threshold - 1
-  for transfer in transfers(readings, direction, criteria) {
+  for transfer in busy_stretches(readings, direction, criteria) {
     delays = without_spikes(transfer.map(sounding => sounding.delay))
     (low, peak) = tallest_climb(delays)
     if delays[peak] - delays[low] > best_gain {
@@ -53,7 +53,7 @@ pub fn find_ramp(readings: [Reading], direction: Direction, criteria: Criteria) 
 }
 
 // The unbroken stretches in which the line was busy. None of them is empty.
-fn transfers(
+fn busy_stretches(
   readings: [Reading],
   direction: Direction,
   criteria: Criteria,
@@ -100,15 +100,15 @@ fn measure(soundings: [Sounding], delays: [Micros], peak: Int, direction: Direct
   foot = try delays[..top].find_last_where(delay => delay <= delays[0] + tenth)
 
   // A ramp that's still climbing also spends a while near its top, and a slow one spends longer.
-  time_at_top = delays.count(delay => delay >= near_the_top)
+  at_top = List.filled_by(delays.size, i => i).filter(i => delays[i] >= near_the_top)
   Ramp {
     direction,
     soundings: soundings[max(0, foot - 3)..min(soundings.size, 2 * top - foot + 3)],
     climb: Span { from: soundings[foot].at, to: soundings[top].at + 1 },
     line: try fit_line(soundings[foot..=top]),
     depth: delays[peak],
-    speed: try median(soundings[top..=peak].map(sounding => sounding.speed)),
-    is_full: time_at_top >= 3 + (top - foot) / 4,
+    speed: try median(at_top.map(i => soundings[i].speed)),
+    is_full: at_top.size >= 3 + (top - foot) / 4,
     is_sudden: top - foot == 1,
   }
 }

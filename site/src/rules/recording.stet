@@ -43,6 +43,22 @@ pub fn Span.has(self, at: Time) -> Bool { @from <= at < @to }
 
 pub fn Span.overlaps(self, other: Span) -> Bool { @from < other.to and other.from < @to }
 
+pub fn Span.widened(self, margin: Int) -> Span { Span { from: @from - margin, to: @to + margin } }
+
+// The spans that some times make up, if each lasts for `pace` and no lull is over `longest_lull`.
+pub fn join_times(times: [Time], pace: Int, longest_lull: Int) -> List<Span> {
+  var spans = List<Span>()
+  for at in times {
+    if edit spans.last() is some(last) and at - last.to <= longest_lull {
+      last.to = at + pace
+    } else {
+      spans.push(Span { from: at, to: at + pace })
+    }
+  }
+
+  spans
+}
+
 // Each list is in order of time. They needn't have the same times, or the same pace.
 pub data Recording {
   router: List<Probe> = [],

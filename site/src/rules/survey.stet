@@ -1,16 +1,19 @@
 // All that can be worked out from a recording before the tester's settings come into it.
 import ./causes { Criteria, Threshold }
 import ./episodes { Findings, find_episodes }
+import ./fills { fills_queue }
 import ./floor { Plateau, find_floor }
 import ./knee { Curves, find_curves }
 import ./reading { Reading, take_readings }
-import ./recording { Recording, Span }
+import ./recording { Direction, Recording, Span }
+import ./transfers { Cover, Transfer, find_transfers }
 
 pub const usual_threshold: Threshold = 15_000
 
 pub data Survey {
   recording: Recording,
   span: Span,
+  transfers: List<Transfer>,
   floor: List<Plateau>,
   readings: List<Reading>,
   curves: Curves,
@@ -18,20 +21,37 @@ pub data Survey {
 
 pub fn Survey.new(take recording: Recording) -> Survey {
   span = recording.span()
-  floor = find_floor(recording)
+  transfers = Direction.all.flat_map(direction => find_transfers(recording, direction))
+  floor = find_floor(recording, transfers: transfers)
   readings = take_readings(recording, floor)
   curves = find_curves(recording, readings)
-  Survey { recording, span, floor, readings, curves }
+  Survey { recording, span, transfers, floor, readings, curves }
 }
 
-// Unless the tester says otherwise, each queue starts to fill at its knee.
-pub fn Survey.usual_criteria(self) -> Criteria {
+// The transfers that filled a direction's queue.
+pub fn Survey.fills(self, direction: Direction, threshold: Threshold) -> List<Transfer> {
+  @transfers.filter(it => it.direction == direction and fills_queue(it, @readings, threshold))
+}
+
+// A direction is busy from its knee up, and in its fills. A limit that's typed overrules both.
+pub fn Survey.criteria(
+  self,
+  threshold: Threshold,
+  typed_upload: Int?,
+  typed_download: Int?,
+) -> Criteria {
+  upload_fills = if typed_upload is none { @fills(:upload, threshold) } else { [] }
+  download_fills = if typed_download is none { @fills(:download, threshold) } else { [] }
   Criteria {
-    threshold: usual_threshold,
-    upload_limit: @curves.upload.knee?.speed,
-    download_limit: @curves.download.knee?.speed,
+    threshold,
+    upload_limit: typed_upload else @curves.upload.knee?.speed,
+    download_limit: typed_download else @curves.download.knee?.speed,
+    upload_fills: Frozen.of(Cover(upload_fills)),
+    download_fills: Frozen.of(Cover(download_fills)),
   }
 }
+
+pub fn Survey.usual_criteria(self) -> Criteria { @criteria(usual_threshold, none, none) }
 
 pub fn Survey.findings(self, criteria: Criteria) -> Findings {
   find_episodes(@recording, @floor, @readings, criteria)

@@ -12,9 +12,9 @@ const log_excerpt = """
 
 table meaning(cause: Cause) -> Str {
   :wireless       => "The router's own probes were slow or lost. A busy router can look the same."
-  :upload_queue   => "The delay appeared past the router, while the upload was near its limit."
-  :download_queue => "The delay appeared past the router, while the download was near its limit."
-  :farther_out    => "Five probes in a row were slow or lost past the router, with neither direction near its limit."
+  :upload_queue   => "The delay appeared past the router, while the upload was near its limit, or came and went with an upload."
+  :download_queue => "The delay appeared past the router, while the download was near its limit, or came and went with a download."
+  :farther_out    => "Five probes in a row were slow or lost past the router, and neither queue accounts for them."
   :route_change   => "The floor moved by 4 ms or more for five minutes or more, and the router doesn't account for it."
 }
 

@@ -13,6 +13,8 @@ pub view KneePlot(direction: Direction, curve: Curve) {
   live axes = Axes(curve)
   live every_dot = cloud(curve.points, @axes)
   live dots_in_view = cloud(during(curve.points, viewport.visible), @axes)
+  live slowest_fill =
+    session.study.fills(direction, session.criteria.threshold).map(it => it.speed).min()
 
   fn visit(event: PointerEvent) {
     point =
@@ -22,7 +24,7 @@ pub view KneePlot(direction: Direction, curve: Curve) {
   }
 
   <section class="panel knee {queue_cause(direction).name}">
-    <header><h2>{verdict(direction, curve)}</h2></header>
+    <header><h2>{verdict(direction, curve, @slowest_fill)}</h2></header>
     <div
       class="plot ruled"
       role="presentation"
@@ -70,7 +72,12 @@ pub view KneePlot(direction: Direction, curve: Curve) {
   </section>
 }
 
-fn verdict(direction: Direction, curve: Curve) -> Text {
+fn verdict(direction: Direction, curve: Curve, slowest_fill: Int?) -> Text {
+  // The curve's medians can be flat at a speed that filled the queue, if others there stayed fast.
+  if slowest_fill is some(speed) and speed <= (curve.knee?.flat_at else speed) {
+    return "{direction.label} delay climbed during a transfer at {words.speed(speed)}"
+  }
+
   if curve.knee is some(knee) {
     // If the speeds just under the knee were never tried, it could be anywhere among them.
     if knee.flat_at * 10 < knee.speed * 8 {

@@ -52,7 +52,7 @@ view LimitField(direction: Direction, typed: Limit?) {
       } else if session.study.curves.get(direction).knee is some(knee) {
         "Left blank, it's {words.speed(knee.speed)}, from the plot."
       } else {
-        "Left blank, it's taken never to fill, since the plot shows no climb."
+        "Left blank, it fills only where a rise comes and goes with a transfer."
       }
     </small>
   </label>

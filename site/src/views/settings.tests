@@ -39,3 +39,21 @@ test "a typed limit overrules the plot, until it's cleared or another file is op
   tab.drop_files(css("h1"), ["bench.csv"])
   expect tab.texts(css(".tag")) == ["Upload queue"]
 }
+
+test "a typed limit decides even for a transfer that filled its queue" {
+  fast = hold(60, Tick { up: 20 })
+  tab = open_with(calm(400) + hold(30, Tick { up: 20, beyond: 90 }) + calm(60) + fast)
+  tab.click("Thresholds")
+  enter_upload_limit(tab, "50")
+  expect tab.texts(css(".tag")) == ["Farther out"]
+  enter_upload_limit(tab, "")
+  expect tab.texts(css(".tag")) == ["Upload queue"]
+}
+
+test "a transfer fills its queue at whatever threshold is set" {
+  fast = hold(60, Tick { up: 20 })
+  tab = open_with(calm(400) + hold(30, Tick { up: 20, beyond: 30 }) + calm(60) + fast)
+  tab.click("Thresholds")
+  tab.type("Least rise", "10")
+  expect tab.texts(css(".tag")) == ["Upload queue"]
+}

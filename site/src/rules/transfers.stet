@@ -1,0 +1,93 @@
+// Finds the transfers in a recording, from its traffic alone.
+import ./quantiles { median, steady_peak }
+import ./reading { speed_at }
+import ./recording {
+  Direction, Kbps, Rate, Recording, Span, Time, during, join_times, second, usual_pace,
+}
+
+// An idle line carries up to this much, or a hundredth of its top speed if that's more.
+pub const trickle: Kbps = 500
+
+// A transfer's acknowledgments flow the other way, at less than this fraction of its speed.
+const acknowledgment_ratio = 15
+
+// A queue takes a moment to drain, and a counter may lag, so a transfer's ends are unsure by this
+// many beats. A beat is the time between entries, or a second if that's longer.
+const unsure_beats = 2
+
+// Just before and just after a transfer each last this many beats.
+const side_beats = 5
+
+// A stretch in which one direction's typical speed is at least twice what it is on either side.
+pub data Transfer { direction: Direction, span: Span, speed: Int, beat: Int }
+
+// The transfer with its unsure ends.
+pub fn Transfer.reach(self) -> Span { @span.widened(unsure_beats * @beat) }
+
+pub fn Transfer.sides(self) -> [Span; 2] {
+  inner = @reach()
+  outer = inner.widened(side_beats * @beat)
+  [Span { from: outer.from, to: inner.from }, Span { from: inner.to, to: outer.to }]
+}
+
+pub fn is_acknowledgment(speed: Kbps, opposite_speed: Kbps) -> Bool {
+  speed * acknowledgment_ratio < opposite_speed
+}
+
+// One transfer can lie inside another, as when a download runs during a film. So the traffic is cut
+// off at one speed after another, each twice the last.
+pub fn find_transfers(recording: Recording, direction: Direction) -> List<Transfer> {
+  rates = recording.rates(direction)
+  pace = usual_pace(rates)
+  beat = max(second, max(pace, usual_pace(recording.beyond)))
+  var cutoff = max(trickle, (steady_peak(speeds(rates)) else 0) / 100)
+  var above = rates.filter(rate => {
+    rate.speed > cutoff
+      and not is_acknowledgment(
+        rate.speed,
+        speed_at(recording.rates(direction.opposite()), rate.at) else 0,
+      )
+  })
+
+  var found = List<Transfer>(), tried = Set<Span>()
+  while not above.is_empty() {
+    for span in join_times(above.map(rate => rate.at), pace, 2 * unsure_beats * beat) {
+      if tried.has(span) { continue }
+      tried.add(span)
+      speed = typical_speed(rates, span)
+      transfer = Transfer { direction, span, speed, beat }
+      if speed > cutoff and transfer.sides().all(side => speed >= 2 * typical_speed(rates, side)) {
+        found.push(transfer)
+      }
+    }
+
+    cutoff *= 2
+    above.retain(rate => rate.speed > cutoff)
+  }
+
+  found
+}
+
+fn speeds(rates: [Rate]) -> List<Int> { rates.map(rate => Int(rate.speed)) }
+
+fn typical_speed(rates: [Rate], span: Span) -> Int { median(speeds(during(rates, span))) else 0 }
+
+// The times that some transfers reach. The spans are in order, and don't overlap.
+pub type Cover { spans: List<Span> = [] }
+
+pub fn Cover.new(transfers: [Transfer]) -> Cover {
+  var spans = List<Span>()
+  for reach in transfers.map(it => it.reach()).sorted_by(it => it.from) {
+    if edit spans.last() is some(last) and reach.from <= last.to {
+      last.to = max(last.to, reach.to)
+    } else {
+      spans.push(reach)
+    }
+  }
+
+  Cover { spans }
+}
+
+pub fn Cover.has(self, at: Time) -> Bool {
+  @spans.get(@spans.partition_point(span => span.to <= at)) is some(span) and span.has(at)
+}
