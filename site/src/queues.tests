@@ -53,3 +53,15 @@ test "a rise in the middle of a long film is farther out" {
   tab.click("Next episode")
   expect tab.has_text(css(".reasons"), "too light to fill a queue")
 }
+
+test "traffic isn't called too light when the rise came and went with it, under a typed limit" {
+  tab = open_with(amid_calm([slow_upload]))
+  tab.click("Thresholds")
+  tab.type(css("input[name=upload]"), "50")
+  tab.press("enter")
+  tab.press("escape")
+  tab.click("Farther out at 00:10:00")
+  expect tab.texts(css(".reasons p")) == [
+    "120 probes were held up or lost past the router. Delay came or went with a transfer, so if that filled the line, it was a queue.",
+  ]
+}
