@@ -1,0 +1,29 @@
+import ./rules/fixtures { Tick, calm, hold, record, sending }
+import ./rules/survey { Survey }
+
+type Seconds = Int where 20 <= it <= 200
+type Speed = Int where 1 <= it <= 90
+type Lag = Int where -5 <= it <= 5
+type Lull = Int where 0 <= it <= 15
+
+// The rise can start and stop a little off the traffic, and can let up after every five probes.
+test "traffic is never called too light for a rise that came and went with a transfer" (
+  direction: Direction,
+  speed: Speed,
+  seconds: Seconds,
+  lags: [Lag; 2],
+  lull: Lull,
+  typed_limit: Speed?,
+) {
+  fast = hold(500, sending(direction, 90, 0))
+  var ticks = calm(100) + hold(seconds, sending(direction, speed, 0)) + calm(100) + fast
+  for i in 100 + lags[0]..100 + seconds + lags[1] {
+    if (i - 100 - lags[0]) % (5 + lull) < 5 { ticks[i].beyond = 120 }
+  }
+
+  survey = Survey(record(ticks))
+  limit = typed_limit.map(megabits => megabits * 1000)
+  episodes = survey.findings(survey.criteria(15_000, limit, limit)).episodes
+  reasons = episodes.flat_map(it => it.causes.map(cause => reason(it, cause)))
+  expect not reasons.is_empty() and not reasons.any(it => it.contains("too light"))
+}
