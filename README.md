@@ -35,9 +35,9 @@ beyond the router is refused too.
   meet is only counted, as a blip.
 - Delay is **past the router** only after the worst rise among the 21 router probes around it is taken
   off. If one of those was lost, or none was within 5 seconds, nothing is placed past the router.
-- A **transfer** is a stretch in which one direction runs at twice or more the speed on either side of
-  it, with no stall over 4 seconds. A trickle isn't one: that's up to 0.5 Mbit/s, or a hundredth of that
-  direction's top speed if that's more. Nor are acknowledgments, which is anything under a fifteenth of
+- A **transfer** is 3 seconds or more in which one direction runs at twice or more the speed on either
+  side, with no stall over 4 seconds. A trickle isn't one: that's up to 0.5 Mbit/s, or a hundredth of that
+  direction's top speed if that's more. Nor are acknowledgments, meaning anything under a fifteenth of
   the speed the other way.
 - A transfer **fills its queue** if a rise past the router takes up three fifths of it, and is absent
   just before and after it. That means from most of the probes 2 to 7 seconds away, or that many entries
@@ -76,6 +76,9 @@ the queue.
   to a rise never takes a label away.
 - Only tested: that each cause's test is the right one, where episodes begin and end, and that the
   page shows every label.
+
+**Traffic is never called too light to fill a queue when the rise came and went with a transfer.**
+- Only tested. It holds under a typed limit too, and for a rise that's too ragged to be labeled a queue.
 
 Transfers, knees and ramps are only tested, against hand-worked cases, queues planted in generated
 recordings, and a simulated line whose queues are known.

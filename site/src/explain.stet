@@ -1,7 +1,8 @@
 // Puts an episode's evidence into sentences.
-import ./rules/causes { Cause, Criteria, Rise, Shift, witness_times }
+import ./rules/causes { Cause, Rise, Shift, witness_times }
 import ./rules/episodes { Episode }
 import ./rules/recording { Direction }
+import ./rules/survey { Survey }
 import ./words
 
 pub const no_cause = "Can't tell"
@@ -21,20 +22,22 @@ pub fn headline(episode: Episode) -> Text {
   "Up to {words.delay(height)} above the floor, for {length}"
 }
 
-pub fn reason(episode: Episode, cause: Cause) -> Text {
+pub fn reason(episode: Episode, cause: Cause, survey: Survey) -> Text {
   match episode.evidence {
-    :rise(rise) => reason_for_rise(rise, cause, episode.criteria)
+    :rise(rise) => reason_for_rise(rise, cause, episode, survey)
     :shift(shift) => reason_for_shift(shift, cause)
   }
 }
 
-fn reason_for_rise(rise: Rise, cause: Cause, criteria: Criteria) -> Text {
-  count = witness_times(cause, rise, criteria).size.with_commas()
+fn reason_for_rise(rise: Rise, cause: Cause, episode: Episode, survey: Survey) -> Text {
+  count = witness_times(cause, rise, episode.criteria).size.with_commas()
   past = "{count} probes were held up or lost past the router"
   match cause {
     :wireless => "{count} probes were slow or lost on the way to the router itself. That part isn't the provider's."
     :upload_queue => "{past}, while the upload ran at up to {top_speed(rise, :upload)}."
     :download_queue => "{past}, while the download ran at up to {top_speed(rise, :download)}."
+    :farther_out if survey.follows_a_transfer(episode) =>
+      "{past}. Delay came or went with a transfer, so if that filled the line, it was a queue."
     :farther_out | :route_change =>
       "{past}, while this home's traffic was too light to fill a queue."
   }

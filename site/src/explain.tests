@@ -24,6 +24,18 @@ test "traffic is never called too light for a rise that came and went with a tra
   survey = Survey(record(ticks))
   limit = typed_limit.map(megabits => megabits * 1000)
   episodes = survey.findings(survey.criteria(15_000, limit, limit)).episodes
-  reasons = episodes.flat_map(it => it.causes.map(cause => reason(it, cause)))
+  reasons = episodes.flat_map(it => it.causes.map(cause => reason(it, cause, survey)))
   expect not reasons.is_empty() and not reasons.any(it => it.contains("too light"))
+}
+
+test "nor is it for a rise that's too small to label, on top of trouble farther out" {
+  (rise, is_too_light) = each((74, true), (75, false))
+  trouble = hold(100, Tick { beyond: 80 })
+  fast = hold(500, sending(:upload, 20, 0))
+  survey = Survey(
+    record(calm(400) + trouble + hold(60, sending(:upload, 20, rise)) + trouble + calm(400) + fast)
+  )
+  episode = survey.findings(survey.usual_criteria()).episodes[0]
+  expect episode.causes == [:farther_out]
+  expect reason(episode, :farther_out, survey).contains("too light") == is_too_light
 }

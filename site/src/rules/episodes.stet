@@ -133,7 +133,7 @@ fn troubled_spans(
   stretches(times.sorted(), usual_pace(recording.beyond))
 }
 
-fn spells_of(episode: Episode, recording: Recording) -> List<Spell> {
+pub fn spells_of(episode: Episode, recording: Recording) -> List<Spell> {
   :rise(rise) = episode.evidence else return []
   episode.causes.flat_map(cause => {
     times = witness_times(cause, rise, episode.criteria)

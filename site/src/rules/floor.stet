@@ -1,6 +1,6 @@
 // The floor is the delay that's left when nothing is waiting in a queue. It holds for hours, and
 // then steps to a new level when a route changes or the laptop is moved.
-import ./quantiles { median, percentile, steady_peak }
+import ./quantiles { median, steady_peak }
 import ./recording { Micros, Probe, Rate, Recording, Span, Time, answers, during, minute, nearest }
 import ./transfers { Cover, Transfer }
 
@@ -53,7 +53,7 @@ pub fn plateau_at(floor: [Plateau], at: Time) -> read Plateau? {
 // A long backup keeps a queue full for an hour, which would pass for a floor. So the floor is taken
 // only from probes that met little traffic, and no transfer that lifted the delay.
 fn quiet_answers(recording: Recording, transfers: [Transfer]) -> List<Probe> {
-  lifted = Cover(transfers.filter(transfer => lifts_delay(transfer, recording.beyond)))
+  lifted = Cover(transfers.filter(it => it.lifts(recording.beyond, least_step)))
   (up_limit, down_limit) = (quiet_limit(recording.upload), quiet_limit(recording.download))
   recording.beyond.filter(probe => {
     probe.round_trip is not none
@@ -61,14 +61,6 @@ fn quiet_answers(recording: Recording, transfers: [Transfer]) -> List<Probe> {
       and not is_over(recording.download, probe.at, down_limit)
       and not lifted.has(probe.at)
   })
-}
-
-// Whether three fifths of its probes were a step above those on both sides of it.
-fn lifts_delay(transfer: Transfer, probes: [Probe]) -> Bool {
-  beside = transfer.sides().filter_map(side => median(answers(during(probes, side)))).max()
-    else return false
-  percentile(answers(during(probes, transfer.span)), 40) is some(inside)
-    and inside >= beside + least_step
 }
 
 fn quiet_limit(rates: [Rate]) -> Int {

@@ -1,6 +1,6 @@
 // All that can be worked out from a recording before the tester's settings come into it.
 import ./causes { Criteria, Threshold }
-import ./episodes { Findings, find_episodes }
+import ./episodes { Episode, Findings, find_episodes, spells_of }
 import ./fills { fills_queue }
 import ./floor { Plateau, find_floor }
 import ./knee { Curves, find_curves }
@@ -55,4 +55,15 @@ pub fn Survey.usual_criteria(self) -> Criteria { @criteria(usual_threshold, none
 
 pub fn Survey.findings(self, criteria: Criteria) -> Findings {
   find_episodes(@recording, @floor, @readings, criteria)
+}
+
+// Whether any of the delay that an episode puts farther out came or went with a transfer. This asks
+// much less than a fill does, since it only decides whether a queue can be ruled out.
+pub fn Survey.follows_a_transfer(self, episode: Episode) -> Bool {
+  spells = spells_of(episode, @recording).filter(spell => spell.cause == :farther_out)
+  @transfers.any(transfer => spells.any(spell => {
+    transfer.shares_an_end_with(spell.span)
+      or (transfer.span.overlaps(spell.span)
+        and transfer.lifts(@recording.beyond, episode.criteria.threshold))
+  }))
 }

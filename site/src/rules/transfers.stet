@@ -1,12 +1,16 @@
 // Finds the transfers in a recording, from its traffic alone.
-import ./quantiles { median, steady_peak }
+import ./quantiles { median, percentile, steady_peak }
 import ./reading { speed_at }
 import ./recording {
-  Direction, Kbps, Rate, Recording, Span, Time, during, join_times, second, usual_pace,
+  Direction, Kbps, Micros, Probe, Rate, Recording, Span, Time, answers, during, join_times, second,
+  usual_pace,
 }
 
 // An idle line carries up to this much, or a hundredth of its top speed if that's more.
 pub const trickle: Kbps = 500
+
+// An idle line also has spurts, which are over in less than this.
+const shortest = 3 * second
 
 // A transfer's acknowledgments flow the other way, at less than this fraction of its speed.
 const acknowledgment_ratio = 15
@@ -28,6 +32,21 @@ pub fn Transfer.sides(self) -> [Span; 2] {
   inner = @reach()
   outer = inner.widened(side_beats * @beat)
   [Span { from: outer.from, to: inner.from }, Span { from: inner.to, to: outer.to }]
+}
+
+// Whether three fifths of its probes were this much slower than those on both sides of it.
+pub fn Transfer.lifts(self, probes: [Probe], height: Micros) -> Bool {
+  beside =
+    @sides().filter_map(side => median(answers(during(probes, side)))).max() else return false
+  percentile(answers(during(probes, @span)), 40) is some(inside) and inside >= beside + height
+}
+
+// Whether a span of up to five times its length began about when it did, or ended about when it
+// did.
+pub fn Transfer.shares_an_end_with(self, other: Span) -> Bool {
+  leeway = @span.length() / 5 + (unsure_beats + side_beats) * @beat
+  other.length() <= 5 * @span.length()
+    and min((other.from - @span.from).abs(), (other.to - @span.to).abs()) <= leeway
 }
 
 pub fn is_acknowledgment(speed: Kbps, opposite_speed: Kbps) -> Bool {
@@ -52,7 +71,7 @@ pub fn find_transfers(recording: Recording, direction: Direction) -> List<Transf
   var found = List<Transfer>(), tried = Set<Span>()
   while not above.is_empty() {
     for span in join_times(above.map(rate => rate.at), pace, 2 * unsure_beats * beat) {
-      if tried.has(span) { continue }
+      if span.length() < shortest or tried.has(span) { continue }
       tried.add(span)
       speed = typical_speed(rates, span)
       transfer = Transfer { direction, span, speed, beat }

@@ -31,6 +31,10 @@ test "a trickle is no transfer" {
   expect find_transfers(made, :upload).size == count
 }
 
+test "a spurt is no transfer" {
+  expect uploads(calm(10) + upload[..2] + calm(10) + upload[..3] + calm(10)) == [(22, 25, 20)]
+}
+
 test "a fast line has a faster trickle" {
   expect uploads(upload + calm(10) + hold(9, Tick { up: 2000 })) == [(40, 49, 2000)]
 }

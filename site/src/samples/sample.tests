@@ -43,6 +43,13 @@ test "smart queues leave only the trouble that wasn't a queue's" {
   expect story(survey).map(it => it.0) == [320, 600, 710, 1224, 1340, 1530, 1730, 2010, 2300]
 }
 
+test "a sample's idle chatter isn't taken for transfers that its provider's trouble followed" {
+  survey = Survey(each(Sample.smart_queues, Sample.bench_test).record())
+  episodes = survey.findings(survey.usual_criteria()).episodes
+  expect episodes.any(it => it.causes.has(:farther_out))
+  expect not episodes.any(it => survey.follows_a_transfer(it))
+}
+
 test "the bench's queues are measured to within five percent" {
   (direction, bytes, slope) =
     each((Direction.upload, 640_000, 18_000), (Direction.download, 2_250_000, 8000))

@@ -70,7 +70,7 @@ view Account(episode: Episode) {
     for cause in episode.causes {
       <li class={cause.name}>
         <b>{cause.label}</b>
-        <p>{explain.reason(episode, cause)}</p>
+        <p>{explain.reason(episode, cause, session.study)}</p>
         for direction in Direction.all {
           if cause == queue_cause(direction) and gauging.ramp_of(episode, direction) is not none {
             <button class="small" on.click={gauging.go_to_example(direction)}>
