@@ -1,7 +1,7 @@
 // Whole recordings of a tester looking for a full queue, and all that the page says of them.
 import test_tabs { BrowserTab, css }
 import ./bench { open_with, travel }
-import ./rules/fixtures { Tick, calm, hold }
+import ./rules/fixtures { Tick, calm, hold, with_spikes }
 
 with test_tabs
 
@@ -64,4 +64,19 @@ test "traffic isn't called too light when the rise came and went with it, under 
   expect tab.texts(css(".reasons p")) == [
     "120 probes were held up or lost past the router. Delay came or went with a transfer, so if that filled the line, it was a queue.",
   ]
+}
+
+test "brief Wi-Fi spikes don't hide a queue" {
+  tab = open_with(with_spikes(amid_calm([slow_download])))
+  expect episodes(tab) == ["00:00:07", "Wireless", "Download queue"]
+  expect tab.texts(css(".knee h2"))[1]
+    == "Download delay starts climbing between 0.0 Mbit/s and 200 Mbit/s"
+  expect measurement(tab, "download")[..2] == ["2.25 MB", "90.0 ms × 200 Mbit/s"]
+}
+
+test "brief Wi-Fi spikes don't shrink a ramp" {
+  climb = [70, 120, 170, 220].map(beyond => Tick { up: 20, beyond })
+  tab = open_with(with_spikes(amid_calm([climb + slow_upload[4..]])))
+  expect episodes(tab) == ["00:00:07", "Wireless", "Upload queue"]
+  expect measurement(tab, "upload")[..3] == ["625 kB", "250 ms × 20.0 Mbit/s", "50.0 ms/s"]
 }

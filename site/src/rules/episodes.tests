@@ -87,6 +87,22 @@ test "erratic Wi-Fi is never put down to the provider" {
   expect not labels.is_empty() and labels.all(cause => cause == :wireless)
 }
 
+test "Wi-Fi that's bad all through a download gets no other label" {
+  is_even = each(true, false)
+  var rng = random.new(each(1..=8))
+  lates = List.filled_by(3000, _ => if is_even {
+    rng.below(121)
+  } else {
+    (-60.0 * (1.0 - rng.float()).ln()).to_int() else panic("a wait is finite")
+  })
+
+  download = lates.chunks(2)
+    .map(late => Tick { router: 2 + late[0], beyond: 20 + late[1], down: 100, up: 2 })
+
+  labels = episodes_in(calm(600) + download + calm(600)).flat_map(it => it.2)
+  expect not labels.is_empty() and labels.all(cause => cause == :wireless)
+}
+
 type Stay = Int where 1 <= it <= 500
 
 test "delay that's all at the router is never put past it, whatever its shape or the traffic" (

@@ -26,6 +26,17 @@ pub fn sending(direction: Direction, speed: Int, rise: Int) -> Tick {
   }
 }
 
+// Wi-Fi holds up both probes by 120 ms at seconds 7, 22, 37 and so on.
+pub fn with_spikes(take ticks: List<Tick>) -> List<Tick> {
+  var spiked = ticks
+  for i in 7..spiked.size by 15 {
+    spiked[i].router = spiked[i].router.map(ms => ms + 120)
+    spiked[i].beyond = spiked[i].beyond.map(ms => ms + 120)
+  }
+
+  spiked
+}
+
 pub fn record(ticks: [Tick]) -> Recording {
   var made = Recording {}
   for i, tick in ticks {
