@@ -1,6 +1,6 @@
 // A queue is planted among other things that happen on a line, and has to be found and measured.
-import ./causes { queue_cause }
-import ./fixtures { calm, hold, record, sending }
+import ./causes { Cause, queue_cause }
+import ./fixtures { Tick, calm, hold, record, sending }
 import ./ramp { find_ramp }
 import ./recording { Direction }
 
@@ -36,4 +36,53 @@ test "a rise that comes and goes with a transfer is its queue, however the other
   expect episodes.map(it => (it.start() / 1000, it.causes))
     == [(before.size, [queue_cause(load.direction)])]
   expect holds_about(survey, load, depth)
+}
+
+type Period = Int where 6 <= it <= 30
+
+// The Wi-Fi holds up one probe of each kind in every period, and not always in the same second.
+data Spikes { period: Period, router_phase: u8, beyond_phase: u8, height: Depth }
+
+fn Spikes.over(self, ticks: [Tick]) -> List<Tick> {
+  List.filled_by(ticks.size, i => Tick {
+    ..ticks[i],
+    router: ticks[i].router.map(ms => ms + @lateness(i + @router_phase)),
+    beyond: ticks[i].beyond.map(ms => ms + @lateness(i + @beyond_phase)),
+  })
+}
+
+fn Spikes.lateness(self, second: Int) -> Int {
+  if second % @period == 0 { @height } else { 0 }
+}
+
+fn labels(survey: Survey) -> Set<Cause> {
+  Set.of(survey.findings(survey.usual_criteria()).episodes.flat_map(it => it.causes))
+}
+
+test "Wi-Fi spikes neither hide a queue nor change its size" (
+  load: Load,
+  depth: Depth,
+  spikes: Spikes,
+  has_fast_one: Bool,
+) {
+  slow = hold(load.seconds, sending(load.direction, load.speed, depth))
+  fast = hold(if has_fast_one { 500 } else { 0 }, sending(load.direction, load.speed, 0))
+  survey = Survey(record(spikes.over(calm(400) + slow + calm(100) + fast)))
+
+  expect labels(survey).has(queue_cause(load.direction))
+  expect every cause in labels(survey) {
+    cause == :wireless or cause == queue_cause(load.direction)
+  }
+
+  expect holds_about(survey, load, depth)
+  expect has_fast_one or survey.curves.get(load.direction).knee?.speed == load.speed * 1000
+}
+
+test "Wi-Fi spikes neither hide the provider's trouble nor pass for it" (
+  rise: Depth?,
+  spikes: Spikes,
+) {
+  trouble = hold(60, Tick { beyond: 20 + (rise else 0) })
+  survey = Survey(record(spikes.over(calm(400) + trouble + calm(400))))
+  expect labels(survey).has(:farther_out) == (rise is not none)
 }
