@@ -35,6 +35,11 @@ beyond the router is refused too.
   meet is only counted, as a blip.
 - Delay is **past the router** only after the worst rise among the 21 router probes around it is taken
   off. If one of those was lost, or none was within 5 seconds, nothing is placed past the router.
+- Brief Wi-Fi **spikes**, which are router probes 15 ms late or more, aren't taken off a rise that lasts
+  for ten probes in a row (and ten of the router's, if those are rarer). A probe's own spike is still
+  taken off it. Spikes are brief if they're at most a quarter of those 21 probes, and of the 61 around
+  them. So a shorter rise, or one under worse Wi-Fi, can still be hidden or measured too small. And
+  three spikes in a row that the router's probes miss make a queue measure too large.
 - A **transfer** is 3 seconds or more in which one direction runs at twice or more the speed on either
   side, with no stall over 4 seconds. A trickle isn't one: that's up to 0.5 Mbit/s, or a hundredth of that
   direction's top speed if that's more. Nor are acknowledgments, meaning anything under a fifteenth of
@@ -59,11 +64,16 @@ the queue.
 
 **A rise already present at the router is never blamed on the provider.**
 - Proved: the delay placed past the router is at most the probe's rise less the rise of each router
-  probe that it's held against, and nothing is placed there if there were none or one was lost.
+  probe around it, and nothing is placed there if there were none or one was lost. Brief spikes are the
+  one exception.
+- Proved: spikes are overlooked only if they're at most a quarter of those probes, and never the one
+  that was sent nearest. What that uncovers is no higher than ten probes in a row reached, or than three
+  did if the ten were all 15 ms up.
 - Proved: if the router accounts for every probe of an episode, or for the whole of a step in the
   floor, or can't vouch for them, then the episode has no label but Wireless.
-- Only tested: finding the floors that rises are measured from, picking the nearby router probes, and
-  measuring the router's part of a step. Wi-Fi trouble that every router probe misses can't be seen.
+- Only tested: finding the floors that rises are measured from, picking the probes that are compared, the
+  count among the 61, that a rise between spikes is found at all, and measuring the router's part of a
+  step. Wi-Fi trouble that the router's probes miss can't be seen, so by rare chance it passes for a rise.
 
 **Lost probes are counted exactly, and never averaged in as zero.**
 - Proved: a tally's losses are exactly the lost probes that it was given. Its mean is over the answers

@@ -2,7 +2,7 @@
 // it to drain, so the delay times the line's speed is how much the queue holds.
 import ./causes { Criteria }
 import ./quantiles { median }
-import ./reading { Reading }
+import ./reading { Reading, least_spike }
 import ./recording { Direction, Micros, Span, Time, second, usual_pace }
 
 // How long the wait past the router was, at a moment when the line was busy.
@@ -40,7 +40,8 @@ pub fn Ramp.bytes_per_second(self) -> Int { bytes_behind(@line.slope, @speed) }
 // The tallest climb among these readings that came with heavy traffic in one direction.
 pub fn find_ramp(readings: [Reading], direction: Direction, criteria: Criteria) -> Ramp? {
   var best: Ramp? = none, best_gain = criteria.threshold - 1
-  for transfer in busy_stretches(readings, direction, criteria) {
+  for stretch in busy_stretches(readings, direction, criteria) {
+    transfer = without_spiked_ends(stretch)
     delays = without_spikes(transfer.map(sounding => sounding.delay))
     (low, peak) = tallest_climb(delays)
     if delays[peak] - delays[low] > best_gain {
@@ -60,12 +61,13 @@ fn busy_stretches(
 ) -> List<List<Sounding>> {
   longest_gap = 5 * usual_pace(readings)
   var found = List<List<Sounding>>(), goes_on_until: Time? = none
-  for reading in readings {
+  for i, reading in readings {
     if not criteria.is_busy(reading, direction) {
       goes_on_until = none
       continue
     }
 
+    if is_false_dip(readings, i) { continue }
     (some(delay), some(speed)) = (reading.past_router(), reading.load(direction)) else continue
     if not (goes_on_until is some(limit) and reading.at <= limit) { found.push([]) }
     found[found.size - 1].push(Sounding { at: reading.at, delay, speed })
@@ -75,9 +77,28 @@ fn busy_stretches(
   found
 }
 
+// A spike is taken off the probe that went with it, even if that one was spared, which leaves a
+// dip.
+fn is_false_dip(readings: [Reading], i: Int) -> Bool {
+  some([before, dip, after]) = readings.slice(i - 1, i + 2) else return false
+  (dip.router_rise else 0) >= least_spike + max(before.router_rise else 0, after.router_rise else 0)
+    and (dip.past_router() else 0) < (before.past_router() else 0)
+}
+
 // Takes the median of each three neighbors, which removes a lone spike and leaves a ramp as it is.
 fn without_spikes(delays: [Micros]) -> List<Micros> {
   List.filled_by(delays.size, i => median(delays.slice(i - 1, i + 2) else []) else delays[i])
+}
+
+// An end has too few neighbors for a median. So it's dropped if it stands above its neighbor, by
+// more than any climb that led up to it.
+fn without_spiked_ends(soundings: [Sounding]) -> [Sounding] {
+  if soundings.size < 3 { return soundings }
+  last = soundings.size - 1
+  step = soundings[last].delay - soundings[last - 1].delay
+  climb = max(0, soundings[last - 1].delay - soundings[last - 2].delay)
+  from = if soundings[0].delay - soundings[1].delay >= least_spike { 1 } else { 0 }
+  soundings[from..if step - climb >= least_spike { last } else { last + 1 }]
 }
 
 // The positions of the low point and the later peak that are farthest apart in height.

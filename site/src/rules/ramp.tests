@@ -31,6 +31,22 @@ test "neither a lost probe nor a lone spike moves the measurement" {
   expect ramp_in(ticks) is some(ramp) and ramp.line.slope == 20_000 and ramp.depth == 200_000
 }
 
+test "nor does a lone spike just before the transfer, or just after it" {
+  var ticks = calm(2) + hold(10, full) + calm(9)
+  ticks[each(0, 13)].beyond = 900
+  expect ramp_in(ticks) is some(ramp) and ramp.line.slope == 200_000 and ramp.depth == 200_000
+}
+
+test "nor does a spike that only the router's probe met" {
+  var ticks = filling() + hold(10, full)
+  ticks[7].router = 122
+  expect ramp_in(ticks) is some(ramp) and ramp.line.slope == 20_000 and ramp.depth == 200_000
+}
+
+test "a ramp that's still climbing when the recording ends keeps its last probe" {
+  expect ramp_in(filling())?.depth == 200_000
+}
+
 test "a ramp is no queue if it's at the router, or the line was idle that way" {
   expect ramp_in(filling().map(tick => Tick { ..tick, router: tick.beyond })) is none
   expect ramp_in(filling().map(tick => Tick { ..tick, up: 1 })) is none

@@ -2,7 +2,7 @@
 import ./floor { Plateau }
 import ./recording {
   Direction, Kbps, Micros, Probe, Rate, Recording, Time, Timed, around, during, minute, nearest,
-  second,
+  second, usual_pace,
 }
 
 // Wi-Fi can delay one packet and spare the next. So a probe is held against the worst of this many
@@ -11,6 +11,21 @@ const router_neighbors = 10
 
 // The router's probes say nothing about a moment unless one was sent this close to it.
 const router_reach = 5 * second
+
+// A router probe that's this late is a spike, and any other is prompt.
+pub const least_spike: Micros = 15_000
+
+// Wi-Fi that's bad throughout has lucky moments, so its spikes are also counted this far each way.
+const spike_neighbors = 30
+
+// A rise has lasted if this many probes in a row show it.
+const lasting_probes = 10
+
+// The Wi-Fi can hit a probe or two that no router probe goes with, so a peak needs this many.
+const peak_probes = 3
+
+// It's worse than any delay.
+const lost_rise: Micros = 1_000_000_000_000
 
 // A queue takes a moment to drain, and a counter may lag, so traffic counts from a little way off.
 const rate_neighbors = 2
@@ -21,7 +36,8 @@ pub data Reading {
   at: Time,
   // How far it was above the floor, or none if it was lost.
   rise: Micros?,
-  // The worst rise at the router, or none if the router's probes can't vouch for this moment.
+  // How much rise the Wi-Fi could account for, or none if the router's probes can't vouch for this
+  // moment.
   router_rise: Micros?,
   // The heaviest traffic, or none if it wasn't recorded.
   upload: Kbps?,
@@ -85,15 +101,110 @@ pub fn take_reading(
   Reading { at: probe.at, rise: rise_above(floor.beyond, probe), router_rise, upload, download }
 }
 
+// The highest level that `count` rises in a row all reach, of the rows that include `position`.
+fn level_held(rises: [Micros], position: Int, count: Int) -> Micros {
+  require 0 <= position < rises.size and count >= 1
+  claim result == 0 or any from in 0..=position {
+    position < from + count <= rises.size and every i in from..from + count { rises[i] >= result }
+  }
+
+  if rises.size < count { return 0 }
+  var from = position, to = position + 1, level = rises[position]
+  while to - from < count {
+    invariant 0 <= from <= position < to <= rises.size and to - from <= count
+    invariant every i in from..to { rises[i] >= level }
+
+    if to == rises.size or (from > 0 and rises[from - 1] > rises[to]) {
+      from -= 1
+      level = min(level, rises[from])
+    } else {
+      level = min(level, rises[to])
+      to += 1
+    }
+  }
+
+  level
+}
+
+// A second look at a reading with spikes around it. If the router was mostly prompt, they can't
+// account for a rise that lasted between them, but they can for whatever sticks out above that.
+// `lasting` and `peak` are the levels that the rise held.
+fn between_spikes(
+  reading: Reading,
+  router: [Probe],
+  floor: Micros,
+  lasting: Micros,
+  peak: Micros,
+) -> Reading {
+  proved require every near in router { near.round_trip is not none }
+  claim identical(result, Reading { ..reading, router_rise: result.router_rise })
+
+  // Only spikes are overlooked, only if they're few, and never the probe that was sent nearest.
+  claim if result.router_rise != reading.router_rise {
+    4 * router.count(near => is_spike(near, floor)) <= router.size and every near in router {
+      near.round_trip is some(time)
+        and result.router_rise is some(local)
+        and (time - floor <= local
+          or (time - floor >= least_spike and any other in router {
+            (other.at - reading.at).abs() < (near.at - reading.at).abs()
+          }))
+    }
+  }
+
+  // What that uncovers is no more than what lasted, unless a spike's worth of it lasted.
+  claim if result.past_router() is some(past) and result.past_router() != reading.past_router() {
+    past <= max(0, lasting) or (lasting >= least_spike and past <= max(0, peak))
+  }
+
+  if 4 * router.count(near => is_spike(near, floor)) > router.size { return reading }
+  closest = router.map(near => (near.at - reading.at).abs()).min() else return reading
+  prompt = router.filter(near => not is_spike(near, floor))
+  own = router.filter(near => (near.at - reading.at).abs() == closest)
+  (some(worst), some(prompt_rise), some(own_rise)) =
+    (reading.router_rise, worst_rise(prompt, floor), worst_rise(own, floor)) else return reading
+
+  has_lasted = lasting - prompt_rise >= least_spike
+  if reading.rise is none and not has_lasted { return reading }
+  level = if has_lasted { peak } else { lasting }
+  above_level = if reading.rise is some(rise) { max(0, rise - level) } else { 0 }
+  local = max(own_rise, prompt_rise + above_level)
+  Reading { ..reading, router_rise: if has_lasted { local } else { min(worst, local) } }
+}
+
+fn has_brief_spikes(router: [Probe], floor: Micros) -> Bool {
+  spikes = router.count(near => is_spike(near, floor))
+  spikes > 0 and 4 * spikes <= router.size
+}
+
+fn is_spike(probe: Probe, floor: Micros) -> Bool {
+  (rise_above(floor, probe) else return true) >= least_spike
+}
+
 // A reading for each probe beyond the router.
 pub fn take_readings(recording: Recording, floor: [Plateau]) -> List<Reading> {
+  // A rise has to last through as many of the router's probes too, where those are rarer.
+  pace = usual_pace(recording.beyond)
+  stride = max(1, (usual_pace(recording.router) + pace / 2) / pace)
+
   var readings = List<Reading>()
   for plateau in floor {
-    for probe in during(recording.beyond, plateau.span) {
+    probes = during(recording.beyond, plateau.span)
+    rises = probes.map(probe => rise_above(plateau.beyond, probe) else lost_rise)
+    for i, probe in probes {
       router = around(recording.router, probe.at, router_neighbors)
       upload = heaviest(recording.upload, probe.at)
       download = heaviest(recording.download, probe.at)
-      readings.push(take_reading(probe, plateau, router, upload, download))
+      var reading = take_reading(probe, plateau, router, upload, download)
+      if reading.router_rise is some(worst)
+          and max(worst, rises[i]) >= least_spike
+          and plateau.router is some(lowest)
+          and has_brief_spikes(around(recording.router, probe.at, spike_neighbors), lowest) {
+        lasting = level_held(rises, i, lasting_probes * stride)
+        peak = level_held(rises, i, peak_probes * stride)
+        reading = between_spikes(reading, router, lowest, lasting, peak)
+      }
+
+      readings.push(reading)
     }
   }
 

@@ -1,4 +1,4 @@
-import ./fixtures { Tick, calm, record }
+import ./fixtures { Tick, calm, hold, record, with_spikes }
 import ./floor { find_floor }
 
 fn readings_of(made: Recording) -> List<Reading> { take_readings(made, find_floor(made)) }
@@ -18,6 +18,54 @@ test "a router probe that was lucky doesn't clear the Wi-Fi" {
   expect past_router_at(40, calm(30) + [slow] + calm(9) + [Tick { beyond: 120 }]) == 0
   expect past_router_at(30, calm(30) + [Tick { beyond: 120 }] + calm(9) + [slow]) == 0
   expect past_router_at(30, calm(30) + [Tick { beyond: 120 }] + calm(10) + [slow]) == 100_000
+}
+
+test "a rise is seen between spikes once it has lasted for ten probes" {
+  slow = Tick { beyond: 110 }
+  expect past_router_at(40, with_spikes(calm(40) + hold(10, slow) + calm(30))) == 90_000
+  expect past_router_at(40, with_spikes(calm(40) + hold(9, slow) + calm(30))) == 0
+}
+
+test "a spike is still taken off the probe that went with it" {
+  var ticks = calm(40) + hold(30, Tick { beyond: 110 })
+  ticks[50].router = 62
+  expect [49, 50, 51].map(at => past_router_at(at, ticks)) == [90_000, 30_000, 90_000]
+}
+
+test "a spike that the router's probe missed doesn't add to a lasting rise" {
+  var ticks = calm(40) + hold(30, Tick { beyond: 110 }) + calm(30)
+  ticks[each(45, 75)].router = 62
+  ticks[48].beyond = 230
+  ticks[49].beyond = 230
+  expect past_router_at(48, ticks) == 90_000
+}
+
+test "spikes are overlooked only if they're at most a quarter of the router's probes" {
+  (count, past) = each((5, 90_000), (6, 0))
+  var ticks = calm(40) + hold(30, Tick { beyond: 110 })
+  for i in 0..count { ticks[51 + i].router = 122 }
+  expect past_router_at(50, ticks) == past
+}
+
+test "a lucky moment in Wi-Fi that's bad throughout doesn't clear it" {
+  bad = hold(20, Tick { router: 122, beyond: 140 })
+  lucky = [Tick { router: 122, beyond: 140 }] + hold(20, Tick { beyond: 140 })
+  expect past_router_at(70, calm(40) + bad + lucky + bad + calm(40)) == 0
+}
+
+test "a rise has to last through ten of the router's probes, where those are rarer" {
+  (seconds, past) = each((50, 90_000), (49, 0))
+  var ticks = calm(100) + hold(seconds, Tick { beyond: 110 }) + calm(100)
+  ticks[90].router = 122
+  var made = record(ticks)
+  made.router.retain(probe => probe.at % 5000 == 0)
+  expect readings_of(made)[120].past_router() == past
+}
+
+test "losses are placed between spikes only if they last" {
+  (count, local) = each((10, 0), (9, 120_000))
+  ticks = with_spikes(calm(40) + hold(count, Tick { beyond: none }) + calm(30))
+  expect readings_of(record(ticks))[45].router_rise == local
 }
 
 test "nothing is placed past a router that lost a probe" {

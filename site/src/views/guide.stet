@@ -33,7 +33,8 @@ pub view Guide(on.close, children: view()) {
     </p>
     <p>
       "Before any of a rise is placed past the router, the worst rise among the nearby router probes "
-      "is taken off it. An episode then gets every label that fits."
+      "is taken off it, unless the rise lasts between brief spikes. An episode then gets every label "
+      "that fits."
     </p>
     <ul class="reasons">
       for cause in Cause.all {
