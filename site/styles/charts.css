@@ -36,6 +36,12 @@
 .lane:not(.beyond) .level.half { display: none }
 .traffic .paint { opacity: 0.35 }
 
+/* A chart with a dashed level has its scale and its key above it, where the line can't run into them. */
+.lane.traffic > .ruled, .gauge .ruled { margin-top: 1.4rem }
+:is(.traffic, .gauge) :is(.level.top, .level.key) { top: auto; bottom: 100%; background: none }
+.level.key { right: 0; left: auto; padding: 0; color: var(--foreground) }
+.level.key::before { content: ""; display: inline-block; width: 1.1rem; margin-right: 0.3rem; border-top: 1px dashed; vertical-align: middle }
+
 .losses .lane-title { padding-right: 0.5rem; color: var(--loss); font-size: 0.7rem; font-weight: 400; line-height: 1 }
 .losses .plot { width: 100%; height: 0.55rem; margin-top: 2px; background: color-mix(in srgb, var(--loss) 6%, transparent) }
 

@@ -111,6 +111,7 @@ view RampChart(measured: Ramp) {
       <path class="dots" d={paths.dots(points)}/>
     </svg>
     <span class="level top">"{words.thousandths(scale.top)} ms past the router"</span>
+    <span class="level key">"Peak {words.delay(measured.depth)}"</span>
   </div>
   <div class="axis ends">
     <span>{words.time_of_day(scale.span.from)}</span><span>{words.time_of_day(scale.span.to)}</span>

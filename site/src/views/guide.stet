@@ -28,8 +28,8 @@ pub view Guide(on.close, children: view()) {
     <p>
       "The gray floor is the delay when nothing is waiting. Above it, the line is the mean of the "
       "probes that came back, and the pale band runs from the fastest to the slowest. Lost probes are "
-      "the red ticks. A diamond is a step in the floor, and a dashed line is the limit at which a "
-      "direction's queue starts to fill."
+      "the red ticks. A diamond is a step in the floor, and the dashed line in a traffic lane is the "
+      "speed at which that direction's queue starts to fill."
     </p>
     <p>
       "Before any of a rise is placed past the router, the worst rise among the nearby router probes "

@@ -91,24 +91,37 @@ pub view TrafficLane(direction: Direction) {
   // The scale doesn't shrink to fit the view, so that a trickle never looks like a full line.
   live top_speed =
     steady_peak(session.study.recording.rates(direction).map(rate => Int(rate.speed))) else 0
-  live scale = Frame { span: viewport.visible, top: round_top(max(@top_speed, @speeds.reach())) }
+  live limit = session.criteria.limit(direction)
+  live scale = Frame {
+    span: viewport.visible,
+    top: round_top(max(max(@top_speed, @speeds.reach()), @limit else 0)),
+  }
 
   <Lane
     title={direction.label}
     unit="Mbit/s"
     top={@scale.top}
+    line_key={@limit.map(speed => "Queue fills at {words.speed(speed)}")}
     class="traffic {queue_cause(direction).name}"
   >
     <path class="paint" d={paths.area_under_mean(@speeds, @scale)}/>
     <path class="spread" d={paths.spread(@speeds, @scale)}/>
     <path class="mean" d={paths.mean_line(@speeds, @scale)}/>
-    if session.criteria.limit(direction) is some(limit) {
+    if @limit is some(limit) {
       <path class="guide" d="M{paths.point(0.0, @scale.y(limit))}H1000"/>
     }
   </Lane>
 }
 
-view Lane(title: Str, unit: Str, top: Int, counted: Tally? = none, children: view(), ...div) {
+view Lane(
+  title: Str,
+  unit: Str,
+  top: Int,
+  counted: Tally? = none,
+  line_key: Text? = none,
+  children: view(),
+  ...div,
+) {
   <div class="lane" ...>
     <span class="lane-title">
       {title}
@@ -126,6 +139,7 @@ view Lane(title: Str, unit: Str, top: Int, counted: Tally? = none, children: vie
       </svg>
       <span class="level top">"{words.thousandths(top)} {unit}"</span>
       <span class="level half">{words.thousandths(top / 2)}</span>
+      if line_key is some(text) { <span class="level key">{text}</span> }
     </div>
   </div>
 }
