@@ -13,7 +13,8 @@ Stet, whose pages are experimental.
 
 It opens on a simulated day. Scroll or pinch to zoom, and drag to move. Choose an episode to have it
 explained. Zoom in on a ramp to see how fast its queue filled and how much it held. The two plots under
-the timeline show the speed at which delay starts climbing, and point back into it.
+the timeline show the speed at which delay starts climbing, and point back into it. Where that speed is
+known, or typed as a limit, a dashed line marks it in the traffic lane.
 
 To open your own recording, drop a CSV file on the page (up to 100 MB and 31 days):
 
@@ -36,10 +37,10 @@ beyond the router is refused too.
 - Delay is **past the router** only after the worst rise among the 21 router probes around it is taken
   off. If one of those was lost, or none was within 5 seconds, nothing is placed past the router.
 - Brief Wi-Fi **spikes**, which are router probes 15 ms late or more, aren't taken off a rise that lasts
-  for ten probes in a row (and ten of the router's, if those are rarer). A probe's own spike is still
-  taken off it. Spikes are brief if they're at most a quarter of those 21 probes, and of the 61 around
-  them. So a shorter rise, or one under worse Wi-Fi, can still be hidden or measured too small. And
-  three spikes in a row that the router's probes miss make a queue measure too large.
+  for ten slow or lost probes in a row (and ten of the router's, if those are rarer). A probe's own spike
+  is still taken off it. Spikes are brief if they're at most a quarter of those 21 probes, and of the 61
+  around them. So a shorter rise, or one under worse Wi-Fi, can still be hidden or measured too small.
+  And three spikes in a row that the router's probes miss make a queue measure too large.
 - A **transfer** is 3 seconds or more in which one direction runs at twice or more the speed on either
   side, with no stall over 4 seconds. A trickle isn't one: that's up to 0.5 Mbit/s, or a hundredth of that
   direction's top speed if that's more. Nor are acknowledgments, meaning anything under a fifteenth of
@@ -67,13 +68,14 @@ the queue.
   probe around it, and nothing is placed there if there were none or one was lost. Brief spikes are the
   one exception.
 - Proved: spikes are overlooked only if they're at most a quarter of those probes, and never the one
-  that was sent nearest. What that uncovers is no higher than ten probes in a row reached, or than three
-  did if the ten were all 15 ms up.
+  that was sent nearest. The delay that this uncovers is no higher than ten probes in a row reached, or
+  than three did if the ten were all 15 ms up.
 - Proved: if the router accounts for every probe of an episode, or for the whole of a step in the
   floor, or can't vouch for them, then the episode has no label but Wireless.
 - Only tested: finding the floors that rises are measured from, picking the probes that are compared, the
-  count among the 61, that a rise between spikes is found at all, and measuring the router's part of a
-  step. Wi-Fi trouble that the router's probes miss can't be seen, so by rare chance it passes for a rise.
+  count among the 61, placing losses between spikes, that a rise between spikes is found at all, and
+  measuring the router's part of a step. Wi-Fi trouble that the router's probes miss can't be seen, so by
+  rare chance it passes for a rise.
 
 **Lost probes are counted exactly, and never averaged in as zero.**
 - Proved: a tally's losses are exactly the lost probes that it was given. Its mean is over the answers

@@ -41,8 +41,7 @@ pub fn Transfer.lifts(self, probes: [Probe], height: Micros) -> Bool {
   percentile(answers(during(probes, @span)), 40) is some(inside) and inside >= beside + height
 }
 
-// Whether a span of up to five times its length began about when it did, or ended about when it
-// did.
+// Whether a span began or ended about when the transfer did. One that's far longer doesn't count.
 pub fn Transfer.shares_an_end_with(self, other: Span) -> Bool {
   leeway = @span.length() / 5 + (unsure_beats + side_beats) * @beat
   other.length() <= 5 * @span.length()
