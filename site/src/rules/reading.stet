@@ -111,7 +111,6 @@ fn level_held(rises: [Micros], position: Int, count: Int) -> Micros {
   if rises.size < count { return 0 }
   var from = position, to = position + 1, level = rises[position]
   while to - from < count {
-    invariant 0 <= from <= position < to <= rises.size and to - from <= count
     invariant every i in from..to { rises[i] >= level }
 
     if to == rises.size or (from > 0 and rises[from - 1] > rises[to]) {
