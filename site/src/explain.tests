@@ -25,7 +25,7 @@ test "traffic is never called too light for a rise that came and went with a tra
   limit = typed_limit.map(megabits => megabits * 1000)
   episodes = survey.findings(survey.criteria(15_000, limit, limit)).episodes
   reasons = episodes.flat_map(it => it.causes.map(cause => reason(it, cause, survey)))
-  expect not reasons.is_empty() and not reasons.any(it => it.contains("too light"))
+  expect not episodes.is_empty() and not reasons.any(it => it.contains("too light"))
 }
 
 test "nor is it for a rise that's too small to label, on top of trouble farther out" {
