@@ -1,7 +1,7 @@
 // Reads a recording from a CSV file. A cell that makes no sense refuses the whole file, since
 // skipping its row could hide a lost probe.
 import csv
-import ../rules/recording { Kbps, Probe, Rate, Recording, RoundTrip, Time, day }
+import ../rules/recording { Entries, Kbps, Probe, Rate, Recording, RoundTrip, Time, day }
 import ./timestamps { TimeReader, read_thousandths }
 
 pub const column_names: List<Text> = ["time", "router_ms", "beyond_ms", "up_mbps", "down_mbps"]
@@ -16,17 +16,18 @@ pub data Unreadable { reason: Text }
 type BadCell { column: Text, expected: Text }
 
 pub fn read_log(text: Str) -> Recording fails Unreadable {
-  var found = read_rows(text) catch csv.ParseError(problem) {
+  entries = read_rows(text) catch csv.ParseError(problem) {
     fail Unreadable { reason: "Line {problem.line} isn't valid CSV: {problem.kind.message()}." }
   }
 
-  if found.beyond.all(probe => probe.round_trip is none) {
+  if entries.beyond.all(probe => probe.round_trip is none) {
     fail Unreadable {
       reason: "No probe came back from beyond the router, so there's no delay to explain.",
     }
   }
 
-  put_in_order(edit found)
+  var found = Recording(entries)
+  found.start_at_midnight()
   if found.span().length() > longest_days * day {
     fail Unreadable {
       reason: "Its times cover more than {longest_days} days. Are they all in seconds?",
@@ -36,7 +37,7 @@ pub fn read_log(text: Str) -> Recording fails Unreadable {
   found
 }
 
-fn read_rows(text: Str) -> Recording {
+fn read_rows(text: Str) -> Entries {
   var rows = csv.named_reader(text, csv.guess_separator(text))
   rows.rename_columns(name => name.trim().lower_ascii())
   for name in column_names {
@@ -45,7 +46,7 @@ fn read_rows(text: Str) -> Recording {
     }
   }
 
-  var found = Recording {}, times = TimeReader()
+  var found = Entries {}, times = TimeReader()
   while rows.next() {
     add_row(edit found, edit times, rows) catch bad {
       held = cell(rows, bad.column).first_bytes(40)
@@ -58,7 +59,7 @@ fn read_rows(text: Str) -> Recording {
   found
 }
 
-fn add_row(edit found: Recording, edit times: TimeReader, row: csv.Reader) {
+fn add_row(edit found: Entries, edit times: TimeReader, row: csv.Reader) {
   at = times.read(cell(row, "time")) else fail BadCell { column: "time", expected: "a time" }
   if read_probe(row, "router_ms", at) is some(probe) { found.router.push(probe) }
   if read_probe(row, "beyond_ms", at) is some(probe) { found.beyond.push(probe) }
@@ -90,18 +91,4 @@ fn read_rate(row: csv.Reader, column: Str, at: Time) -> Rate? {
   }
 
   fail BadCell { column, expected: "a speed in megabits a second" }
-}
-
-// Sorts each list, and counts its times from the midnight before the earliest.
-fn put_in_order(edit found: Recording) {
-  found.router.sort_by(probe => probe.at)
-  found.beyond.sort_by(probe => probe.at)
-  found.upload.sort_by(rate => rate.at)
-  found.download.sort_by(rate => rate.at)
-
-  midnight = found.span().from.floor_div(day) * day
-  for edit probe in found.router { probe.at -= midnight }
-  for edit probe in found.beyond { probe.at -= midnight }
-  for edit rate in found.upload { rate.at -= midnight }
-  for edit rate in found.download { rate.at -= midnight }
 }

@@ -1,16 +1,16 @@
 import ./causes { Cause }
-import ./fixtures { Tick, calm, hold, record, sending }
-import ./recording { Recording }
+import ./fixtures { Tick, calm, entries, hold, sending }
+import ./recording { Entries, Recording }
 import ./survey { Survey }
 
 // Long, fast transfers come first, so that neither direction has a knee.
-fn after_fast_transfers(ticks: [Tick]) -> Recording {
+fn after_fast_transfers(ticks: [Tick]) -> Entries {
   earlier = hold(900, sending(:upload, 20, 0)) + calm(30) + hold(900, sending(:download, 200, 0))
-  record(calm(400) + earlier + calm(400) + ticks)
+  entries(calm(400) + earlier + calm(400) + ticks)
 }
 
-fn labels_in(made: Recording) -> List<List<Cause>> {
-  survey = Survey(made)
+fn labels_in(made: Entries) -> List<List<Cause>> {
+  survey = Survey(Recording(made))
   survey.findings(survey.usual_criteria()).episodes.map(it => it.causes)
 }
 

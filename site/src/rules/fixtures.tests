@@ -1,5 +1,5 @@
 // Small recordings whose right answers can be worked out by hand.
-import ./recording { Direction, Kbps, Probe, Rate, Recording, RoundTrip, second }
+import ./recording { Direction, Entries, Kbps, Probe, Rate, Recording, RoundTrip, second }
 
 // One second of a recording, in milliseconds and megabits. A probe that's none was lost.
 pub data Tick { router: Int? = 2, beyond: Int? = 20, up: Int? = 0, down: Int? = 0 }
@@ -37,8 +37,10 @@ pub fn with_spikes(take ticks: List<Tick>) -> List<Tick> {
   spiked
 }
 
-pub fn record(ticks: [Tick]) -> Recording {
-  var made = Recording {}
+pub fn record(ticks: [Tick]) -> Recording { Recording(entries(ticks)) }
+
+pub fn entries(ticks: [Tick]) -> Entries {
+  var made = Entries {}
   for i, tick in ticks {
     made.router.push(probe(i, tick.router))
     made.beyond.push(probe(i, tick.beyond))

@@ -1,4 +1,4 @@
-import ./fixtures { Tick, calm, hold, record, with_spikes }
+import ./fixtures { Tick, calm, entries, hold, record, with_spikes }
 import ./floor { find_floor }
 
 fn readings_of(made: Recording) -> List<Reading> { take_readings(made, find_floor(made)) }
@@ -57,9 +57,9 @@ test "a rise has to last through ten of the router's probes, where those are rar
   (seconds, past) = each((50, 90_000), (49, 0))
   var ticks = calm(100) + hold(seconds, Tick { beyond: 110 }) + calm(100)
   ticks[90].router = 122
-  var made = record(ticks)
+  var made = entries(ticks)
   made.router.retain(probe => probe.at % 5000 == 0)
-  expect readings_of(made)[120].past_router() == past
+  expect readings_of(Recording(made))[120].past_router() == past
 }
 
 test "losses are placed between spikes only if they last" {
@@ -73,11 +73,11 @@ test "nothing is placed past a router that lost a probe" {
 }
 
 test "nothing is placed past a router that wasn't being probed" {
-  var made = record(calm(30) + [Tick { beyond: 120 }])
+  var made = entries(calm(30) + [Tick { beyond: 120 }])
   made.router.truncate(26)
-  expect readings_of(made)[30].past_router() == 100_000
+  expect readings_of(Recording(made))[30].past_router() == 100_000
   made.router.truncate(25)
-  expect readings_of(made)[30].past_router() is none
+  expect readings_of(Recording(made))[30].past_router() is none
 }
 
 test "traffic counts for two readings on each side, and is unknown where it wasn't recorded" {

@@ -59,12 +59,44 @@ pub fn join_times(times: [Time], pace: Int, longest_lull: Int) -> List<Span> {
   spans
 }
 
-// Each list is in order of time. They needn't have the same times, or the same pace.
-pub data Recording {
+// All that was written down, in any order. The lists needn't have the same times, or the same pace.
+pub data Entries {
   router: List<Probe> = [],
   beyond: List<Probe> = [],
   upload: List<Rate> = [],
   download: List<Rate> = [],
+}
+
+pub type Recording {
+  pub readonly router: List<Probe>,
+  pub readonly beyond: List<Probe>,
+  pub readonly upload: List<Rate>,
+  pub readonly download: List<Rate>,
+}
+  // Every search by time relies on this.
+  claim is_in_order(@router) and is_in_order(@beyond)
+  claim is_in_order(@upload) and is_in_order(@download)
+
+pub fn Recording.new(take entries: Entries) -> Recording {
+  claim is_permutation(result.router, entries.router)
+  claim is_permutation(result.beyond, entries.beyond)
+
+  var sorted = entries
+  sorted.router.sort_by(probe => probe.at)
+  sorted.beyond.sort_by(probe => probe.at)
+  sorted.upload.sort_by(rate => rate.at)
+  sorted.download.sort_by(rate => rate.at)
+  Entries { router, beyond, upload, download } = take sorted
+  Recording { router, beyond, upload, download }
+}
+
+// Counts the times from the midnight before the earliest.
+pub fn Recording.start_at_midnight(edit self) {
+  midnight = @span().from.floor_div(day) * day
+  for edit probe in @router { probe.at -= midnight }
+  for edit probe in @beyond { probe.at -= midnight }
+  for edit rate in @upload { rate.at -= midnight }
+  for edit rate in @download { rate.at -= midnight }
 }
 
 pub fn Recording.rates(self, direction: Direction) -> [Rate] {
@@ -76,6 +108,9 @@ pub fn Recording.rates(self, direction: Direction) -> [Rate] {
 
 // The time from the first entry to a second after the last.
 pub fn Recording.span(self) -> Span {
+  claim every probe in @router { result.has(probe.at) }
+  claim every probe in @beyond { result.has(probe.at) }
+
   firsts = [@router.first()?.at, @beyond.first()?.at, @upload.first()?.at, @download.first()?.at]
   lasts = [@router.last()?.at, @beyond.last()?.at, @upload.last()?.at, @download.last()?.at]
   from = firsts.filter_map(at => at).min() else 0
@@ -93,12 +128,28 @@ pub Rate is Timed {
   fn time(self) -> Time { @at }
 }
 
+// Several items can have the same time.
+pub spec fn is_in_order<T: Timed>(items: [T]) -> Bool {
+  every later in 0..items.size {
+    every earlier in 0..later { items[earlier].time() <= items[later].time() }
+  }
+}
+
 // How many of the items, which are in order, come before a time.
 pub fn count_before<T: Timed>(items: [T], at: Time) -> Int {
+  claim 0 <= result <= items.size
+  claim if is_in_order(items) {
+    every i, item in items { (item.time() < at) == (i < result) }
+  }
+
   items.partition_point(item => item.time() < at)
 }
 
 pub fn during<T: Timed>(items: [T], span: Span) -> [T] {
+  claim if is_in_order(items) {
+    identical(result, items.filter(item => span.has(item.time())))
+  }
+
   rest = items[count_before(items, span.from)..]
   rest[..count_before(rest, span.to)]
 }

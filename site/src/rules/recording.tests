@@ -1,4 +1,4 @@
-import ./fixtures { calm, probes, record }
+import ./fixtures { calm, probe, probes, record }
 
 test "a span has its start but not its end" {
   expect answers(during(probes([1, 2, 3, 4]), Span { from: 1000, to: 3000 })) == [2000, 3000]
@@ -15,4 +15,12 @@ test "the probes around a time stop at the ends of the recording" {
 }
 
 expect record(calm(10)).span() == Span { from: 0, to: 10_000 }
-expect Recording {}.span() == Span { from: 0, to: 1000 }
+expect record([]).span() == Span { from: 0, to: 1000 }
+
+test "each list is put in order, and entries of one time keep the order that they came in" {
+  sent = [probe(2, 30), probe(1, none), probe(1, 10)]
+  rates = [Rate { at: 9, speed: 1 }, Rate { at: 3, speed: 2 }]
+  made = Recording(Entries { router: sent, beyond: sent, upload: rates, download: rates })
+  expect made.router == [probe(1, none), probe(1, 10), probe(2, 30)] and made.beyond == made.router
+  expect made.upload == rates.reversed() and made.download == made.upload
+}

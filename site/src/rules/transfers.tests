@@ -1,4 +1,4 @@
-import ./fixtures { Tick, calm, hold, record }
+import ./fixtures { Tick, calm, entries, hold, record }
 
 // Each upload's first second, the second after its last, and its speed in megabits.
 fn uploads(ticks: [Tick]) -> List<(Int, Int, Int)> {
@@ -26,9 +26,9 @@ test "acknowledgments are no transfer" {
 
 test "a trickle is no transfer" {
   (kbps, count) = each((500, 0), (501, 1))
-  var made = record(calm(10) + upload + calm(10))
+  var made = entries(calm(10) + upload + calm(10))
   for edit rate in made.upload { rate.speed = min(rate.speed, kbps) }
-  expect find_transfers(made, :upload).size == count
+  expect find_transfers(Recording(made), :upload).size == count
 }
 
 test "a spurt is no transfer" {

@@ -1,7 +1,9 @@
 // A small model of a home connection, which plays out a day and records it as a tester would.
 import math { pi }
 import random { Rng }
-import ../rules/recording { Direction, Kbps, Probe, Rate, Recording, RoundTrip, Span, Time, second }
+import ../rules/recording {
+  Direction, Entries, Kbps, Probe, Rate, Recording, RoundTrip, Span, Time, second,
+}
 
 // Speeds here are in megabits a second, and delays in milliseconds.
 pub type Happening =
@@ -39,7 +41,7 @@ const acknowledgment_share = 0.02
 pub fn play(events: [Event], span: Span, uplink: Link, downlink: Link) -> Recording {
   var rng = random.new(7)
   var up = Queue { link: uplink }, down = Queue { link: downlink }
-  var made = Recording {}
+  var made = Entries {}
   for at in span.from..span.to by second {
     now = conditions_at(at, events, uplink, downlink)
     up_speed = up.carry(now.up_demand, edit rng)
@@ -50,7 +52,7 @@ pub fn play(events: [Event], span: Span, uplink: Link, downlink: Link) -> Record
     made.beyond.push(probe(at, cross_network(now, up, down, edit rng)))
   }
 
-  made
+  Recording(made)
 }
 
 fn conditions_at(at: Time, events: [Event], uplink: Link, downlink: Link) -> Conditions {
