@@ -2,7 +2,7 @@
 // skipping its row could hide a lost probe.
 import csv
 import ../rules/recording { Entries, Kbps, Probe, Rate, Recording, RoundTrip, Time, day }
-import ./timestamps { TimeReader, read_thousandths }
+import ./timestamps { TimeReader, in_thousandths, read_thousandths }
 
 pub const column_names: List<Text> = ["time", "router_ms", "beyond_ms", "up_mbps", "down_mbps"]
 
@@ -76,8 +76,11 @@ fn read_probe(row: csv.Reader, column: Str, at: Time) -> Probe? {
   written = cell(row, column).lower_ascii()
   if written == "" { return none }
   if written is "lost" | "timeout" | "*" { return Probe { at, round_trip: none } }
-  if read_thousandths(written) is some(time) and time <= longest_round_trip {
-    return Probe { at, round_trip: RoundTrip.of(time) }
+  if written.to_float() is some(ms)
+      and in_thousandths(ms) is some(time)
+      and time <= longest_round_trip {
+    // An answer that rounds to no time at all still came back.
+    return Probe { at, round_trip: if ms <= 0.0 { none } else { RoundTrip(max(1, time)) } }
   }
 
   fail BadCell { column, expected: "a time in milliseconds or the word lost" }

@@ -21,6 +21,11 @@ test "each way of writing a loss is a loss, and an empty cell is no probe" {
   expect found.download == [Rate { at: 6000, speed: 20_000 }]
 }
 
+test "an answer that's too quick to measure isn't a loss" {
+  found = read_log(header + "0,0.0004,9,,\n1,-0.0004,9,,\n2,0.000,9,,\n")
+  expect found.router.map(probe => probe.round_trip) == [1, none, none]
+}
+
 test "columns are found by name, and rows are sorted" {
   found = read_log("note;Down_Mbps;up_mbps; beyond_ms;router_ms;time\nb;0;0;30;1;2\na;0;0;20;1;1\n")
   expect found.beyond

@@ -14,8 +14,9 @@ pub fn TimeReader.read(edit self, cell: Str) -> Int? {
 }
 
 // Reads a decimal, as a whole number of thousandths.
-pub fn read_thousandths(cell: Str) -> Int? {
-  number = try cell.to_float()
+pub fn read_thousandths(cell: Str) -> Int? { in_thousandths(try cell.to_float()) }
+
+pub fn in_thousandths(number: F64) -> Int? {
   if number.abs() < 1e11 { (number * 1000.0).round().to_int() } else { none }
 }
 
