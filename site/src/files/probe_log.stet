@@ -1,7 +1,8 @@
 // Reads a recording from a CSV file. A cell that makes no sense refuses the whole file, since
 // skipping its row could hide a lost probe.
 import csv
-import ../rules/recording { Entries, Kbps, Probe, Rate, Recording, RoundTrip, Time, day }
+import ../rules/recording { Entries, Kbps, Probe, Rate, Recording, RoundTrip, Time, day, during }
+import ../rules/tally { Tally }
 import ./timestamps { TimeReader, in_thousandths, read_thousandths }
 
 pub const column_names: List<Text> = ["time", "router_ms", "beyond_ms", "up_mbps", "down_mbps"]
@@ -15,7 +16,59 @@ pub data Unreadable { reason: Text }
 
 type BadCell { column: Text, expected: Text }
 
+// Whether a cell or a heading is this word, whatever its case and the spaces around it.
+spec fn is_spelled(cell: [u8], word: Str) -> Bool {
+  opaque
+  any text: Text { text.bytes == cell and text.trim().lower_ascii() == word }
+}
+
+spec fn says_lost(cell: [u8]) -> Bool {
+  opaque
+  any text: Text { text.bytes == cell and means_lost(text.trim().lower_ascii()) }
+}
+
+spec fn means_lost(word: Str) -> Bool {
+  word != "" and (word is "lost" | "timeout" | "*" or (word.to_float() is some(ms) and ms <= 0.0))
+}
+
+// Whether there's a probe for each cell that isn't empty, and a loss for each that says so.
+spec fn are_cells_of(probes: [Probe], rows: [List<List<u8>>], column: Int) -> Bool {
+  probes.size == sent_in(rows, column) and lost_among(probes) == lost_in(rows, column)
+}
+
+spec fn lost_among(probes: [Probe]) -> Int { probes.count(probe => probe.round_trip is none) }
+
+spec fn sent_in(rows: [List<List<u8>>], column: Int) -> Int {
+  rows.count(row => row.get(column) is some(cell) and not is_spelled(cell, ""))
+}
+
+spec fn lost_in(rows: [List<List<u8>>], column: Int) -> Int {
+  rows.count(row => row.get(column) is some(cell) and says_lost(cell))
+}
+
+// The file's cells by the csv library's own definition, with the headings first.
+spec fn table_in(text: Str) -> [List<List<u8>>] {
+  csv.table_of(csv.without_bom(text, true), csv.guess_separator(text))
+}
+
+spec fn are_column_of(probes: [Probe], text: Str, name: Str) -> Bool {
+  table = table_in(text)
+  table.size > 0 and any column, heading in table[0] {
+    is_spelled(heading, name) and are_cells_of(probes, table[1..], column)
+  }
+}
+
+spec fn rows_left(rows: csv.Reader) -> [List<List<u8>>] {
+  csv.table_of(rows.remaining(), rows.separator_byte())
+}
+
 pub fn read_log(text: Str) -> Recording fails Unreadable {
+  claim if succeeds { are_column_of(result.router, text, "router_ms") }
+  claim if succeeds { are_column_of(result.beyond, text, "beyond_ms") }
+  claim if succeeds {
+    any probe in result.beyond { probe.round_trip is not none }
+  }
+
   entries = read_rows(text) catch csv.ParseError(problem) {
     fail Unreadable { reason: "Line {problem.line} isn't valid CSV: {problem.kind.message()}." }
   }
@@ -37,17 +90,94 @@ pub fn read_log(text: Str) -> Recording fails Unreadable {
   found
 }
 
+// The figure that the page shows for a whole file is the number of its cells that say lost.
+pub proof fn each_lost_cell_is_counted(text: Str) {
+  claim if read_log(text) returns found {
+    has_column(text, "router_ms", Tally.of(during(found.router, found.span())))
+      and has_column(text, "beyond_ms", Tally.of(during(found.beyond, found.span())))
+  }
+}
+
+spec fn has_column(text: Str, name: Str, counted: Tally) -> Bool {
+  table = table_in(text)
+  table.size > 0 and any column, heading in table[0] {
+    is_spelled(heading, name)
+      and counted.lost == lost_in(table[1..], column)
+      and counted.answered + counted.lost == sent_in(table[1..], column)
+  }
+}
+
 fn read_rows(text: Str) -> Entries {
+  claim if succeeds { are_column_of(result.router, text, "router_ms") }
+  claim if succeeds { are_column_of(result.beyond, text, "beyond_ms") }
+
+  var rows = read_header(text)
+  prove rows.names.has("router_ms") and rows.names.has("beyond_ms")
+  read_entries(edit rows)
+}
+
+fn read_header(text: Str) -> csv.Reader {
+  spec table = table_in(text)
+  claim if succeeds {
+    not result.is_exact() and every name in column_names { result.names.has(name) }
+  }
+
+  claim if succeeds {
+    table.size > 0
+      and identical(rows_left(result), table[1..])
+      and table[0].size == result.names.size
+  }
+
+  claim if succeeds {
+    every i, name in result.names { is_spelled(table[0][i], name) }
+  }
+
   var rows = csv.named_reader(text, csv.guess_separator(text))
+  spec written = rows.names
+  prove written.size == 0 or (table.size > 0 and identical(rows_left(rows), table[1..]))
+  prove written.size == 0 or table[0].size == written.size
+  prove every i, name in written { name.bytes == table[0][i] }
   rows.rename_columns(name => name.trim().lower_ascii())
+  prove rows.names.size == written.size
+  prove every i, name in written { rows.names[i] == name.trim().lower_ascii() }
   for name in column_names {
     if not rows.names.has(name) {
       fail Unreadable { reason: "Its first line has no column called {name}." }
     }
   }
 
+  prove rows.names.has("time")
+  rows
+}
+
+fn read_entries(edit rows: csv.Reader) -> Entries {
+  proved require not rows.is_exact()
+  claim if succeeds and (old rows).names.find("router_ms") is some(column) {
+    are_cells_of(result.router, rows_left(old rows), column)
+  }
+
+  claim if succeeds and (old rows).names.find("beyond_ms") is some(column) {
+    are_cells_of(result.beyond, rows_left(old rows), column)
+  }
+
   var found = Entries {}, times = TimeReader()
-  while rows.next() {
+  spec var done = List<List<List<u8>>>()
+  loop {
+    invariant not rows.is_exact() and rows.names == (old rows).names
+    invariant identical(rows_left(old rows), done + rows_left(rows))
+    invariant if rows.names.find("router_ms") is some(column) {
+      are_cells_of(found.router, done, column)
+    }
+
+    invariant if rows.names.find("beyond_ms") is some(column) {
+      are_cells_of(found.beyond, done, column)
+    }
+
+    spec left = rows_left(rows)
+    if not rows.next() { break }
+    prove left.size > 0 and identical(left, [left[0]] + rows_left(rows))
+    prove left[0].size == rows.row.size and every i, held in rows.row { held.bytes == left[0][i] }
+    spec done = done + [left[0]]
     add_row(edit found, edit times, rows) catch bad {
       held = cell(rows, bad.column).first_bytes(40)
       fail Unreadable {
@@ -59,7 +189,21 @@ fn read_rows(text: Str) -> Entries {
   found
 }
 
+spec fn adds_cell(before: [Probe], after: [Probe], row: [Text], column: Int) -> Bool {
+  row.get(column) is some(held)
+    and after.size == before.size + Int(not is_spelled(held, ""))
+    and lost_among(after) == lost_among(before) + Int(says_lost(held))
+}
+
 fn add_row(edit found: Entries, edit times: TimeReader, row: csv.Reader) {
+  claim if succeeds and row.names.find("router_ms") is some(column) {
+    adds_cell(old found.router, found.router, row.row, column)
+  }
+
+  claim if succeeds and row.names.find("beyond_ms") is some(column) {
+    adds_cell(old found.beyond, found.beyond, row.row, column)
+  }
+
   at = times.read(cell(row, "time")) else fail BadCell { column: "time", expected: "a time" }
   if read_probe(row, "router_ms", at) is some(probe) { found.router.push(probe) }
   if read_probe(row, "beyond_ms", at) is some(probe) { found.beyond.push(probe) }
@@ -73,6 +217,12 @@ fn cell(row: csv.Reader, column: Str) -> Text {
 
 // An empty cell means that no probe was sent. Some tools write 0 or -1 for one that was lost.
 fn read_probe(row: csv.Reader, column: Str, at: Time) -> Probe? {
+  claim if succeeds {
+    row.get(column) is some(written)
+      and (result is not none) == not is_spelled(written, "")
+      and (result is some(probe) and probe.round_trip is none) == says_lost(written)
+  }
+
   written = cell(row, column).lower_ascii()
   if written == "" { return none }
   if written is "lost" | "timeout" | "*" { return Probe { at, round_trip: none } }

@@ -1,3 +1,4 @@
+import ../rules/fixtures { probe }
 import ../rules/recording { hour }
 import ../rules/survey { Survey }
 
@@ -58,4 +59,36 @@ test "whatever is read can be analyzed, with every loss counted" (rows: List<(i1
   _ = found.findings(found.usual_criteria())
   expect found.readings.size == rows.size + 1
   expect found.readings.count(reading => reading.rise is none) == rows.count(row => row.2 <= 0)
+}
+
+table Cell | written: Str | is_sent: Bool | ms: Int? {
+  empty    | ""           | false         | none
+  spaces   | "  "         | false         | none
+  answer   | "7"          | true          | 7
+  quoted   | `" 12.0"`    | true          | 12
+  lost     | " LOST "     | true          | none
+  timeout  | "Timeout"    | true          | none
+  star     | "*"          | true          | none
+  zero     | "0.0"        | true          | none
+  negative | "-1"         | true          | none
+}
+
+test "each probe keeps its own row's time and column, in whatever order the rows come" (
+  rows: List<(u8, Cell, Cell)>,
+  is_from_excel: Bool,
+) {
+  (mark, separator, ending) = if is_from_excel {
+    ("\u{feff}", ";", "\r\n")
+  } else {
+    ("", ",", "\n")
+  }
+
+  lines = ["beyond_ms,up_mbps,time,down_mbps,router_ms", "9,,256,,", ""]
+    + rows.map(((at, near, far)) => "{far.written},1,{at},2,{near.written}")
+  found = read_log(mark + lines.join(ending).replace(",", separator))
+
+  in_order = rows.sorted_by(row => row.0)
+  expect found.router == in_order.filter(row => row.1.is_sent).map(row => probe(row.0, row.1.ms))
+  expect found.beyond
+    == in_order.filter(row => row.2.is_sent).map(row => probe(row.0, row.2.ms)) + [probe(256, 9)]
 }

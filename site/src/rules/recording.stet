@@ -92,6 +92,9 @@ pub fn Recording.new(take entries: Entries) -> Recording {
 
 // Counts the times from the midnight before the earliest.
 pub fn Recording.start_at_midnight(edit self) {
+  claim @router.map(it => it.round_trip) == (old @router).map(it => it.round_trip)
+  claim @beyond.map(it => it.round_trip) == (old @beyond).map(it => it.round_trip)
+
   midnight = @span().from.floor_div(day) * day
   for edit probe in @router { probe.at -= midnight }
   for edit probe in @beyond { probe.at -= midnight }
