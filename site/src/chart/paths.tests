@@ -1,13 +1,13 @@
 import ../rules/fixtures { probe, probes }
 import ../rules/recording { Rate, Span }
-import ./trace { trace_probes, trace_rates }
+import ./trace { middle_of, trace_probes, trace_rates }
 
 const ten_seconds = Frame { span: Span { from: 0, to: 10_000 }, top: 100_000 }
 
 test "the line breaks at a lost probe, where a mark is drawn instead" {
   trace = trace_probes(probes([20, 30, none, 40]), ten_seconds.span, 1000)
   expect mean_line(trace, ten_seconds) == "M1,80.0 101,70.0h0M301,60.0h0"
-  expect uprights(trace.losses) == "M201,0V100"
+  expect uprights(trace.losses.map(middle_of)) == "M201,0V100"
 }
 
 test "the line breaks at a pause in the recording, which isn't a loss" {

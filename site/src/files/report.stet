@@ -3,7 +3,7 @@ import csv
 import fields
 import ../explain
 import ../rules/episodes { Episode }
-import ../rules/recording { Micros, Recording, Time, during }
+import ../rules/recording { Micros, Probe, Recording, Span, Time, during }
 import ../rules/tally { Tally }
 import ../words
 
@@ -21,7 +21,21 @@ pub data Row {
 
 pub Row is fields.Fields
 
+spec fn lost_during(probes: [Probe], span: Span) -> Int {
+  probes.count(probe => span.has(probe.at) and probe.round_trip is none)
+}
+
 pub fn rows_of(episodes: [Episode], recording: Recording) -> List<Row> {
+  claim result.size == episodes.size
+  claim every i, episode in episodes {
+    if episode.evidence is :rise(_) {
+      result[i].lost_beyond is some(far)
+        and far == lost_during(recording.beyond, episode.span)
+        and result[i].lost_to_router is some(near)
+        and near == lost_during(recording.router, episode.span)
+    }
+  }
+
   List.filled_by(episodes.size, position => {
     episode = episodes[position]
     span = if episode.is_shift() { none } else { some(episode.span) }

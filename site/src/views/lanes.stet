@@ -2,7 +2,7 @@
 import ../chart/frame { Frame, percent_at, round_top, tick_step, time_ticks }
 import ../chart/paths
 import ../chart/stripes { patches, stripes }
-import ../chart/trace { Trace, trace_probes, trace_rates }
+import ../chart/trace { Trace, middle_of, trace_probes, trace_rates }
 import ../rules/causes { Cause, queue_cause }
 import ../rules/quantiles { steady_peak }
 import ../rules/recording { Direction, Probe, during, minute, usual_pace }
@@ -80,7 +80,7 @@ view LossLane(probes: Trace, counted: Tally, ...div) {
   <div class="lane losses" ...>
     <span class="lane-title">"{words.losses(counted)} lost"</span>
     <svg class="plot" viewBox="0 0 1000 100" preserveAspectRatio="none" aria-hidden="true">
-      <path class="loss" d={paths.uprights(probes.losses)}/>
+      <path class="loss" d={paths.uprights(probes.losses.map(middle_of))}/>
     </svg>
   </div>
 }
