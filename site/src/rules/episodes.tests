@@ -1,5 +1,5 @@
 import random
-import ./fixtures { Tick, calm, hold, record }
+import ./fixtures { Tick, calm, entries, hold, record }
 import ./survey { Survey }
 
 fn findings_in(ticks: [Tick]) -> Findings {
@@ -70,6 +70,16 @@ test "Wi-Fi that's quicker under load doesn't hide the router's part in a step" 
   dozing = Tick { router: 6, beyond: 24 }
   ticks = hold(71, dozing) + hold(101, Tick { up: 1 }) + hold(129, dozing) + calm(301)
   expect episodes_in(ticks).map(it => it.2) == [[:wireless]]
+}
+
+// A log whose times are whole seconds can't say which router probe went with which probe beyond it.
+test "a Wi-Fi stall is wireless, however many probes share its second" {
+  (per_second, length) = each((20, 8), (50, 12), (50, 20), (300, 20))
+  var made = entries(calm(21 * per_second - length) + hold(length, wireless) + calm(9 * per_second))
+  for edit probe in made.router { probe.at = probe.at / 1000 / per_second * 1000 }
+  for edit probe in made.beyond { probe.at = probe.at / 1000 / per_second * 1000 }
+  survey = Survey(Recording(made))
+  expect survey.findings(survey.usual_criteria()).episodes.map(it => it.causes) == [[:wireless]]
 }
 
 // The two probes of a second are hit separately, so the one to the router is often the lucky one.

@@ -1,13 +1,16 @@
 // Places a rise: how much of it was already there at the router, and how much appeared past it.
 import ./floor { Plateau }
 import ./recording {
-  Direction, Kbps, Micros, Probe, Rate, Recording, Time, Timed, around, during, minute, nearest,
-  second, usual_pace,
+  Direction, Kbps, Micros, Probe, Rate, Recording, Time, Timed, around, count_before, during,
+  minute, nearest, second, usual_pace,
 }
 
 // Wi-Fi can delay one packet and spare the next. So a probe is held against the worst of this many
 // router probes on each side of it, and not just the one that was sent with it.
 const router_neighbors = 10
+
+// Each probe is held against all that share its time, so a clock that's stuck would take too long.
+const most_at_one_time = 200
 
 // The router's probes say nothing about a moment unless one was sent this close to it.
 const router_reach = 5 * second
@@ -179,6 +182,16 @@ fn is_spike(probe: Probe, floor: Micros) -> Bool {
   (rise_above(floor, probe) else return true) >= least_spike
 }
 
+// The router's probes of this time, or else the first after it, with `reach` more on each side.
+// Where times are written in whole seconds, any probe of that second could have gone with this one.
+fn router_around(router: [Probe], at: Time, reach: Size) -> [Probe] {
+  first = count_before(router, at)
+  var end = first + 1
+  if router.get(end)?.at == at { end = count_before(router, at + 1) }
+  if end - first > most_at_one_time { return [] }
+  router[max(0, first - reach)..min(router.size, end + reach)]
+}
+
 // A reading for each probe beyond the router.
 pub fn take_readings(recording: Recording, floor: [Plateau]) -> List<Reading> {
   // A rise has to last through as many of the router's probes too, where those are rarer.
@@ -190,14 +203,14 @@ pub fn take_readings(recording: Recording, floor: [Plateau]) -> List<Reading> {
     probes = during(recording.beyond, plateau.span)
     rises = probes.map(probe => rise_above(plateau.beyond, probe) else lost_rise)
     for i, probe in probes {
-      router = around(recording.router, probe.at, router_neighbors)
+      router = router_around(recording.router, probe.at, router_neighbors)
       upload = heaviest(recording.upload, probe.at)
       download = heaviest(recording.download, probe.at)
       var reading = take_reading(probe, plateau, router, upload, download)
       if reading.router_rise is some(worst)
           and max(worst, rises[i]) >= least_spike
           and plateau.router is some(lowest)
-          and has_brief_spikes(around(recording.router, probe.at, spike_neighbors), lowest) {
+          and has_brief_spikes(router_around(recording.router, probe.at, spike_neighbors), lowest) {
         lasting = level_held(rises, i, lasting_probes * stride)
         peak = level_held(rises, i, peak_probes * stride)
         reading = between_spikes(reading, router, lowest, lasting, peak)

@@ -86,3 +86,10 @@ test "traffic counts for two readings on each side, and is unknown where it wasn
   expect readings[..7].map(it => it.upload) == [0, 9000, 9000, 9000, 9000, 9000, 0]
   expect readings[66].upload == 0 and readings[67].upload is none and readings[67].download == 0
 }
+
+test "up to two hundred router probes of one time can vouch for it" {
+  (count, past) = each((200, some(100_000)), (201, none))
+  var made = entries(calm(30) + [Tick { beyond: 120 }])
+  made.router.grow_by(count - 1, made.router[30])
+  expect readings_of(Recording(made))[30].past_router() == past
+}
