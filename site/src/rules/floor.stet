@@ -16,9 +16,22 @@ pub data Plateau { span: Span, beyond: Micros, router: Micros? }
 // Some consecutive quiet probes. `spread` is how far the typical one is above the lowest.
 data Level { span: Span, low: Micros, spread: Micros, router_low: Micros? }
 
-// The plateaus cover the recording from end to end. There are none if no probe came back from
-// beyond the router.
+// Whether each probe is in exactly one plateau, and those are in order with no gaps.
+pub spec fn covers(floor: [Plateau], probes: [Probe]) -> Bool {
+  floor.size > 0
+    and every probe in probes {
+      floor[0].span.from <= probe.at < floor[floor.size - 1].span.to
+    }
+    and every i in 1..floor.size { floor[i - 1].span.to == floor[i].span.from }
+    and every later in 0..floor.size {
+      every earlier in 0..later { floor[earlier].span.to <= floor[later].span.from }
+    }
+}
+
 pub fn find_floor(recording: Recording, transfers: [Transfer] = []) -> List<Plateau> {
+  claim result.is_empty() == every probe in recording.beyond { probe.round_trip is none }
+  claim result.is_empty() or (covers(result, recording.beyond) and covers(result, recording.router))
+
   whole = recording.span()
   lowest = answers(recording.beyond).min() else return []
   var levels = lasting_levels(steady_blocks(quiet_answers(recording, transfers), recording.router))
@@ -33,6 +46,21 @@ pub fn find_floor(recording: Recording, transfers: [Transfer] = []) -> List<Plat
 
   var plateaus = List<Plateau>(), from = whole.from
   for i, level in levels {
+    invariant plateaus.size == i
+    invariant if i == 0 {
+      from == whole.from
+    } else {
+      plateaus[0].span.from == whole.from and plateaus[i - 1].span.to == from
+    }
+
+    invariant every j in 1..i { plateaus[j - 1].span.to == plateaus[j].span.from }
+    invariant every plateau in plateaus { plateau.span.to <= from }
+    invariant every later in 0..i {
+      every earlier in 0..later { plateaus[earlier].span.to <= plateaus[later].span.from }
+    }
+
+    invariant i < levels.size or from == whole.to
+
     to = if levels.get(i + 1) is some(next) {
       step_time(recording.beyond, level, next)
     } else {

@@ -1,9 +1,15 @@
 // Places a rise: how much of it was already there at the router, and how much appeared past it.
-import ./floor { Plateau }
+import ./fair_reading {
+  can_vouch, has_lasted, holds, is_above, is_fair, is_reading_of, neighbors, overlooks_only_spikes,
+  spike_count, takes_off_all,
+}
+import ./floor { Plateau, covers }
 import ./recording {
   Direction, Kbps, Micros, Probe, Rate, Recording, Time, Timed, around, count_before, during,
-  minute, nearest, second, usual_pace,
+  is_in_order, minute, nearest, second, usual_pace,
 }
+
+part proofs/reading
 
 // Wi-Fi can delay one packet and spare the next. So a probe is held against the worst of this many
 // router probes on each side of it, and not just the one that was sent with it.
@@ -69,6 +75,10 @@ fn worst_rise(router: [Probe], floor: Micros) -> Micros? {
   claim if result is some(worst) {
     worst >= 0
       and every probe in router { probe.round_trip is some(time) and time - floor <= worst }
+  }
+
+  claim if result is some(worst) and worst > 0 {
+    any probe in router { is_above(probe, floor, worst) }
   }
 
   var highest = 0
@@ -158,6 +168,11 @@ fn between_spikes(
     past <= max(0, lasting) or (lasting >= least_spike and past <= max(0, peak))
   }
 
+  // A loss is placed past the router only if a spike's worth of trouble lasted.
+  claim if reading.rise is none and result.router_rise != reading.router_rise {
+    lasting >= least_spike
+  }
+
   if 4 * router.count(near => is_spike(near, floor)) > router.size { return reading }
   closest = router.map(near => (near.at - reading.at).abs()).min() else return reading
   prompt = router.filter(near => not is_spike(near, floor))
@@ -165,15 +180,17 @@ fn between_spikes(
   (some(worst), some(prompt_rise), some(own_rise)) =
     (reading.router_rise, worst_rise(prompt, floor), worst_rise(own, floor)) else return reading
 
-  has_lasted = lasting - prompt_rise >= least_spike
-  if reading.rise is none and not has_lasted { return reading }
-  level = if has_lasted { peak } else { lasting }
+  is_lasting = lasting - prompt_rise >= least_spike
+  if reading.rise is none and not is_lasting { return reading }
+  level = if is_lasting { peak } else { lasting }
   above_level = if reading.rise is some(rise) { max(0, rise - level) } else { 0 }
   local = max(own_rise, prompt_rise + above_level)
-  Reading { ..reading, router_rise: if has_lasted { local } else { min(worst, local) } }
+  Reading { ..reading, router_rise: if is_lasting { local } else { min(worst, local) } }
 }
 
 fn has_brief_spikes(router: [Probe], floor: Micros) -> Bool {
+  claim result == (spike_count(router, floor) > 0 and 4 * spike_count(router, floor) <= router.size)
+
   spikes = router.count(near => is_spike(near, floor))
   spikes > 0 and 4 * spikes <= router.size
 }
@@ -185,6 +202,9 @@ fn is_spike(probe: Probe, floor: Micros) -> Bool {
 // The router's probes of this time, or else the first after it, with `reach` more on each side.
 // Where times are written in whole seconds, any probe of that second could have gone with this one.
 fn router_around(router: [Probe], at: Time, reach: Size) -> [Probe] {
+  proved require is_in_order(router)
+  claim identical(result, neighbors(router, at, reach))
+
   first = count_before(router, at)
   var end = first + 1
   if router.get(end)?.at == at { end = count_before(router, at + 1) }
@@ -192,35 +212,92 @@ fn router_around(router: [Probe], at: Time, reach: Size) -> [Probe] {
   router[max(0, first - reach)..min(router.size, end + reach)]
 }
 
-// A reading for each probe beyond the router.
+// Whether these are fair readings of the first probes beyond the router, one each.
+pub spec fn are_fair(readings: [Reading], recording: Recording, floor: [Plateau]) -> Bool {
+  every i, reading in readings {
+    any plateau in floor {
+      is_fair(reading, recording.beyond, i, recording.router, plateau)
+    }
+  }
+}
+
 pub fn take_readings(recording: Recording, floor: [Plateau]) -> List<Reading> {
+  proved require floor.is_empty() or covers(floor, recording.beyond)
+  claim result.size == if floor.is_empty() { 0 } else { recording.beyond.size }
+  claim are_fair(result, recording, floor)
+
   // A rise has to last through as many of the router's probes too, where those are rarer.
   pace = usual_pace(recording.beyond)
   stride = max(1, (usual_pace(recording.router) + pace / 2) / pace)
 
   var readings = List<Reading>()
-  for plateau in floor {
-    probes = during(recording.beyond, plateau.span)
-    rises = probes.map(probe => rise_above(plateau.beyond, probe) else lost_rise)
-    for i, probe in probes {
-      router = router_around(recording.router, probe.at, router_neighbors)
-      upload = heaviest(recording.upload, probe.at)
-      download = heaviest(recording.download, probe.at)
-      var reading = take_reading(probe, plateau, router, upload, download)
-      if reading.router_rise is some(worst)
-          and max(worst, rises[i]) >= least_spike
-          and plateau.router is some(lowest)
-          and has_brief_spikes(router_around(recording.router, probe.at, spike_neighbors), lowest) {
-        lasting = level_held(rises, i, lasting_probes * stride)
-        peak = level_held(rises, i, peak_probes * stride)
-        reading = between_spikes(reading, router, lowest, lasting, peak)
-      }
+  for done, plateau in floor {
+    invariant readings.size
+      == if done == 0 { 0 } else { count_before(recording.beyond, floor[done - 1].span.to) }
+    invariant are_fair(readings, recording, floor)
 
-      readings.push(reading)
+    first = count_before(recording.beyond, plateau.span.from)
+    rises = during(recording.beyond, plateau.span)
+      .map(probe => rise_above(plateau.beyond, probe) else lost_rise)
+    prove first == readings.size
+    prove first + rises.size == count_before(recording.beyond, plateau.span.to)
+    prove are_rises_of(rises, recording.beyond, first, plateau)
+    for i in 0..rises.size {
+      invariant readings.size == first + i and are_fair(readings, recording, floor)
+
+      readings.push(read_probe(recording, plateau, first, rises, i, stride))
     }
   }
 
   readings
+}
+
+// The plateau's probes begin at `first`, and `rises` has how far each was above it.
+fn read_probe(
+  recording: Recording,
+  plateau: Plateau,
+  first: Int,
+  rises: [Micros],
+  i: Int,
+  stride: Int,
+) -> Reading {
+  proved require are_rises_of(rises, recording.beyond, first, plateau)
+    and 0 <= i < rises.size
+    and stride >= 1
+  claim is_fair(result, recording.beyond, first + i, recording.router, plateau)
+
+  probe = recording.beyond[first + i]
+  at = probe.at
+  router = router_around(recording.router, at, router_neighbors)
+  (upload, download) = (heaviest(recording.upload, at), heaviest(recording.download, at))
+  reading = take_reading(probe, plateau, router, upload, download)
+  prove is_reading_of(reading, probe, plateau)
+  prove (reading.router_rise is not none) == can_vouch(recording.router, at, plateau)
+  (some(worst), some(lowest)) = (reading.router_rise, plateau.router) else return reading
+  prove worst >= 0 and takes_off_all(router, lowest, worst)
+  prove worst == 0 or any it in router { is_above(it, lowest, worst) }
+  if max(worst, rises[i]) < least_spike
+      or not has_brief_spikes(router_around(recording.router, at, spike_neighbors), lowest) {
+    return reading
+  }
+
+  lasting = level_held(rises, i, lasting_probes * stride)
+  peak = level_held(rises, i, peak_probes * stride)
+  second_look = between_spikes(reading, router, lowest, lasting, peak)
+  spec local = second_look.router_rise else 0
+  prove second_look.router_rise is not none and local >= 0
+  prove is_reading_of(second_look, probe, plateau)
+  prove if local < worst { 4 * spike_count(router, lowest) <= router.size }
+  prove if local < worst { overlooks_only_spikes(router, at, lowest, local) }
+  prove if local >= worst { takes_off_all(router, lowest, local) }
+  spec beyond = recording.beyond
+  proof level_holds(beyond, first, rises, plateau, i, lasting_probes * stride, lasting, 10)
+  proof level_holds(beyond, first, rises, plateau, i, peak_probes * stride, peak, 3)
+  prove if local < worst {
+    has_lasted(beyond, first + i, plateau.beyond, reading.rise, local)
+  }
+
+  second_look
 }
 
 fn heaviest(rates: [Rate], at: Time) -> Kbps? {

@@ -145,12 +145,18 @@ pub fn count_before<T: Timed>(items: [T], at: Time) -> Int {
     every i, item in items { (item.time() < at) == (i < result) }
   }
 
+  claim if is_in_order(items) { result == items.count(item => item.time() < at) }
+
   items.partition_point(item => item.time() < at)
 }
 
 pub fn during<T: Timed>(items: [T], span: Span) -> [T] {
   claim if is_in_order(items) {
     identical(result, items.filter(item => span.has(item.time())))
+  }
+
+  claim if is_in_order(items) {
+    identical(result, items[count_before(items, span.from)..count_before(items, span.to)])
   }
 
   rest = items[count_before(items, span.from)..]

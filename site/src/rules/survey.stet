@@ -1,22 +1,55 @@
 // All that can be worked out from a recording before the tester's settings come into it.
 import ./causes { Criteria, Threshold }
 import ./episodes { Episode, Findings, find_episodes, spells_of }
+import ./fair_reading { is_fair, is_reading_of, same_time_is_a_neighbor }
 import ./fills { fills_queue }
-import ./floor { Plateau, find_floor }
+import ./floor { Plateau, covers, find_floor }
 import ./knee { Curves, find_curves }
-import ./reading { Reading, take_readings }
-import ./recording { Direction, Recording, Span }
+import ./reading { Reading, are_fair, take_readings }
+import ./recording { Direction, Probe, Recording, Span }
 import ./transfers { Cover, Transfer, find_transfers }
 
 pub const usual_threshold: Threshold = 15_000
 
-pub data Survey {
-  recording: Recording,
-  span: Span,
-  transfers: List<Transfer>,
-  floor: List<Plateau>,
-  readings: List<Reading>,
-  curves: Curves,
+pub type Survey {
+  pub readonly recording: Recording,
+  pub readonly span: Span,
+  pub readonly transfers: List<Transfer>,
+  pub readonly floor: List<Plateau>,
+  pub readonly readings: List<Reading>,
+  pub readonly curves: Curves,
+}
+  // There's no floor, and so no reading, only if nothing came back from beyond the router.
+  claim @floor.is_empty() == every probe in @recording.beyond { probe.round_trip is none }
+  claim @floor.is_empty() or covers(@floor, @recording.beyond)
+  // Otherwise each probe beyond the router has exactly one reading, which is lost if it was.
+  claim @readings.size == if @floor.is_empty() { 0 } else { @recording.beyond.size }
+  claim every i, reading in @readings {
+    reading.at == @recording.beyond[i].at
+      and (reading.rise is none) == (@recording.beyond[i].round_trip is none)
+  }
+  claim are_fair(@readings, @recording, @floor)
+
+// The harm, however the Wi-Fi behaved around it: what a router probe met at the very same moment
+// is never placed past the router.
+pub proof fn router_rise_stays_local(survey: Survey, i: Int, near: Probe, floor: Plateau) {
+  require 0 <= i < survey.readings.size
+    and survey.floor.has(floor)
+    and survey.recording.router.has(near)
+
+  spec far = survey.recording.beyond[i]
+  spec reading = survey.readings[i]
+
+  require near.at == far.at and floor.span.has(far.at)
+
+  claim is_reading_of(reading, far, floor)
+  claim if reading.router_rise is some(local) {
+    near.round_trip is some(time) and floor.router is some(lowest) and time - lowest <= local
+  }
+
+  spec router = survey.recording.router
+  prove is_fair(reading, survey.recording.beyond, i, router, floor)
+  same_time_is_a_neighbor(router, near)
 }
 
 pub fn Survey.new(take recording: Recording) -> Survey {
