@@ -46,8 +46,17 @@ pub fn Criteria.limit(self, direction: Direction) -> Int? {
 // A rise of none stands for a probe that was lost.
 pub fn Criteria.is_troubled(self, rise: Micros?) -> Bool { (rise else return true) >= @threshold }
 
+pub spec fn Criteria.counts_as_busy(self, reading: Reading, direction: Direction) -> Bool {
+  load = reading.load(direction) else return false
+  (@limit(direction) is some(limit) and 10 * load >= 9 * limit)
+    or (direction == :upload and @upload_fills.has(reading.at))
+    or (direction == :download and @download_fills.has(reading.at))
+}
+
 // Recorded speeds wobble, so nine tenths of the limit is near enough.
 pub fn Criteria.is_busy(self, reading: Reading, direction: Direction) -> Bool {
+  claim result == @counts_as_busy(reading, direction)
+
   load = reading.load(direction) else return false
   if @limit(direction) is some(limit) and load * 10 >= limit * 9 { return true }
   match direction {

@@ -45,6 +45,17 @@ pub fn Span.overlaps(self, other: Span) -> Bool { @from < other.to and other.fro
 
 pub fn Span.widened(self, margin: Int) -> Span { Span { from: @from - margin, to: @to + margin } }
 
+// Whether they're in order, and no two overlap.
+pub spec fn are_apart(spans: [Span]) -> Bool {
+  every later in 0..spans.size {
+    every earlier in 0..later { spans[earlier].to <= spans[later].from }
+  }
+}
+
+pub spec fn is_within(at: Time, spans: [Span]) -> Bool {
+  any span in spans { span.from <= at < span.to }
+}
+
 // The spans that some times make up, if each lasts for `pace` and no lull is over `longest_lull`.
 pub fn join_times(times: [Time], pace: Int, longest_lull: Int) -> List<Span> {
   var spans = List<Span>()

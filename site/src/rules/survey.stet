@@ -6,7 +6,7 @@ import ./fills { fills_queue }
 import ./floor { Plateau, covers, find_floor }
 import ./knee { Curves, find_curves }
 import ./reading { Reading, are_fair, take_readings }
-import ./recording { Direction, Probe, Recording, Span }
+import ./recording { Direction, Probe, Recording, Span, Time }
 import ./transfers { Cover, Transfer, find_transfers }
 
 pub const usual_threshold: Threshold = 15_000
@@ -66,13 +66,48 @@ pub fn Survey.fills(self, direction: Direction, threshold: Threshold) -> List<Tr
   @transfers.filter(it => it.direction == direction and fills_queue(it, @readings, threshold))
 }
 
+pub spec fn Survey.is_filled(self, at: Time, direction: Direction, threshold: Threshold) -> Bool {
+  any it in @transfers {
+    it.direction == direction and fills_queue(it, @readings, threshold) and it.reaches(at)
+  }
+}
+
 // A direction is busy from its knee up, and in its fills. A limit that's typed overrules both.
+spec fn Survey.is_busy(
+  self,
+  reading: Reading,
+  direction: Direction,
+  threshold: Threshold,
+  typed: Int?,
+) -> Bool {
+  (recorded, curve) = if direction == :upload {
+    (reading.upload, @curves.upload)
+  } else {
+    (reading.download, @curves.download)
+  }
+
+  load = recorded else return false
+  if typed is some(limit) { return 10 * load >= 9 * limit }
+  (curve.knee is some(knee) and 10 * load >= 9 * knee.speed)
+    or @is_filled(reading.at, direction, threshold)
+}
+
 pub fn Survey.criteria(
   self,
   threshold: Threshold,
   typed_upload: Int?,
   typed_download: Int?,
 ) -> Criteria {
+  claim result.threshold == threshold
+  claim every reading: Reading {
+    result.counts_as_busy(reading, :upload) == @is_busy(reading, :upload, threshold, typed_upload)
+  }
+
+  claim every reading: Reading {
+    result.counts_as_busy(reading, :download)
+      == @is_busy(reading, :download, threshold, typed_download)
+  }
+
   upload_fills = if typed_upload is none { @fills(:upload, threshold) } else { [] }
   download_fills = if typed_download is none { @fills(:download, threshold) } else { [] }
   Criteria {
@@ -81,6 +116,41 @@ pub fn Survey.criteria(
     download_limit: typed_download else @curves.download.knee?.speed,
     upload_fills: Frozen.of(Cover(upload_fills)),
     download_fills: Frozen.of(Cover(download_fills)),
+  }
+}
+
+// With a typed limit, nothing else about the survey comes into it.
+pub proof fn typed_limit_alone_decides(
+  survey: Survey,
+  reading: Reading,
+  threshold: Threshold,
+  limit: Int,
+  other_limit: Int?,
+) {
+  claim if survey.criteria(threshold, limit, other_limit) returns criteria {
+    criteria.counts_as_busy(reading, :upload)
+      == (reading.upload is some(load) and 10 * load >= 9 * limit)
+  }
+
+  claim if survey.criteria(threshold, other_limit, limit) returns criteria {
+    criteria.counts_as_busy(reading, :download)
+      == (reading.download is some(load) and 10 * load >= 9 * limit)
+  }
+}
+
+// No probe of a transfer that fills its queue speaks for Farther out, unless a limit is typed for
+// that transfer's direction.
+pub proof fn a_fill_is_not_farther_out(
+  survey: Survey,
+  reading: Reading,
+  threshold: Threshold,
+  typed_upload: Int?,
+  typed_download: Int?,
+) {
+  require (typed_upload is none and survey.is_filled(reading.at, :upload, threshold))
+    or (typed_download is none and survey.is_filled(reading.at, :download, threshold))
+  claim if survey.criteria(threshold, typed_upload, typed_download) returns criteria {
+    not criteria.points_farther_out(reading)
   }
 }
 

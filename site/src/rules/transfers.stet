@@ -2,8 +2,8 @@
 import ./quantiles { median, percentile, steady_peak }
 import ./reading { speed_at }
 import ./recording {
-  Direction, Kbps, Micros, Probe, Rate, Recording, Span, Time, answers, during, join_times, second,
-  usual_pace,
+  Direction, Kbps, Micros, Probe, Rate, Recording, Span, Time, answers, are_apart, during,
+  is_within, join_times, second, usual_pace,
 }
 
 // An idle line carries up to this much, or a hundredth of its top speed if that's more.
@@ -90,12 +90,30 @@ fn speeds(rates: [Rate]) -> List<Int> { rates.map(rate => Int(rate.speed)) }
 
 fn typical_speed(rates: [Rate], span: Span) -> Int { median(speeds(during(rates, span))) else 0 }
 
-// The times that some transfers reach. The spans are in order, and don't overlap.
+// Whether a time is in the transfer, or within two beats of it.
+pub spec fn Transfer.reaches(self, at: Time) -> Bool {
+  @span.from - 2 * @beat <= at < @span.to + 2 * @beat
+}
+
+// The times that some transfers reach.
 pub type Cover { spans: List<Span> = [] }
+  claim are_apart(@spans)
 
 pub fn Cover.new(transfers: [Transfer]) -> Cover {
+  claim every at: Time {
+    result.has(at) == any transfer in transfers { transfer.reaches(at) }
+  }
+
   var spans = List<Span>()
-  for reach in transfers.map(it => it.reach()).sorted_by(it => it.from) {
+  reaches = transfers.map(it => it.reach()).sorted_by(it => it.from)
+  for done, reach in reaches {
+    invariant are_apart(spans)
+    invariant every span in spans {
+      every later in reaches[done..] { span.from <= later.from }
+    }
+
+    invariant every at: Time { is_within(at, spans) == is_within(at, reaches[..done]) }
+
     if edit spans.last() is some(last) and reach.from <= last.to {
       last.to = max(last.to, reach.to)
     } else {
@@ -103,9 +121,15 @@ pub fn Cover.new(transfers: [Transfer]) -> Cover {
     }
   }
 
+  prove every at: Time {
+    is_within(at, reaches) == any transfer in transfers { transfer.reaches(at) }
+  }
+
   Cover { spans }
 }
 
 pub fn Cover.has(self, at: Time) -> Bool {
+  claim result == is_within(at, @spans)
+
   @spans.get(@spans.partition_point(span => span.to <= at)) is some(span) and span.has(at)
 }
