@@ -79,12 +79,33 @@ pub fn Criteria.points_to_queue(self, reading: Reading, direction: Direction) ->
 }
 
 // Without a record of the traffic, the line can't be called idle.
-pub fn Criteria.points_farther_out(self, reading: Reading) -> Bool {
-  is_idle = reading.upload is not none
+fn Criteria.is_idle(self, reading: Reading) -> Bool {
+  reading.upload is not none
     and not @is_busy(reading, :upload)
     and reading.download is not none
     and not @is_busy(reading, :download)
-  is_troubled_past_router(reading, @threshold) and is_idle
+}
+
+pub fn Criteria.points_farther_out(self, reading: Reading) -> Bool {
+  is_troubled_past_router(reading, @threshold) and @is_idle(reading)
+}
+
+// Whether a cause mustn't be shown at work at this probe's time, whatever came on either side.
+pub fn Criteria.rules_out(self, cause: Cause, reading: Reading) -> Bool {
+  could_be_wireless = @is_troubled(reading.rise)
+    and @is_troubled(reading.router_rise)
+    and not is_troubled_past_router(reading, @threshold)
+  match cause {
+    :wireless | :route_change => false
+    :upload_queue => could_be_wireless and not @could_hide_queue(reading, :upload)
+    :download_queue => could_be_wireless and not @could_hide_queue(reading, :download)
+    :farther_out => could_be_wireless or not @is_idle(reading)
+  }
+}
+
+// A lost probe, or one near a lost router probe, can't show whether a busy line's queue was full.
+pub fn Criteria.could_hide_queue(self, reading: Reading, direction: Direction) -> Bool {
+  reading.past_router() is none and @is_troubled(reading.rise) and @is_busy(reading, direction)
 }
 
 // A probe to the router, and how far it was above the router's floor.

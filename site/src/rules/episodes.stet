@@ -8,7 +8,7 @@ import ./quantiles { percentile }
 import ./reading { Reading, rise_above }
 import ./recording {
   Direction, Micros, Probe, Recording, Span, Time, answers, during, join_times, minute, second,
-  usual_pace,
+  times_during, usual_pace,
 }
 
 // Trouble that comes back within this time is part of the same episode.
@@ -86,6 +86,7 @@ pub fn find_episodes(
   readings: [Reading],
   criteria: Criteria,
 ) -> Findings {
+  pace = usual_pace(recording.beyond)
   var found = Findings {}
   for span in troubled_spans(recording, floor, readings, criteria) {
     router = during(recording.router, span)
@@ -107,7 +108,7 @@ pub fn find_episodes(
   }
 
   found.episodes.sort_by(episode => episode.start())
-  found.spells = found.episodes.flat_map(episode => spells_of(episode, recording))
+  found.spells = found.episodes.flat_map(episode => spells_of(episode, pace))
   found
 }
 
@@ -133,19 +134,36 @@ fn troubled_spans(
   stretches(times.sorted(), usual_pace(recording.beyond))
 }
 
-pub fn spells_of(episode: Episode, recording: Recording) -> List<Spell> {
+fn spells_of(episode: Episode, pace: Int) -> List<Spell> {
   :rise(rise) = episode.evidence else return []
   episode.causes.flat_map(cause => {
-    times = witness_times(cause, rise, episode.criteria)
-    var spans = stretches(times, usual_pace(recording.beyond))
+    spans_of(cause, rise, episode.span, episode.criteria, pace).map(span => Spell { cause, span })
+  })
+}
+
+// A spell goes on through a lull, but not through a probe that rules its cause out.
+fn spans_of(cause: Cause, rise: Rise, whole: Span, criteria: Criteria, pace: Int) -> List<Span> {
+  times = witness_times(cause, rise, criteria)
+  stops = rise.readings.filter(it => criteria.rules_out(cause, it)).map(it => it.at)
+  var found = List<Span>()
+  for clearing in whole.split_at(stops) {
+    var spans = stretches(times_during(times, clearing), pace)
     for direction in Direction.all {
       if cause == queue_cause(direction) {
-        spans = across_blind_spots(spans, rise, direction, episode.criteria)
+        spans = across_blind_spots(spans, rise, direction, criteria)
       }
     }
 
-    spans.map(span => Spell { cause, span })
-  })
+    for span in spans { found.push(Span { ..span, to: min(span.to, clearing.to) }) }
+  }
+
+  found
+}
+
+// When the probes spoke for a cause, without the breaks that other trouble makes in its spells.
+pub fn Episode.stretches_under(self, cause: Cause, pace: Int) -> List<Span> {
+  :rise(rise) = @evidence else return []
+  if @causes.has(cause) { stretches(witness_times(cause, rise, @criteria), pace) } else { [] }
 }
 
 // A lost router probe keeps its neighbors from being placed. If a queue was seen on both sides of
@@ -160,9 +178,7 @@ fn across_blind_spots(
   for span in spans {
     if edit joined.last() is some(last) {
       gap = during(rise.readings, Span { from: last.to, to: span.from })
-      is_blind = gap.all(it => it.past_router() is none)
-      if is_blind
-          and gap.all(it => criteria.is_troubled(it.rise) and criteria.is_busy(it, direction)) {
+      if gap.all(it => criteria.could_hide_queue(it, direction)) {
         last.to = span.to
         continue
       }

@@ -49,6 +49,45 @@ test "a queue goes on through lost router probes, unless its traffic stops" {
   expect found.time_under(:wireless) == 30_000
 }
 
+// When a cause was at work, from one second to another.
+fn painted(found: Findings, cause: Cause) -> List<(Int, Int)> {
+  found.spells.filter(it => it.cause == cause).map(it => (it.span.from / 1000, it.span.to / 1000))
+}
+
+const congested = Tick { beyond: 220 }
+
+test "Wi-Fi trouble in the middle of the provider's isn't painted or timed as the provider's" {
+  found = findings_in(calm(400) + hold(40, congested) + hold(15, wireless) + hold(40, congested))
+  expect painted(found, :farther_out) == [(400, 440), (455, 495)]
+  expect found.time_under(:farther_out) == 80_000 and found.time_under(:wireless) == 15_000
+}
+
+test "nor is it painted as a queue, between two uploads or during one" {
+  between = Tick { ..wireless, up: each(0, 20) }
+  found = findings_in(calm(400) + hold(40, backup) + hold(15, between) + hold(40, backup))
+  expect painted(found, :upload_queue) == [(400, 440), (455, 495)]
+}
+
+test "a brief transfer that fills its queue isn't painted as farther out too" {
+  trouble = hold(40, Tick { beyond: 60 })
+  found = findings_in(calm(400) + trouble + hold(12, backup) + trouble)
+  expect painted(found, :upload_queue) == [(438, 454)]
+  expect painted(found, :farther_out) == [(400, 438), (454, 492)]
+}
+
+test "a spell stops short of a probe that the router accounts for, even one that's sent early" {
+  var made = entries(calm(400) + hold(40, congested) + [wireless])
+  made.router[440].at -= 600
+  made.beyond[440].at -= 600
+  survey = Survey(Recording(made))
+  expect survey.findings(survey.usual_criteria()).time_under(:farther_out) == 39_400
+}
+
+test "a spell goes on through a calm of up to twenty seconds" {
+  found = findings_in(calm(400) + hold(9, congested) + calm(20) + hold(9, congested))
+  expect painted(found, :farther_out) == [(400, 438)]
+}
+
 test "a lull of over twenty seconds ends an episode" {
   expect episodes_in(calm(400) + hold(3, wireless) + calm(20) + hold(3, wireless)).size == 1
   expect episodes_in(calm(400) + hold(3, wireless) + calm(21) + hold(3, wireless)).size == 2

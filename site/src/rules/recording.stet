@@ -45,6 +45,24 @@ pub fn Span.overlaps(self, other: Span) -> Bool { @from < other.to and other.fro
 
 pub fn Span.widened(self, margin: Int) -> Span { Span { from: @from - margin, to: @to + margin } }
 
+// The parts of a span that are left between some times, which are in order.
+pub fn Span.split_at(self, stops: [Time]) -> List<Span> {
+  var parts = List<Span>(), from = @from
+  for stop in stops {
+    if from < stop { parts.push(Span { from, to: stop }) }
+    from = stop + 1
+  }
+
+  if from < @to { parts.push(Span { from, to: @to }) }
+  parts
+}
+
+// Those of the times, which are in order, that are in a span.
+pub fn times_during(times: [Time], span: Span) -> [Time] {
+  rest = times[times.partition_point(at => at < span.from)..]
+  rest[..rest.partition_point(at => at < span.to)]
+}
+
 // Whether they're in order, and no two overlap.
 pub spec fn are_apart(spans: [Span]) -> Bool {
   every later in 0..spans.size {

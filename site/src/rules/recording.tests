@@ -24,3 +24,8 @@ test "each list is put in order, and entries of one time keep the order that the
   expect made.router == [probe(1, none), probe(1, 10), probe(2, 30)] and made.beyond == made.router
   expect made.upload == rates.reversed() and made.download == made.upload
 }
+
+test "a span is split around each stop, and leaves no empty parts" {
+  expect Span { from: 0, to: 10 }.split_at([0, 3, 3, 4, 9])
+    == [Span { from: 1, to: 3 }, Span { from: 5, to: 9 }]
+}

@@ -1,12 +1,12 @@
 // All that can be worked out from a recording before the tester's settings come into it.
 import ./causes { Criteria, Threshold }
-import ./episodes { Episode, Findings, find_episodes, spells_of }
+import ./episodes { Episode, Findings, find_episodes }
 import ./fair_reading { is_fair, is_reading_of, same_time_is_a_neighbor }
 import ./fills { fills_queue }
 import ./floor { Plateau, covers, find_floor }
 import ./knee { Curves, find_curves }
 import ./reading { Reading, are_fair, take_readings }
-import ./recording { Direction, Probe, Recording, Span, Time }
+import ./recording { Direction, Probe, Recording, Span, Time, usual_pace }
 import ./transfers { Cover, Transfer, find_transfers }
 
 pub const usual_threshold: Threshold = 15_000
@@ -163,10 +163,10 @@ pub fn Survey.findings(self, criteria: Criteria) -> Findings {
 // Whether any of the delay that an episode puts farther out came or went with a transfer. This asks
 // much less than a fill does, since it only decides whether a queue can be ruled out.
 pub fn Survey.follows_a_transfer(self, episode: Episode) -> Bool {
-  spells = spells_of(episode, @recording).filter(spell => spell.cause == :farther_out)
-  @transfers.any(transfer => spells.any(spell => {
-    transfer.shares_an_end_with(spell.span)
-      or (transfer.span.overlaps(spell.span)
+  spans = episode.stretches_under(:farther_out, usual_pace(@recording.beyond))
+  @transfers.any(transfer => spans.any(span => {
+    transfer.shares_an_end_with(span)
+      or (transfer.span.overlaps(span)
         and transfer.lifts(@recording.beyond, episode.criteria.threshold))
   }))
 }
