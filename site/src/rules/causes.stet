@@ -1,7 +1,8 @@
 // Which causes the evidence fits. Each cause is tried by itself, so none can crowd out another.
+import ./fair_spells { is_far_trouble, is_witnessed, may_paint }
 import ./floor { least_step }
 import ./reading { Reading }
-import ./recording { Direction, Micros, Time }
+import ./recording { Direction, Micros, Span, Time, Timed, ascend, is_in_order }
 import ./transfers { Cover }
 
 pub table Cause  | label: Str {
@@ -92,6 +93,8 @@ pub fn Criteria.points_farther_out(self, reading: Reading) -> Bool {
 
 // Whether a cause mustn't be shown at work at this probe's time, whatever came on either side.
 pub fn Criteria.rules_out(self, cause: Cause, reading: Reading) -> Bool {
+  claim result == not may_paint(cause, reading, self)
+
   could_be_wireless = @is_troubled(reading.rise)
     and @is_troubled(reading.router_rise)
     and not is_troubled_past_router(reading, @threshold)
@@ -111,8 +114,19 @@ pub fn Criteria.could_hide_queue(self, reading: Reading, direction: Direction) -
 // A probe to the router, and how far it was above the router's floor.
 pub data RouterReading { at: Time, rise: Micros? }
 
+pub RouterReading is Timed {
+  fn time(self) -> Time { @at }
+}
+
 // What the probes saw during a rise, beyond the router and at it.
 pub data Rise { readings: List<Reading>, router: List<RouterReading> }
+
+pub spec fn Rise.is_during(self, span: Span) -> Bool {
+  is_in_order(@readings)
+    and is_in_order(@router)
+    and every reading in @readings { span.has(reading.at) }
+    and every reading in @router { span.has(reading.at) }
+}
 
 // A step in the floor. `at_router` is how far the router's own delay moved the same way, and is
 // none if the router wasn't heard on both sides of the step.
@@ -136,6 +150,9 @@ fn fits_rise(cause: Cause, rise: Rise, criteria: Criteria) -> Bool {
 
 // The times of the probes that speak for a cause.
 pub fn witness_times(cause: Cause, rise: Rise, criteria: Criteria) -> List<Time> {
+  claim if is_in_order(rise.readings) and is_in_order(rise.router) { ascend(result) }
+  claim every at: Time { result.has(at) == is_witnessed(cause, at, rise, criteria) }
+
   witnesses = match cause {
     :wireless => return rise.router.filter(it => criteria.is_troubled(it.rise)).map(it => it.at)
     :upload_queue => rise.readings.filter(it => criteria.points_to_queue(it, :upload))

@@ -3,12 +3,15 @@ import ./causes {
   Cause, Criteria, Evidence, Rise, Shift, causes_of, could_be_local, fits, least_witnesses,
   queue_cause, witness_times, RouterReading,
 }
+import ./fair_spells {
+  belongs_to, is_barred, is_painted, is_witnessed, may_paint, paint_once, show, spare,
+}
 import ./floor { Plateau, plateau_at }
 import ./quantiles { percentile }
 import ./reading { Reading, rise_above }
 import ./recording {
-  Direction, Micros, Probe, Recording, Span, Time, answers, during, join_times, minute, second,
-  times_during, usual_pace,
+  Direction, Micros, Probe, Recording, Span, Time, answers, are_apart, are_stretches_of, ascend,
+  is_in_order, is_within, during, join_times, minute, second, times_during, usual_pace,
 }
 
 // Trouble that comes back within this time is part of the same episode.
@@ -60,7 +63,16 @@ pub fn Episode.height(self) -> Micros? {
 pub data Spell { cause: Cause, span: Span }
 
 // A blip is trouble that's over before three probes have met it.
-pub data Findings { episodes: List<Episode> = [], spells: List<Spell> = [], blips: Int = 0 }
+pub type Findings {
+  pub readonly episodes: List<Episode> = [],
+  pub readonly spells: List<Spell> = [],
+  pub readonly blips: Int = 0,
+}
+  claim paint_once(@spells)
+  claim every spell in @spells {
+    any episode in @episodes { belongs_to(spell, episode) }
+  }
+  claim every episode in @episodes { show(@spells, episode) }
 
 // How long a cause was at work, or for none, how long the unexplained rises lasted.
 pub fn Findings.time_under(self, heading: Cause?) -> Int {
@@ -86,30 +98,67 @@ pub fn find_episodes(
   readings: [Reading],
   criteria: Criteria,
 ) -> Findings {
+  proved require is_in_order(readings)
+  claim spare(result.spells, readings, criteria)
+
   pace = usual_pace(recording.beyond)
-  var found = Findings {}
-  for span in troubled_spans(recording, floor, readings, criteria) {
-    router = during(recording.router, span)
-      .map(probe => RouterReading { at: probe.at, rise: router_rise(floor, probe) })
-    rise = Rise { readings: during(readings, span), router }
+  spans = troubled_spans(recording, floor, readings, criteria)
+  var episodes = List<Episode>(), spells = List<Spell>(), blips = 0
+  for done, span in spans {
+    invariant paint_once(spells) and spare(spells, readings, criteria)
+    invariant every spell in spells { done > 0 and spell.span.to <= spans[done - 1].to }
+    invariant every spell in spells {
+      any episode in episodes { belongs_to(spell, episode) }
+    }
+
+    invariant every episode in episodes { show(spells, episode) }
+
+    rise = rise_during(span, recording, floor, readings)
     if is_blip(rise, criteria) {
-      found.blips += 1
+      blips += 1
     } else {
-      found.episodes.push(Episode(span, :rise(rise), criteria))
+      episode = Episode(span, :rise(rise), criteria)
+      added = spells_of(episode, pace)
+      prove spare(added, readings, criteria)
+      prove every it in episodes + [episode] { show(spells + added, it) } by {
+        more_spells_show(spells, added, it)
+      }
+
+      spells.append(added)
+      episodes.push(episode)
     }
   }
 
+  episodes.append(steps_in(floor, recording.router, criteria))
+  episodes.sort_by(episode => episode.start())
+  Findings { episodes, spells, blips }
+}
+
+proof fn more_spells_show(earlier: [Spell], later: [Spell], episode: Episode) {
+  claim if show(earlier, episode) or show(later, episode) { show(earlier + later, episode) }
+}
+
+fn rise_during(span: Span, recording: Recording, floor: [Plateau], readings: [Reading]) -> Rise {
+  proved require is_in_order(readings)
+  claim result.is_during(span)
+  claim identical(result.readings, readings.filter(it => span.has(it.at)))
+
+  router = during(recording.router, span)
+    .map(probe => RouterReading { at: probe.at, rise: router_rise(floor, probe) })
+  Rise { readings: during(readings, span), router }
+}
+
+fn steps_in(floor: [Plateau], router: [Probe], criteria: Criteria) -> List<Episode> {
+  claim every episode in result { episode.is_shift() }
+
+  var steps = List<Episode>()
   for i in 1..floor.size {
     at = floor[i].span.from
-    shift = measure_shift(recording.router, floor[i - 1], floor[i])
-    found.episodes.push(
-      Episode(Span { from: at - step_margin, to: at + step_margin }, :shift(shift), criteria)
-    )
+    span = Span { from: at - step_margin, to: at + step_margin }
+    steps.push(Episode(span, :shift(measure_shift(router, floor[i - 1], floor[i])), criteria))
   }
 
-  found.episodes.sort_by(episode => episode.start())
-  found.spells = found.episodes.flat_map(episode => spells_of(episode, pace))
-  found
+  steps
 }
 
 // Where the router has no floor, none of its answers can be called a rise.
@@ -128,6 +177,8 @@ fn troubled_spans(
   readings: [Reading],
   criteria: Criteria,
 ) -> List<Span> {
+  claim are_apart(result)
+
   far = readings.filter(reading => criteria.is_troubled(reading.rise))
   near = recording.router.filter(probe => criteria.is_troubled(router_rise(floor, probe)))
   times = far.map(reading => reading.at) + near.map(probe => probe.at)
@@ -135,29 +186,124 @@ fn troubled_spans(
 }
 
 fn spells_of(episode: Episode, pace: Int) -> List<Spell> {
+  proved require pace > 0 and if episode.evidence is :rise(rise) { rise.is_during(episode.span) }
+  claim paint_once(result) and show(result, episode)
+  claim every spell in result { belongs_to(spell, episode) }
+  claim if episode.evidence is :rise(rise) { spare(result, rise.readings, episode.criteria) }
+
   :rise(rise) = episode.evidence else return []
-  episode.causes.flat_map(cause => {
-    spans_of(cause, rise, episode.span, episode.criteria, pace).map(span => Spell { cause, span })
-  })
+  var spells = List<Spell>()
+  for done, cause in Cause.all {
+    invariant paint_once(spells) and spare(spells, rise.readings, episode.criteria)
+    invariant every spell in spells { belongs_to(spell, episode) and Int(spell.cause) < done }
+    invariant every it in episode.causes {
+      every at: Time {
+        if Int(it) < done and is_witnessed(it, at, rise, episode.criteria) {
+          is_painted(spells, it, at) or is_barred(it, at, rise.readings, episode.criteria)
+        }
+      }
+    }
+
+    if not episode.causes.has(cause) { continue }
+    spans = spans_of(cause, rise, episode.span, episode.criteria, pace)
+    added = spans.map(span => Spell { cause, span })
+    prove every at: Time {
+      if is_within(at, spans) { is_painted(added, cause, at) }
+    }
+
+    spells.append(added)
+  }
+
+  spells
 }
 
 // A spell goes on through a lull, but not through a probe that rules its cause out.
 fn spans_of(cause: Cause, rise: Rise, whole: Span, criteria: Criteria, pace: Int) -> List<Span> {
+  proved require rise.is_during(whole) and pace > 0
+  claim are_spans_of(result, cause, rise, whole, criteria)
+
   times = witness_times(cause, rise, criteria)
   stops = rise.readings.filter(it => criteria.rules_out(cause, it)).map(it => it.at)
+  prove every at: Time {
+    stops.has(at) == is_barred(cause, at, rise.readings, criteria)
+  }
+
+  prove every at in times { whole.has(at) }
+  clearings = whole.split_at(stops)
   var found = List<Span>()
-  for clearing in whole.split_at(stops) {
-    var spans = stretches(times_during(times, clearing), pace)
-    for direction in Direction.all {
-      if cause == queue_cause(direction) {
-        spans = across_blind_spots(spans, rise, direction, criteria)
-      }
+  for done, clearing in clearings {
+    invariant are_apart(found)
+    invariant every span in found {
+      times.has(span.from)
+        and any it in clearings[..done] { it.from <= span.from and span.to <= it.to }
     }
 
-    for span in spans { found.push(Span { ..span, to: min(span.to, clearing.to) }) }
+    invariant every at in times {
+      if is_within(at, clearings[..done]) { is_within(at, found) }
+    }
+
+    found.append(spans_in(clearing, times, cause, rise, criteria, pace))
+  }
+
+  prove every at: Time {
+    if is_within(at, found) { is_within(at, clearings) }
+  }
+
+  prove every it in clearings {
+    is_within(it.from, clearings) and is_within(it.to - 1, clearings)
   }
 
   found
+}
+
+fn spans_in(
+  clearing: Span,
+  times: [Time],
+  cause: Cause,
+  rise: Rise,
+  criteria: Criteria,
+  pace: Int,
+) -> List<Span> {
+  proved require ascend(times) and pace > 0
+  claim are_apart(result)
+  claim every span in result {
+    times.has(span.from) and clearing.from <= span.from and span.to <= clearing.to
+  }
+
+  claim every at in times {
+    if clearing.has(at) { is_within(at, result) }
+  }
+
+  inside = times_during(times, clearing)
+  var spans = stretches(inside, pace)
+  for direction in Direction.all {
+    invariant are_stretches_of(spans, inside)
+
+    if cause == queue_cause(direction) {
+      spans = across_blind_spots(spans, rise, direction, criteria)
+    }
+  }
+
+  spans.map(span => Span { ..span, to: min(span.to, clearing.to) })
+}
+
+spec fn are_spans_of(
+  spans: [Span],
+  cause: Cause,
+  rise: Rise,
+  whole: Span,
+  criteria: Criteria,
+) -> Bool {
+  are_apart(spans)
+    and every span in spans { whole.from <= span.from and span.to <= whole.to }
+    and every reading in rise.readings {
+      may_paint(cause, reading, criteria) or not is_within(reading.at, spans)
+    }
+    and every at: Time {
+      if is_witnessed(cause, at, rise, criteria) {
+        is_within(at, spans) or is_barred(cause, at, rise.readings, criteria)
+      }
+    }
 }
 
 // When the probes spoke for a cause, without the breaks that other trouble makes in its spells.
@@ -174,8 +320,28 @@ fn across_blind_spots(
   direction: Direction,
   criteria: Criteria,
 ) -> List<Span> {
+  proved require are_apart(spans)
+  claim are_apart(result)
+  claim every span in result {
+    any first in spans { first.from == span.from }
+  }
+
+  claim every at: Time {
+    if is_within(at, spans) { is_within(at, result) }
+  }
+
   var joined = List<Span>()
-  for span in spans {
+  for done, span in spans {
+    invariant are_apart(joined) and (done == 0) == joined.is_empty()
+    invariant done == 0 or joined[joined.size - 1].to == spans[done - 1].to
+    invariant every it in joined {
+      any first in spans { first.from == it.from }
+    }
+
+    invariant every at: Time {
+      if is_within(at, spans[..done]) { is_within(at, joined) }
+    }
+
     if edit joined.last() is some(last) {
       gap = during(rise.readings, Span { from: last.to, to: span.from })
       if gap.all(it => criteria.could_hide_queue(it, direction)) {
@@ -191,6 +357,8 @@ fn across_blind_spots(
 }
 
 fn stretches(times: [Time], pace: Int) -> List<Span> {
+  claim if ascend(times) and pace > 0 { are_stretches_of(result, times) }
+
   join_times(times, pace, max(longest_lull, 2 * pace))
 }
 

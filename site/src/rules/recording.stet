@@ -47,8 +47,18 @@ pub fn Span.widened(self, margin: Int) -> Span { Span { from: @from - margin, to
 
 // The parts of a span that are left between some times, which are in order.
 pub fn Span.split_at(self, stops: [Time]) -> List<Span> {
+  proved require ascend(stops) and every stop in stops { @has(stop) }
+  claim are_apart(result)
+  claim every at: Time { is_within(at, result) == (@has(at) and not stops.has(at)) }
+
   var parts = List<Span>(), from = @from
-  for stop in stops {
+  for done, stop in stops {
+    invariant from == if done == 0 { @from } else { stops[done - 1] + 1 }
+    invariant are_apart(parts) and every part in parts { part.to <= from }
+    invariant every at: Time {
+      is_within(at, parts) == (@from <= at < from and not stops.has(at))
+    }
+
     if from < stop { parts.push(Span { from, to: stop }) }
     from = stop + 1
   }
@@ -59,6 +69,13 @@ pub fn Span.split_at(self, stops: [Time]) -> List<Span> {
 
 // Those of the times, which are in order, that are in a span.
 pub fn times_during(times: [Time], span: Span) -> [Time] {
+  proved require ascend(times)
+  claim ascend(result)
+  claim every at in result { span.has(at) and times.has(at) }
+  claim every at in times {
+    if span.has(at) { result.has(at) }
+  }
+
   rest = times[times.partition_point(at => at < span.from)..]
   rest[..rest.partition_point(at => at < span.to)]
 }
@@ -74,10 +91,33 @@ pub spec fn is_within(at: Time, spans: [Span]) -> Bool {
   any span in spans { span.from <= at < span.to }
 }
 
+pub spec fn ascend(times: [Time]) -> Bool {
+  every later in 0..times.size {
+    every earlier in 0..later { times[earlier] <= times[later] }
+  }
+}
+
+// Whether each of the times is in just one of the spans, and each span begins at one of the times.
+pub spec fn are_stretches_of(spans: [Span], times: [Time]) -> Bool {
+  are_apart(spans)
+    and every span in spans { times.has(span.from) }
+    and every at in times { is_within(at, spans) }
+}
+
 // The spans that some times make up, if each lasts for `pace` and no lull is over `longest_lull`.
 pub fn join_times(times: [Time], pace: Int, longest_lull: Int) -> List<Span> {
+  claim if ascend(times) and pace > 0 and longest_lull >= 0 { are_stretches_of(result, times) }
+
   var spans = List<Span>()
-  for at in times {
+  for done, at in times {
+    invariant if ascend(times) and pace > 0 and longest_lull >= 0 {
+      are_stretches_of(spans, times[..done])
+        and (done == 0
+          or (spans.size > 0
+            and spans[spans.size - 1].to == times[done - 1] + pace
+            and spans[spans.size - 1].from <= times[done - 1]))
+    }
+
     if edit spans.last() is some(last) and at - last.to <= longest_lull {
       last.to = at + pace
     } else {
@@ -204,6 +244,8 @@ pub fn nearest<T: Timed + Copy + Owned>(items: [T], at: Time) -> T? {
 
 // The typical time from one item to the next, going by the first few hundred.
 pub fn usual_pace<T: Timed>(items: [T]) -> Int {
+  claim result > 0
+
   gaps = List.filled_by((items.size - 1).clamp(0, 500), i => items[i + 1].time() - items[i].time())
   median(gaps.filter(gap => gap > 0)) else second
 }

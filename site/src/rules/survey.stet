@@ -2,6 +2,7 @@
 import ./causes { Criteria, Threshold }
 import ./episodes { Episode, Findings, find_episodes }
 import ./fair_reading { is_fair, is_reading_of, same_time_is_a_neighbor }
+import ./fair_spells { spare }
 import ./fills { fills_queue }
 import ./floor { Plateau, covers, find_floor }
 import ./knee { Curves, find_curves }
@@ -157,6 +158,8 @@ pub proof fn a_fill_is_not_farther_out(
 pub fn Survey.usual_criteria(self) -> Criteria { @criteria(usual_threshold, none, none) }
 
 pub fn Survey.findings(self, criteria: Criteria) -> Findings {
+  claim spare(result.spells, @readings, criteria)
+
   find_episodes(@recording, @floor, @readings, criteria)
 }
 
