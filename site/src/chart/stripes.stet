@@ -10,17 +10,55 @@ import ./trace { column_count }
 // Neighboring columns that have the same causes.
 pub data Patch { left: F64, right: F64, causes: List<Cause> }
 
-pub fn patches(spells: [Spell], span: Span) -> List<Patch> {
+// Whether a column is one of those from a spell's first millisecond in view to its last.
+spec fn reaches(spell: Spell, column: Int, span: Span) -> Bool {
+  (from, to) = (max(spell.span.from, span.from), min(spell.span.to, span.to))
+  from < to
+    and (from - span.from) * column_count < (column + 1) * (span.to - span.from)
+    and column * (span.to - span.from) <= (to - 1 - span.from) * column_count
+}
+
+spec fn is_reached(spells: [Spell], cause: Cause, column: Int, span: Span) -> Bool {
+  any spell in spells { spell.cause == cause and reaches(spell, column, span) }
+}
+
+fn causes_by_column(spells: [Spell], span: Span) -> List<List<Cause>> {
+  claim result.size == column_count
+  claim every i, causes in result {
+    every cause: Cause { causes.has(cause) == is_reached(spells, cause, i, span) }
+  }
+
   var columns = List.filled(column_count, List<Cause>())
-  for spell in spells {
+  for done, spell in spells {
+    invariant columns.size == column_count
+    invariant every i, causes in columns {
+      every cause: Cause {
+        causes.has(cause) == is_reached(spells[..done], cause, i, span)
+      }
+    }
+
     if not spell.span.overlaps(span) { continue }
     first = column_of(max(spell.span.from, span.from), span, column_count)
     last = column_of(min(spell.span.to, span.to) - 1, span, column_count)
-    for i in first..=last {
+    prove every i in 0..column_count { reaches(spell, i, span) == (first <= i <= last) }
+    spec before = columns
+    for i in first..last + 1 {
+      invariant columns.size == column_count
+      invariant every j, causes in columns {
+        every cause: Cause {
+          causes.has(cause) == (before[j].has(cause) or (cause == spell.cause and first <= j < i))
+        }
+      }
+
       if not columns[i].has(spell.cause) { columns[i].push(spell.cause) }
     }
   }
 
+  columns
+}
+
+pub fn patches(spells: [Spell], span: Span) -> List<Patch> {
+  columns = causes_by_column(spells, span)
   var found = List<Patch>(), left = 0.0
   for alike in columns.chunks_by(causes => causes.list()) {
     right = left + F64(alike.size) * width / F64(column_count)

@@ -4,7 +4,7 @@ import ./causes {
   queue_cause, witness_times, RouterReading,
 }
 import ./fair_spells {
-  belongs_to, is_barred, is_painted, is_witnessed, may_paint, paint_once, show, spare,
+  belongs_to, is_barred, is_painted, is_witnessed, may_paint, paint_once, show, spare, time_painted,
 }
 import ./floor { Plateau, plateau_at }
 import ./quantiles { percentile }
@@ -76,6 +76,8 @@ pub type Findings {
 
 // How long a cause was at work, or for none, how long the unexplained rises lasted.
 pub fn Findings.time_under(self, heading: Cause?) -> Int {
+  claim if heading is some(cause) { result == time_painted(@spells, cause) }
+
   if heading is none {
     return @episodes
       .filter(it => it.causes.is_empty() and not it.is_shift())

@@ -110,3 +110,32 @@ pub spec fn belongs_to(spell: Spell, episode: Episode) -> Bool {
     and episode.span.from <= spell.span.from
     and spell.span.to <= episode.span.to
 }
+
+pub spec fn time_painted(spells: [Spell], cause: Cause) -> Int {
+  spells.filter(spell => spell.cause == cause).sum(spell => spell.span.to - spell.span.from)
+}
+
+// A cause's time in the summary is the number of milliseconds at which it's painted.
+pub proof fn time_is_counted_once(spells: [Spell], cause: Cause, from: Int, to: Int) {
+  require paint_once(spells)
+    and every spell in spells { from <= spell.span.from and spell.span.to <= to }
+  claim time_painted(spells, cause)
+    == range_list(from, to).count(at => is_painted(spells, cause, at))
+
+  last = spells.last() else return
+  rest = spells[..spells.size - 1]
+  time_is_counted_once(rest, cause, from, to)
+  one_more_spell(rest, last, cause, from, to)
+  prove identical(spells, rest + [last])
+}
+
+proof fn one_more_spell(spells: [Spell], last: Spell, cause: Cause, from: Int, to: Int) {
+  require from <= last.span.from
+  require every spell in spells { spell.cause != last.cause or spell.span.to <= last.span.from }
+  decreases to - from
+  claim range_list(from, to).count(at => is_painted(spells + [last], cause, at))
+    == range_list(from, to).count(at => is_painted(spells, cause, at))
+      + if last.cause == cause { max(0, min(to, last.span.to) - last.span.from) } else { 0 }
+
+  if to > from { one_more_spell(spells, last, cause, from, to - 1) }
+}

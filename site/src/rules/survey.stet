@@ -1,8 +1,8 @@
 // All that can be worked out from a recording before the tester's settings come into it.
 import ./causes { Criteria, Threshold }
 import ./episodes { Episode, Findings, find_episodes }
-import ./fair_reading { is_fair, is_reading_of, same_time_is_a_neighbor }
-import ./fair_spells { spare }
+import ./fair_reading { is_above, is_fair, is_reading_of, same_time_is_a_neighbor }
+import ./fair_spells { is_painted, may_paint, spare }
 import ./fills { fills_queue }
 import ./floor { Plateau, covers, find_floor }
 import ./knee { Curves, find_curves }
@@ -161,6 +161,55 @@ pub fn Survey.findings(self, criteria: Criteria) -> Findings {
   claim spare(result.spells, @readings, criteria)
 
   find_episodes(@recording, @floor, @readings, criteria)
+}
+
+// The harm, from the recording to the page: a probe that's no slower than the router probe sent
+// with it is neither painted nor timed as Farther out, whatever else its episode holds.
+pub proof fn local_rise_is_not_painted_farther_out(
+  survey: Survey,
+  criteria: Criteria,
+  i: Int,
+  near: Probe,
+  floor: Plateau,
+) {
+  require 0 <= i < survey.readings.size
+    and survey.floor.has(floor)
+    and survey.recording.router.has(near)
+
+  spec far = survey.recording.beyond[i]
+
+  require near.at == far.at and floor.span.has(far.at)
+
+  // How much slower than its floor the probe was. A lost one counts as just slow enough.
+  spec rise = if far.round_trip is some(time) { time - floor.beyond } else { criteria.threshold }
+
+  require rise >= criteria.threshold
+    and if floor.router is some(lowest) { is_above(near, lowest, rise) }
+
+  claim if survey.findings(criteria) returns found {
+    not is_painted(found.spells, :farther_out, far.at)
+  }
+
+  router_rise_stays_local(survey, i, near, floor)
+  prove not may_paint(:farther_out, survey.readings[i], criteria)
+}
+
+// Nor is a probe of a transfer that fills its queue, unless a limit is typed for its direction.
+pub proof fn a_fill_is_not_painted_farther_out(
+  survey: Survey,
+  reading: Reading,
+  threshold: Threshold,
+  typed_upload: Int?,
+  typed_download: Int?,
+) {
+  require survey.readings.has(reading)
+  require (typed_upload is none and survey.is_filled(reading.at, :upload, threshold))
+    or (typed_download is none and survey.is_filled(reading.at, :download, threshold))
+  claim if survey.criteria(threshold, typed_upload, typed_download) returns criteria {
+    if survey.findings(criteria) returns found {
+      not is_painted(found.spells, :farther_out, reading.at)
+    }
+  }
 }
 
 // Whether any of the delay that an episode puts farther out came or went with a transfer. This asks

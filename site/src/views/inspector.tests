@@ -12,6 +12,17 @@ test "the summary gives each cause the time that it was at work" {
   expect outline(tab, ".beyond .paint.wireless").starts_with("M440,0.0H450V3.1H440Z")
 }
 
+test "in a mixed episode, the provider gets neither the Wi-Fi's time nor a queue's" {
+  trouble = hold(30, Tick { beyond: 60 })
+  stall = hold(4, Tick { router: 62, beyond: 80 })
+  upload = hold(12, Tick { up: 20, beyond: 270 })
+  tab = open_with(calm(400) + trouble + stall + trouble + upload + trouble + calm(494))
+  expect tab.texts(css(".total span")) == ["4 s", "16 s", "none", "1 min 26 s", "none"]
+  expect outline(tab, ".cause-lanes .farther_out .paint")
+    == "M400,0.0H430V100.0H400ZM434,0.0H462V100.0H434ZM478,0.0H506V100.0H478Z"
+  expect outline(tab, ".beyond .paint.wireless") == "M430,0.0H434V100.0H430Z"
+}
+
 test "the lanes count the losses in view, and leave them out of the mean" {
   tab = open_with(
     hold(4, Tick { beyond: none })
