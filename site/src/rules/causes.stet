@@ -144,6 +144,8 @@ pub fn fits(cause: Cause, evidence: Evidence, criteria: Criteria) -> Bool {
 }
 
 fn fits_rise(cause: Cause, rise: Rise, criteria: Criteria) -> Bool {
+  claim if result and cause != :wireless { has_far_witnesses(rise, criteria) }
+
   if cause == :farther_out { return has_streak(rise.readings, criteria) }
   witness_times(cause, rise, criteria).size >= least_witnesses
 }
@@ -167,6 +169,10 @@ pub fn witness_times(cause: Cause, rise: Rise, criteria: Criteria) -> List<Time>
 fn has_streak(readings: [Reading], criteria: Criteria) -> Bool {
   claim result == any end in least_streak..=readings.size {
     every i in end - least_streak..end { criteria.points_farther_out(readings[i]) }
+  }
+
+  claim if result {
+    readings.count(it => is_far_trouble(it, criteria.threshold)) >= least_streak
   }
 
   for end in least_streak..=readings.size {
@@ -202,10 +208,19 @@ pub spec fn could_be_local(evidence: Evidence) -> Bool {
   }
 }
 
+// Whether three of its probes met trouble that the router doesn't account for.
+pub spec fn has_far_witnesses(rise: Rise, criteria: Criteria) -> Bool {
+  rise.readings.count(it => is_far_trouble(it, criteria.threshold)) >= 3
+}
+
 pub fn causes_of(evidence: Evidence, criteria: Criteria) -> List<Cause> {
   claim every cause: Cause { result.has(cause) == fits(cause, evidence, criteria) }
   claim if could_be_local(evidence) {
     every cause in result { cause == :wireless }
+  }
+
+  claim if evidence is :rise(rise) {
+    every cause in result { cause == :wireless or has_far_witnesses(rise, criteria) }
   }
 
   Cause.all.filter(cause => fits(cause, evidence, criteria))

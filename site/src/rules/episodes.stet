@@ -1,7 +1,7 @@
 // An episode is a stretch of slow or lost probes, or a step in the floor.
 import ./causes {
-  Cause, Criteria, Evidence, Rise, Shift, causes_of, could_be_local, fits, least_witnesses,
-  queue_cause, witness_times, RouterReading,
+  Cause, Criteria, Evidence, Rise, Shift, causes_of, could_be_local, fits, has_far_witnesses,
+  least_witnesses, queue_cause, witness_times, RouterReading,
 }
 import ./fair_spells {
   belongs_to, is_barred, is_painted, is_witnessed, may_paint, paint_once, show, spare, time_painted,
@@ -31,6 +31,10 @@ pub type Episode {
   // A rise that was already there at the router is blamed on nothing past it.
   claim if could_be_local(@evidence) {
     every cause in @causes { cause == :wireless }
+  }
+  // However much local trouble it also holds, any other label rests on probes that weren't local.
+  claim if @evidence is :rise(rise) {
+    every cause in @causes { cause == :wireless or has_far_witnesses(rise, @criteria) }
   }
 
 fn Episode.new(span: Span, take evidence: Evidence, criteria: Criteria) -> Episode {
@@ -94,6 +98,39 @@ pub fn Findings.worst(self, heading: Cause?) -> Int? {
   positions.max_by(i => @episodes[i].height() else 0)
 }
 
+// Whether its evidence is all that was recorded in its time, and nothing else.
+pub spec fn Episode.is_judged_from(
+  self,
+  recording: Recording,
+  floor: [Plateau],
+  readings: [Reading],
+  criteria: Criteria,
+) -> Bool {
+  opaque
+  identical(@criteria, criteria) and match @evidence {
+    :rise(rise) => identical(rise.readings, readings.filter(it => @span.has(it.at)))
+      and are_router_readings(rise.router, recording.router.filter(it => @span.has(it.at)))
+    :shift(shift) => any i in 1..floor.size { is_step_between(shift, floor[i - 1], floor[i]) }
+  }
+}
+
+spec fn are_router_readings(readings: [RouterReading], probes: [Probe]) -> Bool {
+  readings.size == probes.size and every i, probe in probes {
+    readings[i].at == probe.at and (readings[i].rise is none) == (probe.round_trip is none)
+  }
+}
+
+// The router's part of a step is at least as much as its own floor moved the same way.
+spec fn is_step_between(shift: Shift, before: Plateau, after: Plateau) -> Bool {
+  shift.before == before.beyond
+    and shift.after == after.beyond
+    and if shift.at_router is some(near) {
+      before.router is some(earlier)
+        and after.router is some(later)
+        and near >= if after.beyond > before.beyond { later - earlier } else { earlier - later }
+    }
+}
+
 pub fn find_episodes(
   recording: Recording,
   floor: [Plateau],
@@ -102,6 +139,9 @@ pub fn find_episodes(
 ) -> Findings {
   proved require is_in_order(readings)
   claim spare(result.spells, readings, criteria)
+  claim every episode in result.episodes {
+    episode.is_judged_from(recording, floor, readings, criteria)
+  }
 
   pace = usual_pace(recording.beyond)
   spans = troubled_spans(recording, floor, readings, criteria)
@@ -114,6 +154,9 @@ pub fn find_episodes(
     }
 
     invariant every episode in episodes { show(spells, episode) }
+    invariant every episode in episodes {
+      episode.is_judged_from(recording, floor, readings, criteria)
+    }
 
     rise = rise_during(span, recording, floor, readings)
     if is_blip(rise, criteria) {
@@ -144,6 +187,7 @@ fn rise_during(span: Span, recording: Recording, floor: [Plateau], readings: [Re
   proved require is_in_order(readings)
   claim result.is_during(span)
   claim identical(result.readings, readings.filter(it => span.has(it.at)))
+  claim are_router_readings(result.router, recording.router.filter(it => span.has(it.at)))
 
   router = during(recording.router, span)
     .map(probe => RouterReading { at: probe.at, rise: router_rise(floor, probe) })
@@ -151,7 +195,11 @@ fn rise_during(span: Span, recording: Recording, floor: [Plateau], readings: [Re
 }
 
 fn steps_in(floor: [Plateau], router: [Probe], criteria: Criteria) -> List<Episode> {
-  claim every episode in result { episode.is_shift() }
+  claim every episode in result {
+    identical(episode.criteria, criteria)
+      and episode.evidence is :shift(shift)
+      and any i in 1..floor.size { is_step_between(shift, floor[i - 1], floor[i]) }
+  }
 
   var steps = List<Episode>()
   for i in 1..floor.size {
@@ -365,6 +413,8 @@ fn stretches(times: [Time], pace: Int) -> List<Span> {
 }
 
 fn measure_shift(router: [Probe], before: Plateau, after: Plateau) -> Shift {
+  claim is_step_between(result, before, after)
+
   Shift {
     before: before.beyond,
     after: after.beyond,

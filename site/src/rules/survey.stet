@@ -159,6 +159,9 @@ pub fn Survey.usual_criteria(self) -> Criteria { @criteria(usual_threshold, none
 
 pub fn Survey.findings(self, criteria: Criteria) -> Findings {
   claim spare(result.spells, @readings, criteria)
+  claim every episode in result.episodes {
+    episode.is_judged_from(@recording, @floor, @readings, criteria)
+  }
 
   find_episodes(@recording, @floor, @readings, criteria)
 }
