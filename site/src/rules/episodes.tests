@@ -165,3 +165,54 @@ test "delay that's all at the router is never put past it, whatever its shape or
 
   expect episodes_in(ticks).flat_map(it => it.2).all(cause => cause == :wireless)
 }
+
+type Weather = clear | bad_wifi | router_only | provider | upload | outage | dropped
+type Brief = Int where 1 <= it <= 25
+
+table tick_in(weather: Weather) -> Tick {
+  :clear       => Tick {}
+  :bad_wifi    => wireless
+  :router_only => Tick { router: 17 }
+  :provider    => Tick { beyond: 35 }
+  :upload      => backup
+  :outage      => Tick { beyond: none }
+  :dropped     => Tick { router: none, beyond: none }
+}
+
+// The claims say what may be done with an episode, but not that any is found.
+test "any mix of troubles has the episodes and blips that a plain scan finds" (
+  stays: [(Weather, Brief, Brief); 5],
+) {
+  ticks = calm(400)
+    + stays.flat_map(((weather, seconds, lull)) => hold(seconds, tick_in(weather)) + calm(lull - 1))
+    + calm(400)
+  far = ticks.map(tick => (tick.beyond else 35) >= 35)
+  near = ticks.map(tick => (tick.router else 17) >= 17)
+
+  var spans = List<(Int, Int)>(), blips = 0, from = 0
+  for i in 20..ticks.size - 21 {
+    if not (far[i] or near[i]) { continue }
+    if not (far[i - 21..i].has(true) or near[i - 21..i].has(true)) { from = i }
+    if far[i + 1..i + 22].has(true) or near[i + 1..i + 22].has(true) { continue }
+    if max(far[from..=i].count(it => it), near[from..=i].count(it => it)) < 3 {
+      blips += 1
+    } else {
+      spans.push((from, i + 1))
+    }
+  }
+
+  found = findings_in(ticks)
+  expect found.episodes.map(it => (it.span.from / 1000, it.span.to / 1000)) == spans
+  expect found.blips == blips
+  expect found.episodes.map(it => it.causes.has(:wireless))
+    == spans.map(((first, end)) => near[first..end].count(it => it) >= 3)
+
+  // A second of bad Wi-Fi is painted as nothing else, unless a lost router probe could hide a
+  // queue.
+  for spell in found.spells.filter(it => it.cause != :wireless) {
+    for i in spell.span.from / 1000..spell.span.to / 1000 {
+      is_blind = ticks[i - 10..=i + 10].any(tick => tick.router is none)
+      expect ticks[i] != wireless or (is_blind and spell.cause == :upload_queue)
+    }
+  }
+}
