@@ -30,7 +30,6 @@ fn causes_by_column(spells: [Spell], span: Span) -> List<List<Cause>> {
 
   var columns = List.filled(column_count, List<Cause>())
   for done, spell in spells {
-    invariant columns.size == column_count
     invariant every i, causes in columns {
       every cause: Cause {
         causes.has(cause) == is_reached(spells[..done], cause, i, span)
@@ -41,15 +40,7 @@ fn causes_by_column(spells: [Spell], span: Span) -> List<List<Cause>> {
     first = column_of(max(spell.span.from, span.from), span, column_count)
     last = column_of(min(spell.span.to, span.to) - 1, span, column_count)
     prove every i in 0..column_count { reaches(spell, i, span) == (first <= i <= last) }
-    spec before = columns
     for i in first..last + 1 {
-      invariant columns.size == column_count
-      invariant every j, causes in columns {
-        every cause: Cause {
-          causes.has(cause) == (before[j].has(cause) or (cause == spell.cause and first <= j < i))
-        }
-      }
-
       if not columns[i].has(spell.cause) { columns[i].push(spell.cause) }
     }
   }

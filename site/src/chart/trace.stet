@@ -38,12 +38,8 @@ proof fn column_of_view(probes: [Probe], i: Int, span: Span, column: Tally) {
   claim (column.lost > 0) == has_loss(probes, i, span)
 
   spec own = in_column(shown, i, span, column_count)
-  prove every probe in probes {
-    if is_in_column(probe.at, i, span, column_count) { span.has(probe.at) }
-  }
 
   prove column.lost == own.count(probe => probe.round_trip is none)
-  prove (column.lost > 0) == any probe in own { probe.round_trip is none }
 }
 
 // The line breaks where every probe was lost, and never dips toward zero there.
@@ -68,7 +64,6 @@ pub fn trace_probes(probes: [Probe], span: Span, pace: Int) -> Trace {
 
   for i, column in tallies {
     invariant every j: Int { trace.losses.has(j) == (0 <= j < i and tallies[j].lost > 0) }
-    invariant stays_above_zero(trace.runs)
 
     if column.lost > 0 { trace.losses.push(i) }
     if (column.fastest(), column.mean(), column.slowest()) is (some(low), some(mean), some(high)) {

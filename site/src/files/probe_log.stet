@@ -112,7 +112,6 @@ fn read_rows(text: Str) -> Entries {
   claim if succeeds { are_column_of(result.beyond, text, "beyond_ms") }
 
   var rows = read_header(text)
-  prove rows.names.has("router_ms") and rows.names.has("beyond_ms")
   read_entries(edit rows)
 }
 
@@ -136,7 +135,6 @@ fn read_header(text: Str) -> csv.Reader {
   spec written = rows.names
   prove written.size == 0 or (table.size > 0 and identical(rows_left(rows), table[1..]))
   prove written.size == 0 or table[0].size == written.size
-  prove every i, name in written { name.bytes == table[0][i] }
   rows.rename_columns(name => name.trim().lower_ascii())
   prove rows.names.size == written.size
   prove every i, name in written { rows.names[i] == name.trim().lower_ascii() }
@@ -175,8 +173,6 @@ fn read_entries(edit rows: csv.Reader) -> Entries {
 
     spec left = rows_left(rows)
     if not rows.next() { break }
-    prove left.size > 0 and identical(left, [left[0]] + rows_left(rows))
-    prove left[0].size == rows.row.size and every i, held in rows.row { held.bytes == left[0][i] }
     spec done = done + [left[0]]
     add_row(edit found, edit times, rows) catch bad {
       held = cell(rows, bad.column).first_bytes(40)

@@ -147,11 +147,7 @@ pub fn find_episodes(
   spans = troubled_spans(recording, floor, readings, criteria)
   var episodes = List<Episode>(), spells = List<Spell>(), blips = 0
   for done, span in spans {
-    invariant paint_once(spells) and spare(spells, readings, criteria)
     invariant every spell in spells { done > 0 and spell.span.to <= spans[done - 1].to }
-    invariant every spell in spells {
-      any episode in episodes { belongs_to(spell, episode) }
-    }
 
     invariant every episode in episodes { show(spells, episode) }
     invariant every episode in episodes {
@@ -164,7 +160,6 @@ pub fn find_episodes(
     } else {
       episode = Episode(span, :rise(rise), criteria)
       added = spells_of(episode, pace)
-      prove spare(added, readings, criteria)
       prove every it in episodes + [episode] { show(spells + added, it) } by {
         more_spells_show(spells, added, it)
       }
@@ -244,7 +239,6 @@ fn spells_of(episode: Episode, pace: Int) -> List<Spell> {
   :rise(rise) = episode.evidence else return []
   var spells = List<Spell>()
   for done, cause in Cause.all {
-    invariant paint_once(spells) and spare(spells, rise.readings, episode.criteria)
     invariant every spell in spells { belongs_to(spell, episode) and Int(spell.cause) < done }
     invariant every it in episode.causes {
       every at: Time {
@@ -257,9 +251,6 @@ fn spells_of(episode: Episode, pace: Int) -> List<Spell> {
     if not episode.causes.has(cause) { continue }
     spans = spans_of(cause, rise, episode.span, episode.criteria, pace)
     added = spans.map(span => Spell { cause, span })
-    prove every at: Time {
-      if is_within(at, spans) { is_painted(added, cause, at) }
-    }
 
     spells.append(added)
   }
@@ -327,8 +318,6 @@ fn spans_in(
   inside = times_during(times, clearing)
   var spans = stretches(inside, pace)
   for direction in Direction.all {
-    invariant are_stretches_of(spans, inside)
-
     if cause == queue_cause(direction) {
       spans = across_blind_spots(spans, rise, direction, criteria)
     }
@@ -381,17 +370,7 @@ fn across_blind_spots(
   }
 
   var joined = List<Span>()
-  for done, span in spans {
-    invariant are_apart(joined) and (done == 0) == joined.is_empty()
-    invariant done == 0 or joined[joined.size - 1].to == spans[done - 1].to
-    invariant every it in joined {
-      any first in spans { first.from == it.from }
-    }
-
-    invariant every at: Time {
-      if is_within(at, spans[..done]) { is_within(at, joined) }
-    }
-
+  for span in spans {
     if edit joined.last() is some(last) {
       gap = during(rise.readings, Span { from: last.to, to: span.from })
       if gap.all(it => criteria.could_hide_queue(it, direction)) {

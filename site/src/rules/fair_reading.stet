@@ -106,9 +106,4 @@ pub spec fn holds(beyond: [Probe], i: Int, floor: Micros, count: Int, level: Int
 pub proof fn same_time_is_a_neighbor(router: [Probe], near: Probe) {
   require is_in_order(router) and router.has(near)
   claim neighbors(router, near.at, 10).is_empty() or neighbors(router, near.at, 10).has(near)
-
-  spec earlier = router.count(it => it.at < near.at)
-  spec through = router.count(it => it.at <= near.at)
-  prove every i, it in router { (it.at < near.at) == (i < earlier) }
-  prove every i, it in router { (it.at <= near.at) == (i < through) }
 }

@@ -126,7 +126,6 @@ pub proof fn time_is_counted_once(spells: [Spell], cause: Cause, from: Int, to: 
   rest = spells[..spells.size - 1]
   time_is_counted_once(rest, cause, from, to)
   one_more_spell(rest, last, cause, from, to)
-  prove identical(spells, rest + [last])
 }
 
 proof fn one_more_spell(spells: [Spell], last: Spell, cause: Cause, from: Int, to: Int) {

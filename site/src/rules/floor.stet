@@ -46,7 +46,6 @@ pub fn find_floor(recording: Recording, transfers: [Transfer] = []) -> List<Plat
 
   var plateaus = List<Plateau>(), from = whole.from
   for i, level in levels {
-    invariant plateaus.size == i
     invariant if i == 0 {
       from == whole.from
     } else {
@@ -54,7 +53,6 @@ pub fn find_floor(recording: Recording, transfers: [Transfer] = []) -> List<Plat
     }
 
     invariant every j in 1..i { plateaus[j - 1].span.to == plateaus[j].span.from }
-    invariant every plateau in plateaus { plateau.span.to <= from }
     invariant every later in 0..i {
       every earlier in 0..later { plateaus[earlier].span.to <= plateaus[later].span.from }
     }

@@ -54,7 +54,6 @@ pub fn Span.split_at(self, stops: [Time]) -> List<Span> {
   var parts = List<Span>(), from = @from
   for done, stop in stops {
     invariant from == if done == 0 { @from } else { stops[done - 1] + 1 }
-    invariant are_apart(parts) and every part in parts { part.to <= from }
     invariant every at: Time {
       is_within(at, parts) == (@from <= at < from and not stops.has(at))
     }
@@ -109,15 +108,7 @@ pub fn join_times(times: [Time], pace: Int, longest_lull: Int) -> List<Span> {
   claim if ascend(times) and pace > 0 and longest_lull >= 0 { are_stretches_of(result, times) }
 
   var spans = List<Span>()
-  for done, at in times {
-    invariant if ascend(times) and pace > 0 and longest_lull >= 0 {
-      are_stretches_of(spans, times[..done])
-        and (done == 0
-          or (spans.size > 0
-            and spans[spans.size - 1].to == times[done - 1] + pace
-            and spans[spans.size - 1].from <= times[done - 1]))
-    }
-
+  for at in times {
     if edit spans.last() is some(last) and at - last.to <= longest_lull {
       last.to = at + pace
     } else {

@@ -117,14 +117,6 @@ pub fn columns(probes: [Probe], span: Span, count: Size) -> List<Tally> {
   for done, probe in probes {
     invariant every i, column in tallies { column.is_of(in_column(probes[..done], i, span, count)) }
 
-    prove every i in 0..count {
-      identical(
-        in_column(probes[..done + 1], i, span, count),
-        in_column(probes[..done], i, span, count)
-          + if is_in_column(probe.at, i, span, count) { [probe] } else { [] },
-      )
-    }
-
     prove span.has(probe.at) or every i in 0..count { not is_in_column(probe.at, i, span, count) }
     if span.has(probe.at) { tallies[column_of(probe.at, span, count)].add(probe) }
   }

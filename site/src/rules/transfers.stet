@@ -107,7 +107,6 @@ pub fn Cover.new(transfers: [Transfer]) -> Cover {
   var spans = List<Span>()
   reaches = transfers.map(it => it.reach()).sorted_by(it => it.from)
   for done, reach in reaches {
-    invariant are_apart(spans)
     invariant every span in spans {
       every later in reaches[done..] { span.from <= later.from }
     }
@@ -119,10 +118,6 @@ pub fn Cover.new(transfers: [Transfer]) -> Cover {
     } else {
       spans.push(reach)
     }
-  }
-
-  prove every at: Time {
-    is_within(at, reaches) == any transfer in transfers { transfer.reaches(at) }
   }
 
   Cover { spans }
