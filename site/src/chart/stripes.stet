@@ -1,7 +1,7 @@
 // Delay is painted in the colors of its causes, and striped where several act at once.
 import ../rules/causes { Cause }
-import ../rules/episodes { Spell }
 import ../rules/recording { Span }
+import ../rules/spells { Spell }
 import ../rules/tally { column_of }
 import ./frame { height, width }
 import ./paths { box }

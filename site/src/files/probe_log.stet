@@ -3,6 +3,10 @@
 import csv
 import ../rules/recording { Entries, Kbps, Probe, Rate, Recording, RoundTrip, Time, day, during }
 import ../rules/tally { Tally }
+import ./log_cells {
+  adds_cell, are_cells_of, are_column_of, is_spelled, is_tally_of_column, rows_left, says_lost,
+  table_in,
+}
 import ./timestamps { TimeReader, in_thousandths, read_thousandths }
 
 pub const column_names: List<Text> = ["time", "router_ms", "beyond_ms", "up_mbps", "down_mbps"]
@@ -15,52 +19,6 @@ const highest_speed = 100_000_000
 pub data Unreadable { reason: Text }
 
 type BadCell { column: Text, expected: Text }
-
-// Whether a cell or a heading is this word, whatever its case and the spaces around it.
-spec fn is_spelled(cell: [u8], word: Str) -> Bool {
-  opaque
-  any text: Text { text.bytes == cell and text.trim().lower_ascii() == word }
-}
-
-spec fn says_lost(cell: [u8]) -> Bool {
-  opaque
-  any text: Text { text.bytes == cell and means_lost(text.trim().lower_ascii()) }
-}
-
-spec fn means_lost(word: Str) -> Bool {
-  word != "" and (word is "lost" | "timeout" | "*" or (word.to_float() is some(ms) and ms <= 0.0))
-}
-
-// Whether there's a probe for each cell that isn't empty, and a loss for each that says so.
-spec fn are_cells_of(probes: [Probe], rows: [List<List<u8>>], column: Int) -> Bool {
-  probes.size == sent_in(rows, column) and lost_among(probes) == lost_in(rows, column)
-}
-
-spec fn lost_among(probes: [Probe]) -> Int { probes.count(probe => probe.round_trip is none) }
-
-spec fn sent_in(rows: [List<List<u8>>], column: Int) -> Int {
-  rows.count(row => row.get(column) is some(cell) and not is_spelled(cell, ""))
-}
-
-spec fn lost_in(rows: [List<List<u8>>], column: Int) -> Int {
-  rows.count(row => row.get(column) is some(cell) and says_lost(cell))
-}
-
-// The file's cells by the csv library's own definition, with the headings first.
-spec fn table_in(text: Str) -> [List<List<u8>>] {
-  csv.table_of(csv.without_bom(text, true), csv.guess_separator(text))
-}
-
-spec fn are_column_of(probes: [Probe], text: Str, name: Str) -> Bool {
-  table = table_in(text)
-  table.size > 0 and any column, heading in table[0] {
-    is_spelled(heading, name) and are_cells_of(probes, table[1..], column)
-  }
-}
-
-spec fn rows_left(rows: csv.Reader) -> [List<List<u8>>] {
-  csv.table_of(rows.remaining(), rows.separator_byte())
-}
 
 pub fn read_log(text: Str) -> Recording fails Unreadable {
   claim if succeeds { are_column_of(result.router, text, "router_ms") }
@@ -93,17 +51,8 @@ pub fn read_log(text: Str) -> Recording fails Unreadable {
 // The figure that the page shows for a whole file is the number of its cells that say lost.
 pub proof fn each_lost_cell_is_counted(text: Str) {
   claim if read_log(text) returns found {
-    has_column(text, "router_ms", Tally.of(during(found.router, found.span())))
-      and has_column(text, "beyond_ms", Tally.of(during(found.beyond, found.span())))
-  }
-}
-
-spec fn has_column(text: Str, name: Str, counted: Tally) -> Bool {
-  table = table_in(text)
-  table.size > 0 and any column, heading in table[0] {
-    is_spelled(heading, name)
-      and counted.lost == lost_in(table[1..], column)
-      and counted.answered + counted.lost == sent_in(table[1..], column)
+    is_tally_of_column(text, "router_ms", Tally.of(during(found.router, found.span())))
+      and is_tally_of_column(text, "beyond_ms", Tally.of(during(found.beyond, found.span())))
   }
 }
 
@@ -183,12 +132,6 @@ fn read_entries(edit rows: csv.Reader) -> Entries {
   }
 
   found
-}
-
-spec fn adds_cell(before: [Probe], after: [Probe], row: [Text], column: Int) -> Bool {
-  row.get(column) is some(held)
-    and after.size == before.size + Int(not is_spelled(held, ""))
-    and lost_among(after) == lost_among(before) + Int(says_lost(held))
 }
 
 fn add_row(edit found: Entries, edit times: TimeReader, row: csv.Reader) {

@@ -1,18 +1,19 @@
 // An episode is a stretch of slow or lost probes, or a step in the floor.
 import ./causes {
   Cause, Criteria, Evidence, Rise, Shift, causes_of, could_be_local, fits, has_far_witnesses,
-  least_witnesses, queue_cause, witness_times, RouterReading,
+  least_witnesses, witness_times, RouterReading,
 }
 import ./fair_spells {
-  belongs_to, is_barred, is_painted, is_witnessed, may_paint, paint_once, show, spare, time_painted,
+  belongs_to, more_spells_show, paint_fairly, paint_labels_of, paint_once, time_painted,
 }
 import ./floor { Plateau, plateau_at }
 import ./quantiles { percentile }
 import ./reading { Reading, rise_above }
 import ./recording {
-  Direction, Micros, Probe, Recording, Span, Time, answers, are_apart, are_stretches_of, ascend,
-  is_in_order, is_within, during, join_times, minute, second, times_during, usual_pace,
+  Micros, Probe, Recording, Span, Time, answers, are_apart, are_stretches_of, ascend, during,
+  is_in_order, join_times, minute, second, usual_pace,
 }
+import ./spells { Spell, spells_of }
 
 // Trouble that comes back within this time is part of the same episode.
 const longest_lull = 20 * second
@@ -63,9 +64,6 @@ pub fn Episode.height(self) -> Micros? {
   }
 }
 
-// A stretch of a rise in which one of its causes was at work.
-pub data Spell { cause: Cause, span: Span }
-
 // A blip is trouble that's over before three probes have met it.
 pub type Findings {
   pub readonly episodes: List<Episode> = [],
@@ -76,7 +74,7 @@ pub type Findings {
   claim every spell in @spells {
     any episode in @episodes { belongs_to(spell, episode) }
   }
-  claim every episode in @episodes { show(@spells, episode) }
+  claim every episode in @episodes { paint_labels_of(@spells, episode) }
 
 // How long a cause was at work, or for none, how long the unexplained rises lasted.
 pub fn Findings.time_under(self, heading: Cause?) -> Int {
@@ -138,7 +136,7 @@ pub fn find_episodes(
   criteria: Criteria,
 ) -> Findings {
   proved require is_in_order(readings)
-  claim spare(result.spells, readings, criteria)
+  claim paint_fairly(result.spells, readings, criteria)
   claim every episode in result.episodes {
     episode.is_judged_from(recording, floor, readings, criteria)
   }
@@ -148,8 +146,7 @@ pub fn find_episodes(
   var episodes = List<Episode>(), spells = List<Spell>(), blips = 0
   for done, span in spans {
     invariant every spell in spells { done > 0 and spell.span.to <= spans[done - 1].to }
-
-    invariant every episode in episodes { show(spells, episode) }
+    invariant every episode in episodes { paint_labels_of(spells, episode) }
     invariant every episode in episodes {
       episode.is_judged_from(recording, floor, readings, criteria)
     }
@@ -160,7 +157,7 @@ pub fn find_episodes(
     } else {
       episode = Episode(span, :rise(rise), criteria)
       added = spells_of(episode, pace)
-      prove every it in episodes + [episode] { show(spells + added, it) } by {
+      prove every it in episodes + [episode] { paint_labels_of(spells + added, it) } by {
         more_spells_show(spells, added, it)
       }
 
@@ -172,10 +169,6 @@ pub fn find_episodes(
   episodes.append(steps_in(floor, recording.router, criteria))
   episodes.sort_by(episode => episode.start())
   Findings { episodes, spells, blips }
-}
-
-proof fn more_spells_show(earlier: [Spell], later: [Spell], episode: Episode) {
-  claim if show(earlier, episode) or show(later, episode) { show(earlier + later, episode) }
 }
 
 fn rise_during(span: Span, recording: Recording, floor: [Plateau], readings: [Reading]) -> Rise {
@@ -230,162 +223,13 @@ fn troubled_spans(
   stretches(times.sorted(), usual_pace(recording.beyond))
 }
 
-fn spells_of(episode: Episode, pace: Int) -> List<Spell> {
-  proved require pace > 0 and if episode.evidence is :rise(rise) { rise.is_during(episode.span) }
-  claim paint_once(result) and show(result, episode)
-  claim every spell in result { belongs_to(spell, episode) }
-  claim if episode.evidence is :rise(rise) { spare(result, rise.readings, episode.criteria) }
-
-  :rise(rise) = episode.evidence else return []
-  var spells = List<Spell>()
-  for done, cause in Cause.all {
-    invariant every spell in spells { belongs_to(spell, episode) and Int(spell.cause) < done }
-    invariant every it in episode.causes {
-      every at: Time {
-        if Int(it) < done and is_witnessed(it, at, rise, episode.criteria) {
-          is_painted(spells, it, at) or is_barred(it, at, rise.readings, episode.criteria)
-        }
-      }
-    }
-
-    if not episode.causes.has(cause) { continue }
-    spans = spans_of(cause, rise, episode.span, episode.criteria, pace)
-    added = spans.map(span => Spell { cause, span })
-
-    spells.append(added)
-  }
-
-  spells
-}
-
-// A spell goes on through a lull, but not through a probe that rules its cause out.
-fn spans_of(cause: Cause, rise: Rise, whole: Span, criteria: Criteria, pace: Int) -> List<Span> {
-  proved require rise.is_during(whole) and pace > 0
-  claim are_spans_of(result, cause, rise, whole, criteria)
-
-  times = witness_times(cause, rise, criteria)
-  stops = rise.readings.filter(it => criteria.rules_out(cause, it)).map(it => it.at)
-  prove every at: Time {
-    stops.has(at) == is_barred(cause, at, rise.readings, criteria)
-  }
-
-  prove every at in times { whole.has(at) }
-  clearings = whole.split_at(stops)
-  var found = List<Span>()
-  for done, clearing in clearings {
-    invariant are_apart(found)
-    invariant every span in found {
-      times.has(span.from)
-        and any it in clearings[..done] { it.from <= span.from and span.to <= it.to }
-    }
-
-    invariant every at in times {
-      if is_within(at, clearings[..done]) { is_within(at, found) }
-    }
-
-    found.append(spans_in(clearing, times, cause, rise, criteria, pace))
-  }
-
-  prove every at: Time {
-    if is_within(at, found) { is_within(at, clearings) }
-  }
-
-  prove every it in clearings {
-    is_within(it.from, clearings) and is_within(it.to - 1, clearings)
-  }
-
-  found
-}
-
-fn spans_in(
-  clearing: Span,
-  times: [Time],
-  cause: Cause,
-  rise: Rise,
-  criteria: Criteria,
-  pace: Int,
-) -> List<Span> {
-  proved require ascend(times) and pace > 0
-  claim are_apart(result)
-  claim every span in result {
-    times.has(span.from) and clearing.from <= span.from and span.to <= clearing.to
-  }
-
-  claim every at in times {
-    if clearing.has(at) { is_within(at, result) }
-  }
-
-  inside = times_during(times, clearing)
-  var spans = stretches(inside, pace)
-  for direction in Direction.all {
-    if cause == queue_cause(direction) {
-      spans = across_blind_spots(spans, rise, direction, criteria)
-    }
-  }
-
-  spans.map(span => Span { ..span, to: min(span.to, clearing.to) })
-}
-
-spec fn are_spans_of(
-  spans: [Span],
-  cause: Cause,
-  rise: Rise,
-  whole: Span,
-  criteria: Criteria,
-) -> Bool {
-  are_apart(spans)
-    and every span in spans { whole.from <= span.from and span.to <= whole.to }
-    and every reading in rise.readings {
-      may_paint(cause, reading, criteria) or not is_within(reading.at, spans)
-    }
-    and every at: Time {
-      if is_witnessed(cause, at, rise, criteria) {
-        is_within(at, spans) or is_barred(cause, at, rise.readings, criteria)
-      }
-    }
-}
-
 // When the probes spoke for a cause, without the breaks that other trouble makes in its spells.
 pub fn Episode.stretches_under(self, cause: Cause, pace: Int) -> List<Span> {
   :rise(rise) = @evidence else return []
   if @causes.has(cause) { stretches(witness_times(cause, rise, @criteria), pace) } else { [] }
 }
 
-// A lost router probe keeps its neighbors from being placed. If a queue was seen on both sides of
-// them, and neither the traffic nor the delay let up, it was there all along.
-fn across_blind_spots(
-  spans: [Span],
-  rise: Rise,
-  direction: Direction,
-  criteria: Criteria,
-) -> List<Span> {
-  proved require are_apart(spans)
-  claim are_apart(result)
-  claim every span in result {
-    any first in spans { first.from == span.from }
-  }
-
-  claim every at: Time {
-    if is_within(at, spans) { is_within(at, result) }
-  }
-
-  var joined = List<Span>()
-  for span in spans {
-    if edit joined.last() is some(last) {
-      gap = during(rise.readings, Span { from: last.to, to: span.from })
-      if gap.all(it => criteria.could_hide_queue(it, direction)) {
-        last.to = span.to
-        continue
-      }
-    }
-
-    joined.push(span)
-  }
-
-  joined
-}
-
-fn stretches(times: [Time], pace: Int) -> List<Span> {
+pub fn stretches(times: [Time], pace: Int) -> List<Span> {
   claim if ascend(times) and pace > 0 { are_stretches_of(result, times) }
 
   join_times(times, pace, max(longest_lull, 2 * pace))

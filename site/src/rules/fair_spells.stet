@@ -1,9 +1,10 @@
 // What the painted spells promise. It shares no code with the rules that it judges, apart from when
 // a direction is busy, which has its own claims in survey.stet.
 import ./causes { Cause, Criteria, Rise }
-import ./episodes { Episode, Spell }
+import ./episodes { Episode }
 import ./reading { Reading }
 import ./recording { Time }
+import ./spells { Spell }
 
 pub spec fn is_painted(spells: [Spell], cause: Cause, at: Time) -> Bool {
   any spell in spells {
@@ -83,7 +84,7 @@ pub spec fn is_barred(cause: Cause, at: Time, readings: [Reading], criteria: Cri
 }
 
 // Whether no cause is painted over a probe that rules it out.
-pub spec fn spare(spells: [Spell], readings: [Reading], criteria: Criteria) -> Bool {
+pub spec fn paint_fairly(spells: [Spell], readings: [Reading], criteria: Criteria) -> Bool {
   every spell in spells {
     every reading in readings {
       may_paint(spell.cause, reading, criteria) or not spell.span.has(reading.at)
@@ -93,7 +94,7 @@ pub spec fn spare(spells: [Spell], readings: [Reading], criteria: Criteria) -> B
 
 // Whether each of an episode's labels is painted at every probe that speaks for it. The exception
 // is a time that's shared with a probe which rules it out.
-pub spec fn show(spells: [Spell], episode: Episode) -> Bool {
+pub spec fn paint_labels_of(spells: [Spell], episode: Episode) -> Bool {
   :rise(rise) = episode.evidence else return true
   every cause in episode.causes {
     every at: Time {
@@ -137,4 +138,10 @@ proof fn one_more_spell(spells: [Spell], last: Spell, cause: Cause, from: Int, t
       + if last.cause == cause { max(0, min(to, last.span.to) - last.span.from) } else { 0 }
 
   if to > from { one_more_spell(spells, last, cause, from, to - 1) }
+}
+
+pub proof fn more_spells_show(earlier: [Spell], later: [Spell], episode: Episode) {
+  claim if paint_labels_of(earlier, episode) or paint_labels_of(later, episode) {
+    paint_labels_of(earlier + later, episode)
+  }
 }

@@ -15,7 +15,8 @@ part proofs/reading
 // router probes on each side of it, and not just the one that was sent with it.
 const router_neighbors = 10
 
-// Each probe is held against all that share its time, so a clock that's stuck would take too long.
+// A probe is held against all the router probes that share its time. Past this many they vouch for
+// nothing, or a file whose clock was stuck would take hours.
 const most_at_one_time = 200
 
 // The router's probes say nothing about a moment unless one was sent this close to it.

@@ -2,13 +2,15 @@
 import ./causes { Criteria, Threshold }
 import ./episodes { Episode, Findings, find_episodes }
 import ./fair_reading { is_above, is_fair, is_reading_of, same_time_is_a_neighbor }
-import ./fair_spells { is_painted, may_paint, spare }
+import ./fair_spells { is_painted, may_paint, paint_fairly }
 import ./fills { fills_queue }
 import ./floor { Plateau, covers, find_floor }
 import ./knee { Curves, find_curves }
 import ./reading { Reading, are_fair, take_readings }
 import ./recording { Direction, Probe, Recording, Span, Time, usual_pace }
 import ./transfers { Cover, Transfer, find_transfers }
+
+part proofs/survey
 
 pub const usual_threshold: Threshold = 15_000
 
@@ -30,28 +32,6 @@ pub type Survey {
       and (reading.rise is none) == (@recording.beyond[i].round_trip is none)
   }
   claim are_fair(@readings, @recording, @floor)
-
-// The harm, however the Wi-Fi behaved around it: what a router probe met at the very same moment
-// is never placed past the router.
-pub proof fn router_rise_stays_local(survey: Survey, i: Int, near: Probe, floor: Plateau) {
-  require 0 <= i < survey.readings.size
-    and survey.floor.has(floor)
-    and survey.recording.router.has(near)
-
-  spec far = survey.recording.beyond[i]
-  spec reading = survey.readings[i]
-
-  require near.at == far.at and floor.span.has(far.at)
-
-  claim is_reading_of(reading, far, floor)
-  claim if reading.router_rise is some(local) {
-    near.round_trip is some(time) and floor.router is some(lowest) and time - lowest <= local
-  }
-
-  spec router = survey.recording.router
-  prove is_fair(reading, survey.recording.beyond, i, router, floor)
-  same_time_is_a_neighbor(router, near)
-}
 
 pub fn Survey.new(take recording: Recording) -> Survey {
   span = recording.span()
@@ -120,99 +100,15 @@ pub fn Survey.criteria(
   }
 }
 
-// With a typed limit, nothing else about the survey comes into it.
-pub proof fn typed_limit_alone_decides(
-  survey: Survey,
-  reading: Reading,
-  threshold: Threshold,
-  limit: Int,
-  other_limit: Int?,
-) {
-  claim if survey.criteria(threshold, limit, other_limit) returns criteria {
-    criteria.counts_as_busy(reading, :upload)
-      == (reading.upload is some(load) and 10 * load >= 9 * limit)
-  }
-
-  claim if survey.criteria(threshold, other_limit, limit) returns criteria {
-    criteria.counts_as_busy(reading, :download)
-      == (reading.download is some(load) and 10 * load >= 9 * limit)
-  }
-}
-
-// No probe of a transfer that fills its queue speaks for Farther out, unless a limit is typed for
-// that transfer's direction.
-pub proof fn a_fill_is_not_farther_out(
-  survey: Survey,
-  reading: Reading,
-  threshold: Threshold,
-  typed_upload: Int?,
-  typed_download: Int?,
-) {
-  require (typed_upload is none and survey.is_filled(reading.at, :upload, threshold))
-    or (typed_download is none and survey.is_filled(reading.at, :download, threshold))
-  claim if survey.criteria(threshold, typed_upload, typed_download) returns criteria {
-    not criteria.points_farther_out(reading)
-  }
-}
-
 pub fn Survey.usual_criteria(self) -> Criteria { @criteria(usual_threshold, none, none) }
 
 pub fn Survey.findings(self, criteria: Criteria) -> Findings {
-  claim spare(result.spells, @readings, criteria)
+  claim paint_fairly(result.spells, @readings, criteria)
   claim every episode in result.episodes {
     episode.is_judged_from(@recording, @floor, @readings, criteria)
   }
 
   find_episodes(@recording, @floor, @readings, criteria)
-}
-
-// The harm, from the recording to the page: a probe that's no slower than the router probe sent
-// with it is neither painted nor timed as Farther out, whatever else its episode holds.
-pub proof fn local_rise_is_not_painted_farther_out(
-  survey: Survey,
-  criteria: Criteria,
-  i: Int,
-  near: Probe,
-  floor: Plateau,
-) {
-  require 0 <= i < survey.readings.size
-    and survey.floor.has(floor)
-    and survey.recording.router.has(near)
-
-  spec far = survey.recording.beyond[i]
-
-  require near.at == far.at and floor.span.has(far.at)
-
-  // How much slower than its floor the probe was. A lost one counts as just slow enough.
-  spec rise = if far.round_trip is some(time) { time - floor.beyond } else { criteria.threshold }
-
-  require rise >= criteria.threshold
-    and if floor.router is some(lowest) { is_above(near, lowest, rise) }
-
-  claim if survey.findings(criteria) returns found {
-    not is_painted(found.spells, :farther_out, far.at)
-  }
-
-  router_rise_stays_local(survey, i, near, floor)
-  prove not may_paint(:farther_out, survey.readings[i], criteria)
-}
-
-// Nor is a probe of a transfer that fills its queue, unless a limit is typed for its direction.
-pub proof fn a_fill_is_not_painted_farther_out(
-  survey: Survey,
-  reading: Reading,
-  threshold: Threshold,
-  typed_upload: Int?,
-  typed_download: Int?,
-) {
-  require survey.readings.has(reading)
-  require (typed_upload is none and survey.is_filled(reading.at, :upload, threshold))
-    or (typed_download is none and survey.is_filled(reading.at, :download, threshold))
-  claim if survey.criteria(threshold, typed_upload, typed_download) returns criteria {
-    if survey.findings(criteria) returns found {
-      not is_painted(found.spells, :farther_out, reading.at)
-    }
-  }
 }
 
 // Whether any of the delay that an episode puts farther out came or went with a transfer. This asks
