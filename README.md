@@ -35,7 +35,9 @@ beyond the router is refused too.
   20 seconds (or two probes' time, if that's longer). Trouble that fewer than three probes of one kind
   meet is only counted, as a blip.
 - Delay is **past the router** only after the worst rise among the 21 router probes around it is taken
-  off. If one of those was lost, or none was within 5 seconds, nothing is placed past the router.
+  off. If one of those was lost, or none was within 5 seconds, nothing is placed past the router. Where
+  several share its time, as when times are whole seconds, all of those count, with ten more on each side.
+  If over 200 share it, nothing is placed past the router.
 - Brief Wi-Fi **spikes**, which are router probes 15 ms late or more, aren't taken off a rise that lasts
   for ten slow or lost probes in a row (and ten of the router's, if those are rarer). A probe's own spike
   is still taken off it. Spikes are brief if they're at most a quarter of those 21 probes, and of the 61
@@ -53,6 +55,10 @@ beyond the router is refused too.
   speed from which its median delay is 5 ms or more. A typed limit replaces both. Delay past the router
   is a queue if the line was busy, and farther out if it wasn't.
 - An episode that fits no cause says **Can't tell**.
+- A **spell** is where one of an episode's labels is painted, and the summary adds the spells up. It goes
+  on through a lull, but stops at a slow or lost probe that the Wi-Fi could account for. Farther out also
+  stops while the line is busy, or its traffic wasn't recorded. A queue goes on through lost probes, and
+  those near a lost router probe, if its direction stays busy.
 
 The knee is an inference. If a line was never filled, and its heaviest traffic happened to meet trouble
 farther out, that looks like a queue. So does trouble farther out that happens to take up most of one
@@ -63,44 +69,76 @@ the queue.
 
 ## The rules, and how they're checked
 
+Here "slow" means 15 ms above the floor, or the threshold that's set. The proofs say nothing about a
+run that panics, and they stop at the values that the views are given. That the page passes the right
+ones and draws them is only tested, by reading back its figures, lists and drawings.
+
 **A rise already present at the router is never blamed on the provider.**
-- Proved: the delay placed past the router is at most the probe's rise less the rise of each router
-  probe around it, and nothing is placed there if there were none or one was lost. Brief spikes are the
-  one exception.
-- Proved: spikes are overlooked only if they're at most a quarter of those probes, and never the one
-  that was sent nearest. The delay that this uncovers is no higher than ten probes in a row reached, or
-  than three did if the ten were all 15 ms up.
-- Proved: if the router accounts for every probe of an episode, or for the whole of a step in the
-  floor, or can't vouch for them, then the episode has no label but Wireless.
-- Only tested: finding the floors that rises are measured from, picking the probes that are compared, the
-  count among the 61, placing losses between spikes, that a rise between spikes is found at all, and
-  measuring the router's part of a step. Wi-Fi trouble that the router's probes miss can't be seen, so by
-  rare chance it passes for a rise.
+- Proved, from a recording's probes to its final readings: each probe is measured from the floors of its
+  own time, and held against the router probes described above. The worst rise among those is taken off
+  it, and just that much if there's no spike among the 61. The router vouches for a probe exactly when
+  the rule above says so.
+- Proved: brief spikes are the one exception. They're overlooked only if they're at most a quarter of the
+  21 and of the 61, and never one that was sent at the same time, or the nearest of the 21. The delay that
+  this uncovers is no higher than ten probes in a row reached, or than three did if ten were 15 ms up. A
+  loss is uncovered only among ten in a row that were lost or 15 ms up.
+- Proved: an episode is judged from exactly the probes of its time. A rise gets a label other than
+  Wireless only if three of them were slow even with the router's part taken off, or were lost while the
+  router was prompt. A step gets none if the router's floor moved as far.
+- Proved, in mixed episodes too: Farther out is never painted over a slow or lost probe that the Wi-Fi
+  could account for. Nor is a queue, except through the lost probes that "spell" allows above.
+- Proved: a cause's time in the summary is the time that it's painted, with no moment counted twice. A
+  chart's column has a cause exactly if one of its spells reaches into it.
+- Only tested: the floors' heights and where they step, the longer wait where the router's probes are
+  rarer, that a rise between spikes is found at all, how slow a router probe counts as for the Wireless
+  label, and how far a spell runs between probes. Wi-Fi trouble that the router's probes miss can't be
+  seen, so by rare chance it passes for a rise.
 
 **Lost probes are counted exactly, and never averaged in as zero.**
-- Proved: a tally's losses are exactly the lost probes that it was given. Its mean is over the answers
-  alone, and there's no mean if there were no answers. A chart's columns hold exactly the losses in
-  their span. A round trip of zero can't be stored.
-- Only tested: reading the file, picking the probes of a view or an episode, and drawing them.
+- Proved: a file that opens has as many probes in each column as it has cells that aren't empty, and as
+  many losses as cells that say so. Those are the counts for the whole recording. This takes the cells
+  from Stet's csv library, and numbers from its `to_float`.
+- Proved: each probe beyond the router gets exactly one reading, which is lost just if the probe was.
+  There are no readings if none came back, and such a file is refused.
+- Proved: a view, an episode's row in the table and each column of a chart count exactly the losses of
+  their own time. A column is marked just if it has one.
+- Proved: a mean is over the answers alone, and there's none if there were no answers. No point of a
+  delay line is at zero, and a round trip of zero can't be stored, which is checked at run time.
+- Only tested: that a good file opens, that each probe has its own row's time and round trip, and
+  reading the speeds.
 
 **An episode that fits several causes is labeled with all of them.**
 - Proved: an episode's labels are exactly the causes that pass their own test, and adding later probes
   to a rise never takes a label away.
-- Only tested: that each cause's test is the right one, where episodes begin and end, and that the
-  page shows every label.
+- Proved: each label of a rise is painted at every probe that speaks for it, unless a probe of the very
+  same time stops its spell. Nothing is painted outside an episode that has its label.
+- Only tested: that each cause's test is the right one, that episodes are found at all and where they
+  begin and end, and that the page shows every label.
+
+**A typed limit alone decides when its direction is busy, and a full queue isn't also Farther out.**
+- Proved: under a typed limit, a direction is busy exactly when its traffic is nine tenths of that or
+  more. With none, it's busy exactly from nine tenths of its knee, and within two seconds (or entries) of
+  a transfer that fills its queue, wherever its traffic was recorded.
+- Proved: no probe of such a transfer counts toward Farther out, or is painted as that, unless a limit is
+  typed for its direction. Other probes of the same episode can still earn that label.
+- Only tested: which traffic a probe met, finding the transfers and the knees, and judging whether a
+  transfer filled its queue.
 
 **Traffic is never called too light to fill a queue when the rise came and went with a transfer.**
 - Only tested. It holds under a typed limit too, and for a rise that's too ragged to be labeled a queue.
 
-Transfers, knees and ramps are only tested, against hand-worked cases, queues planted in generated
-recordings, and a simulated line whose queues are known.
-The page tests read back the figures, lists and drawings.
+Transfers, knees and ramps are tested against hand-worked cases, queues planted in generated recordings,
+and a simulated line whose queues are known. Episodes are compared with a plain scan of generated
+recordings.
 
 ## The code
 
 In site/src, rules/ has the analysis and its claims, files/ reads and writes CSV, samples/ simulates a
 line, and chart/ makes outlines. None of those has vars or views. The state is in session, viewport,
 selection, gauging and opening, and views/ draws it.
+
+What the main claims mean is defined apart from the code that they judge, in rules/fair_reading.stet,
+rules/fair_spells.stet and files/log_cells.stet. The harms are stated in rules/proofs/survey.stet.
 
 It uses Stet's look, data_table, gestures, uploads, icons, dialog, menus and shortcuts. These were left:
 - extra/zoomable magnifies a picture, where the timeline has to be summed up again at each zoom.
