@@ -82,7 +82,7 @@ ones and draws them is only tested, by reading back its figures, lists and drawi
   21 and of the 61, and never one that was sent at the same time, or the nearest of the 21. The delay that
   this uncovers is no higher than ten probes in a row reached, or than three did if ten were 15 ms up. A
   loss is uncovered only among ten in a row that were lost or 15 ms up.
-- Proved: an episode is judged from exactly the probes of its time. A rise gets a label other than
+- Proved: a rise is judged from exactly the probes of its episode's time. It gets a label other than
   Wireless only if three of them were slow even with the router's part taken off, or were lost while the
   router was prompt. A step gets none if the router's floor moved as far.
 - Proved, in mixed episodes too: Farther out is never painted over a slow or lost probe that the Wi-Fi
