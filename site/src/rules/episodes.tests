@@ -1,5 +1,6 @@
 import random
-import ./fixtures { Tick, calm, entries, hold, record }
+import ./fixtures { Tick, calm, entries, hold, record, sped_up }
+import ./recording { Entries }
 import ./survey { Survey }
 
 fn findings_in(ticks: [Tick]) -> Findings {
@@ -11,6 +12,11 @@ fn findings_in(ticks: [Tick]) -> Findings {
 fn episodes_in(ticks: [Tick]) -> List<(Int, Int?, List<Cause>)> {
   findings_in(ticks).episodes
     .map(it => (it.start() / 1000, it.height().map(rise => rise / 1000), it.causes))
+}
+
+fn labels_in(made: Entries, typed_download: Int? = none) -> List<Cause> {
+  survey = Survey(Recording(made))
+  survey.findings(survey.criteria(15_000, none, typed_download)).episodes.flat_map(it => it.causes)
 }
 
 const wireless = Tick { router: 62, beyond: 80 }
@@ -119,6 +125,19 @@ test "a Wi-Fi stall is wireless, however many probes share its second" {
   for edit probe in made.beyond { probe.at = probe.at / 1000 / per_second * 1000 }
   survey = Survey(Recording(made))
   expect survey.findings(survey.usual_criteria()).episodes.map(it => it.causes) == [[:wireless]]
+}
+
+test "a stall isn't the provider's when the router's pinger waited through it" {
+  stall = List.filled_by(30, i => Tick { router: 3002 - 100 * i, beyond: 3020 - 100 * i })
+  var made = entries(calm(1000) + stall + calm(1000))
+  made.router.remove_range(1001, 1030)
+  expect labels_in(sped_up(made, 10)) == []
+}
+
+test "nor is it when the router's probes are rarer, and times are whole seconds" {
+  var made = entries(calm(2010) + hold(30, wireless) + calm(2000))
+  made.router.retain(probe => probe.at % 20_000 == 0)
+  expect labels_in(sped_up(made, 20, resolution: second)) == []
 }
 
 // The two probes of a second are hit separately, so the one to the router is often the lucky one.

@@ -55,3 +55,13 @@ pub fn entries(ticks: [Tick]) -> Entries {
 
   made
 }
+
+// Has several ticks to each second, with their times cut down to a multiple of `resolution` ms.
+pub fn sped_up(take slow: Entries, per_second: Int, resolution: Int = 1) -> Entries {
+  var made = slow
+  for edit it in made.router { it.at = it.at / per_second / resolution * resolution }
+  for edit it in made.beyond { it.at = it.at / per_second / resolution * resolution }
+  for edit it in made.upload { it.at = it.at / per_second / resolution * resolution }
+  for edit it in made.download { it.at = it.at / per_second / resolution * resolution }
+  made
+}
