@@ -1,6 +1,6 @@
 import random
 import ./fixtures { Tick, calm, entries, hold, record, sped_up }
-import ./recording { Entries }
+import ./recording { Entries, RoundTrip }
 import ./survey { Survey }
 
 fn findings_in(ticks: [Tick]) -> Findings {
@@ -138,6 +138,40 @@ test "nor is it when the router's probes are rarer, and times are whole seconds"
   var made = entries(calm(2010) + hold(30, wireless) + calm(2000))
   made.router.retain(probe => probe.at % 20_000 == 0)
   expect labels_in(sped_up(made, 20, resolution: second)) == []
+}
+
+// The Wi-Fi holds up each probe that's sent in its span by this many milliseconds.
+data Stall { span: Span, height: Int }
+
+fn Stall.delay_at(self, at: Time) -> Int {
+  if @span.has(at) { @height } else { 0 }
+}
+
+// Two minutes of probes. A patient pinger sends nothing until it has had its answer.
+fn Stall.probes(self, floor: Int, pace: Int, is_patient: Bool) -> List<Probe> {
+  var sent = List<Probe>(), at = 0
+  while at < 2 * minute {
+    ms = floor + @delay_at(at)
+    sent.push(Probe { at, round_trip: RoundTrip(ms * 1000) })
+    at += max(pace, if is_patient { ms } else { 0 })
+  }
+
+  sent
+}
+
+test "a stall that a router probe met is never the provider's, however the probes were timed" {
+  from = each(60_000, 60_450)
+  span = Span { from, to: from + each(700, 3000, 8000) }
+  stall = Stall { span, height: each(60, span.length()) }
+  made = Entries {
+    ..entries(calm(120)),
+    router: stall.probes(2, each(100, 1000, 4000), each(false, true)),
+    beyond: stall.probes(20, each(50, 250, 1000), false),
+  }
+
+  was_met = answers(made.router).any(time => time >= 17_000)
+  labels = labels_in(sped_up(made, 1, resolution: each(1, second)))
+  expect not was_met or labels.all(cause => cause == :wireless)
 }
 
 // The two probes of a second are hit separately, so the one to the router is often the lucky one.
