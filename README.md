@@ -39,8 +39,9 @@ beyond the router is refused too.
   several share its time, as when times are whole seconds, all of those count, with ten more on each side.
   If over 200 share it, nothing is placed past the router.
 - Brief Wi-Fi **spikes**, which are router probes 15 ms late or more, aren't taken off a rise that lasts
-  for ten slow or lost probes in a row (and ten of the router's, if those are rarer). A probe's own spike
-  is still taken off it. Spikes are brief if they're at most a quarter of those 21 probes, and of the 61
+  for ten slow or lost probes in a row, and through ten of the router's. (If that would take over 2,000
+  probes, no rise has lasted.) A probe's own spike is still taken off it.
+  Spikes are brief if they're at most a quarter of those 21 probes, and of the 61
   around them. So a shorter rise, or one under worse Wi-Fi, can still be hidden or measured too small.
   And three spikes in a row that the router's probes miss make a queue measure too large.
 - A **transfer** is 3 seconds or more in which one direction runs at twice or more the speed on either

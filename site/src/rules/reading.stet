@@ -6,7 +6,7 @@ import ./fair_reading {
 import ./floor { Plateau, covers }
 import ./recording {
   Direction, Kbps, Micros, Probe, Rate, Recording, Time, Timed, around, count_before, during,
-  is_in_order, minute, nearest, second, usual_pace,
+  is_in_order, minute, nearest, second,
 }
 
 part proofs/reading
@@ -28,8 +28,11 @@ pub const least_spike: Micros = 15_000
 // Wi-Fi that's bad throughout has lucky moments, so its spikes are also counted this far each way.
 const spike_neighbors = 30
 
-// A rise has lasted if this many probes in a row show it.
+// A rise has lasted if this many probes in a row show it, through as many of the router's.
 const lasting_probes = 10
+
+// If it would take more probes than this, no rise has lasted, or a stuck clock would take hours.
+const longest_row = lasting_probes * most_at_one_time
 
 // The Wi-Fi can hit a probe or two that no router probe goes with, so a peak needs this many.
 const peak_probes = 3
@@ -122,7 +125,7 @@ fn level_held(rises: [Micros], position: Int, count: Int) -> Micros {
     position < from + count <= rises.size and every i in from..from + count { rises[i] >= result }
   }
 
-  if rises.size < count { return 0 }
+  if count > min(rises.size, longest_row) { return 0 }
   var from = position, to = position + 1, level = rises[position]
   while to - from < count {
     invariant every i in from..to { rises[i] >= level }
@@ -137,6 +140,18 @@ fn level_held(rises: [Micros], position: Int, count: Int) -> Micros {
   }
 
   level
+}
+
+// How many probes in a row it takes to last through any ten of these router probes. They're counted
+// on the spot, since a pinger that's waiting for its answer sends nothing during a stall.
+fn lasting_row(beyond: [Probe], router: [Probe]) -> Int {
+  claim result >= lasting_probes
+
+  rows = List.filled_by(max(0, router.size - lasting_probes), i => {
+    count_before(beyond, router[i + lasting_probes].at) - count_before(beyond, router[i].at + 1) + 1
+  })
+
+  max(lasting_probes, rows.max() else (longest_row + 1))
 }
 
 // A second look at a reading with spikes around it. If the router was mostly prompt, they can't
@@ -227,10 +242,6 @@ pub fn take_readings(recording: Recording, floor: [Plateau]) -> List<Reading> {
   claim result.size == if floor.is_empty() { 0 } else { recording.beyond.size }
   claim are_fair(result, recording, floor)
 
-  // A rise has to last through as many of the router's probes too, where those are rarer.
-  pace = usual_pace(recording.beyond)
-  stride = max(1, (usual_pace(recording.router) + pace / 2) / pace)
-
   var readings = List<Reading>()
   for done, plateau in floor {
     invariant readings.size
@@ -244,7 +255,7 @@ pub fn take_readings(recording: Recording, floor: [Plateau]) -> List<Reading> {
     // Each plateau takes up where the last left off, so no probe is skipped or read twice.
     prove first == readings.size
     for i in 0..rises.size {
-      readings.push(read_probe(recording, plateau, first, rises, i, stride))
+      readings.push(read_probe(recording, plateau, first, rises, i))
     }
   }
 
@@ -258,11 +269,8 @@ fn read_probe(
   first: Int,
   rises: [Micros],
   i: Int,
-  stride: Int,
 ) -> Reading {
-  proved require are_rises_of(rises, recording.beyond, first, plateau)
-    and 0 <= i < rises.size
-    and stride >= 1
+  proved require are_rises_of(rises, recording.beyond, first, plateau) and 0 <= i < rises.size
   claim is_fair(result, recording.beyond, first + i, recording.router, plateau)
 
   probe = recording.beyond[first + i]
@@ -280,8 +288,9 @@ fn read_probe(
     return reading
   }
 
-  lasting = level_held(rises, i, lasting_probes * stride)
-  peak = level_held(rises, i, peak_probes * stride)
+  row = lasting_row(recording.beyond, router)
+  peak_row = row * peak_probes / lasting_probes
+  (lasting, peak) = (level_held(rises, i, row), level_held(rises, i, peak_row))
   second_look = between_spikes(reading, router, lowest, lasting, peak)
   spec local = second_look.router_rise else 0
   prove second_look.router_rise is not none and local >= 0
@@ -290,8 +299,8 @@ fn read_probe(
   prove if local < worst { overlooks_only_spikes(router, at, lowest, local) }
   prove if local >= worst { takes_off_all(router, lowest, local) }
   spec beyond = recording.beyond
-  proof level_holds(beyond, first, rises, plateau, i, lasting_probes * stride, lasting, 10)
-  proof level_holds(beyond, first, rises, plateau, i, peak_probes * stride, peak, 3)
+  proof level_holds(beyond, first, rises, plateau, i, row, lasting, 10)
+  proof level_holds(beyond, first, rises, plateau, i, peak_row, peak, 3)
   prove if local < worst {
     has_lasted(beyond, first + i, plateau.beyond, reading.rise, local)
   }
