@@ -205,6 +205,27 @@ test "Wi-Fi that's bad all through a download gets no other label" {
   expect not labels.is_empty() and labels.all(cause => cause == :wireless)
 }
 
+// Each probe has its own chance of being held up, by as much as 200 ms.
+fn erratic(seconds: Size, tick: Tick, share_hit: F64, seed: Int) -> List<Tick> {
+  var rng = random.new(seed)
+  lates = List.filled_by(2 * seconds, _ => if rng.chance(share_hit) { rng.below(200) } else { 0 })
+  lates.chunks(2).map(late => Tick {
+    ..tick,
+    router: tick.router.map(ms => ms + late[0]),
+    beyond: tick.beyond.map(ms => ms + late[1]),
+  })
+}
+
+test "erratic Wi-Fi isn't a queue, though the line is running at its limit" {
+  ticks = calm(600) + erratic(1500, Tick { down: 100 }, 0.25, 1) + calm(600)
+  expect labels_in(entries(ticks), typed_download: 100_000) == [:wireless]
+}
+
+test "a minute of the provider's trouble doesn't make an hour of erratic Wi-Fi the provider's" {
+  ticks = erratic(60, Tick { beyond: 520 }, 0.25, 1) + erratic(3600, Tick {}, 0.25, 2)
+  expect painted(findings_in(calm(600) + ticks), :farther_out) == [(600, 660)]
+}
+
 type Stay = Int where 1 <= it <= 500
 
 test "delay that's all at the router is never put past it, whatever its shape or the traffic" (
