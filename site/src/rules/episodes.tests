@@ -140,11 +140,12 @@ test "nor is it when the router's probes are rarer, and times are whole seconds"
   expect labels_in(sped_up(made, 20, resolution: second)) == []
 }
 
-// The Wi-Fi holds up each probe that's sent in its span by this many milliseconds.
-data Stall { span: Span, height: Int }
+// The Wi-Fi holds up each probe that's sent in its span by this many milliseconds, or else until
+// it's over.
+data Stall { span: Span, height: Int? }
 
 fn Stall.delay_at(self, at: Time) -> Int {
-  if @span.has(at) { @height } else { 0 }
+  if @span.has(at) { @height else (@span.to - at) } else { 0 }
 }
 
 // Two minutes of probes. A patient pinger sends nothing until it has had its answer.
@@ -162,7 +163,7 @@ fn Stall.probes(self, floor: Int, pace: Int, is_patient: Bool) -> List<Probe> {
 test "a stall that a router probe met is never the provider's, however the probes were timed" {
   from = each(60_000, 60_450)
   span = Span { from, to: from + each(700, 3000, 8000) }
-  stall = Stall { span, height: each(60, span.length()) }
+  stall = Stall { span, height: each(some(60), some(span.length()), none) }
   made = Entries {
     ..entries(calm(120)),
     router: stall.probes(2, each(100, 1000, 4000), each(false, true)),
@@ -224,6 +225,24 @@ test "erratic Wi-Fi isn't a queue, though the line is running at its limit" {
 test "a minute of the provider's trouble doesn't make an hour of erratic Wi-Fi the provider's" {
   ticks = erratic(60, Tick { beyond: 520 }, 0.25, 1) + erratic(3600, Tick {}, 0.25, 2)
   expect painted(findings_in(calm(600) + ticks), :farther_out) == [(600, 660)]
+}
+
+test "Wi-Fi that delays or drops probes at random is no queue, at a typed limit or past a knee" {
+  busy = Tick { down: 100 }
+  var ticks = erratic(600, busy, each(0.15, 0.25, 0.4, 0.7, 1.0), each(1..=4))
+  var rng = random.new(9)
+  share_lost = each(0.0, 0.05)
+  for edit tick in ticks {
+    if rng.chance(share_lost) { tick.router = none }
+    if rng.chance(share_lost) { tick.beyond = none }
+  }
+
+  limit = each(some(100_000), none)
+  knee = hold(if limit is none { 900 } else { 0 }, Tick { ..busy, beyond: 90 })
+  survey = Survey(record(calm(600) + ticks + calm(600) + knee))
+  episodes = survey.findings(survey.criteria(15_000, none, limit)).episodes
+  labels = episodes.filter(it => it.start() < 1800 * second).flat_map(it => it.causes)
+  expect not labels.is_empty() and labels.all(cause => cause == :wireless)
 }
 
 type Stay = Int where 1 <= it <= 500

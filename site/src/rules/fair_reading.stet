@@ -28,6 +28,7 @@ pub spec fn is_fair(
       was_seen = local == 0 or (local > 0 and any it in near { is_above(it, lowest, local) })
       (takes_off_all(near, lowest, local) or is_between_brief_spikes)
         and (was_seen or (local > 0 and spike_count(wide, lowest) > 0))
+        and (spike_count(wide, lowest) == 0 or is_no_stray(beyond, i, floor.beyond, reading.rise, local))
     }
 }
 
@@ -91,6 +92,22 @@ pub spec fn has_lasted(
   far <= local
     or holds(beyond, i, floor, 10, far - local)
     or (holds(beyond, i, floor, 10, 15_000) and holds(beyond, i, floor, 3, far - local))
+}
+
+// A slow or lost probe isn't placed past the router on its own word. What's placed there held for
+// five probes, or has lasted. A loss that didn't is left to the Wi-Fi, whatever the threshold.
+pub spec fn is_no_stray(
+  beyond: [Probe],
+  i: Int,
+  floor: Micros,
+  rise: Micros?,
+  local: Micros,
+) -> Bool {
+  has_lasted(beyond, i, floor, rise, local) or if rise is some(far) {
+    far < 15_000 or holds(beyond, i, floor, 5, far - local)
+  } else {
+    local >= 1_000_000_000 or holds(beyond, i, floor, 5, 15_000)
+  }
 }
 
 // Whether `beyond[i]` is one of `count` or more probes in a row that all reach a level.
