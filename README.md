@@ -38,7 +38,10 @@ beyond the router is refused too.
   off. If one of those was lost, or none was within 5 seconds, nothing is placed past the router. Where
   several share its time, as when times are whole seconds, all of those count, with ten more on each side.
   If over 200 share it, nothing is placed past the router.
-- Brief Wi-Fi **spikes**, which are router probes 15 ms late or more, aren't taken off a rise that lasts
+- A Wi-Fi **spike** is a router probe that's lost, or 15 ms late or more. With one among the 61 around it,
+  a probe counts only as high as five in a row reached, or ten if the spikes aren't brief. If the spike is
+  among the 21, or isn't brief, that row is longer where the router's probes are rarer.
+- Brief spikes aren't taken off a rise that lasts
   for ten slow or lost probes in a row, and through ten of the router's. (If that would take over 2,000
   probes, no rise has lasted.) A probe's own spike is still taken off it.
   Spikes are brief if they're at most a quarter of those 21 probes, and of the 61

@@ -223,7 +223,7 @@ test "erratic Wi-Fi isn't a queue, though the line is running at its limit" {
 }
 
 test "a minute of the provider's trouble doesn't make an hour of erratic Wi-Fi the provider's" {
-  ticks = erratic(60, Tick { beyond: 520 }, 0.25, 1) + erratic(3600, Tick {}, 0.25, 2)
+  ticks = erratic(60, Tick { beyond: 520 }, 0.25, 1) + calm(1) + erratic(3600, Tick {}, 0.25, 2)
   expect painted(findings_in(calm(600) + ticks), :farther_out) == [(600, 660)]
 }
 

@@ -28,7 +28,8 @@ pub spec fn is_fair(
       was_seen = local == 0 or (local > 0 and any it in near { is_above(it, lowest, local) })
       (takes_off_all(near, lowest, local) or is_between_brief_spikes)
         and (was_seen or (local > 0 and spike_count(wide, lowest) > 0))
-        and (spike_count(wide, lowest) == 0 or is_no_stray(beyond, i, floor.beyond, reading.rise, local))
+        and (spike_count(wide, lowest) == 0
+          or is_no_stray(beyond, i, floor.beyond, reading.rise, local))
     }
 }
 
@@ -103,11 +104,12 @@ pub spec fn is_no_stray(
   rise: Micros?,
   local: Micros,
 ) -> Bool {
-  has_lasted(beyond, i, floor, rise, local) or if rise is some(far) {
-    far < 15_000 or holds(beyond, i, floor, 5, far - local)
-  } else {
-    local >= 1_000_000_000 or holds(beyond, i, floor, 5, 15_000)
-  }
+  has_lasted(beyond, i, floor, rise, local)
+    or if rise is some(far) {
+      far < 15_000 or holds(beyond, i, floor, 5, far - local)
+    } else {
+      local >= 1_000_000_000 or holds(beyond, i, floor, 5, 15_000)
+    }
 }
 
 // Whether `beyond[i]` is one of `count` or more probes in a row that all reach a level.

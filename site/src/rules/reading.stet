@@ -1,7 +1,7 @@
 // Places a rise: how much of it was already there at the router, and how much appeared past it.
 import ./fair_reading {
-  can_vouch, has_lasted, holds, is_above, is_fair, is_reading_of, neighbors, overlooks_only_spikes,
-  spike_count, takes_off_all,
+  can_vouch, has_lasted, holds, is_above, is_fair, is_no_stray, is_reading_of, neighbors,
+  overlooks_only_spikes, spike_count, takes_off_all,
 }
 import ./floor { Plateau, covers }
 import ./recording {
@@ -33,6 +33,9 @@ const lasting_probes = 10
 
 // If it would take more probes than this, no rise has lasted, or a stuck clock would take hours.
 const longest_row = lasting_probes * most_at_one_time
+
+// With spikes about, fewer slow probes in a row than this could all have met the Wi-Fi.
+const telling_probes = 5
 
 // The Wi-Fi can hit a probe or two that no router probe goes with, so a peak needs this many.
 const peak_probes = 3
@@ -152,6 +155,24 @@ fn lasting_row(beyond: [Probe], router: [Probe]) -> Int {
   })
 
   max(lasting_probes, rows.max() else (longest_row + 1))
+}
+
+// How many probes in a row have to reach a level, with spikes about. Wi-Fi that's bad throughout
+// slows longer rows by chance, and a stall can have begun well before a router probe met it.
+fn telling_row(row: Int, is_brief: Bool, worst: Micros) -> Int {
+  if not is_brief { return row }
+  if worst < least_spike { telling_probes } else { row * telling_probes / lasting_probes }
+}
+
+// Wi-Fi that spikes also hits probes that no router probe goes with. So besides the worst that the
+// router saw, it could account for whatever sticks out above the level that a row of probes held.
+fn amid_spikes(reading: Reading, worst: Micros, held: Micros) -> Reading {
+  local = match reading.rise {
+    some(rise) => worst + max(0, rise - held)
+    none => if held - worst >= least_spike { worst } else { max(worst, lost_rise) }
+  }
+
+  Reading { ..reading, router_rise: local }
 }
 
 // A second look at a reading with spikes around it. If the router was mostly prompt, they can't
@@ -283,27 +304,38 @@ fn read_probe(
   (some(worst), some(lowest)) = (reading.router_rise, plateau.router) else return reading
   prove worst >= 0 and takes_off_all(router, lowest, worst)
   prove worst == 0 or any it in router { is_above(it, lowest, worst) }
-  if max(worst, rises[i]) < least_spike
-      or not has_brief_spikes(router_around(recording.router, at, spike_neighbors), lowest) {
-    return reading
-  }
+  if max(worst, rises[i]) < least_spike { return reading }
+  wide = router_around(recording.router, at, spike_neighbors)
+  if not wide.any(it => is_spike(it, lowest)) { return reading }
 
+  is_brief = has_brief_spikes(wide, lowest)
   row = lasting_row(recording.beyond, router)
+  held_row = telling_row(row, is_brief, worst)
+  held = level_held(rises, i, held_row)
+  wary = amid_spikes(reading, worst, held)
+  spec beyond = recording.beyond
+  spec blamed = wary.router_rise else 0
+  proof level_holds(beyond, first, rises, plateau, i, held_row, held, 5)
+  prove is_no_stray(beyond, first + i, plateau.beyond, reading.rise, blamed)
+  prove blamed >= worst and takes_off_all(router, lowest, blamed)
+  if not is_brief { return wary }
+
   peak_row = row * peak_probes / lasting_probes
   (lasting, peak) = (level_held(rises, i, row), level_held(rises, i, peak_row))
-  second_look = between_spikes(reading, router, lowest, lasting, peak)
+  second_look = between_spikes(wary, router, lowest, lasting, peak)
   spec local = second_look.router_rise else 0
   prove second_look.router_rise is not none and local >= 0
   prove is_reading_of(second_look, probe, plateau)
-  prove if local < worst { 4 * spike_count(router, lowest) <= router.size }
-  prove if local < worst { overlooks_only_spikes(router, at, lowest, local) }
-  prove if local >= worst { takes_off_all(router, lowest, local) }
-  spec beyond = recording.beyond
+  prove if local < blamed { 4 * spike_count(router, lowest) <= router.size }
+  prove if local < blamed { overlooks_only_spikes(router, at, lowest, local) }
+  prove if local >= blamed { takes_off_all(router, lowest, local) }
   proof level_holds(beyond, first, rises, plateau, i, row, lasting, 10)
   proof level_holds(beyond, first, rises, plateau, i, peak_row, peak, 3)
-  prove if local < worst {
+  prove if local < blamed {
     has_lasted(beyond, first + i, plateau.beyond, reading.rise, local)
   }
+
+  prove is_no_stray(beyond, first + i, plateau.beyond, reading.rise, local)
 
   second_look
 }

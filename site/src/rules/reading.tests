@@ -9,15 +9,28 @@ fn past_router_at(seconds: Int, ticks: [Tick]) -> Micros? {
 
 test "the router's rise is taken off, and the rest is placed past it" {
   expect past_router_at(30, calm(30) + [Tick { beyond: 120 }]) == 100_000
-  expect past_router_at(30, calm(30) + [Tick { router: 32, beyond: 120 }]) == 70_000
-  expect past_router_at(30, calm(30) + [Tick { router: 150, beyond: 120 }]) == 0
+  expect past_router_at(30, calm(30) + hold(5, Tick { router: 32, beyond: 120 })) == 70_000
+  expect past_router_at(30, calm(30) + hold(5, Tick { router: 150, beyond: 120 })) == 0
 }
 
 test "a router probe that was lucky doesn't clear the Wi-Fi" {
-  slow = Tick { router: 110 }
-  expect past_router_at(40, calm(30) + [slow] + calm(9) + [Tick { beyond: 120 }]) == 0
-  expect past_router_at(30, calm(30) + [Tick { beyond: 120 }] + calm(9) + [slow]) == 0
-  expect past_router_at(30, calm(30) + [Tick { beyond: 120 }] + calm(10) + [slow]) == 100_000
+  (slow, rise) = (Tick { router: 110 }, hold(5, Tick { beyond: 120 }))
+  expect past_router_at(40, calm(30) + [slow] + calm(9) + rise) == 0
+  expect past_router_at(30, calm(26) + rise + calm(9) + [slow]) == 0
+  expect past_router_at(30, calm(26) + rise + calm(10) + [slow]) == 100_000
+}
+
+test "within thirty probes of a spike, a rise has to hold for five" {
+  (lull, count, past) = each((29, 4, 0), (29, 5, 100_000), (30, 1, 100_000))
+  ticks = calm(40) + [Tick { router: 32 }] + calm(lull) + hold(count, Tick { beyond: 120 })
+  expect past_router_at(41 + lull, ticks + calm(40)) == past
+}
+
+test "and for ten, where the spikes aren't brief" {
+  (count, past) = each((9, 0), (10, 70_000))
+  bad = hold(40, Tick { router: 32 })
+  ticks = calm(400) + bad + hold(count, Tick { router: 32, beyond: 120 }) + bad
+  expect past_router_at(440, ticks) == past
 }
 
 test "a rise is seen between spikes once it has lasted for ten probes" {

@@ -5,6 +5,7 @@ spec fn are_rises_of(rises: [Micros], beyond: [Probe], first: Int, floor: Platea
   0 <= first and first + rises.size <= beyond.size and every j in first..first + rises.size {
     floor.span.has(beyond[j].at)
       and if beyond[j].round_trip is some(time) { rises[j - first] == max(0, time - floor.beyond) }
+      and if beyond[j].round_trip is none { rises[j - first] == lost_rise }
   }
 }
 
