@@ -111,6 +111,12 @@ test "a floor that rises at the router too is wireless, on the way up and on the
   expect episodes_in(calm(607) + hold(600, Tick { beyond: 50 })) == [(607, 30, [:route_change])]
 }
 
+test "a floor that only seems to move, since no probe was lucky for a while, isn't a new route" {
+  lucky = List.filled_by(1200, i => Tick { router: 2 + i % 20 * 3, beyond: 20 + i % 20 * 3 })
+  unlucky = lucky[..600].map(tick => Tick { ..tick, beyond: max(tick.beyond else 0, 26) })
+  expect not labels_in(entries(lucky + unlucky + lucky)).has(:route_change)
+}
+
 test "Wi-Fi that's quicker under load doesn't hide the router's part in a step" {
   dozing = Tick { router: 6, beyond: 24 }
   ticks = hold(71, dozing) + hold(101, Tick { up: 1 }) + hold(129, dozing) + calm(301)
