@@ -228,6 +228,17 @@ test "erratic Wi-Fi isn't a queue, though the line is running at its limit" {
   expect labels_in(entries(ticks), typed_download: 100_000) == [:wireless]
 }
 
+test "a day of scattered Wi-Fi has no change of route, at any pace" {
+  (pace, widest, parts) = (each(5, 15, 30), each(12, 60, 200), each(1, 3))
+  var rng = random.new(each(1, 2))
+  lates =
+    List.filled_by(6000 * parts, _ => rng.below(widest / parts)).chunks(parts).map(it => it.sum())
+  var made = entries(lates.chunks(2).map(it => Tick { router: 2 + it[0], beyond: 20 + it[1] }))
+  for edit probe in made.router { probe.at *= pace }
+  for edit probe in made.beyond { probe.at *= pace }
+  expect not labels_in(made).has(:route_change)
+}
+
 test "a minute of the provider's trouble doesn't make an hour of erratic Wi-Fi the provider's" {
   ticks = erratic(60, Tick { beyond: 520 }, 0.25, 1) + calm(1) + erratic(3600, Tick {}, 0.25, 2)
   expect painted(findings_in(calm(600) + ticks), :farther_out) == [(600, 660)]
