@@ -1,5 +1,5 @@
 // Puts an episode's evidence into sentences.
-import ./rules/causes { Cause, Rise, Shift, witness_times }
+import ./rules/causes { Cause, Criteria, Rise, Shift, witness_times }
 import ./rules/episodes { Episode }
 import ./rules/recording { Direction }
 import ./rules/survey { Survey }
@@ -60,10 +60,16 @@ fn reason_for_shift(shift: Shift, cause: Cause) -> Text {
 
 // Why no cause could be named.
 pub fn doubt(episode: Episode) -> Text {
-  :rise(rise) = episode.evidence
-    else return "The router wasn't heard on both sides of the step, so the Wi-Fi can't be ruled in or out."
+  match episode.evidence {
+    :rise(rise) => doubt_about_rise(rise, episode.criteria)
+    :shift(shift) if shift.at_router is none =>
+      "The router wasn't heard on both sides of the step, so the Wi-Fi can't be ruled in or out."
+    :shift(shift) => "The router's own probes were scattered by {words.delay(shift.scatter)}, so the step may be the Wi-Fi's."
+  }
+}
 
-  troubled = rise.readings.filter(reading => episode.criteria.is_troubled(reading.rise))
+fn doubt_about_rise(rise: Rise, criteria: Criteria) -> Text {
+  troubled = rise.readings.filter(reading => criteria.is_troubled(reading.rise))
   if troubled.any(reading => reading.router_rise is none) {
     "Probes to the router were missing or lost, so the Wi-Fi can't be ruled in or out."
   } else if troubled.any(reading => reading.upload is none or reading.download is none) {

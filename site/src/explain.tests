@@ -39,3 +39,14 @@ test "nor is it for a rise that's too small to label, on top of trouble farther 
   expect episode.causes == [:farther_out]
   expect reason(episode, :farther_out, survey).contains("too light") == is_too_light
 }
+
+test "a step is a new route only if it's twice the Wi-Fi's scatter" {
+  (step, label) = each((18, "Route change"), (17, "Can't tell"))
+  scattered = List.filled_by(600, i => Tick { router: 2 + i % 2 * 9, beyond: 20 + i % 2 * 9 })
+  higher = scattered.map(tick => Tick { ..tick, beyond: tick.beyond.map(ms => ms + step) })
+  survey = Survey(record(scattered + higher))
+  episode = survey.findings(survey.usual_criteria()).episodes.first_where(it => it.is_shift())
+    else panic("the floor steps")
+  expect labels(episode) == [label]
+  expect step == 18 or doubt(episode).contains("scattered by 9.0 ms")
+}

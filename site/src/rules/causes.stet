@@ -129,8 +129,9 @@ pub spec fn Rise.is_during(self, span: Span) -> Bool {
 }
 
 // A step in the floor. `at_router` is how far the router's own delay moved the same way, and is
-// none if the router wasn't heard on both sides of the step.
-pub data Shift { before: Micros, after: Micros, at_router: Micros? }
+// none if the router wasn't heard on both sides of the step. `scatter` is how far the typical
+// router probe was above its floor, on the higher side.
+pub data Shift { before: Micros, after: Micros, at_router: Micros?, scatter: Micros = 0 }
 
 pub fn Shift.size(self) -> Micros { (@after - @before).abs() }
 
@@ -183,12 +184,13 @@ fn has_streak(readings: [Reading], criteria: Criteria) -> Bool {
 }
 
 // Both floors are estimates. So the larger the router's step is, the more has to be left over
-// before the route is blamed as well.
+// before the route is blamed as well. And the Wi-Fi's scatter can lift a floor by bad luck alone.
 fn fits_shift(cause: Cause, shift: Shift) -> Bool {
   at_router = shift.at_router else return false
   match cause {
     :wireless => at_router >= least_step / 2
-    :route_change => shift.size() - at_router >= max(least_step, at_router) / 2
+    :route_change =>
+      shift.size() - at_router >= max(max(least_step, at_router) / 2, 2 * shift.scatter)
     else => false
   }
 }

@@ -7,7 +7,7 @@ import ./fair_spells {
   belongs_to, more_spells_show, paint_fairly, paint_labels_of, paint_once, time_painted,
 }
 import ./floor { Plateau, plateau_at }
-import ./quantiles { percentile }
+import ./quantiles { median, percentile }
 import ./reading { Reading, rise_above }
 import ./recording {
   Micros, Probe, Recording, Span, Time, answers, are_apart, are_stretches_of, ascend, during,
@@ -242,7 +242,13 @@ fn measure_shift(router: [Probe], before: Plateau, after: Plateau) -> Shift {
     before: before.beyond,
     after: after.beyond,
     at_router: router_step(router, before, after),
+    scatter: router_scatter(router, if after.beyond > before.beyond { after } else { before })
+      else 0,
   }
+}
+
+fn router_scatter(router: [Probe], plateau: Plateau) -> Micros? {
+  (try median(answers(during(router, plateau.span)))) - (try plateau.router)
 }
 
 // The router's step is measured both by its floors and by its probes close to the step. Either can
