@@ -123,6 +123,12 @@ test "Wi-Fi that's quicker under load doesn't hide the router's part in a step" 
   expect episodes_in(ticks).map(it => it.2) == [[:wireless]]
 }
 
+test "bad Wi-Fi is wireless when the router was probed only while it lasted" {
+  var made = entries(calm(100) + hold(100, wireless))
+  made.router.remove_range(0, 100)
+  expect labels_in(made) == [:wireless]
+}
+
 // A log whose times are whole seconds can't say which router probe went with which probe beyond it.
 test "a Wi-Fi stall is wireless, however many probes share its second" {
   (per_second, length) = each((20, 8), (50, 12), (50, 20), (300, 20))
