@@ -282,6 +282,27 @@ test "delay that's all at the router is never put past it, whatever its shape or
   expect episodes_in(ticks).flat_map(it => it.2).all(cause => cause == :wireless)
 }
 
+test "nor is it, whichever of those stays the router was probed in" (
+  lead: Stay,
+  stays: [(Stay, u8, Bool); 3],
+) {
+  var ticks = calm(lead), is_probed = List.filled(lead, false)
+  for (seconds, ms, has_router) in stays {
+    ticks.append(hold(seconds, Tick { router: 2 + Int(ms), beyond: 20 + Int(ms) }))
+    is_probed.grow_by(seconds, has_router)
+  }
+
+  // A probe is vouched for from five seconds away, so those next to the router's are left out.
+  var made = entries(ticks)
+  made.router.retain(it => is_probed[it.at / second])
+  made.beyond.retain(it => {
+    at = it.at / second
+    is_probed[at] or not is_probed[max(0, at - 5)..min(ticks.size, at + 6)].has(true)
+  })
+
+  expect labels_in(made).all(cause => cause == :wireless)
+}
+
 type Weather = clear | bad_wifi | router_only | provider | upload | outage | dropped
 type Brief = Int where 1 <= it <= 25
 
