@@ -32,7 +32,8 @@ beyond the router is refused too.
 - The **floor** comes from probes that met little traffic, and no transfer that lifted the delay. A new
   level has to differ by 4 ms and hold steady for 5 minutes. Its step is a **Route change** only if what's
   left after the router's own step is twice the Wi-Fi's scatter, which is how far the median router
-  probe was above its floor on the higher side.
+  probe was above its floor on the higher side. If the router was probed only during a rise, that rise is
+  taken off the router's floor.
 - An **episode** is a step in the floor, or probes that are lost or 15 ms above it, with no lull over
   20 seconds (or two probes' time, if that's longer). Trouble that fewer than three probes of one kind
   meet is only counted, as a blip.

@@ -13,8 +13,14 @@ const probes_per_block = 20
 // A stretch of time with one floor. `router` is none if the router never answered in it.
 pub data Plateau { span: Span, beyond: Micros, router: Micros? }
 
-// Some consecutive quiet probes. `spread` is how far the typical one is above the lowest.
-data Level { span: Span, low: Micros, spread: Micros, router_low: Micros? }
+// Some consecutive quiet probes. `spread` is how far the typical one is above the lowest, and
+// `heard_low` is the lowest of those that a router probe went with.
+data Level { span: Span, low: Micros, spread: Micros, router_low: Micros?, heard_low: Micros? }
+
+// If the router was only probed during a rise, all of that rise may be in its fastest probe too.
+fn Level.router_floor(self) -> Micros? {
+  max(0, (try @router_low) - ((@heard_low else @low) - @low))
+}
 
 // Whether each probe is in exactly one plateau, and those are in order with no gaps.
 pub spec fn covers(floor: [Plateau], probes: [Probe]) -> Bool {
@@ -41,6 +47,7 @@ pub fn find_floor(recording: Recording, transfers: [Transfer] = []) -> List<Plat
       low: lowest,
       spread: 0,
       router_low: answers(recording.router).min(),
+      heard_low: lowest_with(recording.router, recording.beyond),
     })
   }
 
@@ -65,7 +72,12 @@ pub fn find_floor(recording: Recording, transfers: [Transfer] = []) -> List<Plat
       whole.to
     }
 
-    plateaus.push(Plateau { span: Span { from, to }, beyond: level.low, router: level.router_low })
+    plateaus.push(Plateau {
+      span: Span { from, to },
+      beyond: level.low,
+      router: level.router_floor(),
+    })
+
     from = to
   }
 
@@ -119,7 +131,19 @@ fn level_of(probes: [Probe], router: [Probe]) -> Level? {
   // them, and look like a change of route.
   candidates = during(router, span)
   companions = probes.filter_map(probe => nearest(candidates, probe.at))
-  Level { span, low, spread: (try median(times)) - low, router_low: answers(companions).min() }
+  Level {
+    span,
+    low,
+    spread: (try median(times)) - low,
+    router_low: answers(companions).min(),
+    heard_low: lowest_with(companions, probes),
+  }
+}
+
+// The lowest answer from beyond the router that went with one of its own.
+fn lowest_with(router: [Probe], beyond: [Probe]) -> Micros? {
+  heard = router.filter(probe => probe.round_trip is not none)
+  answers(heard.filter_map(probe => nearest(beyond, probe.at))).min()
 }
 
 // Dropping a brief level can leave two alike side by side, so they're joined a second time.
@@ -135,7 +159,8 @@ fn join_alike(levels: [Level]) -> List<Level> {
     while joined.last() is some(last) and (last.low - next.low).abs() < least_step {
       span = Span { from: last.span.from, to: next.span.to }
       router_low = [last.router_low, next.router_low].filter_map(low => low).min()
-      next = Level { ..next, span, low: min(last.low, next.low), router_low }
+      heard_low = [last.heard_low, next.heard_low].filter_map(low => low).min()
+      next = Level { ..next, span, low: min(last.low, next.low), router_low, heard_low }
       _ = joined.pop()
     }
 

@@ -1,4 +1,4 @@
-import ./fixtures { Tick, calm, hold, record }
+import ./fixtures { Tick, calm, entries, hold, record }
 
 // Each plateau's first second, and its floors beyond and at the router in milliseconds.
 fn steps(ticks: [Tick]) -> List<(Int, Int, Int?)> {
@@ -52,4 +52,10 @@ test "the plateaus cover any recording, and each differs from the last" (
     expect floor[i].span.from == floor[i - 1].span.to
     expect (floor[i].beyond - floor[i - 1].beyond).abs() >= 4000
   }
+}
+
+test "a router that was probed only during the provider's trouble doesn't take the blame for it" {
+  var made = entries(calm(100) + hold(100, Tick { beyond: 80 }))
+  made.router.remove_range(0, 100)
+  expect find_floor(Recording(made)).map(it => it.router) == [0]
 }
