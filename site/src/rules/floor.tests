@@ -11,6 +11,12 @@ test "a new route moves the floor at the very probe, up and then down" {
   expect steps(ticks) == [(0, 20, 2), (607, 32, 2), (1518, 20, 2)]
 }
 
+test "a brief return to the lower route doesn't move the step" {
+  detour = hold(1000, Tick { beyond: 50 })
+  expect steps(calm(600) + detour + calm(1) + detour + detour) == [(0, 20, 2), (600, 50, 2)]
+  expect steps(detour + detour + calm(30) + detour + calm(600)) == [(0, 50, 2), (3030, 20, 2)]
+}
+
 test "the router's floor moves when the laptop does" {
   expect steps(calm(607) + hold(600, Tick { router: 9, beyond: 27 })) == [(0, 20, 2), (607, 27, 9)]
 }
