@@ -65,3 +65,22 @@ test "a router that was probed only during the provider's trouble doesn't take t
   made.router.remove_range(0, 100)
   expect find_floor(Recording(made)).map(it => it.router) == [0]
 }
+
+type Lasting = Int where 340 <= it <= 1500
+type Dip = Int where 0 <= it <= 200
+
+// The route goes long for three stays, with a dip to the short one between each two.
+test "the floor steps where the route changed for good, whatever dips lie between" (
+  stays: [Lasting; 5],
+  dips: [Dip; 2],
+  height: Height,
+) {
+  long = Tick { beyond: 24 + Int(height) }
+  detour = hold(stays[1], long)
+    + calm(dips[0])
+    + hold(stays[2], long)
+    + calm(dips[1])
+    + hold(stays[3], long)
+  expect steps(calm(stays[0]) + detour + calm(stays[4]))
+    == [(0, 20, 2), (stays[0], 24 + Int(height), 2), (stays[0] + detour.size, 20, 2)]
+}
