@@ -171,10 +171,12 @@ fn join_alike(levels: [Level]) -> List<Level> {
 }
 
 // Any probe can be slow by chance, but none can beat its floor. So the step is placed at the edge
-// of the probes that were too fast for the higher level.
+// of the probes that were too fast for the higher level. Any inside that level were a brief dip.
 fn step_time(probes: [Probe], before: Level, after: Level) -> Time {
   halfway = (before.low + after.low) / 2
-  between = during(probes, Span { from: before.span.middle(), to: after.span.middle() })
+  from = if after.low < before.low { before.span.to - 1 } else { before.span.middle() }
+  to = if after.low < before.low { after.span.middle() } else { after.span.from + 1 }
+  between = during(probes, Span { from, to })
   fast = between.filter(probe => probe.round_trip is some(time) and time < halfway)
   if after.low < before.low { return fast.first()?.at else after.span.from }
 
