@@ -47,6 +47,11 @@ test "bad Wi-Fi in the middle of a backup gives one episode with both causes" {
   expect episodes_in(ticks) == [(400, 310, [:wireless, :upload_queue])]
 }
 
+test "a rise isn't the provider's in a minute whose traffic wasn't recorded" {
+  unrecorded = hold(60, Tick { ..backup, up: none, down: none })
+  expect episodes_in(calm(400) + unrecorded + calm(400)) == [(400, 250, [])]
+}
+
 test "a queue goes on through lost router probes, unless its traffic stops" {
   lossy = Tick { ..backup, router: none }
   (between, seconds) = each((lossy, 150), (Tick { ..lossy, up: 0 }, 100))
