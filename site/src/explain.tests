@@ -1,4 +1,5 @@
-import ./rules/fixtures { Tick, calm, hold, record, sending }
+import ./rules/fixtures { Tick, calm, entries, hold, record, sending, sped_up }
+import ./rules/recording { Recording, second }
 import ./rules/survey { Survey }
 
 type Seconds = Int where 20 <= it <= 200
@@ -49,4 +50,25 @@ test "a step is a new route only if it's twice the Wi-Fi's scatter" {
     else panic("the floor steps")
   expect labels(episode) == [label]
   expect step == 18 or doubt(episode).contains("scattered by 9.0 ms")
+}
+
+type Gap = Int where 4 <= it <= 25
+
+test "a rise in a gap of the traffic's record says so, at any pace" (
+  direction: Direction,
+  missing: Gap,
+) {
+  (probes_per_second, seconds_per_entry) = each((1, 1), (10, 1), (1, 10))
+  beat = probes_per_second * seconds_per_entry
+  unrecorded = hold(missing * beat, Tick { beyond: 270 })
+  var made = entries(calm(400 * beat) + unrecorded + calm(100 * beat))
+  edit rates = if direction == :upload { made.upload } else { made.download }
+  rates.retain(
+    it => it.at % (beat * second) == 0 and not (0 <= it.at / second - 400 * beat < unrecorded.size)
+  )
+
+  survey = Survey(Recording(sped_up(made, probes_per_second)))
+  episodes = survey.findings(survey.usual_criteria()).episodes
+  expect episodes.map(it => it.causes) == [[]]
+  expect doubt(episodes[0]).starts_with("The traffic wasn't recorded")
 }
