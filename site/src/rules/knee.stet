@@ -1,7 +1,8 @@
 // Delay set against speed. The knee is the speed at which delay starts climbing.
 import ./quantiles { median, steady_peak }
-import ./reading { Reading, speed_at }
+import ./reading { Reading }
 import ./recording { Direction, Kbps, Micros, Recording, Time, Timed }
+import ./traffic { speed_at }
 import ./transfers { is_acknowledgment }
 
 const band_count = 40

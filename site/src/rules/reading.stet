@@ -5,9 +5,9 @@ import ./fair_reading {
 }
 import ./floor { Plateau, covers }
 import ./recording {
-  Direction, Kbps, Micros, Probe, Rate, Recording, Time, Timed, around, count_before, during,
-  is_in_order, minute, nearest, second,
+  Direction, Kbps, Micros, Probe, Recording, Time, Timed, count_before, during, is_in_order, second,
 }
+import ./traffic { heaviest }
 
 part proofs/reading
 
@@ -42,10 +42,6 @@ const peak_probes = 3
 
 // It's worse than any delay.
 const lost_rise: Micros = 1_000_000_000_000
-
-// A queue takes a moment to drain, and a counter may lag, so traffic counts from a little way off.
-const rate_neighbors = 2
-const rate_reach = minute
 
 // A probe beyond the router, with all that's known about its moment.
 pub data Reading {
@@ -338,19 +334,4 @@ fn read_probe(
   prove is_no_stray(beyond, first + i, plateau.beyond, reading.rise, local)
 
   second_look
-}
-
-fn heaviest(rates: [Rate], at: Time) -> Kbps? {
-  var top: Kbps? = none
-  for rate in around(rates, at, rate_neighbors) {
-    if (rate.at - at).abs() <= rate_reach { top = max(top else 0, rate.speed) }
-  }
-
-  top
-}
-
-// The speed that was recorded nearest to a time, if any was near enough.
-pub fn speed_at(rates: [Rate], at: Time) -> Kbps? {
-  rate = try nearest(rates, at)
-  if (rate.at - at).abs() <= rate_reach { rate.speed } else { none }
 }

@@ -97,7 +97,15 @@ test "traffic counts for two readings on each side, and is unknown where it wasn
   readings =
     readings_of(record(calm(3) + [Tick { up: 9 }] + calm(3) + List.filled(61, Tick { up: none })))
   expect readings[..7].map(it => it.upload) == [0, 9000, 9000, 9000, 9000, 9000, 0]
-  expect readings[66].upload == 0 and readings[67].upload is none and readings[67].download == 0
+  expect readings[7].upload == 0 and readings[8].upload is none and readings[8].download == 0
+}
+
+test "traffic is known across two missing entries, and up to a minute from a slow log's" {
+  (pace, missing, unknown) = each((1, 2, 0), (1, 3, 3), (10, 2, 0), (10, 3, 39), (125, 0, 16))
+  var made = entries(calm(501))
+  made.upload.retain(it => it.at % (pace * second) == 0)
+  made.upload.remove_range(4, 4 + missing)
+  expect readings_of(Recording(made)).count(it => it.upload is none) == unknown
 }
 
 test "up to two hundred router probes of one time can vouch for it" {

@@ -1,10 +1,10 @@
 // Finds the transfers in a recording, from its traffic alone.
 import ./quantiles { median, percentile, steady_peak }
-import ./reading { speed_at }
 import ./recording {
   Direction, Kbps, Micros, Probe, Rate, Recording, Span, Time, answers, are_apart, during,
   is_within, join_times, second, usual_pace,
 }
+import ./traffic { speed_at }
 
 // An idle line carries up to this much, or a hundredth of its top speed if that's more.
 pub const trickle: Kbps = 500

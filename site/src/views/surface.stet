@@ -4,8 +4,8 @@ import extra/gestures { Motion }
 import ../chart/frame { percent_at, percent_wide }
 import ../gauging
 import ../rules/floor { plateau_at }
-import ../rules/reading { speed_at }
 import ../rules/recording { Direction, Probe, Time, nearest, usual_pace }
+import ../rules/traffic { speed_at }
 import ../session
 import ../viewport
 import ../words
