@@ -53,3 +53,9 @@ test "an episode leads to its own ramp, though another is steeper" {
   travel(tab, "Zoom to the upload ramp")
   expect tab.texts(css(".measures dd"))[0] == "50.0 kB"
 }
+
+test "a counter's wobble doesn't make the queue larger" {
+  wobbling = List.filled_by(30, i => Tick { ..full, up: 6 + i % 5 })
+  tab = open_with(calm(60) + filling() + wobbling + calm(60))
+  expect tab.texts(css(".measures dd"))[..2] == ["200 kB", "200 ms × 8.0 Mbit/s"]
+}
