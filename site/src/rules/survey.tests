@@ -38,6 +38,20 @@ test "a rise that comes and goes with a transfer is its queue, however the other
   expect holds_about(survey, load, depth)
 }
 
+type Wobble = Int where 0 <= it <= 30
+
+test "a queue is measured at the speed that its counter wobbles about" (
+  load: Load,
+  depth: Depth,
+  percent: Wobble,
+) {
+  slow = List.filled_by(load.seconds, i => {
+    sending(load.direction, load.speed + load.speed * percent * (i * 3 % 5 - 2) / 200, depth)
+  })
+
+  expect holds_about(Survey(record(calm(400) + slow + calm(400))), load, depth)
+}
+
 type Period = Int where 6 <= it <= 30
 
 // The Wi-Fi holds up one probe of each kind in every period, and not always in the same second.
