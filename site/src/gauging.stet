@@ -17,9 +17,12 @@ pub live ramps: List<Ramp> = if @is_close_enough { ramps_during(viewport.visible
 pub live shown: Ramp? = @ramps.max_by(it => it.direction == @preferred)
 
 fn ramps_during(span: Span) -> List<Ramp> {
-  Direction.all.filter_map(
-    direction => find_ramp(during(session.study.readings, span), direction, session.criteria)
-  )
+  Direction.all.filter_map(direction => ramp_during(span, direction))
+}
+
+fn ramp_during(span: Span, direction: Direction) -> Ramp? {
+  rates = session.study.recording.rates(direction)
+  find_ramp(during(session.study.readings, span), rates, direction, session.criteria)
 }
 
 pub fn prefer(direction: Direction) { @preferred = direction }
@@ -48,11 +51,7 @@ pub fn best_example(direction: Direction) -> Example? {
 pub fn ramp_of(episode: Episode, direction: Direction) -> Ramp? {
   if not episode.causes.has(queue_cause(direction)) { return none }
   from = episode.span.from - 10 * usual_pace(session.study.readings)
-  found = try find_ramp(
-    during(session.study.readings, Span { ..episode.span, from }),
-    direction,
-    session.criteria,
-  )
+  found = try ramp_during(Span { ..episode.span, from }, direction)
   if surroundings(found.climb).length() <= widest / 2 { found } else { none }
 }
 

@@ -3,7 +3,8 @@
 import ./causes { Criteria }
 import ./quantiles { median }
 import ./reading { Reading, least_spike }
-import ./recording { Direction, Micros, Span, Time, second, usual_pace }
+import ./recording { Direction, Micros, Rate, Span, Time, second, usual_pace }
+import ./traffic { speed_at }
 
 // How long the wait past the router was, at a moment when the line was busy.
 pub data Sounding { at: Time, delay: Micros, speed: Int }
@@ -37,10 +38,16 @@ pub fn Ramp.bytes(self) -> Int { bytes_behind(@depth, @speed) }
 
 pub fn Ramp.bytes_per_second(self) -> Int { bytes_behind(@line.slope, @speed) }
 
-// The tallest climb among these readings that came with heavy traffic in one direction.
-pub fn find_ramp(readings: [Reading], direction: Direction, criteria: Criteria) -> Ramp? {
+// The tallest climb among these readings that came with heavy traffic in one direction, whose
+// recorded speeds are `rates`.
+pub fn find_ramp(
+  readings: [Reading],
+  rates: [Rate],
+  direction: Direction,
+  criteria: Criteria,
+) -> Ramp? {
   var best: Ramp? = none, best_gain = criteria.threshold - 1
-  for stretch in busy_stretches(readings, direction, criteria) {
+  for stretch in busy_stretches(readings, rates, direction, criteria) {
     transfer = without_spiked_ends(stretch)
     delays = without_spikes(transfer.map(sounding => sounding.delay))
     (low, peak) = tallest_climb(delays)
@@ -56,6 +63,7 @@ pub fn find_ramp(readings: [Reading], direction: Direction, criteria: Criteria) 
 // The unbroken stretches in which the line was busy. None of them is empty.
 fn busy_stretches(
   readings: [Reading],
+  rates: [Rate],
   direction: Direction,
   criteria: Criteria,
 ) -> List<List<Sounding>> {
@@ -68,13 +76,20 @@ fn busy_stretches(
     }
 
     if is_false_dip(readings, i) { continue }
-    (some(delay), some(speed)) = (reading.past_router(), reading.load(direction)) else continue
+    (some(delay), some(load)) = (reading.past_router(), reading.load(direction)) else continue
     if not (goes_on_until is some(limit) and reading.at <= limit) { found.push([]) }
+    speed = draining_speed(rates, reading.at, load)
     found[found.size - 1].push(Sounding { at: reading.at, delay, speed })
     goes_on_until = reading.at + longest_gap
   }
 
   found
+}
+
+// The heaviest traffic near a probe is the top of its counter's wobble. So that only stands in at a
+// transfer's ends, where the counter and the queue are out of step.
+fn draining_speed(rates: [Rate], at: Time, heaviest: Int) -> Int {
+  if speed_at(rates, at) is some(speed) and 2 * speed >= heaviest { speed } else { heaviest }
 }
 
 // A spike is taken off the probe that went with it, even if that one was spared, which leaves a

@@ -5,7 +5,8 @@ const criteria = Criteria { threshold: 15_000, upload_limit: 8000, download_limi
 const full = Tick { up: 8, beyond: 220 }
 
 fn ramp_in(ticks: [Tick], direction: Direction = :upload) -> Ramp? {
-  find_ramp(Survey(record(calm(60) + ticks)).readings, direction, criteria)
+  survey = Survey(record(calm(60) + ticks))
+  find_ramp(survey.readings, survey.recording.rates(direction), direction, criteria)
 }
 
 test "200 ms at 8 Mbit/s is 200 kB, and 20 ms a second is 20 kB a second" {
