@@ -52,6 +52,12 @@ test "a rise isn't the provider's in a minute whose traffic wasn't recorded" {
   expect episodes_in(calm(400) + unrecorded + calm(400)) == [(400, 250, [])]
 }
 
+test "a queue that's still draining isn't the provider's, at ten entries a second" {
+  draining = List.filled_by(10, i => Tick { beyond: 1020 - 100 * i })
+  ticks = calm(4000) + hold(600, Tick { down: 20, beyond: 1020 }) + draining + calm(600)
+  expect labels_in(sped_up(entries(ticks), 10), typed_download: 20_000) == [:download_queue]
+}
+
 test "a queue goes on through lost router probes, unless its traffic stops" {
   lossy = Tick { ..backup, router: none }
   (between, seconds) = each((lossy, 150), (Tick { ..lossy, up: 0 }, 100))
