@@ -1,6 +1,6 @@
 // A queue is planted among other things that happen on a line, and has to be found and measured.
 import ./causes { Cause, queue_cause }
-import ./fixtures { Tick, calm, hold, record, sending }
+import ./fixtures { Tick, calm, entries, hold, record, sending, sped_up }
 import ./ramp { find_ramp }
 import ./recording { Direction }
 
@@ -37,6 +37,25 @@ test "a rise that comes and goes with a transfer is its queue, however the other
   expect episodes.map(it => (it.start() / 1000, it.causes))
     == [(before.size, [queue_cause(load.direction)])]
   expect holds_about(survey, load, depth)
+}
+
+type PerSecond = Int where 1 <= it <= 40
+type Tenths = Int where -10 <= it <= 10
+
+test "a queue that's up to a second off its traffic is only a queue, at any pace" (
+  direction: Direction,
+  per_second: PerSecond,
+  start: u8,
+  lag: Tenths,
+  is_in_whole_seconds: Bool,
+) {
+  (from, length) = (20 * per_second + start, 10 * per_second)
+  var ticks = calm(from) + hold(length, sending(direction, 20, 0)) + calm(20 * per_second)
+  for i in from..from + length { ticks[i + lag * per_second / 10].beyond = 270 }
+  resolution = if is_in_whole_seconds { 1000 } else { 1 }
+  survey = Survey(Recording(sped_up(entries(ticks), per_second, resolution: resolution)))
+  episodes = survey.findings(survey.criteria(15_000, 20_000, 20_000)).episodes
+  expect episodes.map(it => it.causes) == [[queue_cause(direction)]]
 }
 
 type Wobble = Int where 0 <= it <= 30
