@@ -58,8 +58,8 @@ beyond the router is refused too.
   just before and after it. That means from most of the probes 2 to 7 seconds away, or that many entries
   if they're further apart. A side isn't counted if it wasn't recorded, or if a transfer the other way
   took over there. On top of other trouble, the rise has to be twice that trouble and 15 ms more.
-- Traffic is **unrecorded** in a gap of over three seconds (or three entries' time, if that's longer), and
-  over a minute from any entry.
+- A probe's **traffic** is the heaviest of the five seconds (or entries, if those are rarer) around it. It's
+  unrecorded in a gap of over three of those, and over a minute from any entry.
 - A direction is **busy** during a transfer that fills its queue, and from nine tenths of its knee, the
   speed from which its median delay is 5 ms or more. A typed limit replaces both. Delay past the router
   is a queue if the line was busy, and farther out if it wasn't.

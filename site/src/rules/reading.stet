@@ -7,7 +7,7 @@ import ./floor { Plateau, covers }
 import ./recording {
   Direction, Kbps, Micros, Probe, Recording, Time, Timed, count_before, during, is_in_order, second,
 }
-import ./traffic { heaviest }
+import ./traffic { Peaks }
 
 part proofs/reading
 
@@ -259,6 +259,7 @@ pub fn take_readings(recording: Recording, floor: [Plateau]) -> List<Reading> {
   claim result.size == if floor.is_empty() { 0 } else { recording.beyond.size }
   claim are_fair(result, recording, floor)
 
+  (upload, download) = (Peaks(recording.upload), Peaks(recording.download))
   var readings = List<Reading>()
   for done, plateau in floor {
     invariant readings.size
@@ -272,7 +273,7 @@ pub fn take_readings(recording: Recording, floor: [Plateau]) -> List<Reading> {
     // Each plateau takes up where the last left off, so no probe is skipped or read twice.
     prove first == readings.size
     for i in 0..rises.size {
-      readings.push(read_probe(recording, plateau, first, rises, i))
+      readings.push(read_probe(recording, upload, download, plateau, first, rises, i))
     }
   }
 
@@ -282,6 +283,8 @@ pub fn take_readings(recording: Recording, floor: [Plateau]) -> List<Reading> {
 // The plateau's probes begin at `first`, and `rises` has how far each was above it.
 fn read_probe(
   recording: Recording,
+  upload: Peaks,
+  download: Peaks,
   plateau: Plateau,
   first: Int,
   rises: [Micros],
@@ -293,8 +296,7 @@ fn read_probe(
   probe = recording.beyond[first + i]
   at = probe.at
   router = router_around(recording.router, at, router_neighbors)
-  (upload, download) = (heaviest(recording.upload, at), heaviest(recording.download, at))
-  reading = take_reading(probe, plateau, router, upload, download)
+  reading = take_reading(probe, plateau, router, upload.heaviest(at), download.heaviest(at))
   prove is_reading_of(reading, probe, plateau)
   prove (reading.router_rise is not none) == can_vouch(recording.router, at, plateau)
   (some(worst), some(lowest)) = (reading.router_rise, plateau.router) else return reading

@@ -26,10 +26,26 @@ fn beat_near(rates: [Rate], at: Time) -> Int {
   max(second, median(List.filled_by(near.size - 1, i => near[i + 1].at - near[i].at)) else second)
 }
 
-pub fn heaviest(rates: [Rate], at: Time) -> Kbps? {
-  if not is_recorded(rates, at) { return none }
+// The highest speed of each second, so that its neighbors are never just a moment away.
+pub type Peaks { rates: List<Rate> }
+
+pub fn Peaks.new(rates: [Rate]) -> Peaks {
+  var peaks = List<Rate>()
+  for rate in rates {
+    if edit peaks.last() is some(last) and last.at.floor_div(second) == rate.at.floor_div(second) {
+      last.speed = max(last.speed, rate.speed)
+    } else {
+      peaks.push(rate)
+    }
+  }
+
+  Peaks { rates: peaks }
+}
+
+pub fn Peaks.heaviest(self, at: Time) -> Kbps? {
+  if not is_recorded(@rates, at) { return none }
   var top: Kbps? = none
-  for rate in around(rates, at, rate_neighbors) {
+  for rate in around(@rates, at, rate_neighbors) {
     if (rate.at - at).abs() <= rate_reach { top = max(top else 0, rate.speed) }
   }
 
