@@ -1,4 +1,5 @@
-import ./fixtures { Tick, calm, filling, hold, record }
+import ./fixtures { Tick, calm, entries, filling, hold, record, sped_up }
+import ./recording { Recording }
 import ./survey { Survey }
 
 const criteria = Criteria { threshold: 15_000, upload_limit: 8000, download_limit: 100_000 }
@@ -23,6 +24,17 @@ test "a ramp that's cut short isn't called full" {
 
 test "a jump between two probes is sudden" {
   expect ramp_in(hold(10, full)) is some(ramp) and ramp.is_sudden and ramp.line.slope == 200_000
+}
+
+// Ten ticks go to a second, and the log doesn't say when in it they came.
+fn ramp_in_whole_seconds(ticks: [Tick]) -> Ramp? {
+  survey = Survey(Recording(sped_up(entries(calm(600) + ticks), 10, resolution: second)))
+  find_ramp(survey.readings, survey.recording.upload, :upload, criteria)
+}
+
+test "so is a jump between two probes that have the same time" {
+  ramp = ramp_in_whole_seconds(calm(3) + hold(100, full))
+  expect ramp is some(it) and it.bytes() == 200_000 and it.is_sudden and it.line.slope == 200_000
 }
 
 test "neither a lost probe nor a lone spike moves the measurement" {
