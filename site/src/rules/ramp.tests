@@ -37,6 +37,19 @@ test "so is a jump between two probes that have the same time" {
   expect ramp is some(it) and it.bytes() == 200_000 and it.is_sudden and it.line.slope == 200_000
 }
 
+type Steps = Int where 1 <= it <= 40
+
+test "in whole seconds, any ramp has its size, and a bound on a rate that can't be measured" (
+  start: u8,
+  steps: Steps,
+) {
+  climb = List.filled_by(steps, i => Tick { ..full, beyond: 20 + 200 * (i + 1) / steps })
+  ramp = ramp_in_whole_seconds(calm(start) + climb + hold(100, full)) else panic("there's a ramp")
+  slope = 2_000_000 / steps
+  expect ramp.bytes() == 200_000 and ramp.is_full
+  expect if ramp.is_sudden { ramp.line.slope <= slope } else { 2 * ramp.line.slope >= slope }
+}
+
 test "neither a lost probe nor a lone spike moves the measurement" {
   var ticks = filling() + hold(10, full)
   ticks[7].beyond = none
