@@ -19,7 +19,8 @@ pub data Ramp {
   speed: Int,
   // Whether it leveled off. If it didn't, the queue may hold more.
   is_full: Bool,
-  // Whether it filled between one probe and the next. If so, it may have filled faster.
+  // Whether it filled between one probe, or one of the log's times, and the next. If so, it may
+  // have filled faster.
   is_sudden: Bool,
 }
 
@@ -46,6 +47,7 @@ pub fn find_ramp(
   direction: Direction,
   criteria: Criteria,
 ) -> Ramp? {
+  pace = usual_pace(readings)
   var best: Ramp? = none, best_gain = criteria.threshold - 1
   for stretch in busy_stretches(readings, rates, direction, criteria) {
     transfer = without_spiked_ends(stretch)
@@ -53,7 +55,7 @@ pub fn find_ramp(
     (low, peak) = tallest_climb(delays)
     if delays[peak] - delays[low] > best_gain {
       best_gain = delays[peak] - delays[low]
-      best = measure(transfer[low..], delays[low..], peak - low, direction)
+      best = measure(transfer[low..], delays[low..], peak - low, direction, pace)
     }
   }
 
@@ -129,23 +131,37 @@ fn tallest_climb(delays: [Micros]) -> (Int, Int) {
 
 // The soundings start at the low point. The ends of a ramp are rounded, so they're left out of the
 // fit.
-fn measure(soundings: [Sounding], delays: [Micros], peak: Int, direction: Direction) -> Ramp? {
+fn measure(
+  soundings: [Sounding],
+  delays: [Micros],
+  peak: Int,
+  direction: Direction,
+  pace: Int,
+) -> Ramp? {
   tenth = (delays[peak] - delays[0]) / 10
   near_the_top = delays[peak] - tenth
   top = try delays.find_where(delay => delay >= near_the_top)
   foot = try delays[..top].find_last_where(delay => delay <= delays[0] + tenth)
+
+  // If all of the climb has one time, it took no longer than the log's times are apart.
+  (start, end) = (soundings[foot].at, soundings[top].at)
+  slowest = Line {
+    at: start,
+    delay: delays[foot],
+    slope: (delays[top] - delays[foot]) * second / pace,
+  }
 
   // A ramp that's still climbing also spends a while near its top, and a slow one spends longer.
   at_top = List.filled_by(delays.size, i => i).filter(i => delays[i] >= near_the_top)
   Ramp {
     direction,
     soundings: soundings[max(0, foot - 3)..min(soundings.size, 2 * top - foot + 3)],
-    climb: Span { from: soundings[foot].at, to: soundings[top].at + 1 },
-    line: try fit_line(soundings[foot..=top]),
+    climb: Span { from: start, to: end + 1 },
+    line: fit_line(soundings[foot..=top]) else slowest,
     depth: delays[peak],
     speed: try median(at_top.map(i => soundings[i].speed)),
     is_full: at_top.size >= 3 + (top - foot) / 4,
-    is_sudden: top - foot == 1,
+    is_sudden: top - foot == 1 or end - start <= pace,
   }
 }
 
