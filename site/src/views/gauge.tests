@@ -59,3 +59,11 @@ test "a counter's wobble doesn't make the queue larger" {
   tab = open_with(calm(60) + filling() + wobbling + calm(60))
   expect tab.texts(css(".measures dd"))[..2] == ["200 kB", "200 ms × 8.0 Mbit/s"]
 }
+
+test "a later bump on a full queue doesn't slow its ramp" {
+  bump = hold(3, Tick { ..full, beyond: 250 })
+  tab = open_with(calm(1300) + filling() + hold(100, full) + bump + hold(100, full) + calm(60))
+  travel(tab, "Measure the upload queue")
+  expect tab.texts(css(".measures dd"))
+    == ["200 kB", "200 ms × 8.0 Mbit/s", "20.0 ms/s", "20.0 kB a second"]
+}
