@@ -57,7 +57,18 @@ test "neither a lost probe nor a lone spike moves the measurement" {
   expect ramp_in(ticks) is some(ramp) and ramp.line.slope == 20_000 and ramp.depth == 200_000
 }
 
-test "nor does a lone spike just before the transfer, or just after it" {
+type Wait = Int where 15 <= it <= 300
+type Excess = Int where 0 <= it <= 150
+
+test "whatever a full queue does later, its rate is that of its climb" (
+  wait: Wait,
+  later: [(Excess, Steps); 3],
+) {
+  bumps = later.flat_map(((ms, seconds)) => hold(seconds, Tick { ..full, beyond: 220 + ms }))
+  expect ramp_in(filling() + hold(wait, full) + bumps)?.line.slope == 20_000
+}
+
+test "a lone spike just before the transfer, or just after it, moves nothing" {
   var ticks = calm(2) + hold(10, full) + calm(9)
   ticks[each(0, 13)].beyond = 900
   expect ramp_in(ticks) is some(ramp) and ramp.line.slope == 200_000 and ramp.depth == 200_000
