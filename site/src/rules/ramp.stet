@@ -140,8 +140,9 @@ fn measure(
 ) -> Ramp? {
   tenth = (delays[peak] - delays[0]) / 10
   near_the_top = delays[peak] - tenth
-  top = try delays.find_where(delay => delay >= near_the_top)
-  foot = try delays[..top].find_last_where(delay => delay <= delays[0] + tenth)
+  summit = try delays.find_where(delay => delay >= near_the_top)
+  foot = try delays[..summit].find_last_where(delay => delay <= delays[0] + tenth)
+  top = foot + end_of_climb(delays[foot..=summit], near_the_top, tenth)
 
   // If all of the climb has one time, it took no longer than the log's times are apart.
   (start, end) = (soundings[foot].at, soundings[top].at)
@@ -160,9 +161,24 @@ fn measure(
     line: fit_line(soundings[foot..=top]) else slowest,
     depth: delays[peak],
     speed: try median(at_top.map(i => soundings[i].speed)),
-    is_full: at_top.size >= 3 + (top - foot) / 4,
+    is_full: at_top.size >= 3 + (summit - foot) / 4,
     is_sudden: top - foot == 1 or end - start <= pace,
   }
+}
+
+// The peak may be a bump that came long after the queue was full. So from half way up, the climb
+// ends where a tenth of the way takes longer than all that came before. The last delay is
+// `near_the_top` or more, and the first is under half way.
+fn end_of_climb(delays: [Micros], near_the_top: Micros, tenth: Micros) -> Int {
+  marks = List.filled_by(5, i => {
+    delays.find_where(delay => delay >= near_the_top - (4 - i) * tenth) else panic("it gets there")
+  })
+
+  for i in 0..4 {
+    if marks[i + 1] - marks[i] > max(3, marks[i]) { return marks[i] }
+  }
+
+  marks[4]
 }
 
 // Least squares. It's none if the soundings were all taken at one time.
