@@ -1,10 +1,13 @@
-import ./fixtures { Tick, calm, hold, record }
+import ./fixtures { Tick, calm, entries, hold }
 import ./floor { find_floor }
 import ./reading { take_readings }
+import ./recording { Entries }
 
 // The upload's knee and the download's, in kilobits a second.
-fn knees(ticks: [Tick]) -> (Int?, Int?) {
-  made = record(calm(600) + ticks)
+fn knees(ticks: [Tick]) -> (Int?, Int?) { knees_in(entries(calm(600) + ticks)) }
+
+fn knees_in(written: Entries) -> (Int?, Int?) {
+  made = Recording(written)
   curves = find_curves(made, take_readings(made, find_floor(made)))
   (curves.upload.knee?.speed, curves.download.knee?.speed)
 }
@@ -43,4 +46,11 @@ test "long congestion at a low speed doesn't move the knee" {
 
 test "delay that's already at the router makes no knee" {
   expect knees(hold(60, Tick { up: 20, router: 102, beyond: 120 })) == (none, none)
+}
+
+test "a trickle makes a knee only if it's kept up" {
+  var made = entries(calm(600) + hold(200, Tick { beyond: 70 }))
+  (step, knee) = each((1, some(300)), (20, none))
+  for i in 0..10 { made.upload[600 + i * step].speed = 300 }
+  expect knees_in(made) == (knee, none)
 }
