@@ -1,8 +1,9 @@
 // A queue is planted among other things that happen on a line, and has to be found and measured.
+import random
 import ./causes { Cause, queue_cause }
 import ./fixtures { Tick, calm, entries, hold, record, sending, sped_up }
 import ./ramp { find_ramp }
-import ./recording { Direction }
+import ./recording { Direction, Kbps }
 
 type Seconds = Int where 10 <= it <= 400
 type Speed = Int where 10 <= it <= 500
@@ -119,4 +120,18 @@ test "Wi-Fi spikes neither hide the provider's trouble nor pass for it" (
   trouble = hold(60, Tick { beyond: 20 + (rise else 0) })
   survey = Survey(record(spikes.over(calm(400) + trouble + calm(400))))
   expect labels(survey).has(:farther_out) == (rise is not none)
+}
+
+// Each second's traffic is usually a few dozen kilobits, and now and then some hundreds.
+test "the provider's trouble on an idle line is no queue, however its chatter falls" {
+  var rng = random.new(each(1..=12))
+  congested = List.filled_by(each(300, 1200, 3000), i => Tick { beyond: 50 + i * 7 % 30 })
+  var made = entries(calm(1800) + congested + calm(1800))
+  for edit rate in made.upload { rate.speed = chatter(edit rng) }
+  for edit rate in made.download { rate.speed = chatter(edit rng) }
+  expect labels(Survey(Recording(made))) == Set.of([Cause.farther_out])
+}
+
+fn chatter(edit rng: random.Rng) -> Kbps {
+  Kbps((-50.0 * (1.0 - rng.float()).ln()).to_int_clamped(0, 500))
 }
