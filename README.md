@@ -61,7 +61,8 @@ beyond the router is refused too.
 - A probe's **traffic** is the heaviest of the five seconds (or entries, if those are rarer) around it. It's
   unrecorded in a gap of over three of those, and over a minute from any entry.
 - A direction is **busy** during a transfer that fills its queue, and from nine tenths of its knee, the
-  speed from which its median delay is 5 ms or more. A typed limit replaces both. Delay past the router
+  speed from which its median delay is 5 ms or more. (A knee of up to 0.5 Mbit/s counts only if that speed
+  was once kept up for ten probes.) A typed limit replaces both. Delay past the router
   is a queue if the line was busy, and farther out if it wasn't.
 - An episode that fits no cause says **Can't tell**.
 - A **spell** is where one of an episode's labels is painted, and the summary adds the spells up. It goes

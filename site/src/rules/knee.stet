@@ -3,10 +3,13 @@ import ./quantiles { median, steady_peak }
 import ./reading { Reading }
 import ./recording { Direction, Kbps, Micros, Recording, Time, Timed }
 import ./traffic { speed_at }
-import ./transfers { is_acknowledgment }
+import ./transfers { is_acknowledgment, trickle }
 
 const band_count = 40
 const least_points_in_band = 3
+
+// A trickle has to be kept up for this many probes in a row to fill even a very slow line.
+const least_kept_up = 10
 
 // A band of speeds is climbing if its typical delay is at least this.
 pub const climbing_delay: Micros = 5000
@@ -78,8 +81,19 @@ fn curve_through(take points: List<Point>) -> Curve {
     if band_of(speeds[i], delays[i]) is some(band) { bands.push(band) }
   }
 
-  knee = find_knee(bands)
+  var knee = find_knee(bands)
+  if knee is some(found) and is_chatter(found.speed, points) { knee = none }
   Curve { points, top_speed, bands, knee }
+}
+
+// An idle line's highest spurts are so few that most can fall in the provider's trouble by chance.
+fn is_chatter(speed: Int, points: [Point]) -> Bool {
+  if speed > trickle { return false }
+  for end in least_kept_up..=points.size {
+    if points[end - least_kept_up..end].all(it => it.speed >= speed) { return false }
+  }
+
+  true
 }
 
 fn band_of(speeds: [Int], delays: [Micros]) -> Band? {
