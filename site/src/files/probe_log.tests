@@ -41,6 +41,11 @@ test "times run on past midnight, and through a clock change" {
     == [3 * hour - 1000, 3 * hour]
 }
 
+test "a long pause doesn't put the evening before the morning" {
+  expect read_log(header + "08:00:00,1,9,0,0\n22:00:00,1,lost,0,0\n").beyond
+    == [Probe { at: 8 * hour, round_trip: 9000 }, Probe { at: 22 * hour, round_trip: none }]
+}
+
 test "a file that can't be trusted is refused, with the reason" {
   expect refusal("") == "Its first line has no column called time."
   expect refusal(header + "0,1,lost,0,0\n").starts_with("No probe came back")
