@@ -1,6 +1,7 @@
 import ../rules/fixtures { probe }
-import ../rules/recording { hour }
+import ../rules/recording { hour, minute }
 import ../rules/survey { Survey }
+import ../words
 
 const header = "time,router_ms,beyond_ms,up_mbps,down_mbps\n"
 
@@ -44,6 +45,23 @@ test "times run on past midnight, and through a clock change" {
 test "a long pause doesn't put the evening before the morning" {
   expect read_log(header + "08:00:00,1,9,0,0\n22:00:00,1,lost,0,0\n").beyond
     == [Probe { at: 8 * hour, round_trip: 9000 }, Probe { at: 22 * hour, round_trip: none }]
+}
+
+type MinuteOfDay = Int where 0 <= it < 1440
+
+test "one day's times are read as they're written, whatever the pauses" (
+  minutes: [MinuteOfDay; 3],
+) {
+  times = minutes.sorted().map(it => it * minute)
+
+  // The last hour of a day can't be told from a row that's a little late for the day before.
+  if times[1] - times[0] >= 23 * hour or times[2] - times[1] >= 23 * hour { return }
+  expect times_of(times.map(words.time_of_day)) == times
+}
+
+test "rows can be out of order across midnight" {
+  expect times_of(["00:00:01", "23:00:01"]) == [23 * hour + 1000, day + 1000]
+  expect times_of(["22:00:00", "02:00:00", "21:00:00"]) == [21 * hour, 22 * hour, 26 * hour]
 }
 
 test "a file that can't be trusted is refused, with the reason" {
