@@ -22,7 +22,8 @@ To open your own recording, drop a CSV file on the page (up to 100 MB and 31 day
     14:06:00,1.9,32.5,19.8,0.4
     14:06:01,2.1,lost,20.1,0.5
 
-Times can be seconds, times of day, or ISO dates with times. `lost`, `timeout`, `*`, zero and negative
+Times can be seconds, times of day, or ISO dates with times. Use dates if a pause of over 12 hours crosses
+midnight, or comes after the first day. `lost`, `timeout`, `*`, zero and negative
 numbers are lost probes. **An empty cell means that nothing was sent,** so each column can have its own
 pace. One unreadable cell refuses the file, since skipping it could hide a loss. A file with no answer from
 beyond the router is refused too.

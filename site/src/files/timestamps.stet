@@ -20,7 +20,8 @@ pub fn in_thousandths(number: F64) -> Int? {
   if number.abs() < 1e11 { (number * 1000.0).round().to_int() } else { none }
 }
 
-// With no date to go by, a time is put on whichever day brings it nearest to the row before.
+// With no date to go by, a time is put on whichever day brings it nearest to the row before. But
+// over an hour back into the day before the first row's, it's likelier to follow a long pause.
 fn TimeReader.read_time_of_day(edit self, cell: Str) -> Int? {
   [hours_cell, minutes_cell, seconds_cell] = cell.split(':').list() else return none
   (hours, minutes) = (try hours_cell.parse_digits(10), try minutes_cell.parse_digits(10))
@@ -28,7 +29,11 @@ fn TimeReader.read_time_of_day(edit self, cell: Str) -> Int? {
   if hours >= 24 or minutes >= 60 or not (0 <= rest <= 60 * second) { return none }
 
   var at = hours * hour + minutes * minute + rest
-  if @last_time_of_day is some(last) { at += (last - at + day / 2).floor_div(day) * day }
+  if @last_time_of_day is some(last) {
+    at += (last - at + day / 2).floor_div(day) * day
+    if at < 0 <= last and last - at > hour { at += day }
+  }
+
   @last_time_of_day = at
   at
 }
