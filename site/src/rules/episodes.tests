@@ -110,6 +110,12 @@ test "a lull of over twenty seconds ends an episode" {
   expect episodes_in(calm(400) + hold(3, wireless) + calm(21) + hold(3, wireless)).size == 2
 }
 
+test "an outage is one episode, though the recording began at a faster pace" {
+  var made = entries(calm(30_000) + hold(300, Tick { beyond: none }) + calm(3000))
+  made.beyond.retain(it => it.at < 400 * second or it.at % (30 * second) == 0)
+  expect labels_in(made) == [:farther_out]
+}
+
 test "trouble that only two probes meet is a blip" {
   found = findings_in(calm(400) + hold(2, wireless) + calm(60) + [Tick { beyond: none }])
   expect found.episodes.is_empty() and found.blips == 2
