@@ -29,3 +29,25 @@ test "a span is split around each stop, and leaves no empty parts" {
   expect Span { from: 0, to: 10 }.split_at([0, 3, 3, 4, 9])
     == [Span { from: 1, to: 3 }, Span { from: 5, to: 9 }]
 }
+
+type Pace = Int where 1 <= it <= 60_000
+type Count = Int where 0 <= it <= 900
+type Ties = Int where 1 <= it <= 4
+
+test "the usual pace is that of most of a recording, wherever the rest is" (
+  usual: Pace,
+  other: Pace,
+  counts: [Count; 3],
+  ties: Ties,
+) {
+  gaps = List.filled(counts[0], Int(other))
+    + List.filled(3001 + counts[1], Int(usual))
+    + List.filled(counts[2], Int(other))
+  var rates = List<Rate>(), at = 0
+  for gap in gaps {
+    rates.grow_by(ties, Rate { at, speed: 0 })
+    at += gap
+  }
+
+  expect usual_pace(rates) == usual
+}
