@@ -233,11 +233,14 @@ pub fn nearest<T: Timed + Copy + Owned>(items: [T], at: Time) -> T? {
   around(items, at, 1).min_by(item => (item.time() - at).abs())
 }
 
-// The typical time from one item to the next, going by the first few hundred.
+// The typical time from an item to the next later one, going by a few hundred from all over.
 pub fn usual_pace<T: Timed>(items: [T]) -> Int {
   claim result > 0
 
-  gaps = List.filled_by((items.size - 1).clamp(0, 500), i => items[i + 1].time() - items[i].time())
+  count = min(items.size, 500)
+  gaps = List
+    .filled_by(count, i => items[i * items.size / count].time())
+    .filter_map(at => (try items.get(count_before(items, at + 1))).time() - at)
   median(gaps.filter(gap => gap > 0)) else second
 }
 
