@@ -40,6 +40,14 @@ test "a typed limit overrules the plot, until it's cleared or another file is op
   expect tab.texts(css(".tag")) == ["Upload queue"]
 }
 
+test "a typed limit is kept when the panel is closed by a click outside it" {
+  tab = open_with(calm(400) + hold(30, Tick { up: 3, beyond: 90 }))
+  tab.click("Thresholds")
+  tab.type(css("input[name=upload]"), "20.5")
+  tab.click(css("h1"))
+  expect tab.texts(css(".tag")) == ["Farther out"]
+}
+
 test "a typed limit decides even for a transfer that filled its queue" {
   fast = hold(60, Tick { up: 20 })
   tab = open_with(calm(400) + hold(30, Tick { up: 20, beyond: 90 }) + calm(60) + fast)
