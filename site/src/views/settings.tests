@@ -48,6 +48,28 @@ test "a typed limit is kept when the panel is closed by a click outside it" {
   expect tab.texts(css(".tag")) == ["Farther out"]
 }
 
+type Exit = enter | escape | tab_key | click_outside
+
+test "however the field is left, a good limit is kept and a bad one changes nothing" {
+  set_time_limit(120s)
+  tab = open_with(calm(400) + hold(30, Tick { up: 3, beyond: 90 }))
+  for i, exit in Exit.all {
+    for text in ["{i}.5", "9x"] {
+      tab.click("Thresholds")
+      tab.type(css("input[name=upload]"), text)
+      match exit {
+        :enter => tab.press("enter")
+        :escape => tab.press("escape")
+        :tab_key => tab.press("tab")
+        :click_outside => {}
+      }
+
+      tab.click(css("h1"))
+      expect tab.texts(css(".traffic.upload_queue .key")) == ["Queue fills at {i}.5 Mbit/s"]
+    }
+  }
+}
+
 test "a typed limit decides even for a transfer that filled its queue" {
   fast = hold(60, Tick { up: 20 })
   tab = open_with(calm(400) + hold(30, Tick { up: 20, beyond: 90 }) + calm(60) + fast)
