@@ -28,13 +28,23 @@ pub view Settings() {
   </menus.Popover>
 }
 
+// What's being typed, and the limit that stands if it's no good.
+data Draft { text: Text, fallback: Limit? }
+
+// A limit counts as it's typed, since a click outside the panel removes its field unheard.
 view LimitField(direction: Direction, typed: Limit?) {
+  var draft: Draft? = none
   var was_refused = false
 
-  fn enter(text: Str) {
-    limit = read_thousandths(text.trim()).map(kbps => Limit.of(kbps)) else none
-    @was_refused = limit is none and not text.is_blank()
-    if not @was_refused { session.set_limit(direction, limit) }
+  fn try_out(text: Str) {
+    fallback = if @draft is some(draft) { draft.fallback } else { typed }
+    @draft = Draft { text, fallback }
+    session.set_limit(direction, if is_acceptable(text) { read_limit(text) } else { fallback })
+  }
+
+  fn finish(text: Str) {
+    @was_refused = not is_acceptable(text)
+    if not @was_refused { @draft = none }
   }
 
   <label>
@@ -43,8 +53,9 @@ view LimitField(direction: Direction, typed: Limit?) {
       inputmode="decimal"
       name={direction.name}
       placeholder="Automatic"
-      value={typed.map(kbps => words.thousandths(kbps)) else ""}
-      on.change={enter(value)}
+      value={@draft?.text else (typed.map(kbps => words.thousandths(kbps)) else "")}
+      on.input={try_out(value)}
+      on.change={finish(value)}
     />
     <small>
       if @was_refused {
@@ -57,3 +68,7 @@ view LimitField(direction: Direction, typed: Limit?) {
     </small>
   </label>
 }
+
+fn read_limit(text: Str) -> Limit? { Limit.of(try read_thousandths(text.trim())) }
+
+fn is_acceptable(text: Str) -> Bool { text.is_blank() or read_limit(text) is not none }
