@@ -43,3 +43,15 @@ test "the timeline and the plot each point into the other" {
   wait(1s)
   expect period(tab) == "00:13:05 to 00:14:34"
 }
+
+test "the keyboard points from the plot into the timeline too" {
+  tab = open_with(stairs())
+  for _ in 0..32 { tab.press_in(css(".knee.upload_queue .ruled"), "right") }
+  expect outline(tab, ".lane.beyond .lit")
+    == [830, 832, 834, 836, 838].map(x => "M{x},0.0H{x + 2}V100.0H{x}Z").join("")
+  tab.press("enter")
+  wait(1s)
+  expect period(tab) == "00:13:05 to 00:14:34"
+  tab.press("tab")
+  expect outline(tab, ".lane.beyond .lit") == ""
+}

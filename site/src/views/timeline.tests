@@ -1,5 +1,6 @@
 import test_tabs { css, open_tab }
-import ../bench { period, point_across, travel }
+import ../bench { open_with, period, point_across, travel }
+import ../rules/fixtures { Tick, calm }
 
 with test_tabs
 
@@ -51,4 +52,14 @@ test "a gesture cuts a glide short" {
   tab.click("Show all")
   travel(tab, "Zoom in")
   expect not tab.is_disabled("Show all")
+}
+
+test "the keyboard reads out a moment, up to either end of the view" {
+  tab = open_with([Tick { beyond: 25 }] + calm(4) + [Tick { beyond: none }] + calm(4))
+  tab.press_in(css(".surface"), ".")
+  expect tab.texts(css(".readout dd"))[..2] == ["00:00:05", "lost"]
+  for _ in 0..30 { tab.press(",") }
+  expect tab.texts(css(".readout dd"))[..2] == ["00:00:00", "25.0 ms"]
+  tab.press("tab")
+  expect tab.count(css(".readout")) == 0
 }
