@@ -27,6 +27,9 @@ pub fn reset() {
 
 pub fn point_at(share: F64?) { @pointer = share.map(it => it.clamp(0.0, 1.0)) }
 
+// Moves it by a share of the charts' width, or puts it in the middle if it wasn't showing.
+pub fn nudge_pointer(share: F64) { point_at(@pointer.map(it => it + share) else 0.5) }
+
 pub fn light_up(direction: Direction, speed: Int) { @lit = (direction, speed) }
 
 pub fn put_out_light() { @lit = none }

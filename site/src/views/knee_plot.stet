@@ -2,12 +2,21 @@
 import ../chart/paths
 import ../chart/scatter { Axes, cloud, point_near }
 import ../rules/causes { queue_cause }
-import ../rules/knee { Curve, climbing_delay }
+import ../rules/knee { Curve, Point, climbing_delay }
 import ../rules/recording { Direction, Span, during, nearest, second, usual_pace }
 import ../selection
 import ../session
 import ../viewport
 import ../words
+
+// The arrow keys cross the plot in this many steps.
+const key_steps = 40
+
+fn visit(point: Point?) {
+  at = point?.at else return
+  selection.clear()
+  viewport.show(Span { from: at - 30 * second, to: at + 30 * second })
+}
 
 pub view KneePlot(direction: Direction, curve: Curve) {
   live axes = Axes(curve)
@@ -16,21 +25,36 @@ pub view KneePlot(direction: Direction, curve: Curve) {
   live slowest_fill =
     session.study.fills(direction, session.criteria.threshold).map(it => it.speed).min()
 
-  fn visit(event: PointerEvent) {
-    point =
-      point_near(curve.points, @axes, event.x / event.width, event.y / event.height) else return
-    selection.clear()
-    viewport.show(Span { from: point.at - 30 * second, to: point.at + 30 * second })
+  fn nudge(steps: Int) {
+    speed = (viewport.lit_speed(direction) else 0) + steps * @axes.top_speed / key_steps
+    viewport.light_up(direction, speed.clamp(0, @axes.top_speed))
+  }
+
+  // It goes to the worst delay among the speeds that are lit.
+  fn visit_lit() {
+    speed = viewport.lit_speed(direction) else return
+    visit(curve.points.filter(it => it.speed >= speed).max_by(it => it.delay))
   }
 
   <section class="panel knee {queue_cause(direction).name}">
     <header><h2>{verdict(direction, curve, @slowest_fill)}</h2></header>
     <div
       class="plot ruled"
-      role="presentation"
+      tabindex="0"
+      role="slider"
+      aria-label="{direction.label} speed to light up. Enter goes to the worst delay from there up."
+      aria-valuemax={@axes.top_speed}
+      aria-valuenow={viewport.lit_speed(direction) else 0}
+      aria-valuetext={words.speed(viewport.lit_speed(direction) else 0)}
       on.pointermove={viewport.light_up(direction, @axes.speed_at(event.x / event.width))}
       on.pointerleave={viewport.put_out_light()}
-      on.click={visit(event)}
+      on.click={visit(
+        point_near(curve.points, @axes, event.x / event.width, event.y / event.height)
+      )}
+      on.keydown.left.prevent={nudge(-1)}
+      on.keydown.right.prevent={nudge(1)}
+      on.keydown.enter={visit_lit()}
+      on.blur={viewport.put_out_light()}
     >
       <svg
         viewBox="0 0 1000 100"

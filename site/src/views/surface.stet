@@ -22,6 +22,14 @@ fn turn_wheel(event: PointerEvent) {
   follow(motion, event.width)
 }
 
+fn press_key(event: KeyEvent) {
+  match event.key {
+    "," => viewport.nudge_pointer(-0.02)
+    "." => viewport.nudge_pointer(0.02)
+    else => if gestures.key(event, 1000.0, 1000.0) is some(motion) { follow(motion, 1000.0) }
+  }
+}
+
 pub view Surface() {
   var pointers = gestures.Pointers()
 
@@ -29,7 +37,7 @@ pub view Surface() {
     class="surface"
     tabindex="0"
     role="group"
-    aria-label="Charts. The arrow keys move through time, and plus and minus zoom."
+    aria-label="Charts. The arrow keys move through time, plus and minus zoom, and comma and period move the readout."
     on.pointerdown={if event.button == 0 { @pointers.press(event) }}
     on.pointermove={
       if @pointers.move(event) is some(motion) { follow(motion, event.width) }
@@ -39,7 +47,8 @@ pub view Surface() {
     on.pointercancel={@pointers.cancel(event)}
     on.pointerleave={if not event.touch { viewport.point_at(none) }}
     on.wheel={turn_wheel(event)}
-    on.keydown={if gestures.key(event, 1000.0, 1000.0) is some(motion) { follow(motion, 1000.0) }}
+    on.keydown={press_key(event)}
+    on.blur={viewport.point_at(none)}
   >
     if gauging.shown is some(measured) {
       <div
