@@ -63,3 +63,11 @@ test "the keyboard reads out a moment, up to either end of the view" {
   tab.press("tab")
   expect tab.count(css(".readout")) == 0
 }
+
+test "a recording of weeks has an axis of days" {
+  tab = open_tab("/")
+  log = "time,router_ms,beyond_ms,up_mbps,down_mbps\n0,2,20,0,0\n{28 * 86_400 - 1},2,20,0,0\n"
+  tab.add_file("weeks.csv", "text/csv", log.bytes)
+  tab.drop_files(css("h1"), ["weeks.csv"])
+  expect tab.texts(css(".timeline .axis span")) == [1, 5, 9, 13, 17, 21, 25].map(it => "Day {it}")
+}
