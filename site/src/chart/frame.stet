@@ -1,5 +1,5 @@
 // Every chart is drawn in a box of the same size, which CSS stretches to fit.
-import ../rules/recording { Span, Time, hour, minute, second }
+import ../rules/recording { Span, Time, day, hour, minute, second }
 
 pub const width = 1000.0
 pub const height = 100.0
@@ -52,3 +52,8 @@ pub fn time_ticks(span: Span) -> List<Time> {
 
 expect [round_top(0), round_top(20_000), round_top(270_000)] == [1000, 24_000, 300_000]
 expect time_ticks(Span { from: 3000, to: 20_001 }) == [5000, 10_000, 15_000, 20_000]
+
+test "no view of a file has over eight ticks" {
+  from = each(0, 1, 5 * hour)
+  expect time_ticks(Span { from, to: from + each(1..=62) * day / 2 }).size <= 8
+}
