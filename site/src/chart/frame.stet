@@ -36,11 +36,11 @@ pub fn round_top(highest: Int) -> Int {
 
 const tick_steps = [
   second, 2 * second, 5 * second, 10 * second, 30 * second, minute, 2 * minute, 5 * minute,
-  10 * minute, 30 * minute, hour, 2 * hour, 3 * hour, 6 * hour, 12 * hour,
+  10 * minute, 30 * minute, hour, 2 * hour, 3 * hour, 6 * hour, 12 * hour, day, 2 * day,
 ]
 
 pub fn tick_step(span: Span) -> Int {
-  tick_steps.first_where(step => span.length() <= 8 * step) else (24 * hour)
+  tick_steps.first_where(step => span.length() <= 8 * step) else (4 * day)
 }
 
 // Up to eight round times to label.

@@ -5,7 +5,7 @@ import ../chart/stripes { patches, stripes }
 import ../chart/trace { Trace, middle_of, trace_probes, trace_rates }
 import ../rules/causes { Cause, queue_cause }
 import ../rules/quantiles { steady_peak }
-import ../rules/recording { Direction, Probe, during, minute, usual_pace }
+import ../rules/recording { Direction, Probe, Time, day, during, minute, usual_pace }
 import ../rules/tally { Tally }
 import ../session
 import ../viewport
@@ -145,15 +145,20 @@ view Lane(
 }
 
 pub view TimeAxis() {
-  shows_seconds = tick_step(viewport.visible) < minute
+  step = tick_step(viewport.visible)
 
   <div class="lane" aria-hidden="true">
     <div class="plot axis">
       for at in time_ticks(viewport.visible) {
         <span style.left="{percent_at(viewport.visible, at)}%">
-          if shows_seconds { {words.time_of_day(at)} } else { {words.hours_and_minutes(at)} }
+          {tick_label(at, step)}
         </span>
       }
     </div>
   </div>
+}
+
+fn tick_label(at: Time, step: Int) -> Text {
+  if step >= day { return "Day {at / day + 1}" }
+  if step < minute { words.time_of_day(at) } else { words.hours_and_minutes(at) }
 }
