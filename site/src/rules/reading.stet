@@ -147,7 +147,12 @@ fn lasting_row(beyond: [Probe], router: [Probe]) -> Int {
   claim result >= lasting_probes
 
   rows = List.filled_by(max(0, router.size - lasting_probes), i => {
-    count_before(beyond, router[i + lasting_probes].at) - count_before(beyond, router[i].at + 1) + 1
+    (from, to) = (router[i].at, router[i + lasting_probes].at)
+    if from == to {
+      1
+    } else {
+      count_before(beyond, to) - count_before(beyond, from + 1) + 1
+    }
   })
 
   max(lasting_probes, rows.max() else (longest_row + 1))
