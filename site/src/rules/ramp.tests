@@ -45,7 +45,9 @@ test "in whole seconds, any ramp has its size, and a bound on a rate that can't 
 ) {
   climb = List.filled_by(steps, i => Tick { ..full, beyond: 20 + 200 * (i + 1) / steps })
   ramp = ramp_in_whole_seconds(calm(start) + climb + hold(100, full)) else panic("there's a ramp")
-  slope = 2_000_000 / steps
+
+  // The ticks are in whole milliseconds, so a second's climb is too.
+  slope = 1000 * Int(2000).ceil_div(steps)
   expect ramp.bytes() == 200_000 and ramp.is_full
   expect if ramp.is_sudden { ramp.line.slope <= slope } else { 2 * ramp.line.slope >= slope }
 }
