@@ -59,6 +59,12 @@ test "neither a lost probe nor a lone spike moves the measurement" {
   expect ramp_in(ticks) is some(ramp) and ramp.line.slope == 20_000 and ramp.depth == 200_000
 }
 
+test "a lone spike near the foot of a ramp doesn't turn its line downhill" {
+  var ticks = filling() + hold(10, full)
+  ticks[1].beyond = 900
+  expect ramp_in(ticks) is some(ramp) and ramp.line.slope > 0
+}
+
 type Wait = Int where 15 <= it <= 300
 type Excess = Int where 0 <= it <= 150
 
