@@ -65,6 +65,13 @@ test "a lone spike near the foot of a ramp doesn't turn its line downhill" {
   expect ramp_in(ticks) is some(ramp) and ramp.line.slope > 0
 }
 
+test "wherever a lone spike falls, the rate is right to within a tenth" {
+  var ticks = filling() + hold(10, full)
+  edit spiked = ticks[each(0..20)]
+  spiked.beyond = spiked.beyond.map(ms => ms + each(30, 200, 2000))
+  expect ramp_in(ticks) is some(ramp) and (ramp.line.slope - 20_000).abs() <= 2000
+}
+
 type Wait = Int where 15 <= it <= 300
 type Excess = Int where 0 <= it <= 150
 
