@@ -144,12 +144,19 @@ fn measure(
   foot = try delays[..summit].find_last_where(delay => delay <= delays[0] + tenth)
   top = foot + end_of_climb(delays[foot..=summit], near_the_top, tenth)
 
-  // If all of the climb has one time, it took no longer than the log's times are apart.
+  // A probe that stands above both its neighbors met something else too.
+  unspiked = List
+    .filled_by(top - foot + 1, i => foot + i)
+    .filter(i => soundings[i].delay <= delays[i])
+    .map(i => soundings[i])
+
+  // Where no line fits them uphill, it runs from the foot to the top. If those have one time, the
+  // climb took no longer than the log's times are apart.
   (start, end) = (soundings[foot].at, soundings[top].at)
-  slowest = Line {
+  chord = Line {
     at: start,
     delay: delays[foot],
-    slope: (delays[top] - delays[foot]) * second / pace,
+    slope: (delays[top] - delays[foot]) * second / max(end - start, pace),
   }
 
   // A ramp that's still climbing also spends a while near its top, and a slow one spends longer.
@@ -158,7 +165,7 @@ fn measure(
     direction,
     soundings: soundings[max(0, foot - 3)..min(soundings.size, 2 * top - foot + 3)],
     climb: Span { from: start, to: end + 1 },
-    line: fit_line(soundings[foot..=top]) else slowest,
+    line: if fit_line(unspiked) is some(line) and line.slope > 0 { line } else { chord },
     depth: delays[peak],
     speed: try median(at_top.map(i => soundings[i].speed)),
     is_full: at_top.size >= 3 + (summit - foot) / 4,

@@ -72,6 +72,11 @@ test "wherever a lone spike falls, the rate is right to within a tenth" {
   expect ramp_in(ticks) is some(ramp) and (ramp.line.slope - 20_000).abs() <= 2000
 }
 
+test "a ramp's rate is never negative, however ragged its climb" (rises: [u8; 12]) {
+  ramp = ramp_in(rises.map(ms => Tick { ..full, beyond: 20 + Int(ms) }))
+  expect (ramp?.line.slope else 1) > 0
+}
+
 type Wait = Int where 15 <= it <= 300
 type Excess = Int where 0 <= it <= 150
 
