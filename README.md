@@ -14,7 +14,7 @@ Stet, whose pages are experimental.
 It opens on a simulated day. Scroll or pinch to zoom, and drag to move. Choose an episode to have it
 explained. Zoom in on a ramp to see how fast its queue filled and how much it held. The two plots under
 the timeline show the speed at which delay starts climbing, and point back into it. Where that speed is
-known, or typed as a limit, a dashed line marks it in the traffic lane.
+known, or typed as a limit, a dashed line marks it in the traffic lane. The guide lists the keys.
 
 To open your own recording, drop a CSV file on the page (up to 100 MB and 31 days):
 
@@ -23,18 +23,35 @@ To open your own recording, drop a CSV file on the page (up to 100 MB and 31 day
     14:06:01,2.1,lost,20.1,0.5
 
 Times can be seconds, times of day, or ISO dates with times. Use dates if a pause of over 12 hours crosses
-midnight, or comes after the first day. `lost`, `timeout`, `*`, zero and negative
-numbers are lost probes. **An empty cell means that nothing was sent,** so each column can have its own
-pace. One unreadable cell refuses the file, since skipping it could hide a loss. A file with no answer from
-beyond the router is refused too.
+midnight, or comes after the first day. `lost`, `timeout`, `*`, zero and negative numbers are lost probes.
+**An empty cell means that nothing was sent,** so each column can have its own pace. If that changes, the
+commonest counts. One unreadable cell refuses the file, since skipping it could hide a loss. A file with no
+answer from beyond the router is refused too.
+
+## Open questions
+
+The spec doesn't settle these. Each says what the page does now.
+
+1. **Should an outage or congestion that falls wholly within a busy spell also get Farther out?** It gets
+   only the queue's label, and its delay counts toward the queue's size. Two minutes of total loss in a
+   constant-rate upload read "Upload queue". The spec's rule on several causes could be read the other way.
+2. **Should a short rise under bad Wi-Fi be named, at the risk of blaming the wrong side?** It isn't. Where
+   spikes aren't brief, a queue of under ten probes goes unlabeled. Even so, chance can't be ruled out:
+   in 2 of 15 simulated days of nothing but erratic Wi-Fi, five or six seconds were labeled Farther out.
+3. **Is a slow drift a shifting floor?** One upward is shown as steps. One downward, in moves of under 4 ms,
+   is a single floor at its lowest level, and the hours 15 ms above that are a rise.
+4. **Is a steady five minutes a Route change if its traffic wasn't recorded?** It is, though it could be a
+   full queue. So is a level that's seen only briefly on both sides of a five-minute outage or pause.
+5. **Is a router that drops or ignores probes Wireless trouble?** It is, even if all the probes beyond it
+   came back, and nothing near those losses is placed past it.
 
 ## How it decides
 
 - The **floor** comes from probes that met little traffic, and no transfer that lifted the delay. A new
-  level has to differ by 4 ms and hold steady for 5 minutes. Its step is a **Route change** only if what's
-  left after the router's own step is twice the Wi-Fi's scatter, which is how far the median router
-  probe was above its floor on the higher side. If the router was probed only during a rise, that rise is
-  taken off the router's floor.
+  level has to differ by 4 ms and hold steady for 5 minutes. If the router was probed only during a rise,
+  that rise is taken off the router's floor.
+- A step is a **Route change** only if what's left after the router's own step is twice the Wi-Fi's scatter,
+  which is how far the median router probe was above its floor on the higher side.
 - An **episode** is a step in the floor, or probes that are lost or 15 ms above it, with no lull over
   20 seconds (or two probes' time, if that's longer). Trouble that fewer than three probes of one kind
   meet is only counted, as a blip.
@@ -42,15 +59,14 @@ beyond the router is refused too.
   off. If one of those was lost, or none was within 5 seconds, nothing is placed past the router. Where
   several share its time, as when times are whole seconds, all of those count, with ten more on each side.
   If over 200 share it, nothing is placed past the router.
-- A Wi-Fi **spike** is a router probe that's lost, or 15 ms late or more. With one among the 61 around it,
-  a probe counts only as high as five in a row reached, or ten if the spikes aren't brief. If the spike is
-  among the 21, or isn't brief, that row is longer where the router's probes are rarer.
-- Brief spikes aren't taken off a rise that lasts
-  for ten slow or lost probes in a row, and through ten of the router's. (If that would take over 2,000
-  probes, no rise has lasted.) A probe's own spike is still taken off it.
-  Spikes are brief if they're at most a quarter of those 21 probes, and of the 61
-  around them. So a shorter rise, or one under worse Wi-Fi, can still be hidden or measured too small.
-  And three spikes in a row that the router's probes miss make a queue measure too large.
+- A Wi-Fi **spike** is a router probe that's lost, or 15 ms late or more. Spikes are **brief** if they're at
+  most a quarter of those 21 probes, and of the 61 around them. With one among the 61, a probe counts only
+  as high as five in a row reached, or ten if over a quarter of the 61 are spikes. In that case, or with one
+  among the 21, the row is longer where the router's probes are rarer.
+- Brief spikes aren't taken off a rise that lasts for ten slow or lost probes in a row, and through ten of
+  the router's. (If that would take over 2,000 probes, no rise has lasted.) A probe's own spike is still
+  taken off it. So a shorter rise, or one under worse Wi-Fi, can be hidden or measured too small. And three
+  spikes in a row that the router's probes miss make a queue measure too large.
 - A **transfer** is 3 seconds or more in which one direction runs at twice or more the speed on either
   side, with no stall over 4 seconds. A trickle isn't one: that's up to 0.5 Mbit/s, or a hundredth of that
   direction's top speed if that's more. Nor are acknowledgments, meaning anything under a fifteenth of
@@ -62,14 +78,16 @@ beyond the router is refused too.
 - A probe's **traffic** is the heaviest of the five seconds (or entries, if those are rarer) around it. It's
   unrecorded in a gap of over three of those, and over a minute from any entry.
 - A direction is **busy** during a transfer that fills its queue, and from nine tenths of its knee, the
-  speed from which its median delay is 5 ms or more. (A knee of up to 0.5 Mbit/s counts only if that speed
-  was once kept up for ten probes.) A typed limit replaces both. Delay past the router
-  is a queue if the line was busy, and farther out if it wasn't.
+  speed from which its median delay is 5 ms or more. A knee of up to 0.5 Mbit/s counts only if that speed
+  was once kept up for ten probes. A typed limit replaces both. Delay past the router is a queue if the line
+  was busy, and farther out if it wasn't.
 - An episode that fits no cause says **Can't tell**.
 - A **spell** is where one of an episode's labels is painted, and the summary adds the spells up. It goes
   on through a lull, but stops at a slow or lost probe that the Wi-Fi could account for. Farther out also
   stops while the line is busy, or its traffic wasn't recorded. A queue goes on through lost probes, and
   those near a lost router probe, if its direction stays busy.
+- A queue's **size** is its peak delay times the median speed near that peak. Its **rate** is fitted to the
+  climb, without lone spikes, up to where that first levels off above half way.
 
 The knee is an inference. If a line was never filled, and its heaviest traffic happened to meet trouble
 farther out, that looks like a queue. So does trouble farther out that happens to take up most of one
@@ -93,6 +111,9 @@ ones and draws them is only tested, by reading back its figures, lists and drawi
   21 and of the 61, and never one that was sent at the same time, or the nearest of the 21. The delay that
   this uncovers is no higher than ten probes in a row reached, or than three did if ten were 15 ms up. A
   loss is uncovered only among ten in a row that were lost or 15 ms up.
+- Proved: with a spike among the 61, no slow probe is placed past the router on its own word. Apart from that
+  exception, one that's 15 ms up counts no higher than five in a row reached, and a loss counts only among
+  five in a row that were lost or 15 ms up.
 - Proved: a rise is judged from exactly the probes of its episode's time. It gets a label other than
   Wireless only if three of them were slow even with the router's part taken off, or were lost while the
   router was prompt. A step gets none if the router's floor moved as far.
@@ -100,10 +121,10 @@ ones and draws them is only tested, by reading back its figures, lists and drawi
   could account for. Nor is a queue, except through the lost probes that "spell" allows above.
 - Proved: a cause's time in the summary is the time that it's painted, with no moment counted twice. A
   chart's column has a cause exactly if one of its spells reaches into it.
-- Only tested: the floors' heights and where they step, the longer wait where the router's probes are
-  rarer, that a rise between spikes is found at all, how slow a router probe counts as for the Wireless
-  label, and how far a spell runs between probes. Wi-Fi trouble that the router's probes miss can't be
-  seen, so by rare chance it passes for a rise.
+- Only tested: the floors' heights and where they step, the allowance for the Wi-Fi's scatter, the longer
+  rows under worse Wi-Fi or rarer router probes, that a rise near spikes is found at all, how slow a router
+  probe counts as for the Wireless label, and how far a spell runs between probes. Wi-Fi trouble that the
+  router's probes miss can't be seen, so by rare chance it passes for a rise.
 
 **Lost probes are counted exactly, and never averaged in as zero.**
 - Proved: a file that opens has as many probes in each column as it has cells that aren't empty, and as

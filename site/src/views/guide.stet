@@ -54,8 +54,9 @@ pub view Guide(on.close, children: view()) {
     <h2>"Keys"</h2>
     children()
     <p>
-      "On the charts, the arrow keys move through time, and comma and period move the readout. On a "
-      "plot of delay against speed, the arrows choose a speed, and Enter goes to the worst delay from there up."
+      "On the charts, the arrow keys move through time, and comma and period move the readout. "
+      "On a plot of delay against speed, the arrows choose a speed, and Enter goes to the worst "
+      "delay from there up."
     </p>
   </dialog.Dialog>
 }
