@@ -150,9 +150,7 @@ pub view TimeAxis() {
   <div class="lane" aria-hidden="true">
     <div class="plot axis">
       for at in time_ticks(viewport.visible) {
-        <span style.left="{percent_at(viewport.visible, at)}%">
-          {tick_label(at, step)}
-        </span>
+        <span style.left="{percent_at(viewport.visible, at)}%">{tick_label(at, step)}</span>
       }
     </div>
   </div>
