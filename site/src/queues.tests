@@ -1,11 +1,12 @@
 // Whole recordings of a tester looking for a full queue, and all that the page says of them.
 import test_tabs { BrowserTab, css }
 import ./bench { open_with, travel }
-import ./rules/fixtures { Tick, calm, hold, with_spikes }
+import ./rules/fixtures { Tick, calm, hold, with_drops, with_spikes }
 
 with test_tabs
 
 const slow_upload = hold(120, Tick { up: 20, beyond: 270 })
+const climb = [70, 120, 170, 220].map(beyond => Tick { up: 20, beyond }) + slow_upload[4..]
 const managed_upload = hold(240, Tick { up: 20, beyond: 22 })
 const slow_download = hold(120, Tick { down: 200, up: 4, beyond: 110 })
 
@@ -75,8 +76,64 @@ test "brief Wi-Fi spikes don't hide a queue" {
 }
 
 test "brief Wi-Fi spikes don't shrink a ramp" {
-  climb = [70, 120, 170, 220].map(beyond => Tick { up: 20, beyond })
-  tab = open_with(with_spikes(amid_calm([climb + slow_upload[4..]])))
+  tab = open_with(with_spikes(amid_calm([climb])))
   expect episodes(tab) == ["00:00:07", "Wireless", "Upload queue"]
   expect measurement(tab, "upload")[..3] == ["625 kB", "250 ms × 20.0 Mbit/s", "50.0 ms/s"]
+}
+
+// The losses of the whole recording, beyond the router and then at it.
+fn losses(tab: BrowserTab) -> List<Text> { tab.texts(css(".losses .lane-title")) }
+
+// The summary's time for each cause, from Wireless to Route change.
+fn times(tab: BrowserTab) -> List<Text> { tab.texts(css(".total span")) }
+
+test "one lost router probe doesn't hide a ramp" {
+  var ticks = amid_calm([climb])
+  ticks[602].router = none
+  tab = open_with(ticks)
+  expect episodes(tab) == ["00:10:00", "Upload queue"]
+  expect times(tab) == ["none", "2 min", "none", "none", "none"]
+  expect measurement(tab, "upload")[..3] == ["625 kB", "250 ms × 20.0 Mbit/s", "50.0 ms/s"]
+}
+
+test "nor does a router that drops one probe in fifteen" {
+  tab = open_with(with_drops(amid_calm([climb])))
+  expect episodes(tab) == ["00:00:07", "Wireless", "Upload queue"]
+  expect losses(tab) == ["0 of 1,320 lost", "88 of 1,320 lost"]
+  expect times(tab)[1..] == ["2 min", "none", "none", "none"]
+  expect measurement(tab, "upload")[..3] == ["625 kB", "250 ms × 20.0 Mbit/s", "50.0 ms/s"]
+}
+
+test "Wi-Fi that drops both probes now and then doesn't hide a queue" {
+  dropped = with_drops(amid_calm([slow_download]))
+  tab = open_with(dropped.map(it => if it.router is none {
+    Tick { ..it, beyond: none }
+  } else {
+    it
+  }))
+
+  expect episodes(tab) == ["00:00:07", "Wireless", "Download queue"]
+  expect losses(tab) == ["88 of 1,320 lost", "88 of 1,320 lost"]
+  expect tab.texts(css(".knee h2"))[1]
+    == "Download delay starts climbing between 0.0 Mbit/s and 200 Mbit/s"
+  expect measurement(tab, "download")[..2] == ["2.25 MB", "90.0 ms × 200 Mbit/s"]
+}
+
+test "a few lost router probes don't hide an outage, whose time leaves out their own seconds" {
+  tab = open_with(with_drops(amid_calm([hold(120, Tick { beyond: none })])))
+  expect episodes(tab) == ["00:00:07", "Wireless", "Farther out"]
+  expect losses(tab) == ["120 of 1,320 lost", "88 of 1,320 lost"]
+  expect times(tab)[1..] == ["none", "none", "1 min 52 s", "none"]
+}
+
+test "a router that answers nothing vouches for nothing" {
+  tab = open_with(amid_calm([climb]).map(tick => Tick { ..tick, router: none }))
+  expect episodes(tab) == ["00:00:00", "Wireless"]
+  expect tab.is_visible("This recording has no ramp to measure.")
+}
+
+test "a minute without Wi-Fi in an upload is no queue" {
+  (fast, cut_off) = (Tick { up: 20 }, Tick { up: 20, router: none, beyond: none })
+  tab = open_with(amid_calm([hold(30, fast) + hold(60, cut_off) + hold(30, fast)]))
+  expect episodes(tab) == ["00:10:30", "Wireless"]
 }

@@ -37,6 +37,13 @@ pub fn with_spikes(take ticks: List<Tick>) -> List<Tick> {
   spiked
 }
 
+// The router drops its probe at seconds 7, 22, 37 and so on.
+pub fn with_drops(take ticks: List<Tick>) -> List<Tick> {
+  var dropped = ticks
+  for i in 7..dropped.size by 15 { dropped[i].router = none }
+  dropped
+}
+
 pub fn record(ticks: [Tick]) -> Recording { Recording(entries(ticks)) }
 
 pub fn entries(ticks: [Tick]) -> Entries {
