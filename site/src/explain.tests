@@ -52,6 +52,14 @@ test "a step is a new route only if it's twice the Wi-Fi's scatter" {
   expect step == 18 or doubt(episode).contains("scattered by 9.0 ms")
 }
 
+test "a lost router probe is the reason for doubt only if it hid the rise" {
+  (seconds, start) = each((60, "The traffic wasn't recorded"), (9, "Probes to the router"))
+  var ticks = calm(400) + hold(seconds, Tick { beyond: 270, up: none }) + calm(100)
+  ticks[404].router = none
+  survey = Survey(record(ticks))
+  expect doubt(survey.findings(survey.usual_criteria()).episodes[0]).starts_with(start)
+}
+
 type Gap = Int where 4 <= it <= 25
 
 test "a rise in a gap of the traffic's record says so, at any pace" (

@@ -100,6 +100,36 @@ test "nor does a spike that only the router's probe met" {
   expect ramp_in(ticks) is some(ramp) and ramp.line.slope == 20_000 and ramp.depth == 200_000
 }
 
+test "nor do up to five lost router probes in a row, wherever they fall" {
+  (from, count, is_beyond_lost) = (each(0..20), each(1, 2, 5), each(false, true))
+  var ticks = calm(6) + filling() + hold(30, full)
+  for edit tick in ticks[from..from + count] {
+    tick.router = none
+    if is_beyond_lost { tick.beyond = none }
+  }
+
+  ramp = ramp_in(ticks) else panic("there's a ramp")
+  expect (ramp.bytes(), ramp.line.slope, ramp.is_full) == (200_000, 20_000, true)
+}
+
+test "nor does a lost router probe that many probes beyond it went with" {
+  climb = List.filled_by(100, i => Tick { ..full, beyond: 22 + 2 * i })
+  var made = entries(calm(600) + climb + hold(300, full))
+  made.router.retain(it => it.at % (10 * second) == 0)
+  made.router[each(58..73)].round_trip = none
+  survey = Survey(Recording(sped_up(made, 10)))
+  ramp = find_ramp(survey.readings, survey.recording.upload, :upload, criteria)
+  expect ramp is some(it) and (it.bytes(), it.line.slope) == (200_000, 20_000)
+}
+
+test "nor does a lost router probe next to a late one" {
+  var ticks = filling() + hold(10, full)
+  (lost, late) = each((4, 5), (5, 4))
+  ticks[lost].router = none
+  ticks[late].router = 122
+  expect ramp_in(ticks) is some(ramp) and ramp.line.slope == 20_000 and ramp.depth == 200_000
+}
+
 test "a ramp that's still climbing when the recording ends keeps its last probe" {
   expect ramp_in(filling())?.depth == 200_000
 }

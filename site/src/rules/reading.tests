@@ -1,4 +1,4 @@
-import ./fixtures { Tick, calm, entries, hold, record, with_spikes }
+import ./fixtures { Tick, calm, entries, hold, record, with_drops, with_spikes }
 import ./floor { find_floor }
 
 fn readings_of(made: Recording) -> List<Reading> { take_readings(made, find_floor(made)) }
@@ -83,6 +83,40 @@ test "losses are placed between spikes only if they last" {
 
 test "nothing is placed past a router that lost a probe" {
   expect past_router_at(31, calm(30) + [Tick { router: none }, Tick { beyond: 120 }]) is none
+}
+
+test "a rise is seen between lost router probes once it has lasted for ten probes" {
+  (count, past) = each((10, some(90_000)), (9, none))
+  ticks = with_drops(calm(40) + hold(count, Tick { beyond: 110 }) + calm(30))
+  expect past_router_at(40, ticks) == past
+}
+
+test "and so are losses" {
+  (count, local) = each((10, some(0)), (9, none))
+  ticks = with_drops(calm(40) + hold(count, Tick { beyond: none }) + calm(30))
+  expect readings_of(record(ticks))[45].router_rise == local
+}
+
+test "so is a rise that only a lowered threshold counts" {
+  ticks = with_drops(calm(40) + List.filled_by(30, i => Tick { beyond: 28 + i % 2 * 8 }) + calm(30))
+  expect [50, 51].map(at => past_router_at(at, ticks)) == [8000, 8000]
+}
+
+test "a probe whose own router probe was lost isn't placed, however long its rise lasts" {
+  ticks = with_drops(calm(40) + hold(30, Tick { beyond: 110 }) + calm(30))
+  expect [51, 52, 53].map(at => past_router_at(at, ticks)) == [90_000, none, 90_000]
+}
+
+test "lost and late spikes count together toward a quarter of the 21, and of the 61" {
+  (from, count, past) =
+    each((51, 4, some(90_000)), (51, 5, none), (61, 14, some(90_000)), (61, 15, none))
+  var ticks = calm(40) + hold(50, Tick { beyond: 110 })
+  ticks[49].router = none
+  for i in 0..count {
+    ticks[from + i].router = if i % 2 == 0 { 122 } else { none }
+  }
+
+  expect past_router_at(50, ticks) == past
 }
 
 test "nothing is placed past a router that wasn't being probed" {

@@ -122,6 +122,67 @@ test "Wi-Fi spikes neither hide the provider's trouble nor pass for it" (
   expect labels(survey).has(:farther_out) == (rise is not none)
 }
 
+type Mishap = router_lost | both_lost | both_late
+
+// Runs of spikes of any kind, up to as dense as brief ones can be.
+data Runs { length: Length, slack: Slack, phase: u8, mishaps: [Mishap; 3] }
+type Length = Int where 1 <= it <= 5
+type Slack = Int where 0 <= it <= 20
+
+fn Runs.over(self, ticks: [Tick]) -> List<Tick> {
+  period = [5, 10, 19, 20, 21][@length - 1] + @slack
+  List.filled_by(ticks.size, i => {
+    tick = ticks[i]
+    if (i + @phase) % period >= @length { return tick }
+    match @mishaps[i % 3] {
+      :router_lost => Tick { ..tick, router: none }
+      :both_lost => Tick { ..tick, router: none, beyond: none }
+      :both_late => Tick { ..tick, router: 122, beyond: tick.beyond.map(ms => ms + 120) }
+    }
+  })
+}
+
+// Spikes that are far enough apart are only blips, so they needn't earn a label.
+fn labels_past_router(survey: Survey) -> List<Cause> {
+  found = labels(survey)
+  Cause.all.filter(cause => cause != :wireless and found.has(cause))
+}
+
+test "brief spikes, lost or late, leave a queue its label, its time, its knee and its size" (
+  load: Load,
+  depth: Depth,
+  runs: Runs,
+) {
+  slow = hold(load.seconds, sending(load.direction, load.speed, depth))
+  survey = Survey(record(runs.over(calm(400) + slow + calm(100))))
+  queue = queue_cause(load.direction)
+  expect labels_past_router(survey) == [queue]
+
+  // A run at either end of the rise hides that end.
+  seconds = survey.findings(survey.usual_criteria()).time_under(queue) / 1000
+  expect load.seconds - 2 * runs.length <= seconds <= load.seconds
+  expect survey.curves.get(load.direction).knee?.speed == load.speed * 1000
+  expect holds_about(survey, load, depth)
+}
+
+test "nor do they hide a queue that only the knee can find" (runs: Runs) {
+  sweep = List.filled_by(200, i => Tick { up: 1 + i / 10, beyond: if i < 170 { 20 } else { 270 } })
+  survey = Survey(record(runs.over(calm(400) + sweep + calm(100))))
+  expect labels_past_router(survey) == [:upload_queue]
+}
+
+// With no rise, the trouble is an outage.
+test "nor the provider's trouble, which they never pass for either" (
+  rise: Depth?,
+  seconds: Length,
+  runs: Runs,
+) {
+  trouble = hold(10 * seconds, Tick { beyond: rise.map(ms => 20 + ms) })
+  expect labels_past_router(Survey(record(runs.over(calm(400) + trouble + calm(100)))))
+    == [:farther_out]
+  expect labels_past_router(Survey(record(runs.over(calm(500))))).is_empty()
+}
+
 // Each second's traffic is usually a few dozen kilobits, and now and then some hundreds.
 test "the provider's trouble on an idle line is no queue, however its chatter falls" {
   var rng = random.new(each(1..=12))
