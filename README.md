@@ -56,17 +56,19 @@ The spec doesn't settle these. Each says what the page does now.
   20 seconds (or two probes' time, if that's longer). Trouble that fewer than three probes of one kind
   meet is only counted, as a blip.
 - Delay is **past the router** only after the worst rise among the 21 router probes around it is taken
-  off. If one of those was lost, or none was within 5 seconds, nothing is placed past the router. Where
-  several share its time, as when times are whole seconds, all of those count, with ten more on each side.
-  If over 200 share it, nothing is placed past the router.
+  off. If none was within 5 seconds, nothing is placed past the router, nor if one was lost, except between
+  brief spikes. Where several share its time, as when times are whole seconds, all of those count, with ten
+  more on each side. If over 200 share it, nothing is placed past the router.
 - A Wi-Fi **spike** is a router probe that's lost, or 15 ms late or more. Spikes are **brief** if they're at
   most a quarter of those 21 probes, and of the 61 around them. With one among the 61, a probe counts only
   as high as five in a row reached, or ten if over a quarter of the 61 are spikes. In that case, or with one
   among the 21, the row is longer where the router's probes are rarer.
-- Brief spikes aren't taken off a rise that lasts for ten slow or lost probes in a row, and through ten of
-  the router's. (If that would take over 2,000 probes, no rise has lasted.) A probe's own spike is still
-  taken off it. So a shorter rise, or one under worse Wi-Fi, can be hidden or measured too small. And three
-  spikes in a row that the router's probes miss make a queue measure too large.
+- Brief spikes, late or lost, don't hide a rise that **lasts** for ten slow or lost probes in a row, and
+  through ten of the router's. (If that would take over 2,000 probes, no rise has lasted.) A probe's own
+  spike is still taken off it, and if its own router probe was lost, it isn't placed at all. Such a probe
+  doesn't break a ramp, or the five in a row that Farther out needs. Every spike still counts toward Wireless.
+- Between brief spikes that are lost, calm probes are placed too, since ramps and knees start from them.
+  That means those under 15 ms above the floor, or above what ten in a row reached.
 - A **transfer** is 3 seconds or more in which one direction runs at twice or more the speed on either
   side, with no stall over 4 seconds. A trickle isn't one: that's up to 0.5 Mbit/s, or a hundredth of that
   direction's top speed if that's more. Nor are acknowledgments, meaning anything under a fifteenth of
@@ -105,12 +107,13 @@ ones and draws them is only tested, by reading back its figures, lists and drawi
 **A rise already present at the router is never blamed on the provider.**
 - Proved, from a recording's probes to its final readings: each probe is measured from the floors of its
   own time, and held against the router probes described above. The worst rise among those is taken off
-  it, and just that much if there's no spike among the 61. The router vouches for a probe exactly when
-  the rule above says so.
-- Proved: brief spikes are the one exception. They're overlooked only if they're at most a quarter of the
-  21 and of the 61, and never one that was sent at the same time, or the nearest of the 21. The delay that
-  this uncovers is no higher than ten probes in a row reached, or than three did if ten were 15 ms up. A
-  loss is uncovered only among ten in a row that were lost or 15 ms up.
+  it, and just that much if there's no spike among the 61. If none of the 21 was lost, the router vouches
+  for a probe exactly when the rule above says so.
+- Proved: brief spikes are the one exception, with the same bounds on late and lost ones. They're overlooked
+  only if together they're at most a quarter of the 21 and of the 61, and never one that was sent at the
+  same time, or the nearest of the 21. The delay that this uncovers is no higher than ten probes in a row
+  reached, or than three did if ten were 15 ms up. A loss is uncovered only among ten in a row that were
+  lost or 15 ms up. Near a lost router probe, a probe is placed only if it's calm, or among ten like that.
 - Proved: with a spike among the 61, no slow probe is placed past the router on its own word. Apart from that
   exception, one that's 15 ms up counts no higher than five in a row reached, and a loss counts only among
   five in a row that were lost or 15 ms up.

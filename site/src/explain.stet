@@ -70,7 +70,9 @@ pub fn doubt(episode: Episode) -> Text {
 
 fn doubt_about_rise(rise: Rise, criteria: Criteria) -> Text {
   troubled = rise.readings.filter(reading => criteria.is_troubled(reading.rise))
-  if troubled.any(reading => reading.router_rise is none) {
+  is_blind = troubled.all(reading => reading.router_rise is none)
+    or troubled.any(reading => reading.router_rise is none and not reading.is_under_spike)
+  if is_blind {
     "Probes to the router were missing or lost, so the Wi-Fi can't be ruled in or out."
   } else if troubled.any(reading => reading.upload is none or reading.download is none) {
     "The traffic wasn't recorded, so a full queue can't be told from trouble farther out."

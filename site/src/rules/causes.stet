@@ -91,6 +91,14 @@ pub fn Criteria.points_farther_out(self, reading: Reading) -> Bool {
   is_troubled_past_router(reading, @threshold) and @is_idle(reading)
 }
 
+// Whether a brief spike of its own hides a probe's trouble. It neither adds to a streak nor ends
+// one.
+fn Criteria.is_masked(self, reading: Reading) -> Bool {
+  reading.is_under_spike
+    and @is_troubled(reading.rise)
+    and not is_troubled_past_router(reading, @threshold)
+}
+
 // Whether a cause mustn't be shown at work at this probe's time, whatever came on either side.
 pub fn Criteria.rules_out(self, cause: Cause, reading: Reading) -> Bool {
   claim result == not may_paint(cause, reading, self)
@@ -147,7 +155,10 @@ pub fn fits(cause: Cause, evidence: Evidence, criteria: Criteria) -> Bool {
 fn fits_rise(cause: Cause, rise: Rise, criteria: Criteria) -> Bool {
   claim if result and cause != :wireless { has_far_witnesses(rise, criteria) }
 
-  if cause == :farther_out { return has_streak(rise.readings, criteria) }
+  if cause == :farther_out {
+    return has_streak(rise.readings.filter(it => not criteria.is_masked(it)), criteria)
+  }
+
   witness_times(cause, rise, criteria).size >= least_witnesses
 }
 

@@ -15,7 +15,13 @@ pub spec fn is_fair(
   opaque
   0 <= i < beyond.size
     and is_reading_of(reading, beyond[i], floor)
-    and (reading.router_rise is not none) == can_vouch(router, reading.at, floor)
+    and if can_vouch(router, reading.at, floor) {
+      reading.router_rise is not none
+    } else {
+      reading.router_rise is none
+        or (is_in_earshot(router, reading.at, floor)
+          and is_calm_or_lasting(beyond, i, floor.beyond, reading.rise))
+    }
     and if (reading.router_rise, floor.router) is (some(local), some(lowest)) {
       near = neighbors(router, reading.at, 10)
       wide = neighbors(router, reading.at, 30)
@@ -52,11 +58,21 @@ pub spec fn neighbors(router: [Probe], at: Time, reach: Size) -> [Probe] {
   router[max(0, earlier - reach)..min(router.size, earlier + max(1, tied) + reach)]
 }
 
+spec fn is_in_earshot(router: [Probe], at: Time, floor: Plateau) -> Bool {
+  floor.router is not none and any it in neighbors(router, at, 10) { (it.at - at).abs() <= 5000 }
+}
+
+// Whether the router's probes vouch for a time, whatever the rise beyond it.
 pub spec fn can_vouch(router: [Probe], at: Time, floor: Plateau) -> Bool {
-  near = neighbors(router, at, 10)
-  floor.router is not none
-    and any it in near { (it.at - at).abs() <= 5000 }
-    and every it in near { it.round_trip is not none }
+  is_in_earshot(router, at, floor)
+    and every it in neighbors(router, at, 10) { it.round_trip is not none }
+}
+
+// Whether it's one of ten slow or lost probes in a row, or else is less than a spike's worth above
+// the floor, or above what ten in a row reached. A lost router probe hides any other.
+pub spec fn is_calm_or_lasting(beyond: [Probe], i: Int, floor: Micros, rise: Micros?) -> Bool {
+  holds(beyond, i, floor, 10, 15_000)
+    or (rise is some(far) and (far < 15_000 or holds(beyond, i, floor, 10, far - 14_999)))
 }
 
 // Whether it was lost, or was at least this far above a floor.
@@ -72,7 +88,7 @@ pub spec fn takes_off_all(near: [Probe], floor: Micros, local: Micros) -> Bool {
   every it in near { not is_above(it, floor, local + 1) }
 }
 
-// The probe that was sent nearest is never overlooked.
+// A spike is late or lost. The probe that was sent nearest is never overlooked.
 pub spec fn overlooks_only_spikes(near: [Probe], at: Time, floor: Micros, local: Micros) -> Bool {
   every it in near {
     not is_above(it, floor, local + 1)

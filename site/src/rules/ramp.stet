@@ -6,8 +6,9 @@ import ./reading { Reading, least_spike }
 import ./recording { Direction, Micros, Rate, Span, Time, second, usual_pace }
 import ./traffic { speed_at }
 
-// How long the wait past the router was, at a moment when the line was busy.
-pub data Sounding { at: Time, delay: Micros, speed: Int }
+// How long the wait past the router was, at a moment when the line was busy. It follows a loss if a
+// lost router probe hid the reading before it.
+pub data Sounding { at: Time, delay: Micros, speed: Int, follows_loss: Bool }
 
 pub data Ramp {
   direction: Direction,
@@ -77,15 +78,32 @@ fn busy_stretches(
       continue
     }
 
+    goes_on = goes_on_until is some(limit) and reading.at <= limit
+    if goes_on and reading.is_under_loss() { goes_on_until = reading.at + longest_gap }
     if is_false_dip(readings, i) { continue }
     (some(delay), some(load)) = (reading.past_router(), reading.load(direction)) else continue
-    if not (goes_on_until is some(limit) and reading.at <= limit) { found.push([]) }
     speed = draining_speed(rates, reading.at, load)
-    found[found.size - 1].push(Sounding { at: reading.at, delay, speed })
+    follows_loss = readings.get(i - 1) is some(before) and before.is_under_loss()
+    if not goes_on {
+      found.push(if follows_loss { stand_in(readings[..i], speed) } else { [] })
+    }
+
+    found[found.size - 1].push(Sounding { at: reading.at, delay, speed, follows_loss })
     goes_on_until = reading.at + longest_gap
   }
 
   found
+}
+
+// If lost router probes hid the start of a transfer, the reading before them stands in for it.
+fn stand_in(earlier: [Reading], speed: Int) -> List<Sounding> {
+  last = before_losses(earlier) else return []
+  delay = last.past_router() else return []
+  [Sounding { at: last.at, delay, speed, follows_loss: false }]
+}
+
+fn before_losses(readings: [Reading]) -> Reading? {
+  readings.last_where(it => not it.is_under_loss())
 }
 
 // The heaviest traffic near a probe is the top of its counter's wobble. So that only stands in at a
@@ -99,7 +117,7 @@ fn draining_speed(rates: [Rate], at: Time, heaviest: Int) -> Int {
 fn is_false_dip(readings: [Reading], i: Int) -> Bool {
   some([before, dip, after]) = readings.slice(i - 1, i + 2) else return false
   (dip.router_rise else 0) >= least_spike + max(before.router_rise else 0, after.router_rise else 0)
-    and (dip.past_router() else 0) < (before.past_router() else 0)
+    and (dip.past_router() else 0) < (before_losses(readings[..i])?.past_router() else 0)
 }
 
 // Takes the median of each three neighbors, which removes a lone spike and leaves a ramp as it is.
@@ -144,9 +162,13 @@ fn measure(
   foot = try delays[..summit].find_last_where(delay => delay <= delays[0] + tenth)
   top = foot + end_of_climb(delays[foot..=summit], near_the_top, tenth)
 
+  // If a loss hid where the climb began or ended, the probe beyond that isn't on its line.
+  first = if soundings[foot + 1].follows_loss { foot + 1 } else { foot }
+  last = if soundings[top].follows_loss { top - 1 } else { top }
+
   // A probe that stands above both its neighbors met something else too.
   unspiked = List
-    .filled_by(top - foot + 1, i => foot + i)
+    .filled_by(max(0, last - first + 1), i => first + i)
     .filter(i => soundings[i].delay <= delays[i])
     .map(i => soundings[i])
 

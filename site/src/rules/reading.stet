@@ -54,6 +54,8 @@ pub data Reading {
   // The heaviest traffic, or none if it wasn't recorded.
   upload: Kbps?,
   download: Kbps?,
+  // Whether spikes were brief around it, and its own router probe was one of them.
+  is_under_spike: Bool = false,
 }
 
 pub Reading is Timed {
@@ -69,6 +71,9 @@ pub fn Reading.load(self, direction: Direction) -> Kbps? {
 
 // The part of the rise that the router can't account for.
 pub fn Reading.past_router(self) -> Micros? { max(0, (try @rise) - (try @router_rise)) }
+
+// Whether it can't be placed because its own router probe was lost, though spikes were brief.
+pub fn Reading.is_under_loss(self) -> Bool { @is_under_spike and @router_rise is none }
 
 pub fn rise_above(floor: Micros, probe: Probe) -> Micros? { max(0, (try probe.round_trip) - floor) }
 
@@ -89,6 +94,10 @@ fn worst_rise(router: [Probe], floor: Micros) -> Micros? {
   highest
 }
 
+fn is_watched(router: [Probe], at: Time) -> Bool {
+  router.any(near => (near.at - at).abs() <= router_reach)
+}
+
 // `router` holds the router's probes from around this one's time.
 pub fn take_reading(
   probe: Probe,
@@ -107,8 +116,7 @@ pub fn take_reading(
     }
   }
 
-  is_watched = router.any(near => (near.at - probe.at).abs() <= router_reach)
-  router_rise = if is_watched and floor.router is some(lowest) {
+  router_rise = if is_watched(router, probe.at) and floor.router is some(lowest) {
     worst_rise(router, lowest)
   } else {
     none
@@ -186,24 +194,27 @@ fn between_spikes(
   lasting: Micros,
   peak: Micros,
 ) -> Reading {
-  proved require every near in router { near.round_trip is not none }
-  claim identical(result, Reading { ..reading, router_rise: result.router_rise })
+  claim identical(result, Reading {
+    ..reading,
+    router_rise: result.router_rise,
+    is_under_spike: result.is_under_spike,
+  })
 
   // Only spikes are overlooked, only if they're few, and never the probe that was sent nearest.
   claim if result.router_rise != reading.router_rise {
-    4 * router.count(near => is_spike(near, floor)) <= router.size and every near in router {
-      near.round_trip is some(time)
-        and result.router_rise is some(local)
-        and (time - floor <= local
-          or (time - floor >= least_spike and any other in router {
-            (other.at - reading.at).abs() < (near.at - reading.at).abs()
-          }))
-    }
+    4 * spike_count(router, floor) <= router.size
+      and result.router_rise is some(local)
+      and overlooks_only_spikes(router, reading.at, floor, local)
   }
 
   // What that uncovers is no more than what lasted, unless a spike's worth of it lasted.
   claim if result.past_router() is some(past) and result.past_router() != reading.past_router() {
     past <= max(0, lasting) or (lasting >= least_spike and past <= max(0, peak))
+  }
+
+  // A lost spike still hides a spike's worth of rise that didn't last.
+  claim if reading.router_rise is none and result.router_rise is not none {
+    lasting >= least_spike or (reading.rise is some(rise) and rise - lasting < least_spike)
   }
 
   // A loss is placed past the router only if a spike's worth of trouble lasted.
@@ -215,15 +226,23 @@ fn between_spikes(
   closest = router.map(near => (near.at - reading.at).abs()).min() else return reading
   prompt = router.filter(near => not is_spike(near, floor))
   own = router.filter(near => (near.at - reading.at).abs() == closest)
-  (some(worst), some(prompt_rise), some(own_rise)) =
-    (reading.router_rise, worst_rise(prompt, floor), worst_rise(own, floor)) else return reading
+  marked = Reading { ..reading, is_under_spike: own.any(near => is_spike(near, floor)) }
+  (some(prompt_rise), some(own_rise)) =
+    (worst_rise(prompt, floor), worst_rise(own, floor)) else return marked
 
   is_lasting = lasting - prompt_rise >= least_spike
-  if reading.rise is none and not is_lasting { return reading }
+  if reading.rise is none and not is_lasting { return marked }
   level = if is_lasting { peak } else { lasting }
   above_level = if reading.rise is some(rise) { max(0, rise - level) } else { 0 }
   local = max(own_rise, prompt_rise + above_level)
-  Reading { ..reading, router_rise: if is_lasting { local } else { min(worst, local) } }
+  if is_lasting { return Reading { ..marked, router_rise: local } }
+  if reading.router_rise is some(worst) {
+    return Reading { ..marked, router_rise: min(worst, local) }
+  }
+
+  // A lost spike has no height to take off, so a rise that didn't last stays unplaced. A calm probe
+  // is placed, since ramps and knees are measured from those.
+  if above_level < least_spike { Reading { ..marked, router_rise: local } } else { marked }
 }
 
 fn has_brief_spikes(router: [Probe], floor: Micros) -> Bool {
@@ -304,41 +323,44 @@ fn read_probe(
   reading = take_reading(probe, plateau, router, upload.heaviest(at), download.heaviest(at))
   prove is_reading_of(reading, probe, plateau)
   prove (reading.router_rise is not none) == can_vouch(recording.router, at, plateau)
-  (some(worst), some(lowest)) = (reading.router_rise, plateau.router) else return reading
-  prove worst >= 0 and takes_off_all(router, lowest, worst)
-  prove worst == 0 or any it in router { is_above(it, lowest, worst) }
-  if max(worst, rises[i]) < least_spike { return reading }
+  lowest = plateau.router else return reading
+  if not is_watched(router, at) { return reading }
+  if reading.router_rise is some(worst) {
+    prove worst >= 0 and takes_off_all(router, lowest, worst)
+    prove worst == 0 or any it in router { is_above(it, lowest, worst) }
+    if max(worst, rises[i]) < least_spike { return reading }
+  }
+
   wide = router_around(recording.router, at, spike_neighbors)
   if not wide.any(it => is_spike(it, lowest)) { return reading }
-
   is_brief = has_brief_spikes(wide, lowest)
+  if reading.router_rise is none and not is_brief { return reading }
+
   row = lasting_row(recording.beyond, router)
-  held_row = telling_row(row, is_brief, worst)
-  held = level_held(rises, i, held_row)
-  wary = amid_spikes(reading, worst, held)
   spec beyond = recording.beyond
-  spec blamed = wary.router_rise else 0
-  proof level_holds(beyond, first, rises, plateau, i, held_row, held, 5)
-  prove is_no_stray(beyond, first + i, plateau.beyond, reading.rise, blamed)
-  prove blamed >= worst and takes_off_all(router, lowest, blamed)
-  if not is_brief { return wary }
+  var wary = reading
+  if reading.router_rise is some(worst) {
+    held_row = telling_row(row, is_brief, worst)
+    held = level_held(rises, i, held_row)
+    wary = amid_spikes(reading, worst, held)
+    spec blamed = wary.router_rise else 0
+    proof level_holds(beyond, first, rises, plateau, i, held_row, held, 5)
+    prove is_no_stray(beyond, first + i, plateau.beyond, reading.rise, blamed)
+    prove blamed >= worst and takes_off_all(router, lowest, blamed)
+    if not is_brief { return wary }
+  }
 
   peak_row = row * peak_probes / lasting_probes
   (lasting, peak) = (level_held(rises, i, row), level_held(rises, i, peak_row))
   second_look = between_spikes(wary, router, lowest, lasting, peak)
   spec local = second_look.router_rise else 0
-  prove second_look.router_rise is not none and local >= 0
+  spec is_changed = second_look.router_rise != wary.router_rise
   prove is_reading_of(second_look, probe, plateau)
-  prove if local < blamed { 4 * spike_count(router, lowest) <= router.size }
-  prove if local < blamed { overlooks_only_spikes(router, at, lowest, local) }
-  prove if local >= blamed { takes_off_all(router, lowest, local) }
   proof level_holds(beyond, first, rises, plateau, i, row, lasting, 10)
   proof level_holds(beyond, first, rises, plateau, i, peak_row, peak, 3)
-  prove if local < blamed {
+  prove if is_changed {
     has_lasted(beyond, first + i, plateau.beyond, reading.rise, local)
   }
-
-  prove is_no_stray(beyond, first + i, plateau.beyond, reading.rise, local)
 
   second_look
 }
