@@ -52,6 +52,24 @@ test "a step is a new route only if it's twice the Wi-Fi's scatter" {
   expect step == 18 or doubt(episode).contains("scattered by 9.0 ms")
 }
 
+test "a step with no traffic says so, along with any doubt about the Wi-Fi" {
+  (router, scatter, has_other_doubt) =
+    each<(Int?, Int, Bool)>((2, 0, false), (2, 9, true), (none, 0, true))
+  scattered = List.filled_by(600, i => Tick {
+    router: router.map(ms => ms + i % 2 * scatter),
+    beyond: 20 + i % 2 * scatter,
+    down: none,
+  })
+
+  higher = scattered.map(tick => Tick { ..tick, beyond: tick.beyond.map(ms => ms + 10) })
+  survey = Survey(record(scattered + higher))
+  episode = survey.findings(survey.usual_criteria()).episodes.first_where(it => it.is_shift())
+    else panic("the floor steps")
+  expect labels(episode) == ["Can't tell"]
+  expect doubt(episode).starts_with("The traffic wasn't recorded")
+  expect doubt(episode).contains("Wi-Fi") == has_other_doubt
+}
+
 test "a lost router probe is the reason for doubt only if it hid the rise" {
   (seconds, start) = each((60, "The traffic wasn't recorded"), (9, "Probes to the router"))
   var ticks = calm(400) + hold(seconds, Tick { beyond: 270, up: none }) + calm(100)

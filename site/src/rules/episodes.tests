@@ -1,5 +1,5 @@
 import random
-import ./fixtures { Tick, calm, entries, hold, record, sped_up }
+import ./fixtures { Tick, calm, entries, hold, paused, record, sped_up }
 import ./recording { Entries, RoundTrip }
 import ./survey { Survey }
 
@@ -126,6 +126,41 @@ test "a floor that rises at the router too is wireless, on the way up and on the
   expect episodes_in(calm(607) + moved + calm(600))
     == [(607, 30, [:wireless]), (1207, -30, [:wireless])]
   expect episodes_in(calm(607) + hold(600, Tick { beyond: 50 })) == [(607, 30, [:route_change])]
+}
+
+const detour = Tick { beyond: 50 }
+
+// Some seconds in which one direction's traffic wasn't recorded.
+data Hole { from: HoleStart, length: HoleLength }
+type HoleStart = Int where 300 <= it <= 1400
+type HoleLength = Int where 3 <= it <= 450
+
+test "a step is a new route just if both ways were recorded for most of its higher five minutes" (
+  up: Hole,
+  down: Hole,
+) {
+  var ticks = calm(600) + hold(800, detour) + calm(600)
+  for edit tick in ticks[up.from..up.from + up.length] { tick.up = none }
+  for edit tick in ticks[down.from..down.from + down.length] { tick.down = none }
+  is_recorded = ticks.map(tick => tick.up is not none and tick.down is not none)
+  expect episodes_in(ticks).map(it => it.2.has(:route_change))
+    == [600, 1100].map(from => is_recorded[from..from + 300].count(it => it) > 150)
+}
+
+test "just half of them isn't most, on the way up or down" {
+  (seconds, is_route) = each((151, true), (150, false))
+  (recorded, unrecorded) = (hold(seconds, detour), hold(400, Tick { ..detour, up: none }))
+  expect episodes_in(calm(600) + recorded + unrecorded + recorded + calm(600))
+      .map(it => it.2.has(:route_change))
+    == [is_route, is_route]
+}
+
+test "a pause isn't recorded traffic, but the time between a slow log's entries is" {
+  made = entries(calm(600) + hold(600, detour))
+  expect labels_in(paused(made, 660, 200)) == []
+  var slow = made
+  slow.upload.retain(it => it.at % (30 * second) == 0)
+  expect labels_in(slow) == [:route_change]
 }
 
 test "a floor that only seems to move, since no probe was lucky for a while, isn't a new route" {

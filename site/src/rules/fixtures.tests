@@ -72,3 +72,14 @@ pub fn sped_up(take slow: Entries, per_second: Int, resolution: Int = 1) -> Entr
   for edit it in made.download { it.at = it.at / per_second / resolution * resolution }
   made
 }
+
+// The recording stops just before one of its seconds, and goes on so many seconds later.
+pub fn paused(take unbroken: Entries, from: Int, seconds: Int) -> Entries {
+  var made = unbroken
+  (start, length) = (from * second, seconds * second)
+  for edit it in made.router { if it.at >= start { it.at += length } }
+  for edit it in made.beyond { if it.at >= start { it.at += length } }
+  for edit it in made.upload { if it.at >= start { it.at += length } }
+  for edit it in made.download { if it.at >= start { it.at += length } }
+  made
+}
