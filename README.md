@@ -51,7 +51,9 @@ The spec doesn't settle these. Each says what the page does now.
   level has to differ by 4 ms and hold steady for 5 minutes. If the router was probed only during a rise,
   that rise is taken off the router's floor.
 - A step is a **Route change** only if what's left after the router's own step is twice the Wi-Fi's scatter,
-  which is how far the median router probe was above its floor on the higher side.
+  which is how far the median router probe was above its floor on the higher side. Traffic also has to be
+  recorded both ways for most of the 5 minutes on that side. Without that it's still a step, and still
+  Wireless if the router's floor moved.
 - An **episode** is a step in the floor, or probes that are lost or 15 ms above it, with no lull over
   20 seconds (or two probes' time, if that's longer). Trouble that fewer than three probes of one kind
   meet is only counted, as a blip.

@@ -62,10 +62,29 @@ fn reason_for_shift(shift: Shift, cause: Cause) -> Text {
 pub fn doubt(episode: Episode) -> Text {
   match episode.evidence {
     :rise(rise) => doubt_about_rise(rise, episode.criteria)
-    :shift(shift) if shift.at_router is none =>
-      "The router wasn't heard on both sides of the step, so the Wi-Fi can't be ruled in or out."
-    :shift(shift) => "The router's own probes were scattered by {words.delay(shift.scatter)}, so the step may be the Wi-Fi's."
+    :shift(shift) => doubts_about_shift(shift).join(" ")
   }
+}
+
+fn doubts_about_shift(shift: Shift) -> List<Text> {
+  var doubts = List<Text>()
+  if not shift.has_traffic {
+    doubts.push(
+      "The traffic wasn't recorded throughout. It's missing for half or more of the five minutes on the higher side, so a full queue can't be told from a new route."
+    )
+  }
+
+  if shift.at_router is none {
+    doubts.push(
+      "The router wasn't heard on both sides of the step, so the Wi-Fi can't be ruled in or out."
+    )
+  } else if not shift.is_past_router() {
+    doubts.push(
+      "The router's own probes were scattered by {words.delay(shift.scatter)}, so the step may be the Wi-Fi's."
+    )
+  }
+
+  doubts
 }
 
 fn doubt_about_rise(rise: Rise, criteria: Criteria) -> Text {

@@ -138,8 +138,15 @@ pub spec fn Rise.is_during(self, span: Span) -> Bool {
 
 // A step in the floor. `at_router` is how far the router's own delay moved the same way, and is
 // none if the router wasn't heard on both sides of the step. `scatter` is how far the typical
-// router probe was above its floor, on the higher side.
-pub data Shift { before: Micros, after: Micros, at_router: Micros?, scatter: Micros = 0 }
+// router probe was above its floor, on the higher side. `has_traffic` is whether traffic was
+// recorded both ways for most of the five minutes on that side.
+pub data Shift {
+  before: Micros,
+  after: Micros,
+  at_router: Micros?,
+  scatter: Micros = 0,
+  has_traffic: Bool,
+}
 
 pub fn Shift.size(self) -> Micros { (@after - @before).abs() }
 
@@ -194,16 +201,20 @@ fn has_streak(readings: [Reading], criteria: Criteria) -> Bool {
   false
 }
 
-// Both floors are estimates. So the larger the router's step is, the more has to be left over
-// before the route is blamed as well. And the Wi-Fi's scatter can lift a floor by bad luck alone.
+// Without a record of the traffic, the higher level could be a full queue.
 fn fits_shift(cause: Cause, shift: Shift) -> Bool {
-  at_router = shift.at_router else return false
   match cause {
-    :wireless => at_router >= least_step / 2
-    :route_change =>
-      shift.size() - at_router >= max(max(least_step, at_router) / 2, 2 * shift.scatter)
+    :wireless => shift.at_router is some(near) and near >= least_step / 2
+    :route_change => shift.has_traffic and shift.is_past_router()
     else => false
   }
+}
+
+// Both floors are estimates. So the larger the router's step is, the more has to be left over
+// before the route is blamed as well. And the Wi-Fi's scatter can lift a floor by bad luck alone.
+pub fn Shift.is_past_router(self) -> Bool {
+  near = @at_router else return false
+  @size() - near >= max(max(least_step, near) / 2, 2 * @scatter)
 }
 
 // Whether all of the trouble could have been between the laptop and the router, as far as the

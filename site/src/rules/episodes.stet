@@ -6,7 +6,7 @@ import ./causes {
 import ./fair_spells {
   belongs_to, more_spells_show, paint_fairly, paint_labels_of, paint_once, time_painted,
 }
-import ./floor { Plateau, plateau_at }
+import ./floor { Plateau, least_stay, plateau_at }
 import ./quantiles { median, percentile }
 import ./reading { Reading, rise_above }
 import ./recording {
@@ -14,6 +14,7 @@ import ./recording {
   is_in_order, join_times, minute, second, usual_pace,
 }
 import ./spells { Spell, spells_of }
+import ./traffic { Peaks }
 
 // Trouble that comes back within this time is part of the same episode.
 const longest_lull = 20 * second
@@ -166,7 +167,7 @@ pub fn find_episodes(
     }
   }
 
-  episodes.append(steps_in(floor, recording.router, criteria))
+  episodes.append(steps_in(floor, recording, criteria))
   episodes.sort_by(episode => episode.start())
   Findings { episodes, spells, blips }
 }
@@ -182,18 +183,20 @@ fn rise_during(span: Span, recording: Recording, floor: [Plateau], readings: [Re
   Rise { readings: during(readings, span), router }
 }
 
-fn steps_in(floor: [Plateau], router: [Probe], criteria: Criteria) -> List<Episode> {
+fn steps_in(floor: [Plateau], recording: Recording, criteria: Criteria) -> List<Episode> {
   claim every episode in result {
     identical(episode.criteria, criteria)
       and episode.evidence is :shift(shift)
       and any i in 1..floor.size { is_step_between(shift, floor[i - 1], floor[i]) }
   }
 
+  traffic = [Peaks(recording.upload), Peaks(recording.download)]
   var steps = List<Episode>()
   for i in 1..floor.size {
     at = floor[i].span.from
     span = Span { from: at - step_margin, to: at + step_margin }
-    steps.push(Episode(span, :shift(measure_shift(router, floor[i - 1], floor[i])), criteria))
+    shift = measure_shift(recording.router, traffic, floor[i - 1], floor[i])
+    steps.push(Episode(span, :shift(shift), criteria))
   }
 
   steps
@@ -235,16 +238,28 @@ pub fn stretches(times: [Time], pace: Int) -> List<Span> {
   join_times(times, pace, max(longest_lull, 2 * pace))
 }
 
-fn measure_shift(router: [Probe], before: Plateau, after: Plateau) -> Shift {
+fn measure_shift(router: [Probe], traffic: [Peaks], before: Plateau, after: Plateau) -> Shift {
   claim is_step_between(result, before, after)
+
+  (higher, from) = if after.beyond > before.beyond {
+    (after, after.span.from)
+  } else {
+    (before, after.span.from - least_stay)
+  }
 
   Shift {
     before: before.beyond,
     after: after.beyond,
     at_router: router_step(router, before, after),
-    scatter: router_scatter(router, if after.beyond > before.beyond { after } else { before })
-      else 0,
+    scatter: router_scatter(router, higher) else 0,
+    has_traffic: is_mostly_recorded(traffic, Span { from, to: from + least_stay }),
   }
+}
+
+// Whether most of a span's seconds have a record of the traffic in every direction.
+fn is_mostly_recorded(traffic: [Peaks], span: Span) -> Bool {
+  seconds = List.filled_by(span.length() / second, i => span.from + i * second)
+  2 * seconds.count(at => traffic.all(it => it.heaviest(at) is not none)) > seconds.size
 }
 
 fn router_scatter(router: [Probe], plateau: Plateau) -> Micros? {

@@ -6,7 +6,7 @@ import ./transfers { Cover, Transfer }
 
 // A new level has to differ by this much, and to last this long, to count as a new floor.
 pub const least_step: Micros = 4000
-const least_stay = 5 * minute
+pub const least_stay = 5 * minute
 
 const probes_per_block = 20
 

@@ -15,7 +15,7 @@ table meaning(cause: Cause) -> Str {
   :upload_queue   => "The delay appeared past the router, while the upload was near its limit, or came and went with an upload."
   :download_queue => "The delay appeared past the router, while the download was near its limit, or came and went with a download."
   :farther_out    => "Five probes in a row were slow or lost past the router, and neither queue accounts for them."
-  :route_change   => "The floor moved by 4 ms or more for five minutes or more, and the router doesn't account for it."
+  :route_change   => "The floor moved by 4 ms or more, and the router doesn't account for it. Traffic was recorded both ways for most of the five minutes on the higher side, or else it could be a full queue."
 }
 
 // Its children are the list of keys.
