@@ -1,12 +1,14 @@
 // What the page tests share.
 import test_tabs { BrowserTab, css, open_tab, wait }
 import ./rules/fixtures { Tick, calm, filling, hold }
+import ./rules/recording { Span, second }
 
 fn cell(number: Int?, otherwise: Str) -> Text { "{number else return otherwise}" }
 
-fn as_log(ticks: [Tick]) -> Text {
+fn as_log(ticks: [Tick], pause: Span?) -> Text {
   var log = "time,router_ms,beyond_ms,up_mbps,down_mbps\n"
   for i, tick in ticks {
+    if pause is some(span) and span.has(i * second) { continue }
     log.add("{i},{cell(tick.router, "lost")},{cell(tick.beyond, "lost")},")
     log.add("{cell(tick.up, "")},{cell(tick.down, "")}\n")
   }
@@ -14,10 +16,10 @@ fn as_log(ticks: [Tick]) -> Text {
   log
 }
 
-// Opens the page, and drops a log of these seconds on it.
-pub fn open_with(ticks: [Tick]) -> BrowserTab {
+// Opens the page, and drops a log of these seconds on it. It has no rows for those in `pause`.
+pub fn open_with(ticks: [Tick], pause: Span? = none) -> BrowserTab {
   tab = open_tab("/")
-  tab.add_file("bench.csv", "text/csv", as_log(ticks).bytes)
+  tab.add_file("bench.csv", "text/csv", as_log(ticks, pause).bytes)
   tab.drop_files(css("h1"), ["bench.csv"])
   tab
 }
