@@ -1,4 +1,5 @@
-import ./fixtures { Tick, calm, entries, hold, record }
+import ./fixtures { Tick, calm, entries, hold, paused, record }
+import ./recording { Entries, second }
 
 // Each plateau's first second, and its floors beyond and at the router in milliseconds.
 fn steps(ticks: [Tick]) -> List<(Int, Int, Int?)> {
@@ -83,4 +84,49 @@ test "the floor steps where the route changed for good, whatever dips lie betwee
     + hold(stays[3], long)
   expect steps(calm(stays[0]) + detour + calm(stays[4]))
     == [(0, 20, 2), (stays[0], 24 + Int(height), 2), (stays[0] + detour.size, 20, 2)]
+}
+
+// Each plateau's floor, in milliseconds.
+fn levels(made: Entries) -> List<Int> { find_floor(Recording(made)).map(it => it.beyond / 1000) }
+
+const high = Tick { beyond: 90 }
+
+type Glimpse = Int where 5 <= it <= 150
+type Silence = Int where 3 <= it <= 900
+
+// The floor is found from blocks of 20 answers, so a stay is unsure by a block at each end.
+test "a level is a floor if it was seen for five minutes, whatever outages and pauses it spans" (
+  parts: [(Glimpse, Silence, Bool); 4],
+) {
+  var ticks = calm(600), pauses = List<(Int, Int)>()
+  for (seconds, silence, is_pause) in parts {
+    ticks.append(hold(seconds, high))
+    if is_pause {
+      pauses.push((ticks.size, silence))
+    } else {
+      ticks.append(hold(silence, Tick { beyond: none }))
+    }
+  }
+
+  var made = entries(ticks + calm(600))
+  for (from, seconds) in pauses.reversed() { made = paused(made, from, seconds) }
+  seen = parts.sum(it => Int(it.0))
+  expect seen >= 300 or levels(made) == [20]
+  expect seen < 340 or levels(made) == [20, 90, 20]
+}
+
+test "two missing or lost probes in a row still count toward a level, and three don't" {
+  (missed, is_floor) = each((2, true), (3, false))
+  gappy = List.filled_by(400, i => if i % 10 < missed { Tick { beyond: none } } else { high })
+  var made = entries(calm(600) + gappy + calm(600))
+  if each(true, false) { made.beyond.retain(it => it.round_trip is not none) }
+  expect levels(made).has(90) == is_floor
+}
+
+// A logger may send its probes a few at a time, and may change its pace.
+test "a log that probes every 30 seconds still finds its steps" {
+  (burst, slow_from) = each((1, 0), (3, 0), (10, 0), (1, 6000))
+  var made = entries(calm(7200) + hold(1200, high) + calm(1200))
+  made.beyond.retain(it => it.at < slow_from * second or it.at / second % 30 < burst)
+  expect levels(made) == [20, 90, 20]
 }
