@@ -48,8 +48,12 @@ The spec doesn't settle these. Each says what the page does now.
 ## How it decides
 
 - The **floor** comes from probes that met little traffic, and no transfer that lifted the delay. A new
-  level has to differ by 4 ms and hold steady for 5 minutes. If the router was probed only during a rise,
-  that rise is taken off the router's floor.
+  level has to differ by 4 ms and hold steady for 5 minutes, not counting outages and pauses. If the router
+  was probed only during a rise, that rise is taken off the router's floor.
+- For that, an **outage** is three or more probes in a row lost beyond the router. A **pause** is a wait
+  between two of that column's probes that's over 3 seconds, over three times the median of the six waits
+  around it, and over three times the wait that one in twenty of the whole log's reach. So a log that probes
+  every 30 seconds, singly or a few at a time, still finds its steps.
 - A step is a **Route change** only if what's left after the router's own step is twice the Wi-Fi's scatter,
   which is how far the median router probe was above its floor on the higher side. Traffic also has to be
   recorded both ways for most of the 5 minutes on that side. Without that it's still a step, and still

@@ -1,7 +1,10 @@
 // The floor is the delay that's left when nothing is waiting in a queue. It holds for hours, and
 // then steps to a new level when a route changes or the laptop is moved.
-import ./quantiles { median, steady_peak }
-import ./recording { Micros, Probe, Rate, Recording, Span, Time, answers, during, minute, nearest }
+import ./quantiles { median, percentile, steady_peak }
+import ./recording {
+  Micros, Probe, Rate, Recording, Span, Time, answers, beat_near, during, intervals,
+  longest_skip_beats, minute, nearest, second,
+}
 import ./transfers { Cover, Transfer }
 
 // A new level has to differ by this much, and to last this long, to count as a new floor.
@@ -9,6 +12,9 @@ pub const least_step: Micros = 4000
 pub const least_stay = 5 * minute
 
 const probes_per_block = 20
+
+// This many lost probes in a row are an outage.
+const outage_probes = 3
 
 // A stretch of time with one floor. `router` is none if the router never answered in it.
 pub data Plateau { span: Span, beyond: Micros, router: Micros? }
@@ -40,7 +46,8 @@ pub fn find_floor(recording: Recording, transfers: [Transfer] = []) -> List<Plat
 
   whole = recording.span()
   lowest = answers(recording.beyond).min() else return []
-  var levels = lasting_levels(steady_blocks(quiet_answers(recording, transfers), recording.router))
+  blocks = steady_blocks(quiet_answers(recording, transfers), recording.router)
+  var levels = lasting_levels(blocks, recording.beyond)
   if levels.is_empty() {
     levels.push(Level {
       span: whole,
@@ -147,8 +154,34 @@ fn lowest_with(router: [Probe], beyond: [Probe]) -> Micros? {
 }
 
 // Dropping a brief level can leave two alike side by side, so they're joined a second time.
-fn lasting_levels(blocks: [Level]) -> List<Level> {
-  join_alike(join_alike(blocks).filter(level => level.span.length() >= least_stay))
+fn lasting_levels(blocks: [Level], probes: [Probe]) -> List<Level> {
+  // A logger that sends its probes a few at a time isn't pausing between those.
+  beat = max(second, percentile(intervals(probes).filter(it => it > 0), 95) else second)
+  join_alike(join_alike(blocks).filter(level => {
+    level.span.length() - time_unseen(during(probes, level.span), beat) >= least_stay
+  }))
+}
+
+// How much of these probes' time went by in outages and pauses. `beat` is the whole log's, though
+// a part of it may be slower.
+fn time_unseen(probes: [Probe], beat: Int) -> Int {
+  var unseen = 0
+  for i, interval in intervals(probes) {
+    is_pause = interval > longest_skip_beats * beat
+      and interval > longest_skip_beats * beat_near(probes, probes[i + 1].at)
+    if is_pause or is_in_outage(probes, i) { unseen += interval }
+  }
+
+  unseen
+}
+
+fn is_in_outage(probes: [Probe], i: Int) -> Bool {
+  for from in i + 1 - outage_probes..=i {
+    row = probes.slice(from, from + outage_probes) else continue
+    if row.all(probe => probe.round_trip is none) { return true }
+  }
+
+  false
 }
 
 // No two neighbors in the result are within a step of each other.

@@ -244,6 +244,19 @@ pub fn usual_pace<T: Timed>(items: [T]) -> Int {
   median(gaps.filter(gap => gap > 0)) else second
 }
 
+// A record can skip two entries without having a gap.
+pub const longest_skip_beats = 3
+
+// A beat is the time between entries, or a second if that's longer.
+pub fn beat_near<T: Timed>(items: [T], at: Time) -> Int {
+  max(second, median(intervals(around(items, at, 3))) else second)
+}
+
+// The time from each item to the next.
+pub fn intervals<T: Timed>(items: [T]) -> List<Int> {
+  List.filled_by(max(0, items.size - 1), i => items[i + 1].time() - items[i].time())
+}
+
 // The round trips of the probes that came back.
 pub fn answers(probes: [Probe]) -> List<Micros> {
   probes.filter_map(probe => probe.round_trip.map(time => Int(time)))

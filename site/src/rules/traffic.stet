@@ -1,14 +1,11 @@
 // Which traffic a moment met.
-import ./quantiles { median }
-import ./recording { Kbps, Rate, Time, around, count_before, minute, nearest, second }
+import ./recording {
+  Kbps, Rate, Time, around, beat_near, count_before, longest_skip_beats, minute, nearest, second,
+}
 
 // A queue takes a moment to drain, and a counter may lag, so traffic counts from a little way off.
 const rate_neighbors = 2
 const rate_reach = minute
-
-// A record can skip two entries without having a gap. A beat is the time between entries, or a
-// second if that's longer.
-const longest_skip_beats = 3
 
 // What was recorded on either side of a gap says nothing about the traffic in it.
 fn is_recorded(rates: [Rate], at: Time) -> Bool {
@@ -19,11 +16,6 @@ fn is_recorded(rates: [Rate], at: Time) -> Bool {
     (some(end), none) | (none, some(end)) => (end.at - at).abs() <= beat_near(rates, at)
     (none, none) => false
   }
-}
-
-fn beat_near(rates: [Rate], at: Time) -> Int {
-  near = around(rates, at, 3)
-  max(second, median(List.filled_by(near.size - 1, i => near[i + 1].at - near[i].at)) else second)
 }
 
 // The highest speed of each second, so that its neighbors are never just a moment away.

@@ -29,7 +29,8 @@ pub view Guide(on.close, children: view()) {
       "The gray floor is the delay when nothing is waiting. Above it, the line is the mean of the "
       "probes that came back, and the pale band runs from the fastest to the slowest. Lost probes are "
       "the red ticks. A diamond is a step in the floor, and the dashed line in a traffic lane is the "
-      "speed at which that direction's queue starts to fill."
+      "speed at which that direction's queue starts to fill. A new floor has to hold for five "
+      "minutes, not counting any outage, or pause in the recording."
     </p>
     <p>
       "Before any of a rise is placed past the router, the worst rise among the nearby router probes "
