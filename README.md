@@ -28,22 +28,20 @@ midnight, or comes after the first day. `lost`, `timeout`, `*`, zero and negativ
 commonest counts. One unreadable cell refuses the file, since skipping it could hide a loss. A file with no
 answer from beyond the router is refused too.
 
-## Open questions
+## Limits
 
-The spec doesn't settle these. Each says what the page does now.
-
-1. **Should an outage or congestion that falls wholly within a busy spell also get Farther out?** It gets
-   only the queue's label, and its delay counts toward the queue's size. Two minutes of total loss in a
-   constant-rate upload read "Upload queue". The spec's rule on several causes could be read the other way.
-2. **Should a short rise under bad Wi-Fi be named, at the risk of blaming the wrong side?** It isn't. Where
-   spikes aren't brief, a queue of under ten probes goes unlabeled. Even so, chance can't be ruled out:
-   in 2 of 15 simulated days of nothing but erratic Wi-Fi, five or six seconds were labeled Farther out.
-3. **Is a slow drift a shifting floor?** One upward is shown as steps. One downward, in moves of under 4 ms,
-   is a single floor at its lowest level, and the hours 15 ms above that are a rise.
-4. **Is a steady five minutes a Route change if its traffic wasn't recorded?** It is, though it could be a
-   full queue. So is a level that's seen only briefly on both sides of a five-minute outage or pause.
-5. **Is a router that drops or ignores probes Wireless trouble?** It is, even if all the probes beyond it
-   came back, and nothing near those losses is placed past it.
+- **Trouble wholly within a busy spell gets the queue's label alone.** An outage or congestion there can't be
+  told from the queue, and its delay counts toward the queue's size. Two minutes of total loss in a
+  constant-rate upload read "Upload queue".
+- **A short rise under bad Wi-Fi stays unnamed.** Where spikes aren't brief, or a router probe was lost, a rise
+  of under ten probes goes unlabeled. Where they aren't brief, a longer one can also be hidden or measured too
+  small. Three spikes in a row that the router's probes miss make a queue measure too large.
+- **A rare chance streak passes for a rise.** In 2 of 15 simulated days of nothing but erratic Wi-Fi, five or
+  six seconds were labeled Farther out.
+- **A slow drift upward is shown as steps.** One downward, in moves of under 4 ms, is a single floor at its
+  lowest level, and the hours 15 ms above that are a rise.
+- **A router that answers nothing is Wireless, and vouches for nothing,** even if all the probes beyond it
+  came back.
 
 ## How it decides
 
@@ -93,16 +91,16 @@ The spec doesn't settle these. Each says what the page does now.
 - A **spell** is where one of an episode's labels is painted, and the summary adds the spells up. It goes
   on through a lull, but stops at a slow or lost probe that the Wi-Fi could account for. Farther out also
   stops while the line is busy, or its traffic wasn't recorded. A queue goes on through lost probes, and
-  those near a lost router probe, if its direction stays busy.
+  those that a lost router probe hides, if its direction stays busy.
 - A queue's **size** is its peak delay times the median speed near that peak. Its **rate** is fitted to the
-  climb, without lone spikes, up to where that first levels off above half way.
+  climb, without lone spikes, up to where that first levels off above half way. If a lost router probe hid
+  where the climb began or ended, the fit stops short of that end.
 
 The knee is an inference. If a line was never filled, and its heaviest traffic happened to meet trouble
 farther out, that looks like a queue. So does trouble farther out that happens to take up most of one
 transfer and no more. A queue that's full for less of its transfer, or is filled by traffic that isn't a
 transfer by the rule above, is found only by the knee. Type the real limits under Thresholds, where the
-15 ms can be changed too. Trouble farther out that falls wholly within a busy spell can't be told from
-the queue.
+15 ms can be changed too.
 
 ## The rules, and how they're checked
 
@@ -119,7 +117,7 @@ ones and draws them is only tested, by reading back its figures, lists and drawi
   only if together they're at most a quarter of the 21 and of the 61, and never one that was sent at the
   same time, or the nearest of the 21. The delay that this uncovers is no higher than ten probes in a row
   reached, or than three did if ten were 15 ms up. A loss is uncovered only among ten in a row that were
-  lost or 15 ms up. Near a lost router probe, a probe is placed only if it's calm, or among ten like that.
+  lost or 15 ms up. If one of the 21 was lost, a probe is placed only if it's calm, or among ten like that.
 - Proved: with a spike among the 61, no slow probe is placed past the router on its own word. Apart from that
   exception, one that's 15 ms up counts no higher than five in a row reached, and a loss counts only among
   five in a row that were lost or 15 ms up.
@@ -131,9 +129,9 @@ ones and draws them is only tested, by reading back its figures, lists and drawi
 - Proved: a cause's time in the summary is the time that it's painted, with no moment counted twice. A
   chart's column has a cause exactly if one of its spells reaches into it.
 - Only tested: the floors' heights and where they step, the allowance for the Wi-Fi's scatter, the longer
-  rows under worse Wi-Fi or rarer router probes, that a rise near spikes is found at all, how slow a router
-  probe counts as for the Wireless label, and how far a spell runs between probes. Wi-Fi trouble that the
-  router's probes miss can't be seen, so by rare chance it passes for a rise.
+  rows under worse Wi-Fi or rarer router probes, that a rise near late or lost spikes is found at all, how
+  slow a router probe counts as for the Wireless label, and how far a spell runs between probes. Wi-Fi
+  trouble that the router's probes miss can't be seen, so by rare chance it passes for a rise.
 
 **Lost probes are counted exactly, and never averaged in as zero.**
 - Proved: a file that opens has as many probes in each column as it has cells that aren't empty, and as
@@ -167,6 +165,9 @@ ones and draws them is only tested, by reading back its figures, lists and drawi
 
 **Traffic is never called too light to fill a queue when the rise came and went with a transfer.**
 - Only tested. It holds under a typed limit too, and for a rise that's too ragged to be labeled a queue.
+
+**A Route change needs recorded traffic, and an outage or a pause doesn't make a floor.**
+- Only tested, on generated recordings with holes in their traffic, outages and pauses.
 
 Transfers, knees and ramps are tested against hand-worked cases, queues planted in generated recordings,
 and a simulated line whose queues are known. Episodes are compared with a plain scan of generated

@@ -114,7 +114,8 @@ pub fn Criteria.rules_out(self, cause: Cause, reading: Reading) -> Bool {
   }
 }
 
-// A lost probe, or one near a lost router probe, can't show whether a busy line's queue was full.
+// A lost probe, or one that a lost router probe hides, can't show whether a busy line's queue was
+// full.
 pub fn Criteria.could_hide_queue(self, reading: Reading, direction: Direction) -> Bool {
   reading.past_router() is none and @is_troubled(reading.rise) and @is_busy(reading, direction)
 }

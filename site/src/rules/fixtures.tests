@@ -77,9 +77,21 @@ pub fn sped_up(take slow: Entries, per_second: Int, resolution: Int = 1) -> Entr
 pub fn paused(take unbroken: Entries, from: Int, seconds: Int) -> Entries {
   var made = unbroken
   (start, length) = (from * second, seconds * second)
-  for edit it in made.router { if it.at >= start { it.at += length } }
-  for edit it in made.beyond { if it.at >= start { it.at += length } }
-  for edit it in made.upload { if it.at >= start { it.at += length } }
-  for edit it in made.download { if it.at >= start { it.at += length } }
+  for edit it in made.router {
+    if it.at >= start { it.at += length }
+  }
+
+  for edit it in made.beyond {
+    if it.at >= start { it.at += length }
+  }
+
+  for edit it in made.upload {
+    if it.at >= start { it.at += length }
+  }
+
+  for edit it in made.download {
+    if it.at >= start { it.at += length }
+  }
+
   made
 }

@@ -125,8 +125,8 @@ spec fn are_spans_of(
     }
 }
 
-// A lost router probe keeps its neighbors from being placed. If a queue was seen on both sides of
-// them, and neither the traffic nor the delay let up, it was there all along.
+// A lost router probe can keep its neighbors from being placed. If a queue was seen on both sides
+// of them, and neither the traffic nor the delay let up, it was there all along.
 fn across_blind_spots(
   spans: [Span],
   rise: Rise,
