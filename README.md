@@ -33,8 +33,8 @@ answer from beyond the router is refused too.
 - **Trouble wholly within a busy spell gets the queue's label alone.** An outage or congestion there can't be
   told from the queue, and its delay counts toward the queue's size. Two minutes of total loss in a
   constant-rate upload read "Upload queue".
-- **A short rise under bad Wi-Fi stays unnamed.** Where spikes aren't brief, or a router probe was lost, a rise
-  of under ten probes goes unlabeled. Where they aren't brief, a longer one can also be hidden or measured too
+- **A short rise under bad Wi-Fi stays unnamed.** Where spikes aren't brief, or near a lost router probe, a rise
+  of under ten probes isn't placed. Where they aren't brief, a longer one can also be hidden or measured too
   small. Three spikes in a row that the router's probes miss make a queue measure too large.
 - **A rare chance streak passes for a rise.** In 2 of 15 simulated days of nothing but erratic Wi-Fi, five or
   six seconds were labeled Farther out.

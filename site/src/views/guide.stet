@@ -34,9 +34,9 @@ pub view Guide(on.close, children: view()) {
     </p>
     <p>
       "Before any of a rise is placed past the router, the worst rise among the nearby router probes "
-      "is taken off it, and a lost one hides it. But brief spikes, late or lost, don't hide a rise "
-      "that lasts for ten probes, except at a probe that went with one. An episode then gets every "
-      "label that fits."
+      "is taken off it, and a lost router probe hides it. But brief spikes, late or lost, don't hide "
+      "a rise that lasts for ten probes. They only count against the probes that went with them. An "
+      "episode then gets every label that fits."
     </p>
     <ul class="reasons">
       for cause in Cause.all {
