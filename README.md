@@ -16,6 +16,10 @@ explained. Zoom in on a ramp to see how fast its queue filled and how much it he
 the timeline show the speed at which delay starts climbing, and point back into it. Where that speed is
 known, or typed as a limit, a dashed line marks it in the traffic lane. The guide lists the keys.
 
+To see whether a change helped, bring the first test into view and press **Keep as baseline** in the report
+under those plots. Then open the second recording, or move to another stretch of the same one. The report
+shows both sides, with a verdict for each kind of load, and can be saved as CSV.
+
 To open your own recording, drop a CSV file on the page (up to 100 MB and 31 days):
 
     time,router_ms,beyond_ms,up_mbps,down_mbps
@@ -100,7 +104,43 @@ The knee is an inference. If a line was never filled, and its heaviest traffic h
 farther out, that looks like a queue. So does trouble farther out that happens to take up most of one
 transfer and no more. A queue that's full for less of its transfer, or is filled by traffic that isn't a
 transfer by the rule above, is found only by the knee. Type the real limits under Thresholds, where the
-15 ms can be changed too.
+15 ms can be changed too. A direction's plot says that it **had no load** if it has no transfer and no knee,
+and its line of medians goes no further than a trickle.
+
+## The report
+
+- Each probe in view is in one **row**, by the traffic that it met: Upload, Download, Both ways, Light if
+  neither direction was loaded, or Unrecorded if either wasn't recorded. A router probe goes by its own time.
+- A direction is **loaded** wherever it's busy. Unless its limit is typed, it's also loaded from three quarters
+  of the speed of the whole recording's fastest transfer that way, though not by acknowledgments.
+- A **percentile** is the least delay within which that share of the probes came back. If too many were lost
+  to reach it, it says "lost", which is more than any delay, and the same as another "lost".
+- **Added** is the median rise of the probes beyond the router, each above its own floor. There's none if the
+  whole recording has no answer from beyond in Light, since its floor was never seen.
+- A row's **speeds** are the medians of the traffic that its probes beyond the router met. It names
+  **Wireless** or **Farther out** if that's painted over a tenth or more of those probes.
+- The **baseline** is the report as it was kept. Nothing changes it until it's replaced or forgotten.
+- A loaded row's **verdict** is Can't compare if either side has under ten probes beyond the router, or no
+  Added, or if a loaded direction's speed on one side is under four fifths of the other's. The first of those
+  that applies is the reason given.
+- Otherwise **delay changed** if Added differs by at least 5 ms, and at least a tenth of the larger. **Loss
+  changed** if the shares lost beyond the router differ by at least two percentage points, and the worse side
+  lost three or more. It's Better or Worse if all that changed went that way, Mixed if they disagree, and Same
+  if neither changed.
+- The **plot** has the share of a row's probes beyond the router that came back within each delay. Losses keep
+  a curve short of 100%.
+
+Its limits:
+
+- **A line that was never filled counts as loaded at its heaviest transfer,** even if that's only a film. And one
+  short burst far above the line's usual speed can leave a test that added no delay in Light. Type the real
+  limit to mend either.
+- **An upload under a fifteenth of the download's speed passes for acknowledgments,** so on a very lopsided line
+  a test of both ways is in Download, unless the upload was busy.
+- **A speed is the heaviest of five seconds,** as all of a probe's traffic is, so a shorter stall doesn't lower
+  it. For the same reason, a test's row has two seconds of probes from either side of it.
+- **Added includes Wi-Fi trouble and trouble farther out.** The row names them, but the verdict doesn't allow
+  for them. Nor does it look at the 95th percentile, or at the floor itself.
 
 ## The rules, and how they're checked
 
