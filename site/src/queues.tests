@@ -40,10 +40,8 @@ test "a full queue is found after a burst, and measured at the line's usual spee
 test "a download's queue isn't put down to its acknowledgments" {
   tab = open_with(amid_calm([slow_download, hold(240, Tick { down: 200, up: 4, beyond: 22 })]))
   expect episodes(tab) == ["00:10:00", "Download queue"]
-  expect tab.texts(css(".knee h2")) == [
-    "Upload delay stays flat up to 0.0 Mbit/s",
-    "Download delay climbed during a transfer at 200 Mbit/s",
-  ]
+  expect tab.texts(css(".knee h2"))
+    == ["Upload had no load", "Download delay climbed during a transfer at 200 Mbit/s"]
   expect measurement(tab, "download")[..2] == ["2.25 MB", "90.0 ms × 200 Mbit/s"]
 }
 

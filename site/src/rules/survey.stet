@@ -8,7 +8,7 @@ import ./floor { Plateau, covers, find_floor }
 import ./knee { Curves, find_curves }
 import ./reading { Reading, are_fair, take_readings }
 import ./recording { Direction, Probe, Recording, Span, Time, usual_pace }
-import ./transfers { Cover, Transfer, find_transfers }
+import ./transfers { Cover, Transfer, find_transfers, highest_trickle }
 
 part proofs/survey
 
@@ -45,6 +45,15 @@ pub fn Survey.new(take recording: Recording) -> Survey {
 // The transfers that filled a direction's queue.
 pub fn Survey.fills(self, direction: Direction, threshold: Threshold) -> List<Transfer> {
   @transfers.filter(it => it.direction == direction and fills_queue(it, @readings, threshold))
+}
+
+// Whether a direction was recorded, and carried only a trickle or acknowledgments. Spurts that are
+// too few to reach its curve don't count.
+pub fn Survey.had_no_load(self, direction: Direction) -> Bool {
+  rates = @recording.rates(direction)
+  not rates.is_empty()
+    and not @transfers.any(it => it.direction == direction)
+    and (@curves.get(direction).bands.last()?.speed else 0) <= highest_trickle(rates)
 }
 
 pub spec fn Survey.is_filled(self, at: Time, direction: Direction, threshold: Threshold) -> Bool {

@@ -52,13 +52,17 @@ pub fn is_acknowledgment(speed: Kbps, opposite_speed: Kbps) -> Bool {
   speed * acknowledgment_ratio < opposite_speed
 }
 
+pub fn highest_trickle(rates: [Rate]) -> Int {
+  max(trickle, (steady_peak(speeds(rates)) else 0) / 100)
+}
+
 // One transfer can lie inside another, as when a download runs during a film. So the traffic is cut
 // off at one speed after another, each twice the last.
 pub fn find_transfers(recording: Recording, direction: Direction) -> List<Transfer> {
   rates = recording.rates(direction)
   pace = usual_pace(rates)
   beat = max(second, max(pace, usual_pace(recording.beyond)))
-  var cutoff = max(trickle, (steady_peak(speeds(rates)) else 0) / 100)
+  var cutoff = highest_trickle(rates)
   var above = rates.filter(rate => {
     rate.speed > cutoff
       and not is_acknowledgment(

@@ -24,6 +24,7 @@ pub view KneePlot(direction: Direction, curve: Curve) {
   live dots_in_view = cloud(during(curve.points, viewport.visible), @axes)
   live slowest_fill =
     session.study.fills(direction, session.criteria.threshold).map(it => it.speed).min()
+  live heading = verdict(direction, curve, @slowest_fill, session.study.had_no_load(direction))
 
   fn nudge(steps: Int) {
     speed = (viewport.lit_speed(direction) else 0) + steps * @axes.top_speed / key_steps
@@ -37,7 +38,7 @@ pub view KneePlot(direction: Direction, curve: Curve) {
   }
 
   <section class="panel knee {queue_cause(direction).name}">
-    <header><h2>{verdict(direction, curve, @slowest_fill)}</h2></header>
+    <header><h2>{@heading}</h2></header>
     <div
       class="plot ruled"
       tabindex="0"
@@ -96,7 +97,7 @@ pub view KneePlot(direction: Direction, curve: Curve) {
   </section>
 }
 
-fn verdict(direction: Direction, curve: Curve, slowest_fill: Int?) -> Text {
+fn verdict(direction: Direction, curve: Curve, slowest_fill: Int?, had_no_load: Bool) -> Text {
   // The curve's medians can be flat at a speed that filled the queue, if others there stayed fast.
   if slowest_fill is some(speed) and speed <= (curve.knee?.flat_at else speed) {
     return "{direction.label} delay climbed during a transfer at {words.speed(speed)}"
@@ -111,6 +112,7 @@ fn verdict(direction: Direction, curve: Curve, slowest_fill: Int?) -> Text {
     return "{direction.label} delay starts climbing at {words.speed(knee.speed)}"
   }
 
+  if had_no_load { return "{direction.label} had no load" }
   fastest = curve.bands.last() else return "Too little was recorded to plot the {direction.name}"
   if fastest.delay >= climbing_delay {
     return "{direction.label} speed has no clear link with delay"

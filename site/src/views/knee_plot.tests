@@ -13,7 +13,7 @@ fn stairs() -> List<Tick> {
 test "the plot marks the knee, and colors only the probes in view" {
   tab = open_with(stairs())
   expect tab.texts(css(".knee h2"))
-    == ["Upload delay starts climbing at 18.0 Mbit/s", "Download delay stays flat up to 0.0 Mbit/s"]
+    == ["Upload delay starts climbing at 18.0 Mbit/s", "Download had no load"]
 
   // The axes go to 24 Mbit/s and 100 ms. The square roots of 0.3 and 0.9 are 0.548 and 0.949.
   expect outline(tab, ".knee .guide") == "M750,0V100"
@@ -28,6 +28,27 @@ test "the plot marks the knee, and colors only the probes in view" {
 test "a knee among speeds that weren't tried is given as a range" {
   tab = open_with(calm(60) + hold(9, Tick { down: 200, beyond: 90 }))
   expect tab.is_visible("Download delay starts climbing between 0.0 Mbit/s and 200 Mbit/s")
+}
+
+fn headings(ticks: [Tick]) -> List<Text> { open_with(ticks).texts(css(".knee h2")) }
+
+test "a direction with only a trickle or acknowledgments had no load" {
+  expect headings(calm(600)) == ["Upload had no load", "Download had no load"]
+  expect headings(hold(1200, Tick { up: 20, beyond: 270 }))
+    == ["Upload delay stays flat up to 20.0 Mbit/s", "Download had no load"]
+  expect headings(hold(60, Tick { up: 4, down: 200 }))
+    == ["Upload had no load", "Download delay stays flat up to 200 Mbit/s"]
+}
+
+test "nor did one with a stray spurt, or with trouble farther out" {
+  ticks = calm(20) + [Tick { up: 9 }] + hold(60, Tick { beyond: 90 })
+  expect headings(ticks) == ["Upload had no load", "Download had no load"]
+}
+
+test "a direction that wasn't recorded, or that had many spurts, isn't said to have had no load" {
+  ticks = List.filled_by(60, i => Tick { up: if i % 10 == 0 { 9 } else { 0 }, down: none })
+  expect headings(ticks)
+    == ["Upload delay stays flat up to 9.0 Mbit/s", "Too little was recorded to plot the download"]
 }
 
 test "the timeline and the plot each point into the other" {
