@@ -42,6 +42,12 @@
 .level.key { right: 0; left: auto; padding: 0; color: var(--foreground) }
 .level.key::before { content: ""; display: inline-block; width: 1.1rem; margin-right: 0.3rem; border-top: 1px dashed; vertical-align: middle }
 
+/* A chart that can have marks anywhere keeps its scale in a margin, and its caption above. */
+.margined { margin-top: 1.4rem }
+.margined, .margined + .axis { margin-left: 2.5rem }
+.margined .level { right: 100%; left: auto; padding-right: 0.45rem; background: none; translate: 0 -50% }
+.margined .level.caption { right: auto; bottom: calc(100% + 0.35rem); left: 0; translate: none }
+
 .losses .lane-title { padding-right: 0.5rem; color: var(--loss); font-size: 0.7rem; font-weight: 400; line-height: 1 }
 .losses .plot { width: 100%; height: 0.55rem; margin-top: 2px; background: color-mix(in srgb, var(--loss) 6%, transparent) }
 

@@ -40,7 +40,7 @@ pub view KneePlot(direction: Direction, curve: Curve) {
   <section class="panel knee {queue_cause(direction).name}">
     <header><h2>{@heading}</h2></header>
     <div
-      class="plot ruled"
+      class="plot ruled margined"
       tabindex="0"
       role="slider"
       aria-label="{direction.label} speed to light up. Enter goes to the worst delay from there up."
@@ -78,8 +78,9 @@ pub view KneePlot(direction: Direction, curve: Curve) {
         />
         <path class="pointed" d={pointed_dot(curve, @axes)}/>
       </svg>
-      <span class="level top">"{words.thousandths(@axes.top_delay)} ms past the router"</span>
-      <span class="level half">"{words.thousandths(@axes.top_delay / 4)} (square-root scale)"</span>
+      <span class="level caption">"ms past the router (square-root scale)"</span>
+      <span class="level top">{words.thousandths(@axes.top_delay)}</span>
+      <span class="level half">{words.thousandths(@axes.top_delay / 4)}</span>
     </div>
     <div class="plot axis" aria-hidden="true">
       for quarter in 0..4 {

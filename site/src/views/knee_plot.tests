@@ -76,3 +76,13 @@ test "the keyboard points from the plot into the timeline too" {
   tab.press("tab")
   expect outline(tab, ".lane.beyond .lit") == ""
 }
+
+test "the scale's labels are clear of the dots" {
+  tab = open_with(stairs())
+  tab.resize(each(390, 1400), 800)
+  expect tab.texts(css(".knee.upload_queue .level"))
+    == ["ms past the router (square-root scale)", "100", "25"]
+  for plot in tab.bounding_boxes(css(".knee svg")) {
+    expect not tab.bounding_boxes(css(".knee .level")).any(label => label.overlaps(plot))
+  }
+}
