@@ -1,7 +1,7 @@
 // Whole recordings of a tester looking for a full queue, and all that the page says of them.
 import test_tabs { BrowserTab, css }
 import ./bench { open_with, travel }
-import ./rules/fixtures { Tick, calm, hold, with_drops, with_spikes }
+import ./rules/fixtures { Tick, amid_calm, calm, hold, with_drops, with_spikes }
 
 with test_tabs
 
@@ -9,11 +9,6 @@ const slow_upload = hold(120, Tick { up: 20, beyond: 270 })
 const climb = [70, 120, 170, 220].map(beyond => Tick { up: 20, beyond }) + slow_upload[4..]
 const managed_upload = hold(240, Tick { up: 20, beyond: 22 })
 const slow_download = hold(120, Tick { down: 200, up: 4, beyond: 110 })
-
-// Calm comes before, between and after the parts.
-fn amid_calm(parts: [List<Tick>]) -> List<Tick> {
-  calm(600) + parts.flat_map(part => part + calm(600))
-}
 
 // When each episode began, and then all of their labels.
 fn episodes(tab: BrowserTab) -> List<Text> { tab.texts(css(".row-link")) + tab.texts(css(".tag")) }

@@ -2,7 +2,7 @@
 import ./fair_spells { is_far_trouble, is_witnessed, may_paint }
 import ./floor { least_step }
 import ./reading { Reading }
-import ./recording { Direction, Micros, Span, Time, Timed, ascend, is_in_order }
+import ./recording { Direction, Kbps, Micros, Span, Time, Timed, ascend, is_in_order }
 import ./transfers { Cover }
 
 pub table Cause  | label: Str {
@@ -28,19 +28,29 @@ pub type Threshold = Int where it >= 1
 
 // `threshold` is the least rise that counts. A limit is the speed at which that direction's queue
 // starts to fill, and is none if none is known. The fills are the transfers that filled it,
-// whatever their speed. They're frozen so that every episode can share them.
+// whatever their speed. They're frozen so that every episode can share them. The fastest speeds are
+// those of each direction's fastest transfer, and are none if it had none or its limit is typed.
 pub data Criteria {
   threshold: Threshold,
   upload_limit: Int?,
   download_limit: Int?,
   upload_fills: Frozen<Cover> = Frozen.of(Cover([])),
   download_fills: Frozen<Cover> = Frozen.of(Cover([])),
+  fastest_upload: Int? = none,
+  fastest_download: Int? = none,
 }
 
 pub fn Criteria.limit(self, direction: Direction) -> Int? {
   match direction {
     :upload => @upload_limit
     :download => @download_limit
+  }
+}
+
+pub fn Criteria.fastest(self, direction: Direction) -> Int? {
+  match direction {
+    :upload => @fastest_upload
+    :download => @fastest_download
   }
 }
 
@@ -54,15 +64,18 @@ pub spec fn Criteria.counts_as_busy(self, reading: Reading, direction: Direction
     or (direction == :download and @download_fills.has(reading.at))
 }
 
-// Recorded speeds wobble, so nine tenths of the limit is near enough.
 pub fn Criteria.is_busy(self, reading: Reading, direction: Direction) -> Bool {
   claim result == @counts_as_busy(reading, direction)
 
-  load = reading.load(direction) else return false
+  reading.load(direction) is some(load) and @is_busy_at(reading.at, load, direction)
+}
+
+// Recorded speeds wobble, so nine tenths of the limit is near enough.
+pub fn Criteria.is_busy_at(self, at: Time, load: Kbps, direction: Direction) -> Bool {
   if @limit(direction) is some(limit) and load * 10 >= limit * 9 { return true }
   match direction {
-    :upload => @upload_fills.has(reading.at)
-    :download => @download_fills.has(reading.at)
+    :upload => @upload_fills.has(at)
+    :download => @download_fills.has(at)
   }
 }
 

@@ -15,6 +15,11 @@ pub fn hold(seconds: Size, tick: Tick) -> List<Tick> { List.filled(seconds, tick
 
 pub fn calm(seconds: Size) -> List<Tick> { hold(seconds, Tick {}) }
 
+// Calm comes before, between and after the parts.
+pub fn amid_calm(parts: [List<Tick>]) -> List<Tick> {
+  calm(600) + parts.flat_map(part => part + calm(600))
+}
+
 // An upload at 8 Mbit/s, whose delay climbs by 20 ms a second to 200 ms above the floor.
 pub fn filling() -> List<Tick> { List.filled_by(10, i => Tick { up: 8, beyond: 40 + 20 * i }) }
 

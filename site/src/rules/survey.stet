@@ -6,6 +6,7 @@ import ./fair_spells { is_painted, may_paint, paint_fairly }
 import ./fills { fills_queue }
 import ./floor { Plateau, covers, find_floor }
 import ./knee { Curves, find_curves }
+import ./loads { load_of }
 import ./reading { Reading, are_fair, take_readings }
 import ./recording { Direction, Probe, Recording, Span, Time, usual_pace }
 import ./transfers { Cover, Transfer, find_transfers, highest_trickle }
@@ -52,7 +53,7 @@ pub fn Survey.fills(self, direction: Direction, threshold: Threshold) -> List<Tr
 pub fn Survey.had_no_load(self, direction: Direction) -> Bool {
   rates = @recording.rates(direction)
   not rates.is_empty()
-    and not @transfers.any(it => it.direction == direction)
+    and @fastest_transfer(direction) is none
     and (@curves.get(direction).bands.last()?.speed else 0) <= highest_trickle(rates)
 }
 
@@ -98,6 +99,11 @@ pub fn Survey.criteria(
       == @is_busy(reading, :download, threshold, typed_download)
   }
 
+  claim if typed_upload is none { @is_fastest(result.fastest_upload, :upload) }
+  claim if typed_download is none { @is_fastest(result.fastest_download, :download) }
+  claim typed_upload is none or result.fastest_upload is none
+  claim typed_download is none or result.fastest_download is none
+
   upload_fills = if typed_upload is none { @fills(:upload, threshold) } else { [] }
   download_fills = if typed_download is none { @fills(:download, threshold) } else { [] }
   Criteria {
@@ -106,7 +112,22 @@ pub fn Survey.criteria(
     download_limit: typed_download else @curves.download.knee?.speed,
     upload_fills: Frozen.of(Cover(upload_fills)),
     download_fills: Frozen.of(Cover(download_fills)),
+    fastest_upload: if typed_upload is none { @fastest_transfer(:upload) } else { none },
+    fastest_download: if typed_download is none { @fastest_transfer(:download) } else { none },
   }
+}
+
+// Whether it's the speed of a direction's fastest transfer, or none where there was no transfer.
+spec fn Survey.is_fastest(self, speed: Int?, direction: Direction) -> Bool {
+  top = speed else return every it in @transfers { it.direction != direction }
+  any it in @transfers { it.direction == direction and it.speed == top }
+    and every it in @transfers { it.direction != direction or it.speed <= top }
+}
+
+fn Survey.fastest_transfer(self, direction: Direction) -> Int? {
+  claim @is_fastest(result, direction)
+
+  @transfers.filter(it => it.direction == direction).map(it => it.speed).max()
 }
 
 pub fn Survey.usual_criteria(self) -> Criteria { @criteria(usual_threshold, none, none) }

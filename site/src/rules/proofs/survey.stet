@@ -106,3 +106,44 @@ pub proof fn a_fill_is_not_painted_farther_out(
     }
   }
 }
+
+// A direction is loaded wherever it's busy. Unless its limit is typed, it's also loaded from three
+// quarters of the speed of its fastest transfer, though not by acknowledgments.
+spec fn Survey.is_loaded(
+  self,
+  reading: Reading,
+  direction: Direction,
+  threshold: Threshold,
+  typed: Int?,
+) -> Bool {
+  if @is_busy(reading, direction, threshold, typed) { return true }
+  (some(up), some(down)) = (reading.upload, reading.download) else return false
+  (speed, opposite_speed) = if direction == :upload { (up, down) } else { (down, up) }
+  typed is none
+    and 15 * speed >= opposite_speed
+    and any it in @transfers { it.direction == direction }
+    and every it in @transfers { it.direction != direction or 4 * speed >= 3 * it.speed }
+}
+
+pub proof fn traffic_decides_the_row(
+  survey: Survey,
+  reading: Reading,
+  threshold: Threshold,
+  typed_upload: Int?,
+  typed_download: Int?,
+) {
+  spec is_recorded = reading.upload is not none and reading.download is not none
+  spec is_up = survey.is_loaded(reading, :upload, threshold, typed_upload)
+  spec is_down = survey.is_loaded(reading, :download, threshold, typed_download)
+  claim if survey.criteria(threshold, typed_upload, typed_download) returns criteria {
+    if load_of(reading.traffic(), criteria) returns row {
+      match row {
+        :upload => is_recorded and is_up and not is_down
+        :download => is_recorded and is_down and not is_up
+        :both_ways => is_recorded and is_up and is_down
+        :light => is_recorded and not is_up and not is_down
+        :unrecorded => not is_recorded
+      }
+    }
+  }
+}
