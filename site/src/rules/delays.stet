@@ -18,12 +18,13 @@ pub fn Delays.of(outcomes: [Micros?]) -> Delays {
 
 // Whether it has all of these probes, and each answer at its own delay.
 pub spec fn Delays.is_of(self, outcomes: [Micros?]) -> Bool {
+  opaque
   @sent() == outcomes.size and @lost == outcomes.count(it => it is none) and every limit: Micros {
     @answered_within(limit) == outcomes.count(it => it is some(time) and time <= limit)
   }
 }
 
-spec fn Delays.answered_within(self, limit: Micros) -> Int { @answers.count(it => it <= limit) }
+pub spec fn Delays.answered_within(self, limit: Micros) -> Int { @answers.count(it => it <= limit) }
 
 pub fn Delays.answered(self) -> Int { @answers.size }
 

@@ -20,6 +20,24 @@ pub fn amid_calm(parts: [List<Tick>]) -> List<Tick> {
   calm(600) + parts.flat_map(part => part + calm(600))
 }
 
+// Tests of the upload, the download and both ways, on a router with deep queues.
+pub fn stock() -> List<Tick> {
+  amid_calm([
+    hold(120, Tick { up: 20, beyond: 270 }),
+    hold(120, Tick { up: 4, down: 200, beyond: 110 }),
+    hold(120, Tick { up: 20, down: 200, beyond: 360 }),
+  ])
+}
+
+// The same tests with its queues managed.
+pub fn fixed(upload: Tick = Tick { up: 19, beyond: 23 }) -> List<Tick> {
+  amid_calm([
+    hold(120, upload),
+    hold(120, Tick { up: 4, down: 190, beyond: 22 }),
+    hold(120, Tick { up: 19, down: 190, beyond: 25 }),
+  ])
+}
+
 // An upload at 8 Mbit/s, whose delay climbs by 20 ms a second to 200 ms above the floor.
 pub fn filling() -> List<Tick> { List.filled_by(10, i => Tick { up: 8, beyond: 40 + 20 * i }) }
 

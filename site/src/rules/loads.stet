@@ -2,8 +2,8 @@
 // load, so a direction can be loaded without being busy.
 import ./causes { Criteria }
 import ./recording { Direction, Kbps, Time }
-import ./traffic { Traffic }
 import ./transfers { is_acknowledgment }
+import ./trips { Trip }
 
 pub table Load | label: Str   | directions: List<Direction> {
   upload       | "Upload"     | [:upload]
@@ -15,11 +15,11 @@ pub table Load | label: Str   | directions: List<Direction> {
 
 pub fn Load.is_loaded(self) -> Bool { not @directions.is_empty() }
 
-pub fn load_of(met: Traffic, criteria: Criteria) -> Load {
-  (some(up), some(down)) = (met.upload, met.download) else return :unrecorded
+pub fn load_of(trip: Trip, criteria: Criteria) -> Load {
+  (some(up), some(down)) = (trip.upload, trip.download) else return :unrecorded
   match (
-    is_loaded(:upload, met.at, up, down, criteria),
-    is_loaded(:download, met.at, down, up, criteria),
+    is_loaded(:upload, trip.at, up, down, criteria),
+    is_loaded(:download, trip.at, down, up, criteria),
   ) {
     (true, true) => :both_ways
     (true, false) => :upload

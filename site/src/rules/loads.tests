@@ -5,7 +5,7 @@ import ./survey { Survey, usual_threshold }
 fn rows(tests: [Tick], typed_upload: Int? = none) -> List<Load> {
   survey = Survey(record(amid_calm(tests.map(it => hold(60, it)))))
   criteria = survey.criteria(usual_threshold, typed_upload, none)
-  List.filled_by(tests.size, i => load_of(survey.readings[630 + 660 * i].traffic(), criteria))
+  List.filled_by(tests.size, i => load_of(survey.far_trips[630 + 660 * i], criteria))
 }
 
 test "a direction is loaded from three quarters of its fastest transfer, with no rise at all" {

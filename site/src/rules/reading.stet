@@ -7,7 +7,7 @@ import ./floor { Plateau, covers }
 import ./recording {
   Direction, Kbps, Micros, Probe, Recording, Time, Timed, count_before, during, is_in_order, second,
 }
-import ./traffic { Peaks, Traffic }
+import ./traffic { Peaks }
 
 part proofs/reading
 
@@ -67,10 +67,6 @@ pub fn Reading.load(self, direction: Direction) -> Kbps? {
     :upload => @upload
     :download => @download
   }
-}
-
-pub fn Reading.traffic(self) -> Traffic {
-  Traffic { at: @at, upload: @upload, download: @download }
 }
 
 // The part of the rise that the router can't account for.

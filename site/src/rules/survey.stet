@@ -8,8 +8,9 @@ import ./floor { Plateau, covers, find_floor }
 import ./knee { Curves, find_curves }
 import ./loads { load_of }
 import ./reading { Reading, are_fair, take_readings }
-import ./recording { Direction, Probe, Recording, Span, Time, usual_pace }
+import ./recording { Direction, Probe, Recording, Span, Time, is_in_order, usual_pace }
 import ./transfers { Cover, Transfer, find_transfers, highest_trickle }
+import ./trips { Trip, are_trips_of, is_trip_of, trips_beyond, trips_to_router }
 
 part proofs/survey
 
@@ -22,6 +23,8 @@ pub type Survey {
   pub readonly floor: List<Plateau>,
   pub readonly readings: List<Reading>,
   pub readonly curves: Curves,
+  pub readonly far_trips: List<Trip>,
+  pub readonly near_trips: List<Trip>,
 }
   // There's no floor, and so no reading, only if nothing came back from beyond the router.
   claim @floor.is_empty() == every probe in @recording.beyond { probe.round_trip is none }
@@ -33,6 +36,11 @@ pub type Survey {
       and (reading.rise is none) == (@recording.beyond[i].round_trip is none)
   }
   claim are_fair(@readings, @recording, @floor)
+  claim @floor.is_empty() or are_trips_of(@far_trips, @recording.beyond)
+  claim is_in_order(@far_trips) and is_in_order(@near_trips)
+  claim @far_trips.size == @readings.size
+  claim every i, trip in @far_trips { is_trip_of(trip, @readings[i]) }
+  claim are_trips_of(@near_trips, @recording.router)
 
 pub fn Survey.new(take recording: Recording) -> Survey {
   span = recording.span()
@@ -40,7 +48,8 @@ pub fn Survey.new(take recording: Recording) -> Survey {
   floor = find_floor(recording, transfers: transfers)
   readings = take_readings(recording, floor)
   curves = find_curves(recording, readings)
-  Survey { recording, span, transfers, floor, readings, curves }
+  (far_trips, near_trips) = (trips_beyond(recording.beyond, readings), trips_to_router(recording))
+  Survey { recording, span, transfers, floor, readings, curves, far_trips, near_trips }
 }
 
 // The transfers that filled a direction's queue.

@@ -7,9 +7,6 @@ import ./recording {
 const rate_neighbors = 2
 const rate_reach = minute
 
-// The heaviest traffic that a probe met each way, or none where it wasn't recorded.
-pub data Traffic { at: Time, upload: Kbps?, download: Kbps? }
-
 // What was recorded on either side of a gap says nothing about the traffic in it.
 fn is_recorded(rates: [Rate], at: Time) -> Bool {
   next = count_before(rates, at)

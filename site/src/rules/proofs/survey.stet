@@ -125,18 +125,24 @@ spec fn Survey.is_loaded(
     and every it in @transfers { it.direction != direction or 4 * speed >= 3 * it.speed }
 }
 
+// A probe's row, for any probe that met the same traffic as a reading.
 pub proof fn traffic_decides_the_row(
   survey: Survey,
+  trip: Trip,
   reading: Reading,
   threshold: Threshold,
   typed_upload: Int?,
   typed_download: Int?,
 ) {
+  require trip.at == reading.at
+    and trip.upload == reading.upload
+    and trip.download == reading.download
+
   spec is_recorded = reading.upload is not none and reading.download is not none
   spec is_up = survey.is_loaded(reading, :upload, threshold, typed_upload)
   spec is_down = survey.is_loaded(reading, :download, threshold, typed_download)
   claim if survey.criteria(threshold, typed_upload, typed_download) returns criteria {
-    if load_of(reading.traffic(), criteria) returns row {
+    if load_of(trip, criteria) returns row {
       match row {
         :upload => is_recorded and is_up and not is_down
         :download => is_recorded and is_down and not is_up
