@@ -2,6 +2,7 @@
 @import "./styles/layout.css";
 @import "./styles/charts.css";
 @import "./styles/panels.css";
+@import "./styles/report.css";
 
 @palette { color: #33518f; gray: cool; buttons: ink }
 

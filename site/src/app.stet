@@ -10,6 +10,7 @@ import ./views/episode_table { EpisodeTable }
 import ./views/gauge { Gauge }
 import ./views/inspector { Inspector }
 import ./views/knee_plot { KneePlot }
+import ./views/load_report { LoadReport }
 import ./views/masthead { Masthead }
 import ./views/timeline { Timeline }
 
@@ -52,6 +53,7 @@ view Page() {
           }
         </div>
         <Gauge/>
+        <LoadReport/>
         <EpisodeTable/>
       </main>
     </uploads.DropZone>

@@ -19,9 +19,18 @@ fn as_log(ticks: [Tick], pause: Span?) -> Text {
 // Opens the page, and drops a log of these seconds on it. It has no rows for those in `pause`.
 pub fn open_with(ticks: [Tick], pause: Span? = none) -> BrowserTab {
   tab = open_tab("/")
-  tab.add_file("bench.csv", "text/csv", as_log(ticks, pause).bytes)
-  tab.drop_files(css("h1"), ["bench.csv"])
+  drop_log(tab, "bench.csv", ticks, pause: pause)
   tab
+}
+
+pub fn drop_log(tab: BrowserTab, name: Str, ticks: [Tick], pause: Span? = none) {
+  tab.add_file(name, "text/csv", as_log(ticks, pause).bytes)
+  tab.drop_files(css("h1"), [name])
+}
+
+// The cells of a row of the report, from Added on.
+pub fn figures(tab: BrowserTab, load: Str) -> List<Text> {
+  tab.texts(css(".figure.current[data-load={load}]"))
 }
 
 // Clicks, and lets the view glide to where it's going.

@@ -5,8 +5,14 @@ import ./session
 
 const glide_ms = 350.0
 
+// The view has settled once it's been still for this long.
+const settling_time = 150ms
+
 // It's none while the whole recording is shown.
 var zoomed: Span? = none
+
+// What `zoomed` was when the view last settled.
+var rested: Span? = none
 
 // How far across the charts the pointer is, from 0 to 1.
 var pointer: F64? = none
@@ -15,6 +21,11 @@ var pointer: F64? = none
 var lit: (Direction, Int)? = none
 
 pub live visible = @zoomed else session.study.span
+
+// It's for work that's too slow to do in each frame of a drag.
+pub live settled = @rested else session.study.span
+pub live is_moving = @settled != @visible
+
 pub live can_zoom_in = @visible.length() > zoom.closest
 pub live can_zoom_out = @visible != session.study.span
 pub live cursor: Time? = if @pointer is some(share) { zoom.time_at(@visible, share) } else { none }
@@ -22,7 +33,17 @@ pub live cursor: Time? = if @pointer is some(share) { zoom.time_at(@visible, sha
 pub fn reset() {
   glide_to.stop()
   @zoomed = none
+  @rested = none
   @pointer = none
+}
+
+pub fn settle() { @rested = @zoomed }
+
+task settle_when_still {
+  restart on @zoomed
+
+  await sleep(settling_time)
+  settle()
 }
 
 pub fn point_at(share: F64?) { @pointer = share.map(it => it.clamp(0.0, 1.0)) }

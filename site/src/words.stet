@@ -1,4 +1,5 @@
 // Quantities as people read them.
+import ./rules/delays { Delay, Delays }
 import ./rules/recording { Micros, Span, Time, day, hour, minute, second }
 import ./rules/tally { Tally }
 
@@ -8,6 +9,10 @@ fn rounded(value: F64) -> Text {
 }
 
 pub fn delay(time: Micros) -> Text { "{rounded(F64(time) / 1000.0)} ms" }
+
+pub fn delay_or_lost(outcome: Delay) -> Text {
+  if outcome is :took(time) { delay(time) } else { "lost" }
+}
 
 pub fn change(time: Micros) -> Text {
   if time < 0 { "−{delay(-time)}" } else { "+{delay(time)}" }
@@ -62,7 +67,13 @@ pub fn moment(at: Time) -> Text {
 
 pub fn period(span: Span) -> Text { "{moment(span.from)} to {moment(span.to - 1)}" }
 
-pub fn losses(tally: Tally) -> Text { "{tally.lost.with_commas()} of {tally.sent().with_commas()}" }
+pub fn part_of(part: Int, whole: Int) -> Text { "{part.with_commas()} of {whole.with_commas()}" }
+
+pub fn losses(tally: Tally) -> Text { part_of(tally.lost, tally.sent()) }
+
+pub fn lost_of_sent(delays: Delays) -> Text? {
+  if delays.sent() == 0 { none } else { part_of(delays.lost, delays.sent()) }
+}
 
 pub fn mean(tally: Tally) -> Text {
   if tally.mean() is some(time) { return delay(time) }

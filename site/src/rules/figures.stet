@@ -1,4 +1,5 @@
 // The report on a stretch of time: each kind of load, with the figures of the probes that met it.
+import sorted
 import ./causes { Cause, Criteria }
 import ./delays { Delay, Delays }
 import ./loads { Load, load_of }
@@ -118,7 +119,13 @@ fn median_rise(trips: [Trip]) -> Delay? {
 }
 
 // Of two middle values it takes the lower, as the report's other medians do.
-fn median_speed(speeds: [Kbps]) -> Int? { Int(try speeds.sorted().get((speeds.size - 1) / 2)) }
+fn median_speed(take speeds: List<Kbps>) -> Int? {
+  if speeds.is_empty() { return none }
+  var ranked = speeds
+  middle = (ranked.size - 1) / 2
+  sorted.select_nth(edit ranked, middle, (a, b) => a < b)
+  Int(ranked[middle])
+}
 
 // Whether a cause is painted over a tenth or more of the probes. Its spells never overlap.
 fn is_widespread(cause: Cause, spells: [Spell], trips: [Trip]) -> Bool {

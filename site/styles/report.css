@@ -1,0 +1,1 @@
+.report { --background: var(--panel); grid-column: 1 / -1 }
