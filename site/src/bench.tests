@@ -28,9 +28,17 @@ pub fn drop_log(tab: BrowserTab, name: Str, ticks: [Tick], pause: Span? = none) 
   tab.drop_files(css("h1"), [name])
 }
 
+// Keeps the first recording as the baseline, and opens the second.
+pub fn compare(before: [Tick], after: [Tick]) -> BrowserTab {
+  tab = open_with(before)
+  tab.click("Keep as baseline")
+  drop_log(tab, "after.csv", after)
+  tab
+}
+
 // The cells of a row of the report, from Added on.
-pub fn figures(tab: BrowserTab, load: Str) -> List<Text> {
-  tab.texts(css(".figure.current[data-load={load}]"))
+pub fn figures(tab: BrowserTab, load: Str, side: Str = "current") -> List<Text> {
+  tab.texts(css(".figure.{side}[data-load={load}]"))
 }
 
 // Clicks, and lets the view glide to where it's going.

@@ -69,6 +69,17 @@ pub fn period(span: Span) -> Text { "{moment(span.from)} to {moment(span.to - 1)
 
 pub fn part_of(part: Int, whole: Int) -> Text { "{part.with_commas()} of {whole.with_commas()}" }
 
+// A share is only 0% or 100% if it's exactly that.
+pub fn percentage(part: Int, whole: Int) -> Text {
+  require whole > 0
+
+  if part == 0 { return "0%" }
+  if part == whole { return "100%" }
+  if 1000 * part < whole { return "<0.1%" }
+  if 1000 * (whole - part) < whole { return ">99.9%" }
+  "{(100.0 * F64(part) / F64(whole)).to_fixed(1)}%"
+}
+
 pub fn losses(tally: Tally) -> Text { part_of(tally.lost, tally.sent()) }
 
 pub fn lost_of_sent(delays: Delays) -> Text? {

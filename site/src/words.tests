@@ -15,3 +15,8 @@ test "a mean with no answers behind it isn't shown as a number" {
   expect mean(Tally.of(probes([none]))) == "all lost"
   expect mean(Tally.of([])) == "no probes"
 }
+
+test "a few losses never round to none, nor the rest to all" {
+  expect [0, 1, 5000, 86_399, 86_400].map(part => percentage(part, 86_400))
+    == ["0%", "<0.1%", "5.8%", ">99.9%", "100%"]
+}

@@ -1,1 +1,45 @@
-.report { --background: var(--panel); grid-column: 1 / -1 }
+.report {
+  --background: var(--panel);
+  container: report / inline-size;
+  display: grid;
+  grid-column: 1 / -1;
+  grid-template-columns: minmax(0, 1fr);
+  gap: 0.6rem;
+}
+
+.report .buttons { flex-wrap: wrap }
+.report .baseline { color: var(--muted-foreground) }
+
+.sides { display: grid; grid-template-columns: auto minmax(0, 1fr); gap: 0.1rem 0.75rem; margin: 0 }
+.sides :is(dt, dd) { margin: 0; font-size: inherit; overflow-wrap: anywhere }
+.sides dt { color: var(--foreground); font-weight: 600; white-space: nowrap }
+
+.glance { display: grid; grid-template-columns: repeat(auto-fit, minmax(min(18rem, 100%), 1fr)); gap: 0.6rem }
+.summary { margin: 0; padding: 0.65rem 0.85rem; border-radius: 0.45rem; background: var(--desk) }
+.summary h3 { display: flex; align-items: center; justify-content: space-between; margin: 0; font-size: 0.95rem }
+.summary p { margin: 0.35rem 0 0; font-size: 0.85rem }
+.summary .verdict { font-size: 0.95rem; font-weight: 700 }
+
+.changes { display: flex; flex-wrap: wrap; gap: 0.25rem 1.5rem; margin: 0.25rem 0 0 }
+.changes > div { display: block }
+.changes dt { margin: 0; color: var(--muted-foreground); font-size: 0.8rem; font-weight: 400 }
+.changes dd { margin: 0; font-size: 1.25rem; font-weight: 700; line-height: 1.2 }
+
+/* Each cell has a line for each side. */
+.pair { display: grid }
+.no-probes { display: block }
+.report th, .report th * { white-space: normal }
+.met + .met { margin-left: 0.5rem }
+
+@container report (48rem < width < 64rem) {
+  .report :is(th, td) { padding-inline: 0.25rem; font-size: 0.78rem }
+}
+
+/* At this width the table makes a card of each row, which has room for the sides to stand abreast. */
+@container report (width <= 48rem) {
+  .report tbody { display: grid; grid-template-columns: repeat(auto-fit, minmax(min(21rem, 100%), 1fr)) }
+  .report tr { align-content: start }
+  .report tr:has(.no-probes) td:not(:first-child) { display: none }
+  .pair { width: 100%; grid-auto-columns: 1fr; grid-auto-flow: column; gap: 0.5rem }
+  .met, .met + .met { display: block; margin: 0 }
+}

@@ -24,6 +24,8 @@ pub data Figures {
   troubles: List<Cause> = [],
 }
 
+pub fn Figures.is_empty(self) -> Bool { @beyond.sent() == 0 and @router.sent() == 0 }
+
 pub fn Figures.speed(self, direction: Direction) -> Int? {
   match direction {
     :upload => @upload

@@ -38,6 +38,13 @@ pub fn fixed(upload: Tick = Tick { up: 19, beyond: 23 }) -> List<Tick> {
   ])
 }
 
+// Fixed, with the probes beyond the router lost at seconds 610, 620 and so on.
+pub fn fixed_losing(count: Int) -> List<Tick> {
+  var ticks = fixed()
+  for i in 1..=count { ticks[600 + 10 * i].beyond = none }
+  ticks
+}
+
 // An upload at 8 Mbit/s, whose delay climbs by 20 ms a second to 200 ms above the floor.
 pub fn filling() -> List<Tick> { List.filled_by(10, i => Tick { up: 8, beyond: 40 + 20 * i }) }
 

@@ -24,7 +24,10 @@ table Figure    | label: Str {
 
 const rows = Load.all.map(load => Row { load })
 
-const columns = [data_table.column("load", "Traffic", sortable: false)]
+const columns = [
+  data_table.column("load", "Traffic", sortable: false),
+  data_table.column("side", "Side", has_data: false),
+]
   + Figure.all.map(it => data_table.column(it.name, it.label, numeric: true, has_data: false))
   + [data_table.column("troubles", "Also met", has_data: false)]
 
@@ -43,16 +46,28 @@ fn figure_text(figure: Figure, row: Figures) -> Text? {
 }
 
 pub view LoadTable() {
-  live table = data_table.table(rows, row => row.load.name, columns)
+  live shown_columns = columns.filter(it => it.field != "side" or reporting.baseline is not none)
+  live table = data_table.table(rows, row => row.load.name, @shown_columns)
 
   <data_table.Table table={@table} label="Figures for each load" class="in-pane">
     view cell(row, field) {
       if field == "load" {
         <b>{row.load.label}</b>
+        if reporting.sides.all(side => side.report.row(row.load).is_empty()) {
+          <small class="no-probes muted">"No probes"</small>
+        }
       } else {
-        <span class="figure current" data-load={row.load.name}>
-          <Cell row={reporting.report.row(row.load)} field={field}/>
-        </span>
+        <div class="pair">
+          for side in reporting.sides {
+            if field == "side" {
+              <span class={side.role.name}>{side.role.label}</span>
+            } else {
+              <span class="figure {side.role.name}" data-load={row.load.name}>
+                <Cell row={side.report.row(row.load)} field={field}/>
+              </span>
+            }
+          }
+        </div>
       }
     }
   </data_table.Table>
