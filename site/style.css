@@ -13,6 +13,7 @@
   --rule: light-dark(#dfe3ea, #29303d);
   --floor: light-dark(#a9b2c3, #4d586d);
   --lit: light-dark(#ffd43b55, #ffd43b2e);
+  --curve: light-dark(#27407a, #b9cdfa);
   --loss: light-dark(#d11a2a, #ff6b6b);
 }
 

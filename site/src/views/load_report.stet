@@ -8,6 +8,7 @@ import ../rules/verdict { Verdict }
 import ../viewport
 import ../words
 import ./load_table { LoadTable }
+import ./share_plot { SharePlot }
 
 fn forget() {
   reporting.forget()
@@ -37,6 +38,7 @@ pub view LoadReport() {
       for load in Load.all {
         if load.is_loaded() { <Summary load={load} sides={reporting.sides}/> }
       }
+      <SharePlot sides={reporting.sides}/>
     </div>
     if reporting.baseline is none {
       <p class="hint muted">
