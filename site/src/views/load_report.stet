@@ -1,6 +1,8 @@
 // Delay under each kind of load, in figures, and how that compares with a baseline.
+import browser
 import icons { Icon }
 import ../comparison { Side, ruling_on }
+import ../files/load_sheet
 import ../reporting
 import ../rules/figures { Figures }
 import ../rules/loads { Load }
@@ -15,6 +17,11 @@ fn forget() {
   Window.focus("keep-baseline")
 }
 
+fn save() {
+  viewport.settle()
+  Files.download(File([load_sheet.as_csv(reporting.sides)], "report.csv"))
+}
+
 pub view LoadReport() {
   <section class="panel report" aria-label="Report" aria-busy={viewport.is_moving}>
     <header>
@@ -26,6 +33,9 @@ pub view LoadReport() {
         if reporting.baseline is not none {
           <button class="small ghost" on.click={forget()}>"Forget baseline"</button>
         }
+        <button class="small ghost" on.click={save()}>
+          <Icon name={icons.download}/>"Save report as CSV"
+        </button>
       </div>
     </header>
     <dl class="sides">

@@ -1,3 +1,4 @@
+import csv
 import test_tabs { BrowserTab, css, open_tab, wait }
 import ../bench { compare, drop_log, figures, open_with, period }
 import ../rules/fixtures { Tick, calm, fixed, fixed_losing, hold, stock }
@@ -126,6 +127,36 @@ test "a recording that's loaded throughout has no Added to compare" {
   expect remarks(tab)[0].contains("in either recording")
   drop_log(tab, "stock.csv", stock())
   expect remarks(tab)[0].contains("in the baseline's recording")
+}
+
+fn saved_lines(tab: BrowserTab) -> List<Text> {
+  tab.click("Save report as CSV")
+  text = tab.downloads().last()?.text() else ""
+  csv.rows(text, ',').map(row => row.join("|"))
+}
+
+test "the report can be saved, with both sides and the verdicts" {
+  after = fixed(upload: Tick { up: 15, router: 62, beyond: none })
+  lines = saved_lines(compare(stock(), after))
+  expect lines.size == 11
+  expect lines[0].starts_with("traffic|side|recording|from|to|added_ms|beyond_sent|beyond_lost|")
+  expect lines[1..5] + lines[8..10] == [
+    "Upload|Baseline|bench.csv|00:00:00|00:45:59|250|124|0|270|270|124|0|2|2|20|0|||",
+    "Upload|In view|after.csv|00:00:00|00:45:59|lost|124|120|lost|lost|124|0|62|62|15|0|Wireless|Can't compare|The upload speeds are too far apart: 20.0 Mbit/s in the baseline and 15.0 Mbit/s in view.",
+    "Download|Baseline|bench.csv|00:00:00|00:45:59|90|124|0|110|110|124|0|2|2|4|200|||",
+    "Download|In view|after.csv|00:00:00|00:45:59|2|124|0|22|22|124|0|2|2|4|190||Better|",
+    "Light|In view|after.csv|00:00:00|00:45:59|0|2388|0|20|20|2388|0|2|2|0|0|||",
+    "Unrecorded|Baseline|bench.csv|00:00:00|00:45:59||0|0|||0|0|||||||",
+  ]
+}
+
+test "one side can be saved the moment it's in view, and its name can't be run as a formula" {
+  tab = open_tab("/")
+  drop_log(tab, "=1+1,x.csv", calm(100))
+  tab.click("Zoom in")
+  lines = saved_lines(tab)
+  expect lines.size == 6
+  expect lines[4] == "Light|In view|'=1+1,x.csv|00:00:25|00:01:14|0|50|0|20|20|50|0|2|2|0|0|||"
 }
 
 test "the keyboard keeps a baseline and forgets it" {
