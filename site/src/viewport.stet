@@ -42,6 +42,8 @@ pub fn settle() { @rested = @zoomed }
 task settle_when_still {
   restart on @zoomed
 
+  // The time that a slow frame takes to draw isn't stillness.
+  _ = await Window.next_frame()
   await sleep(settling_time)
   settle()
 }

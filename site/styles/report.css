@@ -8,6 +8,10 @@
 }
 
 .report .buttons { flex-wrap: wrap }
+
+/* The figures fade while they're waiting for a long drag to end. */
+.report[aria-busy="true"] > :not(header) { opacity: 0.5; transition: opacity 0.2s 0.3s }
+
 .report .baseline { color: var(--muted-foreground) }
 
 .sides { display: grid; grid-template-columns: auto minmax(0, 1fr); gap: 0.1rem 0.75rem; margin: 0 }
