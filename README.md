@@ -2,8 +2,9 @@
 
 A page that sets a home connection's round-trip times against its traffic. It finds the shifting floor
 of delay, and explains each rise as wireless trouble, a full upload or download queue, or trouble
-farther out. It runs in the browser with no server, and keeps nothing after a reload. It's written in
-Stet, whose pages are experimental.
+farther out. It also gives the delay under each load in figures, and says whether a change helped. It runs
+in the browser with no server, and keeps nothing after a reload. It's written in Stet, whose pages are
+experimental.
 
     stet run --watch    # serves the page
     stet test           # runs the tests, some of which need Chromium
@@ -129,6 +130,9 @@ and its line of medians goes no further than a trickle.
   if neither changed.
 - The **plot** has the share of a row's probes beyond the router that came back within each delay. Losses keep
   a curve short of 100%.
+- The report catches up with the view once that has been still for 150 ms, so that dragging stays smooth.
+  Keeping or saving it takes the view as it is at that moment.
+- The **CSV** has a line for each side of each row, with the verdict on the line of the side in view.
 
 Its limits:
 
@@ -138,9 +142,11 @@ Its limits:
 - **An upload under a fifteenth of the download's speed passes for acknowledgments,** so on a very lopsided line
   a test of both ways is in Download, unless the upload was busy.
 - **A speed is the heaviest of five seconds,** as all of a probe's traffic is, so a shorter stall doesn't lower
-  it. For the same reason, a test's row has two seconds of probes from either side of it.
+  it. For the same reason, a test's row has two seconds of probes from either side of it, or more where probes
+  or speeds are recorded less often than that.
 - **Added includes Wi-Fi trouble and trouble farther out.** The row names them, but the verdict doesn't allow
-  for them. Nor does it look at the 95th percentile, or at the floor itself.
+  for them. Nor does it look at the 95th percentile, or at the floor itself. Farther out is never painted
+  while the line is busy, so it can't be named for a queue that was full throughout.
 
 ## The rules, and how they're checked
 
@@ -209,6 +215,21 @@ ones and draws them is only tested, by reading back its figures, lists and drawi
 **A Route change needs recorded traffic, and an outage or a pause doesn't make a floor.**
 - Only tested, on generated recordings with holes in their traffic, outages and pauses.
 
+**Every probe in view is in exactly one row of the report, and a lost one is never taken for a fast one.**
+- Proved: the rows' counts of probes and of losses add up to those of the time in view, both beyond the router
+  and to it. Each row has the round trips of just the probes that belong in it.
+- Proved: given the traffic that a probe met, and the transfers and knees that were found, its row is the one
+  that the rule above gives.
+- Proved: a percentile is the least delay within which that share of all the probes sent came back, and is
+  "lost" exactly if too few did. Where there's an Added, it's that median of the row's rises.
+- Only tested: which traffic a probe met, the speeds, when there's no Added, naming Wireless or Farther out,
+  and the plot's curves. The rows are compared with a plain scan of generated recordings.
+
+**Better is never said of a test that carried less traffic, lost more probes or added more delay.**
+- Proved, for any two rows' figures: that holds by the margins above, and each verdict is given exactly when
+  its rule says so. Swapping the sides swaps Better and Worse, and changes no other verdict.
+- Only tested: which reason Can't compare gives, that the baseline stays as it was kept, and the CSV.
+
 Transfers, knees and ramps are tested against hand-worked cases, queues planted in generated recordings,
 and a simulated line whose queues are known. Episodes are compared with a plain scan of generated
 recordings.
@@ -217,14 +238,15 @@ recordings.
 
 In site/src, rules/ has the analysis and its claims, files/ reads and writes CSV, samples/ simulates a
 line, and chart/ makes outlines. None of those has vars or views. The state is in session, viewport,
-selection, gauging and opening, and views/ draws it.
+selection, gauging, reporting and opening, and views/ draws it.
 
 What the main claims mean is defined apart from the code that they judge, in rules/fair_reading.stet,
-rules/fair_spells.stet and files/log_cells.stet. The harms are stated in rules/proofs/survey.stet.
+rules/fair_spells.stet and files/log_cells.stet. The harms are stated in rules/proofs/, in survey.stet,
+figures.stet and verdict.stet.
 
-It uses Stet's look, data_table, gestures, uploads, icons, dialog, menus and shortcuts. These were left:
+It uses Stet's look, data_table, gestures, uploads, icons, dialog, menus, tabs and shortcuts. These were left:
 - extra/zoomable magnifies a picture, where the timeline has to be summed up again at each zoom.
 - range_slider has no way to drag a whole range, which is what the overview strip is for.
 - tooltips belong to an element, where the readout follows the pointer.
 - toasts sit in a corner for a moment, where a file's refusal stays at the top until another opens.
-- tabs would have one tab nearly always, so the gauge uses the look's segmented buttons when it needs two.
+- tabs in the gauge would have one tab nearly always, so that uses the look's segmented buttons when it needs two.

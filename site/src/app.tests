@@ -31,6 +31,13 @@ test "the guide's example reads back exactly" {
   expect read_log(tab.downloads()[0].body.utf8_lossy()) == Sample.bench_test.record()
 }
 
+test "the guide gives the report's rules, and their limits" {
+  tab = open_tab("/")
+  tab.press("?")
+  expect tab.has_text(css(".handbook"), "Better or Worse if all that changed went that way")
+  expect tab.has_text(css(".handbook"), "never filled counts as loaded at its heaviest transfer")
+}
+
 test "the page fits a phone" {
   tab = open_tab("/")
   tab.resize(390, 800)

@@ -19,7 +19,13 @@ pub fn as_csv(sides: [Side]) -> Text {
     for side in sides {
       span = side.report.span
       sheet.write_row(
-        [load.label, side.role.label, side.title, words.moment(span.from), words.moment(span.to - 1)]
+        [
+          load.label,
+          side.role.label,
+          side.title,
+          words.moment(span.from),
+          words.moment(span.to - 1),
+        ]
           + figure_cells(side.report.row(load))
           + verdict_cells(load, side, sides)
       )

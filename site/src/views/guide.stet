@@ -43,6 +43,7 @@ pub view Guide(on.close, children: view()) {
         <li class={cause.name}><b>"{cause.label}. "</b>{meaning(cause)}</li>
       }
     </ul>
+    <ReportRules/>
     <h2>"Your own recording"</h2>
     <p>"Open or drop a CSV file like this. It never leaves your browser."</p>
     <pre>{log_excerpt}</pre>
@@ -58,7 +59,52 @@ pub view Guide(on.close, children: view()) {
     <p>
       "On the charts, the arrow keys move through time, and comma and period move the readout. "
       "On a plot of delay against speed, the arrows choose a speed, and Enter goes to the worst "
-      "delay from there up."
+      "delay from there up. On the report's tabs, the arrows choose the row to plot."
     </p>
   </dialog.Dialog>
+}
+
+view ReportRules() {
+  <h2>"Did a change help?"</h2>
+  <p>
+    "The report puts each probe in view in one row, by the traffic that it met: Upload, Download, "
+    "Both ways, Light if neither direction was loaded, or Unrecorded if either wasn't recorded. A "
+    "direction is loaded near its limit, and during a transfer that fills its queue. It's also "
+    "loaded from three quarters of the speed of the recording's fastest transfer that way, though "
+    "not by acknowledgments. If you type its limit, it's loaded just from nine tenths of that."
+  </p>
+  <p>
+    "The median and the 95th are the least delays within which half and 95% of the probes came back. "
+    "If too many were lost to reach one, it says “lost”, which is more than any delay. Added is the "
+    "median rise beyond the router, above each probe's own floor. There's none unless the recording "
+    "has an answer from beyond in Light. Wireless or Farther out is named if it's painted over a "
+    "tenth or more of a row's probes beyond the router. The plot has the share of those probes that "
+    "came back within each delay, so losses keep a curve short of 100%."
+  </p>
+  <p>
+    "Press Keep as baseline, and then open another recording or move to another stretch. The baseline "
+    "stays as it is until you replace it, forget it or reload. Each loaded row then gets a verdict."
+  </p>
+  <ul>
+    <li>
+      <b>"Can't compare"</b>
+      " if either side has under ten probes beyond the router, or no Added, or if a loaded "
+      "direction's speed on one side is under four fifths of the other's."
+    </li>
+    <li>
+      <b>"Better"</b>" or "<b>"Worse"</b>" if all that changed went that way, "<b>"Mixed"</b>
+      " if delay and loss disagree, and "<b>"Same"</b>" if neither changed."
+    </li>
+    <li>"Delay changed if Added differs by at least 5 ms, and at least a tenth of the larger."</li>
+    <li>
+      "Loss changed if the shares lost beyond the router differ by at least two percentage points, "
+      "and the worse side lost three or more."
+    </li>
+  </ul>
+  <p>
+    "A line that was never filled counts as loaded at its heaviest transfer, so type its real limit "
+    "if you know it. An upload under a fifteenth of the download's speed passes for acknowledgments. "
+    "A probe's speed is the heaviest of the five seconds around it, so a brief stall doesn't show. "
+    "Added includes any Wi-Fi trouble or trouble farther out, and a verdict doesn't allow for those."
+  </p>
 }
