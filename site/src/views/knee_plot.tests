@@ -1,5 +1,5 @@
 import test_tabs { css, wait }
-import ../bench { open_with, outline, period, point_across }
+import ../bench { drop_log, open_with, outline, period, point_across }
 import ../rules/fixtures { Tick, calm, hold }
 
 with test_tabs
@@ -33,10 +33,13 @@ test "a knee among speeds that weren't tried is given as a range" {
 fn headings(ticks: [Tick]) -> List<Text> { open_with(ticks).texts(css(".knee h2")) }
 
 test "a direction with only a trickle or acknowledgments had no load" {
-  expect headings(calm(600)) == ["Upload had no load", "Download had no load"]
-  expect headings(hold(1200, Tick { up: 20, beyond: 270 }))
+  tab = open_with(calm(600))
+  expect tab.texts(css(".knee h2")) == ["Upload had no load", "Download had no load"]
+  drop_log(tab, "upload.csv", hold(1200, Tick { up: 20, beyond: 270 }))
+  expect tab.texts(css(".knee h2"))
     == ["Upload delay stays flat up to 20.0 Mbit/s", "Download had no load"]
-  expect headings(hold(60, Tick { up: 4, down: 200 }))
+  drop_log(tab, "download.csv", hold(60, Tick { up: 4, down: 200 }))
+  expect tab.texts(css(".knee h2"))
     == ["Upload had no load", "Download delay stays flat up to 200 Mbit/s"]
 }
 

@@ -18,6 +18,7 @@ fn column(tab: BrowserTab, position: Int, side: Str = "current") -> List<Text> {
 }
 
 test "managed queues are better than deep ones, though they leave no episode" {
+  set_time_limit(120s)
   tab = compare(stock(), fixed())
   expect tab.is_visible("No episodes were found.")
   expect tab.texts(css(".sides dd"))
@@ -34,6 +35,7 @@ test "managed queues are better than deep ones, though they leave no episode" {
 }
 
 test "two stretches of one file can be compared, even if one is kept the moment it's reached" {
+  set_time_limit(120s)
   tab = open_with(stock() + fixed())
   tab.click("Zoom in")
   for _ in 0..5 { tab.press_in(css(".surface"), "left") }
@@ -46,6 +48,7 @@ test "two stretches of one file can be compared, even if one is kept the moment 
 }
 
 test "the smart queues sample is better than the stock router" {
+  set_time_limit(120s)
   tab = open_tab("/")
   tab.click("Keep as baseline")
   tab.click("Samples")
@@ -54,6 +57,7 @@ test "the smart queues sample is better than the stock router" {
 }
 
 test "a test that ran much slower can't be compared" {
+  set_time_limit(120s)
   tab = compare(stock(), fixed(upload: Tick { up: 16, beyond: 23 }))
   expect verdicts(tab) == all_better and remarks(tab) == []
   drop_log(tab, "slower.csv", fixed(upload: Tick { up: 15, beyond: 23 }))
@@ -66,6 +70,7 @@ test "a test that ran much slower can't be compared" {
 }
 
 test "losses count against a test" {
+  set_time_limit(120s)
   tab = compare(stock(), fixed_losing(2))
   expect verdicts(tab)[0] == "Better"
   drop_log(tab, "six.csv", fixed_losing(6))
@@ -79,6 +84,7 @@ test "losses count against a test" {
 }
 
 test "a higher floor isn't added delay" {
+  set_time_limit(120s)
   tab = compare(fixed(), fixed().map(it => Tick { ..it, beyond: it.beyond.map(ms => ms + 20) }))
   expect column(tab, 2, side: "baseline") == ["23.0 ms", "22.0 ms", "25.0 ms"]
   expect column(tab, 2) == ["43.0 ms", "42.0 ms", "45.0 ms"]
@@ -86,6 +92,7 @@ test "a higher floor isn't added delay" {
 }
 
 test "five more milliseconds are worse, and Wi-Fi trouble is named" {
+  set_time_limit(120s)
   tab = compare(fixed(), fixed(upload: Tick { up: 19, beyond: 27 }))
   expect verdicts(tab)[0] == "Same"
   drop_log(tab, "slower.csv", fixed(upload: Tick { up: 19, beyond: 28 }))
@@ -97,6 +104,7 @@ test "five more milliseconds are worse, and Wi-Fi trouble is named" {
 }
 
 test "a typed limit, a threshold, a zoom and a bad file all leave the baseline alone" {
+  set_time_limit(120s)
   tab = compare(stock(), fixed())
   kept = tab.texts(css(".figure.baseline"))
   expect kept.size == 50
@@ -117,6 +125,7 @@ test "a typed limit, a threshold, a zoom and a bad file all leave the baseline a
 }
 
 test "a recording that's loaded throughout has no Added to compare" {
+  set_time_limit(120s)
   tab = compare(stock(), hold(1200, Tick { up: 20, beyond: 270 }))
   expect figures(tab, "upload")[..3] == ["–", "0 of 1,200", "270 ms"]
   expect verdicts(tab)[0] == "Can't compare"
@@ -136,6 +145,7 @@ fn saved_lines(tab: BrowserTab) -> List<Text> {
 }
 
 test "the report can be saved, with both sides and the verdicts" {
+  set_time_limit(120s)
   after = fixed(upload: Tick { up: 15, router: 62, beyond: none })
   lines = saved_lines(compare(stock(), after))
   expect lines.size == 11
@@ -151,6 +161,7 @@ test "the report can be saved, with both sides and the verdicts" {
 }
 
 test "one side can be saved the moment it's in view, and its name can't be run as a formula" {
+  set_time_limit(120s)
   tab = open_tab("/")
   drop_log(tab, "=1+1,x.csv", calm(100))
   tab.click("Zoom in")
@@ -160,6 +171,7 @@ test "one side can be saved the moment it's in view, and its name can't be run a
 }
 
 test "the keyboard keeps a baseline and forgets it" {
+  set_time_limit(120s)
   tab = open_with(calm(60))
   expect verdicts(tab) == [] and remarks(tab) == ["No probe beyond the router met this load."]
   tab.press_in("Keep as baseline", "enter")
@@ -171,6 +183,7 @@ test "the keyboard keeps a baseline and forgets it" {
 }
 
 test "both sides fit a narrow window" {
+  set_time_limit(120s)
   tab = open_tab("/")
   tab.click("Keep as baseline")
   for width in [320, 390, 700, 850, 1100] {

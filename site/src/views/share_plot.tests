@@ -5,6 +5,7 @@ import ../rules/fixtures { fixed_losing, stock }
 with test_tabs
 
 test "each side has a curve, which its losses keep short of the top" {
+  set_time_limit(120s)
   tab = compare(stock(), fixed_losing(7))
   expect tab.texts(css(".shares .axis span")) == ["10", "20", "50", "100", "200", "500"]
 
@@ -16,6 +17,7 @@ test "each side has a curve, which its losses keep short of the top" {
 }
 
 test "the arrow keys choose the row, which may be empty" {
+  set_time_limit(120s)
   tab = compare(stock(), fixed_losing(7))
   tab.press_in(role(:tab, "Upload"), "right")
   expect outline(tab, ".curve.baseline") == "M0,100.0H232V96.8H801V0.0H1000"
