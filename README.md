@@ -21,6 +21,9 @@ To see whether a change helped, bring the first test into view and press **Keep 
 under those plots. Then open the second recording, or move to another stretch of the same one. The report
 shows both sides, with a verdict for each kind of load, and can be saved as CSV.
 
+When the trouble is farther out, press **Save note for the provider**, above the table of episodes. It saves
+provider.txt, to send to a support desk.
+
 To open your own recording, drop a CSV file on the page (up to 100 MB and 31 days):
 
     time,router_ms,beyond_ms,up_mbps,down_mbps
@@ -128,6 +131,8 @@ and its line of medians goes no further than a trickle.
   changed** if the shares lost beyond the router differ by at least two percentage points, and the worse side
   lost three or more. It's Better or Worse if all that changed went that way, Mixed if they disagree, and Same
   if neither changed.
+- A loaded row's **card** has Added, the share lost and the 95th percentile beyond the router, for each side. If
+  the row can't be compared, or has no Added, it says why instead.
 - The **plot** has the share of a row's probes beyond the router that came back within each delay. Losses keep
   a curve short of 100%.
 - The report catches up with the view once that has been still for 150 ms, so that dragging stays smooth.
@@ -147,6 +152,27 @@ Its limits:
 - **Added includes Wi-Fi trouble and trouble farther out.** The row names them, but the verdict doesn't allow
   for them. Nor does it look at the 95th percentile, or at the floor itself. Farther out is never painted
   while the line is busy, so it can't be named for a queue that was full throughout.
+
+## The note for the provider
+
+    Trouble on your network, from evening.csv, 00:00:00 to 01:13:59
+    00:10:00: your network added up to 60.0 ms for 2 min. Probes lost: 0.
+    00:34:00: your network answered nothing for 3 min. Probes lost: 180.
+    00:59:00: your route changed, by +25.0 ms.
+    In all: 5 min of trouble. Probes lost: 180. Route changes: 1.
+
+- It's about the whole recording under the current thresholds, whatever is in view and however the table is
+  sorted. Each episode labeled Farther out or Route change has one line, in order of the lines' times. With no
+  such episode, the button is disabled.
+- The **totals** are the sums of the lines, before any rounding.
+- **A line has just the provider's part of its episode,** since a rise at the router is never blamed on the
+  provider, and nor is a full queue. If the router's probes stayed at their floor and the line was idle, its
+  figures are the table's. Otherwise they can be smaller, if only by the router's jitter.
+- So a **rise** begins at the first probe that speaks for Farther out, and lasts as long as that's painted, as
+  in the summary. Its height is the most delay past the router in that time, and its losses are those that
+  speak for Farther out. If nothing came back in that time, it says that the network answered nothing.
+- A **step** is how far the floor moved, less the router's own step.
+- An episode's **other labels** end its line, as in "Our own trouble is left out: Wireless, Upload queue."
 
 ## The rules, and how they're checked
 
