@@ -83,7 +83,8 @@ view ReportRules() {
   </p>
   <p>
     "Press Keep as baseline, and then open another recording or move to another stretch. The baseline "
-    "stays as it is until you replace it, forget it or reload. Each loaded row then gets a verdict."
+    "stays as it is until you replace it, forget it or reload. Each loaded row then gets a verdict. "
+    "Its card also shows the 95th beyond the router, which the verdict doesn't look at."
   </p>
   <ul>
     <li>

@@ -82,6 +82,7 @@ view Summary(load: Load, sides: [Side]) {
       <dl class="changes">
         <div><dt>"Added"</dt><dd>{each_side(load, sides, added)}</dd></div>
         <div><dt>"Lost"</dt><dd>{each_side(load, sides, share_lost)}</dd></div>
+        <div><dt>"95th beyond"</dt><dd>{each_side(load, sides, p95)}</dd></div>
       </dl>
     }
     for side in sides {
@@ -107,3 +108,5 @@ fn each_side(load: Load, sides: [Side], describe: fn(Figures) -> Text?) -> Text 
 fn added(row: Figures) -> Text? { words.delay_or_lost(try row.added) }
 
 fn share_lost(row: Figures) -> Text? { words.percentage(row.beyond.lost, row.beyond.sent()) }
+
+fn p95(row: Figures) -> Text? { words.delay_or_lost(try row.beyond.percentile(95)) }

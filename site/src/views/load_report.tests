@@ -1,7 +1,7 @@
 import csv
 import test_tabs { BrowserTab, css, open_tab, wait }
 import ../bench { compare, drop_log, figures, open_with, period }
-import ../rules/fixtures { Tick, calm, fixed, fixed_losing, hold, stock }
+import ../rules/fixtures { Tick, amid_calm, calm, fixed, fixed_losing, hold, stock }
 
 with test_tabs
 
@@ -11,6 +11,10 @@ const all_better: List<Text> = ["Better", "Better", "Better"]
 fn verdicts(tab: BrowserTab) -> List<Text> { tab.texts(css(".verdict")) }
 
 fn remarks(tab: BrowserTab) -> List<Text> { tab.texts(css(".summary[data-load=upload] p")) }
+
+fn card(tab: BrowserTab, load: Str) -> List<Text> {
+  tab.texts(css(".summary[data-load={load}] dd"))
+}
 
 // One figure of each loaded row.
 fn column(tab: BrowserTab, position: Int, side: Str = "current") -> List<Text> {
@@ -81,6 +85,33 @@ test "losses count against a test" {
   drop_log(tab, "all.csv", fixed(upload: Tick { up: 19, beyond: none }))
   expect figures(tab, "upload")[..4] == ["lost", "120 of 124", "lost", "lost"]
   expect verdicts(tab)[0] == "Worse"
+}
+
+test "a card has the 95th percentile beyond the router, for each side" {
+  set_time_limit(120s)
+  tab = open_with(amid_calm([hold(120, Tick { up: 20, beyond: 270 })]))
+  expect tab.texts(css(".changes dt")) == ["Added", "Lost", "95th beyond"]
+  expect card(tab, "upload") == ["250 ms", "0%", "270 ms"]
+
+  tab.click("Keep as baseline")
+  var after = amid_calm([hold(120, Tick { up: 20, beyond: 23 })])
+  drop_log(tab, "after.csv", after)
+  expect card(tab, "upload")[2] == "270 ms → 23.0 ms" and verdicts(tab)[0] == "Better"
+
+  for at in 610..=670 by 10 { after[at].beyond = none }
+  drop_log(tab, "lossy.csv", after)
+  expect card(tab, "upload")[2] == "270 ms → lost" and verdicts(tab)[0] == "Mixed"
+}
+
+test "a third of a test's probes that were late show on its card, though it's the Same" {
+  set_time_limit(120s)
+  var after = fixed()
+  for at in 600..720 by 3 { after[at].beyond = 423 }
+  tab = compare(fixed(), after)
+  expect verdicts(tab) == ["Same", "Same", "Same"]
+  expect card(tab, "upload") == ["3.0 ms → 3.0 ms", "0% → 0%", "23.0 ms → 423 ms"]
+  expect card(tab, "download")[2] == "22.0 ms → 22.0 ms"
+  expect card(tab, "both_ways")[2] == "25.0 ms → 25.0 ms"
 }
 
 test "a higher floor isn't added delay" {
