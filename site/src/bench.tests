@@ -5,11 +5,12 @@ import ./rules/recording { Span, second }
 
 fn cell(number: Int?, otherwise: Str) -> Text { "{number else return otherwise}" }
 
-fn as_log(ticks: [Tick], pause: Span?) -> Text {
+fn as_log(ticks: [Tick], pause: Span?, start: Moment?) -> Text {
   var log = "time,router_ms,beyond_ms,up_mbps,down_mbps\n"
   for i, tick in ticks {
     if pause is some(span) and span.has(i * second) { continue }
-    log.add("{i},{cell(tick.router, "lost")},{cell(tick.beyond, "lost")},")
+    stamp = start.map(it => "{it + 1s * i}".replace("Z", "")) else "{i}"
+    log.add("{stamp},{cell(tick.router, "lost")},{cell(tick.beyond, "lost")},")
     log.add("{cell(tick.up, "")},{cell(tick.down, "")}\n")
   }
 
@@ -23,8 +24,9 @@ pub fn open_with(ticks: [Tick], pause: Span? = none) -> BrowserTab {
   tab
 }
 
-pub fn drop_log(tab: BrowserTab, name: Str, ticks: [Tick], pause: Span? = none) {
-  tab.add_file(name, "text/csv", as_log(ticks, pause).bytes)
+// The log's times are seconds, or with a `start`, ISO dates.
+pub fn drop_log(tab: BrowserTab, name: Str, ticks: [Tick], pause: Span? = none, start: Moment? = none) {
+  tab.add_file(name, "text/csv", as_log(ticks, pause, start).bytes)
   tab.drop_files(css("h1"), [name])
 }
 

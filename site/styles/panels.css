@@ -60,6 +60,7 @@
 
 .episodes { --background: var(--panel); grid-column: 1 / -1 }
 .episodes > header { margin-bottom: 0.5rem }
+.episodes .buttons { flex-wrap: wrap }
 
 .tag {
   margin-right: 0.35rem;

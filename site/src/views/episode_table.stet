@@ -3,7 +3,9 @@ import browser
 import icons { Icon }
 import extra/data_table
 import ../explain
+import ../files/provider_note
 import ../files/report { Row, as_csv, rows_of }
+import ../rules/complaints { concerns_provider }
 import ../selection
 import ../session
 import ../words
@@ -33,6 +35,13 @@ pub view EpisodeTable() {
         >
           <Icon name={icons.download}/>"Save as CSV"
         </button>
+        <button
+          class="small ghost"
+          disabled={not session.findings.episodes.any(concerns_provider)}
+          on.click={save_note()}
+        >
+          <Icon name={icons.file_text}/>"Save note for the provider"
+        </button>
       </div>
     </header>
     <data_table.Table table={@table} label="Episodes" empty="No episodes were found." cards={false}>
@@ -40,6 +49,11 @@ pub view EpisodeTable() {
     </data_table.Table>
     if @table.page_count > 1 { <data_table.Footer table={@table}/> }
   </section>
+}
+
+fn save_note() {
+  note = provider_note.as_text(session.title, session.study.recording, session.findings.episodes)
+  Files.download(File([note], "provider.txt", type: "text/plain;charset=utf-8"))
 }
 
 fn look_into(position: Int) {

@@ -1,6 +1,7 @@
-import test_tabs { css }
-import ../bench { mixed_trouble, open_with }
-import ../rules/fixtures { Tick, calm, hold }
+import test_tabs { BrowserTab, css, open_tab, wait }
+import time
+import ../bench { drop_log, mixed_trouble, open_with, period }
+import ../rules/fixtures { Tick, amid_calm, calm, hold }
 
 with test_tabs
 
@@ -31,4 +32,98 @@ test "the episodes can be saved" {
 test "a calm recording has an empty table" {
   tab = open_with(calm(60))
   expect tab.is_visible("No episodes were found.") and tab.is_disabled("Save as CSV")
+  expect tab.is_disabled(note_button)
+}
+
+const note_button = "Save note for the provider"
+
+const congestion = hold(120, Tick { beyond: 80 })
+const full_upload = hold(120, Tick { up: 20, beyond: 270 })
+const outage = hold(180, Tick { beyond: none })
+const bad_wifi = hold(120, Tick { router: 62, beyond: 80 })
+
+fn saved_note(tab: BrowserTab) -> Text {
+  tab.click(note_button)
+  tab.downloads().last()?.text() else ""
+}
+
+test "the note is about the whole recording, whatever is in view and however the table is sorted" {
+  set_time_limit(120s)
+  tab = open_tab("/")
+  ticks = amid_calm([congestion, full_upload, outage, bad_wifi]) + hold(900, Tick { beyond: 45 })
+  drop_log(tab, "evening.csv", ticks)
+  note = """
+    Trouble on your network, from evening.csv, 00:00:00 to 01:13:59
+    00:10:00: your network added up to 60.0 ms for 2 min. Probes lost: 0.
+    00:34:00: your network answered nothing for 3 min. Probes lost: 180.
+    00:59:00: your route changed, by +25.0 ms.
+    In all: 5 min of trouble. Probes lost: 180. Route changes: 1.
+
+    """
+  expect saved_note(tab) == note
+
+  tab.click("Zoom in")
+  wait(1s)
+  tab.click("Height")
+  expect period(tab) == "00:18:30 to 00:55:29" and tab.texts(css(".row-link"))[0] != "00:10:00"
+  expect saved_note(tab) == note
+  expect tab.downloads().map(it => it.name) == ["provider.txt", "provider.txt"]
+}
+
+test "the note counts a lone loss, and can't be saved once its episode is under the least rise" {
+  set_time_limit(120s)
+  var ticks = amid_calm([congestion])
+  ticks[660].beyond = none
+  tab = open_with(ticks)
+  expect saved_note(tab).lines()[1..] == [
+    "00:10:00: your network added up to 60.0 ms for 2 min. Probes lost: 1.",
+    "In all: 2 min of trouble. Probes lost: 1. Route changes: 0.",
+  ]
+
+  tab.click("Thresholds")
+  tab.type("Least rise", "100")
+  expect tab.is_disabled(note_button)
+}
+
+test "the home's own trouble makes no note, until a typed limit puts it farther out" {
+  set_time_limit(120s)
+  tab = open_with(amid_calm([full_upload, bad_wifi]))
+  expect tab.is_disabled(note_button) and not tab.is_disabled("Save as CSV")
+  tab.click("Thresholds")
+  tab.type(css("input[name=upload]"), "25")
+  tab.press("escape")
+  expect saved_note(tab).lines()[1..] == [
+    "00:10:00: your network added up to 250 ms for 2 min. Probes lost: 0.",
+    "In all: 2 min of trouble. Probes lost: 0. Route changes: 0.",
+  ]
+}
+
+test "the note marks the times that are past midnight" {
+  set_time_limit(120s)
+  tab = open_tab("/")
+  start = time.parse("2027-01-04T23:45:00Z") else panic("it's a date")
+  drop_log(tab, "night.csv", amid_calm([congestion, outage]), start: start)
+  expect saved_note(tab).lines()[..3] == [
+    "Trouble on your network, from night.csv, 23:45:00 to 00:19:59 (day 2)",
+    "23:55:00: your network added up to 60.0 ms for 2 min. Probes lost: 0.",
+    "00:07:00 (day 2): your network answered nothing for 3 min. Probes lost: 180.",
+  ]
+}
+
+test "the keyboard saves a note that has only route changes" {
+  set_time_limit(120s)
+  tab = open_with(amid_calm([hold(900, Tick { beyond: 45 })]))
+  tab.press_in("Save as CSV", "tab")
+  expect tab.is_focused(note_button)
+  for key in ["enter", "space"] { tab.press(key) }
+  expect tab.downloads().map(it => it.text().ends_with("Route changes: 2.\n")) == [true, true]
+}
+
+test "the note's button fits a narrow window" {
+  set_time_limit(120s)
+  tab = open_with(mixed_trouble())
+  tab.resize(320, 800)
+  (button, header) = (tab.bounding_box(note_button), tab.bounding_box(css(".episodes > header")))
+  expect header.x <= button.x and button.x + button.width <= header.x + header.width + 0.5
+  expect not tab.overflows_horizontally(css("html"))
 }
