@@ -25,7 +25,13 @@ pub fn open_with(ticks: [Tick], pause: Span? = none) -> BrowserTab {
 }
 
 // The log's times are seconds, or with a `start`, ISO dates.
-pub fn drop_log(tab: BrowserTab, name: Str, ticks: [Tick], pause: Span? = none, start: Moment? = none) {
+pub fn drop_log(
+  tab: BrowserTab,
+  name: Str,
+  ticks: [Tick],
+  pause: Span? = none,
+  start: Moment? = none,
+) {
   tab.add_file(name, "text/csv", as_log(ticks, pause, start).bytes)
   tab.drop_files(css("h1"), [name])
 }

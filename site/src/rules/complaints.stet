@@ -2,8 +2,12 @@
 // queue added, so a complaint has just the part that was farther out.
 import ./causes { Cause, Criteria, Rise, Shift }
 import ./episodes { Episode }
-import ./recording { Micros, Time, during }
-import ./spells { spells_of }
+import ./fair_spells { is_far_trouble, is_idle, is_painted, paint_fairly, time_painted }
+import ./reading { Reading }
+import ./recording { Micros, Time, during, is_in_order }
+import ./spells { Spell, spells_of }
+
+part proofs/complaints
 
 // A rise has no height if nothing came back, and a step is negative if the floor fell.
 pub type Trouble = rise(height: Micros?, length: Int, lost: Int) | step(Micros)
@@ -15,14 +19,34 @@ pub data Totals { length: Int = 0, lost: Int = 0, route_changes: Int = 0 }
 
 fn is_providers(cause: Cause) -> Bool { cause is :farther_out | :route_change }
 
-pub fn concerns_provider(episode: Episode) -> Bool { episode.causes.any(is_providers) }
+pub fn concerns_provider(episode: Episode) -> Bool {
+  claim result == (episode.causes.has(:farther_out) or episode.causes.has(:route_change))
+
+  episode.causes.any(is_providers)
+}
 
 // `pace` is the usual time between probes beyond the router.
 pub fn complaints_about(episodes: [Episode], pace: Int) -> List<Complaint> {
   require pace > 0
 
+  // Each episode with one of the provider's labels has exactly one, and no other episode has any.
+  claim every i, episode in episodes {
+    result.count(it => it.position == i) == Int(concerns_provider(episode))
+  }
+
+  claim every it in result {
+    0 <= it.position < episodes.size and is_fair_to_provider(it, episodes[it.position], pace)
+  }
+
+  claim every i in 1..result.size { result[i - 1].at <= result[i].at }
+
   var complaints = List<Complaint>()
   for position, episode in episodes {
+    invariant every it in complaints { it.position < position }
+    invariant every i in 0..position {
+      complaints.count(it => it.position == i) == Int(concerns_provider(episodes[i]))
+    }
+
     if concerns_provider(episode) { complaints.push(complaint_about(episode, position, pace)) }
   }
 
@@ -32,24 +56,76 @@ pub fn complaints_about(episodes: [Episode], pace: Int) -> List<Complaint> {
 }
 
 fn complaint_about(episode: Episode, position: Int, pace: Int) -> Complaint {
+  proved require pace > 0
+  claim result.position == position and is_fair_to_provider(result, episode, pace)
+
   (at, trouble) = match episode.evidence {
-    :rise(rise) => part_farther_out(episode, rise, pace)
+    :rise(rise) => part_farther_out(rise, episode.criteria, spells_of(episode, pace))
     :shift(shift) => (episode.start(), Trouble.step(step_past_router(shift)))
   }
 
   Complaint { position, at, trouble, own_causes: episode.causes.filter(it => not is_providers(it)) }
 }
 
-fn part_farther_out(episode: Episode, rise: Rise, pace: Int) -> (Time, Trouble) {
-  witnesses = rise.readings.filter(it => episode.criteria.points_farther_out(it))
-  first = witnesses.first() else panic("Farther out has its witnesses")
-  spans = spells_of(episode, pace).filter(it => it.cause == :farther_out).map(it => it.span)
+fn part_farther_out(rise: Rise, criteria: Criteria, spells: [Spell]) -> (Time, Trouble) {
+  proved require is_in_order(rise.readings) and paint_fairly(spells, rise.readings, criteria)
+  claim is_providers_rise(result.0, result.1, rise.readings, criteria, spells)
 
-  // An answer in a lull is still an answer, even if none of it can be placed past the router.
-  met = witnesses + spans.flat_map(span => during(rise.readings, span))
-  height = met.filter(it => it.rise is not none).map(it => it.past_router() else 0).max()
+  witnesses = witnesses_among(rise.readings, criteria)
+  first = witnesses.first() else panic("Farther out has its witnesses")
+  painted = spells.filter(it => it.cause == :farther_out)
+
+  // A calm answer in a lull is no witness, but it's still an answer.
+  met = witnesses + readings_under(painted, rise.readings)
+  prove every it in met { rise.readings.has(it) and is_idle(it, criteria) }
+  prove every it in rise.readings {
+    met.has(it) == (is_witness(it, criteria) or is_painted(spells, :farther_out, it.at))
+  }
+
+  height = most_past_router(met)
+  prove is_providers_height(height, rise.readings, criteria)
+  prove is_first_witness(first.at, rise.readings, criteria)
   lost = witnesses.count(it => it.rise is none)
-  (first.at, :rise(height, spans.sum(span => span.length()), lost))
+  prove lost == rise.readings.count(it => it.rise is none and is_witness(it, criteria))
+  length = painted.sum(it => it.span.length())
+  prove length == time_painted(spells, :farther_out)
+  (first.at, :rise(height, length, lost))
+}
+
+fn witnesses_among(readings: [Reading], criteria: Criteria) -> List<Reading> {
+  claim identical(result, readings.filter(it => is_witness(it, criteria)))
+
+  readings.filter(it => criteria.points_farther_out(it))
+}
+
+fn readings_under(spells: [Spell], readings: [Reading]) -> List<Reading> {
+  proved require is_in_order(readings)
+  claim every it in result {
+    readings.has(it) and any spell in spells { spell.span.has(it.at) }
+  }
+
+  claim every spell in spells {
+    every it in readings {
+      if spell.span.has(it.at) { result.has(it) }
+    }
+  }
+
+  spells.flat_map(spell => during(readings, spell.span))
+}
+
+// It's none if nothing came back. An answer that the router can't vouch for has nothing placed.
+fn most_past_router(readings: [Reading]) -> Micros? {
+  claim (result is none) == every it in readings { it.rise is none }
+  claim if result is some(most) {
+    every it in readings {
+      if it.rise is some(far) and it.router_rise is some(near) { far - near <= most }
+    }
+      and (most == 0 or any it in readings {
+        it.rise is some(far) and it.router_rise is some(near) and most == far - near
+      })
+  }
+
+  readings.filter(it => it.rise is not none).map(it => it.past_router() else 0).max()
 }
 
 fn step_past_router(shift: Shift) -> Micros {
@@ -58,6 +134,11 @@ fn step_past_router(shift: Shift) -> Micros {
 }
 
 pub fn Totals.of(complaints: [Complaint]) -> Totals {
+  claim result.length
+    == complaints.sum(it => if it.trouble is :rise(_, length, _) { length } else { 0 })
+  claim result.lost == complaints.sum(it => if it.trouble is :rise(_, _, lost) { lost } else { 0 })
+  claim result.route_changes == complaints.count(it => it.trouble is :step(_))
+
   var totals = Totals {}
   for complaint in complaints {
     match complaint.trouble {

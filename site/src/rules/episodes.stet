@@ -38,8 +38,11 @@ pub type Episode {
   claim if @evidence is :rise(rise) {
     every cause in @causes { cause == :wireless or has_far_witnesses(rise, @criteria) }
   }
+  claim if @evidence is :rise(rise) { rise.is_during(@span) }
 
 fn Episode.new(span: Span, take evidence: Evidence, criteria: Criteria) -> Episode {
+  proved require if evidence is :rise(rise) { rise.is_during(span) }
+
   causes = causes_of(evidence, criteria)
   Episode { span, evidence, criteria, causes }
 }

@@ -40,7 +40,7 @@ pub spec fn is_far_trouble(reading: Reading, threshold: Int) -> Bool {
   if reading.rise is some(far) { far - near >= threshold } else { near < threshold }
 }
 
-spec fn is_idle(reading: Reading, criteria: Criteria) -> Bool {
+pub spec fn is_idle(reading: Reading, criteria: Criteria) -> Bool {
   reading.upload is not none
     and reading.download is not none
     and not criteria.counts_as_busy(reading, :upload)
