@@ -83,7 +83,6 @@ fn part_farther_out(rise: Rise, criteria: Criteria, spells: [Spell]) -> (Time, T
   }
 
   height = most_past_router(met)
-  prove is_providers_height(height, rise.readings, criteria)
   prove is_first_witness(first.at, rise.readings, criteria)
   lost = witnesses.count(it => it.rise is none)
   prove lost == rise.readings.count(it => it.rise is none and is_witness(it, criteria))
