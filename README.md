@@ -166,8 +166,8 @@ Its limits:
   such episode, the button is disabled.
 - The **totals** are the sums of the lines, before any rounding.
 - **A line has just the provider's part of its episode,** since a rise at the router is never blamed on the
-  provider, and nor is a full queue. If the router's probes stayed at their floor and the line was idle, its
-  figures are the table's. Otherwise they can be smaller, if only by the router's jitter.
+  provider, and nor is a full queue. If the router's probes stayed at their floor and the line was recorded as
+  idle, its figures are the table's. Otherwise they can be smaller, if only by the router's jitter.
 - So a **rise** begins at the first probe that speaks for Farther out, and lasts as long as that's painted, as
   in the summary. Its height is the most delay past the router in that time, and its losses are those that
   speak for Farther out. If nothing came back in that time, it says that the network answered nothing.
@@ -254,7 +254,18 @@ ones and draws them is only tested, by reading back its figures, lists and drawi
 **Better is never said of a test that carried less traffic, lost more probes or added more delay.**
 - Proved, for any two rows' figures: that holds by the margins above, and each verdict is given exactly when
   its rule says so. Swapping the sides swaps Better and Worse, and changes no other verdict.
-- Only tested: which reason Can't compare gives, that the baseline stays as it was kept, and the CSV.
+- Only tested: which reason Can't compare gives, that the baseline stays as it was kept, the cards and the CSV.
+
+**The note has one line for each of the provider's episodes, and none of the home's trouble.**
+- Proved, of the figures that the lines are written from: each episode labeled Farther out or Route change has
+  exactly one set, no other episode has any, and they're in order of time. The totals are their exact sums.
+- Proved: a rise's height, unless it's zero, is what one of its probes met on an idle line with the router's
+  part taken off, and no probe that speaks for Farther out met more. It begins at the first such probe, counts
+  just their losses, and lasts as long as its Farther out spells. It has no height just if none of those probes,
+  nor any other in those spells, came back.
+- Proved: a step and the router's own step add up to the floor's, and an episode's other labels are all kept.
+- Only tested: writing those figures as lines of text, that they're the table's when the router is quiet and the
+  line idle, that the total time is the summary's, and the button.
 
 Transfers, knees and ramps are tested against hand-worked cases, queues planted in generated recordings,
 and a simulated line whose queues are known. Episodes are compared with a plain scan of generated
@@ -262,13 +273,13 @@ recordings.
 
 ## The code
 
-In site/src, rules/ has the analysis and its claims, files/ reads and writes CSV, samples/ simulates a
-line, and chart/ makes outlines. None of those has vars or views. The state is in session, viewport,
-selection, gauging, reporting and opening, and views/ draws it.
+In site/src, rules/ has the analysis and its claims, files/ reads and writes CSV and writes the note,
+samples/ simulates a line, and chart/ makes outlines. None of those has vars or views. The state is in session,
+viewport, selection, gauging, reporting and opening, and views/ draws it.
 
 What the main claims mean is defined apart from the code that they judge, in rules/fair_reading.stet,
 rules/fair_spells.stet and files/log_cells.stet. The harms are stated in rules/proofs/, in survey.stet,
-figures.stet and verdict.stet.
+figures.stet, verdict.stet and complaints.stet.
 
 It uses Stet's look, data_table, gestures, uploads, icons, dialog, menus, tabs and shortcuts. These were left:
 - extra/zoomable magnifies a picture, where the timeline has to be summed up again at each zoom.

@@ -38,6 +38,13 @@ test "the guide gives the report's rules, and their limits" {
   expect tab.has_text(css(".handbook"), "never filled counts as loaded at its heaviest transfer")
 }
 
+test "the guide describes the note, and why its figures can differ from the table's" {
+  tab = open_tab("/")
+  tab.press("?")
+  expect tab.has_text(css(".handbook"), "labeled Farther out or Route change gets a line")
+  expect tab.has_text(css(".handbook"), "A line has just the provider's part")
+}
+
 test "the page fits a phone" {
   tab = open_tab("/")
   tab.resize(390, 800)

@@ -44,6 +44,7 @@ pub view Guide(on.close, children: view()) {
       }
     </ul>
     <ReportRules/>
+    <NoteRules/>
     <h2>"Your own recording"</h2>
     <p>"Open or drop a CSV file like this. It never leaves your browser."</p>
     <pre>{log_excerpt}</pre>
@@ -107,5 +108,21 @@ view ReportRules() {
     "if you know it. An upload under a fifteenth of the download's speed passes for acknowledgments. "
     "A probe's speed is the heaviest of the five seconds around it, so a brief stall doesn't show. "
     "Added includes any Wi-Fi trouble or trouble farther out, and a verdict doesn't allow for those."
+  </p>
+}
+
+view NoteRules() {
+  <h2>"Writing to the provider"</h2>
+  <p>
+    "Save note for the provider, above the table of episodes, saves plain text to send to a support "
+    "desk. It covers the whole recording under the current thresholds, whatever is in view. Each "
+    "episode labeled Farther out or Route change gets a line, in order of time, and the last line "
+    "adds them up. With no such episode, the button is disabled."
+  </p>
+  <p>
+    "A line has just the provider's part, so its figures can be smaller than the table's. Any rise or "
+    "step at the router is taken off its height, even a little jitter. A rise's time and losses are "
+    "only those of Farther out, without the Wi-Fi's or a full queue's. If the episode has other "
+    "labels, the line names them as left out."
   </p>
 }
