@@ -3,7 +3,7 @@ import csv
 import fields
 import ../explain
 import ../rules/episodes { Episode }
-import ../rules/recording { Micros, Probe, Recording, Span, Time, during }
+import ../rules/recording { Micros, Probe, Recording, Span, Time, during, is_in_order }
 import ../rules/tally { Tally }
 import ../words
 
@@ -22,6 +22,7 @@ pub data Row {
 pub Row is fields.Fields
 
 spec fn lost_during(probes: [Probe], span: Span) -> Int {
+  opaque
   probes.count(probe => span.has(probe.at) and probe.round_trip is none)
 }
 
@@ -36,20 +37,35 @@ pub fn rows_of(episodes: [Episode], recording: Recording) -> List<Row> {
     }
   }
 
-  List.filled_by(episodes.size, position => {
-    episode = episodes[position]
-    span = if episode.is_shift() { none } else { some(episode.span) }
-    Row {
-      position,
-      start: episode.start(),
-      kind: if episode.is_shift() { "Floor step" } else { "Rise" },
-      length: span?.length(),
-      height: episode.height(),
-      lost_beyond: span.map(it => Tally.of(during(recording.beyond, it)).lost),
-      lost_to_router: span.map(it => Tally.of(during(recording.router, it)).lost),
-      causes: explain.labels(episode).join(" + "),
-    }
-  })
+  List.filled_by(episodes.size, position => row_of(episodes[position], position, recording))
+}
+
+fn row_of(episode: Episode, position: Int, recording: Recording) -> Row {
+  claim if episode.evidence is :rise(_) {
+    result.lost_beyond is some(far)
+      and far == lost_during(recording.beyond, episode.span)
+      and result.lost_to_router is some(near)
+      and near == lost_during(recording.router, episode.span)
+  }
+
+  span = if episode.is_shift() { none } else { some(episode.span) }
+  Row {
+    position,
+    start: episode.start(),
+    kind: if episode.is_shift() { "Floor step" } else { "Rise" },
+    length: span?.length(),
+    height: episode.height(),
+    lost_beyond: span.map(it => count_lost(recording.beyond, it)),
+    lost_to_router: span.map(it => count_lost(recording.router, it)),
+    causes: explain.labels(episode).join(" + "),
+  }
+}
+
+fn count_lost(probes: [Probe], span: Span) -> Int {
+  proved require is_in_order(probes)
+  claim result == lost_during(probes, span)
+
+  Tally.of(during(probes, span)).lost
 }
 
 pub fn as_csv(rows: [Row]) -> Text {
