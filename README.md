@@ -176,34 +176,40 @@ Its limits:
 
 ## The rules, and how they're checked
 
-Here "slow" means 15 ms above the floor, or the threshold that's set. The proofs say nothing about a
-run that panics, and they stop at the values that the views are given. That the page passes the right
-ones and draws them is only tested, by reading back its figures, lists and drawings.
+Here "slow" means 15 ms above the floor, or the threshold that's set. A line is "idle" if its traffic was
+recorded and neither direction was busy. Three gaps apply to all of these rules:
+
+- **Finding the floors is only tested.** Every rise is measured from them. A floor that's too high hides
+  trouble, and can make a worse test Better.
+- **Finding when a queue was full is only tested.** A queue that's missed can be called Farther out or a
+  Route change, and so reach the note.
+- **What the page draws is only tested,** by reading back its figures, lists and drawings. The proofs stop at
+  the values behind those, and say nothing about a run that panics.
+
+REVIEWS.md has the cases that are known to go wrong.
 
 **A rise already present at the router is never blamed on the provider.**
-- Proved, from a recording's probes to its final readings: each probe is measured from the floors of its
-  own time, and held against the router probes described above. The worst rise among those is taken off
-  it, and just that much if there's no spike among the 61. If none of the 21 was lost, the router vouches
-  for a probe exactly when the rule above says so.
-- Proved: brief spikes are the one exception, with the same bounds on late and lost ones. They're overlooked
-  only if together they're at most a quarter of the 21 and of the 61, and never one that was sent at the
-  same time, or the nearest of the 21. The delay that this uncovers is no higher than ten probes in a row
-  reached, or than three did if ten were 15 ms up. A loss is uncovered only among ten in a row that were
-  lost or 15 ms up. If one of the 21 was lost, a probe is placed only if it's calm, or among ten like that.
-- Proved: with a spike among the 61, no slow probe is placed past the router on its own word. Apart from that
-  exception, one that's 15 ms up counts no higher than five in a row reached, and a loss counts only among
-  five in a row that were lost or 15 ms up.
+- Proved: each probe is measured from the floors of its own time, and the worst rise among the 21 router
+  probes around it is taken off. Just that much is taken off if the 61 around it have no spike. If none of the
+  21 was lost, a probe is left unplaced only where the rule above says so.
+- Proved: the one exception is brief spikes, late or lost. They're overlooked only if they're at most a quarter
+  of those 21 probes and of those 61. The router probe that was sent nearest is never overlooked.
+- Proved: delay is seen through brief spikes only as high as ten probes in a row reached, or as three did if
+  ten were 15 ms up. A loss is seen through them only among ten in a row that were lost or 15 ms up. Near a lost
+  router probe, only those and calm probes are placed.
+- Proved: near any other spike, one late or lost probe isn't enough. One that's 15 ms up counts no higher than
+  five in a row reached, and a loss counts only among five in a row that were lost or 15 ms up.
 - Proved: a rise is judged from exactly the probes of its episode's time. It gets a label other than
   Wireless only if three of them were slow even with the router's part taken off, or were lost while the
-  router was prompt. A step gets none if the router's floor moved as far.
+  router was prompt. A step gets no such label if the router's floor moved as far.
 - Proved, in mixed episodes too: Farther out is never painted over a slow or lost probe that the Wi-Fi
   could account for. Nor is a queue, except through the lost probes that "spell" allows above.
 - Proved: a cause's time in the summary is the time that it's painted, with no moment counted twice. A
   chart's column has a cause exactly if one of its spells reaches into it.
-- Only tested: the floors' heights and where they step, the allowance for the Wi-Fi's scatter, the longer
-  rows under worse Wi-Fi or rarer router probes, that a rise near late or lost spikes is found at all, how
-  slow a router probe counts as for the Wireless label, and how far a spell runs between probes. Wi-Fi
-  trouble that the router's probes miss can't be seen, so by rare chance it passes for a rise.
+- Only tested: the allowance for the Wi-Fi's scatter, asking for more probes in a row under worse Wi-Fi or
+  rarer router probes, that a rise near spikes is found at all, measuring the router's probes for the Wireless
+  label, and how far a spell runs between probes. Wi-Fi trouble that the router's probes miss can't be seen,
+  so it can pass for the provider's.
 
 **Lost probes are counted exactly, and never averaged in as zero.**
 - Proved: a file that opens has as many probes in each column as it has cells that aren't empty, and as
@@ -219,8 +225,8 @@ ones and draws them is only tested, by reading back its figures, lists and drawi
   reading the speeds.
 
 **An episode that fits several causes is labeled with all of them.**
-- Proved: an episode's labels are exactly the causes that pass their own test, and adding later probes
-  to a rise never takes a label away.
+- Proved: an episode's labels are exactly the causes that pass their own test. More probes in a rise never
+  take a label away, though a longer recording can, by moving a floor or a knee.
 - Proved: each label of a rise is painted at every probe that speaks for it, unless a probe of the very
   same time stops its spell. Nothing is painted outside an episode that has its label.
 - Only tested: that each cause's test is the right one, that episodes are found at all and where they
@@ -232,8 +238,8 @@ ones and draws them is only tested, by reading back its figures, lists and drawi
   a transfer that fills its queue, wherever its traffic was recorded.
 - Proved: no probe of such a transfer counts toward Farther out, or is painted as that, unless a limit is
   typed for its direction. Other probes of the same episode can still earn that label.
-- Only tested: which traffic a probe met, finding the transfers and the knees, and judging whether a
-  transfer filled its queue.
+- Not proved: that a full queue is never a Route change. A typed limit has no effect on the floor or its steps.
+- Only tested: which traffic a probe met, and finding the transfers.
 
 **Traffic is never called too light to fill a queue when the rise came and went with a transfer.**
 - Only tested. It holds under a typed limit too, and for a rise that's too ragged to be labeled a queue.
@@ -252,20 +258,27 @@ ones and draws them is only tested, by reading back its figures, lists and drawi
   and the plot's curves. The rows are compared with a plain scan of generated recordings.
 
 **Better is never said of a test that carried less traffic, lost more probes or added more delay.**
-- Proved, for any two rows' figures: that holds by the margins above, and each verdict is given exactly when
-  its rule says so. Swapping the sides swaps Better and Worse, and changes no other verdict.
+- Proved, going by the two rows' speeds, losses and Added: Better is never said if one of those got worse by
+  its margin under "The report". A smaller slip is allowed, and so is any change in the 95th percentile.
+- Proved: each verdict is given exactly when its rule says so. Swapping the sides swaps Better and Worse, and
+  changes no other verdict.
 - Only tested: which reason Can't compare gives, that the baseline stays as it was kept, the cards and the CSV.
 
 **The note has one line for each of the provider's episodes, and none of the home's trouble.**
-- Proved, of the figures that the lines are written from: each episode labeled Farther out or Route change has
-  exactly one set, no other episode has any, and they're in order of time. The totals are their exact sums.
+- Proved: each episode labeled Farther out or Route change has the figures for exactly one line, and no other
+  episode has any. They're in order of time, the totals are their exact sums, and each has its episode's
+  other labels.
+- Proved: a rise begins at the first probe that speaks for Farther out, counts just the losses that do, and
+  lasts as long as that's painted. That can be much less than the whole outage, as when the router is
+  seldom probed.
 - Proved: a rise's height, unless it's zero, is what one of its probes met on an idle line with the router's
-  part taken off, and no probe that speaks for Farther out met more. It begins at the first such probe, counts
-  just their losses, and lasts as long as its Farther out spells. It has no height just if none of those probes,
-  nor any other in those spells, came back.
-- Proved: a step and the router's own step add up to the floor's, and an episode's other labels are all kept.
-- Only tested: writing those figures as lines of text, that they're the table's when the router is quiet and the
-  line idle, that the total time is the summary's, and the button.
+  part taken off. No probe that speaks for Farther out met more.
+- Proved: a rise is told as "answered nothing" just if no probe came back that speaks for Farther out or is
+  painted as that. So one answer at an outage's edge is enough to have it told as delay.
+- Proved: a step is how far the floor moved, less the router's part. That part is at least as much as the
+  router's own floor moved the same way.
+- Only tested: writing those figures as lines of text, that the total time is the summary's, and the button.
+  That the figures are the table's is tested only on an idle line, with a quiet router that's probed each second.
 
 Transfers, knees and ramps are tested against hand-worked cases, queues planted in generated recordings,
 and a simulated line whose queues are known. Episodes are compared with a plain scan of generated
