@@ -1,7 +1,9 @@
 // Whole recordings of a tester looking for a full queue, and all that the page says of them.
 import test_tabs { BrowserTab, css }
-import ./bench { open_with, travel }
-import ./rules/fixtures { Tick, amid_calm, calm, hold, with_drops, with_spikes }
+import ./bench { drop_log, open_with, travel }
+import ./rules/fixtures {
+  Tick, amid_calm, calm, hold, stepped_upload, with_drops, with_jitter, with_spikes,
+}
 
 with test_tabs
 
@@ -30,6 +32,18 @@ test "a full queue is found after a burst, and measured at the line's usual spee
   expect episodes(tab) == ["00:10:08", "Upload queue"]
   expect tab.texts(css(".knee h2"))[0] == "Upload delay climbed during a transfer at 20.0 Mbit/s"
   expect measurement(tab, "upload")[..2] == ["625 kB", "250 ms × 20.0 Mbit/s"]
+}
+
+test "12 ms of jitter neither hides a stepped test's knee nor makes one" {
+  set_time_limit(120s)
+  tab = open_with(with_jitter(amid_calm([stepped_upload(250)]), 3))
+  expect tab.texts(css(".knee h2"))[0] == "Upload delay starts climbing at 20.0 Mbit/s"
+  expect episodes(tab) == ["00:14:00", "Upload queue"]
+  expect tab.texts(css(".episodes td"))[3] == "1 min"
+  expect tab.is_disabled("Save note for the provider")
+
+  drop_log(tab, "flat.csv", with_jitter(amid_calm([stepped_upload(0)]), 3))
+  expect tab.texts(css(".knee h2"))[0] == "Upload delay stays flat up to 20.0 Mbit/s"
 }
 
 test "a download's queue isn't put down to its acknowledgments" {

@@ -1,4 +1,5 @@
 // Small recordings whose right answers can be worked out by hand.
+import random
 import ./recording { Direction, Entries, Kbps, Probe, Rate, Recording, RoundTrip, second }
 
 // One second of a recording, in milliseconds and megabits. A probe that's none was lost.
@@ -54,6 +55,34 @@ pub fn sending(direction: Direction, speed: Int, rise: Int) -> Tick {
     :upload => Tick { up: speed, down: speed / 40, beyond: 20 + rise }
     :download => Tick { down: speed, up: speed / 40, beyond: 20 + rise }
   }
+}
+
+// A minute each of upload at 4, 8, 12, 16 and 20 Mbit/s, of which only the last has a rise.
+pub fn stepped_upload(rise: Int) -> List<Tick> {
+  [4, 8, 12, 16].flat_map(up => hold(60, Tick { up }))
+    + hold(60, Tick { up: 20, beyond: 20 + rise })
+}
+
+// The probes beyond the router are late by 0, 1, 2, 3 and 4 of these steps, in turn.
+pub fn with_jitter(ticks: [Tick], step: Int) -> List<Tick> {
+  List.filled_by(ticks.size, i => Tick {
+    ..ticks[i],
+    beyond: ticks[i].beyond.map(ms => ms + i % 5 * step),
+  })
+}
+
+// Each probe beyond the router waits for a random time with this mean, and each speed has up to
+// 0.05 Mbit/s of chatter.
+pub fn with_noise(take clean: Entries, mean_ms: Int, seed: Int) -> Entries {
+  var made = clean, rng = random.new(seed)
+  for edit it in made.beyond {
+    wait = (-1000.0 * F64(mean_ms) * (1.0 - rng.float()).ln()).to_int() else panic("it's finite")
+    it.round_trip = it.round_trip.map(time => RoundTrip(time + wait))
+  }
+
+  for edit it in made.upload { it.speed += rng.below(51) }
+  for edit it in made.download { it.speed += rng.below(51) }
+  made
 }
 
 // Wi-Fi holds up both probes by 120 ms at seconds 7, 22, 37 and so on.

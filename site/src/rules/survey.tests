@@ -1,9 +1,11 @@
 // A queue is planted among other things that happen on a line, and has to be found and measured.
 import random
 import ./causes { Cause, queue_cause }
-import ./fixtures { Tick, calm, entries, hold, record, sending, sped_up }
+import ./fixtures {
+  Tick, amid_calm, calm, entries, hold, record, sending, sped_up, stepped_upload, with_noise,
+}
 import ./ramp { find_ramp }
-import ./recording { Direction, Kbps }
+import ./recording { Direction, Kbps, minute }
 
 type Seconds = Int where 10 <= it <= 400
 type Speed = Int where 10 <= it <= 500
@@ -195,4 +197,14 @@ test "the provider's trouble on an idle line is no queue, however its chatter fa
 
 fn chatter(edit rng: random.Rng) -> Kbps {
   Kbps((-50.0 * (1.0 - rng.float()).ln()).to_int_clamped(0, 500))
+}
+
+test "random jitter is no download's queue, and doesn't hide a stepped upload's" {
+  survey = Survey(Recording(with_noise(entries(amid_calm([stepped_upload(250)])), 8, each(1..=10))))
+  expect survey.had_no_load(:download) and survey.curves.download.knee is none
+  expect not labels(survey).has(:download_queue)
+  expect survey.curves.upload.knee is some(knee) and knee.speed > 12_000
+  expect survey.findings(survey.usual_criteria()).spells.any(it => {
+    it.cause == :upload_queue and it.span.from <= 14 * minute and 15 * minute <= it.span.to
+  })
 }
