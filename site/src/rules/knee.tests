@@ -1,4 +1,4 @@
-import ./fixtures { Tick, calm, entries, hold }
+import ./fixtures { Tick, calm, entries, hold, sending, with_noise }
 import ./floor { find_floor }
 import ./reading { take_readings }
 import ./recording { Entries }
@@ -53,4 +53,36 @@ test "a trickle makes a knee only if it's kept up" {
   (step, knee) = each((1, some(300)), (20, none))
   for i in 0..10 { made.upload[600 + i * step].speed = 300 }
   expect knees_in(made) == (knee, none)
+}
+
+type Wait = Int where 0 <= it <= 40
+type Rise = Int where 0 <= it <= 300
+type Step = Int where 2 <= it <= 5
+
+// Either direction is stepped up by 4 Mbit/s each minute, and its delay rises from one step on. The
+// other is idle, or carries a film throughout.
+test "jitter that's the same at every speed neither makes a knee, hides one nor moves one" (
+  direction: Direction,
+  waits: [Wait; 5],
+  rise: Rise,
+  first_slow: Step,
+  has_film: Bool,
+) {
+  steps = [1, 2, 3, 4, 5].flat_map(step => {
+    hold(60, sending(direction, 4 * step, if step >= first_slow { rise } else { 0 }))
+  })
+
+  var ticks = calm(600) + steps + calm(600)
+  for i in 0..ticks.size {
+    ticks[i].beyond = ticks[i].beyond.map(ms => ms + waits[i % 5])
+    if has_film and direction == :upload { ticks[i].down = 25 }
+    if has_film and direction == :download { ticks[i].up = 25 }
+  }
+
+  knee = if rise >= 5 { some(4000 * first_slow) } else { none }
+  expect knees_in(entries(ticks)) == if direction == :upload { (knee, none) } else { (none, knee) }
+}
+
+test "random jitter gives an idle line's chatter no knee" (mean_ms: Wait, seed: u8) {
+  expect knees_in(with_noise(entries(calm(1500)), mean_ms, seed)) == (none, none)
 }
