@@ -46,6 +46,9 @@ answer from beyond the router is refused too.
   small. Three spikes in a row that the router's probes miss make a queue measure too large.
 - **A rare chance streak passes for a rise.** In 2 of 15 simulated days of nothing but erratic Wi-Fi, five or
   six seconds were labeled Farther out.
+- **Jitter is one figure for the whole recording.** Trouble that lasts for most of the idle time passes for
+  jitter, and hides a knee that's no higher. Jitter that grows during a test passes for a climb, and so can
+  chance, if only a few probes met the top speed. Jitter of 15 ms or more still makes episodes.
 - **A slow drift upward is shown as steps.** One downward, in moves of under 4 ms, is a single floor at its
   lowest level, and the hours 15 ms above that are a rise.
 - **A router that answers nothing is Wireless, and vouches for nothing,** even if all the probes beyond it
@@ -92,9 +95,12 @@ answer from beyond the router is refused too.
 - A probe's **traffic** is the heaviest of the five seconds (or entries, if those are rarer) around it. It's
   unrecorded in a gap of over three of those, and over a minute from any entry.
 - A direction is **busy** during a transfer that fills its queue, and from nine tenths of its knee, the
-  speed from which its median delay is 5 ms or more. A knee of up to 0.5 Mbit/s counts only if that speed
-  was once kept up for ten probes. A typed limit replaces both. Delay past the router is a queue if the line
-  was busy, and farther out if it wasn't.
+  speed from which its median delay is 5 ms or more above the line's jitter. A knee of up to 0.5 Mbit/s counts
+  only if that speed was once kept up for ten probes, and its delay is twice the jitter. A typed limit replaces
+  both. Delay past the router is a queue if the line was busy, and farther out if it wasn't.
+- The line's **jitter** is its median delay past the router at up to 0.5 Mbit/s, or half a direction's top speed
+  if that's less. If it was hardly ever that slow, its slowest speeds count. Only the knee allows for jitter:
+  floors, Added and Least rise don't.
 - An episode that fits no cause says **Can't tell**.
 - A **spell** is where one of an episode's labels is painted, and the summary adds the spells up. It goes
   on through a lull, but stops at a slow or lost probe that the Wi-Fi could account for. Farther out also

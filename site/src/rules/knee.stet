@@ -11,8 +11,11 @@ const least_points_in_band = 3
 // A trickle has to be kept up for this many probes in a row to fill even a very slow line.
 const least_kept_up = 10
 
-// A band of speeds is climbing if its typical delay is at least this.
-pub const climbing_delay: Micros = 5000
+// A band of speeds is climbing if its typical delay is at least this far above the line's jitter.
+const climbing_delay: Micros = 5000
+
+// Fewer idle probes than this don't show a line's jitter.
+const least_idle_points = 10
 
 // `delay` is the part past the router, so that bad Wi-Fi can't bend the curve.
 pub data Point { at: Time, speed: Kbps, opposite_speed: Kbps, delay: Micros }
@@ -24,10 +27,23 @@ pub Point is Timed {
 // The points of about one speed: the slowest of them, and their medians.
 pub data Band { slowest: Int, speed: Int, delay: Micros }
 
+// Chatter is spread thinly over many bands, so heavy jitter lifts some of their medians by chance.
+fn Band.is_climbing(self, jitter: Micros) -> Bool {
+  @delay >= jitter + climbing_delay and (@speed > trickle or @delay >= 2 * jitter)
+}
+
 // Delay was still flat at `flat_at`, and was climbing from `speed` up.
 pub data Knee { flat_at: Int, speed: Int }
 
-pub data Curve { points: List<Point>, top_speed: Int, bands: List<Band>, knee: Knee? }
+pub data Curve {
+  points: List<Point>,
+  top_speed: Int,
+  bands: List<Band>,
+  jitter: Micros = 0,
+  knee: Knee? = none,
+}
+
+pub fn Curve.ends_climbing(self) -> Bool { @bands.last() is some(top) and top.is_climbing(@jitter) }
 
 pub data Curves { upload: Curve, download: Curve }
 
@@ -41,9 +57,25 @@ pub fn Curves.get(self, direction: Direction) -> read Curve {
 // A first look finds where each direction fills, so that a second can keep one's queue out of the
 // other's curve.
 pub fn find_curves(recording: Recording, readings: [Reading]) -> Curves {
-  up = curve_through(points_of(recording, readings, :upload))
-  down = curve_through(points_of(recording, readings, :download))
+  var up = curve_through(points_of(recording, readings, :upload))
+  var down = curve_through(points_of(recording, readings, :download))
+  jitter = jitter_in(up, down)
+  up.judge(jitter)
+  down.judge(jitter)
   Curves { upload: without_queue_of(down, up), download: without_queue_of(up, down) }
+}
+
+// The floor is the luckiest probe, so even an idle line's typical probe is above it, by this much.
+fn jitter_in(up: Curve, down: Curve) -> Micros {
+  idle = idle_delays(up) + idle_delays(down)
+  if idle.size >= least_idle_points and median(idle) is some(jitter) { return jitter }
+  [up.bands.first(), down.bands.first()].filter_map(slowest => slowest?.delay).min() else 0
+}
+
+// A very slow line can be filled by a trickle.
+fn idle_delays(curve: Curve) -> List<Micros> {
+  highest = min(trickle, curve.top_speed / 2)
+  curve.points.filter(point => point.speed <= highest).map(point => point.delay)
 }
 
 fn points_of(recording: Recording, readings: [Reading], direction: Direction) -> List<Point> {
@@ -57,12 +89,15 @@ fn points_of(recording: Recording, readings: [Reading], direction: Direction) ->
 
 fn without_queue_of(opposite: Curve, curve: Curve) -> Curve {
   knee = opposite.knee else return curve
-  curve_through(curve.points.filter(point => {
+  var apart = curve_through(curve.points.filter(point => {
     // A point stays if this direction was about as near to its own top speed as the other was.
     point.opposite_speed < knee.speed
       or share(point.speed, curve.top_speed)
         >= 0.8 * share(point.opposite_speed, opposite.top_speed)
   }))
+
+  apart.judge(curve.jitter)
+  apart
 }
 
 fn share(speed: Int, top_speed: Int) -> F64 { F64(speed) / F64(max(top_speed, 1)) }
@@ -81,9 +116,13 @@ fn curve_through(take points: List<Point>) -> Curve {
     if band_of(speeds[i], delays[i]) is some(band) { bands.push(band) }
   }
 
-  var knee = find_knee(bands)
-  if knee is some(found) and is_chatter(found.speed, points) { knee = none }
-  Curve { points, top_speed, bands, knee }
+  Curve { points, top_speed, bands }
+}
+
+fn Curve.judge(edit self, jitter: Micros) {
+  @jitter = jitter
+  @knee = find_knee(@bands, jitter)
+  if @knee is some(found) and is_chatter(found.speed, @points) { @knee = none }
 }
 
 // An idle line's highest spurts are so few that most can fall in the provider's trouble by chance.
@@ -103,11 +142,11 @@ fn band_of(speeds: [Int], delays: [Micros]) -> Band? {
 
 // Takes the turn from flat to climbing that most of the faster bands agree with. Each band has one
 // vote, so that hours of congestion at an idle speed don't outweigh a short test at full speed.
-fn find_knee(bands: [Band]) -> Knee? {
+fn find_knee(bands: [Band], jitter: Micros) -> Knee? {
   var knee: Knee? = none, votes = 0, most_votes = 0
   for i in reverse 1..bands.size {
-    votes += if bands[i].delay >= climbing_delay { 1 } else { -1 }
-    if votes > most_votes and bands[i - 1].delay < climbing_delay {
+    votes += if bands[i].is_climbing(jitter) { 1 } else { -1 }
+    if votes > most_votes and not bands[i - 1].is_climbing(jitter) {
       most_votes = votes
       knee = Knee { flat_at: bands[i - 1].speed, speed: bands[i].slowest }
     }

@@ -86,3 +86,7 @@ test "jitter that's the same at every speed neither makes a knee, hides one nor 
 test "random jitter gives an idle line's chatter no knee" (mean_ms: Wait, seed: u8) {
   expect knees_in(with_noise(entries(calm(1500)), mean_ms, seed)) == (none, none)
 }
+
+test "nor does heavy jitter, where most of the faster chatter was slow by chance" {
+  expect knees_in(with_noise(entries(calm(1500)), 34, 169)) == (none, none)
+}

@@ -38,6 +38,10 @@ pub view Guide(on.close, children: view()) {
       "a rise that lasts for ten probes. They only count against the probes that went with them. An "
       "episode then gets every label that fits."
     </p>
+    <p>
+      "A direction's limit is the speed from which its median delay is 5 ms or more above that of the "
+      "idle line, so jitter that's the same at every speed isn't a climb."
+    </p>
     <ul class="reasons">
       for cause in Cause.all {
         <li class={cause.name}><b>"{cause.label}. "</b>{meaning(cause)}</li>

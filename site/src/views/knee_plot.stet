@@ -2,7 +2,7 @@
 import ../chart/paths
 import ../chart/scatter { Axes, cloud, point_near }
 import ../rules/causes { queue_cause }
-import ../rules/knee { Curve, Point, climbing_delay }
+import ../rules/knee { Curve, Point }
 import ../rules/recording { Direction, Span, during, nearest, second, usual_pace }
 import ../selection
 import ../session
@@ -115,10 +115,7 @@ fn verdict(direction: Direction, curve: Curve, slowest_fill: Int?, had_no_load: 
 
   if had_no_load { return "{direction.label} had no load" }
   fastest = curve.bands.last() else return "Too little was recorded to plot the {direction.name}"
-  if fastest.delay >= climbing_delay {
-    return "{direction.label} speed has no clear link with delay"
-  }
-
+  if curve.ends_climbing() { return "{direction.label} speed has no clear link with delay" }
   "{direction.label} delay stays flat up to {words.speed(fastest.speed)}"
 }
 
