@@ -44,6 +44,12 @@ pub fn compare(before: [Tick], after: [Tick]) -> BrowserTab {
   tab
 }
 
+pub fn type_upload_limit(tab: BrowserTab, megabits: Str) {
+  tab.click("Thresholds")
+  tab.type(css("input[name=upload]"), megabits)
+  tab.press("escape")
+}
+
 // The cells of a row of the report, from Added on.
 pub fn figures(tab: BrowserTab, load: Str, side: Str = "current") -> List<Text> {
   tab.texts(css(".figure.{side}[data-load={load}]"))

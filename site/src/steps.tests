@@ -1,7 +1,7 @@
 // Whole recordings in which the floor steps, or seems to, and what the page says of them.
-import test_tabs { css }
-import ./bench { open_with }
-import ./rules/fixtures { Tick, calm, hold }
+import test_tabs { BrowserTab, css }
+import ./bench { compare, open_with, type_upload_limit }
+import ./rules/fixtures { Tick, amid_calm, calm, hold }
 import ./rules/recording { Span, minute }
 
 with test_tabs
@@ -45,4 +45,59 @@ test "on each side of a pause, it's two rises" {
     "00:10:00", "Farther out", "Rise", "1 min", "+70.0 ms", "0", "0",
     "00:16:00", "Farther out", "Rise", "1 min", "+70.0 ms", "0", "0",
   ]
+}
+
+fn floor(tab: BrowserTab) -> Text { tab.texts(css(".inspector dd"))[0] }
+
+fn rows(tab: BrowserTab) -> List<Text> { tab.texts(css(".episodes td")) }
+
+// The verdict on the upload, and its Added.
+fn upload_card(tab: BrowserTab) -> List<Text> {
+  tab.texts(css(".summary[data-load=upload] .verdict"))
+    + tab.texts(css(".summary[data-load=upload] dd"))[..1]
+}
+
+const full_upload = hold(600, Tick { up: 20, beyond: 270 })
+
+test "a full queue isn't the floor after a faster burst, with or without its limit typed" {
+  set_time_limit(120s)
+  tab = compare(
+    amid_calm([hold(600, Tick { up: 20, beyond: 120 })]),
+    amid_calm([hold(3, Tick { up: 50 }), hold(1200, Tick { up: 15 }) + full_upload]),
+  )
+
+  for limit in ["", "20"] {
+    type_upload_limit(tab, limit)
+    expect floor(tab) == "20.0 ms"
+    expect rows(tab) == ["00:40:03", "Upload queue", "Rise", "10 min", "+250 ms", "0", "0"]
+    expect tab.is_disabled("Save note for the provider")
+  }
+
+  expect upload_card(tab) == ["Worse", "100 ms → 250 ms"]
+}
+
+const slowing = calm(600) + hold(1200, Tick { up: 50 }) + full_upload
+
+test "nor is it on a line that slows down, where only a typed limit says whose rise it is" {
+  set_time_limit(120s)
+  tab = open_with(slowing + calm(600))
+  expect rows(tab) == ["00:30:00", "Farther out", "Rise", "10 min", "+250 ms", "0", "0"]
+  type_upload_limit(tab, "20")
+  expect rows(tab) == ["00:30:00", "Upload queue", "Rise", "10 min", "+250 ms", "0", "0"]
+}
+
+test "with its limit typed, it isn't even if the recording ends with it" {
+  set_time_limit(120s)
+  tab = open_with(slowing)
+  type_upload_limit(tab, "20")
+  expect rows(tab) == ["00:30:00", "Upload queue", "Rise", "10 min", "+250 ms", "0", "0"]
+  type_upload_limit(tab, "")
+  expect floor(tab) == "20.0 ms to 270 ms"
+}
+
+test "a route that changes during a stream, and stays changed after it, is a route change" {
+  set_time_limit(120s)
+  stream = hold(600, Tick { down: 25 }) + hold(600, Tick { down: 25, beyond: 45 })
+  tab = open_with(calm(600) + stream + hold(600, Tick { beyond: 45 }))
+  expect rows(tab) == ["00:20:00", "Route change", "Floor step", "–", "+25.0 ms", "–", "–"]
 }
