@@ -1,6 +1,7 @@
 import ./rules/fixtures { Tick, calm, entries, hold, record, sending, sped_up }
 import ./rules/recording { Recording, second }
 import ./rules/survey { Survey }
+import ./rules/traffic { Limits }
 
 type Seconds = Int where 20 <= it <= 200
 type Speed = Int where 1 <= it <= 90
@@ -22,9 +23,9 @@ test "traffic is never called too light for a rise that came and went with a tra
     if (i - 100 - lags[0]) % (5 + lull) < 5 { ticks[i].beyond = 120 }
   }
 
-  survey = Survey(record(ticks))
   limit = typed_limit.map(megabits => megabits * 1000)
-  episodes = survey.findings(survey.criteria(15_000, limit, limit)).episodes
+  survey = Survey(record(ticks), typed: Limits { upload: limit, download: limit })
+  episodes = survey.findings(survey.usual_criteria()).episodes
   reasons = episodes.flat_map(it => it.causes.map(cause => reason(it, cause, survey)))
   expect not episodes.is_empty() and not reasons.any(it => it.contains("too light"))
 }

@@ -1,6 +1,7 @@
 import ./fixtures { Tick, amid_calm, calm, entries, hold, record, sped_up, with_drops, with_spikes }
 import ./recording { Recording, second, usual_pace }
 import ./survey { Survey, usual_threshold }
+import ./traffic { Limits }
 
 const congested = Tick { beyond: 80 }
 const down = Tick { beyond: none }
@@ -9,7 +10,7 @@ const wireless = Tick { router: 122, beyond: 140 }
 // Each complaint's second, its trouble and its episode's other labels.
 fn told(ticks: [Tick], threshold: Int = usual_threshold) -> List<(Int, Trouble, List<Cause>)> {
   survey = Survey(record(ticks))
-  episodes = survey.findings(survey.criteria(threshold, none, none)).episodes
+  episodes = survey.findings(survey.criteria(threshold)).episodes
   complaints_about(episodes, second).map(it => (it.at / second, it.trouble, it.own_causes))
 }
 
@@ -116,8 +117,9 @@ test "no mix of troubles tells the provider of more than it did" (
 ) {
   ticks = amid_calm([stays.flat_map(it => hold(it.seconds, it.tick()))])
   resolution = if is_in_whole_seconds { 1000 } else { 1 }
-  survey = Survey(Recording(sped_up(entries(ticks), per_second, resolution: resolution)))
-  found = survey.findings(survey.criteria(usual_threshold, 20_000, none))
+  made = Recording(sped_up(entries(ticks), per_second, resolution: resolution))
+  survey = Survey(made, typed: Limits { upload: 20_000 })
+  found = survey.findings(survey.usual_criteria())
   complaints = complaints_about(found.episodes, usual_pace(survey.recording.beyond))
 
   idle = stays.filter(it => it.wifi is not none and not it.is_uploading)

@@ -2,6 +2,7 @@ import random
 import ./fixtures { Tick, calm, entries, hold, paused, record, sped_up }
 import ./recording { Entries, RoundTrip }
 import ./survey { Survey }
+import ./traffic { Limits }
 
 fn findings_in(ticks: [Tick]) -> Findings {
   found = Survey(record(ticks))
@@ -15,8 +16,8 @@ fn episodes_in(ticks: [Tick]) -> List<(Int, Int?, List<Cause>)> {
 }
 
 fn labels_in(made: Entries, typed_download: Int? = none) -> List<Cause> {
-  survey = Survey(Recording(made))
-  survey.findings(survey.criteria(15_000, none, typed_download)).episodes.flat_map(it => it.causes)
+  survey = Survey(Recording(made), typed: Limits { download: typed_download })
+  survey.findings(survey.usual_criteria()).episodes.flat_map(it => it.causes)
 }
 
 const wireless = Tick { router: 62, beyond: 80 }
@@ -314,8 +315,8 @@ test "Wi-Fi that delays or drops probes at random is no queue, at a typed limit 
 
   limit = each(some(100_000), none)
   knee = hold(if limit is none { 900 } else { 0 }, Tick { ..busy, beyond: 90 })
-  survey = Survey(record(calm(600) + ticks + calm(600) + knee))
-  episodes = survey.findings(survey.criteria(15_000, none, limit)).episodes
+  survey = Survey(record(calm(600) + ticks + calm(600) + knee), typed: Limits { download: limit })
+  episodes = survey.findings(survey.usual_criteria()).episodes
   labels = episodes.filter(it => it.start() < 1800 * second).flat_map(it => it.causes)
   expect not labels.is_empty() and labels.all(cause => cause == :wireless)
 }

@@ -1,10 +1,12 @@
 import ./fixtures { Tick, amid_calm, hold, record }
-import ./survey { Survey, usual_threshold }
+import ./survey { Survey }
+import ./traffic { Limits }
 
 // The row of each of these tests, which run for a minute each with calm around them.
 fn rows(tests: [Tick], typed_upload: Int? = none) -> List<Load> {
-  survey = Survey(record(amid_calm(tests.map(it => hold(60, it)))))
-  criteria = survey.criteria(usual_threshold, typed_upload, none)
+  survey =
+    Survey(record(amid_calm(tests.map(it => hold(60, it)))), typed: Limits { upload: typed_upload })
+  criteria = survey.usual_criteria()
   List.filled_by(tests.size, i => load_of(survey.far_trips[630 + 660 * i], criteria))
 }
 

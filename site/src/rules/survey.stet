@@ -1,4 +1,5 @@
-// All that can be worked out from a recording before the tester's settings come into it.
+// All that can be worked out from a recording and its typed limits, before the threshold comes
+// into it.
 import ./causes { Criteria, Threshold }
 import ./episodes { Episode, Findings, find_episodes }
 import ./fair_reading { is_above, is_fair, is_reading_of, same_time_is_a_neighbor }
@@ -9,6 +10,7 @@ import ./knee { Curves, find_curves }
 import ./loads { load_of }
 import ./reading { Reading, are_fair, take_readings }
 import ./recording { Direction, Probe, Recording, Span, Time, is_in_order, usual_pace }
+import ./traffic { Limits }
 import ./transfers { Cover, Transfer, find_transfers, highest_trickle }
 import ./trips { Trip, are_trips_of, is_trip_of, trips_beyond, trips_to_router }
 
@@ -18,6 +20,7 @@ pub const usual_threshold: Threshold = 15_000
 
 pub type Survey {
   pub readonly recording: Recording,
+  pub readonly typed: Limits,
   pub readonly span: Span,
   pub readonly transfers: List<Transfer>,
   pub readonly floor: List<Plateau>,
@@ -42,15 +45,17 @@ pub type Survey {
   claim every i, trip in @far_trips { is_trip_of(trip, @readings[i]) }
   claim are_trips_of(@near_trips, @recording.router)
 
-pub fn Survey.new(take recording: Recording) -> Survey {
+pub fn Survey.new(take recording: Recording, typed: Limits = Limits {}) -> Survey {
   span = recording.span()
   transfers = Direction.all.flat_map(direction => find_transfers(recording, direction))
   floor = find_floor(recording, transfers: transfers)
   readings = take_readings(recording, floor)
   curves = find_curves(recording, readings)
   (far_trips, near_trips) = (trips_beyond(recording.beyond, readings), trips_to_router(recording))
-  Survey { recording, span, transfers, floor, readings, curves, far_trips, near_trips }
+  Survey { recording, typed, span, transfers, floor, readings, curves, far_trips, near_trips }
 }
+
+pub fn Survey.set_limits(edit self, typed: Limits) { @typed = typed }
 
 // The transfers that filled a direction's queue.
 pub fn Survey.fills(self, direction: Direction, threshold: Threshold) -> List<Transfer> {
@@ -73,17 +78,11 @@ pub spec fn Survey.is_filled(self, at: Time, direction: Direction, threshold: Th
 }
 
 // A direction is busy from its knee up, and in its fills. A limit that's typed overrules both.
-spec fn Survey.is_busy(
-  self,
-  reading: Reading,
-  direction: Direction,
-  threshold: Threshold,
-  typed: Int?,
-) -> Bool {
-  (recorded, curve) = if direction == :upload {
-    (reading.upload, @curves.upload)
+spec fn Survey.is_busy(self, reading: Reading, direction: Direction, threshold: Threshold) -> Bool {
+  (recorded, typed, curve) = if direction == :upload {
+    (reading.upload, @typed.upload, @curves.upload)
   } else {
-    (reading.download, @curves.download)
+    (reading.download, @typed.download, @curves.download)
   }
 
   load = recorded else return false
@@ -92,37 +91,31 @@ spec fn Survey.is_busy(
     or @is_filled(reading.at, direction, threshold)
 }
 
-pub fn Survey.criteria(
-  self,
-  threshold: Threshold,
-  typed_upload: Int?,
-  typed_download: Int?,
-) -> Criteria {
+pub fn Survey.criteria(self, threshold: Threshold) -> Criteria {
   claim result.threshold == threshold
   claim every reading: Reading {
-    result.counts_as_busy(reading, :upload) == @is_busy(reading, :upload, threshold, typed_upload)
+    result.counts_as_busy(reading, :upload) == @is_busy(reading, :upload, threshold)
   }
 
   claim every reading: Reading {
-    result.counts_as_busy(reading, :download)
-      == @is_busy(reading, :download, threshold, typed_download)
+    result.counts_as_busy(reading, :download) == @is_busy(reading, :download, threshold)
   }
 
-  claim if typed_upload is none { @is_fastest(result.fastest_upload, :upload) }
-  claim if typed_download is none { @is_fastest(result.fastest_download, :download) }
-  claim typed_upload is none or result.fastest_upload is none
-  claim typed_download is none or result.fastest_download is none
+  claim if @typed.upload is none { @is_fastest(result.fastest_upload, :upload) }
+  claim if @typed.download is none { @is_fastest(result.fastest_download, :download) }
+  claim @typed.upload is none or result.fastest_upload is none
+  claim @typed.download is none or result.fastest_download is none
 
-  upload_fills = if typed_upload is none { @fills(:upload, threshold) } else { [] }
-  download_fills = if typed_download is none { @fills(:download, threshold) } else { [] }
+  upload_fills = if @typed.upload is none { @fills(:upload, threshold) } else { [] }
+  download_fills = if @typed.download is none { @fills(:download, threshold) } else { [] }
   Criteria {
     threshold,
-    upload_limit: typed_upload else @curves.upload.knee?.speed,
-    download_limit: typed_download else @curves.download.knee?.speed,
+    upload_limit: @typed.upload else @curves.upload.knee?.speed,
+    download_limit: @typed.download else @curves.download.knee?.speed,
     upload_fills: Frozen.of(Cover(upload_fills)),
     download_fills: Frozen.of(Cover(download_fills)),
-    fastest_upload: if typed_upload is none { @fastest_transfer(:upload) } else { none },
-    fastest_download: if typed_download is none { @fastest_transfer(:download) } else { none },
+    fastest_upload: if @typed.upload is none { @fastest_transfer(:upload) } else { none },
+    fastest_download: if @typed.download is none { @fastest_transfer(:download) } else { none },
   }
 }
 
@@ -139,7 +132,7 @@ fn Survey.fastest_transfer(self, direction: Direction) -> Int? {
   @transfers.filter(it => it.direction == direction).map(it => it.speed).max()
 }
 
-pub fn Survey.usual_criteria(self) -> Criteria { @criteria(usual_threshold, none, none) }
+pub fn Survey.usual_criteria(self) -> Criteria { @criteria(usual_threshold) }
 
 pub fn Survey.findings(self, criteria: Criteria) -> Findings {
   claim paint_fairly(result.spells, @readings, criteria)

@@ -56,8 +56,9 @@ test "a queue that's up to a second off its traffic is only a queue, at any pace
   var ticks = calm(from) + hold(length, sending(direction, 20, 0)) + calm(20 * per_second)
   for i in from..from + length { ticks[i + lag * per_second / 10].beyond = 270 }
   resolution = if is_in_whole_seconds { 1000 } else { 1 }
-  survey = Survey(Recording(sped_up(entries(ticks), per_second, resolution: resolution)))
-  episodes = survey.findings(survey.criteria(15_000, 20_000, 20_000)).episodes
+  made = Recording(sped_up(entries(ticks), per_second, resolution: resolution))
+  survey = Survey(made, typed: Limits { upload: 20_000, download: 20_000 })
+  episodes = survey.findings(survey.usual_criteria()).episodes
   expect episodes.map(it => it.causes) == [[queue_cause(direction)]]
 }
 

@@ -1,11 +1,22 @@
 // Which traffic a moment met.
 import ./recording {
-  Kbps, Rate, Time, around, beat_near, count_before, longest_skip_beats, minute, nearest, second,
+  Direction, Kbps, Rate, Time, around, beat_near, count_before, longest_skip_beats, minute, nearest,
+  second,
 }
 
 // A queue takes a moment to drain, and a counter may lag, so traffic counts from a little way off.
 const rate_neighbors = 2
 const rate_reach = minute
+
+// The speeds at which the tester says that the queues fill.
+pub data Limits { upload: Int? = none, download: Int? = none }
+
+pub fn Limits.get(self, direction: Direction) -> Int? {
+  match direction {
+    :upload => @upload
+    :download => @download
+  }
+}
 
 // What was recorded on either side of a gap says nothing about the traffic in it.
 fn is_recorded(rates: [Rate], at: Time) -> Bool {

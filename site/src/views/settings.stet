@@ -22,7 +22,7 @@ pub view Settings() {
         />
       </label>
       for direction in Direction.all {
-        <LimitField direction={direction} typed={session.typed_limits.get(direction)}/>
+        <LimitField direction={direction} typed={session.typed_limit(direction)}/>
       }
     </div>
   </menus.Popover>

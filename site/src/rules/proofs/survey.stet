@@ -55,38 +55,28 @@ pub proof fn local_rise_is_not_painted_farther_out(
 }
 
 // With a typed limit, nothing else about the survey comes into it.
-pub proof fn typed_limit_alone_decides(
-  survey: Survey,
-  reading: Reading,
-  threshold: Threshold,
-  limit: Int,
-  other_limit: Int?,
-) {
-  claim if survey.criteria(threshold, limit, other_limit) returns criteria {
-    criteria.counts_as_busy(reading, :upload)
-      == (reading.upload is some(load) and 10 * load >= 9 * limit)
+pub proof fn typed_limit_alone_decides(survey: Survey, reading: Reading, threshold: Threshold) {
+  claim if survey.criteria(threshold) returns criteria {
+    if survey.typed.upload is some(limit) {
+      criteria.counts_as_busy(reading, :upload)
+        == (reading.upload is some(load) and 10 * load >= 9 * limit)
+    }
   }
 
-  claim if survey.criteria(threshold, other_limit, limit) returns criteria {
-    criteria.counts_as_busy(reading, :download)
-      == (reading.download is some(load) and 10 * load >= 9 * limit)
+  claim if survey.criteria(threshold) returns criteria {
+    if survey.typed.download is some(limit) {
+      criteria.counts_as_busy(reading, :download)
+        == (reading.download is some(load) and 10 * load >= 9 * limit)
+    }
   }
 }
 
 // No probe of a transfer that fills its queue speaks for Farther out, unless a limit is typed for
 // that transfer's direction.
-pub proof fn a_fill_is_not_farther_out(
-  survey: Survey,
-  reading: Reading,
-  threshold: Threshold,
-  typed_upload: Int?,
-  typed_download: Int?,
-) {
-  require (typed_upload is none and survey.is_filled(reading.at, :upload, threshold))
-    or (typed_download is none and survey.is_filled(reading.at, :download, threshold))
-  claim if survey.criteria(threshold, typed_upload, typed_download) returns criteria {
-    not criteria.points_farther_out(reading)
-  }
+pub proof fn a_fill_is_not_farther_out(survey: Survey, reading: Reading, threshold: Threshold) {
+  require (survey.typed.upload is none and survey.is_filled(reading.at, :upload, threshold))
+    or (survey.typed.download is none and survey.is_filled(reading.at, :download, threshold))
+  claim if survey.criteria(threshold) returns criteria { not criteria.points_farther_out(reading) }
 }
 
 // Nor is such a probe painted or timed as Farther out.
@@ -94,13 +84,11 @@ pub proof fn a_fill_is_not_painted_farther_out(
   survey: Survey,
   reading: Reading,
   threshold: Threshold,
-  typed_upload: Int?,
-  typed_download: Int?,
 ) {
   require survey.readings.has(reading)
-  require (typed_upload is none and survey.is_filled(reading.at, :upload, threshold))
-    or (typed_download is none and survey.is_filled(reading.at, :download, threshold))
-  claim if survey.criteria(threshold, typed_upload, typed_download) returns criteria {
+  require (survey.typed.upload is none and survey.is_filled(reading.at, :upload, threshold))
+    or (survey.typed.download is none and survey.is_filled(reading.at, :download, threshold))
+  claim if survey.criteria(threshold) returns criteria {
     if survey.findings(criteria) returns found {
       not is_painted(found.spells, :farther_out, reading.at)
     }
@@ -114,11 +102,11 @@ spec fn Survey.is_loaded(
   reading: Reading,
   direction: Direction,
   threshold: Threshold,
-  typed: Int?,
 ) -> Bool {
-  if @is_busy(reading, direction, threshold, typed) { return true }
+  if @is_busy(reading, direction, threshold) { return true }
   (some(up), some(down)) = (reading.upload, reading.download) else return false
   (speed, opposite_speed) = if direction == :upload { (up, down) } else { (down, up) }
+  typed = if direction == :upload { @typed.upload } else { @typed.download }
   typed is none
     and 15 * speed >= opposite_speed
     and any it in @transfers { it.direction == direction }
@@ -131,17 +119,15 @@ pub proof fn traffic_decides_the_row(
   trip: Trip,
   reading: Reading,
   threshold: Threshold,
-  typed_upload: Int?,
-  typed_download: Int?,
 ) {
   require trip.at == reading.at
     and trip.upload == reading.upload
     and trip.download == reading.download
 
   spec is_recorded = reading.upload is not none and reading.download is not none
-  spec is_up = survey.is_loaded(reading, :upload, threshold, typed_upload)
-  spec is_down = survey.is_loaded(reading, :download, threshold, typed_download)
-  claim if survey.criteria(threshold, typed_upload, typed_download) returns criteria {
+  spec is_up = survey.is_loaded(reading, :upload, threshold)
+  spec is_down = survey.is_loaded(reading, :download, threshold)
+  claim if survey.criteria(threshold) returns criteria {
     if load_of(trip, criteria) returns row {
       match row {
         :upload => is_recorded and is_up and not is_down
