@@ -90,3 +90,35 @@ test "random jitter gives an idle line's chatter no knee" (mean_ms: Wait, seed: 
 test "nor does heavy jitter, where most of the faster chatter was slow by chance" {
   expect knees_in(with_noise(entries(calm(1500)), 34, 169)) == (none, none)
 }
+
+type Burst = Int where 1 <= it <= 10
+type Excess = Int where 1 <= it <= 2000
+type Seconds = Int where 60 <= it <= 600
+
+// The burst has a speed and a delay of its own in each half.
+test "a few seconds' burst hides no knee that minutes of slower traffic show" (
+  direction: Direction,
+  halves: [(Excess, Rise); 2],
+  burst: Burst,
+  seconds: [Seconds; 2],
+) {
+  spurt = List.filled_by(burst, i => {
+    (excess, rise) = halves[2 * i / burst]
+    sending(direction, 20 + excess, rise)
+  })
+
+  test_run =
+    hold(seconds[0], sending(direction, 15, 0)) + hold(seconds[1], sending(direction, 20, 250))
+  (up, down) = knees(spurt + calm(60) + test_run + calm(60))
+  expect (if direction == :upload { up } else { down }) == 20_000
+}
+
+test "nor one that a test of both ways shows" {
+  both = hold(120, Tick { up: 20, down: 200, beyond: 300 })
+  expect knees(hold(3, Tick { up: 50 }) + calm(60) + both) == (20_000, 200_000)
+}
+
+test "but a faster speed that was kept up, or was reached as often, leaves no knee" {
+  fast = each(hold(11, Tick { up: 50 }), (hold(5, Tick { up: 50 }) + calm(5)).repeat(20))
+  expect knees(fast + calm(60) + hold(120, Tick { up: 20, beyond: 270 })) == (none, none)
+}
