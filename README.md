@@ -41,6 +41,9 @@ answer from beyond the router is refused too.
 - **Trouble wholly within a busy spell gets the queue's label alone.** An outage or congestion there can't be
   told from the queue, and its delay counts toward the queue's size. Two minutes of total loss in a
   constant-rate upload read "Upload queue".
+- **If a line slows down, the recording can't settle whose rise it is.** A full queue at 20 Mbit/s, straight after
+  a longer, clean 50, is Farther out. It's a Route change if the recording ends in it, or the speed goes back up.
+  Type the limit to mend both.
 - **A short rise under bad Wi-Fi stays unnamed.** Where spikes aren't brief, or near a lost router probe, a rise
   of under ten probes isn't placed. Where they aren't brief, a longer one can also be hidden or measured too
   small. Three spikes in a row that the router's probes miss make a queue measure too large.
@@ -56,13 +59,18 @@ answer from beyond the router is refused too.
 
 ## How it decides
 
-- The **floor** comes from probes that met little traffic, and no transfer that lifted the delay. A new
-  level has to differ by 4 ms and hold steady for 5 minutes, not counting outages and pauses. If the router
-  was probed only during a rise, that rise is taken off the router's floor.
+- The **floor** comes from probes that met little traffic, no transfer that lifted the delay, and no direction
+  that was busy by its typed limit. A new level has to differ by 4 ms and hold steady for 5 minutes, not
+  counting outages and pauses. If the router was probed only during a rise, that rise is taken off the
+  router's floor.
 - For that, an **outage** is three or more probes in a row lost beyond the router. A **pause** is a wait
   between two of that column's probes that's over 3 seconds, over three times the median of the six waits
   around it, and over three times the wait that one in twenty of the whole log's reach. So a log that probes
   every 30 seconds, singly or a few at a time, still finds its steps.
+- A higher level is a **rise,** however long, if it's seen only under traffic and ends when that does. That means
+  that fewer than ten of its probes, and under a tenth, met no more than 0.5 Mbit/s or about what the line
+  carried in the seven seconds after it. If the recording ends first, the seven seconds before it count.
+- A queue that's right next to a step is measured from the lower floor, unless it's about as deep as the step.
 - A step is a **Route change** only if what's left after the router's own step is twice the Wi-Fi's scatter,
   which is how far the median router probe was above its floor on the higher side. Traffic also has to be
   recorded both ways for most of the 5 minutes on that side. Without that it's still a step, and still
@@ -244,8 +252,12 @@ REVIEWS.md has the cases that are known to go wrong.
   a transfer that fills its queue, wherever its traffic was recorded.
 - Proved: no probe of such a transfer counts toward Farther out, or is painted as that, unless a limit is
   typed for its direction. Other probes of the same episode can still earn that label.
-- Not proved: that a full queue is never a Route change. A typed limit has no effect on the floor or its steps.
 - Only tested: which traffic a probe met, and finding the transfers.
+
+**Delay that's met only while a direction is busy by its typed limit never raises the floor, or makes a Route
+change.**
+- Only tested, on generated recordings whose true floor is known. So is the rule for a level that's seen only
+  under traffic.
 
 **Traffic is never called too light to fill a queue when the rise came and went with a transfer.**
 - Only tested. It holds under a typed limit too, and for a rise that's too ragged to be labeled a queue.

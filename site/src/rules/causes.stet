@@ -3,6 +3,7 @@ import ./fair_spells { is_far_trouble, is_witnessed, may_paint }
 import ./floor { least_step }
 import ./reading { Reading }
 import ./recording { Direction, Kbps, Micros, Span, Time, Timed, ascend, is_in_order }
+import ./traffic { is_near_limit }
 import ./transfers { Cover }
 
 pub table Cause  | label: Str {
@@ -70,9 +71,8 @@ pub fn Criteria.is_busy(self, reading: Reading, direction: Direction) -> Bool {
   reading.load(direction) is some(load) and @is_busy_at(reading.at, load, direction)
 }
 
-// Recorded speeds wobble, so nine tenths of the limit is near enough.
 pub fn Criteria.is_busy_at(self, at: Time, load: Kbps, direction: Direction) -> Bool {
-  if @limit(direction) is some(limit) and load * 10 >= limit * 9 { return true }
+  if @limit(direction) is some(limit) and is_near_limit(load, limit) { return true }
   match direction {
     :upload => @upload_fills.has(at)
     :download => @download_fills.has(at)

@@ -1,15 +1,20 @@
 // The floor is the delay that's left when nothing is waiting in a queue. It holds for hours, and
 // then steps to a new level when a route changes or the laptop is moved.
+import ./activity { Activity }
 import ./quantiles { median, percentile, steady_peak }
 import ./recording {
-  Micros, Probe, Rate, Recording, Span, Time, answers, beat_near, during, intervals,
+  Micros, Probe, Rate, Recording, Span, Time, answers, beat_near, count_before, during, intervals,
   longest_skip_beats, minute, nearest, second,
 }
+import ./traffic { Limits, Peaks }
 import ./transfers { Cover, Transfer }
 
 // A new level has to differ by this much, and to last this long, to count as a new floor.
 pub const least_step: Micros = 4000
 pub const least_stay = 5 * minute
+
+// Levels that are this far apart are plainly different, even on a line that jitters.
+const plain_step: Micros = 15_000
 
 const probes_per_block = 20
 
@@ -40,14 +45,28 @@ pub spec fn covers(floor: [Plateau], probes: [Probe]) -> Bool {
     }
 }
 
-pub fn find_floor(recording: Recording, transfers: [Transfer] = []) -> List<Plateau> {
+pub fn find_floor(
+  recording: Recording,
+  transfers: [Transfer] = [],
+  typed: Limits = Limits {},
+) -> List<Plateau> {
   claim result.is_empty() == every probe in recording.beyond { probe.round_trip is none }
   claim result.is_empty() or (covers(result, recording.beyond) and covers(result, recording.router))
 
   whole = recording.span()
   lowest = answers(recording.beyond).min() else return []
-  blocks = steady_blocks(quiet_answers(recording, transfers), recording.router)
-  var levels = lasting_levels(blocks, recording.beyond)
+  activity = Activity {
+    upload: Peaks(recording.upload),
+    download: Peaks(recording.download),
+    typed,
+    lifted: Cover(transfers.filter(it => it.lifts(recording.beyond, least_step))),
+  }
+
+  quiet = quiet_answers(recording, activity)
+  lasting = lasting_levels(steady_blocks(quiet, recording.router), recording.beyond)
+
+  // Dropping a level can leave two alike side by side, so they're joined a second time.
+  var levels = join_alike(without_queues(lasting, recording.beyond, lowest, activity))
   if levels.is_empty() {
     levels.push(Level {
       span: whole,
@@ -74,7 +93,7 @@ pub fn find_floor(recording: Recording, transfers: [Transfer] = []) -> List<Plat
     invariant i < levels.size or from == whole.to
 
     to = if levels.get(i + 1) is some(next) {
-      step_time(recording.beyond, level, next)
+      step_time(recording.beyond, quiet, level, next, activity)
     } else {
       whole.to
     }
@@ -96,15 +115,14 @@ pub fn plateau_at(floor: [Plateau], at: Time) -> read Plateau? {
 }
 
 // A long backup keeps a queue full for an hour, which would pass for a floor. So the floor is taken
-// only from probes that met little traffic, and no transfer that lifted the delay.
-fn quiet_answers(recording: Recording, transfers: [Transfer]) -> List<Probe> {
-  lifted = Cover(transfers.filter(it => it.lifts(recording.beyond, least_step)))
+// only from probes that met little traffic, no typed limit, and no transfer that lifted the delay.
+fn quiet_answers(recording: Recording, activity: Activity) -> List<Probe> {
   (up_limit, down_limit) = (quiet_limit(recording.upload), quiet_limit(recording.download))
   recording.beyond.filter(probe => {
     probe.round_trip is not none
       and not is_over(recording.upload, probe.at, up_limit)
       and not is_over(recording.download, probe.at, down_limit)
-      and not lifted.has(probe.at)
+      and not activity.may_be_queued(probe.at)
   })
 }
 
@@ -153,14 +171,76 @@ fn lowest_with(router: [Probe], beyond: [Probe]) -> Micros? {
   answers(heard.filter_map(probe => nearest(beyond, probe.at))).min()
 }
 
-// Dropping a brief level can leave two alike side by side, so they're joined a second time.
 fn lasting_levels(blocks: [Level], probes: [Probe]) -> List<Level> {
   // A logger that sends its probes a few at a time isn't pausing between those.
   beat = max(second, percentile(intervals(probes).filter(it => it > 0), 95) else second)
-  join_alike(join_alike(blocks).filter(level => {
+  join_alike(blocks).filter(level => {
     level.span.length() - time_unseen(during(probes, level.span), beat) >= least_stay
-  }))
+  })
 }
+
+// What counts as little traffic goes by the top speed, so a burst or a faster hour can let a full
+// queue through. These go from last to first, since one queue can have several levels.
+fn without_queues(
+  levels: [Level],
+  probes: [Probe],
+  lowest: Micros,
+  activity: Activity,
+) -> List<Level> {
+  var kept = List<Level>()
+  for i, level in reverse levels {
+    (previous, next) = (levels.get(i - 1), kept.last())
+    base = [next?.low, previous?.low].filter_map(it => it).first_where(it => it < level.low)
+    nearby = between(
+      probes,
+      previous?.span.from else Time.min_value(),
+      next?.span.to else Time.max_value(),
+    )
+    if not is_queue(level, nearby, base else lowest, activity) { kept.push(level) }
+  }
+
+  kept.reversed()
+}
+
+// Whether a level is higher than the line beside it, was seen only under traffic, and ended when
+// that did. If it never ended, it has to have begun with that traffic. `base` is the lower level
+// that the line is likeliest to have gone back to.
+fn is_queue(level: Level, probes: [Probe], base: Micros, activity: Activity) -> Bool {
+  earlier = probes[..count_before(probes, level.span.from)].last_where(
+    it => has_left(level, it, base, activity)
+  )
+  later = probes[count_before(probes, level.span.to)..].first_where(
+    it => has_left(level, it, base, activity)
+  )
+  if not [earlier, later].any(edge => edge is some(it) and is_faster(it, level.low)) {
+    return false
+  }
+
+  stay = between(probes, earlier?.at else Time.min_value(), later?.at else Time.max_value())
+  times = stay.filter(it => it.round_trip is not none and not level.rules_out(it)).map(it => it.at)
+  match (earlier, later) {
+    (_, some(end)) => activity.met_more_than(times, end.at, :after)
+    (some(start), none) => activity.met_more_than(times, start.at, :before)
+    (none, none) => false
+  }
+}
+
+// Whether a probe is back at the base, or shows another level with no traffic to account for it.
+fn has_left(level: Level, probe: Probe, base: Micros, activity: Activity) -> Bool {
+  is_faster(probe, min(base + least_step, level.low))
+    or (level.rules_out(probe) and not activity.has_traffic(probe.at))
+}
+
+fn is_faster(probe: Probe, delay: Micros) -> Bool {
+  probe.round_trip is some(time) and time < delay
+}
+
+// Whether a probe was a step below a floor, or this much above it.
+fn is_off(probe: Probe, floor: Micros, height: Micros) -> Bool {
+  probe.round_trip is some(time) and not floor - least_step < time < floor + height
+}
+
+fn Level.rules_out(self, probe: Probe) -> Bool { is_off(probe, @low, least_step + 2 * @spread) }
 
 // How much of these probes' time went by in outages and pauses. `beat` is the whole log's, though
 // a part of it may be slower.
@@ -203,16 +283,61 @@ fn join_alike(levels: [Level]) -> List<Level> {
   joined
 }
 
-// Any probe can be slow by chance, but none can beat its floor. So the step is placed at the edge
-// of the probes that were too fast for the higher level. Any inside that level were a brief dip.
-fn step_time(probes: [Probe], before: Level, after: Level) -> Time {
-  halfway = (before.low + after.low) / 2
-  from = if after.low < before.low { before.span.to - 1 } else { before.span.middle() }
-  to = if after.low < before.low { after.span.middle() } else { after.span.from + 1 }
-  between = during(probes, Span { from, to })
-  fast = between.filter(probe => probe.round_trip is some(time) and time < halfway)
-  if after.low < before.low { return fast.first()?.at else after.span.from }
+// A queue that's next to a step hides when the floor moved. It's left on the lower floor, or its
+// own delay would raise the one that it's measured from.
+fn step_time(
+  probes: [Probe],
+  quiet: [Probe],
+  before: Level,
+  after: Level,
+  activity: Activity,
+) -> Time {
+  (from, to) = (before.middle(quiet), after.middle(quiet))
+  edge = edge_of_fast(between(probes, from, to), before, after)
+  if after.low < before.low {
+    behind = between(probes, from + 1, edge).reversed()
+    return far_end_of_queue(behind, before.low, activity) else edge
+  }
 
-  last_fast = fast.last() else return after.span.from
-  between.first_where(probe => probe.at > last_fast.at)?.at else after.span.from
+  ahead = between(probes, edge, to)
+  last = far_end_of_queue(ahead, after.low, activity) else return edge
+  ahead.first_where(probe => probe.at > last)?.at else edge
+}
+
+// It goes by the probes, since a level's last block can reach across hours of traffic.
+fn Level.middle(self, quiet: [Probe]) -> Time {
+  own = during(quiet, @span)
+  own.get(own.size / 2)?.at else @span.middle()
+}
+
+fn between(probes: [Probe], from: Time, to: Time) -> [Probe] {
+  if from < to { during(probes, Span { from, to }) } else { [] }
+}
+
+// These probes lead away from a step, over its higher floor. If they begin with traffic under which
+// most were off that floor, this is when the farthest of those was sent.
+fn far_end_of_queue(probes: [Probe], floor: Micros, activity: Activity) -> Time? {
+  var end: Time? = none, lead = 0, best_lead = 0
+  for probe in probes {
+    if not activity.has_traffic(probe.at) or lead < best_lead - probes_per_block { break }
+    if probe.round_trip is none { continue }
+    lead += if is_off(probe, floor, plain_step) { 1 } else { -1 }
+    if lead > best_lead { (end, best_lead) = (probe.at, lead) }
+  }
+
+  end
+}
+
+// Any probe can be slow by chance, but none can beat its floor. So a step is at the edge of the
+// probes that were too fast for the higher level. Any inside that level were a brief dip.
+fn edge_of_fast(probes: [Probe], before: Level, after: Level) -> Time {
+  halfway = (before.low + after.low) / 2
+  if after.low < before.low {
+    later = probes[count_before(probes, before.span.to - 1)..]
+    return later.first_where(probe => is_faster(probe, halfway))?.at else after.span.from
+  }
+
+  earlier = probes[..count_before(probes, after.span.from)]
+  last_fast = earlier.last_where(probe => is_faster(probe, halfway)) else return after.span.from
+  earlier.first_where(probe => probe.at > last_fast.at)?.at else after.span.from
 }

@@ -48,14 +48,23 @@ pub type Survey {
 pub fn Survey.new(take recording: Recording, typed: Limits = Limits {}) -> Survey {
   span = recording.span()
   transfers = Direction.all.flat_map(direction => find_transfers(recording, direction))
-  floor = find_floor(recording, transfers: transfers)
+  floor = find_floor(recording, transfers: transfers, typed: typed)
   readings = take_readings(recording, floor)
   curves = find_curves(recording, readings)
   (far_trips, near_trips) = (trips_beyond(recording.beyond, readings), trips_to_router(recording))
   Survey { recording, typed, span, transfers, floor, readings, curves, far_trips, near_trips }
 }
 
-pub fn Survey.set_limits(edit self, typed: Limits) { @typed = typed }
+// A limit seldom moves the floor, and the rest is slow to work out again.
+pub fn Survey.set_limits(edit self, typed: Limits) {
+  floor = find_floor(@recording, transfers: @transfers, typed: typed)
+  @typed = typed
+  if floor == @floor { return }
+  readings = take_readings(@recording, floor)
+  @curves = find_curves(@recording, readings)
+  @far_trips = trips_beyond(@recording.beyond, readings)
+  (@floor, @readings) = (floor, readings)
+}
 
 // The transfers that filled a direction's queue.
 pub fn Survey.fills(self, direction: Direction, threshold: Threshold) -> List<Transfer> {

@@ -18,6 +18,9 @@ pub fn Limits.get(self, direction: Direction) -> Int? {
   }
 }
 
+// Recorded speeds wobble, so nine tenths of the limit is near enough.
+pub fn is_near_limit(load: Kbps, limit: Int) -> Bool { load * 10 >= limit * 9 }
+
 // What was recorded on either side of a gap says nothing about the traffic in it.
 fn is_recorded(rates: [Rate], at: Time) -> Bool {
   next = count_before(rates, at)
@@ -53,6 +56,14 @@ pub fn Peaks.heaviest(self, at: Time) -> Kbps? {
   }
 
   top
+}
+
+pub type Side = before | after
+
+// How low the traffic got in the seven seconds, or entries, to one side of a time.
+pub fn Peaks.lightest_beside(self, at: Time, side: Side) -> Kbps? {
+  beat = beat_near(@rates, at) * if side == :before { -1 } else { 1 }
+  List.filled_by(8, i => @heaviest(at + i * beat)).filter_map(load => load).min()
 }
 
 // The speed that was recorded nearest to a time, if any was near enough.

@@ -79,7 +79,7 @@ test "nor does a full queue that runs up to a change of route, or on from one" (
 ) {
   // A queue that's as deep as the step can't be told from it.
   rise = if -4 < depth - step < 15 { depth + 20 } else { depth }
-  lower = calm(600) + burst(direction) + hold(seconds, sending(direction, 20, 0))
+  lower = calm(600) + burst(direction) + hold(seconds, sending(direction, 15, 0))
   queue = hold(10 + seconds, sending(direction, 20, rise))
   higher = hold(600, Tick { beyond: 20 + step })
   ticks = lower + queue + higher
@@ -115,4 +115,10 @@ test "so is one that's seen on an idle line too, though it ends with a stream" {
   detour = film + hold(30, Tick { beyond: 45 }) + hold(60, sending(:download, 25, 25))
   survey = Survey(record(calm(600) + burst(:download) + detour + calm(600)))
   expect labels(survey) == [:route_change, :route_change]
+}
+
+test "a level that never ends is a queue only if it began with its traffic" {
+  (lead, cause) = each((15, Cause.upload_queue), (20, Cause.route_change))
+  upload = hold(1200, sending(:upload, lead, 0)) + hold(600, sending(:upload, 20, 250))
+  expect labels(Survey(record(calm(600) + burst(:upload) + upload))) == [cause]
 }

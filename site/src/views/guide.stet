@@ -33,6 +33,11 @@ pub view Guide(on.close, children: view()) {
       "minutes, not counting any outage, or pause in the recording."
     </p>
     <p>
+      "A higher level is a rise, and no floor, if it's seen only under traffic and ends when that does, "
+      "or only while a direction is busy by the limit that you typed. If your line slows down, type its "
+      "limit, or else its full queue can pass for the provider's trouble."
+    </p>
+    <p>
       "Before any of a rise is placed past the router, the worst rise among the nearby router probes "
       "is taken off it, and a lost router probe hides it. But brief spikes, late or lost, don't hide "
       "a rise that lasts for ten probes. They only count against the probes that went with them. An "

@@ -1,0 +1,54 @@
+// What the home's own traffic was doing, as far as that can be told before the floor is known.
+import ./recording { Direction, Kbps, Time }
+import ./traffic { Limits, Peaks, Side, is_near_limit }
+import ./transfers { Cover, trickle }
+
+// `lifted` has the transfers that lifted the delay.
+pub data Activity { upload: Peaks, download: Peaks, typed: Limits, lifted: Cover }
+
+fn Activity.peaks(self, direction: Direction) -> read Peaks {
+  match direction {
+    :upload => @upload
+    :download => @download
+  }
+}
+
+pub fn Activity.load(self, at: Time, direction: Direction) -> Kbps? {
+  @peaks(direction).heaviest(at)
+}
+
+// Whether a probe's delay may be a queue's, and so says nothing of how high the floor is.
+pub fn Activity.may_be_queued(self, at: Time) -> Bool {
+  @lifted.has(at) or Direction.all.any(direction => {
+    @typed.get(direction) is some(limit)
+      and @load(at, direction) is some(load)
+      and is_near_limit(load, limit)
+  })
+}
+
+pub fn Activity.has_traffic(self, at: Time) -> Bool {
+  @may_be_queued(at) or Direction.all.any(direction => (@load(at, direction) else 0) > trickle)
+}
+
+// Whether all but a few of these times met more than a trickle, and clearly more than the same
+// direction carried just to one side of `edge`.
+pub fn Activity.met_more_than(self, times: [Time], edge: Time, side: Side) -> Bool {
+  beside = Direction.all.map(direction => @peaks(direction).lightest_beside(edge, side))
+  var met = 0, missed = 0
+  for at in times {
+    loads = Direction.all.map(direction => @load(at, direction))
+    if Direction.all.any(it => is_heavier(loads[Int(it)], beside[Int(it)])) {
+      met += 1
+    } else if loads.any(load => load is not none) {
+      missed += 1
+      if missed == 10 { return false }
+    }
+  }
+
+  2 * met > times.size and met >= 10 * missed
+}
+
+fn is_heavier(one: Kbps?, other: Kbps?) -> Bool {
+  (some(load), some(rest)) = (one, other) else return false
+  load > trickle and not is_near_limit(rest, load)
+}
