@@ -106,6 +106,8 @@ answer from beyond the router is refused too.
   speed from which its median delay is 5 ms or more above the line's jitter. A knee of up to 0.5 Mbit/s counts
   only if that speed was once kept up for ten probes, and its delay is twice the jitter. A typed limit replaces
   both. Delay past the router is a queue if the line was busy, and farther out if it wasn't.
+- A **burst** is a speed that was never kept up for over ten seconds. Bursts don't hide a knee among the slower
+  speeds, if its slow probes are five times as many as their fast ones.
 - The line's **jitter** is its median delay past the router at up to 0.5 Mbit/s, or half a direction's top speed
   if that's less. If it was hardly ever that slow, its slowest speeds count. Only the knee allows for jitter:
   floors, Added and Least rise don't.

@@ -30,7 +30,8 @@ test "a full queue is found, though a longer upload stayed fast" {
 test "a full queue is found after a burst, and measured at the line's usual speed" {
   tab = open_with(amid_calm([hold(8, Tick { up: 30, beyond: 21 }) + slow_upload]))
   expect episodes(tab) == ["00:10:08", "Upload queue"]
-  expect tab.texts(css(".knee h2"))[0] == "Upload delay climbed during a transfer at 20.0 Mbit/s"
+  expect tab.texts(css(".knee h2"))[0]
+    == "Upload delay starts climbing between 0.0 Mbit/s and 20.0 Mbit/s"
   expect measurement(tab, "upload")[..2] == ["625 kB", "250 ms × 20.0 Mbit/s"]
 }
 

@@ -1,7 +1,7 @@
 // Delay set against speed. The knee is the speed at which delay starts climbing.
 import ./quantiles { median, steady_peak }
 import ./reading { Reading }
-import ./recording { Direction, Kbps, Micros, Recording, Time, Timed }
+import ./recording { Direction, Kbps, Micros, Rate, Recording, Time, Timed, count_before, second }
 import ./traffic { speed_at }
 import ./transfers { is_acknowledgment, trickle }
 
@@ -13,6 +13,12 @@ const least_kept_up = 10
 
 // A band of speeds is climbing if its typical delay is at least this far above the line's jitter.
 const climbing_delay: Micros = 5000
+
+// A speed that was never kept up for longer than this was only a burst.
+const longest_burst = 10 * second
+
+// Bursts that stayed fast are overruled by this many times as many slow probes.
+const burst_odds = 5
 
 // Fewer idle probes than this don't show a line's jitter.
 const least_idle_points = 10
@@ -35,9 +41,11 @@ fn Band.is_climbing(self, jitter: Micros) -> Bool {
 // Delay was still flat at `flat_at`, and was climbing from `speed` up.
 pub data Knee { flat_at: Int, speed: Int }
 
+// `full_speed` is the top speed without any bursts that the knee overruled.
 pub data Curve {
   points: List<Point>,
   top_speed: Int,
+  full_speed: Int,
   bands: List<Band>,
   jitter: Micros = 0,
   knee: Knee? = none,
@@ -60,9 +68,28 @@ pub fn find_curves(recording: Recording, readings: [Reading]) -> Curves {
   var up = curve_through(points_of(recording, readings, :upload))
   var down = curve_through(points_of(recording, readings, :download))
   jitter = jitter_in(up, down)
-  up.judge(jitter)
-  down.judge(jitter)
-  Curves { upload: without_queue_of(down, up), download: without_queue_of(up, down) }
+  (up_kept, down_kept) = (fastest_kept_up(recording.upload), fastest_kept_up(recording.download))
+  up.judge(jitter, up_kept)
+  down.judge(jitter, down_kept)
+  Curves {
+    upload: without_queue_of(down, up, up_kept),
+    download: without_queue_of(up, down, down_kept),
+  }
+}
+
+fn fastest_kept_up(rates: [Rate]) -> Int {
+  var fastest = 0, from = 0
+  while rates.get(from) is some(first) {
+    row = rates.slice(from, count_before(rates, first.at + longest_burst) + 1) else break
+    slowest = row.map(rate => Int(rate.speed)).min() else panic("a row has its first entry")
+    fastest = max(fastest, slowest)
+
+    // No row that has one of the slower entries can beat that.
+    from += (row.find_last_where(rate => rate.speed <= fastest) else panic("it has its slowest"))
+      + 1
+  }
+
+  fastest
 }
 
 // The floor is the luckiest probe, so even an idle line's typical probe is above it, by this much.
@@ -87,16 +114,16 @@ fn points_of(recording: Recording, readings: [Reading], direction: Direction) ->
   })
 }
 
-fn without_queue_of(opposite: Curve, curve: Curve) -> Curve {
+fn without_queue_of(opposite: Curve, curve: Curve, kept_up: Int) -> Curve {
   knee = opposite.knee else return curve
   var apart = curve_through(curve.points.filter(point => {
     // A point stays if this direction was about as near to its own top speed as the other was.
     point.opposite_speed < knee.speed
-      or share(point.speed, curve.top_speed)
-        >= 0.8 * share(point.opposite_speed, opposite.top_speed)
+      or share(point.speed, curve.full_speed)
+        >= 0.8 * share(point.opposite_speed, opposite.full_speed)
   }))
 
-  apart.judge(curve.jitter)
+  apart.judge(curve.jitter, kept_up)
   apart
 }
 
@@ -116,13 +143,29 @@ fn curve_through(take points: List<Point>) -> Curve {
     if band_of(speeds[i], delays[i]) is some(band) { bands.push(band) }
   }
 
-  Curve { points, top_speed, bands }
+  Curve { points, top_speed, full_speed: top_speed, bands }
 }
 
-fn Curve.judge(edit self, jitter: Micros) {
+// Bursts can outvote a knee, or stretch the bands until it's lost in one. Then it's looked for
+// again among the speeds up to `kept_up`.
+fn Curve.judge(edit self, jitter: Micros, kept_up: Int) {
   @jitter = jitter
-  @knee = find_knee(@bands, jitter)
-  if @knee is some(found) and is_chatter(found.speed, @points) { @knee = none }
+  @knee = @knee_among(@bands)
+  if @top_speed <= kept_up { return }
+  if @knee is some(knee) and knee.speed <= kept_up and @top_speed < 2 * kept_up { return }
+
+  slower = @knee_among(curve_through(@points.filter(it => it.speed <= kept_up)).bands) else return
+  slow = @points.count(it => it.speed >= slower.speed and it.delay >= jitter + climbing_delay)
+  fast = @points.count(it => it.speed > kept_up and it.delay < jitter + climbing_delay)
+  if slow >= burst_odds * fast {
+    @knee = slower
+    @full_speed = kept_up
+  }
+}
+
+fn Curve.knee_among(self, bands: [Band]) -> Knee? {
+  knee = try find_knee(bands, @jitter)
+  if is_chatter(knee.speed, @points) { none } else { knee }
 }
 
 // An idle line's highest spurts are so few that most can fall in the provider's trouble by chance.

@@ -45,7 +45,8 @@ pub view Guide(on.close, children: view()) {
     </p>
     <p>
       "A direction's limit is the speed from which its median delay is 5 ms or more above that of the "
-      "idle line, so jitter that's the same at every speed isn't a climb."
+      "idle line, so jitter that's the same at every speed isn't a climb. A faster burst of up to "
+      "ten seconds doesn't hide it."
     </p>
     <ul class="reasons">
       for cause in Cause.all {

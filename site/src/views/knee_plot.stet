@@ -115,7 +115,10 @@ fn verdict(direction: Direction, curve: Curve, slowest_fill: Int?, had_no_load: 
 
   if had_no_load { return "{direction.label} had no load" }
   fastest = curve.bands.last() else return "Too little was recorded to plot the {direction.name}"
-  if curve.ends_climbing() { return "{direction.label} speed has no clear link with delay" }
+  if curve.ends_climbing() {
+    return "{direction.label} speed has no clear link with delay"
+  }
+
   "{direction.label} delay stays flat up to {words.speed(fastest.speed)}"
 }
 
