@@ -1,6 +1,6 @@
 // Whole recordings in which the floor steps, or seems to, and what the page says of them.
 import test_tabs { BrowserTab, css }
-import ./bench { compare, open_with, type_upload_limit }
+import ./bench { compare, drop_log, open_with, type_upload_limit }
 import ./rules/fixtures { Tick, amid_calm, calm, hold }
 import ./rules/recording { Span, minute }
 
@@ -100,4 +100,37 @@ test "a route that changes during a stream, and stays changed after it, is a rou
   stream = hold(600, Tick { down: 25 }) + hold(600, Tick { down: 25, beyond: 45 })
   tab = open_with(calm(600) + stream + hold(600, Tick { beyond: 45 }))
   expect rows(tab) == ["00:20:00", "Route change", "Floor step", "–", "+25.0 ms", "–", "–"]
+}
+
+fn short_test(beyond: Int) -> List<Tick> {
+  calm(120) + hold(60, Tick { up: 20, beyond }) + calm(60)
+}
+
+const trouble = hold(600, Tick { beyond: 80 })
+
+test "a short test is measured from its own floor, whatever trouble came after it" {
+  set_time_limit(120s)
+  tab = compare(short_test(40), short_test(70) + trouble)
+  expect rows(tab) == [
+    "00:02:00", "Upload queue", "Rise", "1 min", "+50.0 ms", "0", "0",
+    "00:04:00", "Route change", "Floor step", "–", "+60.0 ms", "–", "–",
+  ]
+  expect upload_card(tab) == ["Worse", "20.0 ms → 50.0 ms"]
+}
+
+// Each episode's time, label and height.
+fn steps(tab: BrowserTab) -> List<Text> {
+  rows(tab).chunks(7).map(row => "{row[0]} {row[1]} {row[4]}")
+}
+
+test "trouble isn't the floor of a line that was well for a minute or more" {
+  set_time_limit(120s)
+  tab = open_with(calm(300) + trouble + calm(300))
+  expect steps(tab) == ["00:05:00 Route change +60.0 ms", "00:15:00 Route change −60.0 ms"]
+  drop_log(tab, "wifi.csv", calm(300) + hold(600, Tick { router: 62, beyond: 80 }) + calm(300))
+  expect steps(tab) == ["00:05:00 Wireless +60.0 ms", "00:15:00 Wireless −60.0 ms"]
+  drop_log(tab, "dip.csv", trouble + calm(120) + trouble)
+  expect steps(tab) == ["00:10:00 Route change −60.0 ms", "00:12:00 Route change +60.0 ms"]
+  drop_log(tab, "brief.csv", trouble + calm(30) + trouble)
+  expect tab.is_visible("No episodes were found.")
 }
