@@ -1,7 +1,10 @@
 // Recordings are drawn whose true floor is known, and nothing else may be taken for it.
 import ./causes { Cause }
-import ./fixtures { Tick, calm, hold, record, sending, with_jitter }
-import ./recording { Direction, second }
+import ./fixtures {
+  Tick, calm, entries, hold, paused, record, sending, with_jitter, with_noise, with_spikes,
+}
+import ./floor { plateau_at }
+import ./recording { Direction, Entries, Recording, second }
 import ./survey { Survey }
 import ./traffic { Limits }
 
@@ -121,4 +124,108 @@ test "a level that never ends is a queue only if it began with its traffic" {
   (lead, cause) = each((15, Cause.upload_queue), (20, Cause.route_change))
   upload = hold(1200, sending(:upload, lead, 0)) + hold(600, sending(:upload, 20, 250))
   expect labels(Survey(record(calm(600) + burst(:upload) + upload))) == [cause]
+}
+
+fn at_level(seconds: Size, ms: Int) -> List<Tick> { hold(seconds, Tick { beyond: ms }) }
+
+// Each tick lasts this many seconds.
+fn slowed(take quick: Entries, pace: Int) -> Entries {
+  var made = quick
+  for edit it in made.router { it.at *= pace }
+  for edit it in made.beyond { it.at *= pace }
+  for edit it in made.upload { it.at *= pace }
+  for edit it in made.download { it.at *= pace }
+  made
+}
+
+type Delay = Int where 20 <= it <= 120
+type Brief = Int where 1 <= it <= 130
+type Pace = Int where 1 <= it <= 30
+
+// Some of the stays are long enough to be a floor anyway, and some have a film playing.
+test "the floor is never 15 ms above a level that was held for a minute and ten probes" (
+  stays: [(Delay, Brief, Bool, Bool); 7],
+  slow_pace: Pace?,
+) {
+  pace = Int(slow_pace else 1)
+  parts = stays.map(((ms, probes, is_long, has_film)) => {
+    hold(probes + if is_long { 350 } else { 0 }, Tick { beyond: Int(ms), down: 25 * Int(has_film) })
+  })
+
+  survey = Survey(Recording(slowed(entries(parts.flat_map(it => it)), pace)))
+  var from = 0
+  for i, part in parts {
+    if part.size >= 10 and part.size * pace >= 60 and not stays[i].3 {
+      expect every at in from..from + part.size {
+        plateau_at(survey.floor, at * pace * second) is some(it)
+          and it.beyond < (stays[i].0 + 15) * 1000
+      }
+    }
+
+    from += part.size
+  }
+}
+
+type Place = first | middle | last
+type Depth = Int where 10 <= it <= 60
+type Break = nothing | outage | pause
+
+test "a brief level is a floor just if it's 15 ms lower, and was seen for a minute" (
+  place: Place,
+  depth: Depth,
+  halves: [Brief; 2],
+  interruption: Break,
+  lead: Seconds,
+) {
+  before = at_level(if place == :first { 0 } else { 340 + lead }, 80)
+  after = at_level(if place == :last { 0 } else { 400 }, 80)
+  outage = hold(if interruption == :outage { 200 } else { 0 }, Tick { beyond: none })
+  dip = at_level(halves[0], 80 - depth) + outage + at_level(halves[1], 80 - depth)
+  pause = if interruption == :pause { 200 } else { 0 }
+  found =
+    floors(Survey(Recording(paused(entries(before + dip + after), before.size + halves[0], pause))))
+
+  levels = [(0, 80), (before.size, 80 - depth), (before.size + dip.size + pause, 80)]
+  expect found == match place {
+    _ if depth < 15 or halves[0] + halves[1] < 60 => [(0, 80)]
+    :first => levels[1..]
+    :middle => levels[..]
+    :last => levels[..2]
+  }
+}
+
+test "it needs ten probes too, wherever they fall" (lead: Brief) {
+  (count, is_floor) = each((10, true), (9, false))
+  ticks = at_level(100 + lead, 80) + calm(count) + at_level(100, 80)
+  expect floors(Survey(Recording(slowed(entries(ticks), 7)))).any(it => it.1 == 20) == is_floor
+}
+
+test "a brief level on the way to a higher floor is one too, if it's steady and next to that" (
+  lead: Brief,
+  is_rising: Bool,
+) {
+  scattered = List.filled_by(120, i => Tick { beyond: 40 + i * 7 % 24 })
+  (part, levels) = each<(List<Tick>, List<Int>)>(
+    (at_level(60, 50), [20, 50, 80]),
+    (at_level(60, 35) + at_level(60, 60), [20, 35, 60, 80]),
+    (at_level(59, 50), [20, 80]),
+    (at_level(120, 70), [20, 80]),
+    (at_level(120, 50) + calm(10), [20, 80]),
+    (hold(120, sending(:upload, 20, 30)), [20, 80]),
+    (scattered, [20, 80]),
+  )
+
+  ticks = calm(400 + lead) + part + at_level(600, 80)
+  found = floors(Survey(record(if is_rising { ticks } else { ticks.reversed() }))).map(it => it.1)
+  expect found == if is_rising { levels } else { levels.reversed() }
+}
+
+test "a brief level is found through jitter, chatter and Wi-Fi spikes, or during a film" (
+  lead: Brief,
+  seed: u8,
+) {
+  good = Tick { down: each(0, 25) }
+  ticks = at_level(600 + lead, 80) + hold(70, good) + at_level(600, 80)
+  made = with_noise(entries(with_spikes(ticks)), each(0, 3), seed)
+  expect floors(Survey(Recording(made))).map(it => it.1) == [80, 20, 80]
 }
