@@ -223,6 +223,11 @@ pub fn during<T: Timed>(items: [T], span: Span) -> [T] {
   rest[..count_before(rest, span.to)]
 }
 
+// It's empty unless `from` comes before `to`.
+pub fn between<T: Timed>(items: [T], from: Time, to: Time) -> [T] {
+  if from < to { during(items, Span { from, to }) } else { [] }
+}
+
 // The first item at or after a time, with up to `reach` more on each side of it.
 pub fn around<T: Timed>(items: [T], at: Time, reach: Size) -> [T] {
   middle = count_before(items, at)
