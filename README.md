@@ -52,6 +52,8 @@ answer from beyond the router is refused too.
 - **Jitter is one figure for the whole recording.** Trouble that lasts for most of the idle time passes for
   jitter, and hides a knee that's no higher. Jitter that grows during a test passes for a climb, and so can
   chance, if only a few probes met the top speed. Jitter of 15 ms or more still makes episodes.
+- **A line that was well for under a minute** at a time has its trouble for a floor, if that held for five. And
+  steady trouble of five minutes on an idle line is always a floor, so it's told as two steps.
 - **A slow drift upward is shown as steps.** One downward, in moves of under 4 ms, is a single floor at its
   lowest level, and the hours 15 ms above that are a rise.
 - **A router that answers nothing is Wireless, and vouches for nothing,** even if all the probes beyond it
@@ -63,7 +65,10 @@ answer from beyond the router is refused too.
   that was busy by its typed limit. A new level has to differ by 4 ms and hold steady for 5 minutes, not
   counting outages and pauses. If the router was probed only during a rise, that rise is taken off the
   router's floor.
-- For that, an **outage** is three or more probes in a row lost beyond the router. A **pause** is a wait
+- A level that's **15 ms or more below** the floor beside it needs only a minute and ten probes, again not counting
+  outages and pauses. Five slower probes in a row end it, unless they may have met a queue. If it's also above the
+  floor on its other side, it has to be steady and free of traffic, or else it's a rise above that one.
+- For those, an **outage** is three or more probes in a row lost beyond the router. A **pause** is a wait
   between two of that column's probes that's over 3 seconds, over three times the median of the six waits
   around it, and over three times the wait that one in twenty of the whole log's reach. So a log that probes
   every 30 seconds, singly or a few at a time, still finds its steps.
@@ -260,6 +265,9 @@ REVIEWS.md has the cases that are known to go wrong.
 change.**
 - Only tested, on generated recordings whose true floor is known. So is the rule for a level that's seen only
   under traffic.
+
+**The floor is never 15 ms or more above a level that an idle line held for a minute and ten probes.**
+- Only tested, on generated recordings of several levels, at paces from a probe a second to one in 30 s.
 
 **Traffic is never called too light to fill a queue when the rise came and went with a transfer.**
 - Only tested. It holds under a typed limit too, and for a rise that's too ragged to be labeled a queue.

@@ -1,6 +1,7 @@
 // The floor is the delay that's left when nothing is waiting in a queue. It holds for hours, and
 // then steps to a new level when a route changes or the laptop is moved.
 import ./activity { Activity }
+import ./dips { Search }
 import ./levels { Level, join_alike, least_step, level_of, lowest_with, time_unseen }
 import ./quantiles { median, percentile, steady_peak }
 import ./queue_levels { without_queues }
@@ -49,10 +50,18 @@ pub fn find_floor(
   }
 
   quiet = quiet_answers(recording, activity)
-  lasting = lasting_levels(steady_blocks(quiet, recording.router), recording.beyond)
+  blocks = quiet.chunks(probes_per_block).filter_map(chunk => level_of(chunk, recording.router))
+  search = Search {
+    recording,
+    activity,
+    beat: longest_usual_wait(recording.beyond),
+    steady_spread: steady_spread(blocks),
+  }
+
+  routes = without_queues(lasting_levels(blocks, search), recording.beyond, lowest, activity)
 
   // Dropping a level can leave two alike side by side, so they're joined a second time.
-  var levels = join_alike(without_queues(lasting, recording.beyond, lowest, activity))
+  var levels = join_alike(search.with_dips(routes))
   if levels.is_empty() {
     levels.push(Level {
       span: whole,
@@ -79,7 +88,7 @@ pub fn find_floor(
     invariant i < levels.size or from == whole.to
 
     to = if levels.get(i + 1) is some(next) {
-      step_time(recording.beyond, quiet, level, next, activity)
+      step_time(level, next, quiet, search)
     } else {
       whole.to
     }
@@ -123,20 +132,18 @@ fn is_over(rates: [Rate], at: Time, limit: Int) -> Bool {
 
 // Congestion and bad Wi-Fi lift the lowest probes too, but they scatter the rest, which a new route
 // doesn't. How much scatter is normal depends on the line.
-fn steady_blocks(probes: [Probe], router: [Probe]) -> List<Level> {
-  var blocks = List<Level>()
-  for chunk in probes.chunks(probes_per_block) {
-    if level_of(chunk, router) is some(block) { blocks.push(block) }
-  }
-
-  usual_spread = median(blocks.map(block => block.spread)) else return []
-  blocks.filter(block => block.spread <= 2 * usual_spread + 1000)
+fn steady_spread(blocks: [Level]) -> Micros {
+  2 * (median(blocks.map(block => block.spread)) else 0) + 1000
 }
 
-fn lasting_levels(blocks: [Level], probes: [Probe]) -> List<Level> {
-  // A logger that sends its probes a few at a time isn't pausing between those.
-  beat = max(second, percentile(intervals(probes).filter(it => it > 0), 95) else second)
-  join_alike(blocks).filter(level => {
-    level.span.length() - time_unseen(during(probes, level.span), beat) >= least_stay
+// A logger that sends its probes a few at a time isn't pausing between those.
+fn longest_usual_wait(probes: [Probe]) -> Int {
+  max(second, percentile(intervals(probes).filter(it => it > 0), 95) else second)
+}
+
+fn lasting_levels(blocks: [Level], search: Search) -> List<Level> {
+  search.join_blocks(blocks.filter(block => block.spread <= search.steady_spread)).filter(level => {
+    probes = during(search.recording.beyond, level.span)
+    level.span.length() - time_unseen(probes, search.beat) >= least_stay
   })
 }

@@ -71,7 +71,7 @@ type Lasting = Int where 340 <= it <= 1500
 type Dip = Int where 0 <= it <= 200
 
 // The route goes long for three stays, with a dip to the short one between each two.
-test "the floor steps where the route changed for good, whatever dips lie between" (
+test "the floor steps where the route changed for good, and for a dip of a minute and 15 ms" (
   stays: [Lasting; 5],
   dips: [Dip; 2],
   height: Height,
@@ -82,8 +82,17 @@ test "the floor steps where the route changed for good, whatever dips lie betwee
     + hold(stays[2], long)
     + calm(dips[1])
     + hold(stays[3], long)
+  var expected: List<(Int, Int, Int?)> = [(0, 20, 2), (stays[0], 24 + Int(height), 2)]
+  var at: Int = stays[0]
+  for i, dip in dips {
+    at += stays[i + 1] + dip
+    if dip >= 60 and 4 + height >= 15 {
+      expected.extend([(at - dip, 20, 2), (at, 24 + Int(height), 2)])
+    }
+  }
+
   expect steps(calm(stays[0]) + detour + calm(stays[4]))
-    == [(0, 20, 2), (stays[0], 24 + Int(height), 2), (stays[0] + detour.size, 20, 2)]
+    == expected + [(stays[0] + detour.size, 20, 2)]
 }
 
 // Each plateau's floor, in milliseconds.

@@ -77,13 +77,17 @@ pub fn is_off(probe: Probe, floor: Micros, height: Micros) -> Bool {
 pub fn Level.rules_out(self, probe: Probe) -> Bool { is_off(probe, @low, least_step + 2 * @spread) }
 
 // How much of these probes' time went by in outages and pauses. `beat` is the whole log's, though
-// a part of it may be slower.
-pub fn time_unseen(probes: [Probe], beat: Int) -> Int {
+// a part of it may be slower. The probe before a pause stands for `seen_of_pause` of it.
+pub fn time_unseen(probes: [Probe], beat: Int, seen_of_pause: Int = 0) -> Int {
   var unseen = 0
   for i, interval in intervals(probes) {
     is_pause = interval > longest_skip_beats * beat
       and interval > longest_skip_beats * beat_near(probes, probes[i + 1].at)
-    if is_pause or is_in_outage(probes, i) { unseen += interval }
+    if is_in_outage(probes, i) {
+      unseen += interval
+    } else if is_pause {
+      unseen += interval - seen_of_pause
+    }
   }
 
   unseen

@@ -1,5 +1,6 @@
 // When the floor moved from one level to the next.
 import ./activity { Activity }
+import ./dips { Search }
 import ./levels { Level, is_faster, is_off, plain_step }
 import ./recording { Micros, Probe, Time, between, count_before, during }
 
@@ -8,22 +9,16 @@ const settling_probes = 20
 
 // A queue that's next to a step hides when the floor moved. It's left on the lower floor, or its
 // own delay would raise the one that it's measured from.
-pub fn step_time(
-  probes: [Probe],
-  quiet: [Probe],
-  before: Level,
-  after: Level,
-  activity: Activity,
-) -> Time {
-  (from, to) = (middle_of(before, quiet), middle_of(after, quiet))
-  edge = edge_of_fast(between(probes, from, to), before, after)
+pub fn step_time(before: Level, after: Level, quiet: [Probe], search: Search) -> Time {
+  probes = between(search.recording.beyond, middle_of(before, quiet), middle_of(after, quiet))
+  edge = edge_between(probes, before, after, search)
   if after.low < before.low {
-    behind = between(probes, from + 1, edge).reversed()
-    return far_end_of_queue(behind, before.low, activity) else edge
+    behind = between(probes, middle_of(before, quiet) + 1, edge).reversed()
+    return far_end_of_queue(behind, before.low, search.activity) else edge
   }
 
-  ahead = between(probes, edge, to)
-  last = far_end_of_queue(ahead, after.low, activity) else return edge
+  ahead = probes[count_before(probes, edge)..]
+  last = far_end_of_queue(ahead, after.low, search.activity) else return edge
   ahead.first_where(probe => probe.at > last)?.at else edge
 }
 
@@ -47,16 +42,30 @@ fn far_end_of_queue(probes: [Probe], floor: Micros, activity: Activity) -> Time?
   end
 }
 
+// Each probe is left on the floor that it's nearer to, unless that would put the higher one over a
+// dip that didn't become a level.
+fn edge_between(probes: [Probe], before: Level, after: Level, search: Search) -> Time {
+  (halfway, higher) = ((before.low + after.low) / 2, max(before.low, after.low))
+  edge = edge_of_fast(probes, before, after, halfway)
+  covered = if after.low < before.low {
+    between(probes, before.span.to, edge)
+  } else {
+    between(probes, edge, after.span.from)
+  }
+
+  if search.dips_under(higher, covered).is_empty() { return edge }
+  edge_of_fast(probes, before, after, max(halfway, higher - plain_step + 1))
+}
+
 // Any probe can be slow by chance, but none can beat its floor. So a step is at the edge of the
 // probes that were too fast for the higher level. Any inside that level were a brief dip.
-fn edge_of_fast(probes: [Probe], before: Level, after: Level) -> Time {
-  halfway = (before.low + after.low) / 2
+fn edge_of_fast(probes: [Probe], before: Level, after: Level, limit: Micros) -> Time {
   if after.low < before.low {
     later = probes[count_before(probes, before.span.to - 1)..]
-    return later.first_where(probe => is_faster(probe, halfway))?.at else after.span.from
+    return later.first_where(probe => is_faster(probe, limit))?.at else after.span.from
   }
 
   earlier = probes[..count_before(probes, after.span.from)]
-  last_fast = earlier.last_where(probe => is_faster(probe, halfway)) else return after.span.from
+  last_fast = earlier.last_where(probe => is_faster(probe, limit)) else return after.span.from
   earlier.first_where(probe => probe.at > last_fast.at)?.at else after.span.from
 }

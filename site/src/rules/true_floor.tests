@@ -166,6 +166,11 @@ test "the floor is never 15 ms above a level that was held for a minute and ten 
   }
 }
 
+test "nor when a transfer's unsure end reaches into its ten probes" {
+  ticks = [Tick { beyond: 24, down: 25 }] + calm(10) + at_level(351, 35)
+  expect floors(Survey(Recording(slowed(entries(ticks), 6)))) == [(0, 20), (66, 35)]
+}
+
 type Place = first | middle | last
 type Depth = Int where 10 <= it <= 60
 type Break = nothing | outage | pause

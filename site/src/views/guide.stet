@@ -30,7 +30,8 @@ pub view Guide(on.close, children: view()) {
       "probes that came back, and the pale band runs from the fastest to the slowest. Lost probes are "
       "the red ticks. A diamond is a step in the floor, and the dashed line in a traffic lane is the "
       "speed at which that direction's queue starts to fill. A new floor has to hold for five "
-      "minutes, not counting any outage, or pause in the recording."
+      "minutes, not counting any outage, or pause in the recording. One that's 15 ms or more below the "
+      "floor beside it needs only a minute and ten probes."
     </p>
     <p>
       "A higher level is a rise, and no floor, if it's seen only under traffic and ends when that does, "
