@@ -32,7 +32,11 @@ pub fn drop_log(
   pause: Span? = none,
   start: Moment? = none,
 ) {
-  tab.add_file(name, "text/csv", as_log(ticks, pause, start).bytes)
+  drop_text(tab, name, as_log(ticks, pause, start))
+}
+
+pub fn drop_text(tab: BrowserTab, name: Str, log: Str) {
+  tab.add_file(name, "text/csv", log.bytes)
   tab.drop_files(css("h1"), [name])
 }
 

@@ -1,6 +1,6 @@
-import test_tabs { css }
-import ../bench { mixed_trouble, open_with, outline, travel }
-import ../rules/fixtures { Tick, calm, filling, hold }
+import test_tabs { BrowserTab, css, open_tab }
+import ../bench { drop_text, mixed_trouble, open_with, outline, travel }
+import ../rules/fixtures { Tick, amid_calm, calm, filling, hold }
 
 with test_tabs
 
@@ -66,4 +66,43 @@ test "a later bump on a full queue doesn't slow its ramp" {
   travel(tab, "Measure the upload queue")
   expect tab.texts(css(".measures dd"))
     == ["200 kB", "200 ms × 8.0 Mbit/s", "20.0 ms/s", "20.0 kB a second"]
+}
+
+// Each queue is measured from the whole recording's view.
+fn measure_both(tab: BrowserTab) -> List<List<Text>> {
+  ["download", "upload"].map(direction => {
+    travel(tab, "Measure the {direction} queue")
+    figures = tab.texts(css(".measures dt"))[..1] + tab.texts(css(".measures dd"))[..3]
+    travel(tab, "Show all")
+    figures
+  })
+}
+
+test "in a speed test, the download's queue isn't measured by the upload's delay" {
+  set_time_limit(120s)
+  tab = open_with(amid_calm([
+    hold(15, Tick { down: 200, beyond: 120 }) + hold(15, Tick { up: 20, beyond: 270 }),
+  ]))
+  expect tab.texts(css(".tag")) == ["Upload queue", "Download queue"]
+  expect measure_both(tab).map(it => it[..3].join(" "))
+    == ["Holds about 2.50 MB 100 ms × 200 Mbit/s", "Holds about 625 kB 250 ms × 20.0 Mbit/s"]
+}
+
+test "nor by its acknowledgments, at five rows a second" {
+  set_time_limit(120s)
+  download = List.filled_by(75, i => "{min(40 + 20 * i, 120)},4,200")
+  upload = List.filled_by(75, i => "{min(70 + 50 * i, 270)},20,0.4")
+  idle = List.filled(3000, Text("20,0,0"))
+  var log = "time,router_ms,beyond_ms,up_mbps,down_mbps\n"
+  for i, cells in idle + download + idle[..5] + upload + idle {
+    log.add("{i / 5}.{i % 5 * 2},2,{cells}\n")
+  }
+
+  tab = open_tab("/")
+  drop_text(tab, "quick.csv", log)
+  expect tab.texts(css(".tag")) == ["Upload queue", "Download queue"]
+  expect measure_both(tab) == [
+    ["Holds about", "2.50 MB", "100 ms × 200 Mbit/s", "100 ms/s"],
+    ["Holds about", "625 kB", "250 ms × 20.0 Mbit/s", "250 ms/s"],
+  ]
 }
