@@ -1,6 +1,7 @@
-import ./fixtures { Tick, calm, entries, filling, hold, record, sped_up }
+import ./fixtures { Tick, calm, entries, filling, hold, record, sending, sped_up }
 import ./recording { Recording }
 import ./survey { Survey }
+import ./traffic { Limits }
 
 const criteria = Criteria { threshold: 15_000, upload_limit: 8000, download_limit: 100_000 }
 const full = Tick { up: 8, beyond: 220 }
@@ -143,4 +144,55 @@ test "a ramp is no queue if it's at the router, or the line was idle that way" {
 test "of two transfers, the one with the taller ramp is measured" {
   small = hold(10, Tick { up: 8, beyond: 70 })
   expect ramp_in(small + calm(30) + filling() + hold(5, full) + calm(30) + small)?.depth == 200_000
+}
+
+type Speed = Int where 2 <= it <= 1000
+type Depth = Int where 15 <= it <= 900
+type Seconds = Int where 10 <= it <= 30
+type PerSecond = Int where 1 <= it <= 10
+
+data Leg { speed: Speed, depth: Depth, seconds: Seconds }
+
+fn depth_and_speed(survey: Survey, direction: Direction) -> (Int, Int)? {
+  rates = survey.recording.rates(direction)
+  ramp = try find_ramp(survey.readings, rates, direction, survey.usual_criteria())
+  (ramp.depth / 1000, ramp.speed / 1000)
+}
+
+// The second leg can begin at any row. If its delay is no higher, it may show no climb to measure.
+test "each leg of a speed test is measured by its own delay and its own speed" (
+  first: Direction,
+  legs: [Leg; 2],
+  per_second: PerSecond,
+  offset: PerSecond,
+  gap: PerSecond?,
+  is_in_whole_seconds: Bool,
+) {
+  directions = [first, first.opposite()]
+  parts = [0, 1].map(i => {
+    hold(legs[i].seconds * per_second, sending(directions[i], legs[i].speed, legs[i].depth))
+  })
+
+  ticks = calm(60 * per_second + offset) + parts[0] + calm(gap else 0) + parts[1] + calm(600)
+  resolution = if is_in_whole_seconds { 1000 } else { 1 }
+  (upload, download) = if first == :upload { (legs[0], legs[1]) } else { (legs[1], legs[0]) }
+  survey = Survey(
+    Recording(sped_up(entries(ticks), per_second, resolution: resolution)),
+    typed: Limits { upload: upload.speed * 1000, download: download.speed * 1000 },
+  )
+
+  expect depth_and_speed(survey, first) == (Int(legs[0].depth), Int(legs[0].speed))
+  later = depth_and_speed(survey, first.opposite())
+  expect later == (Int(legs[1].depth), Int(legs[1].speed))
+    or (later is none and legs[1].depth < legs[0].depth + 15)
+}
+
+test "a direction that carried only acknowledgments has no ramp, even at its limit" {
+  download = filling().map(tick => Tick { ..tick, down: 400 })
+  expect ramp_in(download + hold(10, Tick { ..full, down: 400 })) is none
+}
+
+test "a film that plays throughout doesn't take over from an upload" {
+  ticks = (calm(10) + hold(10, full) + calm(10)).map(tick => Tick { ..tick, down: 25 })
+  expect ramp_in(ticks) is some(ramp) and (ramp.bytes(), ramp.line.slope) == (200_000, 200_000)
 }
