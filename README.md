@@ -49,6 +49,8 @@ answer from beyond the router is refused too.
   small. Three spikes in a row that the router's probes miss make a queue measure too large.
 - **A rare chance streak passes for a rise.** In 2 of 15 simulated days of nothing but erratic Wi-Fi, five or
   six seconds were labeled Farther out.
+- **The gauge needs a climb.** If one direction takes over from the other with no lull, and its delay is no
+  higher, only the first has a ramp. Nor has an upload under a fifteenth of the download's speed.
 - **Jitter is one figure for the whole recording.** Trouble that lasts for most of the idle time passes for
   jitter, and hides a knee that's no higher. Jitter that grows during a test passes for a climb, and so can
   chance, if only a few probes met the top speed. Jitter of 15 ms or more still makes episodes.
@@ -124,6 +126,8 @@ answer from beyond the router is refused too.
 - A queue's **size** is its peak delay times the median speed near that peak. Its **rate** is fitted to the
   climb, without lone spikes, up to where that first levels off above half way. If a lost router probe hid
   where the climb began or ended, the fit stops short of that end.
+- Both stop where the other direction **took over,** as in a speed test. That's where new traffic began the other
+  way, and this direction's fell to under half. Acknowledgments are never measured.
 
 The knee is an inference. If a line was never filled, and its heaviest traffic happened to meet trouble
 farther out, that looks like a queue. So does trouble farther out that happens to take up most of one

@@ -21,8 +21,7 @@ fn ramps_during(span: Span) -> List<Ramp> {
 }
 
 fn ramp_during(span: Span, direction: Direction) -> Ramp? {
-  rates = session.study.recording.rates(direction)
-  find_ramp(during(session.study.readings, span), rates, direction, session.criteria)
+  find_ramp(during(session.study.readings, span), session.study.recording, direction, session.criteria)
 }
 
 pub fn prefer(direction: Direction) { @preferred = direction }

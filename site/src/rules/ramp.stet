@@ -3,8 +3,9 @@
 import ./causes { Criteria }
 import ./quantiles { median }
 import ./reading { Reading, least_spike }
-import ./recording { Direction, Micros, Rate, Span, Time, second, usual_pace }
-import ./traffic { speed_at }
+import ./recording { Direction, Kbps, Micros, Rate, Recording, Span, Time, second, usual_pace }
+import ./traffic { closing_speed, speed_at }
+import ./transfers { is_acknowledgment, trickle }
 
 // How long the wait past the router was, at a moment when the line was busy. It follows a loss if a
 // lost router probe hid the reading before it.
@@ -40,18 +41,18 @@ pub fn Ramp.bytes(self) -> Int { bytes_behind(@depth, @speed) }
 
 pub fn Ramp.bytes_per_second(self) -> Int { bytes_behind(@line.slope, @speed) }
 
-// The tallest climb among these readings that came with heavy traffic in one direction, whose
-// recorded speeds are `rates`.
+// The tallest climb among these readings that came with heavy traffic in one direction.
 pub fn find_ramp(
   readings: [Reading],
-  rates: [Rate],
+  recording: Recording,
   direction: Direction,
   criteria: Criteria,
 ) -> Ramp? {
   pace = usual_pace(readings)
   var best: Ramp? = none, best_gain = criteria.threshold - 1
-  for stretch in busy_stretches(readings, rates, direction, criteria) {
-    transfer = without_spiked_ends(stretch)
+  stretches = busy_stretches(readings, recording.rates(direction), direction, criteria)
+  for turn in stretches.flat_map(stretch => own_turns(stretch, recording, direction)) {
+    transfer = without_spiked_ends(turn)
     delays = without_spikes(transfer.map(sounding => sounding.delay))
     (low, peak) = tallest_climb(delays)
     if delays[peak] - delays[low] > best_gain {
@@ -93,6 +94,48 @@ fn busy_stretches(
   }
 
   found
+}
+
+// The traffic at a sounding: this direction's, and the other's unless that's acknowledgments.
+data Flow { own: Kbps, opposite: Kbps, is_sending: Bool }
+
+fn flow_at(sounding: Sounding, recording: Recording, direction: Direction) -> Flow {
+  own = closing_speed(recording.rates(direction), sounding.at) else sounding.speed
+  opposite = closing_speed(recording.rates(direction.opposite()), sounding.at) else 0
+  Flow {
+    own,
+    opposite: if is_acknowledgment(opposite, own) { 0 } else { opposite },
+    is_sending: own > 0 and 2 * own >= sounding.speed and not is_acknowledgment(own, opposite),
+  }
+}
+
+// A direction counts as busy a little beyond its traffic, or by its acknowledgments alone. So a
+// stretch is cut wherever the other took over, as in a speed test. Traffic that was there all along
+// takes nothing over. Each turn keeps the sounding before it, since a climb needs a foot.
+fn own_turns(
+  stretch: [Sounding],
+  recording: Recording,
+  direction: Direction,
+) -> List<List<Sounding>> {
+  flows = stretch.map(it => flow_at(it, recording, direction))
+  sending = flows.filter(it => it.is_sending)
+  usual = median(sending.map(it => Int(it.own))) else return []
+  old_traffic = 2 * (median(sending.map(it => Int(it.opposite))) else 0) + trickle
+
+  var turns = List<List<Sounding>>(), from = 0
+  for i in 0..=stretch.size {
+    if flows.get(i) is some(flow) {
+      has_stopped = not flow.is_sending or 2 * flow.own < usual
+      is_taken_over = is_acknowledgment(stretch[i].speed, flow.opposite)
+        or (has_stopped and flow.opposite > old_traffic)
+      if not is_taken_over { continue }
+    }
+
+    if flows[min(from + 1, i)..i].any(it => it.is_sending) { turns.push(stretch[from..i]) }
+    from = i
+  }
+
+  turns
 }
 
 // If lost router probes hid the start of a transfer, the reading before them stands in for it.

@@ -8,7 +8,7 @@ const full = Tick { up: 8, beyond: 220 }
 
 fn ramp_in(ticks: [Tick], direction: Direction = :upload) -> Ramp? {
   survey = Survey(record(calm(60) + ticks))
-  find_ramp(survey.readings, survey.recording.rates(direction), direction, criteria)
+  find_ramp(survey.readings, survey.recording, direction, criteria)
 }
 
 test "200 ms at 8 Mbit/s is 200 kB, and 20 ms a second is 20 kB a second" {
@@ -30,7 +30,7 @@ test "a jump between two probes is sudden" {
 // Ten ticks go to a second, and the log doesn't say when in it they came.
 fn ramp_in_whole_seconds(ticks: [Tick]) -> Ramp? {
   survey = Survey(Recording(sped_up(entries(calm(600) + ticks), 10, resolution: second)))
-  find_ramp(survey.readings, survey.recording.upload, :upload, criteria)
+  find_ramp(survey.readings, survey.recording, :upload, criteria)
 }
 
 test "so is a jump between two probes that have the same time" {
@@ -119,7 +119,7 @@ test "nor does a lost router probe that many probes beyond it went with" {
   made.router.retain(it => it.at % (10 * second) == 0)
   made.router[each(58..73)].round_trip = none
   survey = Survey(Recording(sped_up(made, 10)))
-  ramp = find_ramp(survey.readings, survey.recording.upload, :upload, criteria)
+  ramp = find_ramp(survey.readings, survey.recording, :upload, criteria)
   expect ramp is some(it) and (it.bytes(), it.line.slope) == (200_000, 20_000)
 }
 
@@ -154,8 +154,7 @@ type PerSecond = Int where 1 <= it <= 10
 data Leg { speed: Speed, depth: Depth, seconds: Seconds }
 
 fn depth_and_speed(survey: Survey, direction: Direction) -> (Int, Int)? {
-  rates = survey.recording.rates(direction)
-  ramp = try find_ramp(survey.readings, rates, direction, survey.usual_criteria())
+  ramp = try find_ramp(survey.readings, survey.recording, direction, survey.usual_criteria())
   (ramp.depth / 1000, ramp.speed / 1000)
 }
 

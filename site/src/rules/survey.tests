@@ -16,8 +16,8 @@ data Load { direction: Direction, speed: Speed, seconds: Seconds }
 
 fn holds_about(survey: Survey, load: Load, depth: Depth) -> Bool {
   bytes = depth * load.speed * 125
-  rates = survey.recording.rates(load.direction)
-  find_ramp(survey.readings, rates, load.direction, survey.usual_criteria()) is some(ramp)
+  find_ramp(survey.readings, survey.recording, load.direction, survey.usual_criteria())
+      is some(ramp)
     and (ramp.bytes() - bytes).abs() * 10 <= bytes
 }
 

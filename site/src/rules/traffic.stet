@@ -71,3 +71,9 @@ pub fn speed_at(rates: [Rate], at: Time) -> Kbps? {
   rate = try nearest(rates, at)
   if (rate.at - at).abs() <= rate_reach and is_recorded(rates, at) { rate.speed } else { none }
 }
+
+// The speed of the last entry of a time, or else of the first after it.
+pub fn closing_speed(rates: [Rate], at: Time) -> Kbps? {
+  if not is_recorded(rates, at) { return none }
+  rates.get(max(count_before(rates, at), count_before(rates, at + 1) - 1))?.speed
+}

@@ -54,8 +54,7 @@ test "the bench's queues are measured to within five percent" {
   (direction, bytes, slope) =
     each((Direction.upload, 640_000, 18_000), (Direction.download, 2_250_000, 8000))
   survey = Survey(Sample.bench_test.record())
-  rates = survey.recording.rates(direction)
-  ramp = find_ramp(survey.readings[..720], rates, direction, survey.usual_criteria())
+  ramp = find_ramp(survey.readings[..720], survey.recording, direction, survey.usual_criteria())
     else panic("there's a ramp")
   expect (ramp.bytes() - bytes).abs() * 20 < bytes and ramp.is_full
   expect (ramp.line.slope - slope).abs() * 20 < slope

@@ -49,6 +49,10 @@ pub view Guide(on.close, children: view()) {
       "idle line, so jitter that's the same at every speed isn't a climb. A faster burst of up to "
       "ten seconds doesn't hide it."
     </p>
+    <p>
+      "The gauge measures a direction's queue only until the other direction takes over, as in a speed "
+      "test, and never by the speed of acknowledgments."
+    </p>
     <ul class="reasons">
       for cause in Cause.all {
         <li class={cause.name}><b>"{cause.label}. "</b>{meaning(cause)}</li>
