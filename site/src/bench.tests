@@ -5,7 +5,7 @@ import ./rules/recording { Span, second }
 
 fn cell(number: Int?, otherwise: Str) -> Text { "{number else return otherwise}" }
 
-fn as_log(ticks: [Tick], pause: Span?, start: Moment?) -> Text {
+pub fn as_log(ticks: [Tick], pause: Span? = none, start: Moment? = none) -> Text {
   var log = "time,router_ms,beyond_ms,up_mbps,down_mbps\n"
   for i, tick in ticks {
     if pause is some(span) and span.has(i * second) { continue }
@@ -32,7 +32,7 @@ pub fn drop_log(
   pause: Span? = none,
   start: Moment? = none,
 ) {
-  drop_text(tab, name, as_log(ticks, pause, start))
+  drop_text(tab, name, as_log(ticks, pause: pause, start: start))
 }
 
 pub fn drop_text(tab: BrowserTab, name: Str, log: Str) {

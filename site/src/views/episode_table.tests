@@ -1,6 +1,6 @@
 import test_tabs { BrowserTab, css, open_tab, wait }
 import time
-import ../bench { drop_log, mixed_trouble, open_with, period }
+import ../bench { as_log, drop_log, drop_text, mixed_trouble, open_with, period }
 import ../rules/fixtures { Tick, amid_calm, calm, hold }
 
 with test_tabs
@@ -95,6 +95,22 @@ test "the home's own trouble makes no note, until a typed limit puts it farther 
   expect saved_note(tab).lines()[1..] == [
     "00:10:00: your network added up to 250 ms for 2 min. Probes lost: 0.",
     "In all: 2 min of trouble. Probes lost: 0. Route changes: 0.",
+  ]
+}
+
+test "an outage answered nothing though a time is a millisecond off, and two dropped probes" {
+  set_time_limit(120s)
+  tab = open_tab("/")
+  drop_text(tab, "wobble.csv", as_log(amid_calm([outage])).replace("\n780,", "\n779.999,"))
+  expect saved_note(tab).lines()[1]
+    == "00:10:00: your network answered nothing for 3 min. Probes lost: 180."
+  expect tab.texts(css(".episodes td"))
+    == ["00:10:00", "Farther out", "Rise", "3 min", "–", "180", "0"]
+
+  drop_log(tab, "twice.csv", amid_calm([outage[..60] + calm(10) + outage[..60]]))
+  expect saved_note(tab).lines()[1..] == [
+    "00:10:00: your network dropped probes for 2 min 10 s. Probes lost: 120.",
+    "In all: 2 min 10 s of trouble. Probes lost: 120. Route changes: 0.",
   ]
 }
 
