@@ -1,4 +1,6 @@
+import random
 import ../rules/fixtures { Tick, amid_calm, calm, entries, hold, record, sped_up }
+import ../rules/recording { Entries }
 import ../rules/survey { Survey }
 
 fn lines_about(take recording: Recording, title: Str = "bench.csv") -> List<Text> {
@@ -37,4 +39,71 @@ test "an episode with several causes has one line, which names those that it lea
 test "a name with line breaks stays on the first line" {
   expect lines_about(record(calm(60)), title: "a\nb\rc.csv")[0]
     == "Trouble on your network, from a b c.csv, 00:00:00 to 00:00:59"
+}
+
+// Each row is late by up to 10 ms, as in a real log.
+fn wobbled(take exact: Entries, seed: Int) -> Entries {
+  var made = exact, rng = random.new(seed)
+  for i in 0..made.beyond.size {
+    late = rng.below(11)
+    made.router[i].at += late
+    made.beyond[i].at += late
+    made.upload[i].at += late
+    made.download[i].at += late
+  }
+
+  made
+}
+
+type Probes = Int where 5 <= it <= 400
+type PerSecond = Int where 1 <= it <= 10
+
+test "an outage answered nothing and has no height, however its times are written" (
+  lost: Probes,
+  lead: u8,
+  per_second: PerSecond,
+  is_in_whole_seconds: Bool,
+  seed: u8,
+) {
+  exact = sped_up(entries(calm(lead) + amid_calm([hold(lost, Tick { beyond: none })])), per_second)
+  made = Recording(
+    sped_up(wobbled(exact, seed), 1, resolution: if is_in_whole_seconds { 1000 } else { 1 })
+  )
+  line = lines_about(made)[1]
+  expect line.contains("your network answered nothing for")
+    and line.ends_with("Probes lost: {lost}.")
+
+  survey = Survey(made)
+  expect survey.findings(survey.usual_criteria()).episodes.map(it => it.height()) == [none]
+}
+
+test "so did three minutes of it, in each of forty logs that wobble" {
+  made = wobbled(entries(amid_calm([hold(180, Tick { beyond: none })])), each(1..=40))
+  line = lines_about(Recording(made))[1]
+  expect line.starts_with("00:10:00: your network answered nothing") and line.ends_with(": 180.")
+}
+
+type Lateness = Int where 0 <= it <= 120
+type Seconds = Int where 1 <= it <= 15
+type LeastRise = Int where 5 <= it <= 100
+
+// Between two outages are some stays, which are late by so many milliseconds or else lost.
+test "the note never says that less than the least rise was added" (
+  stays: [(Lateness?, Seconds); 2],
+  least_rise: LeastRise,
+  seed: u8,
+) {
+  outage = hold(30, Tick { beyond: none })
+  middle = stays.map(((late, seconds)) => hold(seconds, Tick { beyond: late.map(ms => 20 + ms) }))
+  ticks = amid_calm([outage + middle[0] + outage + middle[1] + outage])
+  survey = Survey(Recording(wobbled(entries(ticks), seed)))
+  episodes = survey.findings(survey.criteria(least_rise * 1000)).episodes
+
+  deed = match stays.filter_map(it => it.0).max() {
+    none => "answered nothing"
+    some(most) if most < least_rise => "dropped probes"
+    some(most) => "added up to {words.delay(most * 1000)}"
+  }
+
+  expect as_text("", survey.recording, episodes).lines()[1].contains("your network {deed} for ")
 }
