@@ -195,7 +195,10 @@ Its limits:
   idle, its figures are the table's. Otherwise they can be smaller, if only by the router's jitter.
 - So a **rise** begins at the first probe that speaks for Farther out, and lasts as long as that's painted, as
   in the summary. Its height is the most delay past the router in that time, and its losses are those that
-  speak for Farther out. If nothing came back in that time, it says that the network answered nothing.
+  speak for Farther out.
+- If that height would be under Least rise, it says that the network **dropped probes.** If nothing came back
+  between the losses, it says that the network **answered nothing,** and such an episode has no height in the
+  table. A prompt answer at an outage's edge doesn't count, so it doesn't matter if the times wobble.
 - A **step** is how far the floor moved, less the router's own step.
 - An episode's **other labels** end its line, as in "Our own trouble is left out: Wireless, Upload queue."
 
@@ -303,13 +306,15 @@ change.**
 - Proved: a rise begins at the first probe that speaks for Farther out, counts just the losses that do, and
   lasts as long as that's painted. That can be much less than the whole outage, as when the router is
   seldom probed.
-- Proved: a rise's height, unless it's zero, is what one of its probes met on an idle line with the router's
-  part taken off. No probe that speaks for Farther out met more.
-- Proved: a rise is told as "answered nothing" just if no probe came back that speaks for Farther out or is
-  painted as that. So one answer at an outage's edge is enough to have it told as delay.
+- Proved: a rise's height is never under Least rise, so **the note never says "added up to" of less.** It's what
+  one of its probes met on an idle line with the router's part taken off. No probe that speaks for Farther out
+  met more.
+- Proved: a rise has no height just if every probe that speaks for Farther out was lost. It then dropped probes
+  if an answer came between two of those in one spell, and otherwise answered nothing.
 - Proved: a step is how far the floor moved, less the router's part. That part is at least as much as the
   router's own floor moved the same way.
-- Only tested: writing those figures as lines of text, that the total time is the summary's, and the button.
+- Only tested: writing those figures as lines of text, that the total time is the summary's, the button, and
+  that an outage has no height in the table.
   That the figures are the table's is tested only on an idle line, with a quiet router that's probed each second.
 
 Transfers, knees and ramps are tested against hand-worked cases, queues planted in generated recordings,

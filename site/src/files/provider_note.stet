@@ -23,8 +23,13 @@ fn line_for(complaint: Complaint) -> Text {
 
 fn describe(trouble: Trouble) -> Text {
   match trouble {
-    :rise(height, length, lost) => {
-      deed = height.map(it => "added up to {words.delay(it)}") else "answered nothing"
+    :rise(harm, length, lost) => {
+      deed = match harm {
+        :added(height) => "added up to {words.delay(height)}"
+        :dropped => "dropped probes"
+        :unanswered => "answered nothing"
+      }
+
       "your network {deed} for {words.duration(length)}. Probes lost: {lost.with_commas()}."
     }
     :step(size) => "your route changed, by {words.change(size)}."

@@ -2,15 +2,18 @@
 // queue added, so a complaint has just the part that was farther out.
 import ./causes { Cause, Criteria, Rise, Shift }
 import ./episodes { Episode }
-import ./fair_spells { is_far_trouble, is_idle, is_painted, paint_fairly, time_painted }
+import ./fair_spells { is_far_trouble, is_idle, paint_fairly, time_painted }
 import ./reading { Reading }
-import ./recording { Micros, Time, during, is_in_order }
+import ./recording { Micros, Span, Time, during, is_in_order }
 import ./spells { Spell, spells_of }
 
 part proofs/complaints
 
-// A rise has no height if nothing came back, and a step is negative if the floor fell.
-pub type Trouble = rise(height: Micros?, length: Int, lost: Int) | step(Micros)
+// What a rise did. If it only lost probes, it dropped some between answers, or answered none.
+pub type Harm = added(Micros) | dropped | unanswered
+
+// A step is negative if the floor fell.
+pub type Trouble = rise(harm: Harm, length: Int, lost: Int) | step(Micros)
 
 // `position` is its episode's, and `own_causes` are that episode's other labels.
 pub data Complaint { position: Int, at: Time, trouble: Trouble, own_causes: List<Cause> }
@@ -74,21 +77,18 @@ fn part_farther_out(rise: Rise, criteria: Criteria, spells: [Spell]) -> (Time, T
   witnesses = witnesses_among(rise.readings, criteria)
   first = witnesses.first() else panic("Farther out has its witnesses")
   painted = spells.filter(it => it.cause == :farther_out)
-
-  // A calm answer in a lull is no witness, but it's still an answer.
-  met = witnesses + readings_under(painted, rise.readings)
-  prove every it in met { rise.readings.has(it) and is_idle(it, criteria) }
-  prove every it in rise.readings {
-    met.has(it) == (is_witness(it, criteria) or is_painted(spells, :farther_out, it.at))
+  harm = match most_past_router(witnesses) {
+    some(height) => Harm.added(height)
+    none if painted.any(it => has_answer_in(it.span, rise.readings, criteria)) => :dropped
+    none => :unanswered
   }
 
-  height = most_past_router(met)
   prove is_first_witness(first.at, rise.readings, criteria)
   lost = witnesses.count(it => it.rise is none)
   prove lost == rise.readings.count(it => it.rise is none and is_witness(it, criteria))
   length = painted.sum(it => it.span.length())
   prove length == time_painted(spells, :farther_out)
-  (first.at, :rise(height, length, lost))
+  (first.at, :rise(harm, length, lost))
 }
 
 fn witnesses_among(readings: [Reading], criteria: Criteria) -> List<Reading> {
@@ -97,19 +97,27 @@ fn witnesses_among(readings: [Reading], criteria: Criteria) -> List<Reading> {
   readings.filter(it => criteria.points_farther_out(it))
 }
 
-fn readings_under(spells: [Spell], readings: [Reading]) -> List<Reading> {
+// A spell lasts a little beyond its last witness, and can begin within a second of answers. So only
+// an answer between two witnesses came back during it.
+fn has_answer_in(spell: Span, readings: [Reading], criteria: Criteria) -> Bool {
   proved require is_in_order(readings)
-  claim every it in result {
-    readings.has(it) and any spell in spells { spell.span.has(it.at) }
+  claim result == is_answered_between_witnesses(readings.filter(it => spell.has(it.at)), criteria)
+
+  has_answer_amid(during(readings, spell), criteria)
+}
+
+fn has_answer_amid(readings: [Reading], criteria: Criteria) -> Bool {
+  claim result == is_answered_between_witnesses(readings, criteria)
+
+  first = readings.find_where(it => criteria.points_farther_out(it)) else return false
+  last = readings.find_last_where(it => criteria.points_farther_out(it)) else return false
+  prove is_witness(readings[first], criteria) and is_witness(readings[last], criteria)
+  prove every i, it in readings { first <= i <= last or not is_witness(it, criteria) }
+  for i in first..=last {
+    if readings[i].rise is not none { return true }
   }
 
-  claim every spell in spells {
-    every it in readings {
-      if spell.span.has(it.at) { result.has(it) }
-    }
-  }
-
-  spells.flat_map(spell => during(readings, spell.span))
+  false
 }
 
 // It's none if nothing came back. An answer that the router can't vouch for has nothing placed.

@@ -15,7 +15,7 @@ fn told(ticks: [Tick], threshold: Int = usual_threshold) -> List<(Int, Trouble, 
 }
 
 fn rise_of(ms: Int?, seconds: Int, lost: Int = 0) -> Trouble {
-  :rise(ms.map(it => it * 1000), seconds * second, lost)
+  :rise(ms.map(it => Harm.added(it * 1000)) else :unanswered, seconds * second, lost)
 }
 
 test "the home's own trouble is no complaint, and nor is what can't be told" {
@@ -58,9 +58,9 @@ test "a full queue's delay, time and losses aren't the provider's" {
     == [(735, rise_of(none, 60, lost: 60), [:upload_queue])]
 }
 
-test "an outage with answers in a lull has a height, as it does in the table" {
+test "an outage with answers in a lull dropped probes, and added nothing" {
   expect told(amid_calm([hold(60, down) + calm(10) + hold(60, down)]))
-    == [(600, rise_of(0, 130, lost: 120), [])]
+    == [(600, :rise(:dropped, 130 * second, 120), [])]
 }
 
 test "the router's step is taken off a route change, both ways" {
@@ -96,7 +96,13 @@ test "with a quiet router and an idle line, the figures are the episodes' own" (
   expect told(ticks) == episodes.map(it => {
     (from, to) = (it.span.from / second, it.span.to / second)
     lost = ticks[from..to].count(tick => tick.beyond is none)
-    (from, Trouble.rise(it.height(), it.span.length(), lost), List<Cause>())
+    harm = match it.height() {
+      none => Harm.unanswered
+      some(height) if height < usual_threshold => :dropped
+      some(height) => :added(height)
+    }
+
+    (from, Trouble.rise(harm, it.span.length(), lost), List<Cause>())
   })
 }
 
@@ -125,7 +131,7 @@ test "no mix of troubles tells the provider of more than it did" (
   idle = stays.filter(it => it.wifi is not none and not it.is_uploading)
   highest = idle.filter_map(it => it.provider).max() else 0
   for complaint in complaints {
-    if complaint.trouble is :rise(some(height), _, _) { expect height <= highest * 1000 }
+    if complaint.trouble is :rise(:added(height), _, _) { expect height <= highest * 1000 }
   }
 
   totals = Totals.of(complaints)

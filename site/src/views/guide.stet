@@ -140,4 +140,8 @@ view NoteRules() {
     "only those of Farther out, without the Wi-Fi's or a full queue's. If the episode has other "
     "labels, the line names them as left out."
   </p>
+  <p>
+    "If nothing came back, the line says that the network answered nothing. If some probes did, but "
+    "less than the least rise was added, it says that the network dropped probes."
+  </p>
 }

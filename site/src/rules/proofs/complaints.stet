@@ -25,14 +25,11 @@ spec fn is_providers_rise(
   criteria: Criteria,
   spells: [Spell],
 ) -> Bool {
-  :rise(height, length, lost) = trouble else return false
+  :rise(harm, length, lost) = trouble else return false
   is_first_witness(at, readings, criteria)
-    and is_providers_height(height, readings, criteria)
+    and is_providers_harm(harm, readings, criteria, spells)
     and length == time_painted(spells, :farther_out)
     and lost == readings.count(it => it.rise is none and is_witness(it, criteria))
-    and (height is none) == every it in readings {
-      it.rise is none or not (is_witness(it, criteria) or is_painted(spells, :farther_out, it.at))
-    }
 }
 
 // Whether a probe met trouble that neither the router nor this home's traffic accounts for.
@@ -45,22 +42,43 @@ spec fn is_first_witness(at: Time, readings: [Reading], criteria: Criteria) -> B
     and every it in readings { it.at >= at or not is_witness(it, criteria) }
 }
 
-// Any delay that's blamed is what a probe met on an idle line, with the router's part taken off.
-// And no witness met more.
-spec fn is_providers_height(height: Micros?, readings: [Reading], criteria: Criteria) -> Bool {
-  every it in readings {
-    if is_witness(it, criteria) and it.rise is some(far) and it.router_rise is some(near) {
-      height is some(most) and far - near <= most
-    }
-  }
-    and if height is some(most) and most != 0 {
-      any it in readings {
-        is_idle(it, criteria)
+// Any delay that's blamed is the least rise or more, and is what a witness met with the router's
+// part taken off. No witness met more. If none came back, the rest depends on whether anything did.
+spec fn is_providers_harm(
+  harm: Harm,
+  readings: [Reading],
+  criteria: Criteria,
+  spells: [Spell],
+) -> Bool {
+  if harm is :added(most) {
+    return most >= criteria.threshold
+      and any it in readings {
+        is_witness(it, criteria)
           and it.rise is some(far)
           and it.router_rise is some(near)
           and most == far - near
       }
+      and every it in readings {
+        if is_witness(it, criteria) and it.rise is some(far) and it.router_rise is some(near) {
+          far - near <= most
+        }
+      }
+  }
+
+  every it in readings { it.rise is none or not is_witness(it, criteria) }
+    and (harm is :dropped) == any spell in spells {
+      spell.cause == :farther_out
+        and is_answered_between_witnesses(readings.filter(it => spell.span.has(it.at)), criteria)
     }
+}
+
+spec fn is_answered_between_witnesses(readings: [Reading], criteria: Criteria) -> Bool {
+  opaque
+  any i, it in readings {
+    it.rise is not none
+      and any earlier in 0..=i { is_witness(readings[earlier], criteria) }
+      and any later in i..readings.size { is_witness(readings[later], criteria) }
+  }
 }
 
 // With the router's own step, it makes up the floor's.
