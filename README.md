@@ -77,7 +77,8 @@ answer from beyond the router is refused too.
 - A higher level is a **rise,** however long, if it's seen only under traffic and ends when that does. That means
   that fewer than ten of its probes, and under a tenth, met no more than 0.5 Mbit/s or about what the line
   carried in the seven seconds after it. If the recording ends first, the seven seconds before it count.
-- A queue that's right next to a step is measured from the lower floor, unless it's about as deep as the step.
+- A queue that's right next to a step is measured from the lower floor, unless it's about as deep as the step:
+  from 4 ms less to 15 ms more, or to 4 ms more at a typed limit.
 - A step is a **Route change** only if what's left after the router's own step is twice the Wi-Fi's scatter,
   which is how far the median router probe was above its floor on the higher side. Traffic also has to be
   recorded both ways for most of the 5 minutes on that side. Without that it's still a step, and still

@@ -17,14 +17,16 @@ pub fn Activity.load(self, at: Time, direction: Direction) -> Kbps? {
   @peaks(direction).heaviest(at)
 }
 
-// Whether a probe's delay may be a queue's, and so says nothing of how high the floor is.
-pub fn Activity.may_be_queued(self, at: Time) -> Bool {
-  @lifted.has(at) or Direction.all.any(direction => {
+pub fn Activity.is_at_typed_limit(self, at: Time) -> Bool {
+  Direction.all.any(direction => {
     @typed.get(direction) is some(limit)
       and @load(at, direction) is some(load)
       and is_near_limit(load, limit)
   })
 }
+
+// Whether a probe's delay may be a queue's, and so says nothing of how high the floor is.
+pub fn Activity.may_be_queued(self, at: Time) -> Bool { @lifted.has(at) or @is_at_typed_limit(at) }
 
 pub fn Activity.has_traffic(self, at: Time) -> Bool {
   @may_be_queued(at) or Direction.all.any(direction => (@load(at, direction) else 0) > trickle)

@@ -14,11 +14,11 @@ pub fn step_time(before: Level, after: Level, quiet: [Probe], search: Search) ->
   edge = edge_between(probes, before, after, search)
   if after.low < before.low {
     behind = between(probes, middle_of(before, quiet) + 1, edge).reversed()
-    return far_end_of_queue(behind, before.low, search.activity) else edge
+    return far_end_of_queue(behind, before, search.activity) else edge
   }
 
   ahead = probes[count_before(probes, edge)..]
-  last = far_end_of_queue(ahead, after.low, search.activity) else return edge
+  last = far_end_of_queue(ahead, after, search.activity) else return edge
   ahead.first_where(probe => probe.at > last)?.at else edge
 }
 
@@ -30,12 +30,16 @@ fn middle_of(level: Level, quiet: [Probe]) -> Time {
 
 // These probes lead away from a step, over its higher floor. If they begin with traffic under which
 // most were off that floor, this is when the farthest of those was sent.
-fn far_end_of_queue(probes: [Probe], floor: Micros, activity: Activity) -> Time? {
+fn far_end_of_queue(probes: [Probe], floor: Level, activity: Activity) -> Time? {
   var end: Time? = none, lead = 0, best_lead = 0
   for probe in probes {
     if not activity.has_traffic(probe.at) or lead < best_lead - settling_probes { break }
     if probe.round_trip is none { continue }
-    lead += if is_off(probe, floor, plain_step) { 1 } else { -1 }
+
+    // A stream can add a little delay of its own, but at a typed limit any delay is the queue's.
+    is_queued = is_off(probe, floor.low, plain_step)
+      or (floor.rules_out(probe) and activity.is_at_typed_limit(probe.at))
+    lead += if is_queued { 1 } else { -1 }
     if lead > best_lead { (end, best_lead) = (probe.at, lead) }
   }
 

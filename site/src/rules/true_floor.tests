@@ -80,8 +80,8 @@ test "nor does a full queue that runs up to a change of route, or on from one" (
   is_typed: Bool,
   is_rising: Bool,
 ) {
-  // A queue that's as deep as the step can't be told from it.
-  rise = if -4 < depth - step < 15 { depth + 20 } else { depth }
+  // A queue that's as deep as the step can't be told from it, nor from a stream's own small delay.
+  rise = if -4 < depth - step < (if is_typed { 4 } else { 15 }) { depth + 20 } else { depth }
   lower = calm(600) + burst(direction) + hold(seconds, sending(direction, 15, 0))
   queue = hold(10 + seconds, sending(direction, 20, rise))
   higher = hold(600, Tick { beyond: 20 + step })
@@ -94,6 +94,25 @@ test "nor does a full queue that runs up to a change of route, or on from one" (
     } else {
       [(0, 20 + step), (higher.size, 20)]
     }
+}
+
+test "a typed limit's queue is on the lower floor, though it's only just deeper than the step" {
+  ticks = calm(600) + hold(120, sending(:upload, 20, 64)) + at_level(600, 80)
+  expect floors(Survey(record(ticks), typed: limit_on(:upload, 20))) == [(0, 20), (720, 80)]
+}
+
+type Mean = Int where 0 <= it <= 8
+
+test "on a noisy line too, a queue after a burst is no floor, and a stream's new route is one" (
+  mean_ms: Mean,
+  seed: u8,
+) {
+  upload = hold(1200, sending(:upload, 15, 0)) + hold(600, sending(:upload, 20, 250))
+  stream = hold(600, sending(:download, 25, 0)) + hold(600, sending(:download, 25, 25))
+  ticks = calm(600) + burst(:upload) + upload + calm(600) + stream + at_level(600, 45)
+  survey = Survey(Recording(with_noise(entries(ticks), mean_ms, seed)))
+  expect floors(survey).map(it => it.1) == [20, 45]
+  expect labels(survey).has(:upload_queue) and labels(survey).count(it => it == :route_change) == 1
 }
 
 test "a route that changes during a stream, and stays changed after it, is a route change" (
