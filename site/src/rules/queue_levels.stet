@@ -1,7 +1,7 @@
 // Tells the level of a full queue from that of a route.
 import ./activity { Activity }
 import ./levels { Level, is_faster, least_step }
-import ./recording { Micros, Probe, Time, between, count_before }
+import ./recording { Micros, Probe, Time, between, count_before, during }
 
 // What counts as little traffic goes by the top speed, so a burst or a faster hour can let a full
 // queue through. These go from last to first, since one queue can have several levels.
@@ -33,14 +33,16 @@ fn is_queue(level: Level, probes: [Probe], base: Micros, activity: Activity) -> 
   earlier = probes[..count_before(probes, level.span.from)].last_where(
     it => has_left(level, it, base, activity)
   )
-  later = probes[count_before(probes, level.span.to)..].first_where(
-    it => has_left(level, it, base, activity)
-  )
+  var later = probes[count_before(probes, level.span.to)..]
+    .first_where(it => has_left(level, it, base, activity))
+
+  // A recording's last block can be too short to show that the level had ended before it.
+  if later is none { later = during(probes, level.span).last_where(it => is_back(level, it, base)) }
   if not [earlier, later].any(edge => edge is some(it) and is_faster(it, level.low)) {
     return false
   }
 
-  stay = between(probes, earlier?.at else Time.min_value(), later?.at else Time.max_value())
+  stay = between(probes, earlier?.at else Time.min_value(), max(level.span.to, later?.at else Time.max_value()))
   times = stay.filter(it => it.round_trip is not none and not level.rules_out(it)).map(it => it.at)
   match (earlier, later) {
     (_, some(end)) => activity.met_more_than(times, end.at, :after)
@@ -49,8 +51,11 @@ fn is_queue(level: Level, probes: [Probe], base: Micros, activity: Activity) -> 
   }
 }
 
+fn is_back(level: Level, probe: Probe, base: Micros) -> Bool {
+  is_faster(probe, min(base + least_step, level.low))
+}
+
 // Whether a probe is back at the base, or shows another level with no traffic to account for it.
 fn has_left(level: Level, probe: Probe, base: Micros, activity: Activity) -> Bool {
-  is_faster(probe, min(base + least_step, level.low))
-    or (level.rules_out(probe) and not activity.has_traffic(probe.at))
+  is_back(level, probe, base) or (level.rules_out(probe) and not activity.has_traffic(probe.at))
 }

@@ -71,6 +71,12 @@ test "nor does a higher level that's seen only under traffic, and ends when that
   expect floors(Survey(record(with_jitter(ticks, jitter)))) == [(0, 20)]
 }
 
+test "nor does a shallow one that ends just before a jittery recording does" {
+  queue = hold(361, sending(:download, 1, 10)) + hold(360, sending(:download, 1, 6))
+  ticks = calm(600) + burst(:download) + queue + calm(11)
+  expect floors(Survey(record(with_jitter(ticks, 1)))) == [(0, 20)]
+}
+
 // Nothing shows when the route changed, so the queue is measured from the lower one.
 test "nor does a full queue that runs up to a change of route, or on from one" (
   direction: Direction,
