@@ -134,3 +134,22 @@ test "trouble isn't the floor of a line that was well for a minute or more" {
   drop_log(tab, "brief.csv", trouble + calm(30) + trouble)
   expect tab.is_visible("No episodes were found.")
 }
+
+test "steps that are close together can each be chosen, in turn or from the table" {
+  set_time_limit(120s)
+  dips = calm(60) + hold(60, Tick { beyond: 50 }) + trouble + calm(120)
+  tab = open_with(trouble + dips + trouble)
+  heights = [
+    "fell from 80.0 ms to 20.0 ms", "rose from 20.0 ms to 50.0 ms", "rose from 50.0 ms to 80.0 ms",
+    "fell from 80.0 ms to 20.0 ms", "rose from 20.0 ms to 80.0 ms",
+  ]
+
+  for i, height in heights {
+    tab.press("n")
+    expect tab.is_visible("Episode {i + 1} of 5")
+    expect tab.texts(css(".account h3")) == ["The floor {height}"]
+  }
+
+  tab.click("00:11:00")
+  expect tab.is_visible("Episode 2 of 5")
+}
