@@ -24,9 +24,13 @@ fn existing(position: Int) -> Int? {
 }
 
 fn find(episodes: [Episode], mark: Bookmark) -> Int? {
-  episodes.find_where(
-    episode => episode.is_shift() == mark.is_shift and episode.span.overlaps(mark.span)
-  )
+  positions = List.filled_by(episodes.size, i => i).filter(i => {
+    episodes[i].is_shift() == mark.is_shift and episodes[i].span.overlaps(mark.span)
+  })
+
+  // The spans of two steps can overlap, where those of two rises never do.
+  if not mark.is_shift { return positions.first() }
+  positions.min_by(i => (episodes[i].start() - mark.span.middle()).abs())
 }
 
 pub fn choose(position: Int?) {
