@@ -54,8 +54,8 @@ answer from beyond the router is refused too.
 - **Jitter is one figure for the whole recording.** Trouble that lasts for most of the idle time passes for
   jitter, and hides a knee that's no higher. Jitter that grows during a test passes for a climb, and so can
   chance, if only a few probes met the top speed. Jitter of 15 ms or more still makes episodes.
-- **A line that was well for under a minute** at a time has its trouble for a floor, if that held for five. And
-  steady trouble of five minutes on an idle line is always a floor, so it's told as two steps.
+- **Steady trouble that holds for five minutes on an idle line is a floor,** so it's told as steps. If the line was
+  never well for a minute at a time, there's no step either.
 - **A slow drift upward is shown as steps.** One downward, in moves of under 4 ms, is a single floor at its
   lowest level, and the hours 15 ms above that are a rise.
 - **A router that answers nothing is Wireless, and vouches for nothing,** even if all the probes beyond it
@@ -75,8 +75,8 @@ answer from beyond the router is refused too.
   around it, and over three times the wait that one in twenty of the whole log's reach. So a log that probes
   every 30 seconds, singly or a few at a time, still finds its steps.
 - A higher level is a **rise,** however long, if it's seen only under traffic and ends when that does. That means
-  that fewer than ten of its probes, and under a tenth, met no more than 0.5 Mbit/s or about what the line
-  carried in the seven seconds after it. If the recording ends first, the seven seconds before it count.
+  that all but a few of its probes (under ten) met over 0.5 Mbit/s, and that this fell by over a tenth within
+  seven seconds of its end. If the recording ends first, it has to have begun with its traffic in the same way.
 - A queue that's right next to a step is measured from the lower floor, unless it's about as deep as the step:
   from 4 ms less to 15 ms more, or to 4 ms more at a typed limit.
 - A step is a **Route change** only if what's left after the router's own step is twice the Wi-Fi's scatter,
@@ -115,10 +115,10 @@ answer from beyond the router is refused too.
   only if that speed was once kept up for ten probes, and its delay is twice the jitter. A typed limit replaces
   both. Delay past the router is a queue if the line was busy, and farther out if it wasn't.
 - A **burst** is a speed that was never kept up for over ten seconds. Bursts don't hide a knee among the slower
-  speeds, if its slow probes are five times as many as their fast ones.
+  speeds, if the slow probes from that knee up are five times as many as the bursts' fast ones.
 - The line's **jitter** is its median delay past the router at up to 0.5 Mbit/s, or half a direction's top speed
-  if that's less. If it was hardly ever that slow, its slowest speeds count. Only the knee allows for jitter:
-  floors, Added and Least rise don't.
+  if that's less. If it was hardly ever that slow, its slowest speeds count. It's used only for the knee. The
+  floor is still the fastest probe of its level, and Added and Least rise are measured from that.
 - An episode that fits no cause says **Can't tell**.
 - A **spell** is where one of an episode's labels is painted, and the summary adds the spells up. It goes
   on through a lull, but stops at a slow or lost probe that the Wi-Fi could account for. Farther out also
@@ -133,9 +133,10 @@ answer from beyond the router is refused too.
 The knee is an inference. If a line was never filled, and its heaviest traffic happened to meet trouble
 farther out, that looks like a queue. So does trouble farther out that happens to take up most of one
 transfer and no more. A queue that's full for less of its transfer, or is filled by traffic that isn't a
-transfer by the rule above, is found only by the knee. Type the real limits under Thresholds, where the
-15 ms can be changed too. A direction's plot says that it **had no load** if it has no transfer and no knee,
-and its line of medians goes no further than a trickle.
+transfer by the rule above, is found only by the knee. Type the real limits under Thresholds, where an
+episode's 15 ms, the **Least rise,** can be changed too. That doesn't move the floor, but a typed limit can.
+A direction's plot says that it **had no load** if it has no transfer and no knee, and its line of medians goes
+no further than a trickle.
 
 ## The report
 
@@ -318,9 +319,9 @@ change.**
   that an outage has no height in the table.
   That the figures are the table's is tested only on an idle line, with a quiet router that's probed each second.
 
-Transfers, knees and ramps are tested against hand-worked cases, queues planted in generated recordings,
-and a simulated line whose queues are known. Episodes are compared with a plain scan of generated
-recordings.
+Transfers, knees and ramps are tested against hand-worked cases, queues planted in generated recordings (also
+with jitter, bursts and speed tests), and a simulated line whose queues are known. Episodes are compared with a
+plain scan of generated recordings.
 
 ## The code
 

@@ -1,5 +1,8 @@
 # Reviews
 
+Bugs 1, 2, 3, 8, 12 and 16 have been fixed since, and so has the note on two outages that are close together.
+The rest haven't been looked at again.
+
 ## 2027-01-09, of 6d8a604
 
 I read the code and its claims, built the page, and opened made-up files in Chromium. I read back the table,
