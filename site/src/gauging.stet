@@ -21,7 +21,12 @@ fn ramps_during(span: Span) -> List<Ramp> {
 }
 
 fn ramp_during(span: Span, direction: Direction) -> Ramp? {
-  find_ramp(during(session.study.readings, span), session.study.recording, direction, session.criteria)
+  find_ramp(
+    during(session.study.readings, span),
+    session.study.recording,
+    direction,
+    session.criteria,
+  )
 }
 
 pub fn prefer(direction: Direction) { @preferred = direction }

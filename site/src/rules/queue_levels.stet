@@ -33,16 +33,21 @@ fn is_queue(level: Level, probes: [Probe], base: Micros, activity: Activity) -> 
   earlier = probes[..count_before(probes, level.span.from)].last_where(
     it => has_left(level, it, base, activity)
   )
-  var later = probes[count_before(probes, level.span.to)..]
-    .first_where(it => has_left(level, it, base, activity))
+  var later = probes[count_before(probes, level.span.to)..].first_where(
+    it => has_left(level, it, base, activity)
+  )
 
   // A recording's last block can be too short to show that the level had ended before it.
-  if later is none { later = during(probes, level.span).last_where(it => is_back(level, it, base)) }
+  if later is none {
+    later = during(probes, level.span).last_where(it => is_back(level, it, base))
+  }
+
   if not [earlier, later].any(edge => edge is some(it) and is_faster(it, level.low)) {
     return false
   }
 
-  stay = between(probes, earlier?.at else Time.min_value(), max(level.span.to, later?.at else Time.max_value()))
+  until = max(level.span.to, later?.at else Time.max_value())
+  stay = between(probes, earlier?.at else Time.min_value(), until)
   times = stay.filter(it => it.round_trip is not none and not level.rules_out(it)).map(it => it.at)
   match (earlier, later) {
     (_, some(end)) => activity.met_more_than(times, end.at, :after)

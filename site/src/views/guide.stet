@@ -44,6 +44,11 @@ pub view Guide(on.close, children: view()) {
       "a rise that lasts for ten probes. They only count against the probes that went with them. An "
       "episode then gets every label that fits."
     </p>
+    <ul class="reasons">
+      for cause in Cause.all {
+        <li class={cause.name}><b>"{cause.label}. "</b>{meaning(cause)}</li>
+      }
+    </ul>
     <p>
       "A direction's limit is the speed from which its median delay is 5 ms or more above that of the "
       "idle line, so jitter that's the same at every speed isn't a climb. A faster burst of up to "
@@ -53,11 +58,6 @@ pub view Guide(on.close, children: view()) {
       "The gauge measures a direction's queue only until the other direction takes over, as in a speed "
       "test, and never by the speed of acknowledgments."
     </p>
-    <ul class="reasons">
-      for cause in Cause.all {
-        <li class={cause.name}><b>"{cause.label}. "</b>{meaning(cause)}</li>
-      }
-    </ul>
     <ReportRules/>
     <NoteRules/>
     <h2>"Your own recording"</h2>
