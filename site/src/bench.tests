@@ -1,7 +1,7 @@
 // What the page tests share.
 import test_tabs { BrowserTab, css, open_tab, wait }
 import ./rules/fixtures { Tick, calm, filling, hold }
-import ./rules/recording { Span, second }
+import ./rules/recording { Direction, Span, second }
 
 fn cell(number: Int?, otherwise: Str) -> Text { "{number else return otherwise}" }
 
@@ -48,10 +48,26 @@ pub fn compare(before: [Tick], after: [Tick]) -> BrowserTab {
   tab
 }
 
-pub fn type_upload_limit(tab: BrowserTab, megabits: Str) {
-  tab.click("Thresholds")
-  tab.type(css("input[name=upload]"), megabits)
-  tab.press("escape")
+// Opens Thresholds if it's closed, types a limit, and then presses some keys. Escape closes it.
+pub fn type_limit(tab: BrowserTab, direction: Direction, megabits: Str, then: [Str] = ["escape"]) {
+  field = css("input[name={direction.name}]")
+  if tab.count(field) == 0 { tab.click("Thresholds") }
+  tab.type(field, megabits)
+  for key in then { tab.press(key) }
+}
+
+pub type Column = began | causes | kind | lasted | height | lost_beyond | lost_to_router
+
+// Each row of the episodes' table, as in "00:10:00 | Wireless + Upload queue".
+pub fn episodes(tab: BrowserTab, columns: [Column] = Column.all) -> List<Text> {
+  List.filled_by(tab.count(css(".row-link")), row => {
+    columns.map(column => episode_cell(tab, row, column)).join(" | ")
+  })
+}
+
+fn episode_cell(tab: BrowserTab, row: Int, column: Column) -> Text {
+  place = ".episodes tbody tr:nth-child({row + 1}) td:nth-child({Int(column) + 1})"
+  tab.texts(css(if column == :causes { "{place} .tag" } else { place })).join(" + ")
 }
 
 // The cells of a row of the report, from Added on.

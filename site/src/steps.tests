@@ -1,10 +1,12 @@
 // Whole recordings in which the floor steps, or seems to, and what the page says of them.
 import test_tabs { BrowserTab, css }
-import ./bench { compare, drop_log, open_with, type_upload_limit }
+import ./bench { compare, drop_log, episodes, open_with, type_limit }
 import ./rules/fixtures { Tick, amid_calm, calm, hold }
 import ./rules/recording { Span, minute }
 
 with test_tabs
+
+fn floor(tab: BrowserTab) -> Text { tab.texts(css(".inspector dd"))[0] }
 
 const unrecorded = Tick { beyond: 270, up: none, down: none }
 
@@ -12,8 +14,8 @@ test "a step whose traffic wasn't recorded isn't a new route" {
   tab = open_with(
     calm(600) + hold(600, Tick { ..unrecorded, down: each(none, some(0)) }) + calm(600)
   )
-  expect tab.texts(css(".row-link")) == ["00:10:00", "00:20:00"]
-  expect tab.texts(css(".tag")) == ["Can't tell", "Can't tell"]
+  expect episodes(tab, columns: [:began, :causes])
+    == ["00:10:00 | Can't tell", "00:20:00 | Can't tell"]
   expect tab.texts(css(".total span"))[4..] == ["none", "2 floor steps"]
   tab.press("n")
   expect tab.texts(css(".account h3")) == ["The floor rose from 20.0 ms to 270 ms"]
@@ -25,7 +27,8 @@ test "it's one on an idle line, and wireless if the router's floor moved" {
     (Tick { beyond: 270 }, "Route change"),
     (Tick { ..unrecorded, router: 42, beyond: 60 }, "Wireless"),
   )
-  expect open_with(calm(600) + hold(600, tick) + calm(600)).texts(css(".tag")) == [label, label]
+  tab = open_with(calm(600) + hold(600, tick) + calm(600))
+  expect episodes(tab, columns: [:causes]) == [label, label]
 }
 
 const slow_minute = hold(60, Tick { beyond: 90 })
@@ -33,23 +36,18 @@ const outage = calm(600) + slow_minute + hold(300, Tick { beyond: none }) + slow
 
 test "a slow minute on each side of an outage is one rise, and no new floor" {
   tab = open_with(outage)
-  expect tab.texts(css(".inspector dd"))[0] == "20.0 ms"
-  expect tab.texts(css(".episodes td"))
-    == ["00:10:00", "Farther out", "Rise", "7 min", "+70.0 ms", "300", "0"]
+  expect floor(tab) == "20.0 ms"
+  expect episodes(tab) == ["00:10:00 | Farther out | Rise | 7 min | +70.0 ms | 300 | 0"]
 }
 
 test "on each side of a pause, it's two rises" {
   tab = open_with(outage, pause: Span { from: 11 * minute, to: 16 * minute })
-  expect tab.texts(css(".inspector dd"))[0] == "20.0 ms"
-  expect tab.texts(css(".episodes td")) == [
-    "00:10:00", "Farther out", "Rise", "1 min", "+70.0 ms", "0", "0",
-    "00:16:00", "Farther out", "Rise", "1 min", "+70.0 ms", "0", "0",
+  expect floor(tab) == "20.0 ms"
+  expect episodes(tab) == [
+    "00:10:00 | Farther out | Rise | 1 min | +70.0 ms | 0 | 0",
+    "00:16:00 | Farther out | Rise | 1 min | +70.0 ms | 0 | 0",
   ]
 }
-
-fn floor(tab: BrowserTab) -> Text { tab.texts(css(".inspector dd"))[0] }
-
-fn rows(tab: BrowserTab) -> List<Text> { tab.texts(css(".episodes td")) }
 
 // The verdict on the upload, and its Added.
 fn upload_card(tab: BrowserTab) -> List<Text> {
@@ -67,9 +65,9 @@ test "a full queue isn't the floor after a faster burst, with or without its lim
   )
 
   for limit in ["", "20"] {
-    type_upload_limit(tab, limit)
+    type_limit(tab, :upload, limit)
     expect floor(tab) == "20.0 ms"
-    expect rows(tab) == ["00:40:03", "Upload queue", "Rise", "10 min", "+250 ms", "0", "0"]
+    expect episodes(tab) == ["00:40:03 | Upload queue | Rise | 10 min | +250 ms | 0 | 0"]
     expect tab.is_disabled("Save note for the provider")
   }
 
@@ -81,17 +79,17 @@ const slowing = calm(600) + hold(1200, Tick { up: 50 }) + full_upload
 test "nor is it on a line that slows down, where only a typed limit says whose rise it is" {
   set_time_limit(120s)
   tab = open_with(slowing + calm(600))
-  expect rows(tab) == ["00:30:00", "Farther out", "Rise", "10 min", "+250 ms", "0", "0"]
-  type_upload_limit(tab, "20")
-  expect rows(tab) == ["00:30:00", "Upload queue", "Rise", "10 min", "+250 ms", "0", "0"]
+  expect episodes(tab) == ["00:30:00 | Farther out | Rise | 10 min | +250 ms | 0 | 0"]
+  type_limit(tab, :upload, "20")
+  expect episodes(tab) == ["00:30:00 | Upload queue | Rise | 10 min | +250 ms | 0 | 0"]
 }
 
 test "with its limit typed, it isn't even if the recording ends with it" {
   set_time_limit(120s)
   tab = open_with(slowing)
-  type_upload_limit(tab, "20")
-  expect rows(tab) == ["00:30:00", "Upload queue", "Rise", "10 min", "+250 ms", "0", "0"]
-  type_upload_limit(tab, "")
+  type_limit(tab, :upload, "20")
+  expect episodes(tab) == ["00:30:00 | Upload queue | Rise | 10 min | +250 ms | 0 | 0"]
+  type_limit(tab, :upload, "")
   expect floor(tab) == "20.0 ms to 270 ms"
 }
 
@@ -99,7 +97,7 @@ test "a route that changes during a stream, and stays changed after it, is a rou
   set_time_limit(120s)
   stream = hold(600, Tick { down: 25 }) + hold(600, Tick { down: 25, beyond: 45 })
   tab = open_with(calm(600) + stream + hold(600, Tick { beyond: 45 }))
-  expect rows(tab) == ["00:20:00", "Route change", "Floor step", "–", "+25.0 ms", "–", "–"]
+  expect episodes(tab) == ["00:20:00 | Route change | Floor step | – | +25.0 ms | – | –"]
 }
 
 fn short_test(beyond: Int) -> List<Tick> {
@@ -111,26 +109,24 @@ const trouble = hold(600, Tick { beyond: 80 })
 test "a short test is measured from its own floor, whatever trouble came after it" {
   set_time_limit(120s)
   tab = compare(short_test(40), short_test(70) + trouble)
-  expect rows(tab) == [
-    "00:02:00", "Upload queue", "Rise", "1 min", "+50.0 ms", "0", "0",
-    "00:04:00", "Route change", "Floor step", "–", "+60.0 ms", "–", "–",
+  expect episodes(tab) == [
+    "00:02:00 | Upload queue | Rise | 1 min | +50.0 ms | 0 | 0",
+    "00:04:00 | Route change | Floor step | – | +60.0 ms | – | –",
   ]
   expect upload_card(tab) == ["Worse", "20.0 ms → 50.0 ms"]
-}
-
-// Each episode's time, label and height.
-fn steps(tab: BrowserTab) -> List<Text> {
-  rows(tab).chunks(7).map(row => "{row[0]} {row[1]} {row[4]}")
 }
 
 test "trouble isn't the floor of a line that was well for a minute or more" {
   set_time_limit(120s)
   tab = open_with(calm(300) + trouble + calm(300))
-  expect steps(tab) == ["00:05:00 Route change +60.0 ms", "00:15:00 Route change −60.0 ms"]
+  expect episodes(tab, columns: [:began, :causes, :height])
+    == ["00:05:00 | Route change | +60.0 ms", "00:15:00 | Route change | −60.0 ms"]
   drop_log(tab, "wifi.csv", calm(300) + hold(600, Tick { router: 62, beyond: 80 }) + calm(300))
-  expect steps(tab) == ["00:05:00 Wireless +60.0 ms", "00:15:00 Wireless −60.0 ms"]
+  expect episodes(tab, columns: [:began, :causes, :height])
+    == ["00:05:00 | Wireless | +60.0 ms", "00:15:00 | Wireless | −60.0 ms"]
   drop_log(tab, "dip.csv", trouble + calm(120) + trouble)
-  expect steps(tab) == ["00:10:00 Route change −60.0 ms", "00:12:00 Route change +60.0 ms"]
+  expect episodes(tab, columns: [:began, :causes, :height])
+    == ["00:10:00 | Route change | −60.0 ms", "00:12:00 | Route change | +60.0 ms"]
   drop_log(tab, "brief.csv", trouble + calm(30) + trouble)
   expect tab.is_visible("No episodes were found.")
 }

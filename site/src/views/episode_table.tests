@@ -1,19 +1,21 @@
 import test_tabs { BrowserTab, css, open_tab, wait }
 import time
-import ../bench { as_log, drop_log, drop_text, mixed_trouble, open_with, period }
+import ../bench {
+  as_log, drop_log, drop_text, episodes, mixed_trouble, open_with, period, type_limit,
+}
 import ../rules/fixtures { Tick, amid_calm, calm, hold }
 
 with test_tabs
 
 test "the table lists each episode with all its causes, and a sorted row leads to the right one" {
   tab = open_with(mixed_trouble())
-  cells = tab.texts(css(".episodes td"))
-  expect cells[2..7] == ["Rise", "1 min 40 s", "+260 ms", "0", "0"]
-  expect cells[7..] == ["00:11:40", "Farther out", "Rise", "50 s", "–", "50", "0"]
-  expect tab.texts(css(".tag")) == ["Wireless", "Upload queue", "Farther out"]
+  expect episodes(tab) == [
+    "00:06:40 | Wireless + Upload queue | Rise | 1 min 40 s | +260 ms | 0 | 0",
+    "00:11:40 | Farther out | Rise | 50 s | – | 50 | 0",
+  ]
 
   tab.click("Lasted")
-  expect tab.texts(css(".row-link")) == ["00:11:40", "00:06:40"]
+  expect episodes(tab, columns: [:began]) == ["00:11:40", "00:06:40"]
   tab.click("00:11:40")
   expect tab.is_visible("Episode 2 of 2")
 }
@@ -65,7 +67,7 @@ test "the note is about the whole recording, whatever is in view and however the
   tab.click("Zoom in")
   wait(1s)
   tab.click("Height")
-  expect period(tab) == "00:18:30 to 00:55:29" and tab.texts(css(".row-link"))[0] != "00:10:00"
+  expect period(tab) == "00:18:30 to 00:55:29" and episodes(tab, columns: [:began])[0] != "00:10:00"
   expect saved_note(tab) == note
   expect tab.downloads().map(it => it.name) == ["provider.txt", "provider.txt"]
 }
@@ -89,9 +91,7 @@ test "the home's own trouble makes no note, until a typed limit puts it farther 
   set_time_limit(120s)
   tab = open_with(amid_calm([full_upload, bad_wifi]))
   expect tab.is_disabled(note_button) and not tab.is_disabled("Save as CSV")
-  tab.click("Thresholds")
-  tab.type(css("input[name=upload]"), "25")
-  tab.press("escape")
+  type_limit(tab, :upload, "25")
   expect saved_note(tab).lines()[1..] == [
     "00:10:00: your network added up to 250 ms for 2 min. Probes lost: 0.",
     "In all: 2 min of trouble. Probes lost: 0. Route changes: 0.",
@@ -104,8 +104,7 @@ test "an outage answered nothing though a time is a millisecond off, and two dro
   drop_text(tab, "wobble.csv", as_log(amid_calm([outage])).replace("\n780,", "\n779.999,"))
   expect saved_note(tab).lines()[1]
     == "00:10:00: your network answered nothing for 3 min. Probes lost: 180."
-  expect tab.texts(css(".episodes td"))
-    == ["00:10:00", "Farther out", "Rise", "3 min", "–", "180", "0"]
+  expect episodes(tab) == ["00:10:00 | Farther out | Rise | 3 min | – | 180 | 0"]
 
   drop_log(tab, "twice.csv", amid_calm([outage[..60] + calm(10) + outage[..60]]))
   expect saved_note(tab).lines()[1..] == [

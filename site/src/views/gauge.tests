@@ -1,5 +1,5 @@
 import test_tabs { BrowserTab, css, open_tab }
-import ../bench { drop_text, mixed_trouble, open_with, outline, travel }
+import ../bench { drop_text, episodes, mixed_trouble, open_with, outline, travel }
 import ../rules/fixtures { Tick, amid_calm, calm, filling, hold }
 
 with test_tabs
@@ -83,7 +83,7 @@ test "in a speed test, the download's queue isn't measured by the upload's delay
   tab = open_with(amid_calm([
     hold(15, Tick { down: 200, beyond: 120 }) + hold(15, Tick { up: 20, beyond: 270 }),
   ]))
-  expect tab.texts(css(".tag")) == ["Upload queue", "Download queue"]
+  expect episodes(tab, columns: [:causes]) == ["Upload queue + Download queue"]
   expect measure_both(tab).map(it => it[..3].join(" "))
     == ["Holds about 2.50 MB 100 ms × 200 Mbit/s", "Holds about 625 kB 250 ms × 20.0 Mbit/s"]
 }
@@ -100,7 +100,7 @@ test "nor by its acknowledgments, at five rows a second" {
 
   tab = open_tab("/")
   drop_text(tab, "quick.csv", log)
-  expect tab.texts(css(".tag")) == ["Upload queue", "Download queue"]
+  expect episodes(tab, columns: [:causes]) == ["Upload queue + Download queue"]
   expect measure_both(tab) == [
     ["Holds about", "2.50 MB", "100 ms × 200 Mbit/s", "100 ms/s"],
     ["Holds about", "625 kB", "250 ms × 20.0 Mbit/s", "250 ms/s"],

@@ -1,5 +1,5 @@
 import test_tabs { BrowserTab, css, open_tab }
-import ../bench { open_with }
+import ../bench { open_with, type_limit }
 import ../rules/fixtures { Tick, calm, filling, hold }
 
 with test_tabs
@@ -24,10 +24,8 @@ test "no dashed line can be read off a scale's label, wherever it stands" {
   tab.resize(each(1280, 390), 800)
   expect_plain_line(tab, ".gauge", "Peak 200 ms")
 
-  tab.click("Thresholds")
   for limit in ["0.5", "5.0", "7.0", "8.5", "9.8", "40.0"] {
-    tab.type(css("input[name=upload]"), limit)
-    tab.press("enter")
+    type_limit(tab, :upload, limit, then: ["enter"])
     expect_plain_line(tab, ".traffic.upload_queue", "Queue fills at {limit} Mbit/s")
   }
 

@@ -1,6 +1,6 @@
 import csv
 import test_tabs { BrowserTab, css, open_tab, wait }
-import ../bench { compare, drop_log, figures, open_with, period }
+import ../bench { compare, drop_log, figures, open_with, period, type_limit }
 import ../rules/fixtures { Tick, amid_calm, calm, fixed, fixed_losing, hold, stock }
 
 with test_tabs
@@ -139,8 +139,7 @@ test "a typed limit, a threshold, a zoom and a bad file all leave the baseline a
   tab = compare(stock(), fixed())
   kept = tab.texts(css(".figure.baseline"))
   expect kept.size == 50
-  tab.click("Thresholds")
-  tab.type(css("input[name=upload]"), "25")
+  type_limit(tab, :upload, "25", then: [])
   expect column(tab, 1) == ["–", "0 of 248", "–"]
   expect verdicts(tab) == ["Can't compare", "Better", "Can't compare"]
   tab.type("Least rise", "100")

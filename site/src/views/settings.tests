@@ -1,13 +1,8 @@
-import test_tabs { BrowserTab, css }
-import ../bench { open_with }
+import test_tabs { css }
+import ../bench { episodes, open_with, type_limit }
 import ../rules/fixtures { Tick, calm, hold }
 
 with test_tabs
-
-fn enter_upload_limit(tab: BrowserTab, text: Str) {
-  tab.type(css("input[name=upload]"), text)
-  tab.press("enter")
-}
 
 test "the choice follows its episode as the threshold is raised, until that's gone" {
   tab = open_with(calm(400) + [40, 90].flat_map(ms => hold(9, Tick { beyond: ms }) + calm(51)))
@@ -22,48 +17,37 @@ test "the choice follows its episode as the threshold is raised, until that's go
 
 test "a typed limit overrules the plot, until it's cleared or another file is opened" {
   tab = open_with(calm(400) + hold(30, Tick { up: 3, beyond: 90 }))
-  expect tab.texts(css(".tag")) == ["Upload queue"]
-  tab.click("Thresholds")
-  enter_upload_limit(tab, "20.5")
-  expect tab.texts(css(".tag")) == ["Farther out"]
-  enter_upload_limit(tab, "")
-  expect tab.texts(css(".tag")) == ["Upload queue"]
+  expect episodes(tab, columns: [:causes]) == ["Upload queue"]
+  type_limit(tab, :upload, "20.5", then: ["enter"])
+  expect episodes(tab, columns: [:causes]) == ["Farther out"]
+  type_limit(tab, :upload, "", then: ["enter"])
+  expect episodes(tab, columns: [:causes]) == ["Upload queue"]
 
-  enter_upload_limit(tab, "20.5")
+  type_limit(tab, :upload, "20.5", then: ["enter"])
   for nonsense in ["0", "-4", "fast"] {
-    enter_upload_limit(tab, nonsense)
+    type_limit(tab, :upload, nonsense, then: ["enter"])
     expect tab.is_visible("Give a number above 0, up to 100000.")
-    expect tab.texts(css(".tag")) == ["Farther out"]
+    expect episodes(tab, columns: [:causes]) == ["Farther out"]
   }
 
   tab.drop_files(css("h1"), ["bench.csv"])
-  expect tab.texts(css(".tag")) == ["Upload queue"]
+  expect episodes(tab, columns: [:causes]) == ["Upload queue"]
 }
 
 test "a typed limit is kept when the panel is closed by a click outside it" {
   tab = open_with(calm(400) + hold(30, Tick { up: 3, beyond: 90 }))
-  tab.click("Thresholds")
-  tab.type(css("input[name=upload]"), "20.5")
+  type_limit(tab, :upload, "20.5", then: [])
   tab.click(css("h1"))
-  expect tab.texts(css(".tag")) == ["Farther out"]
+  expect episodes(tab, columns: [:causes]) == ["Farther out"]
 }
-
-type Exit = enter | escape | tab_key | click_outside
 
 test "however the field is left, a good limit is kept and a bad one changes nothing" {
   set_time_limit(120s)
   tab = open_with(calm(400) + hold(30, Tick { up: 3, beyond: 90 }))
-  for i, exit in Exit.all {
+  exits: List<List<Str>> = [["enter"], ["escape"], ["tab"], []]
+  for i, keys in exits {
     for text in ["{i}.5", "9x"] {
-      tab.click("Thresholds")
-      tab.type(css("input[name=upload]"), text)
-      match exit {
-        :enter => tab.press("enter")
-        :escape => tab.press("escape")
-        :tab_key => tab.press("tab")
-        :click_outside => {}
-      }
-
+      type_limit(tab, :upload, text, then: keys)
       tab.click(css("h1"))
       expect tab.texts(css(".traffic.upload_queue .key")) == ["Queue fills at {i}.5 Mbit/s"]
     }
@@ -73,11 +57,10 @@ test "however the field is left, a good limit is kept and a bad one changes noth
 test "a typed limit decides even for a transfer that filled its queue" {
   fast = hold(60, Tick { up: 20 })
   tab = open_with(calm(400) + hold(30, Tick { up: 20, beyond: 90 }) + calm(60) + fast)
-  tab.click("Thresholds")
-  enter_upload_limit(tab, "50")
-  expect tab.texts(css(".tag")) == ["Farther out"]
-  enter_upload_limit(tab, "")
-  expect tab.texts(css(".tag")) == ["Upload queue"]
+  type_limit(tab, :upload, "50", then: ["enter"])
+  expect episodes(tab, columns: [:causes]) == ["Farther out"]
+  type_limit(tab, :upload, "", then: ["enter"])
+  expect episodes(tab, columns: [:causes]) == ["Upload queue"]
 }
 
 test "a transfer fills its queue at whatever threshold is set" {
@@ -85,5 +68,5 @@ test "a transfer fills its queue at whatever threshold is set" {
   tab = open_with(calm(400) + hold(30, Tick { up: 20, beyond: 30 }) + calm(60) + fast)
   tab.click("Thresholds")
   tab.type("Least rise", "10")
-  expect tab.texts(css(".tag")) == ["Upload queue"]
+  expect episodes(tab, columns: [:causes]) == ["Upload queue"]
 }
