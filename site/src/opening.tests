@@ -1,5 +1,5 @@
 import test_tabs { css, role, wait }
-import ./bench { mixed_trouble, open_with, outline, period, point_across }
+import ./bench { as_log, mixed_trouble, open_with, outline, period, point_across }
 import ./rules/fixtures { Tick, calm }
 
 with test_tabs
@@ -39,6 +39,21 @@ test "a bad file is refused, and leaves the open recording alone" {
   expect tab.texts(role(:alert)) == ["Open one recording at a time."]
   tab.drop_files(css("h1"), ["bench.csv"])
   expect tab.count(role(:alert)) == 0
+}
+
+test "a file that isn't UTF-8 is refused, with a way to the guide and a way to dismiss it" {
+  set_time_limit(120s)
+  tab = open_with(calm(600))
+  tab.add_file("latin.csv", "text/csv", concat([as_log(calm(1)), [u8(0xFF)]]))
+  tab.drop_files(css("h1"), ["latin.csv"])
+  expect tab.texts(role(:alert)) == ["latin.csv wasn't opened. It isn't UTF-8 text."]
+  expect tab.texts(css(".source")) == ["bench.csv"] and period(tab) == "00:00:00 to 00:09:59"
+
+  tab.click("See the format")
+  expect tab.is_visible("Reading the page")
+  tab.click("Close")
+  tab.click("Dismiss")
+  expect tab.count(css(".refusal")) == 0
 }
 
 test "opening something else in the middle of a glide shows all of it" {

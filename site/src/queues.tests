@@ -139,3 +139,10 @@ test "a minute without Wi-Fi in an upload is no queue" {
   tab = open_with(amid_calm([hold(30, fast) + hold(60, cut_off) + hold(30, fast)]))
   expect episodes(tab, columns: [:began, :causes]) == ["00:10:30 | Wireless"]
 }
+
+test "an outage within a full upload is only that upload's queue, and makes no note" {
+  set_time_limit(120s)
+  tab = open_with(amid_calm([slow_upload + hold(120, Tick { up: 20, beyond: none }) + slow_upload]))
+  expect episodes(tab) == ["00:10:00 | Upload queue | Rise | 6 min | +250 ms | 120 | 0"]
+  expect tab.is_disabled("Save note for the provider")
+}

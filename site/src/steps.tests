@@ -93,6 +93,17 @@ test "with its limit typed, it isn't even if the recording ends with it" {
   expect floor(tab) == "20.0 ms to 270 ms"
 }
 
+test "a download that slows down is a route change, until its limit is typed" {
+  set_time_limit(120s)
+  tab = open_with(
+    calm(600) + hold(1200, Tick { down: 200 }) + hold(600, Tick { down: 80, beyond: 110 })
+  )
+  expect episodes(tab) == ["00:30:00 | Route change | Floor step | – | +90.0 ms | – | –"]
+  type_limit(tab, :download, "80")
+  expect episodes(tab) == ["00:30:00 | Download queue | Rise | 10 min | +90.0 ms | 0 | 0"]
+  expect floor(tab) == "20.0 ms" and tab.is_disabled("Save note for the provider")
+}
+
 test "a route that changes during a stream, and stays changed after it, is a route change" {
   set_time_limit(120s)
   stream = hold(600, Tick { down: 25 }) + hold(600, Tick { down: 25, beyond: 45 })

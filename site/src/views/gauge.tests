@@ -1,5 +1,5 @@
 import test_tabs { BrowserTab, css, open_tab }
-import ../bench { drop_text, episodes, mixed_trouble, open_with, outline, travel }
+import ../bench { drop_log, drop_text, episodes, mixed_trouble, open_with, outline, period, travel }
 import ../rules/fixtures { Tick, amid_calm, calm, filling, hold }
 
 with test_tabs
@@ -19,6 +19,19 @@ test "a ramp is measured once it's zoomed in on" {
 
   // The chart is 20 seconds by 240 ms, and the line runs from 20 ms at 2 s to 180 ms at 10 s.
   expect outline(tab, ".fit") == "M100,91.7 500,25.0h0"
+}
+
+test "the gauge says whether the view is too wide, or has no ramp in it" {
+  set_time_limit(120s)
+  tab = open_with(calm(60) + hold(120, Tick { up: 20, beyond: 270 }) + calm(1200))
+  expect tab.texts(css(".invitation p")) == [
+    "Zoom in on a ramp, to 20 min or less, to see how fast its queue filled and how much it held.",
+  ]
+  tab.click("Zoom in")
+  expect period(tab) == "00:05:45 to 00:17:14"
+  expect tab.texts(css(".invitation p")) == ["No queue fills in this view."]
+  travel(tab, "Measure the upload queue")
+  expect tab.texts(css(".measures dd"))[0] == "625 kB"
 }
 
 test "a measurement says when it's only a lower bound" {
@@ -105,4 +118,18 @@ test "nor by its acknowledgments, at five rows a second" {
     ["Holds about", "2.50 MB", "100 ms × 200 Mbit/s", "100 ms/s"],
     ["Holds about", "625 kB", "250 ms × 20.0 Mbit/s", "250 ms/s"],
   ]
+}
+
+test "a speed test's second leg has a ramp only after a lull, if its delay is the lower" {
+  set_time_limit(120s)
+  upload = hold(15, Tick { up: 20, beyond: 270 })
+  download = hold(15, Tick { down: 200, beyond: 120 })
+  tab = open_with(amid_calm([upload + download]))
+  expect tab.texts(css(".invitation button")) == ["Measure the upload queue"]
+
+  drop_log(tab, "lull.csv", amid_calm([upload + calm(1) + download]))
+  expect tab.texts(css(".invitation button"))
+    == ["Measure the upload queue", "Measure the download queue"]
+  travel(tab, "Measure the download queue")
+  expect tab.texts(css(".measures dd"))[..2] == ["2.50 MB", "100 ms × 200 Mbit/s"]
 }

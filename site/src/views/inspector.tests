@@ -1,6 +1,8 @@
-import test_tabs { css }
-import ../bench { mixed_trouble, open_with, outline, period, travel }
-import ../rules/fixtures { Tick, calm, hold }
+import test_tabs { BrowserTab, css }
+import ../bench {
+  as_log, drop_log, drop_text, episodes, mixed_trouble, open_with, outline, period, travel,
+}
+import ../rules/fixtures { Tick, amid_calm, calm, hold }
 
 with test_tabs
 
@@ -81,4 +83,42 @@ test "with no record of the traffic, the page says that it can't tell" {
   tab = open_with(hold(400, Tick { up: none }) + hold(30, Tick { up: none, beyond: 90 }))
   tab.click("Can't tell at 00:06:40")
   expect tab.has_text(css(".reasons"), "The traffic wasn't recorded")
+}
+
+// The chosen episode's headline, and then each label with its reason.
+fn account(tab: BrowserTab) -> List<Text> { tab.texts(css(".account h3, .reasons b, .reasons p")) }
+
+test "a step is Wireless if the router moved with it, and can't be told if that wasn't heard" {
+  set_time_limit(120s)
+  ticks = calm(600) + hold(600, Tick { router: 32, beyond: 50 })
+  tab = open_with(ticks)
+  tab.click("Next episode")
+  expect account(tab) == [
+    "The floor rose from 20.0 ms to 50.0 ms",
+    "Wireless",
+    "The delay to the router moved with it, by 30.0 ms, as when a laptop changes rooms.",
+  ]
+
+  drop_text(tab, "unheard.csv", as_log(ticks).replace(",32,50,", ",,50,"))
+  tab.click("Next episode")
+  expect account(tab) == [
+    "The floor rose from 20.0 ms to 50.0 ms",
+    "Can't tell",
+    "The router wasn't heard on both sides of the step, so the Wi-Fi can't be ruled in or out.",
+  ]
+}
+
+test "four slow probes are too few to place, and two are a blip" {
+  set_time_limit(120s)
+  tab = open_with(amid_calm([hold(4, Tick { beyond: 80 })]))
+  expect episodes(tab, columns: [:causes]) == ["Can't tell"]
+  tab.click("Next episode")
+  expect account(tab)[1..] == [
+    "Can't tell",
+    "The trouble was too slight or too scattered to place on either side of the router.",
+  ]
+
+  drop_log(tab, "blip.csv", amid_calm([hold(2, Tick { beyond: 80 })]))
+  expect tab.is_visible("No episodes were found.")
+  expect tab.texts(css(".inspector dd")) == ["20.0 ms", "0", "1"]
 }

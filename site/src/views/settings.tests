@@ -70,3 +70,13 @@ test "a transfer fills its queue at whatever threshold is set" {
   tab.type("Least rise", "10")
   expect episodes(tab, columns: [:causes]) == ["Upload queue"]
 }
+
+test "each limit's field says what holds while it's blank" {
+  set_time_limit(120s)
+  tab = open_with(calm(60) + hold(120, Tick { up: 20, beyond: 270 }) + calm(1200))
+  tab.click("Thresholds")
+  expect tab.texts(css("input[name=upload] + small"))
+    == ["Left blank, it's 20.0 Mbit/s, from the plot."]
+  expect tab.texts(css("input[name=download] + small"))
+    == ["Left blank, it fills only where a rise comes and goes with a transfer."]
+}
