@@ -1,5 +1,6 @@
 import ./rules/fixtures { Tick, calm, entries, hold, record, sending, sped_up }
 import ./rules/recording { Recording, second }
+import ./rules/results { usual_findings }
 import ./rules/survey { Survey }
 import ./rules/traffic { Limits }
 
@@ -25,7 +26,7 @@ test "traffic is never called too light for a rise that came and went with a tra
 
   limit = typed_limit.map(megabits => megabits * 1000)
   survey = Survey(record(ticks), typed: Limits { upload: limit, download: limit })
-  episodes = survey.findings(survey.usual_criteria()).episodes
+  episodes = usual_findings(survey).episodes
   reasons = episodes.flat_map(it => it.causes.map(cause => reason(it, cause, survey)))
   expect not episodes.is_empty() and not reasons.any(it => it.contains("too light"))
 }
@@ -37,7 +38,7 @@ test "nor is it for a rise that's too small to label, on top of trouble farther 
   survey = Survey(
     record(calm(400) + trouble + hold(60, sending(:upload, 20, rise)) + trouble + calm(400) + fast)
   )
-  episode = survey.findings(survey.usual_criteria()).episodes[0]
+  episode = usual_findings(survey).episodes[0]
   expect episode.causes == [:farther_out]
   expect reason(episode, :farther_out, survey).contains("too light") == is_too_light
 }
@@ -47,8 +48,8 @@ test "a step is a new route only if it's twice the Wi-Fi's scatter" {
   scattered = List.filled_by(600, i => Tick { router: 2 + i % 2 * 9, beyond: 20 + i % 2 * 9 })
   higher = scattered.map(tick => Tick { ..tick, beyond: tick.beyond.map(ms => ms + step) })
   survey = Survey(record(scattered + higher))
-  episode = survey.findings(survey.usual_criteria()).episodes.first_where(it => it.is_shift())
-    else panic("the floor steps")
+  episode =
+    usual_findings(survey).episodes.first_where(it => it.is_shift()) else panic("the floor steps")
   expect labels(episode) == [label]
   expect step == 18 or doubt(episode).contains("scattered by 9.0 ms")
 }
@@ -64,8 +65,8 @@ test "a step with no traffic says so, along with any doubt about the Wi-Fi" {
 
   higher = scattered.map(tick => Tick { ..tick, beyond: tick.beyond.map(ms => ms + 10) })
   survey = Survey(record(scattered + higher))
-  episode = survey.findings(survey.usual_criteria()).episodes.first_where(it => it.is_shift())
-    else panic("the floor steps")
+  episode =
+    usual_findings(survey).episodes.first_where(it => it.is_shift()) else panic("the floor steps")
   expect labels(episode) == ["Can't tell"]
   expect doubt(episode).starts_with("The traffic wasn't recorded")
   expect doubt(episode).contains("Wi-Fi") == has_other_doubt
@@ -76,7 +77,7 @@ test "a lost router probe is the reason for doubt only if it hid the rise" {
   var ticks = calm(400) + hold(seconds, Tick { beyond: 270, up: none }) + calm(100)
   ticks[404].router = none
   survey = Survey(record(ticks))
-  expect doubt(survey.findings(survey.usual_criteria()).episodes[0]).starts_with(start)
+  expect doubt(usual_findings(survey).episodes[0]).starts_with(start)
 }
 
 type Gap = Int where 4 <= it <= 25
@@ -95,7 +96,7 @@ test "a rise in a gap of the traffic's record says so, at any pace" (
   )
 
   survey = Survey(Recording(sped_up(made, probes_per_second)))
-  episodes = survey.findings(survey.usual_criteria()).episodes
+  episodes = usual_findings(survey).episodes
   expect episodes.map(it => it.causes) == [[]]
   expect doubt(episodes[0]).starts_with("The traffic wasn't recorded")
 }

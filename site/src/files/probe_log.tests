@@ -1,5 +1,6 @@
 import ../rules/fixtures { probe }
 import ../rules/recording { hour, minute }
+import ../rules/results { usual_findings }
 import ../rules/survey { Survey }
 import ../words
 
@@ -79,7 +80,7 @@ test "a file that can't be trusted is refused, with the reason" {
 test "whatever is read can be analyzed, with every loss counted" (rows: List<(i16, i8, i16, u8?)>) {
   lines = rows.map(((at, near, far, up)) => "{at},{near},{far},{up.map(it => "{it}") else ""},1\n")
   found = Survey(read_log(header + lines.join("") + "0,1,9,0,0\n"))
-  _ = found.findings(found.usual_criteria())
+  _ = usual_findings(found)
   expect found.readings.size == rows.size + 1
   expect found.readings.count(reading => reading.rise is none) == rows.count(row => row.2 <= 0)
 }

@@ -1,13 +1,10 @@
-import random
-import ../rules/fixtures { Tick, amid_calm, calm, entries, hold, record, sped_up }
-import ../rules/recording { Entries }
+import ../rules/fixtures { Tick, amid_calm, calm, entries, hold, record, sped_up, wobbled }
+import ../rules/results { usual_findings }
 import ../rules/survey { Survey }
 
 fn lines_about(take recording: Recording, title: Str = "bench.csv") -> List<Text> {
   survey = Survey(recording)
-  as_text(title, survey.recording, survey.findings(survey.usual_criteria()).episodes)
-    .lines()
-    .map(line => copy line)
+  as_text(title, survey.recording, usual_findings(survey).episodes).lines().map(line => copy line)
 }
 
 test "a floor that rose and fell again is two route changes, and no time of trouble" {
@@ -41,20 +38,6 @@ test "a name with line breaks stays on the first line" {
     == "Trouble on your network, from a b c.csv, 00:00:00 to 00:00:59"
 }
 
-// Each row is late by up to 10 ms, as in a real log.
-fn wobbled(take exact: Entries, seed: Int) -> Entries {
-  var made = exact, rng = random.new(seed)
-  for i in 0..made.beyond.size {
-    late = rng.below(11)
-    made.router[i].at += late
-    made.beyond[i].at += late
-    made.upload[i].at += late
-    made.download[i].at += late
-  }
-
-  made
-}
-
 type Probes = Int where 5 <= it <= 400
 type PerSecond = Int where 1 <= it <= 10
 
@@ -74,7 +57,7 @@ test "an outage answered nothing and has no height, however its times are writte
     and line.ends_with("Probes lost: {lost}.")
 
   survey = Survey(made)
-  expect survey.findings(survey.usual_criteria()).episodes.map(it => it.height()) == [none]
+  expect usual_findings(survey).episodes.map(it => it.height()) == [none]
 }
 
 test "so did three minutes of it, in each of forty logs that wobble" {

@@ -1,5 +1,6 @@
 import ./fixtures { Tick, amid_calm, calm, entries, hold, record, sped_up, with_drops, with_spikes }
 import ./recording { Recording, second, usual_pace }
+import ./results { usual_findings }
 import ./survey { Survey, usual_threshold }
 import ./traffic { Limits }
 
@@ -91,8 +92,7 @@ test "with a quiet router and an idle line, the figures are the episodes' own" (
     }),
   ])
   survey = Survey(record(ticks))
-  episodes =
-    survey.findings(survey.usual_criteria()).episodes.filter(it => it.causes == [:farther_out])
+  episodes = usual_findings(survey).episodes.filter(it => it.causes == [:farther_out])
   expect told(ticks) == episodes.map(it => {
     (from, to) = (it.span.from / second, it.span.to / second)
     lost = ticks[from..to].count(tick => tick.beyond is none)
@@ -125,7 +125,7 @@ test "no mix of troubles tells the provider of more than it did" (
   resolution = if is_in_whole_seconds { 1000 } else { 1 }
   made = Recording(sped_up(entries(ticks), per_second, resolution: resolution))
   survey = Survey(made, typed: Limits { upload: 20_000 })
-  found = survey.findings(survey.usual_criteria())
+  found = usual_findings(survey)
   complaints = complaints_about(found.episodes, usual_pace(survey.recording.beyond))
 
   idle = stays.filter(it => it.wifi is not none and not it.is_uploading)

@@ -1,23 +1,15 @@
 import random
-import ./fixtures { Tick, calm, entries, hold, paused, record, sped_up }
+import ./fixtures { Tick, calm, entries, hold, limit_on, paused, record, sped_up }
 import ./recording { Entries, RoundTrip }
+import ./results { all_labels, labels_by_episode, usual_findings }
 import ./survey { Survey }
-import ./traffic { Limits }
 
-fn findings_in(ticks: [Tick]) -> Findings {
-  found = Survey(record(ticks))
-  found.findings(found.usual_criteria())
-}
+fn findings_in(ticks: [Tick]) -> Findings { usual_findings(Survey(record(ticks))) }
 
 // Each episode's first second, its height in milliseconds and its causes.
 fn episodes_in(ticks: [Tick]) -> List<(Int, Int?, List<Cause>)> {
   findings_in(ticks).episodes
     .map(it => (it.start() / 1000, it.height().map(rise => rise / 1000), it.causes))
-}
-
-fn labels_in(made: Entries, typed_download: Int? = none) -> List<Cause> {
-  survey = Survey(Recording(made), typed: Limits { download: typed_download })
-  survey.findings(survey.usual_criteria()).episodes.flat_map(it => it.causes)
 }
 
 const wireless = Tick { router: 62, beyond: 80 }
@@ -56,7 +48,8 @@ test "a rise isn't the provider's in a minute whose traffic wasn't recorded" {
 test "a queue that's still draining isn't the provider's, at ten entries a second" {
   draining = List.filled_by(10, i => Tick { beyond: 1020 - 100 * i })
   ticks = calm(4000) + hold(600, Tick { down: 20, beyond: 1020 }) + draining + calm(600)
-  expect labels_in(sped_up(entries(ticks), 10), typed_download: 20_000) == [:download_queue]
+  survey = Survey(Recording(sped_up(entries(ticks), 10)), typed: limit_on(:download, 20))
+  expect all_labels(survey) == [:download_queue]
 }
 
 test "a queue goes on through lost router probes, unless its traffic stops" {
@@ -98,7 +91,7 @@ test "a spell stops short of a probe that the router accounts for, even one that
   made.router[440].at -= 600
   made.beyond[440].at -= 600
   survey = Survey(Recording(made))
-  expect survey.findings(survey.usual_criteria()).time_under(:farther_out) == 39_400
+  expect usual_findings(survey).time_under(:farther_out) == 39_400
 }
 
 test "a spell goes on through a calm of up to twenty seconds" {
@@ -114,7 +107,7 @@ test "a lull of over twenty seconds ends an episode" {
 test "an outage is one episode, though the recording began at a faster pace" {
   var made = entries(calm(30_000) + hold(300, Tick { beyond: none }) + calm(3000))
   made.beyond.retain(it => it.at < 400 * second or it.at % (30 * second) == 0)
-  expect labels_in(made) == [:farther_out]
+  expect all_labels(Survey(Recording(made))) == [:farther_out]
 }
 
 test "trouble that only two probes meet is a blip" {
@@ -158,28 +151,28 @@ test "just half of them isn't most, on the way up or down" {
 
 test "a pause isn't recorded traffic, but the time between a slow log's entries is" {
   made = entries(calm(600) + hold(600, detour))
-  expect labels_in(paused(made, 660, 200)) == []
+  expect all_labels(Survey(Recording(paused(made, 660, 200)))) == []
   var slow = made
   slow.upload.retain(it => it.at % (30 * second) == 0)
-  expect labels_in(slow) == [:route_change]
+  expect all_labels(Survey(Recording(slow))) == [:route_change]
 }
 
 test "a floor that only seems to move, since no probe was lucky for a while, isn't a new route" {
   lucky = List.filled_by(1200, i => Tick { router: 2 + i % 20 * 3, beyond: 20 + i % 20 * 3 })
   unlucky = lucky[..600].map(tick => Tick { ..tick, beyond: max(tick.beyond else 0, 26) })
-  expect not labels_in(entries(lucky + unlucky + lucky)).has(:route_change)
+  expect not all_labels(Survey(record(lucky + unlucky + lucky))).has(:route_change)
 }
 
 test "Wi-Fi that's quicker under load doesn't hide the router's part in a step" {
   dozing = Tick { router: 6, beyond: 24 }
   ticks = hold(71, dozing) + hold(101, Tick { up: 1 }) + hold(129, dozing) + calm(301)
-  expect episodes_in(ticks).map(it => it.2) == [[:wireless]]
+  expect labels_by_episode(Survey(record(ticks))) == [[:wireless]]
 }
 
 test "bad Wi-Fi is wireless when the router was probed only while it lasted" {
   var made = entries(calm(100) + hold(100, wireless))
   made.router.remove_range(0, 100)
-  expect labels_in(made) == [:wireless]
+  expect all_labels(Survey(Recording(made))) == [:wireless]
 }
 
 // A log whose times are whole seconds can't say which router probe went with which probe beyond it.
@@ -189,20 +182,20 @@ test "a Wi-Fi stall is wireless, however many probes share its second" {
   for edit probe in made.router { probe.at = probe.at / 1000 / per_second * 1000 }
   for edit probe in made.beyond { probe.at = probe.at / 1000 / per_second * 1000 }
   survey = Survey(Recording(made))
-  expect survey.findings(survey.usual_criteria()).episodes.map(it => it.causes) == [[:wireless]]
+  expect labels_by_episode(survey) == [[:wireless]]
 }
 
 test "a stall isn't the provider's when the router's pinger waited through it" {
   stall = List.filled_by(30, i => Tick { router: 3002 - 100 * i, beyond: 3020 - 100 * i })
   var made = entries(calm(1000) + stall + calm(1000))
   made.router.remove_range(1001, 1030)
-  expect labels_in(sped_up(made, 10)) == []
+  expect all_labels(Survey(Recording(sped_up(made, 10)))) == []
 }
 
 test "nor is it when the router's probes are rarer, and times are whole seconds" {
   var made = entries(calm(2010) + hold(30, wireless) + calm(2000))
   made.router.retain(probe => probe.at % 20_000 == 0)
-  expect labels_in(sped_up(made, 20, resolution: second)) == []
+  expect all_labels(Survey(Recording(sped_up(made, 20, resolution: second)))) == []
 }
 
 // The Wi-Fi holds up each probe that's sent in its span by this many milliseconds, or else until
@@ -236,7 +229,7 @@ test "a stall that a router probe met is never the provider's, however the probe
   }
 
   was_met = answers(made.router).any(time => time >= 17_000)
-  labels = labels_in(sped_up(made, 1, resolution: each(1, second)))
+  labels = all_labels(Survey(Recording(sped_up(made, 1, resolution: each(1, second)))))
   expect not was_met or labels.all(cause => cause == :wireless)
 }
 
@@ -251,7 +244,7 @@ test "erratic Wi-Fi is never put down to the provider" {
     ticks.push(Tick { router: 2 + near, beyond: 20 + far })
   }
 
-  labels = episodes_in(ticks).flat_map(it => it.2)
+  labels = all_labels(Survey(record(ticks)))
   expect not labels.is_empty() and labels.all(cause => cause == :wireless)
 }
 
@@ -267,7 +260,7 @@ test "Wi-Fi that's bad all through a download gets no other label" {
   download = lates.chunks(2)
     .map(late => Tick { router: 2 + late[0], beyond: 20 + late[1], down: 100, up: 2 })
 
-  labels = episodes_in(calm(600) + download + calm(600)).flat_map(it => it.2)
+  labels = all_labels(Survey(record(calm(600) + download + calm(600))))
   expect not labels.is_empty() and labels.all(cause => cause == :wireless)
 }
 
@@ -284,7 +277,7 @@ fn erratic(seconds: Size, tick: Tick, share_hit: F64, seed: Int) -> List<Tick> {
 
 test "erratic Wi-Fi isn't a queue, though the line is running at its limit" {
   ticks = calm(600) + erratic(1500, Tick { down: 100 }, 0.25, 1) + calm(600)
-  expect labels_in(entries(ticks), typed_download: 100_000) == [:wireless]
+  expect all_labels(Survey(record(ticks), typed: limit_on(:download, 100))) == [:wireless]
 }
 
 test "a day of scattered Wi-Fi has no change of route, at any pace" {
@@ -295,7 +288,7 @@ test "a day of scattered Wi-Fi has no change of route, at any pace" {
   var made = entries(lates.chunks(2).map(it => Tick { router: 2 + it[0], beyond: 20 + it[1] }))
   for edit probe in made.router { probe.at *= pace }
   for edit probe in made.beyond { probe.at *= pace }
-  expect not labels_in(made).has(:route_change)
+  expect not all_labels(Survey(Recording(made))).has(:route_change)
 }
 
 test "a minute of the provider's trouble doesn't make an hour of erratic Wi-Fi the provider's" {
@@ -313,10 +306,10 @@ test "Wi-Fi that delays or drops probes at random is no queue, at a typed limit 
     if rng.chance(share_lost) { tick.beyond = none }
   }
 
-  limit = each(some(100_000), none)
+  limit = each(some(100), none)
   knee = hold(if limit is none { 900 } else { 0 }, Tick { ..busy, beyond: 90 })
-  survey = Survey(record(calm(600) + ticks + calm(600) + knee), typed: Limits { download: limit })
-  episodes = survey.findings(survey.usual_criteria()).episodes
+  survey = Survey(record(calm(600) + ticks + calm(600) + knee), typed: limit_on(:download, limit))
+  episodes = usual_findings(survey).episodes
   labels = episodes.filter(it => it.start() < 1800 * second).flat_map(it => it.causes)
   expect not labels.is_empty() and labels.all(cause => cause == :wireless)
 }
@@ -332,7 +325,7 @@ test "delay that's all at the router is never put past it, whatever its shape or
     up: Int(up),
   }))
 
-  expect episodes_in(ticks).flat_map(it => it.2).all(cause => cause == :wireless)
+  expect all_labels(Survey(record(ticks))).all(cause => cause == :wireless)
 }
 
 test "nor is it, whichever of those stays the router was probed in" (
@@ -353,7 +346,7 @@ test "nor is it, whichever of those stays the router was probed in" (
     is_probed[at] or not is_probed[max(0, at - 5)..min(ticks.size, at + 6)].has(true)
   })
 
-  expect labels_in(made).all(cause => cause == :wireless)
+  expect all_labels(Survey(Recording(made))).all(cause => cause == :wireless)
 }
 
 type Weather = clear | bad_wifi | router_only | provider | upload | outage | dropped

@@ -1,9 +1,10 @@
 import ./fixtures { Tick, amid_calm, calm, entries, fixed, hold, record }
 import ./recording { Recording, second }
+import ./results { usual_criteria }
 
 fn report_of(take recording: Recording, view: Span? = none) -> Report {
   survey = Survey(recording)
-  criteria = survey.usual_criteria()
+  criteria = usual_criteria(survey)
   report_on(view else survey.span, survey, criteria, survey.findings(criteria).spells)
 }
 
@@ -96,7 +97,7 @@ fn plain_percentile(outcomes: [Int?], percent: Int) -> Delay? {
 test "each row has the figures of a plain scan" (stays: [Stay; 6], from: Small, length: u8) {
   ticks = stays.flat_map(ticks_in) + [Tick { up: 20 }]
   survey = Survey(record(ticks))
-  criteria = survey.usual_criteria()
+  criteria = usual_criteria(survey)
   spells = survey.findings(criteria).spells
   view = Span { from: from * second, to: (from + Int(length) + 1) * second }
   report = report_on(view, survey, criteria, spells)

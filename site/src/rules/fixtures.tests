@@ -1,6 +1,7 @@
 // Small recordings whose right answers can be worked out by hand.
 import random
-import ./recording { Direction, Entries, Kbps, Probe, Rate, Recording, RoundTrip, second }
+import ./recording { Direction, Entries, Kbps, Probe, Rate, Recording, RoundTrip, Time, second }
+import ./traffic { Limits }
 
 // One second of a recording, in milliseconds and megabits. A probe that's none was lost.
 pub data Tick { router: Int? = 2, beyond: Int? = 20, up: Int? = 0, down: Int? = 0 }
@@ -103,6 +104,11 @@ pub fn with_drops(take ticks: List<Tick>) -> List<Tick> {
   dropped
 }
 
+pub fn limit_on(direction: Direction, megabits: Int?) -> Limits {
+  kbps = megabits.map(it => it * 1000)
+  if direction == :upload { Limits { upload: kbps } } else { Limits { download: kbps } }
+}
+
 pub fn record(ticks: [Tick]) -> Recording { Recording(entries(ticks)) }
 
 pub fn entries(ticks: [Tick]) -> Entries {
@@ -122,35 +128,32 @@ pub fn entries(ticks: [Tick]) -> Entries {
   made
 }
 
-// Has several ticks to each second, with their times cut down to a multiple of `resolution` ms.
-pub fn sped_up(take slow: Entries, per_second: Int, resolution: Int = 1) -> Entries {
-  var made = slow
-  for edit it in made.router { it.at = it.at / per_second / resolution * resolution }
-  for edit it in made.beyond { it.at = it.at / per_second / resolution * resolution }
-  for edit it in made.upload { it.at = it.at / per_second / resolution * resolution }
-  for edit it in made.download { it.at = it.at / per_second / resolution * resolution }
+// Moves the times of all four lists. `move` gets an entry's position in its list, and its time.
+fn retimed(take written: Entries, move: fn(Int, Time) -> Time) -> Entries {
+  var made = written
+  for i, edit it in made.router { it.at = move(i, it.at) }
+  for i, edit it in made.beyond { it.at = move(i, it.at) }
+  for i, edit it in made.upload { it.at = move(i, it.at) }
+  for i, edit it in made.download { it.at = move(i, it.at) }
   made
 }
 
+// Has several ticks to each second, with their times cut down to a multiple of `resolution` ms.
+pub fn sped_up(take slow: Entries, per_second: Int, resolution: Int = 1) -> Entries {
+  retimed(slow, (_, at) => at / per_second / resolution * resolution)
+}
+
+// Each tick lasts this many seconds.
+pub fn slowed(take quick: Entries, pace: Int) -> Entries { retimed(quick, (_, at) => at * pace) }
+
 // The recording stops just before one of its seconds, and goes on so many seconds later.
 pub fn paused(take unbroken: Entries, from: Int, seconds: Int) -> Entries {
-  var made = unbroken
-  (start, length) = (from * second, seconds * second)
-  for edit it in made.router {
-    if it.at >= start { it.at += length }
-  }
+  retimed(unbroken, (_, at) => if at >= from * second { at + seconds * second } else { at })
+}
 
-  for edit it in made.beyond {
-    if it.at >= start { it.at += length }
-  }
-
-  for edit it in made.upload {
-    if it.at >= start { it.at += length }
-  }
-
-  for edit it in made.download {
-    if it.at >= start { it.at += length }
-  }
-
-  made
+// Each row is late by up to 10 ms, as in a real log. The four lists have to line up as rows.
+pub fn wobbled(take exact: Entries, seed: Int) -> Entries {
+  var rng = random.new(seed)
+  lates = List.filled_by(exact.beyond.size, _ => rng.below(11))
+  retimed(exact, (row, at) => at + lates[row])
 }

@@ -1,4 +1,5 @@
 import ./fixtures { Tick, amid_calm, hold, record }
+import ./results { usual_criteria }
 import ./survey { Survey }
 import ./traffic { Limits }
 
@@ -6,7 +7,7 @@ import ./traffic { Limits }
 fn rows(tests: [Tick], typed_upload: Int? = none) -> List<Load> {
   survey =
     Survey(record(amid_calm(tests.map(it => hold(60, it)))), typed: Limits { upload: typed_upload })
-  criteria = survey.usual_criteria()
+  criteria = usual_criteria(survey)
   List.filled_by(tests.size, i => load_of(survey.far_trips[630 + 660 * i], criteria))
 }
 

@@ -1,5 +1,6 @@
 import ./fixtures { Tick, calm, entries, filling, hold, record, sending, sped_up }
 import ./recording { Recording }
+import ./results { usual_criteria }
 import ./survey { Survey }
 import ./traffic { Limits }
 
@@ -154,7 +155,7 @@ type PerSecond = Int where 1 <= it <= 10
 data Leg { speed: Speed, depth: Depth, seconds: Seconds }
 
 fn depth_and_speed(survey: Survey, direction: Direction) -> (Int, Int)? {
-  ramp = try find_ramp(survey.readings, survey.recording, direction, survey.usual_criteria())
+  ramp = try find_ramp(survey.readings, survey.recording, direction, usual_criteria(survey))
   (ramp.depth / 1000, ramp.speed / 1000)
 }
 

@@ -141,8 +141,6 @@ fn Survey.fastest_transfer(self, direction: Direction) -> Int? {
   @transfers.filter(it => it.direction == direction).map(it => it.speed).max()
 }
 
-pub fn Survey.usual_criteria(self) -> Criteria { @criteria(usual_threshold) }
-
 pub fn Survey.findings(self, criteria: Criteria) -> Findings {
   claim paint_fairly(result.spells, @readings, criteria)
   claim every episode in result.episodes {

@@ -6,6 +6,7 @@ import ./fixtures {
 }
 import ./ramp { find_ramp }
 import ./recording { Direction, Kbps, minute }
+import ./results { all_labels, labels_by_episode, usual_criteria, usual_findings }
 
 type Seconds = Int where 10 <= it <= 400
 type Speed = Int where 10 <= it <= 500
@@ -16,8 +17,7 @@ data Load { direction: Direction, speed: Speed, seconds: Seconds }
 
 fn holds_about(survey: Survey, load: Load, depth: Depth) -> Bool {
   bytes = depth * load.speed * 125
-  find_ramp(survey.readings, survey.recording, load.direction, survey.usual_criteria())
-      is some(ramp)
+  find_ramp(survey.readings, survey.recording, load.direction, usual_criteria(survey)) is some(ramp)
     and (ramp.bytes() - bytes).abs() * 10 <= bytes
 }
 
@@ -36,7 +36,7 @@ test "a rise that comes and goes with a transfer is its queue, however the other
   slow = hold(load.seconds + burst, sending(load.direction, load.speed, depth))
   survey = Survey(record(before + slow + calm(30) + others[1] + calm(400)))
 
-  episodes = survey.findings(survey.usual_criteria()).episodes
+  episodes = usual_findings(survey).episodes
   expect episodes.map(it => (it.start() / 1000, it.causes))
     == [(before.size, [queue_cause(load.direction)])]
   expect holds_about(survey, load, depth)
@@ -58,8 +58,7 @@ test "a queue that's up to a second off its traffic is only a queue, at any pace
   resolution = if is_in_whole_seconds { 1000 } else { 1 }
   made = Recording(sped_up(entries(ticks), per_second, resolution: resolution))
   survey = Survey(made, typed: Limits { upload: 20_000, download: 20_000 })
-  episodes = survey.findings(survey.usual_criteria()).episodes
-  expect episodes.map(it => it.causes) == [[queue_cause(direction)]]
+  expect labels_by_episode(survey) == [[queue_cause(direction)]]
 }
 
 type Wobble = Int where 0 <= it <= 30
@@ -93,10 +92,6 @@ fn Spikes.lateness(self, second: Int) -> Int {
   if second % @period == 0 { @height } else { 0 }
 }
 
-fn labels(survey: Survey) -> Set<Cause> {
-  Set.of(survey.findings(survey.usual_criteria()).episodes.flat_map(it => it.causes))
-}
-
 test "Wi-Fi spikes neither hide a queue nor change its size" (
   load: Load,
   depth: Depth,
@@ -107,8 +102,8 @@ test "Wi-Fi spikes neither hide a queue nor change its size" (
   fast = hold(if has_fast_one { 500 } else { 0 }, sending(load.direction, load.speed, 0))
   survey = Survey(record(spikes.over(calm(400) + slow + calm(100) + fast)))
 
-  expect labels(survey).has(queue_cause(load.direction))
-  expect every cause in labels(survey) {
+  expect all_labels(survey).has(queue_cause(load.direction))
+  expect every cause in all_labels(survey) {
     cause == :wireless or cause == queue_cause(load.direction)
   }
 
@@ -122,7 +117,7 @@ test "Wi-Fi spikes neither hide the provider's trouble nor pass for it" (
 ) {
   trouble = hold(60, Tick { beyond: 20 + (rise else 0) })
   survey = Survey(record(spikes.over(calm(400) + trouble + calm(400))))
-  expect labels(survey).has(:farther_out) == (rise is not none)
+  expect all_labels(survey).has(:farther_out) == (rise is not none)
 }
 
 type Mishap = router_lost | both_lost | both_late
@@ -147,7 +142,7 @@ fn Runs.over(self, ticks: [Tick]) -> List<Tick> {
 
 // Spikes that are far enough apart are only blips, so they needn't earn a label.
 fn labels_past_router(survey: Survey) -> List<Cause> {
-  found = labels(survey)
+  found = all_labels(survey)
   Cause.all.filter(cause => cause != :wireless and found.has(cause))
 }
 
@@ -162,7 +157,7 @@ test "brief spikes, lost or late, leave a queue its label, its time, its knee an
   expect labels_past_router(survey) == [queue]
 
   // A run at either end of the rise hides that end.
-  seconds = survey.findings(survey.usual_criteria()).time_under(queue) / 1000
+  seconds = usual_findings(survey).time_under(queue) / 1000
   expect load.seconds - 2 * runs.length <= seconds <= load.seconds
   expect survey.curves.get(load.direction).knee?.speed == load.speed * 1000
   expect holds_about(survey, load, depth)
@@ -193,7 +188,7 @@ test "the provider's trouble on an idle line is no queue, however its chatter fa
   var made = entries(calm(1800) + congested + calm(1800))
   for edit rate in made.upload { rate.speed = chatter(edit rng) }
   for edit rate in made.download { rate.speed = chatter(edit rng) }
-  expect labels(Survey(Recording(made))) == Set.of([Cause.farther_out])
+  expect Set.of(all_labels(Survey(Recording(made)))) == Set.of([Cause.farther_out])
 }
 
 fn chatter(edit rng: random.Rng) -> Kbps {
@@ -203,9 +198,9 @@ fn chatter(edit rng: random.Rng) -> Kbps {
 test "random jitter is no download's queue, and doesn't hide a stepped upload's" {
   survey = Survey(Recording(with_noise(entries(amid_calm([stepped_upload(250)])), 8, each(1..=10))))
   expect survey.had_no_load(:download) and survey.curves.download.knee is none
-  expect not labels(survey).has(:download_queue)
+  expect not all_labels(survey).has(:download_queue)
   expect survey.curves.upload.knee is some(knee) and knee.speed > 12_000
-  expect survey.findings(survey.usual_criteria()).spells.any(it => {
+  expect usual_findings(survey).spells.any(it => {
     it.cause == :upload_queue and it.span.from <= 14 * minute and 15 * minute <= it.span.to
   })
 }

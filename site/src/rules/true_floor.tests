@@ -1,26 +1,13 @@
 // Recordings are drawn whose true floor is known, and nothing else may be taken for it.
 import ./causes { Cause }
 import ./fixtures {
-  Tick, calm, entries, hold, paused, record, sending, with_jitter, with_noise, with_spikes,
+  Tick, calm, entries, hold, limit_on, paused, record, sending, slowed, with_jitter, with_noise,
+  with_spikes,
 }
 import ./floor { plateau_at }
-import ./recording { Direction, Entries, Recording, second }
+import ./recording { Direction, Recording, second }
+import ./results { all_labels, plateaus }
 import ./survey { Survey }
-import ./traffic { Limits }
-
-// Each plateau's first second, and its floor in milliseconds.
-fn floors(survey: Survey) -> List<(Int, Int)> {
-  survey.floor.map(it => (it.span.from / second, it.beyond / 1000))
-}
-
-fn labels(survey: Survey) -> List<Cause> {
-  survey.findings(survey.usual_criteria()).episodes.flat_map(it => it.causes)
-}
-
-fn limit_on(direction: Direction, megabits: Int?) -> Limits {
-  kbps = megabits.map(it => it * 1000)
-  if direction == :upload { Limits { upload: kbps } } else { Limits { download: kbps } }
-}
 
 type Seconds = Int where 1 <= it <= 900
 type Minutes = Int where 6 <= it <= 15
@@ -45,7 +32,7 @@ test "delay that's met only while busy by a typed limit never raises the floor" 
   ticks = if is_burst_first { burst(direction) + loads } else { loads + burst(direction) }
   var survey = Survey(record(ticks))
   survey.set_limits(limit_on(direction, limit))
-  expect floors(survey) == [(0, 20)] and not labels(survey).has(:route_change)
+  expect plateaus(survey) == [(0, 20, 2)] and not all_labels(survey).has(:route_change)
   expect survey == Survey(record(ticks), typed: limit_on(direction, limit))
 }
 
@@ -68,13 +55,13 @@ test "nor does a higher level that's seen only under traffic, and ends when that
     + hold(lead.1, sending(direction, lead.0, 0))
     + queue
     + hold(10 + rest, after)
-  expect floors(Survey(record(with_jitter(ticks, jitter)))) == [(0, 20)]
+  expect plateaus(Survey(record(with_jitter(ticks, jitter)))) == [(0, 20, 2)]
 }
 
 test "nor does a shallow one that ends just before a jittery recording does" {
   queue = hold(361, sending(:download, 1, 10)) + hold(360, sending(:download, 1, 6))
   ticks = calm(600) + burst(:download) + queue + calm(11)
-  expect floors(Survey(record(with_jitter(ticks, 1)))) == [(0, 20)]
+  expect plateaus(Survey(record(with_jitter(ticks, 1)))) == [(0, 20, 2)]
 }
 
 // Nothing shows when the route changed, so the queue is measured from the lower one.
@@ -93,18 +80,18 @@ test "nor does a full queue that runs up to a change of route, or on from one" (
   higher = hold(600, Tick { beyond: 20 + step })
   ticks = lower + queue + higher
   limits = limit_on(direction, if is_typed { 20 } else { none })
-  found = floors(Survey(record(if is_rising { ticks } else { ticks.reversed() }), typed: limits))
+  found = plateaus(Survey(record(if is_rising { ticks } else { ticks.reversed() }), typed: limits))
   expect found
     == if is_rising {
-      [(0, 20), (lower.size + queue.size, 20 + step)]
+      [(0, 20, 2), (lower.size + queue.size, 20 + step, 2)]
     } else {
-      [(0, 20 + step), (higher.size, 20)]
+      [(0, 20 + step, 2), (higher.size, 20, 2)]
     }
 }
 
 test "a typed limit's queue is on the lower floor, though it's only just deeper than the step" {
   ticks = calm(600) + hold(120, sending(:upload, 20, 64)) + at_level(600, 80)
-  expect floors(Survey(record(ticks), typed: limit_on(:upload, 20))) == [(0, 20), (720, 80)]
+  expect plateaus(Survey(record(ticks), typed: limit_on(:upload, 20))) == [(0, 20, 2), (720, 80, 2)]
 }
 
 type Mean = Int where 0 <= it <= 8
@@ -117,8 +104,9 @@ test "on a noisy line too, a queue after a burst is no floor, and a stream's new
   stream = hold(600, sending(:download, 25, 0)) + hold(600, sending(:download, 25, 25))
   ticks = calm(600) + burst(:upload) + upload + calm(600) + stream + at_level(600, 45)
   survey = Survey(Recording(with_noise(entries(ticks), mean_ms, seed)))
-  expect floors(survey).map(it => it.1) == [20, 45]
-  expect labels(survey).has(:upload_queue) and labels(survey).count(it => it == :route_change) == 1
+  expect plateaus(survey).map(it => it.1) == [20, 45]
+  expect all_labels(survey).has(:upload_queue)
+    and all_labels(survey).count(it => it == :route_change) == 1
 }
 
 test "a route that changes during a stream, and stays changed after it, is a route change" (
@@ -134,34 +122,24 @@ test "a route that changes during a stream, and stays changed after it, is a rou
     + hold(stream[0], sending(direction, speed, 0))
   after = hold(stream[1], sending(direction, speed, step)) + hold(600, Tick { beyond: 20 + step })
   survey = Survey(record(before + after), typed: limit_on(direction, limit))
-  expect floors(survey) == [(0, 20), (before.size, 20 + step)]
-  expect labels(survey) == [:route_change]
+  expect plateaus(survey) == [(0, 20, 2), (before.size, 20 + step, 2)]
+  expect all_labels(survey) == [:route_change]
 }
 
 test "so is one that's seen on an idle line too, though it ends with a stream" {
   film = hold(1200, sending(:download, 25, 0)) + hold(600, sending(:download, 25, 25))
   detour = film + hold(30, Tick { beyond: 45 }) + hold(60, sending(:download, 25, 25))
   survey = Survey(record(calm(600) + burst(:download) + detour + calm(600)))
-  expect labels(survey) == [:route_change, :route_change]
+  expect all_labels(survey) == [:route_change, :route_change]
 }
 
 test "a level that never ends is a queue only if it began with its traffic" {
   (lead, cause) = each((15, Cause.upload_queue), (20, Cause.route_change))
   upload = hold(1200, sending(:upload, lead, 0)) + hold(600, sending(:upload, 20, 250))
-  expect labels(Survey(record(calm(600) + burst(:upload) + upload))) == [cause]
+  expect all_labels(Survey(record(calm(600) + burst(:upload) + upload))) == [cause]
 }
 
 fn at_level(seconds: Size, ms: Int) -> List<Tick> { hold(seconds, Tick { beyond: ms }) }
-
-// Each tick lasts this many seconds.
-fn slowed(take quick: Entries, pace: Int) -> Entries {
-  var made = quick
-  for edit it in made.router { it.at *= pace }
-  for edit it in made.beyond { it.at *= pace }
-  for edit it in made.upload { it.at *= pace }
-  for edit it in made.download { it.at *= pace }
-  made
-}
 
 type Delay = Int where 20 <= it <= 120
 type Brief = Int where 1 <= it <= 130
@@ -193,7 +171,7 @@ test "the floor is never 15 ms above a level that was held for a minute and ten 
 
 test "nor when a transfer's unsure end reaches into its ten probes" {
   ticks = [Tick { beyond: 24, down: 25 }] + calm(10) + at_level(351, 35)
-  expect floors(Survey(Recording(slowed(entries(ticks), 6)))) == [(0, 20), (66, 35)]
+  expect plateaus(Survey(Recording(slowed(entries(ticks), 6)))) == [(0, 20, 2), (66, 35, 2)]
 }
 
 type Place = first | middle | last
@@ -212,12 +190,17 @@ test "a brief level is a floor just if it's 15 ms lower, and was seen for a minu
   outage = hold(if interruption == :outage { 200 } else { 0 }, Tick { beyond: none })
   dip = at_level(halves[0], 80 - depth) + outage + at_level(halves[1], 80 - depth)
   pause = if interruption == :pause { 200 } else { 0 }
-  found =
-    floors(Survey(Recording(paused(entries(before + dip + after), before.size + halves[0], pause))))
+  found = plateaus(
+    Survey(Recording(paused(entries(before + dip + after), before.size + halves[0], pause)))
+  )
 
-  levels = [(0, 80), (before.size, 80 - depth), (before.size + dip.size + pause, 80)]
+  levels: List<(Int, Int, Int?)> = [
+    (0, 80, 2),
+    (before.size, 80 - depth, 2),
+    (before.size + dip.size + pause, 80, 2),
+  ]
   expect found == match place {
-    _ if depth < 15 or halves[0] + halves[1] < 60 => [(0, 80)]
+    _ if depth < 15 or halves[0] + halves[1] < 60 => [(0, 80, 2)]
     :first => levels[1..]
     :middle => levels[..]
     :last => levels[..2]
@@ -227,7 +210,7 @@ test "a brief level is a floor just if it's 15 ms lower, and was seen for a minu
 test "it needs ten probes too, wherever they fall" (lead: Brief) {
   (count, is_floor) = each((10, true), (9, false))
   ticks = at_level(100 + lead, 80) + calm(count) + at_level(100, 80)
-  expect floors(Survey(Recording(slowed(entries(ticks), 7)))).any(it => it.1 == 20) == is_floor
+  expect plateaus(Survey(Recording(slowed(entries(ticks), 7)))).any(it => it.1 == 20) == is_floor
 }
 
 test "a brief level on the way to a higher floor is one too, if it's steady and next to that" (
@@ -246,7 +229,7 @@ test "a brief level on the way to a higher floor is one too, if it's steady and 
   )
 
   ticks = calm(400 + lead) + part + at_level(600, 80)
-  found = floors(Survey(record(if is_rising { ticks } else { ticks.reversed() }))).map(it => it.1)
+  found = plateaus(Survey(record(if is_rising { ticks } else { ticks.reversed() }))).map(it => it.1)
   expect found == if is_rising { levels } else { levels.reversed() }
 }
 
@@ -257,5 +240,5 @@ test "a brief level is found through jitter, chatter and Wi-Fi spikes, or during
   good = Tick { down: each(0, 25) }
   ticks = at_level(600 + lead, 80) + hold(70, good) + at_level(600, 80)
   made = with_noise(entries(with_spikes(ticks)), each(0, 3), seed)
-  expect floors(Survey(Recording(made))).map(it => it.1) == [80, 20, 80]
+  expect plateaus(Survey(Recording(made))).map(it => it.1) == [80, 20, 80]
 }

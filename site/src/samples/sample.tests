@@ -2,11 +2,12 @@
 import ../rules/causes { Cause }
 import ../rules/ramp { find_ramp }
 import ../rules/recording { Direction }
+import ../rules/results { usual_criteria, usual_findings }
 import ../rules/survey { Survey }
 
 // Each episode's causes, after its start to the nearest minute, written as 1215 for 12:15.
 fn story(survey: Survey) -> List<(Int, List<Cause>)> {
-  survey.findings(survey.usual_criteria()).episodes.map(episode => {
+  usual_findings(survey).episodes.map(episode => {
     minutes = (episode.start() + minute / 2) / minute
     (minutes / 60 * 100 + minutes % 60, episode.causes)
   })
@@ -45,7 +46,7 @@ test "smart queues leave only the trouble that wasn't a queue's" {
 
 test "a sample's idle chatter isn't taken for transfers that its provider's trouble followed" {
   survey = Survey(each(Sample.smart_queues, Sample.bench_test).record())
-  episodes = survey.findings(survey.usual_criteria()).episodes
+  episodes = usual_findings(survey).episodes
   expect episodes.any(it => it.causes.has(:farther_out))
   expect not episodes.any(it => survey.follows_a_transfer(it))
 }
@@ -54,7 +55,7 @@ test "the bench's queues are measured to within five percent" {
   (direction, bytes, slope) =
     each((Direction.upload, 640_000, 18_000), (Direction.download, 2_250_000, 8000))
   survey = Survey(Sample.bench_test.record())
-  ramp = find_ramp(survey.readings[..720], survey.recording, direction, survey.usual_criteria())
+  ramp = find_ramp(survey.readings[..720], survey.recording, direction, usual_criteria(survey))
     else panic("there's a ramp")
   expect (ramp.bytes() - bytes).abs() * 20 < bytes and ramp.is_full
   expect (ramp.line.slope - slope).abs() * 20 < slope
