@@ -31,7 +31,7 @@ test "traffic is never called too light for a rise that came and went with a tra
   expect not episodes.is_empty() and not reasons.any(it => it.contains("too light"))
 }
 
-test "nor is it for a rise that's too small to label, on top of trouble farther out" {
+test "traffic isn't called too light for a transfer's small rise on top of trouble farther out" {
   (rise, is_too_light) = each((74, true), (75, false))
   trouble = hold(100, Tick { beyond: 80 })
   fast = hold(500, sending(:upload, 20, 0))

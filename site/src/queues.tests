@@ -98,7 +98,7 @@ test "one lost router probe doesn't hide a ramp" {
   expect measurement(tab, "upload")[..3] == ["625 kB", "250 ms × 20.0 Mbit/s", "50.0 ms/s"]
 }
 
-test "nor does a router that drops one probe in fifteen" {
+test "a router that drops one probe in fifteen doesn't hide a ramp" {
   tab = open_with(with_drops(amid_calm([climb])))
   expect episodes(tab, columns: [:began, :causes]) == ["00:00:07 | Wireless + Upload queue"]
   expect losses(tab) == ["0 of 1,320 lost", "88 of 1,320 lost"]

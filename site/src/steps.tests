@@ -22,7 +22,7 @@ test "a step whose traffic wasn't recorded isn't a new route" {
   expect tab.has_text(css(".reasons"), "The traffic wasn't recorded")
 }
 
-test "it's one on an idle line, and wireless if the router's floor moved" {
+test "a step is a new route on an idle line, and wireless if the router's floor moved" {
   (tick, label) = each(
     (Tick { beyond: 270 }, "Route change"),
     (Tick { ..unrecorded, router: 42, beyond: 60 }, "Wireless"),
@@ -40,7 +40,7 @@ test "a slow minute on each side of an outage is one rise, and no new floor" {
   expect episodes(tab) == ["00:10:00 | Farther out | Rise | 7 min | +70.0 ms | 300 | 0"]
 }
 
-test "on each side of a pause, it's two rises" {
+test "a slow minute on each side of a pause is two rises, and no new floor" {
   tab = open_with(outage, pause: Span { from: 11 * minute, to: 16 * minute })
   expect floor(tab) == "20.0 ms"
   expect episodes(tab) == [
@@ -76,7 +76,7 @@ test "a full queue isn't the floor after a faster burst, with or without its lim
 
 const slowing = calm(600) + hold(1200, Tick { up: 50 }) + full_upload
 
-test "nor is it on a line that slows down, where only a typed limit says whose rise it is" {
+test "a full queue isn't the floor of a line that slows down, and only a typed limit names it" {
   set_time_limit(120s)
   tab = open_with(slowing + calm(600))
   expect episodes(tab) == ["00:30:00 | Farther out | Rise | 10 min | +250 ms | 0 | 0"]
@@ -84,7 +84,7 @@ test "nor is it on a line that slows down, where only a typed limit says whose r
   expect episodes(tab) == ["00:30:00 | Upload queue | Rise | 10 min | +250 ms | 0 | 0"]
 }
 
-test "with its limit typed, it isn't even if the recording ends with it" {
+test "with its limit typed, a full queue isn't the floor even if the recording ends with it" {
   set_time_limit(120s)
   tab = open_with(slowing)
   type_limit(tab, :upload, "20")

@@ -60,7 +60,7 @@ test "an outage answered nothing and has no height, however its times are writte
   expect usual_findings(survey).episodes.map(it => it.height()) == [none]
 }
 
-test "so did three minutes of it, in each of forty logs that wobble" {
+test "a three-minute outage answered nothing, in each of forty logs that wobble" {
   made = wobbled(entries(amid_calm([hold(180, Tick { beyond: none })])), each(1..=40))
   line = lines_about(Recording(made))[1]
   expect line.starts_with("00:10:00: your network answered nothing") and line.ends_with(": 180.")

@@ -48,7 +48,7 @@ test "a rise gets every cause that fits" {
   ]) == [:wireless, :upload_queue, :download_queue, :farther_out]
 }
 
-test "a step in the floor is split in the same way" {
+test "a step in the floor is split between the Wi-Fi and the route" {
   expect causes_for_step(20_000, 32_000, 0) == [:route_change]
   expect causes_for_step(32_000, 20_000, 0) == [:route_change]
   expect causes_for_step(20_000, 32_000, 11_000) == [:wireless]

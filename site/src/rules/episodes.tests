@@ -73,7 +73,7 @@ test "Wi-Fi trouble in the middle of the provider's isn't painted or timed as th
   expect found.time_under(:farther_out) == 80_000 and found.time_under(:wireless) == 15_000
 }
 
-test "nor is it painted as a queue, between two uploads or during one" {
+test "Wi-Fi trouble isn't painted as a queue, between two uploads or during one" {
   between = Tick { ..wireless, up: each(0, 20) }
   found = findings_in(calm(400) + hold(40, backup) + hold(15, between) + hold(40, backup))
   expect painted(found, :upload_queue) == [(400, 440), (455, 495)]
@@ -141,7 +141,7 @@ test "a step is a new route just if both ways were recorded for most of its high
     == [600, 1100].map(from => is_recorded[from..from + 300].count(it => it) > 150)
 }
 
-test "just half of them isn't most, on the way up or down" {
+test "a step isn't a new route if just half of its higher five minutes were recorded" {
   (seconds, is_route) = each((151, true), (150, false))
   (recorded, unrecorded) = (hold(seconds, detour), hold(400, Tick { ..detour, up: none }))
   expect episodes_in(calm(600) + recorded + unrecorded + recorded + calm(600))
@@ -192,7 +192,7 @@ test "a stall isn't the provider's when the router's pinger waited through it" {
   expect all_labels(Survey(Recording(sped_up(made, 10)))) == []
 }
 
-test "nor is it when the router's probes are rarer, and times are whole seconds" {
+test "a stall isn't the provider's when router probes are rarer, and times are whole seconds" {
   var made = entries(calm(2010) + hold(30, wireless) + calm(2000))
   made.router.retain(probe => probe.at % 20_000 == 0)
   expect all_labels(Survey(Recording(sped_up(made, 20, resolution: second)))) == []
@@ -328,7 +328,7 @@ test "delay that's all at the router is never put past it, whatever its shape or
   expect all_labels(Survey(record(ticks))).all(cause => cause == :wireless)
 }
 
-test "nor is it, whichever of those stays the router was probed in" (
+test "delay that's all at the router is never put past it, whenever the router was probed" (
   lead: Stay,
   stays: [(Stay, u8, Bool); 3],
 ) {

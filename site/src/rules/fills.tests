@@ -16,7 +16,7 @@ const fast = sending(:upload, 20, 0)
 const slow = sending(:upload, 20, 250)
 const congested = Tick { beyond: 270 }
 
-test "the rise has to take up three fifths of the transfer" {
+test "a transfer fills its queue only if the rise takes up three fifths of it" {
   expect labels_by_episode(survey_of(hold(40, fast) + hold(60, slow))) == [[:upload_queue]]
   expect labels_by_episode(survey_of(hold(41, fast) + hold(59, slow))) == [[:farther_out]]
 }

@@ -48,7 +48,7 @@ test "delay that's already at the router makes no knee" {
   expect knees(hold(60, Tick { up: 20, router: 102, beyond: 120 })) == (none, none)
 }
 
-test "a trickle makes a knee only if it's kept up" {
+test "a trickle makes a knee only if ten probes in a row met it" {
   var made = entries(calm(600) + hold(200, Tick { beyond: 70 }))
   (step, knee) = each((1, some(300)), (20, none))
   for i in 0..10 { made.upload[600 + i * step].speed = 300 }
@@ -87,7 +87,7 @@ test "random jitter gives an idle line's chatter no knee" (mean_ms: Wait, seed: 
   expect knees_in(with_noise(entries(calm(1500)), mean_ms, seed)) == (none, none)
 }
 
-test "nor does heavy jitter, where most of the faster chatter was slow by chance" {
+test "heavy jitter makes no knee, though most of the faster chatter was slow by chance" {
   expect knees_in(with_noise(entries(calm(1500)), 34, 169)) == (none, none)
 }
 
@@ -113,12 +113,12 @@ test "a few seconds' burst hides no knee that minutes of slower traffic show" (
   expect (if direction == :upload { up } else { down }) == 20_000
 }
 
-test "nor one that a test of both ways shows" {
+test "a burst hides no knee that a test of both ways shows" {
   both = hold(120, Tick { up: 20, down: 200, beyond: 300 })
   expect knees(hold(3, Tick { up: 50 }) + calm(60) + both) == (20_000, 200_000)
 }
 
-test "but a faster speed that was kept up, or was reached as often, leaves no knee" {
+test "a faster speed that stayed quick leaves no knee, if it was sustained or often reached" {
   fast = each(hold(11, Tick { up: 50 }), (hold(5, Tick { up: 50 }) + calm(5)).repeat(20))
   expect knees(fast + calm(60) + hold(120, Tick { up: 20, beyond: 270 })) == (none, none)
 }

@@ -24,7 +24,7 @@ test "a ramp that's cut short isn't called full" {
   expect ramp_in(filling() + calm(9)) is some(ramp) and not ramp.is_full
 }
 
-test "a jump between two probes is sudden" {
+test "a ramp that jumps between two probes is sudden" {
   expect ramp_in(hold(10, full)) is some(ramp) and ramp.is_sudden and ramp.line.slope == 200_000
 }
 
@@ -34,7 +34,7 @@ fn ramp_in_whole_seconds(ticks: [Tick]) -> Ramp? {
   find_ramp(survey.readings, survey.recording, :upload, criteria)
 }
 
-test "so is a jump between two probes that have the same time" {
+test "a ramp that jumps between two probes of the same time is sudden" {
   ramp = ramp_in_whole_seconds(calm(3) + hold(100, full))
   expect ramp is some(it) and it.bytes() == 200_000 and it.is_sudden and it.line.slope == 200_000
 }
@@ -90,19 +90,19 @@ test "whatever a full queue does later, its rate is that of its climb" (
   expect ramp_in(filling() + hold(wait, full) + bumps)?.line.slope == 20_000
 }
 
-test "a lone spike just before the transfer, or just after it, moves nothing" {
+test "a lone spike just before or after a transfer doesn't move its ramp" {
   var ticks = calm(2) + hold(10, full) + calm(9)
   ticks[each(0, 13)].beyond = 900
   expect ramp_in(ticks) is some(ramp) and ramp.line.slope == 200_000 and ramp.depth == 200_000
 }
 
-test "nor does a spike that only the router's probe met" {
+test "a spike that only the router's probe met doesn't move a ramp" {
   var ticks = filling() + hold(10, full)
   ticks[7].router = 122
   expect ramp_in(ticks) is some(ramp) and ramp.line.slope == 20_000 and ramp.depth == 200_000
 }
 
-test "nor do up to five lost router probes in a row, wherever they fall" {
+test "up to five lost router probes in a row don't move a ramp, wherever they fall" {
   (from, count, is_beyond_lost) = (each(0..20), each(1, 2, 5), each(false, true))
   var ticks = calm(6) + filling() + hold(30, full)
   for edit tick in ticks[from..from + count] {
@@ -114,7 +114,7 @@ test "nor do up to five lost router probes in a row, wherever they fall" {
   expect (ramp.bytes(), ramp.line.slope, ramp.is_full) == (200_000, 20_000, true)
 }
 
-test "nor does a lost router probe that many probes beyond it went with" {
+test "a lost router probe doesn't move a ramp, though many probes beyond it went with it" {
   climb = List.filled_by(100, i => Tick { ..full, beyond: 22 + 2 * i })
   var made = entries(calm(600) + climb + hold(300, full))
   made.router.retain(it => it.at % (10 * second) == 0)
@@ -124,7 +124,7 @@ test "nor does a lost router probe that many probes beyond it went with" {
   expect ramp is some(it) and (it.bytes(), it.line.slope) == (200_000, 20_000)
 }
 
-test "nor does a lost router probe next to a late one" {
+test "a lost router probe next to a late one doesn't move a ramp" {
   var ticks = filling() + hold(10, full)
   (lost, late) = each((4, 5), (5, 4))
   ticks[lost].router = none

@@ -26,7 +26,7 @@ test "within thirty probes of a spike, a rise has to hold for five" {
   expect past_router_at(41 + lull, ticks + calm(40)) == past
 }
 
-test "and for ten, where the spikes aren't brief" {
+test "where spikes aren't brief, a rise has to hold for ten probes" {
   (count, past) = each((9, 0), (10, 70_000))
   bad = hold(40, Tick { router: 32 })
   ticks = calm(400) + bad + hold(count, Tick { router: 32, beyond: 120 }) + bad
@@ -91,13 +91,13 @@ test "a rise is seen between lost router probes once it has lasted for ten probe
   expect past_router_at(40, ticks) == past
 }
 
-test "and so are losses" {
+test "losses are placed between lost router probes once they have lasted for ten probes" {
   (count, local) = each((10, some(0)), (9, none))
   ticks = with_drops(calm(40) + hold(count, Tick { beyond: none }) + calm(30))
   expect readings_of(record(ticks))[45].router_rise == local
 }
 
-test "so is a rise that only a lowered threshold counts" {
+test "a rise that only a lowered threshold counts is seen between lost router probes" {
   ticks = with_drops(calm(40) + List.filled_by(30, i => Tick { beyond: 28 + i % 2 * 8 }) + calm(30))
   expect [50, 51].map(at => past_router_at(at, ticks)) == [8000, 8000]
 }

@@ -163,14 +163,14 @@ test "brief spikes, lost or late, leave a queue its label, its time, its knee an
   expect holds_about(survey, load, depth)
 }
 
-test "nor do they hide a queue that only the knee can find" (runs: Runs) {
+test "brief spikes don't hide a queue that only the knee can find" (runs: Runs) {
   sweep = List.filled_by(200, i => Tick { up: 1 + i / 10, beyond: if i < 170 { 20 } else { 270 } })
   survey = Survey(record(runs.over(calm(400) + sweep + calm(100))))
   expect labels_past_router(survey) == [:upload_queue]
 }
 
 // With no rise, the trouble is an outage.
-test "nor the provider's trouble, which they never pass for either" (
+test "runs of brief spikes, lost or late, neither hide the provider's trouble nor pass for it" (
   rise: Depth?,
   seconds: Length,
   runs: Runs,

@@ -37,7 +37,7 @@ test "delay that's met only while busy by a typed limit never raises the floor" 
 }
 
 // The queue can have several levels, and whatever ran before it had no delay.
-test "nor does a higher level that's seen only under traffic, and ends when that does" (
+test "a higher level that's seen only under traffic, and ends when that does, is no floor" (
   direction: Direction,
   lead: (Speed, Seconds),
   speed: Speed,
@@ -58,14 +58,14 @@ test "nor does a higher level that's seen only under traffic, and ends when that
   expect plateaus(Survey(record(with_jitter(ticks, jitter)))) == [(0, 20, 2)]
 }
 
-test "nor does a shallow one that ends just before a jittery recording does" {
+test "a shallow queue that ends just before a jittery recording does is no floor" {
   queue = hold(361, sending(:download, 1, 10)) + hold(360, sending(:download, 1, 6))
   ticks = calm(600) + burst(:download) + queue + calm(11)
   expect plateaus(Survey(record(with_jitter(ticks, 1)))) == [(0, 20, 2)]
 }
 
 // Nothing shows when the route changed, so the queue is measured from the lower one.
-test "nor does a full queue that runs up to a change of route, or on from one" (
+test "a full queue that runs up to a change of route, or on from one, is on the lower floor" (
   direction: Direction,
   depth: Height,
   seconds: Seconds,
@@ -96,7 +96,7 @@ test "a typed limit's queue is on the lower floor, though it's only just deeper 
 
 type Mean = Int where 0 <= it <= 8
 
-test "on a noisy line too, a queue after a burst is no floor, and a stream's new route is one" (
+test "on a noisy line, a queue after a burst is no floor, and a stream's new route is one" (
   mean_ms: Mean,
   seed: u8,
 ) {
@@ -126,7 +126,7 @@ test "a route that changes during a stream, and stays changed after it, is a rou
   expect all_labels(survey) == [:route_change]
 }
 
-test "so is one that's seen on an idle line too, though it ends with a stream" {
+test "a level that's also seen on an idle line is a route change, though it ends with a stream" {
   film = hold(1200, sending(:download, 25, 0)) + hold(600, sending(:download, 25, 25))
   detour = film + hold(30, Tick { beyond: 45 }) + hold(60, sending(:download, 25, 25))
   survey = Survey(record(calm(600) + burst(:download) + detour + calm(600)))
@@ -169,7 +169,7 @@ test "the floor is never 15 ms above a level that was held for a minute and ten 
   }
 }
 
-test "nor when a transfer's unsure end reaches into its ten probes" {
+test "a brief lower level is a floor, though a transfer's unsure end reaches into its ten probes" {
   ticks = [Tick { beyond: 24, down: 25 }] + calm(10) + at_level(351, 35)
   expect plateaus(Survey(Recording(slowed(entries(ticks), 6)))) == [(0, 20, 2), (66, 35, 2)]
 }
@@ -207,7 +207,7 @@ test "a brief level is a floor just if it's 15 ms lower, and was seen for a minu
   }
 }
 
-test "it needs ten probes too, wherever they fall" (lead: Brief) {
+test "a brief level needs ten probes to be a floor, wherever they fall" (lead: Brief) {
   (count, is_floor) = each((10, true), (9, false))
   ticks = at_level(100 + lead, 80) + calm(count) + at_level(100, 80)
   expect plateaus(Survey(Recording(slowed(entries(ticks), 7)))).any(it => it.1 == 20) == is_floor

@@ -101,7 +101,7 @@ test "in a speed test, the download's queue isn't measured by the upload's delay
     == ["Holds about 2.50 MB 100 ms × 200 Mbit/s", "Holds about 625 kB 250 ms × 20.0 Mbit/s"]
 }
 
-test "nor by its acknowledgments, at five rows a second" {
+test "in a speed test at five rows a second, no queue is measured by its acknowledgments" {
   set_time_limit(120s)
   download = List.filled_by(75, i => "{min(40 + 20 * i, 120)},4,200")
   upload = List.filled_by(75, i => "{min(70 + 50 * i, 270)},20,0.4")

@@ -43,7 +43,7 @@ test "a direction with only a trickle or acknowledgments had no load" {
     == ["Upload had no load", "Download delay stays flat up to 200 Mbit/s"]
 }
 
-test "nor did one with a stray spurt, or with trouble farther out" {
+test "a direction with a stray spurt, or with trouble farther out, had no load" {
   ticks = calm(20) + [Tick { up: 9 }] + hold(60, Tick { beyond: 90 })
   expect headings(ticks) == ["Upload had no load", "Download had no load"]
 }
