@@ -30,8 +30,5 @@ pub fn set_threshold(ms: ThresholdMs) { @threshold_ms = ms }
 
 pub fn set_limit(direction: Direction, typed: Limit?) {
   kbps = typed.map(limit => Int(limit))
-  @study.set_limits(match direction {
-    :upload => Limits { ..@study.typed, upload: kbps }
-    :download => Limits { ..@study.typed, download: kbps }
-  })
+  @study.set_limits(Limits.of(it => if it == direction { kbps } else { @study.typed.get(it) }))
 }

@@ -1,20 +1,13 @@
 // What the home's own traffic was doing, as far as that can be told before the floor is known.
-import ./recording { Direction, Kbps, Time }
+import ./recording { Direction, Kbps, PerDirection, Time }
 import ./traffic { Limits, Peaks, Side, is_near_limit }
 import ./transfers { Cover, trickle }
 
 // `lifted` has the transfers that lifted the delay.
-pub data Activity { upload: Peaks, download: Peaks, typed: Limits, lifted: Cover }
-
-fn Activity.peaks(self, direction: Direction) -> read Peaks {
-  match direction {
-    :upload => @upload
-    :download => @download
-  }
-}
+pub data Activity { peaks: PerDirection<Peaks>, typed: Limits, lifted: Cover }
 
 pub fn Activity.load(self, at: Time, direction: Direction) -> Kbps? {
-  @peaks(direction).heaviest(at)
+  @peaks.get(direction).heaviest(at)
 }
 
 pub fn Activity.is_at_typed_limit(self, at: Time) -> Bool {
@@ -35,7 +28,7 @@ pub fn Activity.has_traffic(self, at: Time) -> Bool {
 // Whether all but a few of these times met more than a trickle, and clearly more than the same
 // direction carried just to one side of `edge`.
 pub fn Activity.met_more_than(self, times: [Time], edge: Time, side: Side) -> Bool {
-  beside = Direction.all.map(direction => @peaks(direction).lightest_beside(edge, side))
+  beside = Direction.all.map(direction => @peaks.get(direction).lightest_beside(edge, side))
   var met = 0, missed = 0
   for at in times {
     loads = Direction.all.map(direction => @load(at, direction))

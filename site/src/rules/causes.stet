@@ -2,7 +2,7 @@
 import ./fair_spells { is_far_trouble, is_witnessed, may_paint }
 import ./levels { least_step }
 import ./reading { Reading }
-import ./recording { Direction, Kbps, Micros, Span, Time, Timed, ascend, is_in_order }
+import ./recording { Direction, Kbps, Micros, PerDirection, Span, Time, Timed, ascend, is_in_order }
 import ./traffic { is_near_limit }
 import ./transfers { Cover }
 
@@ -27,42 +27,26 @@ pub const least_streak = 5
 
 pub type Threshold = Int where it >= 1
 
-// `threshold` is the least rise that counts. A limit is the speed at which that direction's queue
-// starts to fill, and is none if none is known. The fills are the transfers that filled it,
-// whatever their speed. They're frozen so that every episode can share them. The fastest speeds are
-// those of each direction's fastest transfer, and are none if it had none or its limit is typed.
-pub data Criteria {
-  threshold: Threshold,
-  upload_limit: Int?,
-  download_limit: Int?,
-  upload_fills: Frozen<Cover> = Frozen.of(Cover([])),
-  download_fills: Frozen<Cover> = Frozen.of(Cover([])),
-  fastest_upload: Int? = none,
-  fastest_download: Int? = none,
+// What's known of how much one direction can carry.
+pub data Capacity {
+  // The speed at which its queue starts to fill, if that's known.
+  limit: Int?,
+  // The transfers that filled it, whatever their speed. It's frozen so that episodes can share it.
+  fills: Frozen<Cover>,
+  // The speed of its fastest transfer, or none if it had none or its limit is typed.
+  fastest: Int?,
 }
 
-pub fn Criteria.limit(self, direction: Direction) -> Int? {
-  match direction {
-    :upload => @upload_limit
-    :download => @download_limit
-  }
-}
-
-pub fn Criteria.fastest(self, direction: Direction) -> Int? {
-  match direction {
-    :upload => @fastest_upload
-    :download => @fastest_download
-  }
-}
+// `threshold` is the least rise that counts.
+pub data Criteria { threshold: Threshold, capacities: PerDirection<Capacity> }
 
 // A rise of none stands for a probe that was lost.
 pub fn Criteria.is_troubled(self, rise: Micros?) -> Bool { (rise else return true) >= @threshold }
 
 pub spec fn Criteria.counts_as_busy(self, reading: Reading, direction: Direction) -> Bool {
   load = reading.load(direction) else return false
-  (@limit(direction) is some(limit) and 10 * load >= 9 * limit)
-    or (direction == :upload and @upload_fills.has(reading.at))
-    or (direction == :download and @download_fills.has(reading.at))
+  capacity = if direction == :upload { @capacities.upload } else { @capacities.download }
+  (capacity.limit is some(limit) and 10 * load >= 9 * limit) or capacity.fills.has(reading.at)
 }
 
 pub fn Criteria.is_busy(self, reading: Reading, direction: Direction) -> Bool {
@@ -72,11 +56,8 @@ pub fn Criteria.is_busy(self, reading: Reading, direction: Direction) -> Bool {
 }
 
 pub fn Criteria.is_busy_at(self, at: Time, load: Kbps, direction: Direction) -> Bool {
-  if @limit(direction) is some(limit) and is_near_limit(load, limit) { return true }
-  match direction {
-    :upload => @upload_fills.has(at)
-    :download => @download_fills.has(at)
-  }
+  capacity = @capacities.get(direction)
+  (capacity.limit is some(limit) and is_near_limit(load, limit)) or capacity.fills.has(at)
 }
 
 // A loss is placed past the router only if the router was answering promptly at the time.

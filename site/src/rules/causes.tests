@@ -1,6 +1,8 @@
+import ./fixtures { criteria_with }
 import ./recording { Kbps }
+import ./traffic { Limits }
 
-const criteria = Criteria { threshold: 15_000, upload_limit: 20_000, download_limit: 200_000 }
+const criteria = criteria_with(Limits { upload: 20_000, download: 200_000 })
 
 const idle = Reading { at: 0, rise: 0, router_rise: 0, upload: 0, download: 0 }
 const slow = Reading { ..idle, rise: 15_000 }

@@ -1,8 +1,9 @@
-import ./fixtures { Tick, amid_calm, calm, entries, hold, record, sped_up, with_drops, with_spikes }
+import ./fixtures {
+  Tick, amid_calm, calm, entries, hold, limit_on, record, sped_up, with_drops, with_spikes,
+}
 import ./recording { Recording, second, usual_pace }
 import ./results { usual_findings }
 import ./survey { Survey, usual_threshold }
-import ./traffic { Limits }
 
 const congested = Tick { beyond: 80 }
 const down = Tick { beyond: none }
@@ -124,7 +125,7 @@ test "no mix of troubles tells the provider of more than it did" (
   ticks = amid_calm([stays.flat_map(it => hold(it.seconds, it.tick()))])
   resolution = if is_in_whole_seconds { 1000 } else { 1 }
   made = Recording(sped_up(entries(ticks), per_second, resolution: resolution))
-  survey = Survey(made, typed: Limits { upload: 20_000 })
+  survey = Survey(made, typed: limit_on(:upload, 20))
   found = usual_findings(survey)
   complaints = complaints_about(found.episodes, usual_pace(survey.recording.beyond))
 

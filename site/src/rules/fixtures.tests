@@ -1,7 +1,11 @@
 // Small recordings whose right answers can be worked out by hand.
 import random
-import ./recording { Direction, Entries, Kbps, Probe, Rate, Recording, RoundTrip, Time, second }
+import ./causes { Capacity, Criteria }
+import ./recording {
+  Direction, Entries, Kbps, PerDirection, Probe, Rate, Recording, RoundTrip, Time, second,
+}
 import ./traffic { Limits }
+import ./transfers { Cover }
 
 // One second of a recording, in milliseconds and megabits. A probe that's none was lost.
 pub data Tick { router: Int? = 2, beyond: Int? = 20, up: Int? = 0, down: Int? = 0 }
@@ -105,8 +109,17 @@ pub fn with_drops(take ticks: List<Tick>) -> List<Tick> {
 }
 
 pub fn limit_on(direction: Direction, megabits: Int?) -> Limits {
-  kbps = megabits.map(it => it * 1000)
-  if direction == :upload { Limits { upload: kbps } } else { Limits { download: kbps } }
+  Limits.of(it => if it == direction { megabits.map(speed => speed * 1000) } else { none })
+}
+
+// The usual threshold and these limits, with no transfers to go by.
+pub fn criteria_with(limits: Limits) -> Criteria {
+  Criteria {
+    threshold: 15_000,
+    capacities: PerDirection.of(direction => {
+      Capacity { limit: limits.get(direction), fills: Frozen.of(Cover([])), fastest: none }
+    }),
+  }
 }
 
 pub fn record(ticks: [Tick]) -> Recording { Recording(entries(ticks)) }

@@ -1,7 +1,9 @@
 // Delay set against speed. The knee is the speed at which delay starts climbing.
 import ./quantiles { median, steady_peak }
 import ./reading { Reading }
-import ./recording { Direction, Kbps, Micros, Rate, Recording, Time, Timed, count_before, second }
+import ./recording {
+  Direction, Kbps, Micros, PerDirection, Rate, Recording, Time, Timed, count_before, second,
+}
 import ./traffic { speed_at }
 import ./transfers { is_acknowledgment, trickle }
 
@@ -53,25 +55,16 @@ pub data Curve {
 
 pub fn Curve.ends_climbing(self) -> Bool { @bands.last() is some(top) and top.is_climbing(@jitter) }
 
-pub data Curves { upload: Curve, download: Curve }
-
-pub fn Curves.get(self, direction: Direction) -> read Curve {
-  match direction {
-    :upload => @upload
-    :download => @download
-  }
-}
-
 // A first look finds where each direction fills, so that a second can keep one's queue out of the
 // other's curve.
-pub fn find_curves(recording: Recording, readings: [Reading]) -> Curves {
+pub fn find_curves(recording: Recording, readings: [Reading]) -> PerDirection<Curve> {
   var up = curve_through(points_of(recording, readings, :upload))
   var down = curve_through(points_of(recording, readings, :download))
   jitter = jitter_in(up, down)
   (up_kept, down_kept) = (fastest_kept_up(recording.upload), fastest_kept_up(recording.download))
   up.judge(jitter, up_kept)
   down.judge(jitter, down_kept)
-  Curves {
+  PerDirection {
     upload: without_queue_of(down, up, up_kept),
     download: without_queue_of(up, down, down_kept),
   }

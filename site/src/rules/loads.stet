@@ -36,7 +36,7 @@ fn is_loaded(
   criteria: Criteria,
 ) -> Bool {
   if criteria.is_busy_at(at, speed, direction) { return true }
-  criteria.fastest(direction) is some(fastest)
+  criteria.capacities.get(direction).fastest is some(fastest)
     and 4 * speed >= 3 * fastest
     and not is_acknowledgment(speed, opposite_speed)
 }

@@ -1,12 +1,11 @@
-import ./fixtures { Tick, amid_calm, hold, record }
+import ./fixtures { Tick, amid_calm, hold, limit_on, record }
 import ./results { usual_criteria }
 import ./survey { Survey }
-import ./traffic { Limits }
 
 // The row of each of these tests, which run for a minute each with calm around them.
 fn rows(tests: [Tick], typed_upload: Int? = none) -> List<Load> {
   survey =
-    Survey(record(amid_calm(tests.map(it => hold(60, it)))), typed: Limits { upload: typed_upload })
+    Survey(record(amid_calm(tests.map(it => hold(60, it)))), typed: limit_on(:upload, typed_upload))
   criteria = usual_criteria(survey)
   List.filled_by(tests.size, i => load_of(survey.far_trips[630 + 660 * i], criteria))
 }
@@ -27,8 +26,8 @@ test "acknowledgments aren't a load, even at the speed of the fastest upload" {
 
 test "a typed limit alone decides for its direction" {
   tests = [Tick { up: 20 }, Tick { up: 9 }, Tick { up: 8 }, Tick { up: 20, down: 200 }]
-  expect rows(tests, typed_upload: 25_000) == [:light, :light, :light, :download]
-  expect rows(tests, typed_upload: 10_000) == [:upload, :upload, :light, :both_ways]
+  expect rows(tests, typed_upload: 25) == [:light, :light, :light, :download]
+  expect rows(tests, typed_upload: 10) == [:upload, :upload, :light, :both_ways]
 }
 
 test "a probe is unrecorded if either direction was" {

@@ -1,10 +1,10 @@
-import ./fixtures { Tick, calm, entries, filling, hold, record, sending, sped_up }
+import ./fixtures { Tick, calm, criteria_with, entries, filling, hold, record, sending, sped_up }
 import ./recording { Recording }
 import ./results { usual_criteria }
 import ./survey { Survey }
 import ./traffic { Limits }
 
-const criteria = Criteria { threshold: 15_000, upload_limit: 8000, download_limit: 100_000 }
+const criteria = criteria_with(Limits { upload: 8000, download: 100_000 })
 const full = Tick { up: 8, beyond: 220 }
 
 fn ramp_in(ticks: [Tick], direction: Direction = :upload) -> Ramp? {

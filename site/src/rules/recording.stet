@@ -32,6 +32,19 @@ pub fn Direction.opposite(self) -> Direction {
   if self == :upload { :download } else { :upload }
 }
 
+pub data PerDirection<T> { upload: T, download: T }
+
+pub fn PerDirection.of<T>(make: fn(Direction) -> T) -> PerDirection<T> {
+  PerDirection { upload: make(:upload), download: make(:download) }
+}
+
+pub fn PerDirection.get<T>(self, direction: Direction) -> read T {
+  match direction {
+    :upload => @upload
+    :download => @download
+  }
+}
+
 // It includes `from`, and stops just short of `to`.
 pub data Span { from: Time, to: Time } where from < to
 

@@ -4,6 +4,7 @@ import ./episodes { Findings }
 import ./floor { Plateau, find_floor }
 import ./recording { Recording, second }
 import ./survey { Survey, usual_threshold }
+import ./traffic { no_limits }
 
 pub fn usual_criteria(survey: Survey) -> Criteria { survey.criteria(usual_threshold) }
 
@@ -18,7 +19,7 @@ pub fn labels_by_episode(survey: Survey) -> List<List<Cause>> {
 pub fn all_labels(survey: Survey) -> List<Cause> { labels_by_episode(survey).flat_map(it => it) }
 
 // The floor as it's found with no help from transfers or typed limits.
-pub fn unaided_floor(recording: Recording) -> List<Plateau> { find_floor(recording) }
+pub fn unaided_floor(recording: Recording) -> List<Plateau> { find_floor(recording, [], no_limits) }
 
 // Each plateau's first second, and its floors beyond and at the router in milliseconds.
 pub fn plateaus(survey: Survey) -> List<(Int, Int, Int?)> {

@@ -1,16 +1,18 @@
 // All that can be worked out from a recording and its typed limits, before the threshold comes
 // into it.
-import ./causes { Criteria, Threshold }
+import ./causes { Capacity, Criteria, Threshold }
 import ./episodes { Episode, Findings, find_episodes }
 import ./fair_reading { is_above, is_fair, is_reading_of, same_time_is_a_neighbor }
 import ./fair_spells { is_painted, may_paint, paint_fairly }
 import ./fills { fills_queue }
 import ./floor { Plateau, covers, find_floor }
-import ./knee { Curves, find_curves }
+import ./knee { Curve, find_curves }
 import ./loads { load_of }
 import ./reading { Reading, are_fair, take_readings }
-import ./recording { Direction, Probe, Recording, Span, Time, is_in_order, usual_pace }
-import ./traffic { Limits }
+import ./recording {
+  Direction, PerDirection, Probe, Recording, Span, Time, is_in_order, usual_pace,
+}
+import ./traffic { Limits, no_limits }
 import ./transfers { Cover, Transfer, find_transfers, highest_trickle }
 import ./trips { Trip, are_trips_of, is_trip_of, trips_beyond, trips_to_router }
 
@@ -25,7 +27,7 @@ pub type Survey {
   pub readonly transfers: List<Transfer>,
   pub readonly floor: List<Plateau>,
   pub readonly readings: List<Reading>,
-  pub readonly curves: Curves,
+  pub readonly curves: PerDirection<Curve>,
   pub readonly far_trips: List<Trip>,
   pub readonly near_trips: List<Trip>,
 }
@@ -45,10 +47,10 @@ pub type Survey {
   claim every i, trip in @far_trips { is_trip_of(trip, @readings[i]) }
   claim are_trips_of(@near_trips, @recording.router)
 
-pub fn Survey.new(take recording: Recording, typed: Limits = Limits {}) -> Survey {
+pub fn Survey.new(take recording: Recording, typed: Limits = no_limits) -> Survey {
   span = recording.span()
   transfers = Direction.all.flat_map(direction => find_transfers(recording, direction))
-  floor = find_floor(recording, transfers: transfers, typed: typed)
+  floor = find_floor(recording, transfers, typed)
   readings = take_readings(recording, floor)
   curves = find_curves(recording, readings)
   (far_trips, near_trips) = (trips_beyond(recording.beyond, readings), trips_to_router(recording))
@@ -57,7 +59,7 @@ pub fn Survey.new(take recording: Recording, typed: Limits = Limits {}) -> Surve
 
 // A limit seldom moves the floor, and the rest is slow to work out again.
 pub fn Survey.set_limits(edit self, typed: Limits) {
-  floor = find_floor(@recording, transfers: @transfers, typed: typed)
+  floor = find_floor(@recording, @transfers, typed)
   @typed = typed
   if floor == @floor { return }
   readings = take_readings(@recording, floor)
@@ -110,21 +112,23 @@ pub fn Survey.criteria(self, threshold: Threshold) -> Criteria {
     result.counts_as_busy(reading, :download) == @is_busy(reading, :download, threshold)
   }
 
-  claim if @typed.upload is none { @is_fastest(result.fastest_upload, :upload) }
-  claim if @typed.download is none { @is_fastest(result.fastest_download, :download) }
-  claim @typed.upload is none or result.fastest_upload is none
-  claim @typed.download is none or result.fastest_download is none
+  claim if @typed.upload is none { @is_fastest(result.capacities.upload.fastest, :upload) }
+  claim if @typed.download is none { @is_fastest(result.capacities.download.fastest, :download) }
+  claim @typed.upload is none or result.capacities.upload.fastest is none
+  claim @typed.download is none or result.capacities.download.fastest is none
 
-  upload_fills = if @typed.upload is none { @fills(:upload, threshold) } else { [] }
-  download_fills = if @typed.download is none { @fills(:download, threshold) } else { [] }
-  Criteria {
-    threshold,
-    upload_limit: @typed.upload else @curves.upload.knee?.speed,
-    download_limit: @typed.download else @curves.download.knee?.speed,
-    upload_fills: Frozen.of(Cover(upload_fills)),
-    download_fills: Frozen.of(Cover(download_fills)),
-    fastest_upload: if @typed.upload is none { @fastest_transfer(:upload) } else { none },
-    fastest_download: if @typed.download is none { @fastest_transfer(:download) } else { none },
+  Criteria { threshold, capacities: PerDirection.of(direction => @capacity(direction, threshold)) }
+}
+
+fn Survey.capacity(self, direction: Direction, threshold: Threshold) -> Capacity {
+  if @typed.get(direction) is some(limit) {
+    return Capacity { limit, fills: Frozen.of(Cover([])), fastest: none }
+  }
+
+  Capacity {
+    limit: @curves.get(direction).knee?.speed,
+    fills: Frozen.of(Cover(@fills(direction, threshold))),
+    fastest: @fastest_transfer(direction),
   }
 }
 

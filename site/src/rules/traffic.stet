@@ -1,7 +1,7 @@
 // Which traffic a moment met.
 import ./recording {
-  Direction, Kbps, Rate, Time, around, beat_near, count_before, longest_skip_beats, minute, nearest,
-  second,
+  Direction, Kbps, PerDirection, Rate, Time, around, beat_near, count_before, longest_skip_beats,
+  minute, nearest, second,
 }
 
 // A queue takes a moment to drain, and a counter may lag, so traffic counts from a little way off.
@@ -9,14 +9,9 @@ const rate_neighbors = 2
 const rate_reach = minute
 
 // The speeds at which the tester says that the queues fill.
-pub data Limits { upload: Int? = none, download: Int? = none }
+pub type Limits = PerDirection<Int?>
 
-pub fn Limits.get(self, direction: Direction) -> Int? {
-  match direction {
-    :upload => @upload
-    :download => @download
-  }
-}
+pub const no_limits = Limits { upload: none, download: none }
 
 // Recorded speeds wobble, so nine tenths of the limit is near enough.
 pub fn is_near_limit(load: Kbps, limit: Int) -> Bool { load * 10 >= limit * 9 }

@@ -91,7 +91,7 @@ pub view TrafficLane(direction: Direction) {
   // The scale doesn't shrink to fit the view, so that a trickle never looks like a full line.
   live top_speed =
     steady_peak(session.study.recording.rates(direction).map(rate => Int(rate.speed))) else 0
-  live limit = session.criteria.limit(direction)
+  live limit = session.criteria.capacities.get(direction).limit
   live scale = Frame {
     span: viewport.visible,
     top: round_top(max(max(@top_speed, @speeds.reach()), @limit else 0)),
