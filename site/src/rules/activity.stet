@@ -1,19 +1,15 @@
 // What the home's own traffic was doing, as far as that can be told before the floor is known.
-import ./recording { Direction, Kbps, PerDirection, Time }
-import ./traffic { Limits, Peaks, Side, is_near_limit }
+import ./recording { Direction, Kbps, Time }
+import ./traffic { Flank, Limits, Traffic, is_near_limit }
 import ./transfers { Cover, trickle }
 
 // `lifted` has the transfers that lifted the delay.
-pub data Activity { peaks: PerDirection<Peaks>, typed: Limits, lifted: Cover }
-
-pub fn Activity.load(self, at: Time, direction: Direction) -> Kbps? {
-  @peaks.get(direction).heaviest(at)
-}
+pub data Activity { traffic: read Traffic, typed: Limits, lifted: Cover }
 
 pub fn Activity.is_at_typed_limit(self, at: Time) -> Bool {
   Direction.all.any(direction => {
     @typed.get(direction) is some(limit)
-      and @load(at, direction) is some(load)
+      and @traffic.load(at, direction) is some(load)
       and is_near_limit(load, limit)
   })
 }
@@ -22,16 +18,16 @@ pub fn Activity.is_at_typed_limit(self, at: Time) -> Bool {
 pub fn Activity.may_be_queued(self, at: Time) -> Bool { @lifted.has(at) or @is_at_typed_limit(at) }
 
 pub fn Activity.has_traffic(self, at: Time) -> Bool {
-  @may_be_queued(at) or Direction.all.any(direction => (@load(at, direction) else 0) > trickle)
+  @may_be_queued(at) or Direction.all.any(direction => (@traffic.load(at, direction) else 0) > trickle)
 }
 
 // Whether all but a few of these times met more than a trickle, and clearly more than the same
-// direction carried just to one side of `edge`.
-pub fn Activity.met_more_than(self, times: [Time], edge: Time, side: Side) -> Bool {
-  beside = Direction.all.map(direction => @peaks.get(direction).lightest_beside(edge, side))
+// direction carried just on one flank of `edge`.
+pub fn Activity.met_more_than(self, times: [Time], edge: Time, flank: Flank) -> Bool {
+  beside = Direction.all.map(direction => @traffic.lightest_beside(edge, direction, flank))
   var met = 0, missed = 0
   for at in times {
-    loads = Direction.all.map(direction => @load(at, direction))
+    loads = Direction.all.map(direction => @traffic.load(at, direction))
     if Direction.all.any(it => is_heavier(loads[Int(it)], beside[Int(it)])) {
       met += 1
     } else if loads.any(load => load is not none) {

@@ -10,11 +10,11 @@ import ./floor { Plateau, least_stay, plateau_at }
 import ./quantiles { median, percentile }
 import ./reading { Reading, rise_above }
 import ./recording {
-  Micros, Probe, Recording, Span, Time, answers, are_apart, are_stretches_of, ascend, during,
-  is_in_order, join_times, minute, second, usual_pace,
+  Direction, Micros, Probe, Recording, Span, Time, answers, are_apart, are_stretches_of, ascend,
+  during, is_in_order, join_times, minute, second, usual_pace,
 }
 import ./spells { Spell, spells_of }
-import ./traffic { Peaks }
+import ./traffic { Traffic }
 
 // Trouble that comes back within this time is part of the same episode.
 const longest_lull = 20 * second
@@ -151,6 +151,7 @@ spec fn is_step_between(shift: Shift, before: Plateau, after: Plateau) -> Bool {
 
 pub fn find_episodes(
   recording: Recording,
+  traffic: Traffic,
   floor: [Plateau],
   readings: [Reading],
   criteria: Criteria,
@@ -186,7 +187,7 @@ pub fn find_episodes(
     }
   }
 
-  episodes.append(steps_in(floor, recording, criteria))
+  episodes.append(steps_in(floor, recording.router, traffic, criteria))
   episodes.sort_by(episode => episode.start())
   Findings { episodes, spells, blips }
 }
@@ -202,19 +203,23 @@ fn rise_during(span: Span, recording: Recording, floor: [Plateau], readings: [Re
   Rise { readings: during(readings, span), router }
 }
 
-fn steps_in(floor: [Plateau], recording: Recording, criteria: Criteria) -> List<Episode> {
+fn steps_in(
+  floor: [Plateau],
+  router: [Probe],
+  traffic: Traffic,
+  criteria: Criteria,
+) -> List<Episode> {
   claim every episode in result {
     identical(episode.criteria, criteria)
       and episode.evidence is :shift(shift)
       and any i in 1..floor.size { is_step_between(shift, floor[i - 1], floor[i]) }
   }
 
-  traffic = [Peaks(recording.upload), Peaks(recording.download)]
   var steps = List<Episode>()
   for i in 1..floor.size {
     at = floor[i].span.from
     span = Span { from: at - step_margin, to: at + step_margin }
-    shift = measure_shift(recording.router, traffic, floor[i - 1], floor[i])
+    shift = measure_shift(router, traffic, floor[i - 1], floor[i])
     steps.push(Episode(span, :shift(shift), criteria))
   }
 
@@ -257,7 +262,7 @@ pub fn stretches(times: [Time], pace: Int) -> List<Span> {
   join_times(times, pace, max(longest_lull, 2 * pace))
 }
 
-fn measure_shift(router: [Probe], traffic: [Peaks], before: Plateau, after: Plateau) -> Shift {
+fn measure_shift(router: [Probe], traffic: Traffic, before: Plateau, after: Plateau) -> Shift {
   claim is_step_between(result, before, after)
 
   (higher, from) = if after.beyond > before.beyond {
@@ -276,9 +281,9 @@ fn measure_shift(router: [Probe], traffic: [Peaks], before: Plateau, after: Plat
 }
 
 // Whether most of a span's seconds have a record of the traffic in every direction.
-fn is_mostly_recorded(traffic: [Peaks], span: Span) -> Bool {
+fn is_mostly_recorded(traffic: Traffic, span: Span) -> Bool {
   seconds = List.filled_by(span.length() / second, i => span.from + i * second)
-  2 * seconds.count(at => traffic.all(it => it.heaviest(at) is not none)) > seconds.size
+  2 * seconds.count(at => Direction.all.all(it => traffic.load(at, it) is not none)) > seconds.size
 }
 
 fn router_scatter(router: [Probe], plateau: Plateau) -> Micros? {

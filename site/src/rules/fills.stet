@@ -4,7 +4,7 @@ import ./causes { Threshold, is_troubled_past_router, least_witnesses }
 import ./quantiles { median }
 import ./reading { Reading }
 import ./recording { during }
-import ./transfers { Transfer, trickle }
+import ./transfers { Transfer, most_old_traffic }
 
 // It did if a rise past the router takes up three fifths of it, and is absent on both sides. A bare
 // half isn't enough: an evening's congestion can last half as long as the evening's film.
@@ -36,7 +36,7 @@ fn heard_sides(
 ) -> List<List<Reading>> {
   opposite = transfer.direction.opposite()
   loads = during(readings, transfer.span).map(it => Int(it.load(opposite) else 0))
-  old_traffic = 2 * (median(loads) else 0) + trickle
+  old_traffic = most_old_traffic(loads)
   sides = transfer.sides().map(side => during(readings, side).filter(it => {
     (it.rise is some(rise) and rise < threshold)
       or (it.router_rise is not none and (it.load(opposite) else 0) <= old_traffic)

@@ -6,11 +6,10 @@ import ./levels { Level, join_alike, least_step, level_of, lowest_with, time_uns
 import ./quantiles { median, percentile, steady_peak }
 import ./queue_levels { without_queues }
 import ./recording {
-  Micros, PerDirection, Probe, Rate, Recording, Span, Time, answers, during, intervals, minute,
-  nearest, second,
+  Micros, Probe, Rate, Recording, Span, Time, answers, during, intervals, minute, nearest, second,
 }
 import ./step_times { step_time }
-import ./traffic { Limits, Peaks }
+import ./traffic { Limits, Traffic }
 import ./transfers { Cover, Transfer }
 
 // A new level has to last this long to count as a new floor.
@@ -33,14 +32,19 @@ pub spec fn covers(floor: [Plateau], probes: [Probe]) -> Bool {
     }
 }
 
-pub fn find_floor(recording: Recording, transfers: [Transfer], typed: Limits) -> List<Plateau> {
+pub fn find_floor(
+  recording: Recording,
+  traffic: Traffic,
+  transfers: [Transfer],
+  typed: Limits,
+) -> List<Plateau> {
   claim result.is_empty() == every probe in recording.beyond { probe.round_trip is none }
   claim result.is_empty() or (covers(result, recording.beyond) and covers(result, recording.router))
 
   whole = recording.span()
   lowest = answers(recording.beyond).min() else return []
   activity = Activity {
-    peaks: PerDirection.of(direction => Peaks(recording.rates(direction))),
+    traffic,
     typed,
     lifted: Cover(transfers.filter(it => it.lifts(recording.beyond, least_step))),
   }

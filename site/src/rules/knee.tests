@@ -1,14 +1,13 @@
 import ./fixtures { Tick, calm, entries, hold, sending, with_noise }
-import ./reading { take_readings }
 import ./recording { Entries }
-import ./results { unaided_floor }
+import ./results { readings_of }
 
 // The upload's knee and the download's, in kilobits a second.
 fn knees(ticks: [Tick]) -> (Int?, Int?) { knees_in(entries(calm(600) + ticks)) }
 
 fn knees_in(written: Entries) -> (Int?, Int?) {
   made = Recording(written)
-  curves = find_curves(made, take_readings(made, unaided_floor(made)))
+  curves = find_curves(made, readings_of(made))
   (curves.upload.knee?.speed, curves.download.knee?.speed)
 }
 

@@ -5,7 +5,7 @@ import ./quantiles { median }
 import ./reading { Reading, least_spike }
 import ./recording { Direction, Kbps, Micros, Rate, Recording, Span, Time, second, usual_pace }
 import ./traffic { closing_speed, speed_at }
-import ./transfers { is_acknowledgment, trickle }
+import ./transfers { is_acknowledgment, most_old_traffic }
 
 // How long the wait past the router was, at a moment when the line was busy. It follows a loss if a
 // lost router probe hid the reading before it.
@@ -120,7 +120,7 @@ fn own_turns(
   flows = stretch.map(it => flow_at(it, recording, direction))
   sending = flows.filter(it => it.is_sending)
   usual = median(sending.map(it => Int(it.own))) else return []
-  old_traffic = 2 * (median(sending.map(it => Int(it.opposite))) else 0) + trickle
+  old_traffic = most_old_traffic(sending.map(it => Int(it.opposite)))
 
   var turns = List<List<Sounding>>(), from = 0
   for i in 0..=stretch.size {

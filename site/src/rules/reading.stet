@@ -7,7 +7,7 @@ import ./floor { Plateau, covers }
 import ./recording {
   Direction, Kbps, Micros, Probe, Recording, Time, Timed, count_before, during, is_in_order, second,
 }
-import ./traffic { Peaks }
+import ./traffic { Traffic }
 
 part proofs/reading
 
@@ -278,12 +278,11 @@ pub spec fn are_fair(readings: [Reading], recording: Recording, floor: [Plateau]
   }
 }
 
-pub fn take_readings(recording: Recording, floor: [Plateau]) -> List<Reading> {
+pub fn take_readings(recording: Recording, traffic: Traffic, floor: [Plateau]) -> List<Reading> {
   proved require floor.is_empty() or covers(floor, recording.beyond)
   claim result.size == if floor.is_empty() { 0 } else { recording.beyond.size }
   claim are_fair(result, recording, floor)
 
-  (upload, download) = (Peaks(recording.upload), Peaks(recording.download))
   var readings = List<Reading>()
   for done, plateau in floor {
     invariant readings.size
@@ -297,7 +296,7 @@ pub fn take_readings(recording: Recording, floor: [Plateau]) -> List<Reading> {
     // Each plateau takes up where the last left off, so no probe is skipped or read twice.
     prove first == readings.size
     for i in 0..rises.size {
-      readings.push(read_probe(recording, upload, download, plateau, first, rises, i))
+      readings.push(read_probe(recording, traffic, plateau, first, rises, i))
     }
   }
 
@@ -307,8 +306,7 @@ pub fn take_readings(recording: Recording, floor: [Plateau]) -> List<Reading> {
 // The plateau's probes begin at `first`, and `rises` has how far each was above it.
 fn read_probe(
   recording: Recording,
-  upload: Peaks,
-  download: Peaks,
+  traffic: Traffic,
   plateau: Plateau,
   first: Int,
   rises: [Micros],
@@ -320,7 +318,8 @@ fn read_probe(
   probe = recording.beyond[first + i]
   at = probe.at
   router = router_around(recording.router, at, router_neighbors)
-  reading = take_reading(probe, plateau, router, upload.heaviest(at), download.heaviest(at))
+  (upload, download) = (traffic.load(at, :upload), traffic.load(at, :download))
+  reading = take_reading(probe, plateau, router, upload, download)
   prove is_reading_of(reading, probe, plateau)
   prove (reading.router_rise is not none) == can_vouch(recording.router, at, plateau)
   lowest = plateau.router else return reading

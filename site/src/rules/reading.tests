@@ -1,7 +1,5 @@
 import ./fixtures { Tick, calm, entries, hold, record, with_drops, with_spikes }
-import ./results { unaided_floor }
-
-fn readings_of(made: Recording) -> List<Reading> { take_readings(made, unaided_floor(made)) }
+import ./results { readings_of }
 
 fn past_router_at(seconds: Int, ticks: [Tick]) -> Micros? {
   readings_of(record(ticks))[seconds].past_router()

@@ -196,6 +196,10 @@ pub fn Recording.span(self) -> Span {
 
 pub trait Timed { time(self) -> Time }
 
+pub Time is Timed {
+  fn time(self) -> Time { self }
+}
+
 pub Probe is Timed {
   fn time(self) -> Time { @at }
 }

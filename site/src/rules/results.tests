@@ -2,9 +2,10 @@
 import ./causes { Cause, Criteria }
 import ./episodes { Findings }
 import ./floor { Plateau, find_floor }
+import ./reading { Reading, take_readings }
 import ./recording { Recording, second }
 import ./survey { Survey, usual_threshold }
-import ./traffic { no_limits }
+import ./traffic { Traffic, no_limits }
 
 pub fn usual_criteria(survey: Survey) -> Criteria { survey.criteria(usual_threshold) }
 
@@ -19,7 +20,13 @@ pub fn labels_by_episode(survey: Survey) -> List<List<Cause>> {
 pub fn all_labels(survey: Survey) -> List<Cause> { labels_by_episode(survey).flat_map(it => it) }
 
 // The floor as it's found with no help from transfers or typed limits.
-pub fn unaided_floor(recording: Recording) -> List<Plateau> { find_floor(recording, [], no_limits) }
+pub fn unaided_floor(recording: Recording) -> List<Plateau> {
+  find_floor(recording, Traffic(recording), [], no_limits)
+}
+
+pub fn readings_of(recording: Recording) -> List<Reading> {
+  take_readings(recording, Traffic(recording), unaided_floor(recording))
+}
 
 // Each plateau's first second, and its floors beyond and at the router in milliseconds.
 pub fn plateaus(survey: Survey) -> List<(Int, Int, Int?)> {

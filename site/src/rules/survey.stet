@@ -12,7 +12,7 @@ import ./reading { Reading, are_fair, take_readings }
 import ./recording {
   Direction, PerDirection, Probe, Recording, Span, Time, is_in_order, usual_pace,
 }
-import ./traffic { Limits, no_limits }
+import ./traffic { Limits, Traffic, no_limits }
 import ./transfers { Cover, Transfer, find_transfers, highest_trickle }
 import ./trips { Trip, are_trips_of, is_trip_of, trips_beyond, trips_to_router }
 
@@ -24,6 +24,7 @@ pub type Survey {
   pub readonly recording: Recording,
   pub readonly typed: Limits,
   pub readonly span: Span,
+  traffic: Traffic,
   pub readonly transfers: List<Transfer>,
   pub readonly floor: List<Plateau>,
   pub readonly readings: List<Reading>,
@@ -49,23 +50,46 @@ pub type Survey {
 
 pub fn Survey.new(take recording: Recording, typed: Limits = no_limits) -> Survey {
   span = recording.span()
+  traffic = Traffic(recording)
   transfers = Direction.all.flat_map(direction => find_transfers(recording, direction))
-  floor = find_floor(recording, transfers, typed)
-  readings = take_readings(recording, floor)
-  curves = find_curves(recording, readings)
-  (far_trips, near_trips) = (trips_beyond(recording.beyond, readings), trips_to_router(recording))
-  Survey { recording, typed, span, transfers, floor, readings, curves, far_trips, near_trips }
+  near_trips = trips_to_router(recording.router, traffic)
+  floor = find_floor(recording, traffic, transfers, typed)
+  (readings, curves, far_trips) = measure_from(floor, recording, traffic)
+  Survey {
+    recording,
+    typed,
+    span,
+    traffic,
+    transfers,
+    floor,
+    readings,
+    curves,
+    far_trips,
+    near_trips,
+  }
 }
 
-// A limit seldom moves the floor, and the rest is slow to work out again.
+// A limit seldom moves the floor, and what's measured from that is slow to work out again.
 pub fn Survey.set_limits(edit self, typed: Limits) {
-  floor = find_floor(@recording, @transfers, typed)
+  floor = find_floor(@recording, @traffic, @transfers, typed)
   @typed = typed
   if floor == @floor { return }
-  readings = take_readings(@recording, floor)
-  @curves = find_curves(@recording, readings)
-  @far_trips = trips_beyond(@recording.beyond, readings)
-  (@floor, @readings) = (floor, readings)
+  (@readings, @curves, @far_trips) = measure_from(floor, @recording, @traffic)
+  @floor = floor
+}
+
+// All the parts of a survey that depend on its floor.
+fn measure_from(
+  floor: [Plateau],
+  recording: Recording,
+  traffic: Traffic,
+) -> (List<Reading>, PerDirection<Curve>, List<Trip>) {
+  proved require floor.is_empty() or covers(floor, recording.beyond)
+
+  readings = take_readings(recording, traffic, floor)
+  curves = find_curves(recording, readings)
+  far_trips = trips_beyond(recording.beyond, readings)
+  (readings, curves, far_trips)
 }
 
 // The transfers that filled a direction's queue.
@@ -151,7 +175,7 @@ pub fn Survey.findings(self, criteria: Criteria) -> Findings {
     episode.is_judged_from(@recording, @floor, @readings, criteria)
   }
 
-  find_episodes(@recording, @floor, @readings, criteria)
+  find_episodes(@recording, @traffic, @floor, @readings, criteria)
 }
 
 // Whether any of the delay that an episode puts farther out came or went with a transfer. This asks

@@ -1,6 +1,6 @@
 // Which traffic a moment met.
 import ./recording {
-  Direction, Kbps, PerDirection, Rate, Time, around, beat_near, count_before, longest_skip_beats,
+  Direction, Kbps, PerDirection, Rate, Recording, Time, Timed, beat_near, count_before, longest_skip_beats,
   minute, nearest, second,
 }
 
@@ -17,48 +17,61 @@ pub const no_limits = Limits { upload: none, download: none }
 pub fn is_near_limit(load: Kbps, limit: Int) -> Bool { load * 10 >= limit * 9 }
 
 // What was recorded on either side of a gap says nothing about the traffic in it.
-fn is_recorded(rates: [Rate], at: Time) -> Bool {
-  next = count_before(rates, at)
-  match (rates.get(next - 1), rates.get(next)) {
-    (_, some(after)) if after.at == at => true
-    (some(before), some(after)) => after.at - before.at <= longest_skip_beats * beat_near(rates, at)
-    (some(end), none) | (none, some(end)) => (end.at - at).abs() <= beat_near(rates, at)
+fn is_recorded<T: Timed>(entries: [T], at: Time) -> Bool {
+  next = count_before(entries, at)
+  match (entries.get(next - 1)?.time(), entries.get(next)?.time()) {
+    (_, some(after)) if after == at => true
+    (some(before), some(after)) => after - before <= longest_skip_beats * beat_near(entries, at)
+    (some(end), none) | (none, some(end)) => (end - at).abs() <= beat_near(entries, at)
     (none, none) => false
   }
 }
 
-// The highest speed of each second, so that its neighbors are never just a moment away.
-pub type Peaks { rates: List<Rate> }
+// The highest speed of each second, so that its neighbors are never just a moment away. A month's
+// are millions, and two lists of numbers take far less memory than a list of records.
+type Peaks { times: List<Time> = [], speeds: List<Kbps> = [] }
 
-pub fn Peaks.new(rates: [Rate]) -> Peaks {
-  var peaks = List<Rate>()
+fn Peaks.new(rates: [Rate]) -> Peaks {
+  var peaks = Peaks {}
   for rate in rates {
-    if edit peaks.last() is some(last) and last.at.floor_div(second) == rate.at.floor_div(second) {
-      last.speed = max(last.speed, rate.speed)
+    if peaks.times.last()?.floor_div(second) == rate.at.floor_div(second) {
+      edit highest = peaks.speeds[peaks.speeds.size - 1]
+      highest = max(highest, rate.speed)
     } else {
-      peaks.push(rate)
+      peaks.times.push(rate.at)
+      peaks.speeds.push(rate.speed)
     }
   }
 
-  Peaks { rates: peaks }
+  peaks
 }
 
-pub fn Peaks.heaviest(self, at: Time) -> Kbps? {
-  if not is_recorded(@rates, at) { return none }
+// Both directions' traffic. It's slow to gather, so a survey does that once and lends it out.
+pub type Traffic { peaks: PerDirection<Peaks> }
+
+pub fn Traffic.new(recording: Recording) -> Traffic {
+  Traffic { peaks: PerDirection.of(direction => Peaks(recording.rates(direction))) }
+}
+
+// The heaviest traffic around a time, or none if it wasn't recorded.
+pub fn Traffic.load(self, at: Time, direction: Direction) -> Kbps? {
+  peaks = @peaks.get(direction)
+  if not is_recorded(peaks.times, at) { return none }
+  middle = count_before(peaks.times, at)
   var top: Kbps? = none
-  for rate in around(@rates, at, rate_neighbors) {
-    if (rate.at - at).abs() <= rate_reach { top = max(top else 0, rate.speed) }
+  for i in max(0, middle - rate_neighbors)..min(peaks.times.size, middle + rate_neighbors + 1) {
+    if (peaks.times[i] - at).abs() <= rate_reach { top = max(top else 0, peaks.speeds[i]) }
   }
 
   top
 }
 
-pub type Side = before | after
+pub type Flank = before | after
 
-// How low the traffic got in the seven seconds, or entries, to one side of a time.
-pub fn Peaks.lightest_beside(self, at: Time, side: Side) -> Kbps? {
-  beat = beat_near(@rates, at) * if side == :before { -1 } else { 1 }
-  List.filled_by(8, i => @heaviest(at + i * beat)).filter_map(load => load).min()
+// How low the traffic got in the seven seconds, or entries, on one flank of a time.
+pub fn Traffic.lightest_beside(self, at: Time, direction: Direction, flank: Flank) -> Kbps? {
+  beat = beat_near(@peaks.get(direction).times, at) * if flank == :before { -1 } else { 1 }
+  List.filled_by(8, i => @load(at + i * beat, direction)).filter_map(load => load).min()
 }
 
 // The speed that was recorded nearest to a time, if any was near enough.

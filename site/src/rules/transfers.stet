@@ -52,6 +52,10 @@ pub fn is_acknowledgment(speed: Kbps, opposite_speed: Kbps) -> Bool {
   speed * acknowledgment_ratio < opposite_speed
 }
 
+// The most that a direction can carry and still be its old traffic, given the speeds that it had.
+// Any more is new traffic, as when a speed test changes direction.
+pub fn most_old_traffic(speeds: [Int]) -> Int { 2 * (median(speeds) else 0) + trickle }
+
 pub fn highest_trickle(rates: [Rate]) -> Int {
   max(trickle, (steady_peak(speeds(rates)) else 0) / 100)
 }

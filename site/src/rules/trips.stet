@@ -1,7 +1,7 @@
 // Each probe together with the traffic that it met, which is what the report sorts and counts.
 import ./reading { Reading }
-import ./recording { Kbps, Micros, Probe, Recording, Time, Timed }
-import ./traffic { Peaks }
+import ./recording { Kbps, Micros, Probe, Time, Timed }
+import ./traffic { Traffic }
 
 // `round_trip` is none if it was lost, and a speed is none if it wasn't recorded. `rise` is how far
 // an answer from beyond the router was above its floor.
@@ -42,14 +42,13 @@ pub fn trips_beyond(probes: [Probe], readings: [Reading]) -> List<Trip> {
   })
 }
 
-pub fn trips_to_router(recording: Recording) -> List<Trip> {
-  claim are_trips_of(result, recording.router)
+pub fn trips_to_router(probes: [Probe], traffic: Traffic) -> List<Trip> {
+  claim are_trips_of(result, probes)
 
-  (upload, download) = (Peaks(recording.upload), Peaks(recording.download))
-  recording.router.map(probe => Trip {
+  probes.map(probe => Trip {
     at: probe.at,
     round_trip: probe.round_trip.map(time => Micros(time)),
-    upload: upload.heaviest(probe.at),
-    download: download.heaviest(probe.at),
+    upload: traffic.load(probe.at, :upload),
+    download: traffic.load(probe.at, :download),
   })
 }
