@@ -1,6 +1,6 @@
 // Which causes the evidence fits. Each cause is tried by itself, so none can crowd out another.
 import ./fair_spells { is_far_trouble, is_witnessed, may_paint }
-import ./levels { least_step }
+import ./floor { least_step }
 import ./reading { Reading }
 import ./recording { Direction, Kbps, Micros, PerDirection, Span, Time, Timed, ascend, is_in_order }
 import ./traffic { is_near_limit }

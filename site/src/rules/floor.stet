@@ -1,21 +1,23 @@
 // The floor is the delay that's left when nothing is waiting in a queue. It holds for hours, and
 // then steps to a new level when a route changes or the laptop is moved.
-import ./activity { Activity }
-import ./dips { Search }
-import ./levels { Level, join_alike, least_step, level_of, lowest_with, time_unseen }
 import ./quantiles { median, percentile, steady_peak }
-import ./queue_levels { without_queues }
 import ./recording {
-  Micros, Probe, Rate, Recording, Span, Time, answers, during, intervals, minute, nearest, second,
+  Direction, Kbps, Micros, Probe, Rate, Recording, Span, Time, answers, beat_near, between,
+  count_before, during, intervals, longest_skip_beats, minute, nearest, second, usual_pace,
 }
-import ./step_times { step_time }
-import ./traffic { Limits, Traffic }
-import ./transfers { Cover, Transfer }
+import ./traffic { Flank, Limits, Traffic, is_near_limit }
+import ./transfers { Cover, Transfer, trickle }
 
-// A new level has to last this long to count as a new floor.
-pub const least_stay = 5 * minute
+// What every stage works with.
+part floor/levels
+part floor/activity
+part floor/search
 
-const probes_per_block = 20
+// The stages, in the order that they run.
+part floor/lasting_levels
+part floor/queue_levels
+part floor/dips
+part floor/step_times
 
 // A stretch of time with one floor. `router` is none if the router never answered in it.
 pub data Plateau { span: Span, beyond: Micros, router: Micros? }
@@ -41,37 +43,35 @@ pub fn find_floor(
   claim result.is_empty() == every probe in recording.beyond { probe.round_trip is none }
   claim result.is_empty() or (covers(result, recording.beyond) and covers(result, recording.router))
 
-  whole = recording.span()
   lowest = answers(recording.beyond).min() else return []
-  activity = Activity {
-    traffic,
-    typed,
-    lifted: Cover(transfers.filter(it => it.lifts(recording.beyond, least_step))),
-  }
+  search = Search(recording, Activity(traffic, transfers, recording.beyond, typed))
+  search.lay_out(search.find_levels(lowest), recording.span())
+}
 
-  quiet = quiet_answers(recording, activity)
-  blocks = quiet.chunks(probes_per_block).filter_map(chunk => level_of(chunk, recording.router))
-  search = Search {
-    recording,
-    activity,
-    beat: longest_usual_wait(recording.beyond),
-    steady_spread: steady_spread(blocks),
-  }
+// The levels that make up the floor, in order. `lowest` is the recording's fastest answer.
+fn Search.find_levels(self, lowest: Micros) -> List<Level> {
+  claim not result.is_empty()
 
-  routes = without_queues(lasting_levels(blocks, search), recording.beyond, lowest, activity)
+  routes = @without_queues(@lasting_levels(), lowest)
 
   // Dropping a level can leave two alike side by side, so they're joined a second time.
-  var levels = join_alike(search.with_dips(routes))
-  if levels.is_empty() {
-    levels.push(Level {
-      span: whole,
-      low: lowest,
-      spread: 0,
-      router_low: answers(recording.router).min(),
-      heard_low: lowest_with(recording.router, recording.beyond),
-    })
-  }
+  levels = join_alike(@with_dips(routes))
+  if levels.is_empty() { [only_level(@recording, lowest)] } else { levels }
+}
 
+// If no level held, as in a short recording, the floor is the fastest answer.
+fn only_level(recording: Recording, lowest: Micros) -> Level {
+  Level {
+    span: recording.span(),
+    low: lowest,
+    spread: 0,
+    router_low: answers(recording.router).min(),
+    heard_low: lowest_with(recording.router, recording.beyond),
+  }
+}
+
+// Levels have gaps between them. Each is stretched to the steps beside it, so that plateaus don't.
+fn Search.lay_out(self, levels: [Level], whole: Span) -> List<Plateau> {
   var plateaus = List<Plateau>(), from = whole.from
   for i, level in levels {
     invariant if i == 0 {
@@ -87,11 +87,7 @@ pub fn find_floor(
 
     invariant i < levels.size or from == whole.to
 
-    to = if levels.get(i + 1) is some(next) {
-      step_time(level, next, quiet, search)
-    } else {
-      whole.to
-    }
+    to = if levels.get(i + 1) is some(next) { @step_time(level, next) } else { whole.to }
 
     plateaus.push(Plateau {
       span: Span { from, to },
@@ -107,43 +103,4 @@ pub fn find_floor(
 
 pub fn plateau_at(floor: [Plateau], at: Time) -> read Plateau? {
   floor.get(floor.partition_point(plateau => plateau.span.to <= at))
-}
-
-// A long backup keeps a queue full for an hour, which would pass for a floor. So the floor is taken
-// only from probes that met little traffic, no typed limit, and no transfer that lifted the delay.
-fn quiet_answers(recording: Recording, activity: Activity) -> List<Probe> {
-  (up_limit, down_limit) = (quiet_limit(recording.upload), quiet_limit(recording.download))
-  recording.beyond.filter(probe => {
-    probe.round_trip is not none
-      and not is_over(recording.upload, probe.at, up_limit)
-      and not is_over(recording.download, probe.at, down_limit)
-      and not activity.may_be_queued(probe.at)
-  })
-}
-
-fn quiet_limit(rates: [Rate]) -> Int {
-  speeds = rates.map(rate => Int(rate.speed))
-  ((speeds.min() else 0) + (steady_peak(speeds) else 0)) / 2
-}
-
-fn is_over(rates: [Rate], at: Time, limit: Int) -> Bool {
-  nearest(rates, at) is some(rate) and rate.speed > limit
-}
-
-// Congestion and bad Wi-Fi lift the lowest probes too, but they scatter the rest, which a new route
-// doesn't. How much scatter is normal depends on the line.
-fn steady_spread(blocks: [Level]) -> Micros {
-  2 * (median(blocks.map(block => block.spread)) else 0) + 1000
-}
-
-// A logger that sends its probes a few at a time isn't pausing between those.
-fn longest_usual_wait(probes: [Probe]) -> Int {
-  max(second, percentile(intervals(probes).filter(it => it > 0), 95) else second)
-}
-
-fn lasting_levels(blocks: [Level], search: Search) -> List<Level> {
-  search.join_blocks(blocks.filter(block => block.spread <= search.steady_spread)).filter(level => {
-    probes = during(search.recording.beyond, level.span)
-    level.span.length() - time_unseen(probes, search.beat) >= least_stay
-  })
 }

@@ -8,6 +8,9 @@ import ./recording {
 const rate_neighbors = 2
 const rate_reach = minute
 
+// A time's flank lasts for this many beats, which is as far as a transfer's sides reach from it.
+const flank_beats = 7
+
 // The speeds at which the tester says that the queues fill.
 pub type Limits = PerDirection<Int?>
 
@@ -68,10 +71,10 @@ pub fn Traffic.load(self, at: Time, direction: Direction) -> Kbps? {
 
 pub type Flank = before | after
 
-// How low the traffic got in the seven seconds, or entries, on one flank of a time.
+// How low the traffic got just on one flank of a time.
 pub fn Traffic.lightest_beside(self, at: Time, direction: Direction, flank: Flank) -> Kbps? {
   beat = beat_near(@peaks.get(direction).times, at) * if flank == :before { -1 } else { 1 }
-  List.filled_by(8, i => @load(at + i * beat, direction)).filter_map(load => load).min()
+  List.filled_by(flank_beats + 1, i => @load(at + i * beat, direction)).filter_map(load => load).min()
 }
 
 // The speed that was recorded nearest to a time, if any was near enough.

@@ -1,30 +1,27 @@
 // When the floor moved from one level to the next.
-import ./activity { Activity }
-import ./dips { Search }
-import ./levels { Level, is_faster, is_off, plain_step }
-import ./recording { Micros, Probe, Time, between, count_before, during }
+part of floor
 
 // A queue is over once the probes that are on the floor have a lead of this many.
 const settling_probes = 20
 
 // A queue that's next to a step hides when the floor moved. It's left on the lower floor, or its
 // own delay would raise the one that it's measured from.
-pub fn step_time(before: Level, after: Level, quiet: [Probe], search: Search) -> Time {
-  probes = between(search.recording.beyond, middle_of(before, quiet), middle_of(after, quiet))
-  edge = edge_between(probes, before, after, search)
+fn Search.step_time(self, before: Level, after: Level) -> Time {
+  probes = between(@recording.beyond, @middle_of(before), @middle_of(after))
+  edge = @edge_between(probes, before, after)
   if after.low < before.low {
-    behind = between(probes, middle_of(before, quiet) + 1, edge).reversed()
-    return far_end_of_queue(behind, before, search.activity) else edge
+    behind = between(probes, @middle_of(before) + 1, edge).reversed()
+    return far_end_of_queue(behind, before, @activity) else edge
   }
 
   ahead = probes[count_before(probes, edge)..]
-  last = far_end_of_queue(ahead, after, search.activity) else return edge
+  last = far_end_of_queue(ahead, after, @activity) else return edge
   ahead.first_where(probe => probe.at > last)?.at else edge
 }
 
 // It goes by the probes, since a level's last block can reach across hours of traffic.
-fn middle_of(level: Level, quiet: [Probe]) -> Time {
-  own = during(quiet, level.span)
+fn Search.middle_of(self, level: Level) -> Time {
+  own = during(@quiet, level.span)
   own.get(own.size / 2)?.at else level.span.middle()
 }
 
@@ -48,7 +45,7 @@ fn far_end_of_queue(probes: [Probe], floor: Level, activity: Activity) -> Time? 
 
 // Each probe is left on the floor that it's nearer to, unless that would put the higher one over a
 // dip that didn't become a level.
-fn edge_between(probes: [Probe], before: Level, after: Level, search: Search) -> Time {
+fn Search.edge_between(self, probes: [Probe], before: Level, after: Level) -> Time {
   (halfway, higher) = ((before.low + after.low) / 2, max(before.low, after.low))
   edge = edge_of_fast(probes, before, after, halfway)
   covered = if after.low < before.low {
@@ -57,7 +54,7 @@ fn edge_between(probes: [Probe], before: Level, after: Level, search: Search) ->
     between(probes, edge, after.span.from)
   }
 
-  if search.dips_under(higher, covered).is_empty() { return edge }
+  if @dips_under(higher, covered).is_empty() { return edge }
   edge_of_fast(probes, before, after, max(halfway, higher - plain_step + 1))
 }
 

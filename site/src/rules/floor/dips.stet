@@ -1,44 +1,22 @@
 // A dip is a brief level that's well below the floor beside it. Any probe can be slow by chance,
 // but none can beat its floor, so a dip needn't last as long as other levels. It's found probe by
 // probe, since a minute can be less than a block.
-import ./activity { Activity }
-import ./levels { Level, is_faster, join_alike, least_step, level_of, plain_step, time_unseen }
-import ./quantiles { median }
-import ./recording {
-  Micros, Probe, Recording, Time, answers, between, during, minute, second, usual_pace,
-}
+part of floor
 
-const least_time = minute
-const least_probes = 10
+const least_dip_time = minute
+const least_dip_probes = 10
 
 // Traffic counts for two probes beyond its ends, so it can reach that many at each end of a dip.
-const least_clear_probes = least_probes - 4
+const least_clear_probes = least_dip_probes - 4
 
 // Fewer slow probes in a row than this are spikes, and don't end a dip.
 const ending_probes = 5
 
-// `beat` is the log's, as for a pause, and `steady_spread` is the most that a steady level has.
-pub data Search {
-  recording: read Recording,
-  activity: read Activity,
-  beat: Int,
-  steady_spread: Micros,
-}
-
-// Joins the blocks that are alike, though never across a dip.
-pub fn Search.join_blocks(self, blocks: [Level]) -> List<Level> {
-  dips = join_alike(blocks).flat_map(it => @dips_under(it.low, during(@recording.beyond, it.span)))
-  var joined = List<Level>(), rest = blocks
-  for dip in dips {
-    joined.append(join_alike(rest[..rest.partition_point(it => it.span.to <= dip.span.from)]))
-    rest = rest[rest.partition_point(it => it.span.from < dip.span.to)..]
-  }
-
-  joined + join_alike(rest)
-}
+// This many median deviations from a level's middle take in nearly all of ordinary jitter.
+const jitter_deviations = 4
 
 // Adds the dips between and around some levels. Each is then the floor beside any other.
-pub fn Search.with_dips(self, levels: [Level]) -> List<Level> {
+fn Search.with_dips(self, levels: [Level]) -> List<Level> {
   var done = List<Level>(), to_do = levels.reversed()
   loop {
     if @dip_between(done.last(), to_do.last()) is some(dip) {
@@ -90,7 +68,7 @@ fn Search.dip_on_the_way(self, before: Level, after: Level) -> Level? {
 
 // The levels among these probes that were held 15 ms or more below a floor, in order. Of one that
 // has a deeper one inside it, only the deeper is given.
-pub fn Search.dips_under(self, floor: Micros, probes: [Probe]) -> List<Level> {
+fn Search.dips_under(self, floor: Micros, probes: [Probe]) -> List<Level> {
   ceiling = floor - plain_step + min(plain_step, @steady_spread)
   var dips = List<Level>()
   for (first, last) in @runs_under(ceiling, probes) {
@@ -125,10 +103,10 @@ fn Search.runs_under(self, ceiling: Micros, probes: [Probe]) -> List<(Int, Int)>
 
 // Each probe stands for the time until the next, and a log's times can wobble.
 fn Search.is_held(self, run: [Probe]) -> Bool {
-  if run.size < least_probes { return false }
+  if run.size < least_dip_probes { return false }
   pace = usual_pace(run)
   length = run[run.size - 1].at - run[0].at + pace
-  length - time_unseen(run, @beat, seen_of_pause: pace) > least_time - second / 2
+  length - @time_unseen(run, seen_of_pause: pace) > least_dip_time - second / 2
 }
 
 // The level that most of a run's answers kept to, going by the idle ones if there are enough.
@@ -140,10 +118,13 @@ fn Search.level_among(self, run: [Probe]) -> Level? {
     run.filter(it => not @activity.may_be_queued(it.at))
   }
 
-  if run.size < least_probes or clear.size < least_clear_probes { return none }
+  if run.size < least_dip_probes or clear.size < least_clear_probes { return none }
   times = answers(clear)
   middle = try median(times)
-  reach = min(plain_step, 4 * (try median(times.map(it => (it - middle).abs()))) + 1000)
+  deviation = try median(times.map(it => (it - middle).abs()))
+
+  // A level is its lowest answer, so one that strays beyond the jitter mustn't be counted in.
+  reach = min(plain_step, jitter_deviations * deviation + least_scatter)
   level_of(
     clear.filter(it => it.round_trip is some(time) and (time - middle).abs() < reach),
     @recording.router,
