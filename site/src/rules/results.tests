@@ -1,6 +1,6 @@
 // How the tests read what was found in a recording.
 import ./causes { Cause, Criteria }
-import ./episodes { Findings }
+import ./findings { Findings }
 import ./floor { Plateau, find_floor }
 import ./reading { Reading, take_readings }
 import ./recording { Recording, second }

@@ -1,10 +1,12 @@
 // All that can be worked out from a recording and its typed limits, before the threshold comes
 // into it.
 import ./causes { Capacity, Criteria, Threshold }
-import ./episodes { Episode, Findings, find_episodes }
+import ./episodes { Episode }
+import ./fair_episodes { is_judged_from }
 import ./fair_reading { is_above, is_fair, is_reading_of, same_time_is_a_neighbor }
 import ./fair_spells { is_painted, may_paint, paint_fairly }
 import ./fills { fills_queue }
+import ./findings { Findings }
 import ./floor { Plateau, covers, find_floor }
 import ./knee { Curve, find_curves }
 import ./loads { load_of }
@@ -172,10 +174,10 @@ fn Survey.fastest_transfer(self, direction: Direction) -> Int? {
 pub fn Survey.findings(self, criteria: Criteria) -> Findings {
   claim paint_fairly(result.spells, @readings, criteria)
   claim every episode in result.episodes {
-    episode.is_judged_from(@recording, @floor, @readings, criteria)
+    is_judged_from(episode, @recording, @floor, @readings, criteria)
   }
 
-  find_episodes(@recording, @traffic, @floor, @readings, criteria)
+  Findings(@recording, @traffic, @floor, @readings, criteria)
 }
 
 // Whether any of the delay that an episode puts farther out came or went with a transfer. This asks

@@ -1,6 +1,6 @@
 import random
 import ./fixtures { Tick, calm, entries, hold, limit_on, paused, record, sped_up }
-import ./recording { Entries, RoundTrip }
+import ./recording { Entries, Probe, RoundTrip, Span, Time, answers, minute, second }
 import ./results { all_labels, labels_by_episode, usual_findings }
 import ./survey { Survey }
 
