@@ -50,12 +50,13 @@ fn top_speed(rise: Rise, direction: Direction) -> Text {
 }
 
 fn reason_for_shift(shift: Shift, cause: Cause) -> Text {
-  at_router = shift.at_router else panic("a step has no cause unless the router was heard")
+  (some(at_router), some(past)) = (shift.at_router, shift.past_router())
+    else panic("a step has no cause unless the router was heard")
   if cause == :wireless {
     return "The delay to the router moved with it, by {words.delay(at_router)}, as when a laptop changes rooms."
   }
 
-  "{words.delay(shift.size() - at_router)} of the step appeared past the router, and it lasted, as when the provider takes a new path."
+  "{words.delay(past)} of the step appeared past the router, and it lasted, as when the provider takes a new path."
 }
 
 // Why no cause could be named.

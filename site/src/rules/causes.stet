@@ -145,6 +145,9 @@ pub data Shift {
 
 pub fn Shift.size(self) -> Micros { (@after - @before).abs() }
 
+// How much of its size the router's own step leaves over, or none if the router wasn't heard.
+pub fn Shift.past_router(self) -> Micros? { @size() - (try @at_router) }
+
 pub type Evidence = rise(Rise) | shift(Shift)
 
 pub fn fits(cause: Cause, evidence: Evidence, criteria: Criteria) -> Bool {
@@ -208,8 +211,8 @@ fn fits_shift(cause: Cause, shift: Shift) -> Bool {
 // Both floors are estimates. So the larger the router's step is, the more has to be left over
 // before the route is blamed as well. And the Wi-Fi's scatter can lift a floor by bad luck alone.
 pub fn Shift.is_past_router(self) -> Bool {
-  near = @at_router else return false
-  @size() - near >= max(max(least_step, near) / 2, 2 * @scatter)
+  (some(near), some(past)) = (@at_router, @past_router()) else return false
+  past >= max(max(least_step, near) / 2, 2 * @scatter)
 }
 
 // Whether all of the trouble could have been between the laptop and the router, as far as the

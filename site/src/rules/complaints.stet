@@ -3,8 +3,9 @@
 import ./causes { Cause, Criteria, Rise, Shift }
 import ./episodes { Episode }
 import ./fair_spells { is_far_trouble, is_idle, paint_fairly, time_painted }
+import ./losses { has_answer_between_witnesses }
 import ./reading { Reading }
-import ./recording { Micros, Span, Time, during, is_in_order }
+import ./recording { Micros, Time, during, is_in_order }
 import ./spells { Spell, spells_of }
 
 part proofs/complaints
@@ -64,7 +65,7 @@ fn complaint_about(episode: Episode, position: Int, pace: Int) -> Complaint {
 
   (at, trouble) = match episode.evidence {
     :rise(rise) => part_farther_out(rise, episode.criteria, spells_of(episode, pace))
-    :shift(shift) => (episode.start(), Trouble.step(step_past_router(shift)))
+    :shift(shift) => (episode.start(), Trouble.step(providers_step(shift)))
   }
 
   Complaint { position, at, trouble, own_causes: episode.causes.filter(it => not is_providers(it)) }
@@ -79,7 +80,10 @@ fn part_farther_out(rise: Rise, criteria: Criteria, spells: [Spell]) -> (Time, T
   painted = spells.filter(it => it.cause == :farther_out)
   harm = match most_past_router(witnesses) {
     some(height) => Harm.added(height)
-    none if painted.any(it => has_answer_in(it.span, rise.readings, criteria)) => :dropped
+    none
+      if painted.any(
+        it => has_answer_between_witnesses(during(rise.readings, it.span), criteria)
+      ) => :dropped
     none => :unanswered
   }
 
@@ -97,29 +101,6 @@ fn witnesses_among(readings: [Reading], criteria: Criteria) -> List<Reading> {
   readings.filter(it => criteria.points_farther_out(it))
 }
 
-// A spell lasts a little beyond its last witness, and can begin within a second of answers. So only
-// an answer between two witnesses came back during it.
-fn has_answer_in(spell: Span, readings: [Reading], criteria: Criteria) -> Bool {
-  proved require is_in_order(readings)
-  claim result == is_answered_between_witnesses(readings.filter(it => spell.has(it.at)), criteria)
-
-  has_answer_amid(during(readings, spell), criteria)
-}
-
-fn has_answer_amid(readings: [Reading], criteria: Criteria) -> Bool {
-  claim result == is_answered_between_witnesses(readings, criteria)
-
-  first = readings.find_where(it => criteria.points_farther_out(it)) else return false
-  last = readings.find_last_where(it => criteria.points_farther_out(it)) else return false
-  prove is_witness(readings[first], criteria) and is_witness(readings[last], criteria)
-  prove every i, it in readings { first <= i <= last or not is_witness(it, criteria) }
-  for i in first..=last {
-    if readings[i].rise is not none { return true }
-  }
-
-  false
-}
-
 // It's none if nothing came back. An answer that the router can't vouch for has nothing placed.
 fn most_past_router(readings: [Reading]) -> Micros? {
   claim (result is none) == every it in readings { it.rise is none }
@@ -135,9 +116,10 @@ fn most_past_router(readings: [Reading]) -> Micros? {
   readings.filter(it => it.rise is not none).map(it => it.past_router() else 0).max()
 }
 
-fn step_past_router(shift: Shift) -> Micros {
-  at_router = shift.at_router else panic("a step has no cause unless the router was heard")
-  if shift.after > shift.before { shift.size() - at_router } else { at_router - shift.size() }
+// It's negative if the floor fell.
+fn providers_step(shift: Shift) -> Micros {
+  past = shift.past_router() else panic("a step has no cause unless the router was heard")
+  if shift.after > shift.before { past } else { -past }
 }
 
 pub fn Totals.of(complaints: [Complaint]) -> Totals {

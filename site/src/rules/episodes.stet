@@ -1,5 +1,6 @@
 // An episode is a stretch of slow or lost probes, or a step in the floor.
-import ./causes { Cause, Criteria, Evidence, Rise, causes_of, could_be_local, fits, has_far_witnesses, least_witnesses, witness_times }
+import ./causes { Cause, Criteria, Evidence, causes_of, could_be_local, fits, has_far_witnesses, witness_times }
+import ./losses { is_silent }
 import ./recording { Micros, Span, Time, are_stretches_of, ascend, join_times, second }
 
 // Trouble that comes back within this time is part of the same episode.
@@ -46,25 +47,10 @@ pub fn Episode.start(self) -> Time {
 // back.
 pub fn Episode.height(self) -> Micros? {
   match @evidence {
-    :rise(rise) if is_outage(rise, @span, @criteria) => none
+    :rise(rise) if is_silent(rise, @span, @criteria) => none
     :rise(rise) => rise.readings.filter_map(reading => reading.rise).max()
     :shift(shift) => shift.after - shift.before
   }
-}
-
-// An episode lasts a little beyond its last trouble, and can begin within a second of answers. A
-// calm answer at either edge didn't come back during it.
-fn is_outage(rise: Rise, span: Span, criteria: Criteria) -> Bool {
-  first = rise.readings.find_where(it => criteria.is_troubled(it.rise)) else return false
-  last = rise.readings.find_last_where(it => criteria.is_troubled(it.rise)) else return false
-  end = max(
-    rise.readings[last].at,
-    rise.router.last_where(it => criteria.is_troubled(it.rise))?.at else span.from,
-  )
-
-  last - first + 1 >= least_witnesses
-    and rise.readings[first..=last].all(it => it.rise is none)
-    and rise.readings.all(it => it.rise is none or it.at == span.from or it.at >= end)
 }
 
 // When the probes spoke for a cause, without the breaks that other trouble makes in its spells.

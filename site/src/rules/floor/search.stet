@@ -7,9 +7,6 @@ const probes_per_block = 20
 // times that.
 const steady_ratio = 2
 
-// This many lost probes in a row are an outage.
-const outage_probes = 3
-
 type Search {
   recording: read Recording,
   activity: Activity,
@@ -82,13 +79,4 @@ fn Search.time_unseen(self, probes: [Probe], seen_of_pause: Int = 0) -> Int {
   }
 
   unseen
-}
-
-fn is_in_outage(probes: [Probe], i: Int) -> Bool {
-  for from in i + 1 - outage_probes..=i {
-    row = probes.slice(from, from + outage_probes) else continue
-    if row.all(probe => probe.round_trip is none) { return true }
-  }
-
-  false
 }

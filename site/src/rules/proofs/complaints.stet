@@ -72,7 +72,7 @@ spec fn is_providers_harm(
     }
 }
 
-spec fn is_answered_between_witnesses(readings: [Reading], criteria: Criteria) -> Bool {
+pub spec fn is_answered_between_witnesses(readings: [Reading], criteria: Criteria) -> Bool {
   opaque
   any i, it in readings {
     it.rise is not none
