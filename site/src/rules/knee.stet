@@ -10,13 +10,13 @@ import ./transfers { is_acknowledgment, trickle }
 const band_count = 40
 const least_points_in_band = 3
 
-// A trickle has to be kept up for this many probes in a row to fill even a very slow line.
-const least_kept_up = 10
+// A trickle has to meet this many probes in a row to fill even a very slow line.
+const least_trickle_probes = 10
 
 // A band of speeds is climbing if its typical delay is at least this far above the line's jitter.
 const climbing_delay: Micros = 5000
 
-// A speed that was never kept up for longer than this was only a burst.
+// A speed is sustained if it ever held for longer than this, and otherwise was only a burst.
 const longest_burst = 10 * second
 
 // Bursts that stayed fast are overruled by this many times as many slow probes.
@@ -43,34 +43,63 @@ fn Band.is_climbing(self, jitter: Micros) -> Bool {
 // Delay was still flat at `flat_at`, and was climbing from `speed` up.
 pub data Knee { flat_at: Int, speed: Int }
 
-// `full_speed` is the top speed without any bursts that the knee overruled.
+// `jitter` is the line's, so it's the same in both directions.
 pub data Curve {
   points: List<Point>,
   top_speed: Int,
-  full_speed: Int,
   bands: List<Band>,
-  jitter: Micros = 0,
-  knee: Knee? = none,
+  jitter: Micros,
+  knee: Knee?,
 }
 
 pub fn Curve.ends_climbing(self) -> Bool { @bands.last() is some(top) and top.is_climbing(@jitter) }
 
+// Some points sorted into bands, which is as much as can be done before the jitter is known.
+data Cloud { points: List<Point>, top_speed: Int, bands: List<Band> }
+
+// Where a cloud bends, if it does. `full_speed` is its top speed without any overruled bursts.
+data Bend { knee: Knee?, full_speed: Int }
+
 // A first look finds where each direction fills, so that a second can keep one's queue out of the
 // other's curve.
 pub fn find_curves(recording: Recording, readings: [Reading]) -> PerDirection<Curve> {
-  var up = curve_through(points_of(recording, readings, :upload))
-  var down = curve_through(points_of(recording, readings, :download))
-  jitter = jitter_in(up, down)
-  (up_kept, down_kept) = (fastest_kept_up(recording.upload), fastest_kept_up(recording.download))
-  up.judge(jitter, up_kept)
-  down.judge(jitter, down_kept)
-  PerDirection {
-    upload: without_queue_of(down, up, up_kept),
-    download: without_queue_of(up, down, down_kept),
-  }
+  clouds = PerDirection.of(it => Cloud(points_of(recording, readings, it)))
+  jitter = jitter_in(clouds.upload, clouds.download)
+  sustained = PerDirection.of(it => fastest_sustained(recording.rates(it)))
+  bends = PerDirection.of(it => clouds.get(it).bend(jitter, sustained.get(it)))
+  PerDirection.of(direction => {
+    (cloud, bend) = (clouds.get(direction), bends.get(direction))
+    apart = cloud.without_queue_of(bends.get(direction.opposite()), bend.full_speed)
+      else return Curve(cloud, jitter, bend.knee)
+
+    knee = apart.bend(jitter, sustained.get(direction)).knee
+    Curve(apart, jitter, knee)
+  })
 }
 
-fn fastest_kept_up(rates: [Rate]) -> Int {
+fn Curve.new(take cloud: Cloud, jitter: Micros, knee: Knee?) -> Curve {
+  Cloud { points, top_speed, bands } = take cloud
+  Curve { points, top_speed, bands, jitter, knee }
+}
+
+fn Cloud.new(take points: List<Point>) -> Cloud {
+  top_speed = steady_peak(points.map(point => Int(point.speed))) else 0
+  var speeds = List.filled(band_count, List<Int>()), delays = List.filled(band_count, List<Int>())
+  for point in points {
+    band = min(point.speed * band_count / (top_speed + 1), band_count - 1)
+    speeds[band].push(point.speed)
+    delays[band].push(point.delay)
+  }
+
+  var bands = List<Band>()
+  for i in 0..band_count {
+    if band_of(speeds[i], delays[i]) is some(band) { bands.push(band) }
+  }
+
+  Cloud { points, top_speed, bands }
+}
+
+fn fastest_sustained(rates: [Rate]) -> Int {
   var fastest = 0, from = 0
   while rates.get(from) is some(first) {
     row = rates.slice(from, count_before(rates, first.at + longest_burst) + 1) else break
@@ -86,16 +115,16 @@ fn fastest_kept_up(rates: [Rate]) -> Int {
 }
 
 // The floor is the luckiest probe, so even an idle line's typical probe is above it, by this much.
-fn jitter_in(up: Curve, down: Curve) -> Micros {
+fn jitter_in(up: Cloud, down: Cloud) -> Micros {
   idle = idle_delays(up) + idle_delays(down)
   if idle.size >= least_idle_points and median(idle) is some(jitter) { return jitter }
   [up.bands.first(), down.bands.first()].filter_map(slowest => slowest?.delay).min() else 0
 }
 
 // A very slow line can be filled by a trickle.
-fn idle_delays(curve: Curve) -> List<Micros> {
-  highest = min(trickle, curve.top_speed / 2)
-  curve.points.filter(point => point.speed <= highest).map(point => point.delay)
+fn idle_delays(cloud: Cloud) -> List<Micros> {
+  highest = min(trickle, cloud.top_speed / 2)
+  cloud.points.filter(point => point.speed <= highest).map(point => point.delay)
 }
 
 fn points_of(recording: Recording, readings: [Reading], direction: Direction) -> List<Point> {
@@ -107,65 +136,49 @@ fn points_of(recording: Recording, readings: [Reading], direction: Direction) ->
   })
 }
 
-fn without_queue_of(opposite: Curve, curve: Curve, kept_up: Int) -> Curve {
-  knee = opposite.knee else return curve
-  var apart = curve_through(curve.points.filter(point => {
+// It's none if the opposite direction has no queue to leave out.
+fn Cloud.without_queue_of(self, opposite: Bend, full_speed: Int) -> Cloud? {
+  knee = try opposite.knee
+  Cloud(@points.filter(point => {
     // A point stays if this direction was about as near to its own top speed as the other was.
     point.opposite_speed < knee.speed
-      or share(point.speed, curve.full_speed)
-        >= 0.8 * share(point.opposite_speed, opposite.full_speed)
+      or share(point.speed, full_speed) >= 0.8 * share(point.opposite_speed, opposite.full_speed)
   }))
-
-  apart.judge(curve.jitter, kept_up)
-  apart
 }
 
 fn share(speed: Int, top_speed: Int) -> F64 { F64(speed) / F64(max(top_speed, 1)) }
 
-fn curve_through(take points: List<Point>) -> Curve {
-  top_speed = steady_peak(points.map(point => Int(point.speed))) else 0
-  var speeds = List.filled(band_count, List<Int>()), delays = List.filled(band_count, List<Int>())
-  for point in points {
-    band = min(point.speed * band_count / (top_speed + 1), band_count - 1)
-    speeds[band].push(point.speed)
-    delays[band].push(point.delay)
+// Bursts can outvote a knee, or stretch the bands until it's lost in one. Where they may have, a
+// knee among the sustained speeds comes first.
+fn Cloud.bend(self, jitter: Micros, sustained: Int) -> Bend {
+  knee = @knee_among(@bands, jitter)
+  is_clear_of_bursts = @top_speed <= sustained
+    or (knee is some(it) and it.speed <= sustained and @top_speed < 2 * sustained)
+  if not is_clear_of_bursts and @knee_under_bursts(jitter, sustained) is some(slower) {
+    return Bend { knee: slower, full_speed: sustained }
   }
 
-  var bands = List<Band>()
-  for i in 0..band_count {
-    if band_of(speeds[i], delays[i]) is some(band) { bands.push(band) }
-  }
-
-  Curve { points, top_speed, full_speed: top_speed, bands }
+  Bend { knee, full_speed: @top_speed }
 }
 
-// Bursts can outvote a knee, or stretch the bands until it's lost in one. Then it's looked for
-// again among the speeds up to `kept_up`.
-fn Curve.judge(edit self, jitter: Micros, kept_up: Int) {
-  @jitter = jitter
-  @knee = @knee_among(@bands)
-  if @top_speed <= kept_up { return }
-  if @knee is some(knee) and knee.speed <= kept_up and @top_speed < 2 * kept_up { return }
-
-  slower = @knee_among(curve_through(@points.filter(it => it.speed <= kept_up)).bands) else return
-  slow = @points.count(it => it.speed >= slower.speed and it.delay >= jitter + climbing_delay)
-  fast = @points.count(it => it.speed > kept_up and it.delay < jitter + climbing_delay)
-  if slow >= burst_odds * fast {
-    @knee = slower
-    @full_speed = kept_up
-  }
+// The knee among the sustained speeds, if enough slow probes back it to overrule the bursts.
+fn Cloud.knee_under_bursts(self, jitter: Micros, sustained: Int) -> Knee? {
+  knee = try @knee_among(Cloud(@points.filter(it => it.speed <= sustained)).bands, jitter)
+  slow = @points.count(it => it.speed >= knee.speed and it.delay >= jitter + climbing_delay)
+  fast = @points.count(it => it.speed > sustained and it.delay < jitter + climbing_delay)
+  if slow >= burst_odds * fast { knee } else { none }
 }
 
-fn Curve.knee_among(self, bands: [Band]) -> Knee? {
-  knee = try find_knee(bands, @jitter)
+fn Cloud.knee_among(self, bands: [Band], jitter: Micros) -> Knee? {
+  knee = try find_knee(bands, jitter)
   if is_chatter(knee.speed, @points) { none } else { knee }
 }
 
 // An idle line's highest spurts are so few that most can fall in the provider's trouble by chance.
 fn is_chatter(speed: Int, points: [Point]) -> Bool {
   if speed > trickle { return false }
-  for end in least_kept_up..=points.size {
-    if points[end - least_kept_up..end].all(it => it.speed >= speed) { return false }
+  for end in least_trickle_probes..=points.size {
+    if points[end - least_trickle_probes..end].all(it => it.speed >= speed) { return false }
   }
 
   true

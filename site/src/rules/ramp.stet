@@ -52,12 +52,12 @@ pub fn find_ramp(
   var best: Ramp? = none, best_gain = criteria.threshold - 1
   stretches = busy_stretches(readings, recording.rates(direction), direction, criteria)
   for turn in stretches.flat_map(stretch => own_turns(stretch, recording, direction)) {
-    transfer = without_spiked_ends(turn)
-    delays = without_spikes(transfer.map(sounding => sounding.delay))
+    soundings = without_spiked_ends(turn)
+    delays = without_spikes(soundings.map(sounding => sounding.delay))
     (low, peak) = tallest_climb(delays)
     if delays[peak] - delays[low] > best_gain {
       best_gain = delays[peak] - delays[low]
-      best = measure(transfer[low..], delays[low..], peak - low, direction, pace)
+      best = measure(soundings[low..], delays[low..], peak - low, direction, pace)
     }
   }
 
@@ -111,7 +111,8 @@ fn flow_at(sounding: Sounding, recording: Recording, direction: Direction) -> Fl
 
 // A direction counts as busy a little beyond its traffic, or by its acknowledgments alone. So a
 // stretch is cut wherever the other took over, as in a speed test. Traffic that was there all along
-// takes nothing over. Each turn keeps the sounding before it, since a climb needs a foot.
+// takes nothing over. Each turn begins with the sounding before it, since a climb needs a foot, and
+// counts only if this direction was sending after that.
 fn own_turns(
   stretch: [Sounding],
   recording: Recording,
@@ -122,20 +123,17 @@ fn own_turns(
   usual = median(sending.map(it => Int(it.own))) else return []
   old_traffic = most_old_traffic(sending.map(it => Int(it.opposite)))
 
-  var turns = List<List<Sounding>>(), from = 0
-  for i in 0..=stretch.size {
-    if flows.get(i) is some(flow) {
-      has_stopped = not flow.is_sending or 2 * flow.own < usual
-      is_taken_over = is_acknowledgment(stretch[i].speed, flow.opposite)
-        or (has_stopped and flow.opposite > old_traffic)
-      if not is_taken_over { continue }
-    }
+  takeovers = List.filled_by(stretch.size - 1, i => i + 1).filter(i => {
+    has_stopped = not flows[i].is_sending or 2 * flows[i].own < usual
+    is_acknowledgment(stretch[i].speed, flows[i].opposite)
+      or (has_stopped and flows[i].opposite > old_traffic)
+  })
 
-    if flows[min(from + 1, i)..i].any(it => it.is_sending) { turns.push(stretch[from..i]) }
-    from = i
-  }
-
-  turns
+  cuts = [0] + takeovers + [stretch.size]
+  List
+    .filled_by(cuts.size - 1, i => (cuts[i], cuts[i + 1]))
+    .filter(((from, to)) => flows[from + 1..to].any(it => it.is_sending))
+    .map(((from, to)) => stretch[from..to].list())
 }
 
 // If lost router probes hid the start of a transfer, the reading before them stands in for it.
