@@ -49,7 +49,7 @@ view Page() {
         <Inspector/>
         <div class="knees">
           for direction in Direction.all {
-            <KneePlot direction={direction} curve={session.study.curves.get(direction)}/>
+            <KneePlot direction={direction} curve={session.survey.curves.get(direction)}/>
           }
         </div>
         <Gauge/>

@@ -22,8 +22,8 @@ fn ramps_during(span: Span) -> List<Ramp> {
 
 fn ramp_during(span: Span, direction: Direction) -> Ramp? {
   find_ramp(
-    during(session.study.readings, span),
-    session.study.recording,
+    during(session.survey.readings, span),
+    session.survey.recording,
     direction,
     session.criteria,
   )
@@ -54,14 +54,14 @@ pub fn best_example(direction: Direction) -> Example? {
 // A ramp's foot is under the threshold, so it comes a little before its episode.
 pub fn ramp_of(episode: Episode, direction: Direction) -> Ramp? {
   if not episode.causes.has(queue_cause(direction)) { return none }
-  from = episode.span.from - 10 * usual_pace(session.study.readings)
+  from = episode.span.from - 10 * usual_pace(session.survey.readings)
   found = try ramp_during(Span { ..episode.span, from }, direction)
   if surroundings(found.climb).length() <= widest / 2 { found } else { none }
 }
 
 // Enough has to follow a climb to show whether it leveled off.
 fn surroundings(climb: Span) -> Span {
-  pace = usual_pace(session.study.readings)
+  pace = usual_pace(session.survey.readings)
   Span { from: climb.from - 2 * pace, to: climb.to + climb.length() / 2 + 4 * pace }
 }
 

@@ -9,7 +9,7 @@ pub var baseline: Side? = none
 pub live current = Side {
   role: :current,
   title: session.title,
-  report: report_on(viewport.settled, session.study, session.criteria, session.findings.spells),
+  report: report_on(viewport.settled, session.survey, session.criteria, session.findings.spells),
 }
 
 pub live sides: List<Side> = if @baseline is some(kept) { [kept, @current] } else { [@current] }

@@ -43,5 +43,5 @@ pub fn clear() { @bookmark = none }
 
 pub fn show_all() {
   clear()
-  viewport.show(session.study.span)
+  viewport.show(session.survey.span)
 }

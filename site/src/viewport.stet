@@ -20,14 +20,14 @@ var pointer: F64? = none
 // The speed that's being pointed at in a plot of delay against speed.
 var lit: (Direction, Int)? = none
 
-pub live visible = @zoomed else session.study.span
+pub live visible = @zoomed else session.survey.span
 
 // It's for work that's too slow to do in each frame of a drag.
-pub live settled = @rested else session.study.span
+pub live settled = @rested else session.survey.span
 pub live is_moving = @settled != @visible
 
 pub live can_zoom_in = @visible.length() > zoom.closest
-pub live can_zoom_out = @visible != session.study.span
+pub live can_zoom_out = @visible != session.survey.span
 pub live cursor: Time? = if @pointer is some(share) { zoom.time_at(@visible, share) } else { none }
 
 pub fn reset() {
@@ -64,17 +64,17 @@ pub fn lit_speed(direction: Direction) -> Int? {
 
 pub fn follow(grabbed: F64, dropped: F64, scale: F64) {
   glide_to.stop()
-  @zoomed = zoom.follow(@visible, grabbed, dropped, scale, session.study.span)
+  @zoomed = zoom.follow(@visible, grabbed, dropped, scale, session.survey.span)
 }
 
 pub fn magnify(scale: F64) { follow(0.5, 0.5, scale) }
 
 pub fn center_on(at: Time) {
   glide_to.stop()
-  @zoomed = zoom.fit(at - @visible.length() / 2, @visible.length(), session.study.span)
+  @zoomed = zoom.fit(at - @visible.length() / 2, @visible.length(), session.survey.span)
 }
 
-pub fn show(span: Span) { glide_to(zoom.framed(span, session.study.span)) }
+pub fn show(span: Span) { glide_to(zoom.framed(span, session.survey.span)) }
 
 action glide_to(target: Span) {
   restart if running
@@ -85,7 +85,7 @@ action glide_to(target: Span) {
     loop {
       progress = (await Window.next_frame() - began) / glide_ms
       if progress >= 1.0 { break }
-      @zoomed = zoom.between(start, target, progress * (2.0 - progress), session.study.span)
+      @zoomed = zoom.between(start, target, progress * (2.0 - progress), session.survey.span)
     }
   }
 

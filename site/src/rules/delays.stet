@@ -57,4 +57,5 @@ pub fn Delays.percentile(self, percent: Int) -> Delay? {
   if @answers.get(needed - 1) is some(time) { Delay.took(time) } else { Delay.lost }
 }
 
+// Of two middle values it takes the lower, like lower_median and unlike upper_median.
 pub fn Delays.median(self) -> Delay? { @percentile(50) }

@@ -1,9 +1,9 @@
 // The report on a stretch of time: each kind of load, with the figures of the probes that met it.
-import sorted
 import ./causes { Cause, Criteria }
 import ./delays { Delay, Delays }
 import ./loads { Load, load_of }
-import ./recording { Direction, Kbps, Probe, Span, during, is_in_order }
+import ./quantiles { lower_median }
+import ./recording { Direction, Probe, Span, during, is_in_order }
 import ./spells { Spell }
 import ./survey { Survey }
 import ./trips { Trip, are_trips_of }
@@ -103,8 +103,8 @@ fn figures_of(far: [Trip], near: [Trip], has_floor: Bool, spells: [Spell]) -> Fi
     beyond: Delays.of(far.map(it => it.round_trip)),
     router: Delays.of(near.map(it => it.round_trip)),
     added: if has_floor { median_rise(far) } else { none },
-    upload: median_speed(far.filter_map(it => it.upload)),
-    download: median_speed(far.filter_map(it => it.download)),
+    upload: lower_median(far.filter_map(it => Int(try it.upload))),
+    download: lower_median(far.filter_map(it => Int(try it.download))),
     troubles: outside_causes.filter(cause => is_widespread(cause, spells, far)),
   }
 }
@@ -118,15 +118,6 @@ fn median_rise(trips: [Trip]) -> Delay? {
   }
 
   rises.median()
-}
-
-// Of two middle values it takes the lower, as the report's other medians do.
-fn median_speed(take speeds: List<Kbps>) -> Int? {
-  if speeds.is_empty() { return none }
-  var ranked = speeds
-  middle = (ranked.size - 1) / 2
-  sorted.select_nth(edit ranked, middle, (a, b) => a < b)
-  Int(ranked[middle])
 }
 
 // Whether a cause is painted over a tenth or more of the probes. Its spells never overlap.

@@ -1,7 +1,7 @@
 // Whether a transfer filled its queue. Each is judged by itself, since a line's limit can change
 // from one transfer to the next, as when its queue management is turned on.
 import ./causes { Threshold, is_troubled_past_router, least_witnesses }
-import ./quantiles { median }
+import ./quantiles { upper_median }
 import ./reading { Reading }
 import ./recording { during }
 import ./transfers { Transfer, most_old_traffic }
@@ -13,7 +13,8 @@ pub fn fills_queue(transfer: Transfer, readings: [Reading], threshold: Threshold
   if sides.is_empty() { return false }
 
   // On top of trouble that was there anyway, a rise has to stand clear of that trouble's swings.
-  usual = sides.filter_map(side => median(side.filter_map(it => it.past_router()))).max() else 0
+  usual =
+    sides.filter_map(side => upper_median(side.filter_map(it => it.past_router()))).max() else 0
   least_rise = if usual < threshold { threshold } else { 2 * usual + threshold }
 
   placed = during(readings, transfer.span).filter(it => it.router_rise is not none)

@@ -1,5 +1,5 @@
 // Delay set against speed. The knee is the speed at which delay starts climbing.
-import ./quantiles { median, steady_peak }
+import ./quantiles { upper_median, steady_peak }
 import ./reading { Reading }
 import ./recording {
   Direction, Kbps, Micros, PerDirection, Rate, Recording, Time, Timed, count_before, second,
@@ -117,7 +117,7 @@ fn fastest_sustained(rates: [Rate]) -> Int {
 // The floor is the luckiest probe, so even an idle line's typical probe is above it, by this much.
 fn jitter_in(up: Cloud, down: Cloud) -> Micros {
   idle = idle_delays(up) + idle_delays(down)
-  if idle.size >= least_idle_points and median(idle) is some(jitter) { return jitter }
+  if idle.size >= least_idle_points and upper_median(idle) is some(jitter) { return jitter }
   [up.bands.first(), down.bands.first()].filter_map(slowest => slowest?.delay).min() else 0
 }
 
@@ -186,7 +186,11 @@ fn is_chatter(speed: Int, points: [Point]) -> Bool {
 
 fn band_of(speeds: [Int], delays: [Micros]) -> Band? {
   if speeds.size < least_points_in_band { return none }
-  Band { slowest: try speeds.min(), speed: try median(speeds), delay: try median(delays) }
+  Band {
+    slowest: try speeds.min(),
+    speed: try upper_median(speeds),
+    delay: try upper_median(delays),
+  }
 }
 
 // Takes the turn from flat to climbing that most of the faster bands agree with. Each band has one

@@ -1,7 +1,7 @@
 // Measures a queue from the ramp that it draws as it fills. A probe waits for all that's ahead of
 // it to drain, so the delay times the line's speed is how much the queue holds.
 import ./causes { Criteria }
-import ./quantiles { median }
+import ./quantiles { upper_median }
 import ./reading { Reading, least_spike }
 import ./recording { Direction, Kbps, Micros, Rate, Recording, Span, Time, second, usual_pace }
 import ./traffic { closing_speed, speed_at }
@@ -120,7 +120,7 @@ fn own_turns(
 ) -> List<List<Sounding>> {
   flows = stretch.map(it => flow_at(it, recording, direction))
   sending = flows.filter(it => it.is_sending)
-  usual = median(sending.map(it => Int(it.own))) else return []
+  usual = upper_median(sending.map(it => Int(it.own))) else return []
   old_traffic = most_old_traffic(sending.map(it => Int(it.opposite)))
 
   takeovers = List.filled_by(stretch.size - 1, i => i + 1).filter(i => {
@@ -163,7 +163,7 @@ fn is_false_dip(readings: [Reading], i: Int) -> Bool {
 
 // Takes the median of each three neighbors, which removes a lone spike and leaves a ramp as it is.
 fn without_spikes(delays: [Micros]) -> List<Micros> {
-  List.filled_by(delays.size, i => median(delays.slice(i - 1, i + 2) else []) else delays[i])
+  List.filled_by(delays.size, i => upper_median(delays.slice(i - 1, i + 2) else []) else delays[i])
 }
 
 // An end has too few neighbors for a median. So it's dropped if it stands above its neighbor, by
@@ -230,7 +230,7 @@ fn measure(
     climb: Span { from: start, to: end + 1 },
     line: if fit_line(unspiked) is some(line) and line.slope > 0 { line } else { chord },
     depth: delays[peak],
-    speed: try median(at_top.map(i => soundings[i].speed)),
+    speed: try upper_median(at_top.map(i => soundings[i].speed)),
     is_full: at_top.size >= 3 + (summit - foot) / 4,
     is_sudden: top - foot == 1 or end - start <= pace,
   }

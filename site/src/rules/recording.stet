@@ -1,5 +1,5 @@
 // What a tester records: probes to the router, probes beyond it, and the traffic each way.
-import ./quantiles { median }
+import ./quantiles { upper_median }
 
 // Milliseconds since the midnight before the recording began.
 pub type Time = Int
@@ -263,7 +263,7 @@ pub fn usual_pace<T: Timed>(items: [T]) -> Int {
   gaps = List
     .filled_by(count, i => items[i * items.size / count].time())
     .filter_map(at => (try items.get(count_before(items, at + 1))).time() - at)
-  median(gaps.filter(gap => gap > 0)) else second
+  upper_median(gaps.filter(gap => gap > 0)) else second
 }
 
 // A record can skip two entries without having a gap.
@@ -271,7 +271,7 @@ pub const longest_skip_beats = 3
 
 // A beat is the time between entries, or a second if that's longer.
 pub fn beat_near<T: Timed>(items: [T], at: Time) -> Int {
-  max(second, median(intervals(around(items, at, 3))) else second)
+  max(second, upper_median(intervals(around(items, at, 3))) else second)
 }
 
 // The time from each item to the next.

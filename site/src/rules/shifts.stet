@@ -3,7 +3,7 @@ import ./causes { Criteria, Shift }
 import ./episodes { Episode }
 import ./fair_episodes { is_step_between }
 import ./floor { Plateau, least_stay }
-import ./quantiles { median, percentile }
+import ./quantiles { upper_median, upper_percentile }
 import ./recording { Direction, Micros, Probe, Span, answers, during, minute, second }
 import ./traffic { Traffic }
 
@@ -58,7 +58,7 @@ fn is_mostly_recorded(traffic: Traffic, span: Span) -> Bool {
 }
 
 fn router_scatter(router: [Probe], plateau: Plateau) -> Micros? {
-  (try median(answers(during(router, plateau.span)))) - (try plateau.router)
+  (try upper_median(answers(during(router, plateau.span)))) - (try plateau.router)
 }
 
 // The router's step is measured both by its floors and by its probes close to the step. Either can
@@ -73,5 +73,5 @@ fn router_step(router: [Probe], before: Plateau, after: Plateau) -> Micros? {
 }
 
 fn low_delay(probes: [Probe], span: Span) -> Micros? {
-  percentile(answers(during(probes, span)), 25)
+  upper_percentile(answers(during(probes, span)), 25)
 }

@@ -1,5 +1,5 @@
 // Finds the transfers in a recording, from its traffic alone.
-import ./quantiles { median, percentile, steady_peak }
+import ./quantiles { upper_median, upper_percentile, steady_peak }
 import ./recording {
   Direction, Kbps, Micros, Probe, Rate, Recording, Span, Time, answers, are_apart, during,
   is_within, join_times, second, usual_pace,
@@ -37,8 +37,8 @@ pub fn Transfer.sides(self) -> [Span; 2] {
 // Whether three fifths of its probes were this much slower than those on both sides of it.
 pub fn Transfer.lifts(self, probes: [Probe], height: Micros) -> Bool {
   beside =
-    @sides().filter_map(side => median(answers(during(probes, side)))).max() else return false
-  percentile(answers(during(probes, @span)), 40) is some(inside) and inside >= beside + height
+    @sides().filter_map(side => upper_median(answers(during(probes, side)))).max() else return false
+  upper_percentile(answers(during(probes, @span)), 40) is some(inside) and inside >= beside + height
 }
 
 // Whether a span began or ended about when the transfer did. One that's far longer doesn't count.
@@ -54,7 +54,7 @@ pub fn is_acknowledgment(speed: Kbps, opposite_speed: Kbps) -> Bool {
 
 // The most that a direction can carry and still be its old traffic, given the speeds that it had.
 // Any more is new traffic, as when a speed test changes direction.
-pub fn most_old_traffic(speeds: [Int]) -> Int { 2 * (median(speeds) else 0) + trickle }
+pub fn most_old_traffic(speeds: [Int]) -> Int { 2 * (upper_median(speeds) else 0) + trickle }
 
 pub fn highest_trickle(rates: [Rate]) -> Int {
   max(trickle, (steady_peak(speeds(rates)) else 0) / 100)
@@ -96,7 +96,9 @@ pub fn find_transfers(recording: Recording, direction: Direction) -> List<Transf
 
 fn speeds(rates: [Rate]) -> List<Int> { rates.map(rate => Int(rate.speed)) }
 
-fn typical_speed(rates: [Rate], span: Span) -> Int { median(speeds(during(rates, span))) else 0 }
+fn typical_speed(rates: [Rate], span: Span) -> Int {
+  upper_median(speeds(during(rates, span))) else 0
+}
 
 // Whether a time is in the transfer, or within two beats of it.
 pub spec fn Transfer.reaches(self, at: Time) -> Bool {

@@ -4,7 +4,7 @@ import icons { Icon }
 import extra/data_table
 import ../explain
 import ../files/provider_note
-import ../files/report { Row, as_csv, rows_of }
+import ../files/episode_sheet { Row, as_csv, rows_of }
 import ../rules/complaints { concerns_provider }
 import ../selection
 import ../session
@@ -21,7 +21,7 @@ const columns = [
 ]
 
 pub view EpisodeTable() {
-  live rows = rows_of(session.findings.episodes, session.study.recording)
+  live rows = rows_of(session.findings.episodes, session.survey.recording)
   live table = data_table.table(@rows, row => "{row.position}", columns, default_sort: "start")
 
   <section class="panel episodes">
@@ -52,7 +52,7 @@ pub view EpisodeTable() {
 }
 
 fn save_note() {
-  note = provider_note.as_text(session.title, session.study.recording, session.findings.episodes)
+  note = provider_note.as_text(session.title, session.survey.recording, session.findings.episodes)
   Files.download(File([note], "provider.txt", type: "text/plain;charset=utf-8"))
 }
 

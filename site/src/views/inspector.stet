@@ -53,8 +53,8 @@ pub view Inspector() {
 }
 
 view Account(episode: Episode) {
-  beyond = Tally.of(during(session.study.recording.beyond, episode.span))
-  router = Tally.of(during(session.study.recording.router, episode.span))
+  beyond = Tally.of(during(session.survey.recording.beyond, episode.span))
+  router = Tally.of(during(session.survey.recording.router, episode.span))
 
   <div>
     <h3>{explain.headline(episode)}</h3>
@@ -70,7 +70,7 @@ view Account(episode: Episode) {
     for cause in episode.causes {
       <li class={cause.name}>
         <b>{cause.label}</b>
-        <p>{explain.reason(episode, cause, session.study)}</p>
+        <p>{explain.reason(episode, cause, session.survey)}</p>
         for direction in Direction.all {
           if cause == queue_cause(direction) and gauging.ramp_of(episode, direction) is not none {
             <button class="small" on.click={gauging.go_to_example(direction)}>
@@ -132,7 +132,7 @@ fn extent(cause: Cause?) -> Text {
 }
 
 fn floor_range() -> Text {
-  levels = session.study.floor.map(plateau => plateau.beyond)
+  levels = session.survey.floor.map(plateau => plateau.beyond)
   (some(lowest), some(highest)) = (levels.min(), levels.max()) else return "unknown"
   if lowest == highest {
     words.delay(lowest)

@@ -23,8 +23,8 @@ pub view KneePlot(direction: Direction, curve: Curve) {
   live every_dot = cloud(curve.points, @axes)
   live dots_in_view = cloud(during(curve.points, viewport.visible), @axes)
   live slowest_fill =
-    session.study.fills(direction, session.criteria.threshold).map(it => it.speed).min()
-  live heading = verdict(direction, curve, @slowest_fill, session.study.had_no_load(direction))
+    session.survey.fills(direction, session.criteria.threshold).map(it => it.speed).min()
+  live heading = heading_for(direction, curve, @slowest_fill, session.survey.had_no_load(direction))
 
   fn nudge(steps: Int) {
     speed = (viewport.lit_speed(direction) else 0) + steps * @axes.top_speed / key_steps
@@ -98,7 +98,7 @@ pub view KneePlot(direction: Direction, curve: Curve) {
   </section>
 }
 
-fn verdict(direction: Direction, curve: Curve, slowest_fill: Int?, had_no_load: Bool) -> Text {
+fn heading_for(direction: Direction, curve: Curve, slowest_fill: Int?, had_no_load: Bool) -> Text {
   // The curve's medians can be flat at a speed that filled the queue, if others there stayed fast.
   if slowest_fill is some(speed) and speed <= (curve.knee?.flat_at else speed) {
     return "{direction.label} delay climbed during a transfer at {words.speed(speed)}"
@@ -125,6 +125,6 @@ fn verdict(direction: Direction, curve: Curve, slowest_fill: Int?, had_no_load: 
 fn pointed_dot(curve: Curve, axes: Axes) -> Text {
   at = viewport.cursor else return ""
   point = nearest(curve.points, at) else return ""
-  if 2 * (point.at - at).abs() > usual_pace(session.study.readings) { return "" }
+  if 2 * (point.at - at).abs() > usual_pace(session.survey.readings) { return "" }
   paths.dots([axes.place(point.speed, point.delay)])
 }

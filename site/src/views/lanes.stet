@@ -16,24 +16,24 @@ fn visible_trace(probes: [Probe]) -> Trace {
 }
 
 fn visible_rates(direction: Direction) -> Trace {
-  rates = session.study.recording.rates(direction)
+  rates = session.survey.recording.rates(direction)
   trace_rates(rates, viewport.visible, usual_pace(rates))
 }
 
 live lit_times = Direction.all
   .filter_map(direction => {
     speed = try viewport.lit_speed(direction)
-    pace = usual_pace(session.study.recording.rates(direction))
+    pace = usual_pace(session.survey.recording.rates(direction))
     paths.times_reaching(speed, visible_rates(direction), viewport.visible, pace)
   })
   .join("")
 
 pub view DelayLanes() {
-  live beyond = visible_trace(session.study.recording.beyond)
-  live router = visible_trace(session.study.recording.router)
+  live beyond = visible_trace(session.survey.recording.beyond)
+  live router = visible_trace(session.survey.recording.router)
 
-  live beyond_tally = Tally.of(during(session.study.recording.beyond, viewport.visible))
-  live router_tally = Tally.of(during(session.study.recording.router, viewport.visible))
+  live beyond_tally = Tally.of(during(session.survey.recording.beyond, viewport.visible))
+  live router_tally = Tally.of(during(session.survey.recording.router, viewport.visible))
   live painted = patches(session.findings.spells, viewport.visible)
 
   // The router's lane is half as tall, so a millisecond is the same height in both.
@@ -53,7 +53,7 @@ pub view DelayLanes() {
         <path class="paint {cause.name}" d={stripes(@painted, cause)}/>
       }
     </g>
-    <path class="floor" d={paths.area_under_floor(session.study.floor, @scale)}/>
+    <path class="floor" d={paths.area_under_floor(session.survey.floor, @scale)}/>
     <ProbeLines probes={@beyond} scale={@scale}/>
   </Lane>
   <LossLane probes={@beyond} counted={@beyond_tally} class="beyond"/>
@@ -90,7 +90,7 @@ pub view TrafficLane(direction: Direction) {
 
   // The scale doesn't shrink to fit the view, so that a trickle never looks like a full line.
   live top_speed =
-    steady_peak(session.study.recording.rates(direction).map(rate => Int(rate.speed))) else 0
+    steady_peak(session.survey.recording.rates(direction).map(rate => Int(rate.speed))) else 0
   live limit = session.criteria.capacities.get(direction).limit
   live scale = Frame {
     span: viewport.visible,

@@ -60,7 +60,7 @@ view LimitField(direction: Direction, typed: Limit?) {
     <small>
       if @was_refused {
         <span class="danger" role="alert">"Give a number above 0, up to 100000."</span>
-      } else if session.study.curves.get(direction).knee is some(knee) {
+      } else if session.survey.curves.get(direction).knee is some(knee) {
         "Left blank, it's {words.speed(knee.speed)}, from the plot."
       } else {
         "Left blank, it fills only where a rise comes and goes with a transfer."

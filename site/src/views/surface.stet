@@ -75,21 +75,21 @@ fn outcome(probes: [Probe], at: Time) -> Text {
 }
 
 fn traffic(direction: Direction, at: Time) -> Text {
-  words.speed(speed_at(session.study.recording.rates(direction), at) else return "not recorded")
+  words.speed(speed_at(session.survey.recording.rates(direction), at) else return "not recorded")
 }
 
 view Readout(pointed: Time) {
-  at = probe_near(session.study.recording.beyond, pointed)?.at else pointed
+  at = probe_near(session.survey.recording.beyond, pointed)?.at else pointed
   left = percent_at(viewport.visible, at)
 
   <div class="cursor" class.flipped={left > 55.0} style.left="{left}%">
     <dl class="readout facts">
       <dt>"Time"</dt><dd>{words.moment(at)}</dd>
-      <dt>"Beyond"</dt><dd>{outcome(session.study.recording.beyond, at)}</dd>
-      if plateau_at(session.study.floor, at) is some(plateau) {
+      <dt>"Beyond"</dt><dd>{outcome(session.survey.recording.beyond, at)}</dd>
+      if plateau_at(session.survey.floor, at) is some(plateau) {
         <dt>"Floor"</dt><dd>{words.delay(plateau.beyond)}</dd>
       }
-      <dt>"Router"</dt><dd>{outcome(session.study.recording.router, at)}</dd>
+      <dt>"Router"</dt><dd>{outcome(session.survey.recording.router, at)}</dd>
       for direction in Direction.all {
         <dt>{direction.label}</dt><dd>{traffic(direction, at)}</dd>
       }

@@ -58,10 +58,10 @@ view ZoomButtons() {
 // The whole recording in miniature, with a frame around the part that's in view.
 view Overview() {
   var is_held = false
-  live painted = patches(session.findings.spells, session.study.span)
+  live painted = patches(session.findings.spells, session.survey.span)
 
   fn go_to(event: PointerEvent) {
-    viewport.center_on(time_at(session.study.span, event.x / event.width))
+    viewport.center_on(time_at(session.survey.span, event.x / event.width))
   }
 
   <div class="lane" aria-hidden="true">
@@ -83,8 +83,8 @@ view Overview() {
       </svg>
       <div
         class="window"
-        style.left="{percent_at(session.study.span, viewport.visible.from)}%"
-        style.width="{percent_wide(session.study.span, viewport.visible)}%"
+        style.left="{percent_at(session.survey.span, viewport.visible.from)}%"
+        style.width="{percent_wide(session.survey.span, viewport.visible)}%"
       ></div>
     </div>
   </div>

@@ -120,8 +120,8 @@ fn Search.level_among(self, run: [Probe]) -> Level? {
 
   if run.size < least_dip_probes or clear.size < least_clear_probes { return none }
   times = answers(clear)
-  middle = try median(times)
-  deviation = try median(times.map(it => (it - middle).abs()))
+  middle = try upper_median(times)
+  deviation = try upper_median(times.map(it => (it - middle).abs()))
 
   // A level is its lowest answer, so one that strays beyond the jitter mustn't be counted in.
   reach = min(plain_step, jitter_deviations * deviation + least_scatter)

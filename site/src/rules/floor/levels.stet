@@ -31,7 +31,7 @@ fn level_of(probes: [Probe], router: [Probe]) -> Level? {
   Level {
     span,
     low,
-    spread: (try median(times)) - low,
+    spread: (try upper_median(times)) - low,
     router_low: answers(companions).min(),
     heard_low: lowest_with(companions, probes),
   }

@@ -56,12 +56,12 @@ fn is_over(rates: [Rate], at: Time, limit: Int) -> Bool {
 // Congestion and bad Wi-Fi lift the lowest probes too, but they scatter the rest, which a new route
 // doesn't. How much scatter is normal depends on the line.
 fn steady_spread(blocks: [Level]) -> Micros {
-  steady_ratio * (median(blocks.map(block => block.spread)) else 0) + least_scatter
+  steady_ratio * (upper_median(blocks.map(block => block.spread)) else 0) + least_scatter
 }
 
 // A logger that sends its probes a few at a time isn't pausing between those.
 fn longest_usual_wait(probes: [Probe]) -> Int {
-  max(second, percentile(intervals(probes).filter(it => it > 0), 95) else second)
+  max(second, upper_percentile(intervals(probes).filter(it => it > 0), 95) else second)
 }
 
 // How much of these probes' time went by in outages and pauses. A pause is long both for the whole
