@@ -12,7 +12,7 @@ pub fn Frame.x(self, at: Time) -> F64 { width * share_of(@span, at) }
 pub fn Frame.y(self, value: Int) -> F64 { height * (1.0 - F64(value) / F64(@top)) }
 
 // How far through a span a time is, from 0 to 1.
-pub fn share_of(span: Span, at: Time) -> F64 {
+fn share_of(span: Span, at: Time) -> F64 {
   (F64(at - span.from) / F64(span.length())).clamp(0.0, 1.0)
 }
 

@@ -23,7 +23,7 @@ pub const least_witnesses = 3
 
 // The provider is blamed only by this many probes in a row. Scattered slow ones could be Wi-Fi that
 // the router's probes happened to miss.
-pub const least_streak = 5
+const least_streak = 5
 
 pub type Threshold = Int where it >= 1
 
@@ -69,7 +69,7 @@ pub fn is_troubled_past_router(reading: Reading, threshold: Threshold) -> Bool {
   reading.past_router() is some(past) and past >= threshold
 }
 
-pub fn Criteria.points_to_queue(self, reading: Reading, direction: Direction) -> Bool {
+fn Criteria.points_to_queue(self, reading: Reading, direction: Direction) -> Bool {
   is_troubled_past_router(reading, @threshold) and @is_busy(reading, direction)
 }
 
@@ -139,7 +139,7 @@ pub data Shift {
   before: Micros,
   after: Micros,
   at_router: Micros?,
-  scatter: Micros = 0,
+  scatter: Micros,
   has_traffic: Bool,
 }
 

@@ -13,7 +13,7 @@ fn causes_for(readings: List<Reading>, router_rises: List<Micros?> = []) -> List
 }
 
 fn causes_for_step(before: Micros, after: Micros, at_router: Micros?) -> List<Cause> {
-  causes_of(:shift(Shift { before, after, at_router, has_traffic: true }), criteria)
+  causes_of(:shift(Shift { before, after, at_router, scatter: 0, has_traffic: true }), criteria)
 }
 
 test "a queue needs three slow probes at nine tenths of its limit" {

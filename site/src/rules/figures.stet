@@ -21,7 +21,7 @@ pub data Figures {
   added: Delay?,
   upload: Int?,
   download: Int?,
-  troubles: List<Cause> = [],
+  troubles: List<Cause>,
 }
 
 pub fn Figures.is_empty(self) -> Bool { @beyond.sent() == 0 and @router.sent() == 0 }

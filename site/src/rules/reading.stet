@@ -99,7 +99,7 @@ fn is_watched(router: [Probe], at: Time) -> Bool {
 }
 
 // `router` holds the router's probes from around this one's time.
-pub fn take_reading(
+fn take_reading(
   probe: Probe,
   floor: Plateau,
   router: [Probe],

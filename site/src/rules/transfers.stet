@@ -106,7 +106,7 @@ pub spec fn Transfer.reaches(self, at: Time) -> Bool {
 }
 
 // The times that some transfers reach.
-pub type Cover { spans: List<Span> = [] }
+pub type Cover { spans: List<Span> }
   claim are_apart(@spans)
 
 pub fn Cover.new(transfers: [Transfer]) -> Cover {

@@ -12,6 +12,7 @@ fn row(
     added: if added is some(time) { Delay.took(time) } else { Delay.lost },
     upload: up * 1000,
     download: down * 1000,
+    troubles: [],
   }
 }
 
