@@ -3,9 +3,9 @@
 import ./causes { Cause, Criteria, Rise, Shift }
 import ./episodes { Episode }
 import ./fair_spells { is_far_trouble, is_idle, paint_fairly, time_painted }
-import ./losses { has_answer_between_witnesses }
+import ./losses { provider_answered }
 import ./reading { Reading }
-import ./recording { Micros, Time, during, is_in_order }
+import ./recording { Micros, Time, is_in_order }
 import ./spells { Spell, spells_of }
 
 part proofs/complaints
@@ -80,10 +80,7 @@ fn part_farther_out(rise: Rise, criteria: Criteria, spells: [Spell]) -> (Time, T
   painted = spells.filter(it => it.cause == :farther_out)
   harm = match most_past_router(witnesses) {
     some(height) => Harm.added(height)
-    none
-      if painted.any(
-        it => has_answer_between_witnesses(during(rise.readings, it.span), criteria)
-      ) => :dropped
+    none if painted.any(it => provider_answered(it.span, rise.readings, criteria)) => :dropped
     none => :unanswered
   }
 

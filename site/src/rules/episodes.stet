@@ -1,5 +1,7 @@
 // An episode is a stretch of slow or lost probes, or a step in the floor.
-import ./causes { Cause, Criteria, Evidence, causes_of, could_be_local, fits, has_far_witnesses, witness_times }
+import ./causes {
+  Cause, Criteria, Evidence, causes_of, could_be_local, fits, has_far_witnesses, witness_times,
+}
 import ./losses { is_silent }
 import ./recording { Micros, Span, Time, are_stretches_of, ascend, join_times, second }
 

@@ -73,6 +73,8 @@ fn only_level(recording: Recording, lowest: Micros) -> Level {
 
 // Levels have gaps between them. Each is stretched to the steps beside it, so that plateaus don't.
 fn Search.lay_out(self, levels: [Level], whole: Span) -> List<Plateau> {
+  proved require not levels.is_empty()
+
   var plateaus = List<Plateau>(), from = whole.from
   for i, level in levels {
     invariant if i == 0 {

@@ -20,7 +20,12 @@ pub fn troubled_spans(
   stretches(times.sorted(), usual_pace(recording.beyond))
 }
 
-pub fn rise_during(span: Span, recording: Recording, floor: [Plateau], readings: [Reading]) -> Rise {
+pub fn rise_during(
+  span: Span,
+  recording: Recording,
+  floor: [Plateau],
+  readings: [Reading],
+) -> Rise {
   proved require is_in_order(readings)
   claim result.is_during(span)
   claim identical(result.readings, readings.filter(it => span.has(it.at)))

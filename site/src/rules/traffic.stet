@@ -1,7 +1,7 @@
 // Which traffic a moment met.
 import ./recording {
-  Direction, Kbps, PerDirection, Rate, Recording, Time, Timed, beat_near, count_before, longest_skip_beats,
-  minute, nearest, second,
+  Direction, Kbps, PerDirection, Rate, Recording, Time, Timed, beat_near, count_before,
+  longest_skip_beats, minute, nearest, second,
 }
 
 // A queue takes a moment to drain, and a counter may lag, so traffic counts from a little way off.
@@ -74,7 +74,10 @@ pub type Flank = before | after
 // How low the traffic got just on one flank of a time.
 pub fn Traffic.lightest_beside(self, at: Time, direction: Direction, flank: Flank) -> Kbps? {
   beat = beat_near(@peaks.get(direction).times, at) * if flank == :before { -1 } else { 1 }
-  List.filled_by(flank_beats + 1, i => @load(at + i * beat, direction)).filter_map(load => load).min()
+  List
+    .filled_by(flank_beats + 1, i => @load(at + i * beat, direction))
+    .filter_map(load => load)
+    .min()
 }
 
 // The speed that was recorded nearest to a time, if any was near enough.

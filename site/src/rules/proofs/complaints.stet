@@ -33,7 +33,7 @@ spec fn is_providers_rise(
 }
 
 // Whether a probe met trouble that neither the router nor this home's traffic accounts for.
-spec fn is_witness(reading: Reading, criteria: Criteria) -> Bool {
+pub spec fn is_witness(reading: Reading, criteria: Criteria) -> Bool {
   is_far_trouble(reading, criteria.threshold) and is_idle(reading, criteria)
 }
 
