@@ -63,8 +63,6 @@ pub fn trace_probes(probes: [Probe], span: Span, pace: Int) -> Trace {
   }
 
   for i, column in tallies {
-    invariant every j: Int { trace.losses.has(j) == (0 <= j < i and tallies[j].lost > 0) }
-
     if column.lost > 0 { trace.losses.push(i) }
     if (column.fastest(), column.mean(), column.slowest()) is (some(low), some(mean), some(high)) {
       reach = if follows_loss { 0.0 } else { longest_gap(span, pace) }

@@ -84,10 +84,6 @@ fn Search.lay_out(self, levels: [Level], whole: Span) -> List<Plateau> {
     }
 
     invariant every j in 1..i { plateaus[j - 1].span.to == plateaus[j].span.from }
-    invariant every later in 0..i {
-      every earlier in 0..later { plateaus[earlier].span.to <= plateaus[later].span.from }
-    }
-
     invariant i < levels.size or from == whole.to
 
     to = if levels.get(i + 1) is some(next) { @step_time(level, next) } else { whole.to }

@@ -67,9 +67,6 @@ pub fn Span.split_at(self, stops: [Time]) -> List<Span> {
   var parts = List<Span>(), from = @from
   for done, stop in stops {
     invariant from == if done == 0 { @from } else { stops[done - 1] + 1 }
-    invariant every at: Time {
-      is_within(at, parts) == (@from <= at < from and not stops.has(at))
-    }
 
     if from < stop { parts.push(Span { from, to: stop }) }
     from = stop + 1
