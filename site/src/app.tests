@@ -1,5 +1,5 @@
 import test_tabs { css, open_tab, wait }
-import ./bench { mixed_trouble, open_with, outline, period }
+import ./bench { drop_text, episodes, mixed_trouble, open_with, outline, period }
 import ./files/probe_log { read_log }
 import ./samples/sample { Sample }
 
@@ -12,6 +12,32 @@ test "the page opens on a whole day, with the steps of its floor" {
 
   // The detour runs from 03:20 to 06:00, which is from 139 to 250 thousandths of the day.
   expect outline(tab, ".floor").starts_with("M0,96.5H139V100.0H0ZM139,92.2H250V100.0H139Z")
+}
+
+test "README.md's example has a queue of the size that it gives" {
+  set_time_limit(120s)
+  log = """
+    time,router_ms,beyond_ms,up_mbps,down_mbps
+    14:00:00,2,20,0,0
+    14:00:01,2,20,0,0
+    14:00:02,2,20,0,0
+    14:00:03,2,70,20,0
+    14:00:04,2,120,20,0
+    14:00:05,2,170,20,0
+    14:00:06,2,220,20,0
+    14:00:07,2,270,20,0
+    14:00:08,2,270,20,0
+    14:00:09,2,lost,20,0
+    14:00:10,2,270,20,0
+    14:00:11,2,270,20,0
+    14:00:12,2,20,0,0
+    14:00:13,2,20,0,0
+    """
+  tab = open_tab("/")
+  drop_text(tab, "upload.csv", log)
+  expect episodes(tab) == ["14:00:03 | Upload queue | Rise | 9 s | +250 ms | 1 | 0"]
+  expect tab.texts(css(".gauge h2, .measures dt")) == ["Upload queue", "Holds about", "Filled at"]
+  expect tab.texts(css(".measures dd"))[..3] == ["625 kB", "250 ms × 20.0 Mbit/s", "50.0 ms/s"]
 }
 
 test "the keys that the guide lists do what it says" {
