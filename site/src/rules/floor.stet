@@ -1,7 +1,7 @@
 // The floor is the delay that's left when nothing is waiting in a queue. It holds for hours, and
 // then steps to a new level when a route changes or the laptop is moved.
 import ./losses { is_in_outage }
-import ./quantiles { upper_median, upper_percentile, steady_peak }
+import ./quantiles { steady_peak, upper_median, upper_percentile }
 import ./recording {
   Direction, Kbps, Micros, Probe, Rate, Recording, Span, Time, answers, beat_near, between,
   count_before, during, intervals, longest_skip_beats, minute, nearest, second, usual_pace,

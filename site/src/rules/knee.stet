@@ -1,5 +1,5 @@
 // Delay set against speed. The knee is the speed at which delay starts climbing.
-import ./quantiles { upper_median, steady_peak }
+import ./quantiles { steady_peak, upper_median }
 import ./reading { Reading }
 import ./recording {
   Direction, Kbps, Micros, PerDirection, Rate, Recording, Time, Timed, count_before, second,

@@ -1,5 +1,5 @@
 // Finds the transfers in a recording, from its traffic alone.
-import ./quantiles { upper_median, upper_percentile, steady_peak }
+import ./quantiles { steady_peak, upper_median, upper_percentile }
 import ./recording {
   Direction, Kbps, Micros, Probe, Rate, Recording, Span, Time, answers, are_apart, during,
   is_within, join_times, second, usual_pace,

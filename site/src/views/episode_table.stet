@@ -3,8 +3,8 @@ import browser
 import icons { Icon }
 import extra/data_table
 import ../explain
-import ../files/provider_note
 import ../files/episode_sheet { Row, as_csv, rows_of }
+import ../files/provider_note
 import ../rules/complaints { concerns_provider }
 import ../selection
 import ../session
